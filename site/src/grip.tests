@@ -1,0 +1,38 @@
+import ./track { Radius }
+
+fn limit_kmh(radius: Radius, banking: Banking, grip: CentiG) -> Text? {
+  highest = try limit(Corner { side: :left, radius, angle: 90, banking }, grip)
+  units.to_kmh(highest).to_fixed(1)
+}
+
+test "a flat corner holds the root of grip × g × radius" {
+  expect limit_kmh(100, 0, 100) == "112.8"
+  expect limit_kmh(25, 0, 144) == "67.7"
+}
+
+test "banking raises the limit, and leaning outward lowers it" {
+  expect limit_kmh(100, 20, 100) == "165.1"
+  expect limit_kmh(100, -10, 100) == "94.4"
+  expect limit_kmh(5, -15, 30) == "4.3"
+}
+
+test "steep banking holds a car with enough grip at any speed" {
+  expect limit_kmh(50, 45, 100) is none
+  expect limit_kmh(50, 45, 99) is not none
+  expect radius_for(500, 45, 100) == 1
+}
+
+test "the radius for a speed is rounded up" {
+  // 100 km/h at 1 g needs 78.65 m.
+  expect radius_for(100, 0, 100) == 79
+  expect radius_for(165, 20, 100) == 100
+  expect radius_for(166, 20, 100) == 102
+  expect radius_for(0, 0, 100) == 1
+}
+
+test "every banking's slope is its tangent" {
+  for banking in -15..=45 {
+    angle = F64(banking) * 3.141592653589793 / 180.0
+    expect (F64(slope(banking)) / 10_000.0).is_near(angle.sin() / angle.cos(), 0.000051)
+  }
+}
