@@ -1,0 +1,28 @@
+// A game car, and what its engine can do.
+import ./units { CentiG, Squared, max_kmh }
+
+pub type Kilowatts = Int where 5 <= it <= 2000
+pub type Kilograms = Int where 100 <= it <= 10_000
+pub type TopSpeed = Int where 40 <= it <= max_kmh
+
+pub data Car {
+  name: Text,
+  grip: CentiG,
+  brakes: CentiG,
+  power: Kilowatts,
+  mass: Kilograms,
+  top_speed: TopSpeed,
+}
+
+// The hardest that the car can brake in a straight line, since brakes work through the tires.
+pub fn Car.stopping(self) -> CentiG { min(@brakes, @grip) }
+
+// The speed after some meters at full power, if the tires never slip. Drag grows with the square of
+// the speed, and uses all of the power at the top speed. So the cube of the speed closes in on the
+// cube of the top speed exponentially, from below or from above.
+pub fn Car.at_full_power(self, speed: Squared, meters: F64) -> Squared {
+  top = (F64(@top_speed) / 3.6).powi(3)
+  watts_per_kg = F64(@power) * 1000.0 / F64(@mass)
+  gap = top - units.to_mps(speed).powi(3)
+  units.from_mps((top - gap * (-3.0 * watts_per_kg * meters / top).exp()).cbrt())
+}

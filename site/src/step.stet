@@ -1,0 +1,106 @@
+// A step is up to a meter of road, with what one car can do on it.
+import ./car { Car }
+import ./friction { Limit, million }
+import ./grip
+import ./track { Shape }
+import ./units { CentiG, Squared, gravity, max_squared }
+
+pub type StepLength = Int where 400 <= it <= 1000
+
+// A change of squared speed over one step.
+pub type Change = Int where 0 <= it <= 110_000
+
+// `length` is in millimeters. `tires` and `brakes` are what each could change the speed by, if the
+// car weren't turning.
+pub data Step { piece: Size, length: StepLength, limit: Limit?, tires: Change, brakes: Change }
+
+// This is v² − u² = 2as, rounded down.
+fn change(acceleration: CentiG, length: StepLength) -> Change {
+  2 * acceleration * gravity * length / 10_000_000
+}
+
+pub fn limit_of(shape: Shape, car: Car) -> Limit? {
+  :corner(corner) = shape else return none
+  grip.limit(corner, car.grip)
+}
+
+pub fn Step.new(piece: Size, length: StepLength, limit: Limit?, car: Car) -> Step {
+  Step { piece, length, limit, tires: change(car.grip, length), brakes: change(car.brakes, length) }
+}
+
+// Cuts each piece into steps that are as near to equal as millimeters allow.
+pub fn cut(shapes: [Shape], car: Car) -> List<Step> {
+  var steps = List<Step>()
+  for piece, shape in shapes {
+    (length, limit) = (shape.length(), limit_of(shape, car))
+    count = length.ceil_div(1000)
+    for i in 0..count {
+      spare_millimeter = if i < length % count { 1 } else { 0 }
+      steps.push(Step(piece, length / count + spare_millimeter, limit, car))
+    }
+  }
+
+  steps
+}
+
+pub fn Step.meters(self) -> F64 { F64(@length) / 1000.0 }
+
+// The highest speed that's allowed anywhere on the step.
+pub fn Step.cap(self) -> Squared { min(@limit else max_squared, max_squared) }
+
+// How much the tires can change the speed by, if the faster end of the step has this speed.
+pub fn Step.traction(self, speed: Squared) -> Change {
+  limit = @limit else return @tires
+  @tires * friction.spare(speed, limit) / million
+}
+
+// How much the car can slow down by, if it starts the step at this speed.
+pub fn Step.braking(self, speed: Squared) -> Change { min(@brakes, @traction(speed)) }
+
+// Whether the car can go from one speed to the other on this step. These are the rules of the road.
+pub spec fn Step.allows(self, from: Squared, to: Squared) -> Bool {
+  is_held = from <= @cap() and to <= @cap()
+  is_held and from - to <= @braking(from) and to - from <= @traction(to)
+}
+
+proof fn less_traction_when_faster(step: Step, slower: Squared, faster: Squared) {
+  require slower <= faster
+  claim step.traction(faster) <= step.traction(slower)
+
+  if step.limit is some(limit) { friction.less_spare_when_faster(slower, faster, limit) }
+}
+
+// The highest speed on the step that differs from `other` by no more than both the tires and
+// `most` allow. Traction only falls as the speed rises, so this can search by halves.
+pub fn Step.highest_within(self, other: Squared, most: Change) -> Squared {
+  claim result <= @cap()
+  claim every speed: Squared {
+    (speed <= result) == (speed <= @cap() and speed - other <= min(most, @traction(speed)))
+  }
+
+  var low: Squared = min(other, @cap()), high: Squared = min(other + min(most, @tires), @cap())
+  if @limit is none { return high }
+  while low < high {
+    invariant low <= high <= @cap() and high - other <= most and low - other <= @traction(low)
+    invariant every speed: Squared {
+      if high < speed <= @cap() { speed - other > min(most, @traction(speed)) }
+    }
+
+    middle = (low + high + 1) / 2
+    prove every speed: Squared {
+      if speed >= middle { @traction(speed) <= @traction(middle) }
+    } by {
+      if speed >= middle { less_traction_when_faster(self, middle, speed) }
+    }
+
+    if middle - other <= @traction(middle) { low = middle } else { high = middle - 1 }
+  }
+
+  prove every speed: Squared {
+    if speed <= low { @traction(speed) >= @traction(low) }
+  } by {
+    if speed <= low { less_traction_when_faster(self, speed, low) }
+  }
+
+  low
+}
