@@ -1,4 +1,4 @@
-const coupe = Car { name: "Coupe", grip: 120, brakes: 100, power: 200, mass: 1000, top_speed: 252 }
+import ./helpers { coupe }
 
 fn kmh_after(speed: units.Kmh, meters: F64) -> Text {
   units.to_kmh(coupe.at_full_power(units.squared(speed), meters)).to_fixed(1)
@@ -12,6 +12,6 @@ test "the engine pulls the car toward its top speed, from either side" {
 }
 
 test "brakes that are stronger than the tires are wasted" {
-  expect coupe.stopping() == 100
-  expect Car { ..coupe, brakes: 200 }.stopping() == 120
+  expect Car { ..coupe, brakes: 80 }.stopping() == 80
+  expect Car { ..coupe, brakes: 200 }.stopping() == 100
 }

@@ -1,0 +1,97 @@
+// A perfect driver, who is at full power except when that would make a corner impossible.
+// A list of speeds has one for the start of each step, and one for the end of the last.
+import ./car { Car }
+import ./step { Step }
+import ./units { Squared, max_squared }
+
+// Whether these speeds keep within every grip limit, and within the car's brakes and tires.
+pub spec fn is_drivable(steps: [Step], speeds: [Squared]) -> Bool {
+  speeds.size == steps.size + 1
+    and every i in 0..steps.size { steps[i].allows(speeds[i], speeds[i + 1]) }
+}
+
+pub spec fn are_ceilings(steps: [Step], speeds: [Squared]) -> Bool {
+  speeds.size == steps.size + 1 and speeds[steps.size] == max_squared and every i in 0..steps.size {
+    speeds[i] == steps[i].highest_within(speeds[i + 1], steps[i].brakes)
+  }
+}
+
+// The highest speed at each point from which the rest can still be driven. Working backward is
+// what lets a corner slow the car before the corners that come ahead of it.
+pub fn find_ceilings(steps: [Step]) -> List<Squared> {
+  claim are_ceilings(steps, result)
+
+  var ceilings = List<Squared>.filled(steps.size + 1, max_squared)
+  for i in reverse 0..steps.size {
+    ceilings[i] = steps[i].highest_within(ceilings[i + 1], steps[i].brakes)
+  }
+
+  ceilings
+}
+
+// No way of driving, however clever, gets through from above the first ceiling.
+pub proof fn no_recovery_above(steps: [Step], ceilings: [Squared], speeds: [Squared]) {
+  require are_ceilings(steps, ceilings), speeds.size > 0, speeds[0] > ceilings[0]
+  claim not is_drivable(steps, speeds)
+
+  if is_drivable(steps, speeds) {
+    prove every i in 0..=steps.size { speeds[i] > ceilings[i] }
+    prove speeds[steps.size] > ceilings[steps.size]
+  }
+}
+
+fn hardest_braking(step: Step, speed: Squared) -> Squared { max(speed - step.braking(speed), 0) }
+
+// The speed at the end of a step with the throttle open. Drag slows a car that's above its top
+// speed, and even that is held to what its brakes could do.
+fn flat_out(step: Step, car: Car, speed: Squared) -> Squared {
+  require speed <= step.cap()
+  claim step.allows(speed, result)
+
+  powered = max(car.at_full_power(speed, step.meters()), hardest_braking(step, speed))
+  min(powered, step.highest_within(speed, step.tires))
+}
+
+pub fn drive(steps: [Step], car: Car, ceilings: [Squared], entry: Squared) -> List<Squared> {
+  proved require are_ceilings(steps, ceilings) and entry <= ceilings[0]
+  claim is_drivable(steps, result) and result[0] == entry
+
+  // The car only holds back to the speed that the road ahead allows, so it never brakes early.
+  claim every i in 0..steps.size {
+    result[i + 1] == min(flat_out(steps[i], car, result[i]), ceilings[i + 1])
+  }
+
+  var speeds: List<Squared> = [entry]
+  for i, step in steps {
+    invariant speeds.size == i + 1 and speeds[0] == entry
+    invariant every j in 0..=i { speeds[j] <= ceilings[j] }
+    invariant every j in 0..i { steps[j].allows(speeds[j], speeds[j + 1]) }
+    invariant every j in 0..i {
+      speeds[j + 1] == min(flat_out(steps[j], car, speeds[j]), ceilings[j + 1])
+    }
+
+    speeds.push(min(flat_out(step, car, speeds[i]), ceilings[i + 1]))
+  }
+
+  speeds
+}
+
+// Brakes as hard as possible from an entry that's too fast, up to the step that can't hold the car.
+pub fn skid(steps: [Step], ceilings: [Squared], entry: Squared) -> List<Squared> {
+  proved require are_ceilings(steps, ceilings) and entry > ceilings[0]
+  claim 1 <= result.size <= steps.size and result[0] == entry
+  claim is_drivable(steps[..result.size - 1], result)
+  claim result[result.size - 1] > steps[result.size - 1].cap()
+
+  var speeds: List<Squared> = [entry], at = 0
+  while speeds[at] <= steps[at].cap() {
+    invariant 0 <= at < steps.size and speeds.size == at + 1 and speeds[0] == entry
+    invariant speeds[at] > ceilings[at]
+    invariant every i in 0..at { steps[i].allows(speeds[i], speeds[i + 1]) }
+
+    speeds.push(hardest_braking(steps[at], speeds[at]))
+    at += 1
+  }
+
+  speeds
+}
