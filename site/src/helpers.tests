@@ -18,3 +18,15 @@ pub fn left(radius: Radius, angle: Angle, banking: Banking = 0) -> Shape {
 pub fn right(radius: Radius, angle: Angle, banking: Banking = 0) -> Shape {
   :corner(Corner { side: :right, radius, angle, banking })
 }
+
+// Makes generated shapes into a section that's quick to drive, with corners close enough together
+// to affect each other.
+pub fn small_section(shapes: [Shape]) -> List<Shape> {
+  shapes[..min(shapes.size, 5)].map(shape => match shape {
+    :straight(meters) => Shape.straight(1 + meters % 150)
+    :corner(corner) => {
+      angle = max(5, min(corner.angle, 6000 / corner.radius))
+      Shape.corner(Corner { ..corner, angle })
+    }
+  })
+}

@@ -2,7 +2,7 @@
 import ./car { Car }
 import ./friction { Limit, million }
 import ./grip
-import ./track { Shape }
+import ./track { Millimeters, Shape }
 import ./units { CentiG, Squared, gravity, max_squared }
 
 pub type StepLength = Int where 400 <= it <= 1000
@@ -28,15 +28,52 @@ pub fn Step.new(piece: Size, length: StepLength, limit: Limit?, car: Car) -> Ste
   Step { piece, length, limit, tires: change(car.grip, length), brakes: change(car.brakes, length) }
 }
 
-// Cuts each piece into steps that are as near to equal as millimeters allow.
+// Cuts a length into steps that are as near to equal as millimeters allow.
+fn step_lengths(length: Millimeters) -> List<StepLength> {
+  claim result.sum() == length
+
+  count = length.ceil_div(1000)
+  (short, spare) = (length / count, length % count)
+  var lengths = List<StepLength>()
+  for i in 0..count {
+    invariant lengths.sum() == i * short + min(i, spare)
+
+    lengths.push(if i < spare { short + 1 } else { short })
+  }
+
+  lengths
+}
+
+spec fn length_on(steps: [Step], piece: Int) -> Int {
+  steps.sum(step => if step.piece == piece { step.length } else { 0 })
+}
+
 pub fn cut(shapes: [Shape], car: Car) -> List<Step> {
+  claim every step in result {
+    step.piece < shapes.size
+      and step == Step(step.piece, step.length, limit_of(shapes[step.piece], car), car)
+  }
+
+  // The steps cover every piece, in order.
+  claim every piece in 0..shapes.size { length_on(result, piece) == shapes[piece].length() }
+  claim every i in 1..result.size { result[i - 1].piece <= result[i].piece }
+
   var steps = List<Step>()
   for piece, shape in shapes {
-    (length, limit) = (shape.length(), limit_of(shape, car))
-    count = length.ceil_div(1000)
-    for i in 0..count {
-      spare_millimeter = if i < length % count { 1 } else { 0 }
-      steps.push(Step(piece, length / count + spare_millimeter, limit, car))
+    invariant every other in 0..shapes.size {
+      length_on(steps, other) == if other < piece { shapes[other].length() } else { 0 }
+    }
+
+    limit = limit_of(shape, car)
+    lengths = step_lengths(shape.length())
+    spec before = steps
+    for i, length in lengths {
+      invariant every other in 0..shapes.size {
+        length_on(steps, other)
+          == length_on(before, other) + if other == piece { lengths[..i].sum() } else { 0 }
+      }
+
+      steps.push(Step(piece, length, limit, car))
     }
   }
 
@@ -61,6 +98,13 @@ pub fn Step.braking(self, speed: Squared) -> Change { min(@brakes, @traction(spe
 pub spec fn Step.allows(self, from: Squared, to: Squared) -> Bool {
   is_held = from <= @cap() and to <= @cap()
   is_held and from - to <= @braking(from) and to - from <= @traction(to)
+}
+
+pub proof fn brakes_within_reason(step: Step, car: Car, speed: Squared) {
+  require step == Step(step.piece, step.length, step.limit, car)
+  claim step.braking(speed) * 10_000_000 <= 2 * min(car.brakes, car.grip) * gravity * step.length
+
+  prove step.traction(speed) <= step.tires
 }
 
 proof fn less_traction_when_faster(step: Step, slower: Squared, faster: Squared) {

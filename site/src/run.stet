@@ -1,0 +1,141 @@
+// One car's run through a section. Everything that the page shows is read from one of these.
+import ./car { Car }
+import ./driver
+import ./grip
+import ./step { Step }
+import ./timing { Times }
+import ./track { Shape }
+import ./units { Kmh, Squared, gravity, squared }
+
+// Even with full braking from the start, the car reaches `piece` at `speed`, which is above
+// `limit`.
+pub data Crash { piece: Size, speed: Squared, limit: Squared }
+pub type Ending = finished(Times) | too_fast(Crash)
+
+// A point is the start of a step, or the end of the last. `speeds` and `clock` have one item for
+// each point that the car reaches, and `positions` and `ceilings` for every point.
+pub type Run {
+  pub readonly car: Car,
+  pub readonly steps: List<Step>,
+  pub readonly ceilings: List<Squared>,
+  pub readonly speeds: List<Squared>,
+  pub readonly positions: List<F64>,
+  pub readonly clock: List<F64>,
+  pub readonly ending: Ending,
+}
+
+spec fn is_held(shape: Shape, car: Car, speed: Squared) -> Bool {
+  :corner(corner) = shape else return true
+  grip.holds(corner.radius, corner.banking, car.grip, speed)
+}
+
+pub fn Run.new(shapes: [Shape], car: Car, entry: Kmh) -> Run {
+  spec steps = result.steps
+  spec speeds = result.speeds
+  claim steps == step.cut(shapes, car) and speeds[0] == squared(entry)
+
+  // The car never slides off a corner, at either end of any step that it drives.
+  claim every i in 0..speeds.size - 1 {
+    shape = shapes[steps[i].piece]
+    is_held(shape, car, speeds[i]) and is_held(shape, car, speeds[i + 1])
+  }
+
+  // It never slows harder than its brakes or its tires can: u² − v² ≤ 2as.
+  claim every i in 0..speeds.size - 1 {
+    (speeds[i] - speeds[i + 1]) * 10_000_000
+      <= 2 * min(car.brakes, car.grip) * gravity * steps[i].length
+  }
+
+  // It either drives the whole section, or says that it can't. See also `too_fast_is_final`.
+  claim (result.ending is :finished(_)) == (entry <= result.fastest_entry())
+  claim if result.ending is :finished(_) { driver.is_drivable(steps, speeds) }
+  claim driver.are_ceilings(steps, result.ceilings)
+
+  road = step.cut(shapes, car)
+  ceilings = driver.find_ceilings(road)
+  trace = if squared(entry) <= ceilings[0] {
+    driver.drive(road, car, ceilings, squared(entry))
+  } else {
+    driver.skid(road, ceilings, squared(entry))
+  }
+
+  prove every i in 0..trace.size - 1 {
+    (trace[i] - trace[i + 1]) * 10_000_000 <= 2 * car.stopping() * gravity * road[i].length
+  } by {
+    step.brakes_within_reason(road[i], car, trace[i])
+  }
+
+  durations = List.filled_by(trace.size - 1, i => duration(road[i], trace[i], trace[i + 1]))
+  ending: Ending = if road.get(trace.size - 1) is some(next) {
+    :too_fast(Crash { piece: next.piece, speed: trace[trace.size - 1], limit: next.cap() })
+  } else {
+    :finished(piece_times(shapes.size, road, durations))
+  }
+
+  positions = running_totals(road.map(it => Int(it.length)), 1000.0)
+  clock = running_totals(durations, 1e9)
+  Run { car, steps: road, ceilings, speeds: trace, positions, clock, ending }
+}
+
+// When the page says that an entry is too fast, no way of driving would have got through.
+pub proof fn too_fast_is_final(shapes: [Shape], car: Car, entry: Kmh, speeds: [Squared]) {
+  spec run = Run(shapes, car, entry)
+
+  require speeds.size > 0, speeds[0] == squared(entry), run.ending is :too_fast(_)
+
+  claim not driver.is_drivable(run.steps, speeds)
+
+  driver.no_recovery_above(run.steps, run.ceilings, speeds)
+}
+
+// The nanoseconds that a step takes, at a steady acceleration.
+fn duration(step: Step, from: Squared, to: Squared) -> Int {
+  seconds = 2.0 * step.meters() / (units.to_mps(from) + units.to_mps(to))
+  (seconds * 1e9).round().to_int() else panic("the car stood still")
+}
+
+fn piece_times(count: Size, steps: [Step], durations: [Int]) -> Times {
+  var nanos = List<Size>.filled(count, 0)
+  for i, taken in durations { nanos[steps[i].piece] += taken }
+  Times(nanos)
+}
+
+fn running_totals(amounts: [Int], per_unit: F64) -> List<F64> {
+  var totals: List<F64> = [0.0], sum = 0
+  for amount in amounts {
+    sum += amount
+    totals.push(F64(sum) / per_unit)
+  }
+
+  totals
+}
+
+// The highest whole km/h at which the car can enter and still get through.
+pub fn Run.fastest_entry(self) -> Kmh { @ceilings[0].isqrt() / 10 }
+
+// The meters of straight that would have to come first, for the car to get through.
+pub fn Run.missing_run_up(self) -> Int {
+  a_meter = Step(0, 1000, none, @car)
+  max(@speeds[0] - @ceilings[0], 0).ceil_div(a_meter.braking(0))
+}
+
+pub fn Run.times(self) -> Times? {
+  :finished(times) = @ending else return none
+  times
+}
+
+pub fn Run.crash(self) -> Crash? {
+  :too_fast(crash) = @ending else return none
+  crash
+}
+
+// The last point that the car reaches.
+pub fn Run.end(self) -> Size { @speeds.size - 1 }
+
+// The point at which a piece starts. For the piece after the last, it's the end of the section.
+pub fn Run.start_of(self, piece: Size) -> Size { @steps.partition_point(it => it.piece < piece) }
+
+// The acceleration over a step in g, which is negative while the car slows.
+pub fn Run.acceleration(self, at: Size) -> F64 {
+  F64(@speeds[at + 1] - @speeds[at]) * 100.0 / (2.0 * F64(gravity) * @steps[at].meters())
+}

@@ -1,0 +1,66 @@
+import ./helpers { coupe, left, right, small_section }
+
+fn total(run: Run) -> Int { run.times()?.total else panic("it should have finished") }
+
+test "a straight at top speed takes its length over that speed" {
+  run = Run([:straight(700), :straight(35)], coupe, 252)
+  expect run.times()?.pieces == [10_000, 500] and total(run) == 10_500
+  expect run.positions[run.end()] == 735.0 and run.start_of(1) == 700
+}
+
+test "a standing start that's limited by grip takes the root of 2s / a" {
+  expect total(Run([:straight(20)], coupe, 0)) == 2019
+}
+
+test "a corner at its limit takes its arc over that speed" {
+  // 157.08 m at 22.147 m/s is 7.0925 s.
+  run = Run([:straight(100), left(50, 180)], coupe, 150)
+  expect run.times()?.pieces[1] is some(7092 | 7093)
+}
+
+test "an entry that's 1 km/h too fast is reported, with the corner that it fails at" {
+  shapes = [Shape.straight(100), left(50, 90)]
+  expect Run(shapes, coupe, 178).crash() is none
+  run = Run(shapes, coupe, 179)
+  expect run.times() is none and run.fastest_entry() == 178
+  expect run.crash() is some(Crash { piece: 1, limit: 635_688, .. })
+}
+
+test "a car can get through one corner and still be too fast for the next" {
+  run = Run([left(400, 10), right(20, 90)], coupe, 200)
+  expect run.crash()?.piece == 1
+}
+
+test "a section that starts with a corner can be too fast at once" {
+  run = Run([left(50, 90)], coupe, 80)
+  expect run.end() == 0 and run.crash()?.piece == 0 and run.fastest_entry() == 79
+}
+
+test "an empty section takes no time" { expect total(Run([], coupe, 500)) == 0 }
+
+test "the missing run-up is just enough" (drawn: [Shape], car: Car, entry: Kmh) {
+  shapes = small_section(drawn)
+  meters = track.Length.of(Run(shapes, car, entry).missing_run_up()) else return
+  expect Run([Shape.straight(meters)] + shapes, car, entry).crash() is none
+  shorter = track.Length.of(meters - 1) else return
+  expect Run([Shape.straight(shorter)] + shapes, car, entry).crash() is not none
+}
+
+// This checks the units and the rounding against the textbook's formulas, in meters and seconds.
+test "a run obeys the physics" (drawn: [Shape], car: Car, entry: Kmh) {
+  shapes = small_section(drawn)
+  run = Run(shapes, car, entry)
+  friction = F64(car.grip) / 100.0
+  for i in 0..run.end() {
+    (from, to) = (units.to_mps(run.speeds[i]), units.to_mps(run.speeds[i + 1]))
+    along = (to * to - from * from) / (2.0 * run.steps[i].meters() * 9.81)
+    expect along.is_near(run.acceleration(i), 1e-6) and -along <= F64(car.brakes) / 100.0
+    expect run.speeds[i + 1] <= squared(max(entry, car.top_speed))
+    :corner(corner) = shapes[run.steps[i].piece] else continue
+    across = max(from, to).powi(2) / (F64(corner.radius) * 9.81)
+    tilt = F64(corner.banking).to_radians()
+    sliding = across * tilt.cos() - tilt.sin()
+    expect sliding <= (friction + 0.001) * (tilt.cos() + across * tilt.sin())
+    if corner.banking == 0 { expect along.hypot(across) <= friction + 1e-9 }
+  }
+}
