@@ -43,7 +43,7 @@ test "slowing by drag isn't braking" {
 
 test "drag that takes over from the brakes doesn't cut a zone short" {
   shapes = [right(287, 5, banking: 37), left(230, 11, banking: 37), left(227, 5, banking: 37)]
-  kart = Car { name: "Kart", grip: 30, brakes: 30, power: 5, mass: 100, top_speed: 140 }
+  kart = Car { grip: 30, brakes: 30, power: 5, mass: 100, top_speed: 140 }
   run = Run(shapes, kart, min(202, Run(shapes, kart, 0).fastest_entry()))
   expect zones(run, shapes).first()?.to == run.start_of(2)
 }

@@ -1,4 +1,5 @@
 // A game car, and what its engine can do.
+import json { Json }
 import ./units { CentiG, Squared, max_kmh }
 
 pub type Kilowatts = Int where 5 <= it <= 2000
@@ -6,13 +7,14 @@ pub type Kilograms = Int where 100 <= it <= 10_000
 pub type TopSpeed = Int where 40 <= it <= max_kmh
 
 pub data Car {
-  name: Text,
   grip: CentiG,
   brakes: CentiG,
   power: Kilowatts,
   mass: Kilograms,
   top_speed: TopSpeed,
 }
+
+pub Car is Json
 
 // The hardest that the car can brake in a straight line, since brakes work through the tires.
 pub fn Car.stopping(self) -> CentiG { min(@brakes, @grip) }

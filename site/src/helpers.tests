@@ -2,14 +2,7 @@ import ./car { Car }
 import ./track { Angle, Banking, Corner, Radius, Shape }
 
 // It has 1 g of grip and of brakes, which makes answers easy to work out by hand.
-pub const coupe = Car {
-  name: "Coupe",
-  grip: 100,
-  brakes: 100,
-  power: 200,
-  mass: 1000,
-  top_speed: 252,
-}
+pub const coupe = Car { grip: 100, brakes: 100, power: 200, mass: 1000, top_speed: 252 }
 
 pub fn left(radius: Radius, angle: Angle, banking: Banking = 0) -> Shape {
   :corner(Corner { side: :left, radius, angle, banking })

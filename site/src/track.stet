@@ -1,4 +1,5 @@
 // The straights and corners that a section of track is made of.
+import json { Json }
 
 pub const max_length = 2000
 pub const min_radius = 5
@@ -16,6 +17,7 @@ pub type Banking = Int where -15 <= it <= 45
 pub type Side = left | right
 pub data Corner { side: Side, radius: Radius, angle: Angle, banking: Banking = 0 }
 pub type Shape = straight(Length) | corner(Corner)
+pub Shape is Json
 
 pub type Millimeters = Int where 400 <= it <= 5_000_000
 

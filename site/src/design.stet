@@ -1,0 +1,91 @@
+// All that the designer has entered, and the changes that he can make to it.
+import json { Json }
+import ./car { Car }
+import ./track { Corner, Length, Shape }
+import ./units { Kmh }
+
+pub const max_pieces = 20
+
+pub type PieceId = Int where 0 <= it < max_pieces
+pub data Piece { key id: PieceId, shape: Shape }
+
+pub table Seat | label: Str {
+  a            | "Car A"
+  b            | "Car B"
+}
+
+pub data Design { pieces: List<Piece>, entry: Kmh, car_a: Car, car_b: Car, is_comparing: Bool }
+  where 1 <= pieces.size <= max_pieces and have_distinct_ids(pieces)
+
+pub Design is Json
+
+fn have_distinct_ids(pieces: [Piece]) -> Bool {
+  pieces.all(piece => pieces.count(other => other.id == piece.id) == 1)
+}
+
+pub fn numbered(shapes: [Shape]) -> List<Piece> {
+  List.filled_by(shapes.size, id => Piece { id, shape: shapes[id] })
+}
+
+pub fn Design.shapes(self) -> List<Shape> { @pieces.map(piece => piece.shape) }
+
+pub fn Design.car(self, seat: Seat) -> Car {
+  if seat is :a { @car_a } else { @car_b }
+}
+
+pub fn Design.set_car(edit self, seat: Seat, car: Car) {
+  if seat is :a { @car_a = car } else { @car_b = car }
+}
+
+pub fn Design.position_of(self, id: PieceId) -> Size? { @pieces.find_where(it => it.id == id) }
+
+// The id for a new piece, or none if the section is full.
+pub fn Design.free_id(self) -> PieceId? {
+  for id in 0..max_pieces {
+    if @position_of(id) is none { return id }
+  }
+
+  none
+}
+
+// Does nothing if the section is full.
+pub fn Design.insert(edit self, position: Size, shape: Shape) {
+  id = @free_id() else return
+  @pieces.insert(position, Piece { id, shape })
+}
+
+// The last piece stays, since a section of nothing has nothing to show.
+pub fn Design.remove(edit self, id: PieceId) {
+  if @pieces.size > 1 and @position_of(id) is some(position) { _ = @pieces.remove(position) }
+}
+
+pub fn Design.reshape(edit self, id: PieceId, shape: Shape) {
+  if @position_of(id) is some(position) { @pieces[position].shape = shape }
+}
+
+// The design with more straight road at its start, or none if there's no room for that.
+pub fn Design.with_run_up(self, meters: Int) -> Design? {
+  var longer = self
+  if @pieces[0].shape is :straight(length) and Length.of(length + meters) is some(extended) {
+    longer.reshape(@pieces[0].id, :straight(extended))
+  } else {
+    if @free_id() is none { return none }
+    longer.insert(0, :straight(try Length.of(meters)))
+  }
+
+  longer
+}
+
+// Straights and corners are numbered separately, as on a circuit's map.
+pub data Name { long: Text, short: Text }
+
+pub fn names(shapes: [Shape]) -> List<Name> {
+  List.filled_by(shapes.size, i => {
+    turns = shapes[..=i].count(shape => shape is :corner(_))
+    straights = i + 1 - turns
+    match shapes[i] {
+      :corner(_) => Name { long: "Turn {turns}", short: "T{turns}" }
+      :straight(_) => Name { long: "Straight {straights}", short: "S{straights}" }
+    }
+  })
+}
