@@ -1,0 +1,48 @@
+import json
+import test_tabs { BrowserTab, css, open_tab }
+import ./car { Car }
+import ./design { Design }
+import ./helpers { coupe, left }
+import ./track { Shape }
+import ./units { Kmh }
+
+// It's slower than the coupe on a straight, at 50 m/s, and faster in a corner.
+pub const roadster = Car { grip: 200, brakes: 200, power: 200, mass: 1000, top_speed: 180 }
+
+pub fn open_design(opened: Design) -> BrowserTab {
+  tab = open_tab("/")
+  tab.store(:local, "design", json.encode(opened))
+  tab.reload()
+  tab
+}
+
+// The coupe by itself.
+pub fn solo(shapes: [Shape], entry: Kmh) -> Design {
+  Design {
+    pieces: design.numbered(shapes),
+    entry,
+    car_a: coupe,
+    car_b: roadster,
+    is_comparing: false,
+  }
+}
+
+// The coupe holds 70 m/s for 275.3 m, and brakes for 4.878 s to take the corner at 22.147 m/s.
+pub fn one_stop() -> Design { solo([:straight(500), left(50, 90)], 252) }
+
+// Both cars are at their top speed of 50 m/s, and car B has twice the grip and brakes.
+pub fn duel() -> Design {
+  Design {
+    ..solo([:straight(500), left(50, 90)], 180),
+    car_a: Car { ..coupe, top_speed: 180 },
+    is_comparing: true,
+  }
+}
+
+pub fn headlines(tab: BrowserTab) -> List<Text> { tab.texts(css(".summary dd")) }
+
+// The table, a row at a time.
+pub fn splits(tab: BrowserTab) -> List<Text> {
+  cells = tab.texts(css(".splits tbody td, .splits tbody th"))
+  cells.chunks(tab.count(css(".splits thead th"))).map(row => row.join(" | "))
+}

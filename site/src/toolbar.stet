@@ -1,0 +1,42 @@
+// The page's title, and the commands that apply to the whole design.
+import icons { Icon }
+import widgets/menus
+import ./presets { Example }
+import ./workbench
+
+pub view Toolbar() {
+  <header class="toolbar">
+    <hgroup>
+      <h1>"How Fast Through the Bend"</h1>
+      <p>"Speeds and braking points for a stretch of race track"</p>
+    </hgroup>
+    <div class="row">
+      <menus.Menu>
+        view label() { "Examples" <Icon name={icons.chevron_down}/> }
+        for example in Example.all {
+          <menus.MenuItem on.click={workbench.open(example.design())}>
+            {example.label}
+          </menus.MenuItem>
+        }
+      </menus.Menu>
+      <button
+        class="ghost icon"
+        aria-label="Undo"
+        data-tip="Undo"
+        disabled={not workbench.can_undo}
+        on.click={workbench.undo()}
+      >
+        <Icon name={icons.undo_2}/>
+      </button>
+      <button
+        class="ghost icon"
+        aria-label="Redo"
+        data-tip="Redo"
+        disabled={not workbench.can_redo}
+        on.click={workbench.redo()}
+      >
+        <Icon name={icons.redo_2}/>
+      </button>
+    </div>
+  </header>
+}
