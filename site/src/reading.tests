@@ -1,0 +1,22 @@
+import ./helpers { coupe, left }
+
+test "a reading between two points follows the motion" {
+  // From rest at 1 g, 2.5 m takes 0.714 s and ends at 25.2 km/h.
+  run = Run([:straight(20)], coupe, 0)
+  found = at(run, 2.5) else panic("the car gets there")
+  expect units.to_kmh(found.speed).to_fixed(1) == "25.2" and found.seconds.to_fixed(3) == "0.714"
+  expect meters_after(run, found.seconds).is_near(2.5, 1e-4)
+  expect at(run, 0.0)?.seconds == 0.0 and meters_after(run, 99.0) == 20.0
+}
+
+test "there's no reading past the corner that a car fails at" {
+  run = Run([:straight(10), left(50, 90)], coupe, 200)
+  expect at(run, 10.0) is not none and at(run, 10.5) is none
+  stuck = Run([left(50, 90)], coupe, 200)
+  expect at(stuck, 0.0) is none and meters_after(stuck, 0.0) == 0.0
+}
+
+test "the range of speeds is never empty" {
+  expect speed_range([Run([:straight(500), left(50, 90)], coupe, 252)]) == (70, 260)
+  expect speed_range([Run([left(50, 90)], coupe, 200)]) == (200, 210)
+}
