@@ -16,7 +16,7 @@
   --early: #ffd84d;
 }
 
-body { background: var(--night) }
+body, .page { background: var(--night) }
 
 .page { max-width: 1720px; margin: 0 auto; padding: 0 16px 32px; font-variant-numeric: tabular-nums }
 main { display: grid; grid-template-columns: minmax(0, 1fr); gap: 12px; align-content: start }

@@ -1,5 +1,6 @@
 // A calculator that turns straights and corners into speeds and braking points.
 import widgets/tooltips
+import ./map { TrackMap }
 import ./splits { Splits }
 import ./summary { Summary }
 import ./toolbar { Toolbar }
@@ -9,6 +10,7 @@ view Page() {
     <Toolbar/>
     <main>
       <Summary/>
+      <TrackMap/>
       <Splits/>
     </main>
     <tooltips.Tooltips/>

@@ -46,6 +46,12 @@ pub fn shape(piece: Shape) -> Text {
   }
 }
 
+// The first of 1, 2, 5, 10, 20, 50 and so on, at any scale, that's at least this amount.
+pub fn round_step(least: F64) -> F64 {
+  power = 10.0.pow(least.log10().floor())
+  power * ([1.0, 2.0, 5.0].first_where(factor => power * factor >= least) else 10.0)
+}
+
 // Joins names as in "a, b and c".
 pub fn listed(names: [Text]) -> Text {
   if names.size < 2 { return names.join("") }
@@ -57,4 +63,5 @@ expect kmh_above(640_000) == "80.0" and kmh_above(640_001) == "80.1"
 expect limit(none) == "none" and limit(25_000_001) == "none" and limit(25_000_000) == "500.0"
 expect seconds(12_045) == "12.045" and gap(-5) == "−0.005" and gap(0) == "0.000"
 expect signed(-0.001, 2) == "0.00" and signed(1.236, 2) == "+1.24"
+expect round_step(20.0) == 20.0 and round_step(21.0) == 50.0 and round_step(0.7) == 1.0
 expect listed(["a"]) == "a" and listed(["a", "b", "c"]) == "a, b and c"

@@ -100,7 +100,11 @@ pub fn Layout.stations(self) -> List<F64> {
 // The road between two distances, as the `points` of an SVG polyline.
 pub fn Layout.line(self, from: F64, to: F64) -> Text {
   between = @stations().filter(meters => from < meters < to)
-  points = ([from] + between + [to]).map(meters => @pose_at(meters).at)
+  @points([from] + between + [to])
+}
+
+pub fn Layout.points(self, stations: [F64]) -> Text {
+  points = stations.map(meters => @pose_at(meters).at)
   points.map(point => "{point.x.to_fixed(1)},{point.y.to_fixed(1)}").join(" ")
 }
 

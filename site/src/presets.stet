@@ -45,12 +45,12 @@ fn race(entry: Kmh, a: Model, b: Model, shapes: [Shape]) -> Design {
 pub fn Example.design(self) -> Design {
   match self {
     :quick_pair => race(170, :gt, :lightweight, [
-      :straight(300),
-      turn(:right, 90, 40),
-      turn(:left, 32, 115),
-      :straight(40),
-      turn(:right, 70, 70, banking: 6),
-      :straight(90),
+      :straight(340),
+      turn(:right, 130, 24),
+      turn(:left, 34, 105),
+      :straight(30),
+      turn(:right, 75, 95, banking: 6),
+      :straight(60),
     ])
     :hidden_hairpin => race(200, :gt, :muscle, [
       :straight(280), turn(:right, 450, 12), :straight(20), turn(:left, 28, 175), :straight(220),

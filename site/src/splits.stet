@@ -70,12 +70,7 @@ fn columns(is_comparing: Bool) -> List<data_table.Column> {
 pub view Splits() {
   live rows = List.filled_by(workbench.shapes.size, piece => piece_row(piece, workbench.shown))
     + [time_row("Total", times => times.total)]
-  live table = data_table.table(
-    @rows,
-    row => row.piece,
-    columns(workbench.current.is_comparing),
-    is_paged: false,
-  )
+  live table = data_table.table(@rows, row => row.piece, columns(workbench.current.is_comparing))
 
   <section class="panel splits">
     <header>

@@ -27,6 +27,7 @@ pub live run_b: Run? = if @current.is_comparing {
 }
 
 pub live seats: List<Seat> = if @current.is_comparing { [:a, :b] } else { [:a] }
+pub live runs = @seats.map(which => run_of(which))
 
 // The map, the braking points and the table's speeds are about one car at a time.
 pub live seat = if @current.is_comparing { @chosen_seat } else { Seat.a }

@@ -1,0 +1,169 @@
+// The section from above, colored by speed.
+import extra/zoomable { Zoomable }
+import ./figures
+import ./labels { Label }
+import ./layout { Layout, Point }
+import ./map_notes
+import ./reading
+import ./run { Run }
+import ./workbench
+import ./units
+
+// A phone gets a narrower frame, so that the labels stay large enough to read.
+var is_narrow = is_phone()
+
+fn is_phone() -> Bool { Window.matches_media("(max-width: 600px)") }
+
+task follow_window {
+  loop {
+    await Window.wait_for(["resize"])
+    @is_narrow = is_phone()
+  }
+}
+
+live layout = if @is_narrow {
+  Layout(workbench.shapes, 360.0, 320.0, 36.0)
+} else {
+  Layout(workbench.shapes, 760.0, 320.0, 54.0)
+}
+
+// The road is about 11 m wide, as far as that can be seen.
+live road_width = (11.0 * @layout.scale).clamp(9.0, 20.0)
+live range = reading.speed_range(workbench.runs)
+
+pub view TrackMap() {
+  live notes = map_notes.all(workbench.shown, workbench.zones, workbench.shapes, workbench.names)
+
+  <section class="panel map">
+    <header>
+      <h2>"Speed on the road"</h2>
+      <Legend/>
+      if workbench.current.is_comparing { <SeatSwitch/> }
+    </header>
+    <Zoomable label="Map of the section">
+      <svg
+        viewBox="0 0 {@layout.width} {@layout.height}"
+        role="img"
+        aria-label="The section, colored by {workbench.seat.label}'s speed"
+      >
+        <Road/>
+        <Paint run={workbench.shown}/>
+        <Marks run={workbench.shown}/>
+        for i, label in labels.place(@notes, @layout, @road_width) key i { <Tag label={label}/> }
+        <ScaleBar/>
+      </svg>
+    </Zoomable>
+  </section>
+}
+
+view SeatSwitch() {
+  <div class="segmented" role="group" aria-label="Car to show">
+    for seat in workbench.seats {
+      <button
+        class="small"
+        aria-label="Show {seat.label}"
+        aria-pressed={seat == workbench.seat}
+        on.click={workbench.show(seat)}
+      >
+        <span class="dot seat-{seat.name}"></span>
+        {seat.label}
+      </button>
+    }
+  </div>
+}
+
+view Legend() {
+  <p class="legend">"{@range.0}" <span class="ramp"></span> "{@range.1} km/h"</p>
+}
+
+// The bare road, with a red edge where the car brakes.
+view Road() {
+  live positions = workbench.shown.positions
+
+  <polyline
+    class="verge"
+    points={@layout.line(0.0, @layout.length())}
+    stroke-width={@road_width + 9.0}
+  />
+  for i, zone in workbench.zones key i {
+    <polyline
+      class="zone"
+      points={@layout.line(@positions[zone.from], @positions[zone.to])}
+      stroke-width={@road_width + 9.0}
+    />
+  }
+  <polyline
+    class="asphalt"
+    points={@layout.line(0.0, @layout.length())}
+    stroke-width={@road_width + 3.0}
+  />
+}
+
+// Each stroke overlaps the next, so that no seam shows. The style sheet turns `--heat` into a
+// color.
+view Paint(run: Run) {
+  live stations = @layout.stations().filter(meters => meters <= reading.reach(run) + 1e-6)
+
+  <g class="paint" stroke-width={@road_width}>
+    for i in 1..@stations.size {
+      here = reading.at(run, (@stations[i - 1] + @stations[i]) / 2.0) else continue
+      heat = (units.to_kmh(here.speed) - F64(@range.0)) / F64(@range.1 - @range.0)
+      <polyline
+        points={@layout.points(@stations[i - 1..min(i + 2, @stations.size)])}
+        style.--heat={heat.round_to(3)}
+      />
+    }
+  </g>
+}
+
+view Marks(run: Run) {
+  for piece in 1..workbench.shapes.size {
+    <Across kind="joint" meters={@layout.span_of(piece).0} overhang={0.0}/>
+  }
+  <Across kind="gate" meters={0.0} overhang={6.0}/>
+  <Across kind="gate" meters={@layout.length()} overhang={6.0}/>
+  for i, zone in workbench.zones key i {
+    <Across kind="brake" meters={run.positions[zone.from]} overhang={9.0}/>
+  }
+  if run.crash() is not none {
+    at = @layout.pose_at(reading.reach(run)).at
+    <g class="crash" transform="translate({at.x} {at.y})">
+      <circle r="12"/>
+      <path d="M-5 -5L5 5M-5 5L5 -5"/>
+    </g>
+  }
+}
+
+// A line across the road.
+view Across(kind: Literal, meters: F64, overhang: F64) {
+  pose = @layout.pose_at(meters)
+  (a, b) = (pose.beside(@road_width / 2.0 + overhang), pose.beside(-@road_width / 2.0 - overhang))
+
+  <line class={kind} x1={a.x} y1={a.y} x2={b.x} y2={b.y}/>
+}
+
+view Tag(label: Label) {
+  (x, y) = (label.center.x, label.center.y)
+
+  <g class="tag" data-kind={label.note.kind}>
+    <line x1={label.anchor.x} y1={label.anchor.y} x2={x} y2={y}/>
+    <rect
+      x={x - label.width / 2.0}
+      y={y - labels.height / 2.0}
+      width={label.width}
+      height={labels.height}
+      rx="6"
+    />
+    <text x={x} y={y - 3.0}>{label.note.title}</text>
+    <text x={x} y={y + 11.0} class="detail">{label.note.detail}</text>
+  </g>
+}
+
+view ScaleBar() {
+  meters = figures.round_step(50.0 / @layout.scale)
+
+  <g class="scale" transform="translate(8 {@layout.height - 8.0})">
+    <path d="M0 -4V0H{meters * @layout.scale}V-4"/>
+    <text x="5" y="-5">{figures.meters(meters)}</text>
+  </g>
+}

@@ -1,0 +1,47 @@
+import test_tabs { BrowserTab, css }
+import ./design { Design }
+import ./page_helpers { duel, one_stop, open_design }
+
+with test_tabs
+
+fn tags(tab: BrowserTab) -> List<Text> {
+  tab.texts(css(".tag text")).chunks(2).map(lines => lines.join(": "))
+}
+
+fn heat(tab: BrowserTab, stroke: Str) -> Text {
+  tab.attribute(css(".paint polyline:{stroke}"), "style") else ""
+}
+
+test "the map gives the braking point, and the speeds in, through and out" {
+  tab = open_design(one_stop())
+  expect tags(tab) == ["Brake: 225 m to T1", "Turn 1: min 79.7", "In: 252.0 km/h", "Out: 79.7 km/h"]
+}
+
+test "the road is painted by where its speed falls in the legend" {
+  tab = open_design(one_stop())
+  expect tab.texts(css(".map .legend")) == ["70 260 km/h"]
+
+  // 252 and 79.73 km/h are these shares of the way from 70 to 260.
+  expect heat(tab, "first-child").contains("0.958") and heat(tab, "last-child").contains("0.051")
+}
+
+test "the braking mark is drawn at the braking point" {
+  // The section is 550 m wide, which is drawn 652 wide, starting from 54. The mark is at 275 m.
+  tab = open_design(one_stop())
+  x = tab.attribute(css("line.brake"), "x1")?.to_float() else 0.0
+  expect x.is_near(380.0, 0.01)
+}
+
+test "the map can show the second car" {
+  tab = open_design(duel())
+  expect tags(tab)[..2] == ["Brake: 103 m to T1", "Turn 1: min 79.7"]
+  tab.click("Show Car B")
+  expect tags(tab)[..2] == ["Brake: 39 m to T1", "Turn 1: min 112.7"]
+}
+
+test "the map marks where a car that's too fast leaves the road" {
+  // After 500 m of braking from 400 km/h, v² = 12345.7 − 9810.
+  tab = open_design(Design { ..one_stop(), entry: 400 })
+  expect tags(tab) == ["Too fast: 181.3 km/h", "Turn 1: limit 79.7", "In: 400.0 km/h"]
+  expect tab.count(css("g.crash")) == 1
+}

@@ -1,0 +1,60 @@
+// What the map says beside the road.
+import ./braking { Zone }
+import ./design { Name }
+import ./figures
+import ./labels { Note }
+import ./reading
+import ./run { Run }
+import ./track { Shape }
+
+pub fn all(run: Run, zones: [Zone], shapes: [Shape], names: [Name]) -> List<Note> {
+  var notes = List<Note>()
+  if run.crash() is some(crash) {
+    detail = "{figures.kmh_above(crash.speed)} km/h"
+    notes.push(Note {
+      kind: :crash,
+      title: "Too fast",
+      detail,
+      meters: reading.reach(run),
+      side: -1.0,
+    })
+  }
+
+  for zone in zones {
+    detail = "{figures.meters(zone.meters(run))} to {names[zone.target].short}"
+    notes.push(Note {
+      kind: :brake,
+      title: "Brake",
+      detail,
+      meters: run.positions[zone.from],
+      side: -1.0,
+    })
+  }
+
+  for piece, shape in shapes {
+    :corner(corner) = shape else continue
+    notes.push(turn(run, piece, names[piece], if corner.side is :left { 1.0 } else { -1.0 }))
+  }
+
+  notes.push(gate("In", run, 0))
+  if run.crash() is none { notes.push(gate("Out", run, run.end())) }
+  notes
+}
+
+// A turn's label gives the lowest speed in it, or its limit if the car doesn't get through it.
+fn turn(run: Run, piece: Size, name: Name, side: F64) -> Note {
+  (from, to) = (run.start_of(piece), run.start_of(piece + 1))
+  detail = if to <= run.end() and run.speeds[from..=to].min() is some(lowest) {
+    "min {figures.kmh(lowest)}"
+  } else {
+    "limit {figures.limit(run.steps[from].limit)}"
+  }
+
+  meters = (run.positions[from] + run.positions[to]) / 2.0
+  Note { kind: :turn, title: name.long, detail, meters, side }
+}
+
+fn gate(title: Str, run: Run, point: Size) -> Note {
+  detail = "{figures.kmh(run.speeds[point])} km/h"
+  Note { kind: :gate, title, detail, meters: run.positions[point], side: 1.0 }
+}
