@@ -4,6 +4,7 @@ import ./map { TrackMap }
 import ./splits { Splits }
 import ./summary { Summary }
 import ./toolbar { Toolbar }
+import ./traces { Traces }
 
 view Page() {
   <div class="page dark">
@@ -11,6 +12,7 @@ view Page() {
     <main>
       <Summary/>
       <TrackMap/>
+      <Traces/>
       <Splits/>
     </main>
     <tooltips.Tooltips/>

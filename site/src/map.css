@@ -14,6 +14,7 @@ polyline { fill: none; stroke-linejoin: round }
 line.gate { stroke: white; stroke-width: 4; stroke-dasharray: 3.2 }
 .brake { stroke: var(--stop); stroke-width: 3.5; stroke-linecap: round }
 .crash { fill: var(--stop); stroke: white; stroke-width: 2.5; stroke-linecap: round }
+.racer { fill: var(--seat); stroke: var(--night); stroke-width: 1.5; stroke-linejoin: round }
 
 .tag { --edge: #3b475c; --ink: var(--foreground); pointer-events: none }
 .tag[data-kind="brake"], .tag[data-kind="crash"] { --edge: var(--stop); --ink: #ff97a2 }

@@ -1,5 +1,7 @@
 // The section from above, colored by speed.
 import extra/zoomable { Zoomable }
+import ./cursor
+import ./design { Seat }
 import ./figures
 import ./labels { Label }
 import ./layout { Layout, Point }
@@ -31,6 +33,11 @@ live layout = if @is_narrow {
 live road_width = (11.0 * @layout.scale).clamp(9.0, 20.0)
 live range = reading.speed_range(workbench.runs)
 
+fn meters_under(pointer: PointerEvent) -> F64? {
+  per_pixel = @layout.width / pointer.width
+  @layout.nearest(Point { x: pointer.x * per_pixel, y: pointer.y * per_pixel }, @road_width + 6.0)
+}
+
 pub view TrackMap() {
   live notes = map_notes.all(workbench.shown, workbench.zones, workbench.shapes, workbench.names)
 
@@ -44,12 +51,14 @@ pub view TrackMap() {
       <svg
         viewBox="0 0 {@layout.width} {@layout.height}"
         role="img"
+        on.pointermove={if meters_under(event) is some(meters) { cursor.hover(meters) }}
         aria-label="The section, colored by {workbench.seat.label}'s speed"
       >
         <Road/>
         <Paint run={workbench.shown}/>
         <Marks run={workbench.shown}/>
         for i, label in labels.place(@notes, @layout, @road_width) key i { <Tag label={label}/> }
+        for seat in workbench.seats.reversed() { <Racer seat={seat}/> }
         <ScaleBar/>
       </svg>
     </Zoomable>
@@ -140,6 +149,19 @@ view Across(kind: Literal, meters: F64, overhang: F64) {
   (a, b) = (pose.beside(@road_width / 2.0 + overhang), pose.beside(-@road_width / 2.0 - overhang))
 
   <line class={kind} x1={a.x} y1={a.y} x2={b.x} y2={b.y}/>
+}
+
+// The cars keep to their own sides of the road, so that neither hides the other.
+view Racer(seat: Seat) {
+  pose = @layout.pose_at(cursor.position_of(seat))
+  lane = if not workbench.current.is_comparing { 0.0 } else if seat is :a { -4.5 } else { 4.5 }
+  at = pose.beside(lane)
+
+  <path
+    class="racer seat-{seat.name}"
+    d="M8 0L4 -4H-8V4H4Z"
+    transform="translate({at.x.round_to(1)} {at.y.round_to(1)}) rotate({pose.heading.to_degrees().round_to(1)})"
+  />
 }
 
 view Tag(label: Label) {

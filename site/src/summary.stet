@@ -17,7 +17,7 @@ pub view Summary() {
     }
     <div>
       <dt>"Section"</dt>
-      <dd>{figures.meters(F64(workbench.shapes.sum(shape => shape.length())) / 1000.0)}</dd>
+      <dd>{figures.meters(workbench.length)}</dd>
       <dd>"Entered at {workbench.current.entry} km/h"</dd>
     </div>
   </dl>

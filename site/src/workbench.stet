@@ -28,6 +28,7 @@ pub live run_b: Run? = if @current.is_comparing {
 
 pub live seats: List<Seat> = if @current.is_comparing { [:a, :b] } else { [:a] }
 pub live runs = @seats.map(which => run_of(which))
+pub live length = @run_a.positions[@run_a.steps.size]
 
 // The map, the braking points and the table's speeds are about one car at a time.
 pub live seat = if @current.is_comparing { @chosen_seat } else { Seat.a }
@@ -45,6 +46,10 @@ pub live can_redo = @history.can_redo()
 
 pub fn run_of(which: Seat) -> Run {
   if which is :b and @run_b is some(run) { run } else { @run_a }
+}
+
+pub fn span_of(piece: Size) -> (F64, F64) {
+  (@run_a.positions[@run_a.start_of(piece)], @run_a.positions[@run_a.start_of(piece + 1)])
 }
 
 pub fn show(which: Seat) { @chosen_seat = which }

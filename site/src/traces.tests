@@ -1,0 +1,87 @@
+import test_tabs { BrowserTab, css, wait }
+import ./design { Design }
+import ./page_helpers { duel, one_stop, open_design }
+
+with test_tabs
+
+const slider = "Distance along the section"
+
+fn points(tab: BrowserTab, selector: Str) -> List<Text> {
+  (tab.attribute(css(selector), "points") else "").split(' ').list().map(point => "{point}")
+}
+
+fn readout(tab: BrowserTab) -> List<Text> { tab.texts(css(".readout span")) }
+
+test "the speed and braking traces are drawn from the run" {
+  tab = open_design(one_stop())
+  speed = points(tab, ".speed .line")
+  expect speed.has("0,252") and speed.has("275,252") and speed.has("500,79.73")
+  expect tab.attribute(css(".speed .limit"), "y1") == "79.73"
+  pedals = points(tab, ".pedals .line")
+  expect pedals.has("100,0") and pedals.has("400,-1") and pedals.has("578.54,0")
+  expect points(tab, ".pedals .stop").has("400,-1") and points(tab, ".pedals .go").has("400,0")
+  expect tab.count(css(".gap")) == 0
+}
+
+test "the gap trace ends at the total, above each piece's share" {
+  tab = open_design(duel())
+  gap = points(tab, ".gap .line")
+  expect gap.has("300,0") and gap.has("500,-0.613") and gap.last() == "578.54,-1.652"
+  expect tab.texts(css(".gaps span")) == ["−0.613", "−1.039"]
+  expect points(tab, ".speed .seat-b").has("500,112.755")
+  tab.click("Show Car B")
+  expect tab.attribute(css(".speed .limit"), "y1") == "112.755"
+  expect tab.attribute(css(".pedals .limit"), "y1") == "-2"
+}
+
+test "a car that's too fast has no trace in the corner" {
+  tab = open_design(Design { ..one_stop(), entry: 400 })
+  expect points(tab, ".speed .doomed").last()?.starts_with("500,181.2") == true
+  tab.type(slider, "520")
+  expect readout(tab) == ["At 520 m", "Car A: off the road"]
+}
+
+test "the readout follows the slider, and the pointer" {
+  // 50 m before the corner, A's v² is 490.5 + 981, and B hasn't braked yet.
+  tab = open_design(duel())
+  tab.type(slider, "450")
+  expect readout(tab) == ["At 450 m", "Car A: 138.0 km/h, −1.00 g", "Car B: 180.0 km/h, 0.00 g"]
+  tab.hover(css(".speed svg"))
+  expect readout(tab)[0] == "At 289 m"
+}
+
+test "the replay runs in real time, pauses, stops at the end and starts over" {
+  tab = open_design(one_stop())
+  tab.set_frame_rate(10)
+  tab.click("Replay")
+  wait(2s)
+  tab.click("Pause")
+  paused = tab.value(slider).to_int() else 0
+  expect 126 <= paused <= 140  // That's 2 s at 70 m/s, less a frame or two.
+  wait(1s)
+  expect tab.value(slider) == "{paused}"
+  tab.click("Replay")
+  wait(11s)
+  expect readout(tab)[0] == "At 579 m"
+  tab.click("Replay")
+  expect readout(tab)[0] == "At 0 m"
+}
+
+test "the other car is drawn where it is at the same moment" {
+  // When B reaches the corner at 10.178 s, A is 0.613 s and 15.4 m short of it.
+  tab = open_design(duel())
+  tab.click("Show Car B")
+  tab.type(slider, "500")
+  expect tab.attribute(css(".racer.seat-b"), "transform")?.starts_with("translate(646.7 ") == true
+  expect tab.attribute(css(".racer.seat-a"), "transform")?.starts_with("translate(628.4 ") == true
+}
+
+test "the cursor stays on a section that gets shorter during a replay" {
+  tab = open_design(one_stop())
+  tab.type(slider, "400")
+  tab.click("Replay")
+  tab.click("Examples")
+  tab.click("One straight, to start afresh")
+  wait(1s)
+  expect readout(tab)[0] == "At 200 m" and tab.is_visible("Replay")
+}
