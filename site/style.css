@@ -20,6 +20,11 @@ body, .page { background: var(--night) }
 
 .page { max-width: 1720px; margin: 0 auto; padding: 0 16px 32px; font-variant-numeric: tabular-nums }
 main { display: grid; grid-template-columns: minmax(0, 1fr); gap: 12px; align-content: start }
+.overview { display: grid; grid-template-columns: minmax(0, 1fr); gap: 12px }
+
+@media screen and (min-width: 1240px) {
+  .overview { grid-template-columns: minmax(0, 1fr) 290px }
+}
 
 .panel { background: var(--panel); border: 1px solid var(--line); border-radius: 12px; padding: 12px 16px }
 .panel > header { display: flex; flex-wrap: wrap; align-items: center; gap: 4px 14px; margin-bottom: 8px }

@@ -1,5 +1,6 @@
 // A calculator that turns straights and corners into speeds and braking points.
 import widgets/tooltips
+import ./findings { Findings }
 import ./map { TrackMap }
 import ./splits { Splits }
 import ./summary { Summary }
@@ -11,7 +12,7 @@ view Page() {
     <Toolbar/>
     <main>
       <Summary/>
-      <TrackMap/>
+      <div class="overview"><TrackMap/><Findings/></div>
       <Traces/>
       <Splits/>
     </main>

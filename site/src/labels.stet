@@ -1,7 +1,7 @@
 // Finds room on the map for its labels, off the road and clear of each other.
 import ./layout { Layout, Point, Pose }
 
-pub type Kind = turn | brake | gate | crash
+pub type Kind = turn | brake | early | gate | crash
 
 // `side` is 1 for a label that would rather be on the driver's right, and -1 for his left.
 pub data Note { kind: Kind, title: Text, detail: Text, meters: F64, side: F64 }

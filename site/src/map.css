@@ -9,15 +9,18 @@ polyline { fill: none; stroke-linejoin: round }
 
 .verge { stroke: #323c4e }
 .zone { stroke: var(--stop) }
+.zone.early { stroke: var(--early) }
 .asphalt { stroke: #1b2230 }
 .joint { stroke: var(--night); stroke-width: 1.5 }
 line.gate { stroke: white; stroke-width: 4; stroke-dasharray: 3.2 }
 .brake { stroke: var(--stop); stroke-width: 3.5; stroke-linecap: round }
+.brake.early { stroke: var(--early) }
 .crash { fill: var(--stop); stroke: white; stroke-width: 2.5; stroke-linecap: round }
 .racer { fill: var(--seat); stroke: var(--night); stroke-width: 1.5; stroke-linejoin: round }
 
 .tag { --edge: #3b475c; --ink: var(--foreground); pointer-events: none }
 .tag[data-kind="brake"], .tag[data-kind="crash"] { --edge: var(--stop); --ink: #ff97a2 }
+.tag[data-kind="early"] { --edge: var(--early); --ink: var(--early) }
 .tag line { stroke: var(--edge) }
 .tag rect { fill: var(--night); stroke: var(--edge) }
 .tag text { fill: var(--ink); font-size: 12px; font-weight: 700; text-anchor: middle }

@@ -97,6 +97,7 @@ view Road() {
   for i, zone in workbench.zones key i {
     <polyline
       class="zone"
+      class.early={not zone.through.is_empty()}
       points={@layout.line(@positions[zone.from], @positions[zone.to])}
       stroke-width={@road_width + 9.0}
     />
@@ -132,7 +133,11 @@ view Marks(run: Run) {
   <Across kind="gate" meters={0.0} overhang={6.0}/>
   <Across kind="gate" meters={@layout.length()} overhang={6.0}/>
   for i, zone in workbench.zones key i {
-    <Across kind="brake" meters={run.positions[zone.from]} overhang={9.0}/>
+    <Across
+      kind={if zone.through.is_empty() { "brake" } else { "brake early" }}
+      meters={run.positions[zone.from]}
+      overhang={9.0}
+    />
   }
   if run.crash() is not none {
     at = @layout.pose_at(reading.reach(run)).at

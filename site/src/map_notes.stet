@@ -20,17 +20,7 @@ pub fn all(run: Run, zones: [Zone], shapes: [Shape], names: [Name]) -> List<Note
     })
   }
 
-  for zone in zones {
-    detail = "{figures.meters(zone.meters(run))} to {names[zone.target].short}"
-    notes.push(Note {
-      kind: :brake,
-      title: "Brake",
-      detail,
-      meters: run.positions[zone.from],
-      side: -1.0,
-    })
-  }
-
+  for zone in zones { notes.push(braking_point(run, zone, names[zone.target])) }
   for piece, shape in shapes {
     :corner(corner) = shape else continue
     notes.push(turn(run, piece, names[piece], if corner.side is :left { 1.0 } else { -1.0 }))
@@ -39,6 +29,17 @@ pub fn all(run: Run, zones: [Zone], shapes: [Shape], names: [Name]) -> List<Note
   notes.push(gate("In", run, 0))
   if run.crash() is none { notes.push(gate("Out", run, run.end())) }
   notes
+}
+
+fn braking_point(run: Run, zone: Zone, target: Name) -> Note {
+  is_early = not zone.through.is_empty()
+  Note {
+    kind: if is_early { :early } else { :brake },
+    title: if is_early { "Brake early" } else { "Brake" },
+    detail: "{figures.meters(zone.meters(run))} to {target.short}",
+    meters: run.positions[zone.from],
+    side: -1.0,
+  }
 }
 
 // A turn's label gives the lowest speed in it, or its limit if the car doesn't get through it.

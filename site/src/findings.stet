@@ -1,0 +1,94 @@
+// Says in words where the car brakes and why, or that it came in too fast.
+import icons { Icon }
+import ./braking { Zone }
+import ./design { Design, Seat }
+import ./figures
+import ./run { Crash, Run }
+import ./workbench
+
+pub view Findings() {
+  <section class="panel findings">
+    <header><h2>"Braking points"</h2><p>{workbench.seat.label}</p></header>
+    <div class="cards">
+      for seat in workbench.seats {
+        if workbench.run_of(seat).crash() is some(crash) { <TooFast seat={seat} crash={crash}/> }
+      }
+      for i, zone in workbench.zones key i { <BrakingPoint zone={zone} run={workbench.shown}/> }
+      if workbench.zones.is_empty() and workbench.shown.crash() is none {
+        <p class="muted">
+          "{workbench.seat.label} never has to brake here. For a braking zone, put a tighter corner after a longer straight."
+        </p>
+      }
+    </div>
+  </section>
+}
+
+fn name_of(piece: Size) -> Text { workbench.names[piece].long }
+
+view TooFast(seat: Seat, crash: Crash) {
+  live run = workbench.run_of(seat)
+  live entry = @run.fastest_entry()
+  live run_up = @run.missing_run_up()
+
+  <article class="too-fast" role="alert">
+    <h3><Icon name={icons.triangle_alert}/>"{seat.label} enters too fast to recover"</h3>
+    <p>{explain_crash(@run, crash)}</p>
+    <div class="row">
+      <button
+        class="small"
+        on.click={workbench.replace_with(Design { ..workbench.current, entry: @entry })}
+      >
+        "Enter at {@entry} km/h"
+      </button>
+      if workbench.current.with_run_up(@run_up) is some(longer) {
+        <button class="small" on.click={workbench.replace_with(longer)}>
+          "Add {@run_up} m of run-up"
+        </button>
+      }
+    </div>
+  </article>
+}
+
+fn explain_crash(run: Run, crash: Crash) -> Text {
+  how = if run.end() == 0 {
+    "It starts in"
+  } else {
+    "Even braking as hard as it can from the start, it reaches"
+  }
+
+  speeds =
+    "at {figures.kmh_above(crash.speed)} km/h, where its grip holds {figures.kmh(crash.limit)}"
+  "{how} {name_of(crash.piece)} {speeds}."
+}
+
+view BrakingPoint(zone: Zone, run: Run) {
+  <article class.early={not zone.through.is_empty()}>
+    <h3>"Brake {figures.meters(zone.meters(run))} before {name_of(zone.target)}"</h3>
+    <p>{describe(zone, run)}</p>
+    if not zone.through.is_empty() {
+      earlier = figures.listed(zone.through.map(piece => name_of(piece)))
+      <p class="why">
+        <strong>"{name_of(zone.target)} forces braking before {earlier}."</strong>
+        " {without_target(zone, run)}"
+      </p>
+    }
+  </article>
+}
+
+fn describe(zone: Zone, run: Run) -> Text {
+  place = "At {figures.meters(run.positions[zone.from])}, on {name_of(run.steps[zone.from].piece)}."
+  speeds = "From {figures.kmh(run.speeds[zone.from])} to {figures.kmh(run.speeds[zone.to])} km/h"
+  seconds = run.clock[zone.to] - run.clock[zone.from]
+  "{place} {speeds} in {seconds.to_fixed(2)} s, at up to {zone.peak(run).to_fixed(2)} g."
+}
+
+fn without_target(zone: Zone, run: Run) -> Text {
+  later =
+    zone.start_without_target(run) else return "Without it, the car wouldn't brake here at all."
+  if later == zone.from {
+    return "Without it, braking would start within a meter of here anyway."
+  }
+
+  wait = run.positions[later] - run.positions[zone.from]
+  "Without it, braking could wait another {figures.meters(wait)}."
+}

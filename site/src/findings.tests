@@ -1,0 +1,61 @@
+import test_tabs { BrowserTab, css }
+import ./design { Design }
+import ./helpers { left, right }
+import ./page_helpers { duel, one_stop, open_design, solo }
+
+with test_tabs
+
+fn findings(tab: BrowserTab) -> List<Text> { tab.texts(css(".cards h3, .cards p")) }
+
+test "a braking point has its place, its speeds and its force" {
+  expect findings(open_design(one_stop())) == [
+    "Brake 225 m before Turn 1",
+    "At 275 m, on Straight 1. From 252.0 to 79.7 km/h in 4.88 s, at up to 1.00 g.",
+  ]
+}
+
+test "it says how much earlier a later corner makes the car brake" {
+  // braking.tests works out that braking moves from 350 m to 293 m.
+  tab = open_design(solo([:straight(500), left(200, 10), right(20, 90)], 252))
+  expect findings(tab)[0] == "Brake 242 m before Turn 2"
+  expect findings(tab)[2]
+    == "Turn 2 forces braking before Turn 1. Without it, braking could wait another 57 m."
+  expect tab.count(css(".map .zone.early")) == 1
+}
+
+test "it says when the earlier corners need no braking of their own" {
+  tab = open_design(solo([:straight(500), left(1000, 5), right(900, 5), right(20, 90)], 252))
+  expect findings(tab)[2]
+    == "Turn 3 forces braking before Turn 1 and Turn 2. Without it, the car wouldn't brake here at all."
+}
+
+test "a section with no braking says so" {
+  expect findings(open_design(solo([:straight(500)], 100)))[0]
+    .starts_with("Car A never has to brake")
+}
+
+test "an entry that's too fast is reported, and either remedy works" {
+  // From 400 km/h, the stop takes (12345.7 − 490.5) / 19.62 = 604.2 m.
+  tab = open_design(Design { ..one_stop(), entry: 400 })
+  expect findings(tab) == [
+    "Car A enters too fast to recover",
+    "Even braking as hard as it can from the start, it reaches Turn 1 at 181.3 km/h, where its grip holds 79.7.",
+  ]
+  tab.click("Add 105 m of run-up")
+  expect findings(tab)[0].starts_with("Brake 60") and tab.count(css(".too-fast")) == 0
+  tab.click("Undo")
+  tab.click("Enter at 365 km/h")
+  expect tab.is_visible("Entered at 365 km/h") and tab.count(css(".too-fast")) == 0
+}
+
+test "a car that isn't being shown is still reported" {
+  tab = open_design(Design { ..duel(), entry: 400 })
+  tab.click("Show Car B")
+  expect findings(tab)[0] == "Car A enters too fast to recover"
+  expect findings(tab)[2].starts_with("Brake ")
+}
+
+test "a section can be too fast from its very start" {
+  tab = open_design(solo([left(50, 90)], 80))
+  expect findings(tab)[1] == "It starts in Turn 1 at 80.0 km/h, where its grip holds 79.7."
+}
