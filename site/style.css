@@ -22,8 +22,17 @@ body, .page { background: var(--night) }
 main { display: grid; grid-template-columns: minmax(0, 1fr); gap: 12px; align-content: start }
 .overview { display: grid; grid-template-columns: minmax(0, 1fr); gap: 12px }
 
+/* On a narrow screen, the fields come just under the map that they change. */
+.sidebar, .traces, .splits { order: 1 }
+
+@media screen and (min-width: 900px) {
+  main { grid-template-columns: 340px minmax(0, 1fr) }
+  main > * { grid-column: 2 }
+  .sidebar { grid-area: 1 / 1 / 5; align-self: start; position: sticky; top: 12px; max-height: calc(100dvh - 24px); overflow-y: auto }
+}
+
 @media screen and (min-width: 1240px) {
-  .overview { grid-template-columns: minmax(0, 1fr) 290px }
+  .overview { grid-template-columns: minmax(0, 1fr) 280px }
 }
 
 .panel { background: var(--panel); border: 1px solid var(--line); border-radius: 12px; padding: 12px 16px }
@@ -39,3 +48,9 @@ h2 { margin: 0; font-size: 15px }
 
 .splits table { --row-background: var(--panel) }
 .splits tbody tr:has(.total) { font-weight: 700 }
+
+.hint { margin: 0; color: var(--muted-foreground); font-size: 12.5px; line-height: 1.45 }
+.sidebar .stack { --gap: 10px }
+.pieces { display: grid; grid-template-columns: minmax(0, 1fr); gap: 4px }
+.pieces > li { display: flex; align-items: start; gap: 2px; padding: 2px 8px 2px 4px; border: 1px solid transparent; border-radius: 8px; background: #1a202d }
+.pieces > li:has(.open) { border-color: var(--primary-text) }

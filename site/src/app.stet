@@ -2,6 +2,7 @@
 import widgets/tooltips
 import ./findings { Findings }
 import ./map { TrackMap }
+import ./sidebar { Sidebar }
 import ./splits { Splits }
 import ./summary { Summary }
 import ./toolbar { Toolbar }
@@ -11,6 +12,7 @@ view Page() {
   <div class="page dark">
     <Toolbar/>
     <main>
+      <Sidebar/>
       <Summary/>
       <div class="overview"><TrackMap/><Findings/></div>
       <Traces/>

@@ -1,7 +1,7 @@
 // All that the designer has entered, and the changes that he can make to it.
 import json { Json }
 import ./car { Car }
-import ./track { Corner, Length, Shape }
+import ./track { Banking, Corner, Radius, Side, Corner, Length, Shape }
 import ./units { Kmh }
 
 pub const max_pieces = 20
@@ -61,6 +61,21 @@ pub fn Design.remove(edit self, id: PieceId) {
 
 pub fn Design.reshape(edit self, id: PieceId, shape: Shape) {
   if @position_of(id) is some(position) { @pieces[position].shape = shape }
+}
+
+pub fn Design.move(edit self, id: PieceId, to: Size) {
+  from = @position_of(id) else return
+  var pieces = copy @pieces
+  piece = pieces.remove(from)
+  pieces.insert(min(to, pieces.size), piece)
+  @pieces = pieces
+}
+
+// A corner to add at the end. It bends the other way from the last, so the road doesn't curl up.
+pub fn Design.next_corner(self, radius: Radius, banking: Banking) -> Shape {
+  last = @pieces.last_where(piece => piece.shape is :corner(_))?.shape
+  side: Side = if last is some(:corner(Corner { side: :right, .. })) { :left } else { :right }
+  :corner(Corner { side, radius, angle: 60, banking })
 }
 
 // The design with more straight road at its start, or none if there's no room for that.

@@ -76,8 +76,12 @@ pub fn Layout.length(self) -> F64 { @pieces[@pieces.size - 1].to }
 
 pub fn Layout.span_of(self, piece: Size) -> (F64, F64) { (@pieces[piece].from, @pieces[piece].to) }
 
+pub fn Layout.piece_at(self, meters: F64) -> Size {
+  min(@pieces.partition_point(it => it.to < meters), @pieces.size - 1)
+}
+
 pub fn Layout.pose_at(self, meters: F64) -> Pose {
-  piece = @pieces[min(@pieces.partition_point(it => it.to < meters), @pieces.size - 1)]
+  piece = @pieces[@piece_at(meters)]
   pose = piece.start.follow(piece.shape, meters - piece.from)
   at = Point { x: @origin.x + pose.at.x * @scale, y: @origin.y + pose.at.y * @scale }
   Pose { at, heading: pose.heading }

@@ -38,6 +38,11 @@ fn meters_under(pointer: PointerEvent) -> F64? {
   @layout.nearest(Point { x: pointer.x * per_pixel, y: pointer.y * per_pixel }, @road_width + 6.0)
 }
 
+fn pick(pointer: PointerEvent) {
+  meters = meters_under(pointer) else return
+  workbench.select(workbench.current.pieces[@layout.piece_at(meters)].id)
+}
+
 pub view TrackMap() {
   live notes = map_notes.all(workbench.shown, workbench.zones, workbench.shapes, workbench.names)
 
@@ -51,6 +56,7 @@ pub view TrackMap() {
       <svg
         viewBox="0 0 {@layout.width} {@layout.height}"
         role="img"
+        on.click={pick(event)}
         on.pointermove={if meters_under(event) is some(meters) { cursor.hover(meters) }}
         aria-label="The section, colored by {workbench.seat.label}'s speed"
       >
@@ -89,6 +95,10 @@ view Legend() {
 view Road() {
   live positions = workbench.shown.positions
 
+  if workbench.selected is some(piece) {
+    (from, to) = @layout.span_of(piece)
+    <polyline class="halo" points={@layout.line(from, to)} stroke-width={@road_width + 24.0}/>
+  }
   <polyline
     class="verge"
     points={@layout.line(0.0, @layout.length())}

@@ -46,3 +46,8 @@ pub fn splits(tab: BrowserTab) -> List<Text> {
   cells = tab.texts(css(".splits tbody td, .splits tbody th"))
   cells.chunks(tab.count(css(".splits thead th"))).map(row => row.join(" | "))
 }
+
+pub fn enter(tab: BrowserTab, field: Str, text: Str) {
+  tab.type(field, text)
+  tab.press("enter")
+}

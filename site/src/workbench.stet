@@ -11,6 +11,7 @@ var history = undo.History<Design>.new()
 live store =
   storage.slot("design", Example.quick_pair.design(), on.outside_change: @history.clear())
 
+var is_amending = false
 var chosen_seat = Seat.a
 var chosen_piece: PieceId? = none
 
@@ -58,8 +59,23 @@ pub fn select(id: PieceId?) { @chosen_piece = id }
 
 pub fn replace_with(next: Design) {
   if next == @current { return }
-  @history.record(@current)
+
+  // Straight after an Undo, there's no step left to amend.
+  if not @is_amending or @history.can_redo() { @history.record(@current) }
   @store.set(next)
+}
+
+pub fn change(make: fn(edit Design)) {
+  var next = copy @current
+  make(edit next)
+  replace_with(next)
+}
+
+// Makes a change as part of the latest step, so that one Undo takes back both.
+pub fn amend(make: fn()) {
+  @is_amending = true
+  make()
+  @is_amending = false
 }
 
 pub fn open(next: Design) {
