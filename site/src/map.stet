@@ -9,6 +9,7 @@ import ./map_notes
 import ./reading
 import ./run { Run }
 import ./workbench
+import ./sidebar
 import ./units
 
 // A phone gets a narrower frame, so that the labels stay large enough to read.
@@ -40,7 +41,7 @@ fn meters_under(pointer: PointerEvent) -> F64? {
 
 fn pick(pointer: PointerEvent) {
   meters = meters_under(pointer) else return
-  workbench.select(workbench.current.pieces[@layout.piece_at(meters)].id)
+  sidebar.edit_piece(workbench.current.pieces[@layout.piece_at(meters)].id)
 }
 
 pub view TrackMap() {

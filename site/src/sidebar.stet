@@ -1,6 +1,38 @@
 // The panel where the design is entered.
+import widgets/tabs
+import ./car_editor { CarEditor }
+import ./design { PieceId }
 import ./section_editor { SectionEditor }
+import ./workbench
+
+table Tab | label: Str {
+  section | "Section"
+  cars    | "Cars"
+}
+
+var tab = Tab.section
+
+pub fn edit_piece(id: PieceId) {
+  workbench.select(id)
+  if @tab is :cars { @tab = :section }
+}
 
 pub view Sidebar() {
-  <aside class="panel sidebar"><div class="stack"><SectionEditor/></div></aside>
+  <aside class="panel sidebar">
+    <tabs.Tabs
+      id="inputs"
+      aria-label="Inputs"
+      items={Tab.all}
+      selected={@tab}
+      on.select={@tab = value}
+    >
+      view label(item) { {item.label} }
+    </tabs.Tabs>
+    <tabs.Panel id="inputs" class="stack">
+      match @tab {
+        :section => <SectionEditor/>
+        :cars => <CarEditor/>
+      }
+    </tabs.Panel>
+  </aside>
 }
