@@ -54,20 +54,22 @@ pub view TrackMap() {
       if workbench.current.is_comparing { <SeatSwitch/> }
     </header>
     <Zoomable label="Map of the section">
-      <svg
-        viewBox="0 0 {@layout.width} {@layout.height}"
-        role="img"
-        on.click={pick(event)}
-        on.pointermove={if meters_under(event) is some(meters) { cursor.hover(meters) }}
-        aria-label="The section, colored by {workbench.seat.label}'s speed"
-      >
-        <Road/>
-        <Paint run={workbench.shown}/>
-        <Marks run={workbench.shown}/>
-        for i, label in labels.place(@notes, @layout, @road_width) key i { <Tag label={label}/> }
-        for seat in workbench.seats.reversed() { <Racer seat={seat}/> }
-        <ScaleBar/>
-      </svg>
+      // The list of pieces does the same for the keyboard.
+      <div role="presentation" on.click={pick(event)}>
+        <svg
+          viewBox="0 0 {@layout.width} {@layout.height}"
+          role="img"
+          on.pointermove={if meters_under(event) is some(meters) { cursor.hover(meters) }}
+          aria-label="The section, colored by {workbench.seat.label}'s speed"
+        >
+          <Road/>
+          <Paint run={workbench.shown}/>
+          <Marks run={workbench.shown}/>
+          for i, label in labels.place(@notes, @layout, @road_width) key i { <Tag label={label}/> }
+          for seat in workbench.seats.reversed() { <Racer seat={seat}/> }
+          <ScaleBar/>
+        </svg>
+      </div>
     </Zoomable>
   </section>
 }

@@ -2,12 +2,14 @@
 import widgets/tabs
 import ./car_editor { CarEditor }
 import ./design { PieceId }
+import ./radius_finder { RadiusFinder }
 import ./section_editor { SectionEditor }
 import ./workbench
 
 table Tab | label: Str {
   section | "Section"
   cars    | "Cars"
+  radius | "Find a radius"
 }
 
 var tab = Tab.section
@@ -32,6 +34,7 @@ pub view Sidebar() {
       match @tab {
         :section => <SectionEditor/>
         :cars => <CarEditor/>
+        :radius => <RadiusFinder/>
       }
     </tabs.Panel>
   </aside>
