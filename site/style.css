@@ -50,7 +50,8 @@ h2 { margin: 0; font-size: 15px }
 .splits tbody tr:has(.total) { font-weight: 700 }
 
 .hint { margin: 0; color: var(--muted-foreground); font-size: 12.5px; line-height: 1.45 }
-.sidebar .stack { --gap: 10px }
+.sidebar { padding-top: 4px }
+.sidebar .stack { --gap: 10px; margin-top: 14px }
 .pieces { display: grid; grid-template-columns: minmax(0, 1fr); gap: 4px }
 .pieces > li { display: flex; align-items: start; gap: 2px; padding: 2px 8px 2px 4px; border: 1px solid transparent; border-radius: 8px; background: #1a202d }
 .pieces > li:has(.open) { border-color: var(--primary-text) }

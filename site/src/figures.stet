@@ -8,8 +8,10 @@ fn tenths(count: Int) -> Text { "{count / 10}.{count % 10}" }
 // A squared speed in km/h. It's rounded down, so that a limit is never overstated.
 pub fn kmh(speed: Int) -> Text { tenths(speed.isqrt()) }
 
-// Rounded up instead, so that a speed that's over a limit never reads the same as that limit.
-pub fn kmh_above(speed: Int) -> Text { tenths((speed - 1).isqrt() + 1) }
+// A speed that's only just over a limit is rounded up, so that the two never read the same.
+pub fn kmh_over(speed: Int, highest: Int) -> Text {
+  tenths(max(speed.isqrt(), highest.isqrt() + 1))
+}
 
 // A limit that no car can reach is as good as none.
 pub fn limit(highest: Limit?) -> Text {
@@ -59,7 +61,7 @@ pub fn listed(names: [Text]) -> Text {
 }
 
 expect kmh(640_000) == "80.0" and kmh(639_999) == "79.9"
-expect kmh_above(640_000) == "80.0" and kmh_above(640_001) == "80.1"
+expect kmh_over(640_001, 640_000) == "80.1" and kmh_over(810_001, 640_000) == "90.0"
 expect limit(none) == "none" and limit(25_000_001) == "none" and limit(25_000_000) == "500.0"
 expect seconds(12_045) == "12.045" and gap(-5) == "−0.005" and gap(0) == "0.000"
 expect signed(-0.001, 2) == "0.00" and signed(1.236, 2) == "+1.24"

@@ -3,7 +3,7 @@
 article { border-inline-start: 3px solid var(--stop); border-radius: 2px 8px 8px 2px; padding: 8px 10px; background: #1a202d }
 .early { border-color: var(--early) }
 .too-fast { background: #38161e }
-h3 { display: flex; align-items: center; gap: 6px; margin: 0; font-size: 14px }
+h3 { text-wrap: wrap; display: flex; align-items: center; gap: 6px; margin: 0; font-size: 14px }
 p { margin: 3px 0 0; color: #b9c3d4; font-size: 13px; line-height: 1.4 }
 .why { margin-top: 8px }
 strong { color: var(--early) }

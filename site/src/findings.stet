@@ -56,8 +56,7 @@ fn explain_crash(run: Run, crash: Crash) -> Text {
     "Even braking as hard as it can from the start, it reaches"
   }
 
-  speeds =
-    "at {figures.kmh_above(crash.speed)} km/h, where its grip holds {figures.kmh(crash.limit)}"
+  speeds = "at {figures.kmh_over(crash.speed, crash.limit)} km/h, where its grip holds {figures.kmh(crash.limit)}"
   "{how} {name_of(crash.piece)} {speeds}."
 }
 

@@ -39,7 +39,7 @@ test "an entry that's too fast is reported, and either remedy works" {
   tab = open_design(Design { ..one_stop(), entry: 400 })
   expect findings(tab) == [
     "Car A enters too fast to recover",
-    "Even braking as hard as it can from the start, it reaches Turn 1 at 181.3 km/h, where its grip holds 79.7.",
+    "Even braking as hard as it can from the start, it reaches Turn 1 at 181.2 km/h, where its grip holds 79.7.",
   ]
   tab.click("Add 105 m of run-up")
   expect findings(tab)[0].starts_with("Brake 60") and tab.count(css(".too-fast")) == 0

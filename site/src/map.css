@@ -1,3 +1,6 @@
+/* The zoomable frame is only as wide as what it holds asks to be. */
+[role="presentation"] { width: 100vw; max-width: 100% }
+
 svg { display: block; width: 100%; user-select: none }
 polyline { fill: none; stroke-linejoin: round }
 .segmented { margin-inline-start: auto }
@@ -7,7 +10,7 @@ polyline { fill: none; stroke-linejoin: round }
 .ramp { width: 110px; height: 8px; border-radius: 4px; background: linear-gradient(90deg in oklch decreasing hue, oklch(0.52 0.17 300), oklch(0.94 0.17 105)) }
 .paint polyline { stroke: oklch(calc(0.52 + 0.42 * var(--heat)) 0.17 calc(300 - 195 * var(--heat))) }
 
-.halo { stroke: var(--primary-text); opacity: 0.35 }
+.halo { stroke: var(--primary-text); opacity: 0.55 }
 .paint { cursor: pointer }
 .verge { stroke: #323c4e }
 .zone { stroke: var(--stop) }

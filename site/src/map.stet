@@ -12,23 +12,27 @@ import ./workbench
 import ./sidebar
 import ./units
 
-// A phone gets a narrower frame, so that the labels stay large enough to read.
-var is_narrow = is_phone()
+// A smaller panel gets a narrower frame, so that the labels stay large enough to read. The map is
+// also short of room just after the style sheet has put the braking points beside it.
+fn fitting_width() -> F64 {
+  (window, _) = Window.size()
+  match window {
+    0..=520 => 360.0
+    521..=1060 | 1240..=1380 => 580.0
+    else => 760.0
+  }
+}
 
-fn is_phone() -> Bool { Window.matches_media("(max-width: 600px)") }
+var frame_width = fitting_width()
 
 task follow_window {
   loop {
     await Window.wait_for(["resize"])
-    @is_narrow = is_phone()
+    @frame_width = fitting_width()
   }
 }
 
-live layout = if @is_narrow {
-  Layout(workbench.shapes, 360.0, 320.0, 36.0)
-} else {
-  Layout(workbench.shapes, 760.0, 320.0, 54.0)
-}
+live layout = Layout(workbench.shapes, @frame_width, 320.0, min(@frame_width / 10.0, 54.0))
 
 // The road is about 11 m wide, as far as that can be seen.
 live road_width = (11.0 * @layout.scale).clamp(9.0, 20.0)

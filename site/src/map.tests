@@ -1,6 +1,7 @@
 import test_tabs { BrowserTab, css }
 import ./design { Design }
-import ./page_helpers { duel, one_stop, open_design }
+import ./helpers { left, right }
+import ./page_helpers { duel, one_stop, open_design, solo }
 
 with test_tabs
 
@@ -14,7 +15,8 @@ fn heat(tab: BrowserTab, stroke: Str) -> Text {
 
 test "the map gives the braking point, and the speeds in, through and out" {
   tab = open_design(one_stop())
-  expect tags(tab) == ["Brake: 225 m to T1", "Turn 1: min 79.7", "In: 252.0 km/h", "Out: 79.7 km/h"]
+  expect tags(tab)
+    == ["Brake: 225 m to T1", "Turn 1: 79.7 km/h", "In: 252.0 km/h", "Out: 79.7 km/h"]
 }
 
 test "the road is painted by where its speed falls in the legend" {
@@ -28,20 +30,34 @@ test "the road is painted by where its speed falls in the legend" {
 test "the braking mark is drawn at the braking point" {
   // The section is 550 m wide, which is drawn 652 wide, starting from 54. The mark is at 275 m.
   tab = open_design(one_stop())
+  tab.resize(1440, 900)
   x = tab.attribute(css("line.brake"), "x1")?.to_float() else 0.0
   expect x.is_near(380.0, 0.01)
 }
 
 test "the map can show the second car" {
   tab = open_design(duel())
-  expect tags(tab)[..2] == ["Brake: 103 m to T1", "Turn 1: min 79.7"]
+  expect tags(tab)[..2] == ["Brake: 103 m to T1", "Turn 1: 79.7 km/h"]
   tab.click("Show Car B")
-  expect tags(tab)[..2] == ["Brake: 39 m to T1", "Turn 1: min 112.7"]
+  expect tags(tab)[..2] == ["Brake: 39 m to T1", "Turn 1: 112.7 km/h"]
 }
 
 test "the map marks where a car that's too fast leaves the road" {
   // After 500 m of braking from 400 km/h, v² = 12345.7 − 9810.
   tab = open_design(Design { ..one_stop(), entry: 400 })
-  expect tags(tab) == ["Too fast: 181.3 km/h", "Turn 1: limit 79.7", "In: 400.0 km/h"]
+  expect tags(tab) == ["Too fast: 181.2 km/h", "Turn 1: limit 79.7", "In: 400.0 km/h"]
   expect tab.count(css("g.crash")) == 1
+}
+
+test "a turn that the car brakes through has its speeds in and out" {
+  // The car enters at v² = 852, as braking.tests works out, give or take a step of braking.
+  tab = open_design(solo([:straight(500), left(200, 10), right(20, 90)], 252))
+  expect tags(tab)[0] == "Brake early: 242 m to T2"
+  expect tags(tab)[1].starts_with("Turn 1: 105.") and tags(tab)[1].ends_with(" → 50.4")
+}
+
+test "the map fills its panel" {
+  tab = open_design(one_stop())
+  expect tab.bounding_box(css(".map svg[role=img]")).width
+    > tab.bounding_box(css(".map")).width - 40.0
 }

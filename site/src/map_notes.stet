@@ -10,7 +10,7 @@ import ./track { Shape }
 pub fn all(run: Run, zones: [Zone], shapes: [Shape], names: [Name]) -> List<Note> {
   var notes = List<Note>()
   if run.crash() is some(crash) {
-    detail = "{figures.kmh_above(crash.speed)} km/h"
+    detail = "{figures.kmh_over(crash.speed, crash.limit)} km/h"
     notes.push(Note {
       kind: :crash,
       title: "Too fast",
@@ -42,11 +42,12 @@ fn braking_point(run: Run, zone: Zone, target: Name) -> Note {
   }
 }
 
-// A turn's label gives the lowest speed in it, or its limit if the car doesn't get through it.
+// A turn's label gives the speeds in and out, or its limit if the car doesn't get through it.
 fn turn(run: Run, piece: Size, name: Name, side: F64) -> Note {
   (from, to) = (run.start_of(piece), run.start_of(piece + 1))
-  detail = if to <= run.end() and run.speeds[from..=to].min() is some(lowest) {
-    "min {figures.kmh(lowest)}"
+  detail = if to <= run.end() {
+    (going_in, coming_out) = (figures.kmh(run.speeds[from]), figures.kmh(run.speeds[to]))
+    if going_in == coming_out { "{going_in} km/h" } else { "{going_in} → {coming_out}" }
   } else {
     "limit {figures.limit(run.steps[from].limit)}"
   }

@@ -46,8 +46,8 @@ pub fn Example.design(self) -> Design {
   match self {
     :quick_pair => race(170, :gt, :lightweight, [
       :straight(340),
-      turn(:right, 130, 24),
-      turn(:left, 34, 105),
+      turn(:right, 170, 17),
+      turn(:left, 36, 100),
       :straight(30),
       turn(:right, 75, 95, banking: 6),
       :straight(60),

@@ -53,8 +53,8 @@ pub view RadiusFinder() {
   <p class="hint">
     "Say how fast a corner should be, and get the tightest radius that holds that speed."
   </p>
-  <label class="target">
-    "For"
+  <label>
+    "Corner"
     <select value={@position} on.change={aim_at(value)}>
       for piece, shape in workbench.shapes key piece {
         if shape is :corner(_) {

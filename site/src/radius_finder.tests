@@ -16,7 +16,7 @@ fn answers(tab: BrowserTab) -> List<Text> { tab.texts(css(".answer b, .answer p"
 test "the radius that's found gives the turn its intended speed" {
   // 100 km/h needs 78.65 m at 1 g, and 39.33 m at 2 g.
   tab = open_finder(duel())
-  tab.type("For", "Turn 1")
+  tab.type("Corner", "Turn 1")
   expect answers(tab) == [
     "79 m",
     "With it, the car takes the turn at 100.2 km/h.",
@@ -39,16 +39,16 @@ test "a new turn is added once, with its banking" {
 
 test "each turn starts with its own banking" {
   tab = open_finder(solo([left(50, 90, banking: 10), left(50, 90, banking: -5)], 50))
-  tab.type("For", "Turn 1")
+  tab.type("Corner", "Turn 1")
   expect tab.value("Banking") == "10"
   enter(tab, "Banking", "30")
-  tab.type("For", "Turn 2")
+  tab.type("Corner", "Turn 2")
   expect tab.value("Banking") == "-5"
 }
 
 test "it says when the car won't have that speed in the turn" {
   tab = open_finder(solo([:straight(5), left(50, 5)], 0))
-  tab.type("For", "Turn 1")
+  tab.type("Corner", "Turn 1")
   expect answers(tab)[1].ends_with("The road around it, or the engine, keeps it under 100.")
 }
 

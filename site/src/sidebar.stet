@@ -9,7 +9,7 @@ import ./workbench
 table Tab | label: Str {
   section | "Section"
   cars    | "Cars"
-  radius | "Find a radius"
+  radius  | "Find a radius"
 }
 
 var tab = Tab.section

@@ -16,7 +16,7 @@ header button { min-width: 88px }
 .line, .limit { fill: none; vector-effect: non-scaling-stroke }
 .line { stroke: var(--seat); stroke-width: 1.8; stroke-linejoin: round }
 .doomed { stroke-dasharray: 6 4 }
-.limit { stroke: var(--primary-text); stroke-width: 2; stroke-dasharray: 2 3 }
+.limit { stroke: var(--seat); stroke-width: 1.5; stroke-dasharray: 1.5 4; opacity: 0.8 }
 .go { fill: var(--go); opacity: 0.4 }
 .stop { fill: var(--stop); opacity: 0.5 }
 .cross { position: absolute; translate: -50% 50%; color: var(--stop); font-size: 18px; font-weight: 700; pointer-events: none }

@@ -81,10 +81,10 @@ view Speed() {
 
   <Chart
     name="speed"
-    title="Speed in km/h. Dotted: {workbench.seat.label}'s grip limits"
+    title="Speed in km/h. Dotted lines are the corners' grip limits."
     axis={@axis}
   >
-    <Limits run={workbench.shown}/>
+    for seat in workbench.seats { <Limits seat={seat}/> }
     <Lines lines={@lines}/>
     view notes() {
       for seat in workbench.seats {
@@ -102,27 +102,37 @@ view Speed() {
   </Chart>
 }
 
-view Limits(run: Run) {
+view Limits(seat: Seat) {
+  run = workbench.run_of(seat)
+
   for piece in 0..workbench.shapes.size {
     kmh = units.to_kmh(run.steps[run.start_of(piece)].limit else continue).round_to(3)
     (from, to) = workbench.span_of(piece)
-    <line class="limit" x1={from} x2={to} y1={kmh} y2={kmh}/>
+    <line class="limit seat-{seat.name}" x1={from} x2={to} y1={kmh} y2={kmh}/>
   }
 }
 
 view Acceleration() {
   live lines = workbench.runs.map(run => plot.acceleration(run))
   live shown = plot.acceleration(workbench.shown)
-  live hardest = -F64(workbench.shown.car.stopping()) / 100.0
+  live hardest = workbench.runs.map(run => -F64(run.car.stopping()) / 100.0)
 
   <Chart
     name="pedals"
-    title="Acceleration and braking in g. Dotted: {workbench.seat.label}'s hardest braking"
-    axis={Axis(heights(@lines) + [@hardest], 6.0)}
+    title="Acceleration and braking in g. Dotted lines are full braking."
+    axis={Axis(heights(@lines) + @hardest, 6.0)}
   >
     <polygon class="go" points={plot.text(plot.area(@shown, 1.0))}/>
     <polygon class="stop" points={plot.text(plot.area(@shown, -1.0))}/>
-    <line class="limit" x1="0" x2={workbench.length} y1={@hardest} y2={@hardest}/>
+    for i, seat in workbench.seats key seat {
+      <line
+        class="limit seat-{seat.name}"
+        x1="0"
+        x2={workbench.length}
+        y1={@hardest[i]}
+        y2={@hardest[i]}
+      />
+    }
     <Lines lines={@lines}/>
   </Chart>
 }

@@ -28,10 +28,10 @@ test "the gap trace ends at the total, above each piece's share" {
   gap = points(tab, ".gap .line")
   expect gap.has("300,0") and gap.has("500,-0.613") and gap.last() == "578.54,-1.652"
   expect tab.texts(css(".gaps span")) == ["−0.613", "−1.039"]
-  expect points(tab, ".speed .seat-b").has("500,112.755")
-  tab.click("Show Car B")
-  expect tab.attribute(css(".speed .limit"), "y1") == "112.755"
-  expect tab.attribute(css(".pedals .limit"), "y1") == "-2"
+  expect points(tab, ".speed .line.seat-b").has("500,112.755")
+  expect tab.attribute(css(".speed .limit.seat-b"), "y1") == "112.755"
+  expect tab.attribute(css(".pedals .limit.seat-a"), "y1") == "-1"
+  expect tab.attribute(css(".pedals .limit.seat-b"), "y1") == "-2"
 }
 
 test "a car that's too fast has no trace in the corner" {
@@ -70,6 +70,7 @@ test "the replay runs in real time, pauses, stops at the end and starts over" {
 test "the other car is drawn where it is at the same moment" {
   // When B reaches the corner at 10.178 s, A is 0.613 s and 15.4 m short of it.
   tab = open_design(duel())
+  tab.resize(1440, 900)
   tab.click("Show Car B")
   tab.type(slider, "500")
   expect tab.attribute(css(".racer.seat-b"), "transform")?.starts_with("translate(646.7 ") == true
