@@ -7,20 +7,35 @@ import ./run { Crash, Run }
 import ./workbench
 
 pub view Findings() {
+  // The car that's on the map comes first.
+  live seats = workbench.seats.sorted_by(seat => seat != workbench.seat)
+
   <section class="panel findings">
-    <header><h2>"Braking points"</h2><p>{workbench.seat.label}</p></header>
+    <header><h2>"Braking points"</h2></header>
     <div class="cards">
-      for seat in workbench.seats {
+      for seat in @seats {
         if workbench.run_of(seat).crash() is some(crash) { <TooFast seat={seat} crash={crash}/> }
       }
-      for i, zone in workbench.zones key i { <BrakingPoint zone={zone} run={workbench.shown}/> }
-      if workbench.zones.is_empty() and workbench.shown.crash() is none {
-        <p class="muted">
-          "{workbench.seat.label} never has to brake here. For a braking zone, put a tighter corner after a longer straight."
-        </p>
+      for seat in @seats {
+        if workbench.run_of(seat).crash() is none { <BrakingPoints seat={seat}/> }
       }
     </div>
   </section>
+}
+
+view BrakingPoints(seat: Seat) {
+  live run = workbench.run_of(seat)
+  live zones = braking.zones(@run, workbench.shapes)
+
+  if workbench.current.is_comparing {
+    <div class="whose"><span class="dot seat-{seat.name}"></span>{seat.label}</div>
+  }
+  for i, zone in @zones key i { <BrakingPoint zone={zone} run={@run}/> }
+  if @zones.is_empty() {
+    <p>
+      "{seat.label} never has to brake here. For a braking zone, put a tighter corner after a longer straight."
+    </p>
+  }
 }
 
 fn name_of(piece: Size) -> Text { workbench.names[piece].long }

@@ -59,3 +59,12 @@ test "a section can be too fast from its very start" {
   tab = open_design(solo([left(50, 90)], 80))
   expect findings(tab)[1] == "It starts in Turn 1 at 80.0 km/h, where its grip holds 79.7."
 }
+
+test "each car has its own braking points, with the shown car's first" {
+  // From 50 m/s, A needs (2500 − 490.5) / 19.62 = 102.4 m, and B (2500 − 981) / 39.24 = 38.7 m.
+  tab = open_design(duel())
+  expect tab.texts(css(".cards .whose, .cards h3"))
+    == ["Car A", "Brake 103 m before Turn 1", "Car B", "Brake 39 m before Turn 1"]
+  tab.click("Show Car B")
+  expect tab.texts(css(".cards .whose, .cards h3"))[..2] == ["Car B", "Brake 39 m before Turn 1"]
+}

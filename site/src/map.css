@@ -3,10 +3,10 @@
 
 svg { display: block; width: 100%; user-select: none }
 polyline { fill: none; stroke-linejoin: round }
-.segmented { margin-inline-start: auto }
+.replay { min-width: 88px }
 
 /* The ramp and the paint run between the same two colors, through OKLCH. */
-.legend { display: flex; align-items: center; gap: 6px }
+.map .legend { margin-inline-end: auto; display: flex; align-items: center; gap: 6px }
 .ramp { width: 110px; height: 8px; border-radius: 4px; background: linear-gradient(90deg in oklch decreasing hue, oklch(0.52 0.17 300), oklch(0.94 0.17 105)) }
 .paint polyline { stroke: oklch(calc(0.52 + 0.42 * var(--heat)) 0.17 calc(300 - 195 * var(--heat))) }
 

@@ -1,5 +1,6 @@
 // The section from above, colored by speed.
 import extra/zoomable { Zoomable }
+import icons { Icon }
 import ./cursor
 import ./design { Seat }
 import ./figures
@@ -55,6 +56,7 @@ pub view TrackMap() {
     <header>
       <h2>"Speed on the road"</h2>
       <Legend/>
+      <ReplayButton/>
       if workbench.current.is_comparing { <SeatSwitch/> }
     </header>
     <Zoomable label="Map of the section">
@@ -92,6 +94,13 @@ view SeatSwitch() {
       </button>
     }
   </div>
+}
+
+view ReplayButton() {
+  <button class="small primary replay" on.click={cursor.toggle_replay()}>
+    <Icon name={if cursor.is_playing { icons.pause } else { icons.play }}/>
+    if cursor.is_playing { "Pause" } else { "Replay" }
+  </button>
 }
 
 view Legend() {

@@ -77,7 +77,7 @@ pub view Splits() {
       <h2>"Piece by piece"</h2>
       <p>"Speeds are {workbench.seat.label}'s, in km/h. Times are in seconds."</p>
     </header>
-    <data_table.Table table={@table} label="Piece by piece" cards={false} class="pin-first">
+    <data_table.Table table={@table} label="Piece by piece">
       view cell(row, field) {
         <span
           class.total={row.piece == "Total"}

@@ -1,5 +1,4 @@
 .plots { display: grid; grid-template-columns: minmax(0, 1fr); gap: 22px; padding-inline-start: 26px }
-header button { min-width: 88px }
 .readout { display: flex; flex-wrap: wrap; gap: 2px 16px; margin-inline-start: auto !important; color: var(--foreground) !important }
 .readout span { display: flex; align-items: center; gap: 6px }
 .readout span + span { min-width: 204px }

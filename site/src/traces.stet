@@ -1,5 +1,4 @@
 // The charts of speed, acceleration and the gap between the cars, along the section.
-import icons { Icon }
 import ./chart { Chart, percent }
 import ./cursor
 import ./design { Seat }
@@ -16,13 +15,6 @@ pub view Traces() {
   <section class="panel traces">
     <header>
       <h2>"Traces"</h2>
-      <button class="small" on.click={cursor.toggle_replay()}>
-        if cursor.is_playing {
-          <Icon name={icons.pause}/> "Pause"
-        } else {
-          <Icon name={icons.play}/> "Replay"
-        }
-      </button>
       <Readout/>
     </header>
     <div class="plots">
