@@ -1,4 +1,5 @@
 // A calculator that turns straights and corners into speeds and braking points.
+import widgets/toasts
 import widgets/tooltips
 import ./findings { Findings }
 import ./map { TrackMap }
@@ -18,6 +19,7 @@ view Page() {
       <Traces/>
       <Splits/>
     </main>
+    <toasts.ToastList/>
     <tooltips.Tooltips/>
   </div>
 }

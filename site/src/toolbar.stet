@@ -2,6 +2,7 @@
 import icons { Icon }
 import widgets/menus
 import ./presets { Example }
+import ./sharing
 import ./workbench
 
 pub view Toolbar() {
@@ -18,6 +19,11 @@ pub view Toolbar() {
             {example.label}
           </menus.MenuItem>
         }
+      </menus.Menu>
+      <menus.Menu>
+        view label() { "Share" <Icon name={icons.chevron_down}/> }
+        <menus.MenuItem on.click={sharing.copy_link()}>"Copy a link"</menus.MenuItem>
+        <menus.MenuItem on.click={sharing.download_trace()}>"Download the trace as CSV"</menus.MenuItem>
       </menus.Menu>
       <button
         class="ghost icon"
