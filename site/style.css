@@ -23,12 +23,12 @@ main { display: grid; grid-template-columns: minmax(0, 1fr); gap: 12px; align-co
 .overview { display: grid; grid-template-columns: minmax(0, 1fr); gap: 12px }
 
 /* On a narrow screen, the fields come just under the map that they change. */
-.sidebar, .traces, .splits { order: 1 }
+.sidebar, .traces, .splits, .about { order: 1 }
 
 @media screen and (min-width: 900px) {
   main { grid-template-columns: 340px minmax(0, 1fr) }
   main > * { grid-column: 2 }
-  .sidebar { grid-area: 1 / 1 / 5; align-self: start; position: sticky; top: 12px; max-height: calc(100dvh - 24px); overflow-y: auto }
+  .sidebar { grid-area: 1 / 1 / 6; align-self: start; position: sticky; top: 12px; max-height: calc(100dvh - 24px); overflow-y: auto }
 }
 
 @media screen and (min-width: 1240px) {

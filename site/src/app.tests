@@ -1,6 +1,7 @@
-import test_tabs { css, open_tab }
+import test_tabs { css, open_tab, role }
 import ./design { Design }
-import ./page_helpers { duel, headlines, one_stop, open_design, splits }
+import ./helpers { left }
+import ./page_helpers { duel, headlines, one_stop, open_design, solo, splits }
 import ./presets { Example }
 
 with test_tabs
@@ -71,4 +72,47 @@ test "a damaged save gives the first example" {
   tab.store(:local, "design", `{"pieces":[]}`)
   tab.reload()
   expect headlines(tab) == first
+}
+
+test "the keys undo and redo too" {
+  tab = open_design(one_stop())
+  tab.click("Add straight")
+  tab.press("ctrl+z")
+  expect tab.is_visible("579 m")
+  tab.press("ctrl+shift+z")
+  expect tab.is_visible("679 m")
+}
+
+test "a change in another tab shows here, and Undo can't erase it" {
+  tab = open_design(one_stop())
+  tab.click("Add straight")
+  other = open_tab("/")
+  other.click("Add straight")
+  expect tab.is_visible("779 m") and tab.is_disabled("Undo")
+}
+
+test "the page fits a phone" {
+  tab = open_tab("/")
+  tab.resize(360, 740)
+  for name in ["Section", "Cars", "Find a radius"] {
+    tab.click(role(:tab, name))
+    expect not tab.overflows_horizontally(css("html"))
+  }
+}
+
+test "the smallest and the largest sections are both drawn" {
+  set_time_limit(120s)
+
+  // From rest, 1 m at 1 g takes the root of 2 / 9.81.
+  expect headlines(open_design(solo([:straight(1)], 0)))[0] == "0.452 s"
+
+  // Each corner holds 356 km/h, so 94,247.78 m go by at 70 m/s.
+  tab = open_design(Design { ..solo(List.filled(20, left(1000, 270)), 252), is_comparing: true })
+  expect headlines(tab)[0] == "1346.397 s" and splits(tab).size == 21
+}
+
+test "nothing that's clicked or typed breaks the page" {
+  set_time_limit(180s)
+
+  open_tab("/").run_random_steps(120)
 }

@@ -73,7 +73,7 @@ view Speed() {
 
   <Chart
     name="speed"
-    title="Speed in km/h. Dotted lines are the corners' grip limits."
+    title="Speed in km/h (dotted: grip limits)"
     axis={@axis}
   >
     for seat in workbench.seats { <Limits seat={seat}/> }
@@ -111,7 +111,7 @@ view Acceleration() {
 
   <Chart
     name="pedals"
-    title="Acceleration and braking in g. Dotted lines are full braking."
+    title="Acceleration in g (dotted: full braking)"
     axis={Axis(heights(@lines) + @hardest, 6.0)}
   >
     <polygon class="go" points={plot.text(plot.area(@shown, 1.0))}/>
