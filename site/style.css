@@ -20,19 +20,21 @@ body, .page { background: var(--night) }
 
 .page { max-width: 1720px; margin: 0 auto; padding: 0 16px 32px; font-variant-numeric: tabular-nums }
 main { display: grid; grid-template-columns: minmax(0, 1fr); gap: 12px; align-content: start }
-.overview { display: grid; grid-template-columns: minmax(0, 1fr); gap: 12px }
+.overview { display: contents }
 
-/* On a narrow screen, the fields come just under the map that they change. */
-.sidebar, .traces, .splits, .about { order: 1 }
+/* On a narrow screen the fields come just under the map, unless there's a warning to read first. */
+.sidebar, .traces { order: 1 }
+.findings:not(:has(.too-fast)), .splits, .about { order: 2 }
 
 @media screen and (min-width: 900px) {
   main { grid-template-columns: 340px minmax(0, 1fr) }
-  main > * { grid-column: 2 }
-  .sidebar { grid-area: 1 / 1 / 6; align-self: start; position: sticky; top: 12px; max-height: calc(100dvh - 24px); overflow-y: auto }
+  main > *, .overview > * { grid-column: 2 }
+  .sidebar { grid-area: 1 / 1 / 7; align-self: start; position: sticky; top: 12px; max-height: calc(100dvh - 24px); overflow-y: auto }
 }
 
 @media screen and (min-width: 1240px) {
-  .overview { grid-template-columns: minmax(0, 1fr) 280px }
+  .overview { display: grid; grid-template-columns: minmax(0, 1fr) 290px; gap: 12px }
+  .overview > * { grid-column: auto }
 }
 
 .panel { background: var(--panel); border: 1px solid var(--line); border-radius: 12px; padding: 12px 16px }
@@ -48,6 +50,13 @@ h2 { margin: 0; font-size: 15px }
 
 .splits table { --row-background: var(--panel) }
 .splits tbody tr:has(.total) { font-weight: 700 }
+
+/* Where room is short, the columns that the list and the map repeat make way for the times. */
+@media (max-width: 1150px) { .splits tr > :nth-child(2) { display: none } }
+@media (max-width: 600px) {
+  .splits tr > :is(:nth-child(3), :nth-child(4), :nth-child(6)) { display: none }
+  .splits tr > * { padding-inline: 4px; font-size: 13px }
+}
 
 .hint { margin: 0; color: var(--muted-foreground); font-size: 12.5px; line-height: 1.45 }
 .sidebar { padding-top: 4px }

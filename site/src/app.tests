@@ -98,6 +98,10 @@ test "the page fits a phone" {
     tab.click(role(:tab, name))
     expect not tab.overflows_horizontally(css("html"))
   }
+
+  // The last column has the gaps, which shouldn't need scrolling to.
+  gaps = tab.bounding_box(css(".splits thead th:last-child"))
+  expect gaps.x + gaps.width < 360.0 - 16.0
 }
 
 test "the smallest and the largest sections are both drawn" {

@@ -1,5 +1,5 @@
 .findings { display: flex; flex-direction: column }
-.cards { display: grid; gap: 6px; align-content: start; overflow-y: auto }
+.cards { display: grid; gap: 6px; align-content: start; }
 article { border-inline-start: 3px solid var(--stop); border-radius: 2px 8px 8px 2px; padding: 8px 10px; background: #1a202d }
 .whose { display: flex; align-items: center; gap: 7px; color: var(--muted-foreground); font-size: 12.5px }
 .early { border-color: var(--early) }
@@ -11,4 +11,7 @@ strong { color: var(--early) }
 .row { --gap: 6px; margin-top: 8px }
 
 /* Beside the map, the cards scroll so as not to push the traces down. */
-@media screen and (min-width: 1240px) { .findings { contain: size } }
+@media screen and (min-width: 1240px) {
+  .findings { contain: size; padding-bottom: 0 }
+  .cards { overflow-y: auto; scrollbar-width: thin; padding-bottom: 20px; mask: linear-gradient(to top, transparent, black 24px) }
+}

@@ -90,7 +90,9 @@ view BrakingPoint(zone: Zone, run: Run) {
 }
 
 fn describe(zone: Zone, run: Run) -> Text {
-  place = "At {figures.meters(run.positions[zone.from])}, on {name_of(run.steps[zone.from].piece)}."
+  piece = run.steps[zone.from].piece
+  preposition = if workbench.shapes[piece] is :corner(_) { "in" } else { "on" }
+  place = "At {figures.meters(run.positions[zone.from])}, {preposition} {name_of(piece)}."
   speeds = "From {figures.kmh(run.speeds[zone.from])} to {figures.kmh(run.speeds[zone.to])} km/h"
   seconds = run.clock[zone.to] - run.clock[zone.from]
   "{place} {speeds} in {seconds.to_fixed(2)} s, at up to {zone.peak(run).to_fixed(2)} g."

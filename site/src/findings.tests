@@ -68,3 +68,13 @@ test "each car has its own braking points, with the shown car's first" {
   tab.click("Show Car B")
   expect tab.texts(css(".cards .whose, .cards h3"))[..2] == ["Car B", "Brake 39 m before Turn 1"]
 }
+
+test "braking that starts inside a corner isn't said to come before it" {
+  // Braking from the limit of a 200 m radius to that of 20 m takes 100 × acos(0.1) = 147.1 m,
+  // out of the corner's 314.2.
+  tab = open_design(solo([left(200, 90), right(20, 90)], 150))
+  expect findings(tab).size == 2
+    and findings(tab)[1].contains(" m, in Turn 1. From 159.4 to 50.4 km/h")
+  meters = findings(tab)[0].split(' ').list()[1].to_int() else 0
+  expect 147 <= meters <= 152
+}

@@ -18,7 +18,7 @@ pub fn place(notes: [Note], layout: Layout, road_width: F64) -> List<Label> {
   var placed = List<Label>()
   for note in notes {
     options = candidates(note, layout, road_width)
-    best = options.min_by(label => clashes(label, placed, road, road_width))
+    best = options.min_by(label => clashes(label, placed, road, road_width, layout))
     placed.extend([best else continue])
   }
 
@@ -36,8 +36,8 @@ fn candidates(note: Note, layout: Layout, road_width: F64) -> List<Label> {
         heading = pose.heading + swing
         to_edge = (heading.sin().abs() * width + heading.cos().abs() * height) / 2.0
         wanted = Pose { at: pose.at, heading }.beside(side * (road_width / 2.0 + gap + to_edge))
-        x = wanted.x.clamp(width / 2.0, layout.width - width / 2.0)
-        y = wanted.y.clamp(height / 2.0, layout.height - height / 2.0)
+        x = wanted.x.clamp(width / 2.0 + 1.0, layout.width - width / 2.0 - 1.0)
+        y = wanted.y.clamp(height / 2.0 + 1.0, layout.height - height / 2.0 - 1.0)
         all.push(Label { note, anchor: pose.at, center: Point { x, y }, width })
       }
     }
@@ -46,11 +46,21 @@ fn candidates(note: Note, layout: Layout, road_width: F64) -> List<Label> {
   all
 }
 
-// How many labels this one would cover, and then whether it would cover the road.
-fn clashes(label: Label, others: [Label], road: [Point], road_width: F64) -> (Int, Bool) {
+// How many labels or controls this one would cover, and then whether it would cover the road.
+fn clashes(
+  label: Label,
+  others: [Label],
+  road: [Point],
+  road_width: F64,
+  frame: Layout,
+) -> (Int, Bool) {
+  labels = others.count(it => label.is_within(it.center, it.width / 2.0 + 3.0, height / 2.0 + 3.0))
+
+  // The scale and the zoom buttons are in the bottom corners.
+  corners = [Point { x: 0.0, y: frame.height }, Point { x: frame.width, y: frame.height }]
+  controls = corners.count(corner => label.is_within(corner, 100.0, 36.0))
   clearance = road_width / 2.0 + 3.0
-  covered = others.count(it => label.is_within(it.center, it.width / 2.0 + 3.0, height / 2.0 + 3.0))
-  (covered, road.any(point => label.is_within(point, clearance, clearance)))
+  (labels + controls, road.any(point => label.is_within(point, clearance, clearance)))
 }
 
 fn Label.is_within(self, point: Point, across: F64, down: F64) -> Bool {

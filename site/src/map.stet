@@ -1,6 +1,6 @@
 // The section from above, colored by speed.
-import extra/zoomable { Zoomable }
 import icons { Icon }
+import extra/zoomable { Zoomable }
 import ./cursor
 import ./design { Seat }
 import ./figures
@@ -50,8 +50,6 @@ fn pick(pointer: PointerEvent) {
 }
 
 pub view TrackMap() {
-  live notes = map_notes.all(workbench.shown, workbench.zones, workbench.shapes, workbench.names)
-
   <section class="panel map">
     <header>
       <h2>"Speed on the road"</h2>
@@ -71,7 +69,7 @@ pub view TrackMap() {
           <Road/>
           <Paint run={workbench.shown}/>
           <Marks run={workbench.shown}/>
-          for i, label in labels.place(@notes, @layout, @road_width) key i { <Tag label={label}/> }
+          <Tags/>
           for seat in workbench.seats.reversed() { <Racer seat={seat}/> }
           <ScaleBar/>
         </svg>
@@ -195,11 +193,27 @@ view Racer(seat: Seat) {
   />
 }
 
+// The lines go underneath, so that none crosses a label's words.
+view Tags() {
+  live notes = map_notes.all(workbench.shown, workbench.zones, workbench.shapes, workbench.names)
+  live placed = labels.place(@notes, @layout, @road_width)
+
+  for i, label in @placed key i {
+    <line
+      class="leader"
+      x1={label.anchor.x}
+      y1={label.anchor.y}
+      x2={label.center.x}
+      y2={label.center.y}
+    />
+  }
+  for i, label in @placed key i { <Tag label={label}/> }
+}
+
 view Tag(label: Label) {
   (x, y) = (label.center.x, label.center.y)
 
   <g class="tag" data-kind={label.note.kind}>
-    <line x1={label.anchor.x} y1={label.anchor.y} x2={x} y2={y}/>
     <rect
       x={x - label.width / 2.0}
       y={y - labels.height / 2.0}

@@ -53,7 +53,7 @@ fn number_column(field: Str, label: Str) -> data_table.Column {
 fn columns(is_comparing: Bool) -> List<data_table.Column> {
   var all: List<data_table.Column> = [
     data_table.column("piece", "Piece", sortable: false),
-    data_table.column("shape", "Shape", sortable: false, cell_class: "wide-only"),
+    data_table.column("shape", "Shape", sortable: false),
     number_column("limit", "Grip limit"),
     number_column("speed_in", "In"),
     number_column("lowest", "Lowest"),
@@ -77,7 +77,7 @@ pub view Splits() {
       <h2>"Piece by piece"</h2>
       <p>"Speeds are {workbench.seat.label}'s, in km/h. Times are in seconds."</p>
     </header>
-    <data_table.Table table={@table} label="Piece by piece">
+    <data_table.Table table={@table} label="Piece by piece" cards={false}>
       view cell(row, field) {
         <span
           class.total={row.piece == "Total"}
