@@ -6,19 +6,27 @@ pub view About() {
     <dl>
       <div>
         <dt>"Corners"</dt>
-        <dd>"A corner holds a speed of √(r · g · (μ + tan θ) / (1 − μ · tan θ)), for radius r, grip μ and banking θ. The car follows the middle of the road, so enter the radius of the racing line if it may cut across."</dd>
+        <dd>
+          "A corner holds a speed of √(r · g · (μ + tan θ) / (1 − μ · tan θ)), for radius r, grip μ and banking θ. The car follows the middle of the road, so enter the radius of the racing line if it may cut across."
+        </dd>
       </div>
       <div>
         <dt>"Grip"</dt>
-        <dd>"Turning at speed v in a corner whose limit is L leaves √(1 − (v / L)⁴) of the grip for braking or accelerating. At the limit, the car can do neither. There's no downforce, and the road has no hills."</dd>
+        <dd>
+          "Turning at speed v in a corner whose limit is L leaves √(1 − (v / L)⁴) of the grip for braking or accelerating. At the limit, the car can do neither. There's no downforce, and the road has no hills."
+        </dd>
       </div>
       <div>
         <dt>"Power and brakes"</dt>
-        <dd>"The engine always has its full power, and drag uses all of it at the top speed. The brakes' figure is the hardest that the car can slow, drag included."</dd>
+        <dd>
+          "The engine always has its full power, and drag uses all of it at the top speed. The brakes' figure is the hardest that the car can slow, drag included."
+        </dd>
       </div>
       <div>
         <dt>"The driver"</dt>
-        <dd>"The driver is flat out until the last moment at which every corner ahead can still be made, found to within a meter. The road is taken to be clear after the last piece."</dd>
+        <dd>
+          "The driver is flat out until the last moment at which every corner ahead can still be made, found to within a meter. The road is taken to be clear after the last piece."
+        </dd>
       </div>
     </dl>
   </details>

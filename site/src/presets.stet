@@ -62,7 +62,8 @@ pub fn Example.design(self) -> Design {
       turn(:left, 45, 90, banking: -5),
     ])
     :esses => race(220, :formula, :gt, [
-      :straight(210), turn(:left, 300, 8), turn(:right, 170, 14), turn(:left, 95, 16), turn(:right, 22, 110), turn(:left, 70, 85), :straight(70),
+      :straight(210), turn(:left, 300, 8), turn(:right, 170, 14), turn(:left, 95, 16),
+      turn(:right, 22, 110), turn(:left, 70, 85), :straight(70),
     ])
     :too_hot => race(220, :hatchback, :gt, [
       :straight(110), turn(:left, 140, 25), turn(:right, 40, 90), :straight(70),

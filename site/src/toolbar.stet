@@ -23,7 +23,9 @@ pub view Toolbar() {
       <menus.Menu>
         view label() { "Share" <Icon name={icons.chevron_down}/> }
         <menus.MenuItem on.click={sharing.copy_link()}>"Copy a link"</menus.MenuItem>
-        <menus.MenuItem on.click={sharing.download_trace()}>"Download the trace as CSV"</menus.MenuItem>
+        <menus.MenuItem on.click={sharing.download_trace()}>
+          "Download the trace as CSV"
+        </menus.MenuItem>
       </menus.Menu>
       <button
         class="ghost icon"

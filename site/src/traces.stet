@@ -8,8 +8,8 @@ import ./plot { Axis }
 import ./reading
 import ./run { Run }
 import ./timing { Times }
-import ./workbench
 import ./units
+import ./workbench
 
 pub view Traces() {
   <section class="panel traces">
@@ -71,11 +71,7 @@ view Speed() {
   live lines = workbench.runs.map(run => plot.speed(run))
   live axis = Axis(heights(@lines), 6.0)
 
-  <Chart
-    name="speed"
-    title="Speed in km/h (dotted: grip limits)"
-    axis={@axis}
-  >
+  <Chart name="speed" title="Speed in km/h (dotted: grip limits)" axis={@axis}>
     for seat in workbench.seats { <Limits seat={seat}/> }
     <Lines lines={@lines}/>
     view notes() {
