@@ -34,9 +34,9 @@ pub proof fn no_recovery_above(steps: [Step], ceilings: [Squared], speeds: [Squa
   require are_ceilings(steps, ceilings), speeds.size > 0, speeds[0] > ceilings[0]
   claim not is_drivable(steps, speeds)
 
+  // Such a car would stay above the ceiling to the end, where the ceiling is the fastest speed.
   if is_drivable(steps, speeds) {
     prove every i in 0..=steps.size { speeds[i] > ceilings[i] }
-    prove speeds[steps.size] > ceilings[steps.size]
   }
 }
 
@@ -66,9 +66,6 @@ pub fn drive(steps: [Step], car: Car, ceilings: [Squared], entry: Squared) -> Li
     invariant speeds.size == i + 1 and speeds[0] == entry
     invariant every j in 0..=i { speeds[j] <= ceilings[j] }
     invariant every j in 0..i { steps[j].allows(speeds[j], speeds[j + 1]) }
-    invariant every j in 0..i {
-      speeds[j + 1] == min(flat_out(steps[j], car, speeds[j]), ceilings[j + 1])
-    }
 
     speeds.push(min(flat_out(step, car, speeds[i]), ceilings[i + 1]))
   }
@@ -85,9 +82,7 @@ pub fn skid(steps: [Step], ceilings: [Squared], entry: Squared) -> List<Squared>
 
   var speeds: List<Squared> = [entry], at = 0
   while speeds[at] <= steps[at].cap() {
-    invariant 0 <= at < steps.size and speeds.size == at + 1 and speeds[0] == entry
     invariant speeds[at] > ceilings[at]
-    invariant every i in 0..at { steps[i].allows(speeds[i], speeds[i + 1]) }
 
     speeds.push(hardest_braking(steps[at], speeds[at]))
     at += 1

@@ -30,8 +30,4 @@ pub proof fn stays_in_the_circle(speed: Squared, limit: Limit) {
 pub proof fn less_spare_when_faster(slower: Squared, faster: Squared, limit: Limit) {
   require slower <= faster
   claim spare(faster, limit) <= spare(slower, limit)
-
-  spec (less, more) = (turning(slower, limit), turning(faster, limit))
-  prove less <= more
-  prove less * less <= more * more
 }

@@ -103,8 +103,6 @@ pub spec fn Step.allows(self, from: Squared, to: Squared) -> Bool {
 pub proof fn brakes_within_reason(step: Step, car: Car, speed: Squared) {
   require step == Step(step.piece, step.length, step.limit, car)
   claim step.braking(speed) * 10_000_000 <= 2 * min(car.brakes, car.grip) * gravity * step.length
-
-  prove step.traction(speed) <= step.tires
 }
 
 proof fn less_traction_when_faster(step: Step, slower: Squared, faster: Squared) {

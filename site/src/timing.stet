@@ -42,11 +42,7 @@ pub fn Times.behind(self, other: Times) -> Times {
   claim every i in 0..@pieces.size { result.pieces[i] == @pieces[i] - other.pieces[i] }
 
   var gaps = List<Int>()
-  for i, time in @pieces {
-    invariant gaps.size == i and gaps.sum() == @pieces[..i].sum() - other.pieces[..i].sum()
-
-    gaps.push(time - other.pieces[i])
-  }
+  for i, time in @pieces { gaps.push(time - other.pieces[i]) }
 
   Times { pieces: gaps, total: @total - other.total }
 }
