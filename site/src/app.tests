@@ -17,6 +17,12 @@ test "the figures for one car match those worked out by hand" {
   ]
 }
 
+test "the table tells the speeds in and out from the lowest" {
+  // From rest at 1 g, 10 m takes 1.428 s and ends at 50.4 km/h.
+  tab = open_design(solo([:straight(10)], 0))
+  expect splits(tab)[0] == "Straight 1 | 10 m | none | 0.0 | 0.0 | 50.4 | 1.428"
+}
+
 // A stop from u to v takes (u − v)² / 2au longer than holding u: 0.791 s for A and 0.178 s for B.
 // Car B leaves the straight at 10.1778 s and the corner at 12.6854 s.
 test "the second car's gain is shown for each piece, and adds up" {

@@ -27,12 +27,20 @@ test "the road is painted by where its speed falls in the legend" {
   expect heat(tab, "first-child").contains("0.958") and heat(tab, "last-child").contains("0.051")
 }
 
-test "the braking mark is drawn at the braking point" {
+test "the braking zone and the scale are drawn to size" {
   // The section is 550 m wide, which is drawn 652 wide, starting from 54. The mark is at 275 m.
   tab = open_design(one_stop())
   tab.resize(1440, 900)
   x = tab.attribute(css("line.brake"), "x1")?.to_float() else 0.0
   expect x.is_near(380.0, 0.01)
+
+  // The red edge runs from there to the corner, at 500 m.
+  edge = (tab.attribute(css(".zone"), "points") else "").split(' ').list()
+  expect edge[0].starts_with("380.0,") and edge[edge.size - 1].starts_with("646.7,")
+
+  // At that scale, 50 m is 59.27 wide.
+  expect tab.texts(css(".scale text")) == ["50 m"]
+  expect tab.attribute(css(".scale path"), "d")?.contains("H59.27") == true
 }
 
 test "the map can show the second car" {

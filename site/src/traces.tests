@@ -1,6 +1,6 @@
 import test_tabs { BrowserTab, css, wait }
 import ./design { Design }
-import ./page_helpers { duel, one_stop, open_design }
+import ./page_helpers { duel, one_stop, open_design, solo }
 
 with test_tabs
 
@@ -85,4 +85,18 @@ test "the cursor stays on a section that gets shorter during a replay" {
   tab.click("One straight, to start afresh")
   wait(1s)
   expect readout(tab)[0] == "At 200 m" and tab.is_visible("Replay")
+}
+
+test "the shading under the braking trace is the shown car's" {
+  tab = open_design(duel())
+  expect points(tab, ".pedals .stop").has("480,-1")
+  tab.click("Show Car B")
+  expect points(tab, ".pedals .stop").has("480,-2")
+}
+
+test "a chart's numbers stand level with what they measure" {
+  tab = open_design(solo([:straight(100)], 250))
+  line = tab.bounding_box(css(".speed .line"))
+  tick = tab.bounding_box(css(".speed .tick", text: "250"))
+  expect (tick.y + tick.height / 2.0).is_near(line.y + line.height / 2.0, 1.5)
 }
