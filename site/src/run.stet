@@ -46,6 +46,9 @@ pub fn Run.new(shapes: [Shape], car: Car, entry: Kmh) -> Run {
       <= 2 * min(car.brakes, car.grip) * gravity * steps[i].length
   }
 
+  // Turning and changing speed together never ask more of the tires than they have.
+  claim every i in 0..speeds.size - 1 { steps[i].is_possible(car, speeds[i], speeds[i + 1], false) }
+
   // It either drives the whole section, or says that it can't. See also `too_fast_is_final`.
   claim (result.ending is :finished(_)) == (entry <= result.fastest_entry())
   claim if result.ending is :finished(_) { driver.is_drivable(steps, speeds) }
@@ -65,6 +68,10 @@ pub fn Run.new(shapes: [Shape], car: Car, entry: Kmh) -> Run {
     step.brakes_within_reason(road[i], car, trace[i])
   }
 
+  prove every i in 0..trace.size - 1 { road[i].is_possible(car, trace[i], trace[i + 1], false) } by {
+    step.allows_what_physics_does(road[i], car, trace[i], trace[i + 1])
+  }
+
   durations = List.filled_by(trace.size - 1, i => duration(road[i], trace[i], trace[i + 1]))
   ending: Ending = if road.get(trace.size - 1) is some(next) {
     :too_fast(Crash { piece: next.piece, speed: trace[trace.size - 1], limit: next.cap() })
@@ -77,6 +84,12 @@ pub fn Run.new(shapes: [Shape], car: Car, entry: Kmh) -> Run {
   Run { car, steps: road, ceilings, speeds: trace, positions, clock, ending }
 }
 
+// Whether physics lets the car drive these speeds, with a margin for rounding.
+spec fn is_possible(steps: [Step], car: Car, speeds: [Squared]) -> Bool {
+  speeds.size == steps.size + 1
+    and every i in 0..steps.size { steps[i].is_possible(car, speeds[i], speeds[i + 1], true) }
+}
+
 // When the page says that an entry is too fast, no way of driving would have got through.
 pub proof fn too_fast_is_final(shapes: [Shape], car: Car, entry: Kmh, speeds: [Squared]) {
   spec run = Run(shapes, car, entry)
@@ -85,7 +98,15 @@ pub proof fn too_fast_is_final(shapes: [Shape], car: Car, entry: Kmh, speeds: [S
 
   claim not driver.is_drivable(run.steps, speeds)
 
+  // That isn't down to the rules being too strict, since physics wouldn't have let it through.
+  claim not is_possible(run.steps, car, speeds)
+
   driver.no_recovery_above(run.steps, run.ceilings, speeds)
+  if is_possible(run.steps, car, speeds) {
+    prove every i in 0..run.steps.size { run.steps[i].allows(speeds[i], speeds[i + 1]) } by {
+      step.allows_what_physics_does(run.steps[i], car, speeds[i], speeds[i + 1])
+    }
+  }
 }
 
 // The nanoseconds that a step takes, at a steady acceleration.

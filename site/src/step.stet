@@ -2,6 +2,7 @@
 import ./car { Car }
 import ./friction { Limit, million }
 import ./grip
+import ./physics { Share }
 import ./track { Millimeters, Shape }
 import ./units { CentiG, Squared, gravity, max_squared }
 
@@ -103,6 +104,54 @@ pub spec fn Step.allows(self, from: Squared, to: Squared) -> Bool {
 pub proof fn brakes_within_reason(step: Step, car: Car, speed: Squared) {
   require step == Step(step.piece, step.length, step.limit, car)
   claim step.braking(speed) * 10_000_000 <= 2 * min(car.brakes, car.grip) * gravity * step.length
+}
+
+// Rounding costs the tires less than this much change of squared speed on a step. For each meter,
+// it's about a ten-thousandth of a g.
+const rounding = 3
+
+// Whether physics lets the car go from one speed to the other on this step. With `is_cautious`, it
+// must still do so when both the change and the speed are overstated by as much as rounding could.
+pub spec fn Step.is_possible(self, car: Car, from: Int, to: Int, is_cautious: Bool) -> Bool {
+  extra = if is_cautious { rounding } else { 0 }
+  margin = if is_cautious and @limit is some(limit) { friction.margin(limit) } else { 0 }
+  max(from, to) <= (@limit else max_squared)
+    and physics.brakes_can(car, @length, from - to)
+    and physics.tires_can(car, @length, @limit, max(from, to) + margin, (from - to).abs() + extra)
+}
+
+// The rules of the road are those of physics: they allow nothing more, and only rounding less.
+pub proof fn allows_what_physics_does(step: Step, car: Car, from: Squared, to: Squared) {
+  require step == Step(step.piece, step.length, step.limit, car)
+  claim if step.allows(from, to) { step.is_possible(car, from, to, false) }
+  claim if step.is_possible(car, from, to, true) { step.allows(from, to) }
+
+  spec speed = max(from, to)
+  if step.limit is some(limit) and speed <= limit {
+    traction_is_the_circle(step, car, limit, speed, (from - to).abs())
+  }
+}
+
+proof fn traction_is_the_circle(step: Step, car: Car, limit: Limit, speed: Squared, amount: Int) {
+  require step.tires == change(car.grip, step.length), step.limit == limit
+  require speed <= limit, amount >= 0
+
+  spec along = physics.share_of(car.grip, step.length, amount)
+  spec across = Share { part: speed, whole: limit }
+  spec more = physics.share_of(car.grip, step.length, amount + rounding)
+  spec wider = Share { part: speed + friction.margin(limit), whole: limit }
+  claim if amount <= step.traction(speed) { physics.is_in_circle(along, across) }
+  claim if amount > step.traction(speed) { not physics.is_in_circle(more, wider) }
+
+  spec spare = friction.spare(speed, limit)
+  friction.spare_is_on_the_edge(speed, limit)
+  if amount <= step.traction(speed) {
+    mul_monotonic(step.tires * 10_000_000, along.whole, spare)
+    physics.less_stays_in_circle(along, across, Share { part: spare, whole: million }, across)
+  } else if physics.is_in_circle(more, wider) {
+    mul_monotonic(along.whole, (step.tires + 1) * 10_000_000, spare + 1)
+    physics.less_stays_in_circle(Share { part: spare + 1, whole: million }, wider, more, wider)
+  }
 }
 
 proof fn less_traction_when_faster(step: Step, slower: Squared, faster: Squared) {

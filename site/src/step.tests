@@ -25,3 +25,23 @@ test "the highest speed to brake from allows for the grip that's left at that sp
   expect step.highest_within(100_000, step.brakes) == 112_713
   expect step.highest_within(2_000_000, step.brakes) == 1_000_000
 }
+
+// The claims rest on `is_possible`, so it's checked against figures that were worked out by hand.
+test "physics allows what the friction circle and the brakes do" {
+  // At 0.6 of the limit, 0.8 of the tires' 25,427.52 is left, which is 20,342.02.
+  step = Step(0, 1000, 1_000_000, coupe)
+  claim step.is_possible(coupe, 600_000, 600_000 - 20_342, false)
+  claim not step.is_possible(coupe, 600_000, 600_000 - 20_343, false)
+  claim step.is_possible(coupe, 600_000 - 20_342, 600_000, false)
+  claim not step.is_possible(coupe, 600_000 - 20_343, 600_000, false)
+  claim step.is_possible(coupe, 600_000, 600_000 - 20_338, true)
+  claim step.is_possible(coupe, 1_000_000, 1_000_000, false)
+  claim not step.is_possible(coupe, 1_000_001, 1_000_001, false)
+
+  weak = Car { ..coupe, brakes: 50 }
+  straight = Step(0, 1000, none, weak)
+  claim straight.is_possible(weak, 12_713, 0, true)
+  claim not straight.is_possible(weak, 12_714, 0, false)
+  claim straight.is_possible(weak, 0, 25_427, false)
+  claim not straight.is_possible(weak, 0, 25_428, false)
+}
