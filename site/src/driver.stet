@@ -29,14 +29,15 @@ pub fn find_ceilings(steps: [Step]) -> List<Squared> {
   ceilings
 }
 
-// No way of driving, however clever, gets through from above the first ceiling.
-pub proof fn no_recovery_above(steps: [Step], ceilings: [Squared], speeds: [Squared]) {
-  require are_ceilings(steps, ceilings), speeds.size > 0, speeds[0] > ceilings[0]
+// No way of driving, however clever, gets through from above a ceiling.
+pub proof fn no_recovery_above(steps: [Step], ceilings: [Squared], speeds: [Squared], at: Size) {
+  require are_ceilings(steps, ceilings), at < min(speeds.size, ceilings.size)
+  require speeds[at] > ceilings[at]
   claim not is_drivable(steps, speeds)
 
   // Such a car would stay above the ceiling to the end, where the ceiling is the fastest speed.
   if is_drivable(steps, speeds) {
-    prove every i in 0..=steps.size { speeds[i] > ceilings[i] }
+    prove every i in at..=steps.size { speeds[i] > ceilings[i] }
   }
 }
 
@@ -48,18 +49,32 @@ fn flat_out(step: Step, car: Car, speed: Squared) -> Squared {
   require speed <= step.cap()
   claim step.allows(speed, result)
 
+  // Nothing that the engine can reach and the step allows is faster.
+  claim every other: Squared {
+    if other <= car.at_full_power(speed, step.meters()) and step.allows(speed, other) {
+      other <= result
+    }
+  }
+
+  // Nor is it faster than the engine makes it, unless drag would slow it harder than its brakes.
+  claim result <= max(car.at_full_power(speed, step.meters()), speed - step.braking(speed))
+
   powered = max(car.at_full_power(speed, step.meters()), hardest_braking(step, speed))
   min(powered, step.highest_within(speed, step.tires))
+}
+
+// Whether the car only holds back to the speed that the road ahead allows, so it never brakes
+// early.
+pub spec fn is_flat_out(steps: [Step], car: Car, ceilings: [Squared], speeds: [Squared]) -> Bool {
+  is_drivable(steps, speeds) and ceilings.size == speeds.size and every i in 0..steps.size {
+    speeds[i + 1] == min(flat_out(steps[i], car, speeds[i]), ceilings[i + 1])
+  }
 }
 
 pub fn drive(steps: [Step], car: Car, ceilings: [Squared], entry: Squared) -> List<Squared> {
   proved require are_ceilings(steps, ceilings) and entry <= ceilings[0]
   claim is_drivable(steps, result) and result[0] == entry
-
-  // The car only holds back to the speed that the road ahead allows, so it never brakes early.
-  claim every i in 0..steps.size {
-    result[i + 1] == min(flat_out(steps[i], car, result[i]), ceilings[i + 1])
-  }
+  claim is_flat_out(steps, car, ceilings, result)
 
   var speeds: List<Squared> = [entry]
   for i, step in steps {

@@ -15,6 +15,7 @@ pub type Ending = finished(Times) | too_fast(Crash)
 // A point is the start of a step, or the end of the last. `speeds` and `clock` have one item for
 // each point that the car reaches, and `positions` and `ceilings` for every point.
 pub type Run {
+  pub readonly shapes: List<Shape>,
   pub readonly car: Car,
   pub readonly steps: List<Step>,
   pub readonly ceilings: List<Squared>,
@@ -23,6 +24,11 @@ pub type Run {
   pub readonly clock: List<F64>,
   pub readonly ending: Ending,
 }
+  claim step.is_cut(@shapes, @car, @steps)
+  claim driver.are_ceilings(@steps, @ceilings) and 1 <= @speeds.size <= @ceilings.size
+
+  // A car that gets through is flat out wherever it can be. See also `never_brakes_early`.
+  claim if @ending is :finished(_) { driver.is_flat_out(@steps, @car, @ceilings, @speeds) }
 
 spec fn is_held(shape: Shape, car: Car, speed: Squared) -> Bool {
   :corner(corner) = shape else return true
@@ -32,6 +38,7 @@ spec fn is_held(shape: Shape, car: Car, speed: Squared) -> Bool {
 pub fn Run.new(shapes: [Shape], car: Car, entry: Kmh) -> Run {
   spec steps = result.steps
   spec speeds = result.speeds
+  claim result.shapes == shapes and result.car == car
   claim steps == step.cut(shapes, car) and speeds[0] == squared(entry)
 
   // The car never slides off a corner, at either end of any step that it drives.
@@ -51,8 +58,6 @@ pub fn Run.new(shapes: [Shape], car: Car, entry: Kmh) -> Run {
 
   // It either drives the whole section, or says that it can't. See also `too_fast_is_final`.
   claim (result.ending is :finished(_)) == (entry <= result.fastest_entry())
-  claim if result.ending is :finished(_) { driver.is_drivable(steps, speeds) }
-  claim driver.are_ceilings(steps, result.ceilings)
 
   road = step.cut(shapes, car)
   ceilings = driver.find_ceilings(road)
@@ -68,7 +73,9 @@ pub fn Run.new(shapes: [Shape], car: Car, entry: Kmh) -> Run {
     step.brakes_within_reason(road[i], car, trace[i])
   }
 
-  prove every i in 0..trace.size - 1 { road[i].is_possible(car, trace[i], trace[i + 1], false) } by {
+  prove every i in 0..trace.size - 1 {
+    road[i].is_possible(car, trace[i], trace[i + 1], false)
+  } by {
     step.allows_what_physics_does(road[i], car, trace[i], trace[i + 1])
   }
 
@@ -81,7 +88,7 @@ pub fn Run.new(shapes: [Shape], car: Car, entry: Kmh) -> Run {
 
   positions = running_totals(road.map(it => Int(it.length)), 1000.0)
   clock = running_totals(durations, 1e9)
-  Run { car, steps: road, ceilings, speeds: trace, positions, clock, ending }
+  Run { shapes, car, steps: road, ceilings, speeds: trace, positions, clock, ending }
 }
 
 // Whether physics lets the car drive these speeds, with a margin for rounding.
@@ -101,11 +108,24 @@ pub proof fn too_fast_is_final(shapes: [Shape], car: Car, entry: Kmh, speeds: [S
   // That isn't down to the rules being too strict, since physics wouldn't have let it through.
   claim not is_possible(run.steps, car, speeds)
 
-  driver.no_recovery_above(run.steps, run.ceilings, speeds)
+  driver.no_recovery_above(run.steps, run.ceilings, speeds, 0)
   if is_possible(run.steps, car, speeds) {
     prove every i in 0..run.steps.size { run.steps[i].allows(speeds[i], speeds[i + 1]) } by {
       step.allows_what_physics_does(run.steps[i], car, speeds[i], speeds[i + 1])
     }
+  }
+}
+
+// No driver who gets through could leave a step faster than the run does, if he came to it at the
+// same speed and had the same engine.
+pub proof fn never_brakes_early(run: Run, speeds: [Squared], at: Size) {
+  require run.ending is :finished(_), driver.is_drivable(run.steps, speeds), at < run.steps.size
+  require speeds[at] == run.speeds[at]
+  require speeds[at + 1] <= run.car.at_full_power(speeds[at], run.steps[at].meters())
+  claim speeds[at + 1] <= run.speeds[at + 1]
+
+  if speeds[at + 1] > run.ceilings[at + 1] {
+    driver.no_recovery_above(run.steps, run.ceilings, speeds, at + 1)
   }
 }
 

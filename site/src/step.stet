@@ -49,15 +49,22 @@ spec fn length_on(steps: [Step], piece: Int) -> Int {
   steps.sum(step => if step.piece == piece { step.length } else { 0 })
 }
 
-pub fn cut(shapes: [Shape], car: Car) -> List<Step> {
-  claim every step in result {
+// Whether each step has its own piece's limit, and the steps cover every piece, in order.
+pub spec fn is_cut(shapes: [Shape], car: Car, steps: [Step]) -> Bool {
+  are_for_the_car = every step in steps {
     step.piece < shapes.size
       and step == Step(step.piece, step.length, limit_of(shapes[step.piece], car), car)
   }
 
-  // The steps cover every piece, in order.
-  claim every piece in 0..shapes.size { length_on(result, piece) == shapes[piece].length() }
-  claim every i in 1..result.size { result[i - 1].piece <= result[i].piece }
+  are_for_the_car
+    and (every piece in 0..shapes.size { length_on(steps, piece) == shapes[piece].length() })
+    and every i in 0..steps.size {
+      every earlier in 0..i { steps[earlier].piece <= steps[i].piece }
+    }
+}
+
+pub fn cut(shapes: [Shape], car: Car) -> List<Step> {
+  claim is_cut(shapes, car, result)
 
   var steps = List<Step>()
   for piece, shape in shapes {
