@@ -88,12 +88,35 @@ pub fn drive(steps: [Step], car: Car, ceilings: [Squared], entry: Squared) -> Li
   speeds
 }
 
+// Whether the car brakes as hard as it can all the way, and stops short at a step that can't hold
+// it.
+pub spec fn is_skid(steps: [Step], speeds: [Squared]) -> Bool {
+  end = speeds.size - 1
+  0 <= end < steps.size and speeds[end] > steps[end].cap() and every i in 0..end {
+    steps[i].allows(speeds[i], speeds[i + 1])
+      and speeds[i + 1] == hardest_braking(steps[i], speeds[i])
+  }
+}
+
+// No way of driving from the same entry is slower than a skid, at any point.
+pub proof fn none_slower(steps: [Step], skidding: [Squared], speeds: [Squared], at: Size) {
+  require is_skid(steps, skidding), is_drivable(steps[..skidding.size - 1], speeds)
+  require speeds[0] == skidding[0], at < skidding.size
+  claim speeds[at] >= skidding[at]
+
+  // A faster car has no more grip to brake with, so it never catches up.
+  if at > 0 {
+    none_slower(steps, skidding, speeds, at - 1)
+    step.less_traction_when_faster(steps[at - 1], skidding[at - 1], speeds[at - 1])
+  }
+}
+
 // Brakes as hard as possible from an entry that's too fast, up to the step that can't hold the car.
 pub fn skid(steps: [Step], ceilings: [Squared], entry: Squared) -> List<Squared> {
   proved require are_ceilings(steps, ceilings) and entry > ceilings[0]
   claim 1 <= result.size <= steps.size and result[0] == entry
   claim is_drivable(steps[..result.size - 1], result)
-  claim result[result.size - 1] > steps[result.size - 1].cap()
+  claim is_skid(steps, result)
 
   var speeds: List<Squared> = [entry], at = 0
   while speeds[at] <= steps[at].cap() {

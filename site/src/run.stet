@@ -30,9 +30,35 @@ pub type Run {
   // A car that gets through is flat out wherever it can be. See also `never_brakes_early`.
   claim if @ending is :finished(_) { driver.is_flat_out(@steps, @car, @ceilings, @speeds) }
 
+  // One that doesn't has braked as hard as it can. See also `crash_is_unavoidable`.
+  claim if @ending is :too_fast(crash) {
+    driver.is_skid(@steps, @speeds) and is_reported(crash, @shapes, @car, @steps, @speeds)
+  }
+
 spec fn is_held(shape: Shape, car: Car, speed: Squared) -> Bool {
   :corner(corner) = shape else return true
   grip.holds(corner.radius, corner.banking, car.grip, speed)
+}
+
+// Whether a report has the corner at whose start the trace ends, the speed there, and the highest
+// speed that the corner holds, which is less.
+spec fn is_reported(
+  crash: Crash,
+  shapes: [Shape],
+  car: Car,
+  steps: [Step],
+  speeds: [Squared],
+) -> Bool {
+  end = speeds.size - 1
+  0 <= end < steps.size
+    and crash.piece < shapes.size
+    and crash.piece == steps[end].piece
+    and (end == 0 or steps[end - 1].piece < crash.piece)
+    and crash.speed == speeds[end]
+    and crash.speed > crash.limit
+    and every speed: Squared {
+      is_held(shapes[crash.piece], car, speed) == (speed <= crash.limit)
+    }
 }
 
 pub fn Run.new(shapes: [Shape], car: Car, entry: Kmh) -> Run {
@@ -114,6 +140,16 @@ pub proof fn too_fast_is_final(shapes: [Shape], car: Car, entry: Kmh, speeds: [S
       step.allows_what_physics_does(run.steps[i], car, speeds[i], speeds[i + 1])
     }
   }
+}
+
+// Any driver who gets as far as the reported corner reaches it at the reported speed or more.
+pub proof fn crash_is_unavoidable(run: Run, crash: Crash, speeds: [Squared]) {
+  require run.ending == :too_fast(crash)
+  require driver.is_drivable(run.steps[..run.end()], speeds), speeds[0] == run.speeds[0]
+  claim speeds[run.end()] >= crash.speed
+  claim not is_held(run.shapes[crash.piece], run.car, speeds[run.end()])
+
+  driver.none_slower(run.steps, run.speeds, speeds, run.end())
 }
 
 // No driver who gets through could leave a step faster than the run does, if he came to it at the

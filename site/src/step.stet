@@ -161,7 +161,7 @@ proof fn traction_is_the_circle(step: Step, car: Car, limit: Limit, speed: Squar
   }
 }
 
-proof fn less_traction_when_faster(step: Step, slower: Squared, faster: Squared) {
+pub proof fn less_traction_when_faster(step: Step, slower: Squared, faster: Squared) {
   require slower <= faster
   claim step.traction(faster) <= step.traction(slower)
 
