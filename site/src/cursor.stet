@@ -10,8 +10,8 @@ pub var is_playing = false
 pub live meters = min(@pointed_at, workbench.length)
 
 // The shown car's clock at the cursor, which stops where the car does.
-live seconds =
-  reading.at(workbench.shown, @meters)?.seconds else workbench.shown.clock[workbench.shown.end()]
+live seconds = reading.at(workbench.shown, @meters)?.seconds
+  else workbench.shown.seconds_at(workbench.shown.end())
 
 // Where a car is at the moment when the shown car is at the cursor.
 pub fn position_of(seat: Seat) -> F64 { reading.meters_after(workbench.run_of(seat), @seconds) }

@@ -94,7 +94,7 @@ fn describe(zone: Zone, run: Run) -> Text {
   preposition = if workbench.shapes[piece] is :corner(_) { "in" } else { "on" }
   place = "At {figures.meters(run.positions[zone.from])}, {preposition} {name_of(piece)}."
   speeds = "From {figures.kmh(run.speeds[zone.from])} to {figures.kmh(run.speeds[zone.to])} km/h"
-  seconds = run.clock[zone.to] - run.clock[zone.from]
+  seconds = run.seconds_at(zone.to) - run.seconds_at(zone.from)
   "{place} {speeds} in {seconds.to_fixed(2)} s, at up to {zone.peak(run).to_fixed(2)} g."
 }
 

@@ -43,7 +43,7 @@ pub fn acceleration(run: Run) -> List<Point> {
 
 // The seconds by which `b` trails `a`, for two runs that get through the same section.
 pub fn gap(a: Run, b: Run) -> List<Point> {
-  notable_points(a).map(i => Point { x: a.positions[i], y: b.clock[i] - a.clock[i] })
+  notable_points(a).map(i => Point { x: a.positions[i], y: b.seconds_at(i) - a.seconds_at(i) })
 }
 
 // The area between a line and zero, on the side that `sign` gives.

@@ -18,7 +18,7 @@ pub fn to_csv(seats: [Seat], runs: [Run], names: [Name]) -> Text {
   for i, run in runs {
     for point in 0..=run.end() {
       piece = names[run.steps[min(point, run.steps.size - 1)].piece].short
-      place = "{run.positions[point].to_fixed(3)},{run.clock[point].to_fixed(3)}"
+      place = "{run.positions[point].to_fixed(3)},{run.seconds_at(point).to_fixed(3)}"
       speed = units.to_mps(run.speeds[point]).to_fixed(3)
       g = if point < run.end() { run.acceleration(point).to_fixed(3) } else { "" }
       csv.add("{seats[i].label},{piece},{place},{speed},{g}\n")

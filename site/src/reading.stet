@@ -8,30 +8,28 @@ pub data Reading { piece: Size, speed: Squared, acceleration: F64, seconds: F64 
 // How far the car gets, in meters.
 pub fn reach(run: Run) -> F64 { run.positions[run.end()] }
 
-// The step that a value falls in, given the values at the points.
-fn step_with(run: Run, at_points: [F64], value: F64) -> Size {
-  (at_points.partition_point(it => it <= value) - 1).clamp(0, run.end() - 1)
-}
+// The step that the car is on, once it has passed this many points.
+fn step_after(run: Run, passed: Size) -> Size { (passed - 1).clamp(0, run.end() - 1) }
 
 // It's none beyond the car's reach. The slack is for lengths that were added up in another order.
 pub fn at(run: Run, meters: F64) -> Reading? {
   if run.end() == 0 or meters > reach(run) + 1e-6 { return none }
-  i = step_with(run, run.positions, meters)
+  i = step_after(run, run.positions.partition_point(it => it <= meters))
   share = ((meters - run.positions[i]) / run.steps[i].meters()).clamp(0.0, 1.0)
   (from, to) = (run.speeds[i], run.speeds[i + 1])
   speed = from + (F64(to - from) * share).round().to_int_clamped()
   mean = (units.to_mps(from) + units.to_mps(speed)) / 2.0
-  seconds = run.clock[i] + if mean > 0.0 { share * run.steps[i].meters() / mean } else { 0.0 }
+  seconds = run.seconds_at(i) + if mean > 0.0 { share * run.steps[i].meters() / mean } else { 0.0 }
   Reading { piece: run.steps[i].piece, speed, acceleration: run.acceleration(i), seconds }
 }
 
 // Where the car is after some seconds. It stays at the end once it gets there.
 pub fn meters_after(run: Run, seconds: F64) -> F64 {
-  if seconds >= run.clock[run.end()] { return reach(run) }
-  i = step_with(run, run.clock, seconds)
+  if seconds >= run.seconds_at(run.end()) { return reach(run) }
+  i = step_after(run, run.clock.partition_point(it => F64(it) / 1e9 <= seconds))
   (from, to) = (units.to_mps(run.speeds[i]), units.to_mps(run.speeds[i + 1]))
-  elapsed = seconds - run.clock[i]
-  speed = from + (to - from) * elapsed / (run.clock[i + 1] - run.clock[i])
+  elapsed = seconds - run.seconds_at(i)
+  speed = from + (to - from) * elapsed / (run.seconds_at(i + 1) - run.seconds_at(i))
   run.positions[i] + elapsed * (from + speed) / 2.0
 }
 

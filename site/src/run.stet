@@ -3,6 +3,7 @@ import ./car { Car }
 import ./driver
 import ./grip
 import ./step { Step }
+import ./stopwatch
 import ./timing { Times }
 import ./track { Shape }
 import ./units { Kmh, Squared, gravity, squared }
@@ -13,7 +14,8 @@ pub data Crash { piece: Size, speed: Squared, limit: Squared }
 pub type Ending = finished(Times) | too_fast(Crash)
 
 // A point is the start of a step, or the end of the last. `speeds` and `clock` have one item for
-// each point that the car reaches, and `positions` and `ceilings` for every point.
+// each point that the car reaches, and `positions` and `ceilings` for every point. `positions` are
+// in meters, and `clock` is in nanoseconds.
 pub type Run {
   pub readonly shapes: List<Shape>,
   pub readonly car: Car,
@@ -21,7 +23,7 @@ pub type Run {
   pub readonly ceilings: List<Squared>,
   pub readonly speeds: List<Squared>,
   pub readonly positions: List<F64>,
-  pub readonly clock: List<F64>,
+  pub readonly clock: List<Size>,
   pub readonly ending: Ending,
 }
   claim step.is_cut(@shapes, @car, @steps)
@@ -34,6 +36,16 @@ pub type Run {
   claim if @ending is :too_fast(crash) {
     driver.is_skid(@steps, @speeds) and is_reported(crash, @shapes, @car, @steps, @speeds)
   }
+
+  claim are_positions(@steps, @positions) and stopwatch.is_clock(@steps, @speeds, @clock)
+  claim if @ending is :finished(times) { stopwatch.are_times(@shapes.size, @steps, @clock, times) }
+
+spec fn length_of(steps: [Step]) -> Int { steps.sum(it => Int(it.length)) }
+
+spec fn are_positions(steps: [Step], positions: [F64]) -> Bool {
+  positions.size == steps.size + 1
+    and every i in 0..=steps.size { positions[i] == F64(length_of(steps[..i])) / 1000.0 }
+}
 
 spec fn is_held(shape: Shape, car: Car, speed: Squared) -> Bool {
   :corner(corner) = shape else return true
@@ -105,15 +117,14 @@ pub fn Run.new(shapes: [Shape], car: Car, entry: Kmh) -> Run {
     step.allows_what_physics_does(road[i], car, trace[i], trace[i + 1])
   }
 
-  durations = List.filled_by(trace.size - 1, i => duration(road[i], trace[i], trace[i + 1]))
+  clock = stopwatch.run_clock(road, trace)
   ending: Ending = if road.get(trace.size - 1) is some(next) {
     :too_fast(Crash { piece: next.piece, speed: trace[trace.size - 1], limit: next.cap() })
   } else {
-    :finished(piece_times(shapes.size, road, durations))
+    :finished(stopwatch.piece_times(shapes.size, road, clock))
   }
 
-  positions = running_totals(road.map(it => Int(it.length)), 1000.0)
-  clock = running_totals(durations, 1e9)
+  positions = find_positions(road)
   Run { shapes, car, steps: road, ceilings, speeds: trace, positions, clock, ending }
 }
 
@@ -165,26 +176,20 @@ pub proof fn never_brakes_early(run: Run, speeds: [Squared], at: Size) {
   }
 }
 
-// The nanoseconds that a step takes, at a steady acceleration.
-fn duration(step: Step, from: Squared, to: Squared) -> Int {
-  seconds = 2.0 * step.meters() / (units.to_mps(from) + units.to_mps(to))
-  (seconds * 1e9).round().to_int() else panic("the car stood still")
-}
+// The meters from the start to each point.
+fn find_positions(steps: [Step]) -> List<F64> {
+  claim are_positions(steps, result)
 
-fn piece_times(count: Size, steps: [Step], durations: [Int]) -> Times {
-  var nanos = List<Size>.filled(count, 0)
-  for i, taken in durations { nanos[steps[i].piece] += taken }
-  Times(nanos)
-}
+  var positions: List<F64> = [0.0], millimeters = 0
+  for i, it in steps {
+    invariant millimeters == length_of(steps[..i]) and positions.size == i + 1
+    invariant every done in 0..=i { positions[done] == F64(length_of(steps[..done])) / 1000.0 }
 
-fn running_totals(amounts: [Int], per_unit: F64) -> List<F64> {
-  var totals: List<F64> = [0.0], sum = 0
-  for amount in amounts {
-    sum += amount
-    totals.push(F64(sum) / per_unit)
+    millimeters += it.length
+    positions.push(F64(millimeters) / 1000.0)
   }
 
-  totals
+  positions
 }
 
 // The highest whole km/h at which the car can enter and still get through.
@@ -210,7 +215,10 @@ pub fn Run.crash(self) -> Crash? {
 pub fn Run.end(self) -> Size { @speeds.size - 1 }
 
 // The point at which a piece starts. For the piece after the last, it's the end of the section.
-pub fn Run.start_of(self, piece: Size) -> Size { @steps.partition_point(it => it.piece < piece) }
+pub fn Run.start_of(self, piece: Size) -> Size { step.start_of(@steps, piece) }
+
+// The seconds from the start to a point.
+pub fn Run.seconds_at(self, point: Size) -> F64 { F64(@clock[point]) / 1e9 }
 
 // The acceleration over a step in g, which is negative while the car slows.
 pub fn Run.acceleration(self, at: Size) -> F64 {

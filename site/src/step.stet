@@ -49,6 +49,12 @@ spec fn length_on(steps: [Step], piece: Int) -> Int {
   steps.sum(step => if step.piece == piece { step.length } else { 0 })
 }
 
+pub spec fn are_in_order(steps: [Step]) -> Bool {
+  every i in 0..steps.size {
+    every earlier in 0..i { steps[earlier].piece <= steps[i].piece }
+  }
+}
+
 // Whether each step has its own piece's limit, and the steps cover every piece, in order.
 pub spec fn is_cut(shapes: [Shape], car: Car, steps: [Step]) -> Bool {
   are_for_the_car = every step in steps {
@@ -58,9 +64,7 @@ pub spec fn is_cut(shapes: [Shape], car: Car, steps: [Step]) -> Bool {
 
   are_for_the_car
     and (every piece in 0..shapes.size { length_on(steps, piece) == shapes[piece].length() })
-    and every i in 0..steps.size {
-      every earlier in 0..i { steps[earlier].piece <= steps[i].piece }
-    }
+    and are_in_order(steps)
 }
 
 pub fn cut(shapes: [Shape], car: Car) -> List<Step> {
@@ -86,6 +90,16 @@ pub fn cut(shapes: [Shape], car: Car) -> List<Step> {
   }
 
   steps
+}
+
+// The position of a piece's first step. For the piece after the last, it's the number of steps.
+pub fn start_of(steps: [Step], piece: Size) -> Size {
+  claim result <= steps.size
+  claim if are_in_order(steps) {
+    every i in 0..steps.size { (i < result) == (steps[i].piece < piece) }
+  }
+
+  steps.partition_point(it => it.piece < piece)
 }
 
 pub fn Step.meters(self) -> F64 { F64(@length) / 1000.0 }

@@ -2,7 +2,11 @@
 
 const nanos_per_ms = 1_000_000
 
-fn nearest_ms(nanos: Int) -> Int { (nanos + nanos_per_ms / 2).floor_div(nanos_per_ms) }
+pub fn nearest_ms(nanos: Int) -> Int {
+  claim (result * 1_000_000 - nanos).abs() <= 500_000
+
+  (nanos + nanos_per_ms / 2).floor_div(nanos_per_ms)
+}
 
 // Rounding each piece's time would let the errors pile up. So this rounds the clock at the end of
 // each piece, as a timing beam would, and takes the differences.
@@ -12,6 +16,12 @@ pub fn split_times(nanos: [Size]) -> List<Int> {
   claim every i in 0..nanos.size {
     result[i] >= 0 and (result[i] * nanos_per_ms - nanos[i]).abs() < nanos_per_ms
   }
+
+  claim every i in 0..nanos.size {
+    result[i] == nearest_ms(nanos[..i + 1].sum()) - nearest_ms(nanos[..i].sum())
+  }
+
+  claim result.sum() == nearest_ms(nanos.sum())
 
   var times = List<Int>(), clock = 0
   for i, taken in nanos {
