@@ -1,4 +1,5 @@
 import ./helpers { coupe }
+import ./step
 
 fn kmh_after(speed: units.Kmh, meters: F64) -> Text {
   units.to_kmh(coupe.at_full_power(units.squared(speed), meters)).to_fixed(1)
@@ -14,4 +15,18 @@ test "the engine pulls the car toward its top speed, from either side" {
 test "brakes that are stronger than the tires are wasted" {
   expect Car { ..coupe, brakes: 80 }.stopping() == 80
   expect Car { ..coupe, brakes: 200 }.stopping() == 100
+}
+
+// This is the one thing that `Run.new`'s proof that it never panics leaves to a test.
+test "the engine always moves the car" (car: Car, speed: Squared, length: step.StepLength) {
+  expect car.at_full_power(speed, F64(length) / 1000.0) >= 900
+  expect car.at_full_power(0, F64(length) / 1000.0) >= 900
+}
+
+test "the weakest engine moves the heaviest car on the shortest step" {
+  // From rest, v³ = 3 × 0.5 W/kg × 0.4 m, so v is 30.36 tenths of a km/h.
+  for top_speed in 40..=500 {
+    barge = Car { ..coupe, power: 5, mass: 10_000, top_speed }
+    expect barge.at_full_power(0, 0.4) == 922
+  }
 }

@@ -1,10 +1,8 @@
 // All that the designer has entered, and the changes that he can make to it.
 import json { Json }
 import ./car { Car }
-import ./track { Banking, Corner, Radius, Side, Corner, Length, Shape }
+import ./track { Banking, Corner, Length, Radius, Shape, Side, max_pieces }
 import ./units { Kmh }
-
-pub const max_pieces = 20
 
 pub type PieceId = Int where 0 <= it < max_pieces
 pub data Piece { key id: PieceId, shape: Shape }

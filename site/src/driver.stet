@@ -48,6 +48,7 @@ fn hardest_braking(step: Step, speed: Squared) -> Squared { max(speed - step.bra
 fn flat_out(step: Step, car: Car, speed: Squared) -> Squared {
   require speed <= step.cap()
   claim step.allows(speed, result)
+  claim if car.at_full_power(speed, step.meters()) > 0 { result > 0 }
 
   // Nothing that the engine can reach and the step allows is faster.
   claim every other: Squared {
@@ -59,9 +60,13 @@ fn flat_out(step: Step, car: Car, speed: Squared) -> Squared {
   // Nor is it faster than the engine makes it, unless drag would slow it harder than its brakes.
   claim result <= max(car.at_full_power(speed, step.meters()), speed - step.braking(speed))
 
+  prove step.traction(1) >= 1
   powered = max(car.at_full_power(speed, step.meters()), hardest_braking(step, speed))
   min(powered, step.highest_within(speed, step.tires))
 }
+
+// The prover can't follow the engine's curve, so it's only tested that this never happens.
+pub fn engine_stalled() -> never { panic("the engine didn't move the car") }
 
 // Whether the car only holds back to the speed that the road ahead allows, so it never brakes
 // early.
@@ -71,10 +76,19 @@ pub spec fn is_flat_out(steps: [Step], car: Car, ceilings: [Squared], speeds: [S
   }
 }
 
+proof fn ceilings_are_above_zero(steps: [Step], ceilings: [Squared], at: Size) {
+  require are_ceilings(steps, ceilings), at <= steps.size
+  decreases steps.size - at
+  claim ceilings[at] > 0
+
+  if at < steps.size { ceilings_are_above_zero(steps, ceilings, at + 1) }
+}
+
 pub fn drive(steps: [Step], car: Car, ceilings: [Squared], entry: Squared) -> List<Squared> {
   proved require are_ceilings(steps, ceilings) and entry <= ceilings[0]
   claim is_drivable(steps, result) and result[0] == entry
   claim is_flat_out(steps, car, ceilings, result)
+  claim every i in 1..result.size { result[i] > 0 }
 
   var speeds: List<Squared> = [entry]
   for i, step in steps {
@@ -82,7 +96,10 @@ pub fn drive(steps: [Step], car: Car, ceilings: [Squared], entry: Squared) -> Li
     invariant every j in 0..=i { speeds[j] <= ceilings[j] }
     invariant every j in 0..i { steps[j].allows(speeds[j], speeds[j + 1]) }
 
-    speeds.push(min(flat_out(step, car, speeds[i]), ceilings[i + 1]))
+    proof ceilings_are_above_zero(steps, ceilings, i + 1)
+    powered = flat_out(step, car, speeds[i])
+    if powered == 0 { engine_stalled() }
+    speeds.push(min(powered, ceilings[i + 1]))
   }
 
   speeds
@@ -117,6 +134,7 @@ pub fn skid(steps: [Step], ceilings: [Squared], entry: Squared) -> List<Squared>
   claim 1 <= result.size <= steps.size and result[0] == entry
   claim is_drivable(steps[..result.size - 1], result)
   claim is_skid(steps, result)
+  claim every speed in result { speed > 0 }
 
   var speeds: List<Squared> = [entry], at = 0
   while speeds[at] <= steps[at].cap() {

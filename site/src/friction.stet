@@ -6,8 +6,8 @@ import ./units { Squared }
 pub const million = 1_000_000
 pub type Millionths = Int where 0 <= it <= million
 
-// A corner's grip limit, as a squared speed.
-pub type Limit = Int where it > 0
+// A corner's grip limit, as a squared speed. There's always room to move under it.
+pub type Limit = Int where it > 1
 
 // The share of the grip that turning uses, rounded up.
 fn turning(speed: Squared, limit: Limit) -> Millionths {

@@ -26,12 +26,14 @@ fn demand(banking: Banking, grip: CentiG) -> Int { 1_000_000 - grip * slope(bank
 // The highest squared speed that the corner holds. It's none if the banking is so steep that going
 // faster only presses the car harder into the road.
 pub fn limit(corner: Corner, grip: CentiG) -> Int? {
-  claim if result is some(highest) { highest > 0 }
+  claim if result is some(highest) { highest > 1 }
   claim every speed: Int {
     if speed >= 0 {
       holds(corner.radius, corner.banking, grip, speed) == (speed <= (result else speed))
     }
   }
+
+  claim never panics
 
   divisor = demand(corner.banking, grip)
   if divisor <= 0 { return none }
@@ -47,6 +49,8 @@ pub fn radius_for(speed: Kmh, banking: Banking, grip: CentiG) -> Int {
       holds(radius, banking, grip, squared(speed)) == (radius >= result)
     }
   }
+
+  claim never panics
 
   max(1, (squared(speed) * demand(banking, grip)).ceil_div(support(banking, grip)))
 }

@@ -5,7 +5,7 @@ import ./grip
 import ./step { Step }
 import ./stopwatch
 import ./timing { Times }
-import ./track { Shape }
+import ./track { Shape, max_pieces }
 import ./units { Kmh, Squared, gravity, squared }
 
 // Even with full braking from the start, the car reaches `piece` at `speed`, which is above
@@ -74,6 +74,10 @@ spec fn is_reported(
 }
 
 pub fn Run.new(shapes: [Shape], car: Car, entry: Kmh) -> Run {
+  require shapes.size <= max_pieces
+  claim terminates
+  claim never panics except [driver.engine_stalled]
+
   spec steps = result.steps
   spec speeds = result.speeds
   claim result.shapes == shapes and result.car == car

@@ -1,10 +1,10 @@
 // The list of straights and corners.
 import icons { Icon }
 import extra/sortable { Sortable }
-import ./design { Design, Piece, PieceId, max_pieces }
+import ./design { Design, Piece, PieceId }
 import ./dial { Dial }
 import ./figures
-import ./track { Corner, Shape, Side }
+import ./track { Corner, Shape, Side, max_pieces }
 import ./workbench
 
 pub view SectionEditor() {

@@ -14,6 +14,7 @@ pub type Change = Int where 0 <= it <= 110_000
 // `length` is in millimeters. `tires` and `brakes` are what each could change the speed by, if the
 // car weren't turning.
 pub data Step { piece: Size, length: StepLength, limit: Limit?, tires: Change, brakes: Change }
+  where tires > 1 and brakes > 0
 
 // This is v² − u² = 2as, rounded down.
 fn change(acceleration: CentiG, length: StepLength) -> Change {
@@ -31,7 +32,7 @@ pub fn Step.new(piece: Size, length: StepLength, limit: Limit?, car: Car) -> Ste
 
 // Cuts a length into steps that are as near to equal as millimeters allow.
 fn step_lengths(length: Millimeters) -> List<StepLength> {
-  claim result.sum() == length
+  claim result.sum() == length and result.size <= 5000
 
   count = length.ceil_div(1000)
   (short, spare) = (length / count, length % count)
@@ -69,6 +70,7 @@ pub spec fn is_cut(shapes: [Shape], car: Car, steps: [Step]) -> Bool {
 
 pub fn cut(shapes: [Shape], car: Car) -> List<Step> {
   claim is_cut(shapes, car, result)
+  claim result.size <= 5000 * shapes.size
 
   var steps = List<Step>()
   for piece, shape in shapes {

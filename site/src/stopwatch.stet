@@ -1,6 +1,7 @@
 // Times a car's speeds over its steps. A clock has the nanoseconds from the start to each point.
 import ./step { Step }
 import ./timing { Times, nearest_ms }
+import ./track { max_pieces }
 import ./units { Squared }
 
 // Whether the mean of the two speeds covers the step in this time, to a ten-thousandth of a
@@ -12,13 +13,17 @@ spec fn is_duration(step: Step, from: Squared, to: Squared, nanos: Int) -> Bool 
   nanos >= 0 and (mean * F64(nanos) / 1e6 - F64(step.length)).abs() <= 1e-4
 }
 
+// A meter from rest to a tenth of a km/h takes 72 s.
+const longest = 73_000_000_000
+
 // The nanoseconds that a step takes, at a steady acceleration.
 fn duration(step: Step, from: Squared, to: Squared) -> Size {
   require from + to > 0
-  claim is_duration(step, from, to, result)
+  claim is_duration(step, from, to, result) and result <= longest
+  claim never panics
 
   seconds = 2.0 * step.meters() / (units.to_mps(from) + units.to_mps(to))
-  (seconds * 1e9).round().to_int() else panic("the car stood still")
+  (seconds * 1e9).round().to_int() else never
 }
 
 pub spec fn is_clock(steps: [Step], speeds: [Squared], clock: [Size]) -> Bool {
@@ -32,6 +37,7 @@ pub spec fn is_clock(steps: [Step], speeds: [Squared], clock: [Size]) -> Bool {
 
 pub fn run_clock(steps: [Step], speeds: [Squared]) -> List<Size> {
   require 1 <= speeds.size <= steps.size + 1
+  proved require every i in 1..speeds.size { speeds[i] > 0 }
   claim is_clock(steps, speeds, result)
 
   var clock: List<Size> = [0]
@@ -55,16 +61,21 @@ pub spec fn are_times(count: Size, steps: [Step], clock: [Size], times: Times) -
 }
 
 pub fn piece_times(count: Size, steps: [Step], clock: [Size]) -> Times {
+  require count <= max_pieces
   proved require clock.size == steps.size + 1 and clock[0] == 0
   proved require step.are_in_order(steps) and every it in steps { it.piece < count }
+  proved require every i in 0..steps.size { clock[i] <= clock[i + 1] }
   claim are_times(count, steps, clock, result)
+  claim never panics
 
   var nanos = List<Size>()
   for piece in 0..count {
     invariant nanos.size == piece
     invariant every done in 0..=piece { nanos[..done].sum() == clock[step.start_of(steps, done)] }
 
-    nanos.push(clock[step.start_of(steps, piece + 1)] - clock[step.start_of(steps, piece)])
+    (from, to) = (step.start_of(steps, piece), step.start_of(steps, piece + 1))
+    prove every i in from..=to { clock[from] <= clock[i] }
+    nanos.push(clock[to] - clock[from])
   }
 
   Times(nanos)

@@ -2,6 +2,9 @@
 
 const nanos_per_ms = 1_000_000
 
+// It's the most that a Size holds, which is over two years.
+const max_nanos = 1 << 56
+
 pub fn nearest_ms(nanos: Int) -> Int {
   claim (result * 1_000_000 - nanos).abs() <= 500_000
 
@@ -11,6 +14,8 @@ pub fn nearest_ms(nanos: Int) -> Int {
 // Rounding each piece's time would let the errors pile up. So this rounds the clock at the end of
 // each piece, as a timing beam would, and takes the differences.
 pub fn split_times(nanos: [Size]) -> List<Int> {
+  proved require nanos.sum() <= max_nanos
+  claim never panics
   claim result.size == nanos.size
   claim (result.sum() * nanos_per_ms - nanos.sum()).abs() <= nanos_per_ms / 2
   claim every i in 0..nanos.size {
@@ -39,6 +44,7 @@ pub type Times { pub readonly pieces: List<Int>, pub readonly total: Int }
   claim @pieces.sum() == @total
 
 pub fn Times.new(nanos: [Size]) -> Times {
+  proved require nanos.sum() <= max_nanos
   claim result.pieces == split_times(nanos)
 
   pieces = split_times(nanos)

@@ -1,6 +1,7 @@
 // The straights and corners that a section of track is made of.
 import json { Json }
 
+pub const max_pieces = 20
 pub const max_length = 2000
 pub const min_radius = 5
 pub const max_radius = 1000
