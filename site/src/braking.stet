@@ -1,6 +1,7 @@
 // Finds where a run brakes, and which corner each braking zone is for.
 import ./driver
 import ./run { Run }
+import ./step
 import ./track { Shape }
 import ./units { Squared }
 
@@ -8,9 +9,47 @@ import ./units { Squared }
 // begins. On the way it enters the corners in `through`.
 pub data Zone { from: Size, to: Size, target: Size, through: List<Size> }
 
-// The first step from `start` on where the ceiling brings the car's speed down. A car that slows
-// while it's under the ceiling is only being slowed by drag.
+// Whether the ceiling brings the car's speed down on a step. A car that slows while it's under the
+// ceiling is only being slowed by drag.
+spec fn is_braking(speeds: [Squared], ceilings: [Squared], at: Int) -> Bool {
+  0 <= at < min(speeds.size, ceilings.size) - 1
+    and speeds[at + 1] < speeds[at]
+    and speeds[at + 1] == ceilings[at + 1]
+}
+
+// Whether the car brakes at the zone's start, and the ceiling falls from there to where the target
+// begins, at which it's that corner's own limit.
+spec fn Zone.is_for_target(self, run: Run) -> Bool {
+  run.ending is :finished(_)
+    and @from < @to < run.steps.size
+    and is_braking(run.speeds, run.ceilings, @from)
+    and (every at in @from..@to { run.ceilings[at + 1] < run.ceilings[at] })
+    and @target == run.steps[@to].piece
+    and @to == run.start_of(@target)
+    and run.shapes[@target] is :corner(_)
+    and not run.steps[@to].has_room(run.ceilings[@to])
+}
+
+// Whether `corners` are just those that begin between two points, each once and in order.
+spec fn are_entered(run: Run, from: Size, to: Size, corners: [Size]) -> Bool {
+  (every i in 1..corners.size { corners[i - 1] < corners[i] }) and every piece: Size {
+    corners.has(piece)
+      == (piece < run.shapes.size
+        and run.shapes[piece] is :corner(_)
+        and from < run.start_of(piece) < to)
+  }
+}
+
+spec fn is_in_a_zone(found: [Zone], at: Int) -> Bool {
+  any zone in found { zone.from <= at < zone.to }
+}
+
+// The first step from `start` on where the car brakes.
 fn next_braking(speeds: [Squared], ceilings: [Squared], start: Size) -> Size? {
+  require speeds.size <= ceilings.size
+  claim if result is some(at) { at >= start and is_braking(speeds, ceilings, at) }
+  claim every at in start..(result else speeds.size) { not is_braking(speeds, ceilings, at) }
+
   for at in start..speeds.size - 1 {
     if speeds[at + 1] < speeds[at] and speeds[at + 1] == ceilings[at + 1] { return at }
   }
@@ -19,27 +58,95 @@ fn next_braking(speeds: [Squared], ceilings: [Squared], start: Size) -> Size? {
 }
 
 // A run that was too fast has no zones, since it missed its braking point before the start.
-pub fn zones(run: Run, shapes: [Shape]) -> List<Zone> {
-  var found = List<Zone>(), to: Size = 0
+pub fn zones(run: Run) -> List<Zone> {
+  claim terminates
+  claim never panics
+  claim every zone in result {
+    zone.is_for_target(run) and are_entered(run, zone.from, zone.to, zone.through)
+  }
+
+  claim every i in 1..result.size { result[i - 1].to <= result[i].from }
+
+  // No braking is left out.
+  claim if run.ending is :finished(_) {
+    every at in 0..run.steps.size {
+      if is_braking(run.speeds, run.ceilings, at) { is_in_a_zone(result, at) }
+    }
+  }
+
+  var found = List<Zone>(), done: Size = 0
   if run.crash() is not none { return found }
-  while next_braking(run.speeds, run.ceilings, to) is some(from) {
-    // The ceiling falls all the way to the corner that sets it.
-    to = from + 1
-    while run.ceilings[to + 1] < run.ceilings[to] { to += 1 }
-    target = run.steps[to].piece
-    found.push(Zone { from, to, target, through: corners_after(run, shapes, from, target) })
+  while next_braking(run.speeds, run.ceilings, done) is some(from) {
+    decreases run.speeds.size - done
+    invariant found.size <= done < run.speeds.size
+    invariant every zone in found { zone.to <= done }
+    invariant every at in 0..done {
+      if is_braking(run.speeds, run.ceilings, at) { is_in_a_zone(found, at) }
+    }
+
+    zone = zone_from(run, from)
+    done = zone.to
+    found.push(zone)
   }
 
   found
 }
 
-fn corners_after(run: Run, shapes: [Shape], from: Size, target: Size) -> List<Size> {
+fn zone_from(run: Run, from: Size) -> Zone {
+  proved require run.ending is :finished(_) and is_braking(run.speeds, run.ceilings, from)
+  claim terminates
+  claim never panics
+  claim result.from == from and result.is_for_target(run)
+  claim are_entered(run, from, result.to, result.through)
+
+  // The ceiling falls all the way to the corner that sets it.
+  var to = from + 1
+  while run.ceilings[to + 1] < run.ceilings[to] {
+    invariant from < to < run.steps.size
+    invariant every at in from..to { run.ceilings[at + 1] < run.ceilings[at] }
+
+    to += 1
+  }
+
+  proof step.brakes_just_where_there_is_room(run.steps[to - 1], run.ceilings[to])
+  proof step.brakes_just_where_there_is_room(run.steps[to], run.ceilings[to])
+  target = run.steps[to].piece
+  Zone { from, to, target, through: corners_between(run.shapes, run.steps[from].piece, target) }
+}
+
+fn corners_between(shapes: [Shape], first: Size, last: Size) -> List<Size> {
+  require last <= shapes.size
+  claim every i in 1..result.size { result[i - 1] < result[i] }
+  claim every piece: Size {
+    result.has(piece) == (first < piece < last and shapes[piece] is :corner(_))
+  }
+
   var corners = List<Size>()
-  for piece in run.steps[from].piece + 1..target {
+  for piece in first + 1..last {
     if shapes[piece] is :corner(_) { corners.push(piece) }
   }
 
   corners
+}
+
+// A designer who follows the zones meets no other braking: outside them, only drag slows the car.
+pub proof fn only_drag_elsewhere(run: Run, at: Size) {
+  require run.ending is :finished(_), at < run.steps.size, not is_in_a_zone(zones(run), at)
+
+  spec engine = run.car.at_full_power(run.speeds[at], run.steps[at].meters())
+  claim run.speeds[at + 1] >= min(run.speeds[at], engine)
+}
+
+// The target really forces the braking. A car that's any faster after the zone's first step comes
+// to the target above its ceiling, which is that corner's limit, however it brakes in between.
+pub proof fn later_is_too_late(run: Run, zone: Zone, speeds: [Squared]) {
+  require zone.is_for_target(run), speeds.size > zone.to
+  require speeds[zone.from + 1] > run.speeds[zone.from + 1]
+  require every at in zone.from + 1..zone.to { run.steps[at].allows(speeds[at], speeds[at + 1]) }
+
+  claim speeds[zone.to] > run.ceilings[zone.to]
+
+  prove every at in zone.from + 1..=zone.to { speeds[at] > run.ceilings[at] }
 }
 
 // Where braking would begin if the road were clear from the zone's target on. It's none if the car

@@ -6,15 +6,15 @@ test "braking starts (u² − v²) / 2a before a corner" {
   // From 70 m/s to the corner's 22.15 m/s takes 224.7 m.
   shapes = [Shape.straight(500), left(50, 90), :straight(100)]
   run = Run(shapes, coupe, 252)
-  expect zones(run, shapes) == [Zone { from: 275, to: 500, target: 1, through: [] }]
-  zone = zones(run, shapes)[0]
+  expect zones(run) == [Zone { from: 275, to: 500, target: 1, through: [] }]
+  zone = zones(run)[0]
   expect zone.meters(run) == 225.0 and zone.peak(run).to_fixed(2) == "1.00"
 }
 
 test "a hairpin forces braking before a kink that would be flat out" {
   shapes = [Shape.straight(500), left(1000, 5), right(20, 90)]
   run = Run(shapes, coupe, 252)
-  [zone] = zones(run, shapes) else panic("there should be one zone")
+  [zone] = zones(run) else panic("there should be one zone")
   expect zone.target == 2 and zone.through == [1] and zone.from < 500
   expect zone.start_without_target(run) is none
 }
@@ -23,7 +23,7 @@ test "a hairpin brings the braking for a faster corner forward" {
   // By itself, the first corner needs (4900 − 1962) / 19.62 = 149.7 m of braking.
   shapes = [Shape.straight(500), left(200, 10), right(20, 90)]
   run = Run(shapes, coupe, 252)
-  [zone] = zones(run, shapes) else panic("there should be one zone")
+  [zone] = zones(run) else panic("there should be one zone")
   expect zone.through == [1] and zone.start_without_target(run) == 350
 
   // In the corner, v² = 1962 · sin(asin(0.1) + 2 × 34.9 / 200) = 852, which takes 206.3 m to reach.
@@ -32,20 +32,20 @@ test "a hairpin brings the braking for a faster corner forward" {
 
 test "corners that are far apart each have a zone of their own" {
   shapes = [Shape.straight(300), left(50, 90), :straight(300), right(20, 90)]
-  found = zones(Run(shapes, coupe, 150), shapes)
+  found = zones(Run(shapes, coupe, 150))
   expect found.map(zone => (zone.target, zone.through.size)) == [(1, 0), (3, 0)]
 }
 
 test "slowing by drag isn't braking" {
   shapes = [Shape.straight(300)]
-  expect zones(Run(shapes, coupe, 300), shapes).is_empty()
+  expect zones(Run(shapes, coupe, 300)).is_empty()
 }
 
 test "drag that takes over from the brakes doesn't cut a zone short" {
   shapes = [right(287, 5, banking: 37), left(230, 11, banking: 37), left(227, 5, banking: 37)]
   kart = Car { grip: 30, brakes: 30, power: 5, mass: 100, top_speed: 140 }
   run = Run(shapes, kart, min(202, Run(shapes, kart, 0).fastest_entry()))
-  expect zones(run, shapes).first()?.to == run.start_of(2)
+  expect zones(run).first()?.to == run.start_of(2)
 }
 
 test "every zone ends where its corner begins, at that corner's limit" (
@@ -56,7 +56,7 @@ test "every zone ends where its corner begins, at that corner's limit" (
   shapes = small_section(drawn)
   fastest = Run(shapes, car, 0).fastest_entry()
   run = Run(shapes, car, min(entry, fastest))
-  for zone in zones(run, shapes) {
+  for zone in zones(run) {
     expect shapes[zone.target] is :corner(_) and zone.to == run.start_of(zone.target)
     expect units.to_kmh(run.speeds[zone.to]).is_near(units.to_kmh(run.steps[zone.to].cap()), 0.01)
     expect (zone.start_without_target(run) else zone.to) >= zone.from

@@ -25,7 +25,7 @@ pub view Findings() {
 
 view BrakingPoints(seat: Seat) {
   live run = workbench.run_of(seat)
-  live zones = braking.zones(@run, workbench.shapes)
+  live zones = braking.zones(@run)
 
   if workbench.current.is_comparing {
     <div class="whose"><span class="dot seat-{seat.name}"></span>{seat.label}</div>

@@ -53,3 +53,12 @@ pub proof fn less_spare_when_faster(slower: Squared, faster: Squared, limit: Lim
   require slower <= faster
   claim spare(faster, limit) <= spare(slower, limit)
 }
+
+// The grip runs out within a millionth of the limit, and there's a thousandth of it until then.
+pub proof fn spare_runs_out(speed: Squared, limit: Limit) {
+  claim if speed * million <= (million - 1) * limit {
+    spare(speed, limit) >= 1000
+  } else {
+    spare(speed, limit) == 0
+  }
+}

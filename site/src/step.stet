@@ -14,7 +14,7 @@ pub type Change = Int where 0 <= it <= 110_000
 // `length` is in millimeters. `tires` and `brakes` are what each could change the speed by, if the
 // car weren't turning.
 pub data Step { piece: Size, length: StepLength, limit: Limit?, tires: Change, brakes: Change }
-  where tires > 1 and brakes > 0
+  where tires >= 3000 and brakes > 0
 
 // This is v² − u² = 2as, rounded down.
 fn change(acceleration: CentiG, length: StepLength) -> Change {
@@ -217,4 +217,17 @@ pub fn Step.highest_within(self, other: Squared, most: Change) -> Squared {
   }
 
   low
+}
+
+// Whether a speed is far enough under the step's limit, by about a millionth, to brake down to.
+pub spec fn Step.has_room(self, speed: Squared) -> Bool {
+  limit = @limit else return true
+  (speed + 1) * million <= (million - 1) * limit
+}
+
+pub proof fn brakes_just_where_there_is_room(step: Step, speed: Squared) {
+  require speed < max_squared
+  claim step.has_room(speed) == (speed < step.cap() and step.braking(speed + 1) > 0)
+
+  if step.limit is some(limit) { friction.spare_runs_out(speed + 1, limit) }
 }

@@ -34,7 +34,7 @@ pub live length = @run_a.positions[@run_a.steps.size]
 // The map, the braking points and the table's speeds are about one car at a time.
 pub live seat = if @current.is_comparing { @chosen_seat } else { Seat.a }
 pub live shown = run_of(@seat)
-pub live zones = braking.zones(@shown, @shapes)
+pub live zones = braking.zones(@shown)
 
 // How much longer car B takes than car A, if both get through.
 pub live gaps = if @run_a.times() is some(a) { @run_b?.times()?.behind(a) } else { none }
