@@ -149,14 +149,58 @@ pub proof fn later_is_too_late(run: Run, zone: Zone, speeds: [Squared]) {
   prove every at in zone.from + 1..=zone.to { speeds[at] > run.ceilings[at] }
 }
 
+// A way of driving a zone's steps, with its ceilings.
+data Attempt { ceilings: List<Squared>, speeds: List<Squared> }
+
+// Whether it comes to the zone at the run's speed, and is flat out on a road that's clear after it.
+spec fn Attempt.is_without_target(self, zone: Zone, run: Run) -> Bool {
+  if not zone.from <= zone.to <= run.end() { return false }
+  steps = run.steps[zone.from..zone.to]
+  driver.are_ceilings(steps, @ceilings)
+    and driver.is_flat_out(steps, run.car, @ceilings, @speeds)
+    and @speeds[0] == run.speeds[zone.from]
+}
+
 // Where braking would begin if the road were clear from the zone's target on. It's none if the car
 // then wouldn't brake at all.
 pub fn Zone.start_without_target(self, run: Run) -> Size? {
+  require run.ending is :finished(_), @from < @to <= run.steps.size
+  claim terminates
+  claim never panics except [driver.engine_stalled]
+  claim if result is some(later) { @from <= later < @to }
+
+  // Such a car doesn't brake before the result, and does brake there.
+  spec wait = (result else @to) - @from
+  claim every it: Attempt {
+    if it.is_without_target(self, run) {
+      (every at in 0..wait { not is_braking(it.speeds, it.ceilings, at) })
+        and (result is none or is_braking(it.speeds, it.ceilings, wait))
+    }
+  }
+
   steps = run.steps[@from..@to]
   ceilings = driver.find_ceilings(steps)
   entry = run.speeds[@from]
-  if entry > ceilings[0] { panic("taking a corner away lowered the ceiling") }
+
+  // The car got over these steps, so taking a corner away can't have made it too fast for them.
+  prove entry <= ceilings[0] by {
+    prove driver.is_drivable(steps, run.speeds[@from..=@to])
+    if entry > ceilings[0] {
+      driver.no_recovery_above(steps, ceilings, run.speeds[@from..=@to], 0)
+    }
+  }
+
   speeds = driver.drive(steps, run.car, ceilings, entry)
+
+  // There's just one such car.
+  prove Attempt { ceilings, speeds }.is_without_target(self, run)
+  prove every it: Attempt {
+    if it.is_without_target(self, run) { it.ceilings == ceilings and it.speeds == speeds }
+  } by {
+    driver.ceilings_are_unique(steps, it.ceilings, ceilings)
+    driver.flat_out_is_unique(steps, run.car, ceilings, it.speeds, speeds)
+  }
+
   next_braking(speeds, ceilings, 0).map(at => @from + at)
 }
 

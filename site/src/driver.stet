@@ -105,6 +105,30 @@ pub fn drive(steps: [Step], car: Car, ceilings: [Squared], entry: Squared) -> Li
   speeds
 }
 
+pub proof fn ceilings_are_unique(steps: [Step], one: [Squared], other: [Squared]) {
+  require are_ceilings(steps, one), are_ceilings(steps, other)
+  claim one == other
+
+  prove every back in 0..=steps.size { one[steps.size - back] == other[steps.size - back] }
+  prove every i in 0..=steps.size { one[i] == other[i] } by {
+    prove one[steps.size - (steps.size - i)] == other[steps.size - (steps.size - i)]
+  }
+}
+
+pub proof fn flat_out_is_unique(
+  steps: [Step],
+  car: Car,
+  ceilings: [Squared],
+  one: [Squared],
+  other: [Squared],
+) {
+  require is_flat_out(steps, car, ceilings, one), is_flat_out(steps, car, ceilings, other)
+  require one[0] == other[0]
+  claim one == other
+
+  prove every i in 0..=steps.size { one[i] == other[i] }
+}
+
 // Whether the car brakes as hard as it can all the way, and stops short at a step that can't hold
 // it.
 pub spec fn is_skid(steps: [Step], speeds: [Squared]) -> Bool {
