@@ -149,16 +149,20 @@ pub proof fn later_is_too_late(run: Run, zone: Zone, speeds: [Squared]) {
   prove every at in zone.from + 1..=zone.to { speeds[at] > run.ceilings[at] }
 }
 
-// A way of driving a zone's steps, with its ceilings.
+// The target may already hold the car back on the step before it brakes, so a run without the
+// target parts from this one a step before the zone.
+fn Zone.lead_in(self) -> Size { max(@from - 1, 0) }
+
+// A way of driving from a zone's lead-in to its end, with its ceilings.
 data Attempt { ceilings: List<Squared>, speeds: List<Squared> }
 
-// Whether it comes to the zone at the run's speed, and is flat out on a road that's clear after it.
+// Whether it starts at the run's speed, and is flat out on a road that's clear after the zone.
 spec fn Attempt.is_without_target(self, zone: Zone, run: Run) -> Bool {
   if not zone.from <= zone.to <= run.end() { return false }
-  steps = run.steps[zone.from..zone.to]
+  steps = run.steps[zone.lead_in()..zone.to]
   driver.are_ceilings(steps, @ceilings)
     and driver.is_flat_out(steps, run.car, @ceilings, @speeds)
-    and @speeds[0] == run.speeds[zone.from]
+    and @speeds[0] == run.speeds[zone.lead_in()]
 }
 
 // Where braking would begin if the road were clear from the zone's target on. It's none if the car
@@ -169,24 +173,25 @@ pub fn Zone.start_without_target(self, run: Run) -> Size? {
   claim never panics except [driver.engine_stalled]
   claim if result is some(later) { @from <= later < @to }
 
-  // Such a car doesn't brake before the result, and does brake there.
-  spec wait = (result else @to) - @from
+  // Such a car doesn't brake in the zone before the result, and does brake there.
+  spec first = (result else @to) - @lead_in()
   claim every it: Attempt {
     if it.is_without_target(self, run) {
-      (every at in 0..wait { not is_braking(it.speeds, it.ceilings, at) })
-        and (result is none or is_braking(it.speeds, it.ceilings, wait))
+      (every at in @from - @lead_in()..first { not is_braking(it.speeds, it.ceilings, at) })
+        and (result is none or is_braking(it.speeds, it.ceilings, first))
     }
   }
 
-  steps = run.steps[@from..@to]
+  start = @lead_in()
+  steps = run.steps[start..@to]
   ceilings = driver.find_ceilings(steps)
-  entry = run.speeds[@from]
+  entry = run.speeds[start]
 
   // The car got over these steps, so taking a corner away can't have made it too fast for them.
   prove entry <= ceilings[0] by {
-    prove driver.is_drivable(steps, run.speeds[@from..=@to])
+    prove driver.is_drivable(steps, run.speeds[start..=@to])
     if entry > ceilings[0] {
-      driver.no_recovery_above(steps, ceilings, run.speeds[@from..=@to], 0)
+      driver.no_recovery_above(steps, ceilings, run.speeds[start..=@to], 0)
     }
   }
 
@@ -201,7 +206,7 @@ pub fn Zone.start_without_target(self, run: Run) -> Size? {
     driver.flat_out_is_unique(steps, run.car, ceilings, it.speeds, speeds)
   }
 
-  next_braking(speeds, ceilings, 0).map(at => @from + at)
+  next_braking(speeds, ceilings, @from - start).map(at => start + at)
 }
 
 pub fn Zone.meters(self, run: Run) -> F64 { run.positions[@to] - run.positions[@from] }

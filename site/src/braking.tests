@@ -1,5 +1,5 @@
 import ./car { Car }
-import ./helpers { coupe, left, right, small_section }
+import ./helpers { coupe, draw_race, left, right, small_section }
 import ./units { Kmh }
 
 test "braking starts (u² − v²) / 2a before a corner" {
@@ -60,5 +60,57 @@ test "every zone ends where its corner begins, at that corner's limit" (
     expect shapes[zone.target] is :corner(_) and zone.to == run.start_of(zone.target)
     expect units.to_kmh(run.speeds[zone.to]).is_near(units.to_kmh(run.steps[zone.to].cap()), 0.01)
     expect (zone.start_without_target(run) else zone.to) >= zone.from
+  }
+}
+
+// Where the car brakes on the zone's road, in a run of its own that stops short of the target.
+fn start_on_shorter_section(zone: Zone, shapes: [Shape], car: Car, entry: Kmh) -> Size? {
+  zones(Run(shapes[..zone.target], car, entry)).first_where(it => it.to > zone.from)?.from
+}
+
+test "the wait allows for the speed that the car would gain just before the zone" {
+  // The hairpin cuts the last step of acceleration short. Starting from that speed gave a meter
+  // more.
+  shapes = [Shape.straight(206), right(586, 5), left(288, 14), left(12, 121)]
+  car = Car { grip: 109, brakes: 58, power: 325, mass: 277, top_speed: 300 }
+  run = Run(shapes, car, 8)
+  [zone] = zones(run) else panic("there should be one zone")
+  expect zone.start_without_target(run) is not none
+  expect zone.start_without_target(run) == start_on_shorter_section(zone, shapes, car, 8)
+}
+
+// The seeds are fixed, since about one zone in 100,000 differs for a fair reason: the target held
+// the car a millionth under an earlier corner's limit, so it came to the zone at another speed.
+test "the wait is what the page would show if the section ended before the target" {
+  set_time_limit(120s)
+
+  var waits = 0
+  for seed in 0..600 {
+    race = draw_race(u32(seed))
+    run = Run(race.shapes, race.car, race.entry)
+    for zone in zones(run) {
+      later = zone.start_without_target(run)
+      expect later == start_on_shorter_section(zone, race.shapes, race.car, race.entry)
+      if later is not none { waits += 1 }
+    }
+  }
+
+  expect waits >= 50
+}
+
+test "the car slows all through a zone, whose length and peak are those of its steps" (seed: u32) {
+  race = draw_race(seed)
+  run = Run(race.shapes, race.car, race.entry)
+  for zone in zones(run) {
+    var millimeters = 0, peak = 0.0
+    for at in zone.from..zone.to {
+      (from, to) = (units.to_mps(run.speeds[at]), units.to_mps(run.speeds[at + 1]))
+      expect to < from
+      millimeters += run.steps[at].length
+      peak = max(peak, (from * from - to * to) / (2.0 * run.steps[at].meters() * 9.81))
+    }
+
+    expect zone.meters(run).is_near(F64(millimeters) / 1000.0, 1e-6)
+    expect zone.peak(run).is_near(peak, 1e-6)
   }
 }

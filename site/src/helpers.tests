@@ -1,5 +1,8 @@
+import random
 import ./car { Car }
+import ./run { Run }
 import ./track { Angle, Banking, Corner, Radius, Shape }
+import ./units { Kmh }
 
 // It has 1 g of grip and of brakes, which makes answers easy to work out by hand.
 pub const coupe = Car { grip: 100, brakes: 100, power: 200, mass: 1000, top_speed: 252 }
@@ -22,4 +25,39 @@ pub fn small_section(shapes: [Shape]) -> List<Shape> {
       Shape.corner(Corner { ..corner, angle })
     }
   })
+}
+
+// A section, two cars and an entry speed.
+pub data Race { shapes: List<Shape>, car: Car, rival: Car, entry: Kmh }
+
+// Generated values lean toward the ends of their ranges, where corners seldom force each other.
+// These are more like a designer's: a straight, and then short bends of very different radii. Most
+// are entered at a speed that the first car can recover from.
+pub fn draw_race(seed: u32) -> Race {
+  var rng = random.new(seed)
+  var shapes: List<Shape> = [:straight(20 + rng.below(200))]
+  for _ in 0..2 + rng.below(4) {
+    radius = 8 + rng.below([30, 120, 600][rng.below(3)])
+    angle = 5 + rng.below(min(3000 / radius, 120))
+    banking = if rng.below(3) == 0 { rng.below(41) - 15 } else { 0 }
+    shapes.push(match rng.below(5) {
+      0 => :straight(1 + rng.below(60))
+      1 | 2 => left(radius, angle, banking: banking)
+      else => right(radius, angle, banking: banking)
+    })
+  }
+
+  (car, rival) = (draw_car(edit rng), draw_car(edit rng))
+  entry = rng.below(Run(shapes, car, 0).fastest_entry() * 9 / 8 + 1)
+  Race { shapes, car, rival, entry: min(entry, 500) }
+}
+
+fn draw_car(edit rng: random.Rng) -> Car {
+  Car {
+    grip: 30 + rng.below(250),
+    brakes: 30 + rng.below(250),
+    power: 20 + rng.below(700),
+    mass: 150 + rng.below(2000),
+    top_speed: 60 + rng.below(300),
+  }
 }
