@@ -99,12 +99,19 @@ fn describe(zone: Zone, run: Run) -> Text {
 }
 
 fn without_target(zone: Zone, run: Run) -> Text {
+  // The road is cleared from the target on, and a later turn might need the same braking.
+  without = if run.shapes[zone.target + 1..].any(shape => shape is :corner(_)) {
+    "Without it and the turns after it"
+  } else {
+    "Without it"
+  }
+
   later =
-    zone.start_without_target(run) else return "Without it, the car wouldn't brake here at all."
+    zone.start_without_target(run) else return "{without}, the car wouldn't brake here at all."
   if later == zone.from {
-    return "Without it, braking would start within a meter of here anyway."
+    return "{without}, braking would start within a meter of here anyway."
   }
 
   wait = run.positions[later] - run.positions[zone.from]
-  "Without it, braking could wait another {figures.meters(wait)}."
+  "{without}, braking could wait another {figures.meters(wait)}."
 }

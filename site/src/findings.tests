@@ -2,6 +2,7 @@ import test_tabs { BrowserTab, css }
 import ./design { Design }
 import ./helpers { left, right }
 import ./page_helpers { duel, one_stop, open_design, solo }
+import ./track { Shape }
 
 with test_tabs
 
@@ -27,6 +28,22 @@ test "it says when the earlier corners need no braking of their own" {
   tab = open_design(solo([:straight(500), left(1000, 5), right(900, 5), right(20, 90)], 252))
   expect findings(tab)[2]
     == "Turn 3 forces braking before Turn 1 and Turn 2. Without it, the car wouldn't brake here at all."
+}
+
+test "it doesn't put down to one turn the braking that the next would need too" {
+  // With Turn 2 straightened, the car would still brake from about the same place, for Turn 3.
+  shapes = [Shape.straight(500), left(1000, 5), right(20, 10)]
+  expect findings(open_design(solo(shapes + [right(20, 90)], 252)))[2]
+    == "Turn 2 forces braking before Turn 1. Without it and the turns after it, the car wouldn't brake here at all."
+  expect findings(open_design(solo(shapes + [Shape.straight(90)], 252)))[2]
+    == "Turn 2 forces braking before Turn 1. Without it, the car wouldn't brake here at all."
+}
+
+test "it says when the later corner hardly moves the braking" {
+  // Turn 1 is entered at v² = 1962 · sin(asin(0.98) + 2 × 17.5 / 200) = 1961.4, in place of 1962.
+  tab = open_design(solo([:straight(500), left(200, 5), right(196, 90)], 252))
+  expect findings(tab)[2]
+    == "Turn 2 forces braking before Turn 1. Without it, braking would start within a meter of here anyway."
 }
 
 test "a section with no braking says so" {
