@@ -1,12 +1,42 @@
 // How numbers and pieces are written on the page.
 import ./friction { Limit }
 import ./track { Shape }
-import ./units { max_squared }
+import ./units { Squared, max_squared }
 
-fn tenths(count: Int) -> Text { "{count / 10}.{count % 10}" }
+// The number that's written with this many places after its point, counted in the last of them.
+spec fn read(text: [u8], places: Int) -> Int? {
+  (whole, some(part)) = text.cut('.') else return none
+  if part.size != places { return none }
+  (try parsed_int(whole)) * 10.power(places) + (try parsed_int(part))
+}
+
+fn tenths(count: Size) -> Text {
+  claim read(result, 1) == count
+
+  "{count / 10}.{count % 10}"
+}
+
+fn thousandths(count: Int) -> Text {
+  require count >= 0
+  claim read(result, 3) == count
+
+  "{count / 1000}.{(count % 1000).zero_pad(3)}"
+}
 
 // A squared speed in km/h. It's rounded down, so that a limit is never overstated.
-pub fn kmh(speed: Int) -> Text { tenths(speed.isqrt()) }
+pub fn kmh(speed: Int) -> Text {
+  claim read(result, 1) is some(shown) and shown * shown <= speed < (shown + 1) * (shown + 1)
+
+  tenths(speed.isqrt())
+}
+
+// A squared speed in m/s, which is rounded down too. 1 m/s is 36 tenths of a km/h.
+pub fn mps(speed: Squared) -> Text {
+  claim read(result, 3) is some(shown)
+    and 1296 * shown * shown <= speed * 1_000_000 < 1296 * (shown + 1) * (shown + 1)
+
+  thousandths((speed * 1_000_000 / 1296).isqrt())
+}
 
 // A speed that's only just over a limit is rounded up, so that the two never read the same.
 pub fn kmh_over(speed: Int, highest: Int) -> Text {
@@ -18,9 +48,17 @@ pub fn limit(highest: Limit?) -> Text {
   if highest is some(speed) and speed <= max_squared { kmh(speed) } else { "none" }
 }
 
-pub fn seconds(ms: Int) -> Text { "{ms.abs() / 1000}.{(ms.abs() % 1000).zero_pad(3)}" }
+pub fn seconds(ms: Int) -> Text {
+  claim read(result, 3) == ms.abs()
 
-pub fn gap(ms: Int) -> Text { sign(ms) + seconds(ms) }
+  thousandths(ms.abs())
+}
+
+pub fn gap(ms: Int) -> Text {
+  claim result == (if ms < 0 { "−" } else if ms > 0 { "+" } else { "" }) + seconds(ms)
+
+  sign(ms) + seconds(ms)
+}
 
 pub fn signed(amount: F64, places: Int) -> Text {
   rounded = amount.round_to(places)
@@ -61,6 +99,7 @@ pub fn listed(names: [Text]) -> Text {
 }
 
 expect kmh(640_000) == "80.0" and kmh(639_999) == "79.9"
+expect mps(6_350_400) == "70.000" and mps(6_350_399) == "69.999"
 expect kmh_over(640_001, 640_000) == "80.1" and kmh_over(810_001, 640_000) == "90.0"
 expect limit(none) == "none" and limit(25_000_001) == "none" and limit(25_000_000) == "500.0"
 expect seconds(12_045) == "12.045" and gap(-5) == "−0.005" and gap(0) == "0.000"

@@ -47,6 +47,13 @@ pub fn splits(tab: BrowserTab) -> List<Text> {
   cells.chunks(tab.count(css(".splits thead th"))).map(row => row.join(" | "))
 }
 
+// The rows of the trace's CSV.
+pub fn download(tab: BrowserTab) -> List<Text> {
+  tab.click("Share")
+  tab.click("Download the trace as CSV")
+  (tab.downloads().last() else panic("nothing was downloaded")).text().lines().map(row => "{row}")
+}
+
 pub fn enter(tab: BrowserTab, field: Str, text: Str) {
   tab.type(field, text)
   tab.press("enter")
