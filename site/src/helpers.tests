@@ -61,3 +61,32 @@ fn draw_car(edit rng: random.Rng) -> Car {
     top_speed: 60 + rng.below(300),
   }
 }
+
+// Each figure is at or near one end of its range, though no piece is long.
+pub fn draw_extreme_race(seed: u32) -> Race {
+  var rng = random.new(seed)
+  var shapes = List<Shape>()
+  for _ in 0..1 + rng.below(5) {
+    banking = [-15, 0, 45][rng.below(3)]
+    shapes.push([
+      Shape.straight(1),
+      :straight(150),
+      left(5, 5, banking: banking),
+      right(5, 270, banking: banking),
+      left(1000, 5, banking: banking),
+    ][rng.below(5)])
+  }
+
+  (car, rival) = (draw_extreme_car(edit rng), draw_extreme_car(edit rng))
+  Race { shapes, car, rival, entry: [0, Run(shapes, car, 0).fastest_entry(), 500][rng.below(3)] }
+}
+
+fn draw_extreme_car(edit rng: random.Rng) -> Car {
+  Car {
+    grip: [30, 400][rng.below(2)],
+    brakes: [30, 400][rng.below(2)],
+    power: [5, 2000][rng.below(2)],
+    mass: [100, 10_000][rng.below(2)],
+    top_speed: [40, 500][rng.below(2)],
+  }
+}
