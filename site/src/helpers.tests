@@ -68,13 +68,15 @@ pub fn draw_extreme_race(seed: u32) -> Race {
   var shapes = List<Shape>()
   for _ in 0..1 + rng.below(5) {
     banking = [-15, 0, 45][rng.below(3)]
-    shapes.push([
-      Shape.straight(1),
-      :straight(150),
-      left(5, 5, banking: banking),
-      right(5, 270, banking: banking),
-      left(1000, 5, banking: banking),
-    ][rng.below(5)])
+    shapes.push(
+      [
+        Shape.straight(1),
+        :straight(150),
+        left(5, 5, banking: banking),
+        right(5, 270, banking: banking),
+        left(1000, 5, banking: banking),
+      ][rng.below(5)]
+    )
   }
 
   (car, rival) = (draw_extreme_car(edit rng), draw_extreme_car(edit rng))

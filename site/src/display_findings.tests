@@ -1,0 +1,61 @@
+// Checks the braking points and the too-fast reports, for display.tests.
+import test_tabs { BrowserTab, css }
+import ./braking { Zone }
+import ./display_helpers { Racer, limit_text, long_name, meters_between, number }
+import ./figures
+import ./run { Run }
+
+// Cars that are too fast come first, and then the one that's shown.
+pub fn check_findings(tab: BrowserTab, racers: [Racer], shown: Racer) {
+  var expected = List<Text>()
+  for racer in racers.sorted_by(it => (it.run.crash() is none, it.seat != shown.seat)) {
+    run = racer.run
+    if run.crash() is some(crash) {
+      how = if run.end() == 0 {
+        "It starts in"
+      } else {
+        "Even braking as hard as it can from the start, it reaches"
+      }
+
+      (speed, limit) = (figures.kmh_over(crash.speed, crash.limit), limit_text(run, crash.piece))
+      expect number(speed) > number(limit)
+      expected.push("{racer.label} enters too fast to recover")
+      expected.push(
+        "{how} {long_name(run, crash.piece)} at {speed} km/h, where its grip holds {limit}."
+      )
+      expect tab.is_visible("Enter at {run.fastest_entry()} km/h")
+      continue
+    }
+
+    if racers.size > 1 { expected.push(racer.label) }
+    for zone in braking.zones(run) { expected.extend(card(run, zone)) }
+    if braking.zones(run).is_empty() { expected.push("{racer.label} never has to brake here.") }
+  }
+
+  found = tab.texts(css(".cards .whose, .cards h3, .cards p"))
+  expect found.map(text => "{text.cut_text(" For a braking zone").0}") == expected
+}
+
+fn card(run: Run, zone: Zone) -> List<Text> {
+  (start, target) = (long_name(run, run.steps[zone.from].piece), long_name(run, zone.target))
+  place = "At {meters_between(run, 0, zone.from)}, {if start.starts_with("Turn") { "in" } else { "on" }} {start}"
+  speeds = "From {figures.kmh(run.speeds[zone.from])} to {figures.kmh(run.speeds[zone.to])} km/h"
+  seconds = (run.seconds_at(zone.to) - run.seconds_at(zone.from)).to_fixed(2)
+  var lines: List<Text> = [
+    "Brake {meters_between(run, zone.from, zone.to)} before {target}",
+    "{place}. {speeds} in {seconds} s, at up to {zone.peak(run).to_fixed(2)} g.",
+  ]
+  if zone.through.is_empty() { return lines }
+
+  earlier = figures.listed(zone.through.map(piece => long_name(run, piece)))
+  is_last = run.shapes.find_last_where(shape => shape is :corner(_)) == zone.target
+  outcome = match zone.start_without_target(run) {
+    none => "the car wouldn't brake here at all"
+    some(later) if later == zone.from => "braking would start within a meter of here anyway"
+    some(later) => "braking could wait another {meters_between(run, zone.from, later)}"
+  }
+
+  others = if is_last { "" } else { " and the turns after it" }
+  lines.push("{target} forces braking before {earlier}. Without it{others}, {outcome}.")
+  lines
+}
