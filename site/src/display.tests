@@ -7,6 +7,7 @@ import ./display_figures { check_download, check_headlines, check_speeds, check_
 import ./display_findings { check_findings }
 import ./display_helpers { racers_in }
 import ./display_map { check_road, check_tags }
+import ./display_traces { check_strips, check_traces }
 import ./helpers { coupe, left, right }
 import ./page_helpers { duel, open_design }
 import ./presets { Example }
@@ -26,6 +27,7 @@ fn check_page(opened: Design) {
     check_findings(tab, racers, shown)
     check_tags(tab, shown.run)
     check_road(tab, racers, shown)
+    check_traces(tab, racers, shown)
   }
 
   check_download(tab, racers)
@@ -81,4 +83,12 @@ test "pieces and cars at the ends of their ranges show their own runs" {
 
   drawn = helpers.draw_extreme_race(u32(each(0..10)))
   check_page(race(drawn.shapes, drawn.car, drawn.rival, drawn.entry))
+}
+
+// This needs a real browser's layout, so it's kept apart from the rest, which are quicker without.
+test "each piece's name and gap are over that piece" {
+  set_time_limit(120s)
+
+  opened = Example.all[each(0..6)].design()
+  check_strips(open_design(opened), racers_in(opened))
 }

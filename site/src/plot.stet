@@ -7,6 +7,12 @@ import ./units
 // The points of a run that are worth drawing. A long run is thinned out, but never at the end of a
 // piece or at a change of pedal, so that no line cuts across a limit.
 fn notable_points(run: Run) -> List<Size> {
+  claim every i in 1..result.size { result[i - 1] < result[i] }
+  claim result.has(0) and result.last() == run.end()
+  claim every i in 1..run.end() {
+    if run.steps[i - 1].piece != run.steps[i].piece { result.has(i) }
+  }
+
   stride = max(run.end().ceil_div(600), 1)
   var points = List<Size>()
   for i in 0..=run.end() {
