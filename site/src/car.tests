@@ -30,3 +30,20 @@ test "the weakest engine moves the heaviest car on the shortest step" {
     expect barge.at_full_power(0, 0.4) == 922
   }
 }
+
+test "the engine's curve is what its power and drag add up to, a millimeter at a time" (seed: u32) {
+  race = helpers.draw_race(seed)
+  (car, start) = (race.car, max(race.entry, 20))
+  (top, watts_per_kg) = (F64(car.top_speed) / 3.6, F64(car.power) * 1000.0 / F64(car.mass))
+  var speed = F64(start) / 3.6
+  for _ in 0..1000 {
+    // The kinetic energy grows by the engine's force less the drag, taken at the millimeter's
+    // middle.
+    guess =
+      (speed * speed + 0.001 * watts_per_kg * (1.0 / speed - speed * speed / top.powi(3))).sqrt()
+    speed =
+      (speed * speed + 0.002 * watts_per_kg * (1.0 / guess - guess * guess / top.powi(3))).sqrt()
+  }
+
+  expect units.to_mps(car.at_full_power(units.squared(start), 1.0)).is_near(speed, 0.002)
+}

@@ -20,3 +20,16 @@ test "the range of speeds is never empty" {
   expect speed_range([Run([:straight(500), left(50, 90)], coupe, 252)]) == (70, 260)
   expect speed_range([Run([left(50, 90)], coupe, 200)]) == (200, 210)
 }
+
+test "a reading is on the right piece, and the replay gets there at its time" (
+  seed: u32,
+  share: u16,
+) {
+  race = helpers.draw_race(seed)
+  run = Run(race.shapes, race.car, race.entry)
+  meters = reach(run) * F64(share) / 65_535.0
+  found = at(run, meters) else panic("the car gets there")
+  before = F64(race.shapes[..found.piece].sum(shape => Int(shape.length()))) / 1000.0
+  expect before <= meters <= before + F64(race.shapes[found.piece].length()) / 1000.0 + 1e-6
+  expect meters_after(run, found.seconds).is_near(meters, 0.01)
+}
