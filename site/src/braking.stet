@@ -78,7 +78,6 @@ pub fn zones(run: Run) -> List<Zone> {
   if run.crash() is not none { return found }
   while next_braking(run.speeds, run.ceilings, done) is some(from) {
     decreases run.speeds.size - done
-    invariant found.size <= done < run.speeds.size
     invariant every zone in found { zone.to <= done }
     invariant every at in 0..done {
       if is_braking(run.speeds, run.ceilings, at) { is_in_a_zone(found, at) }
@@ -189,7 +188,6 @@ pub fn Zone.start_without_target(self, run: Run) -> Size? {
 
   // The car got over these steps, so taking a corner away can't have made it too fast for them.
   prove entry <= ceilings[0] by {
-    prove driver.is_drivable(steps, run.speeds[start..=@to])
     if entry > ceilings[0] {
       driver.no_recovery_above(steps, ceilings, run.speeds[start..=@to], 0)
     }

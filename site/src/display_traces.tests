@@ -1,6 +1,8 @@
 // Checks the charts and their readout, for display.tests.
 import test_tabs { BrowserTab, css }
-import ./display_helpers { Racer, gaps_of, kmh_at, milliseconds, nth, number, points, short_name, span }
+import ./display_helpers {
+  Racer, gaps_of, kmh_at, milliseconds, nth, number, points, short_name, span,
+}
 import ./grip
 import ./layout { Point }
 import ./run { Run }
@@ -36,7 +38,10 @@ fn check_speed(tab: BrowserTab, racer: Racer) {
   trace = line(tab, ".speed .line{seat}")
   drawn = trace.map(it => point_at(run, it.x))
   expect drawn.first() == 0 and drawn.last() == run.end() and drawn == drawn.sorted()
-  for i, point in drawn { expect trace[i].y.is_near(units.to_kmh(run.speeds[point]), 0.00051) }
+  for i, point in drawn {
+    expect trace[i].y.is_near(units.to_kmh(run.speeds[point]), 0.00051)
+  }
+
   expect tab.count(css(".speed .doomed{seat}")) == if run.crash() is none { 0 } else { 1 }
 
   // Each corner that the car drives has its own dotted line, which the trace stays under.
@@ -45,7 +50,9 @@ fn check_speed(tab: BrowserTab, racer: Racer) {
     :corner(corner) = shape else continue
     limit = grip.limit(corner, run.car.grip) else continue
     (from, to) = span(run, piece)
-    ends = ["x1", "x2", "y1", "y2"].map(name => number(nth(tab, ".speed g", ".limit{seat}", limits, name)))
+    ends = ["x1", "x2", "y1", "y2"].map(
+      name => number(nth(tab, ".speed g", ".limit{seat}", limits, name))
+    )
     expect ends[0] == run.positions[from] and ends[1] == run.positions[to]
     expect ends[2].is_near(units.to_kmh(limit), 0.00051) and ends[3] == ends[2]
     limits += 1
@@ -126,7 +133,8 @@ fn check_readout(tab: BrowserTab, racers: [Racer]) {
     }
 
     // The speed is rounded down to a tenth.
-    (words, at) = (reading.words().list(), run.positions[1..run.end()].count(it => it <= F64(meters)))
+    (words, at) =
+      (reading.words().list(), run.positions[1..run.end()].count(it => it <= F64(meters)))
     expect -0.001 < kmh_at(run, F64(meters)) - number(words[0]) < 0.101
     expect number(words[2]).is_near(run.acceleration(at), 0.0051)
   }

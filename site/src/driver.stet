@@ -109,10 +109,8 @@ pub proof fn ceilings_are_unique(steps: [Step], one: [Squared], other: [Squared]
   require are_ceilings(steps, one), are_ceilings(steps, other)
   claim one == other
 
+  // They agree at the end, and so at each point working backward.
   prove every back in 0..=steps.size { one[steps.size - back] == other[steps.size - back] }
-  prove every i in 0..=steps.size { one[i] == other[i] } by {
-    prove one[steps.size - (steps.size - i)] == other[steps.size - (steps.size - i)]
-  }
 }
 
 pub proof fn flat_out_is_unique(

@@ -43,8 +43,6 @@ pub proof fn spare_is_on_the_edge(speed: Squared, limit: Limit) {
   claim not physics.is_in_circle(more, wider)
 
   spec used = Share { part: turning(speed, limit), whole: million }
-  stays_in_the_circle(speed, limit)
-  prove physics.is_in_circle(along, used) and not physics.is_in_circle(more, used)
   physics.less_stays_in_circle(along, across, along, used)
   if physics.is_in_circle(more, wider) { physics.less_stays_in_circle(more, used, more, wider) }
 }
@@ -52,13 +50,4 @@ pub proof fn spare_is_on_the_edge(speed: Squared, limit: Limit) {
 pub proof fn less_spare_when_faster(slower: Squared, faster: Squared, limit: Limit) {
   require slower <= faster
   claim spare(faster, limit) <= spare(slower, limit)
-}
-
-// The grip runs out within a millionth of the limit, and there's a thousandth of it until then.
-pub proof fn spare_runs_out(speed: Squared, limit: Limit) {
-  claim if speed * million <= (million - 1) * limit {
-    spare(speed, limit) >= 1000
-  } else {
-    spare(speed, limit) == 0
-  }
 }

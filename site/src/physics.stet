@@ -46,8 +46,6 @@ pub proof fn less_stays_in_circle(along: Share, across: Share, more: Share, wide
   spec (x, y) = (along.part * across.whole, across.part * along.whole)
   spec (far_x, far_y) = (more.part * wider.whole, wider.part * more.whole)
   spec (radius, far_radius) = (along.whole * across.whole, more.whole * wider.whole)
-  mul_monotonic(along.part * more.whole, more.part * along.whole, across.whole * wider.whole)
-  mul_monotonic(across.part * wider.whole, wider.part * across.whole, along.whole * more.whole)
   scales_down(x, y, radius, far_x, far_y, far_radius)
 }
 
@@ -60,7 +58,6 @@ proof fn scales_down(x: Int, y: Int, radius: Int, far_x: Int, far_y: Int, far_ra
   squares_keep_order(x * far_radius, far_x * radius)
   squares_keep_order(y * far_radius, far_y * radius)
   mul_monotonic(far_x * far_x + far_y * far_y, far_radius * far_radius, radius * radius)
-  prove (x * x + y * y) * (far_radius * far_radius) <= radius * radius * (far_radius * far_radius)
 }
 
 proof fn squares_keep_order(low: Int, high: Int) {

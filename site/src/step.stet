@@ -169,10 +169,8 @@ proof fn traction_is_the_circle(step: Step, car: Car, limit: Limit, speed: Squar
   spec spare = friction.spare(speed, limit)
   friction.spare_is_on_the_edge(speed, limit)
   if amount <= step.traction(speed) {
-    mul_monotonic(step.tires * 10_000_000, along.whole, spare)
     physics.less_stays_in_circle(along, across, Share { part: spare, whole: million }, across)
   } else if physics.is_in_circle(more, wider) {
-    mul_monotonic(along.whole, (step.tires + 1) * 10_000_000, spare + 1)
     physics.less_stays_in_circle(Share { part: spare + 1, whole: million }, wider, more, wider)
   }
 }
@@ -228,6 +226,4 @@ pub spec fn Step.has_room(self, speed: Squared) -> Bool {
 pub proof fn brakes_just_where_there_is_room(step: Step, speed: Squared) {
   require speed < max_squared
   claim step.has_room(speed) == (speed < step.cap() and step.braking(speed + 1) > 0)
-
-  if step.limit is some(limit) { friction.spare_runs_out(speed + 1, limit) }
 }
