@@ -13,7 +13,7 @@ A calculator for a racing game's track designer. It turns a few straights and co
 - **Cars** has the grip, brakes, power, mass and top speed of one car, or of two to compare.
 - **Find a radius** gives the tightest radius that holds a speed, and says how fast the car would really take that turn.
 
-The map is colored by speed, with a red edge where the car brakes. The edge is yellow where a later corner forces braking before an earlier one, and the page says how much earlier. Under the map are traces of speed, of acceleration and braking, and of the gap between the cars. Point at them for a reading, or press Replay to watch the cars race. If an entry is too fast, the page names the corner, and offers a slower entry or a longer run-up.
+The map is colored by speed, with a red edge where the car brakes. The edge is yellow where a later corner forces braking before an earlier one, and the page says how much earlier than if the road were clear from that corner on. Under the map are traces of speed, of acceleration and braking, and of the gap between the cars. Point at them for a reading, or press Replay to watch the cars race. If an entry is too fast, the page names the corner, and offers a slower entry or a longer run-up.
 
 The design is saved in the browser, and Undo works until a reload. Share copies a link to it, or downloads the trace as CSV.
 
@@ -24,32 +24,42 @@ The brief leaves the physics open, so these are this page's choices. "How it's w
 - The car is a point on the middle of the road, with no downforce, gears or hills. The road is cut into steps of a meter at most, so braking points are found to a step.
 - Grip is shared. The harder a car is turning, the less it can brake or accelerate, and its brakes can never use more than its grip. On a banked corner, that sharing is an approximation.
 - Banking sets only an upper limit. A slow car isn't made to slide down a steep bank.
-- Both cars enter at the same speed. Drag slows one that enters above its top speed.
-- A car that enters too fast gets no times. Its trace is dashed, and ends where it meets the corner that can't hold it.
-- Speeds are shown rounded down, and radii rounded up to a whole meter.
+- Both cars enter at the same speed. Drag slows one that enters above its top speed, but never harder than its brakes could, so not at all while it's at a corner's limit.
+- A car that enters too fast gets no times. Its trace is dashed, and ends where it meets the corner that can't hold it. Its rows in the CSV end there too.
+- Speeds are shown rounded down, in the CSV too, and radii rounded up to a whole meter. A speed that's too fast is shown at least a tenth over the limit.
 
 ## The rules, and what's proved
 
-These are proved for every section, car and entry speed that the page accepts. The proofs cover calculations that finish; that they always do is only tested.
+These are proved for every section, car and entry speed that the page accepts. They're about the model's steps, on each of which the acceleration is steady, and the grip that's left is that of its faster end.
 
 | The rule | Where, in site/src |
 |-|-|
 | At both ends of every step that a car drives in a corner, its grip holds it on the road. | `Run.new`, `grip.holds` |
-| On no step does it slow harder than its brakes or its tires allow. | `Run.new` |
-| A run either covers every piece within those limits, or is reported as too fast. It's reported just when the entry is above the fastest entry that's given. | `Run.new`, `step.cut` |
-| When it's reported, no other way of driving those steps, under the same rules of grip and braking, would have got through. | `run.too_fast_is_final` |
-| The pieces' times, in whole milliseconds, add up to the total, and so do the second car's gains and losses. Rounding moves a piece by under 1 ms, and the total by half of that at most. | `timing.stet` |
+| On no step does it slow harder than its brakes allow, or turn and change speed harder than its tires do. | `Run.new`, `physics.stet` |
+| A run either covers every piece within those limits, or is reported as too fast. It's reported just when the entry is above the fastest entry that's given. | `Run`, `Run.new` |
+| When it's reported, no other way of driving those steps would have got through, unless it came within rounding of the tires' limit. That's 0.0003 g, or about a millionth of a corner's squared speed. | `run.too_fast_is_final`, `step.allows_what_physics_does` |
+| The report has the first corner that the car can't take with full braking, its speed at that corner's start, and the highest speed that the corner holds. No driver could get there slower. | `Run`, `run.crash_is_unavoidable` |
+| A car that gets through never brakes early. From the same speed and with the same engine, no driver could end a step faster and still get through. | `Run`, `run.never_brakes_early` |
+| Each step takes its length over its mean speed. Each piece has one time, which is that of its own steps to under 1 ms, and the total is within half of that. | `Run`, `stopwatch.stet` |
+| The pieces' times, in whole milliseconds, add up to the total, and so do the second car's gains and losses. | `timing.stet` |
+| The braking zones are in order, and don't overlap. The car brakes at the start of each, and outside them only drag slows it. | `braking.zones`, `braking.only_drag_elsewhere` |
+| A zone ends where its corner begins, and that corner forces it: a car that brakes any later gets there above its limit, give or take that millionth. The corners that it's said to come before are just those that begin inside it. | `braking.zones`, `braking.later_is_too_late` |
+| Where braking could wait is just where a car first brakes in the zone, if it has the run's speed a step before, and the road is clear from the zone's corner on. | `Zone.start_without_target` |
 | The radius that's found holds the intended speed, and no smaller whole radius does. | `grip.radius_for` |
+| A time that's printed from milliseconds reads back as just those, and a printed speed is its own, rounded down. A chart's thinned line keeps the ends of every piece. | `figures.stet`, `plot.stet` |
+| Working out a run, its zones and their waits always ends, and never panics, provided that the engine moves the car. | `Run.new`, `braking.stet` |
 
-The rest is only tested, mostly against answers that were worked out by hand:
+The prover can't follow the engine's curve. So that the engine moves the car is checked on every step, and tested for the weakest one. The other proofs cover the calculations that finish.
 
-- The units, the value of g, the tangent of the banking (to four places) and the length of an arc. The proofs share those with the code.
-- That the car gets all the braking that it should, the engine's curve, and the time that each step takes.
-- Finding the braking zones, the corner that forces each, and the run-up that's missing.
-- Everything that the page draws, prints, saves and shares.
+The rest is only tested:
+
+- What the proofs share with the code: the units, the value of g, the tangent of the banking (to four places), the length of an arc and the engine's curve. They're compared with answers that were worked out by hand, with the textbook's formulas, and with adding up the forces.
+- That the car slows all the way through a zone, a zone's length and hardest braking, the run-up that's missing, and readings between two points.
+- That a wait is what the page would show for the section cut short before that corner. In about one zone in 100,000 it isn't, since the corner had already held the car a millionth under an earlier one's limit.
+- Everything that the page draws, prints, saves and shares, since no claim says what a view draws. `display.tests` opens 37 designs, shows each car in turn, and compares the table, headlines, braking points, map, charts and CSV with that car's run. It samples every ninth stroke of the map's paint, and doesn't check the colors that the style sheet gives.
 
 ## The code
 
-The rules have no vars or views. They build on each other in this order: `units`, `track`, `car`, `grip`, `friction`, `step`, `driver`, `timing`, `run` and `braking`. Speeds in them are squared whole numbers, so no rounding can carry one over a limit. `design` is what's entered, `workbench` and `cursor` hold the state, and `app` puts the views together.
+The rules have no vars or views. They build on each other in this order: `units`, `track`, `car`, `grip`, `physics`, `friction`, `step`, `driver`, `timing`, `stopwatch`, `run` and `braking`. `physics` is only for the proofs. Speeds in them are squared whole numbers, so no rounding can carry one over a limit. `design` is what's entered, `workbench` and `cursor` hold the state, and `app` puts the views together.
 
 The page uses Stet's look, data table, sortable list, zoomable frame, undo, tabs, menus, toasts, tooltips, shortcuts and icons. It leaves out extra/panes, since the page scrolls as a whole and its fields gain nothing from more width, and the dialog, since Undo takes the place of asking. Stet has no part for charts here, so those are plain SVG.
