@@ -37,7 +37,7 @@ These are proved for every section, car and entry speed that the page accepts. T
 | At both ends of every step that a car drives in a corner, its grip holds it on the road. | `Run.new`, `grip.holds` |
 | On no step does it slow harder than its brakes allow, or turn and change speed harder than its tires do. | `Run.new`, `physics.stet` |
 | A run either covers every piece within those limits, or is reported as too fast. It's reported just when the entry is above the fastest entry that's given. | `Run`, `Run.new` |
-| When it's reported, no other way of driving those steps would have got through, unless it came within rounding of the tires' limit. That's 0.0003 g, or about a millionth of a corner's squared speed. | `run.too_fast_is_final`, `step.allows_what_physics_does` |
+| When it's reported, no other way of driving those steps would have got through, unless it came within rounding of the tires' limit. Rounding costs up to 0.0003 g, and about a millionth of a corner's limit. | `run.too_fast_is_final`, `step.allows_what_physics_does` |
 | The report has the first corner that the car can't take with full braking, its speed at that corner's start, and the highest speed that the corner holds. No driver could get there slower. | `Run`, `run.crash_is_unavoidable` |
 | A car that gets through never brakes early. From the same speed and with the same engine, no driver could end a step faster and still get through. | `Run`, `run.never_brakes_early` |
 | Each step takes its length over its mean speed. Each piece has one time, which is that of its own steps to under 1 ms, and the total is within half of that. | `Run`, `stopwatch.stet` |
