@@ -1,6 +1,10 @@
-import test_tabs { open_tab, role }
-import ./page_helpers { duel, headlines, one_stop, open_design }
+import json
+import random
+import test_tabs { BrowserTab, css, open_tab, role }
+import ./design { Design }
+import ./page_helpers { duel, enter, headlines, one_stop, open_design, solo }
 import ./portable
+import ./presets { Example }
 
 with test_tabs
 
@@ -12,4 +16,60 @@ test "a look at someone's link in another tab doesn't cost the designer his own 
   tab.click("Earlier designs")
   tab.click(role(:menuitem, "Design 1: 2 pieces, 579 m, entered at 252 km/h"))
   expect headlines(tab)[0] == "12.356 s"
+}
+
+fn saved(tab: BrowserTab) -> Design {
+  json.try_decode<Design>(tab.stored(:local, "design") else "") else panic("no design is saved")
+}
+
+fn earlier_labels(tab: BrowserTab) -> List<Text> {
+  if not tab.is_visible("Earlier designs") { return [] }
+  tab.click("Earlier designs")
+  labels = tab.texts(css("[role=menuitem]"))
+  tab.press("escape")
+  labels
+}
+
+fn pick(tab: BrowserTab, menu: Str, label: Str) {
+  tab.click(menu)
+  tab.click(role(:menuitem, label))
+}
+
+// Puts another design in place of the open one, in any of the ways that the page has.
+fn replace_somehow(tab: BrowserTab, edit rng: random.Rng) {
+  link = "/#{portable.to_fragment(solo([:straight(10 + rng.below(3))], 50))}"
+  labels = earlier_labels(tab)
+  match rng.below(if labels.is_empty() { 3 } else { 4 }) {
+    0 => tab.visit(link)
+    1 => open_tab(link).close()
+    2 => pick(tab, "Examples", Example.blank.label)
+    else => pick(tab, "Earlier designs", labels[rng.below(labels.size)])
+  }
+}
+
+test "every design that was replaced can be opened again, on another day" {
+  set_time_limit(120s)
+
+  var rng = random.new(u32(each(0..6))), replaced = List<Design>()
+  tab = open_design(solo([:straight(5)], 50))
+  for _ in 0..8 {
+    if rng.below(2) == 0 { enter(tab, "Entry speed", "{rng.below(100)}") }
+    replaced.push(saved(tab))
+    replace_somehow(tab, edit rng)
+    match rng.below(4) {
+      0 => tab.reload()
+      1 => tab.press("ctrl+z")
+      else => {}
+    }
+  }
+
+  tab.close()
+  later = open_tab("/")
+  var found: List<Design> = [saved(later), Example.blank.design()]
+  for label in earlier_labels(later) {
+    pick(later, "Earlier designs", label)
+    found.push(saved(later))
+  }
+
+  for it in replaced { expect found.has(it) }
 }
