@@ -15,7 +15,7 @@ A calculator for a racing game's track designer. It turns a few straights and co
 
 The map is colored by speed, with a red edge where the car brakes. The edge is yellow where a later corner forces braking before an earlier one, and the page says how much earlier than if the road were clear from that corner on. Under the map are traces of speed, of acceleration and braking, and of the gap between the cars. Point at them for a reading, or press Replay to watch the cars race. If an entry is too fast, the page names the corner, and offers a slower entry or a longer run-up.
 
-The design is saved in the browser, and Undo works until a reload. Share copies a link to it, or downloads the trace as CSV.
+The design is saved in the browser, where every tab shows the same one, and Undo works until a reload. When a link or an example replaces it, it's kept under **Earlier designs**. Share copies a link to it, or downloads the trace as CSV.
 
 ## The model
 
@@ -60,6 +60,6 @@ The rest is only tested:
 
 ## The code
 
-The rules have no vars or views. They build on each other in this order: `units`, `track`, `car`, `grip`, `physics`, `friction`, `step`, `driver`, `timing`, `stopwatch`, `run` and `braking`. `physics` is only for the proofs. Speeds in them are squared whole numbers, so no rounding can carry one over a limit. `design` is what's entered, `workbench` and `cursor` hold the state, and `app` puts the views together.
+The rules have no vars or views. They build on each other in this order: `units`, `track`, `car`, `grip`, `physics`, `friction`, `step`, `driver`, `timing`, `stopwatch`, `run` and `braking`. `physics` is only for the proofs. Speeds in them are squared whole numbers, so no rounding can carry one over a limit. `design` is what's entered, `earlier` keeps the ones that were replaced, `workbench` and `cursor` hold the state, and `app` puts the views together.
 
 The page uses Stet's look, data table, sortable list, zoomable frame, undo, tabs, menus, toasts, tooltips, shortcuts and icons. It leaves out extra/panes, since the page scrolls as a whole and its fields gain nothing from more width, and the dialog, since Undo takes the place of asking. Stet has no part for charts here, so those are plain SVG.

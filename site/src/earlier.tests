@@ -11,6 +11,7 @@ with test_tabs
 test "a look at someone's link in another tab doesn't cost the designer his own design" {
   tab = open_design(one_stop())
   other = open_tab("/#{portable.to_fragment(duel())}")
+  expect other.is_visible("Opened the link's design. Yours is under Earlier designs.")
   other.close()
   expect headlines(tab)[0] == "14.337 s" and tab.is_visible("Earlier designs")
   tab.click("Earlier designs")
@@ -45,6 +46,28 @@ fn replace_somehow(tab: BrowserTab, edit rng: random.Rng) {
     2 => pick(tab, "Examples", Example.blank.label)
     else => pick(tab, "Earlier designs", labels[rng.below(labels.size)])
   }
+}
+
+test "a design is listed once, with the newest first, and an unchanged example isn't" {
+  tab = open_design(solo([:straight(5)], 50))
+  for _ in 0..2 {
+    pick(tab, "Examples", Example.blank.label)
+    pick(tab, "Earlier designs", "Design 1: 1 piece, 5 m, entered at 50 km/h")
+  }
+
+  enter(tab, "Entry speed", "60")
+  pick(tab, "Examples", Example.blank.label)
+  expect earlier_labels(tab)
+    == ["Design 2: 1 piece, 5 m, entered at 60 km/h", "Design 1: 1 piece, 5 m, entered at 50 km/h"]
+}
+
+test "the oldest of many earlier designs can be reached on a phone" {
+  tab = open_design(solo([:straight(100)], 50))
+  tab.store(:local, "earlier", json.encode(List.filled_by(60, i => solo([:straight(5)], i))))
+  tab.resize(360, 740)
+  expect not tab.overflows_horizontally(css("html"))
+  pick(tab, "Earlier designs", "Design 1: 1 piece, 5 m, entered at 0 km/h")
+  expect tab.is_visible("Entered at 0 km/h")
 }
 
 test "every design that was replaced can be opened again, on another day" {

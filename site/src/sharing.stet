@@ -2,6 +2,7 @@
 import browser
 import router
 import widgets/toasts
+import ./earlier
 import ./portable
 import ./workbench
 
@@ -26,8 +27,8 @@ task open_link {
 
   if router.fragment().is_empty() { return }
   if portable.from_fragment(router.fragment()) is some(shared) {
-    if shared != workbench.current {
-      toasts.show("Opened the link's design. Undo brings back yours.")
+    if shared != workbench.current and earlier.is_worth_keeping(workbench.current) {
+      toasts.show("Opened the link's design. Yours is under Earlier designs.")
     }
 
     workbench.open(shared)

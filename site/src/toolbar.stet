@@ -1,6 +1,7 @@
 // The page's title, and the commands that apply to the whole design.
 import icons { Icon }
 import widgets/menus
+import ./earlier
 import ./presets { Example }
 import ./sharing
 import ./workbench
@@ -12,6 +13,7 @@ pub view Toolbar() {
       <p>"Speeds and braking points for a stretch of race track"</p>
     </hgroup>
     <div class="row">
+      if not workbench.earlier_designs.is_empty() { <EarlierDesigns/> }
       <menus.Menu>
         view label() { "Examples" <Icon name={icons.chevron_down}/> }
         for example in Example.all {
@@ -47,4 +49,13 @@ pub view Toolbar() {
       </button>
     </div>
   </header>
+}
+
+view EarlierDesigns() {
+  <menus.Menu>
+    view label() { "Earlier designs" <Icon name={icons.chevron_down}/> }
+    for i, kept in reverse workbench.earlier_designs key i {
+      <menus.MenuItem on.click={workbench.open(kept)}>{earlier.label(i, kept)}</menus.MenuItem>
+    }
+  </menus.Menu>
 }

@@ -1,0 +1,23 @@
+// The designs that others have replaced. Undo ends with its tab, so these are saved instead.
+import ./design { Design }
+import ./figures
+import ./presets { Example }
+
+// An example that hasn't been changed can be opened again anyway.
+pub fn is_worth_keeping(replaced: Design) -> Bool {
+  not Example.all.any(example => example.design() == replaced)
+}
+
+// A design never leaves the list or moves in it, so it keeps its number.
+pub fn keep(edit kept: List<Design>, replaced: Design) {
+  claim kept.has(replaced)
+  claim kept.size >= old kept.size and every i, it in old kept { kept[i] == it }
+
+  if not kept.has(replaced) { kept.push(replaced) }
+}
+
+pub fn label(position: Size, kept: Design) -> Text {
+  length = F64(kept.shapes().sum(shape => Int(shape.length()))) / 1000.0
+  size = "{kept.pieces.size.with_noun("piece", "pieces")}, {figures.meters(length)}"
+  "Design {position + 1}: {size}, entered at {kept.entry} km/h"
+}
