@@ -49,3 +49,10 @@ test "the download and the table round half a millisecond the same way" {
   expect headlines(tab)[0] == "0.038 s"
   expect download(tab).last() == "Car A,S1,3.000,0.038,80.000,"
 }
+
+test "the download says when a car is too fast" {
+  // Car A meets the corner at 50.357 m/s, where its grip holds 22.147. Car B gets through.
+  rows = download(open_design(Design { ..duel(), entry: 400 }))
+  expect rows[501] == "Car A,T1,500.000,6.193,50.357,,too_fast"
+  expect rows[502].starts_with("Car B,S1,0.000,") and rows[502].ends_with(",finished")
+}
