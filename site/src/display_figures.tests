@@ -4,7 +4,9 @@ import ./display_helpers {
   Racer, gaps_of, limit_text, long_name, milliseconds, number, short_name, span, times_of,
 }
 import ./figures
+import ./grip
 import ./page_helpers { download, headlines, splits }
+import ./run { Run }
 import ./units { Kmh }
 
 pub fn check_speeds(tab: BrowserTab, shown: Racer) {
@@ -73,6 +75,7 @@ pub fn check_download(tab: BrowserTab, racers: [Racer]) {
   for racer in racers {
     (run, own) = (racer.run, rows.filter(row => row[0] == racer.label))
     expect own.size == run.speeds.size
+    check_warning(own, run)
     for point, row in own {
       piece = run.steps.get(point)?.piece else run.shapes.size - 1
       expect row[1] == short_name(run, piece) and number(row[2]) == run.positions[point]
@@ -90,5 +93,23 @@ pub fn check_download(tab: BrowserTab, racers: [Racer]) {
       (from, to) = if piece < run.shapes.size { span(run, piece) } else { (0, run.end()) }
       expect milliseconds(own[to][3]) == (milliseconds(own[from][3]) else 0) + time
     }
+  }
+}
+
+// The file is read without the page. So a car's rows either all say that it's too fast, or cover
+// the whole section within every corner's limit.
+fn check_warning(rows: [List<Text>], run: Run) {
+  if rows.all(row => row.last() == "too_fast") {
+    expect run.crash() is not none
+    return
+  }
+
+  expect not rows.any(row => row.last() == "too_fast")
+  expect number(rows[rows.size - 1][2]) == F64(run.shapes.sum(it => Int(it.length()))) / 1000.0
+  for piece, shape in run.shapes {
+    :corner(corner) = shape else continue
+    limit = units.to_mps(grip.limit(corner, run.car.grip) else continue)
+    name = short_name(run, piece)
+    expect rows.all(row => row[1] != name or number(row[4]) <= limit + 1e-9)
   }
 }
