@@ -25,7 +25,7 @@ The brief leaves the physics open, so these are this page's choices. "How it's w
 - Grip is shared. The harder a car is turning, the less it can brake or accelerate, and its brakes can never use more than its grip. On a banked corner, that sharing is an approximation.
 - Banking sets only an upper limit. A slow car isn't made to slide down a steep bank.
 - Both cars enter at the same speed. Drag slows one that enters above its top speed, but never harder than its brakes could, so not at all while it's at a corner's limit.
-- A car that enters too fast gets no times. Its trace is dashed, and ends where it meets the corner that can't hold it. Its rows in the CSV end there too.
+- A car that enters too fast gets no times on the page. Its trace is dashed, and ends where it meets the corner that can't hold it. Its rows in the CSV end there too, and their `outcome` is `too_fast` in place of `finished`.
 - Speeds are shown rounded down, in the CSV too, and radii rounded up to a whole meter. A speed that's too fast is shown at least a tenth over the limit.
 
 ## The rules, and what's proved

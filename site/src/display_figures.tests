@@ -70,7 +70,7 @@ pub fn check_headlines(tab: BrowserTab, racers: [Racer], entry: Kmh) {
 
 pub fn check_download(tab: BrowserTab, racers: [Racer]) {
   rows = download(tab).map(row => row.split(',').list().map(cell => "{cell}"))
-  expect rows[0] == ["car", "piece", "meters", "seconds", "meters_per_second", "g"]
+  expect rows[0] == ["car", "piece", "meters", "seconds", "meters_per_second", "g", "outcome"]
   expect rows.size == 1 + racers.sum(racer => racer.run.speeds.size)
   for racer in racers {
     (run, own) = (racer.run, rows.filter(row => row[0] == racer.label))
@@ -104,7 +104,7 @@ fn check_warning(rows: [List<Text>], run: Run) {
     return
   }
 
-  expect not rows.any(row => row.last() == "too_fast")
+  expect rows.all(row => row.last() == "finished")
   expect number(rows[rows.size - 1][2]) == F64(run.shapes.sum(it => Int(it.length()))) / 1000.0
   for piece, shape in run.shapes {
     :corner(corner) = shape else continue

@@ -14,17 +14,19 @@ pub fn from_fragment(fragment: Str) -> Design? {
 }
 
 // A row for each point that each car reaches, in the units that a game engine would use. Times
-// and speeds are rounded as the table rounds them.
+// and speeds are rounded as the table rounds them. Every row has the outcome, since some may be
+// read without the rest.
 pub fn to_csv(seats: [Seat], runs: [Run], names: [Name]) -> Text {
-  var csv = "car,piece,meters,seconds,meters_per_second,g\n"
+  var csv = "car,piece,meters,seconds,meters_per_second,g,outcome\n"
   for i, run in runs {
+    outcome = if run.crash() is none { "finished" } else { "too_fast" }
     for point in 0..=run.end() {
       piece = names[run.steps[min(point, run.steps.size - 1)].piece].short
       seconds = figures.seconds(timing.nearest_ms(run.clock[point]))
       place = "{run.positions[point].to_fixed(3)},{seconds}"
       speed = figures.mps(run.speeds[point])
       g = if point < run.end() { run.acceleration(point).to_fixed(3) } else { "" }
-      csv.add("{seats[i].label},{piece},{place},{speed},{g}\n")
+      csv.add("{seats[i].label},{piece},{place},{speed},{g},{outcome}\n")
     }
   }
 

@@ -36,18 +36,18 @@ test "a link that was cut short changes nothing" {
 test "the download has a row for each point of each car's run" {
   rows = download(open_design(duel()))
   expect rows.size == 1 + 2 * 580
-  expect rows[101] == "Car A,S1,100.000,2.000,50.000,0.000"
-  expect rows[580] == "Car A,T1,578.540,14.337,22.147,"
+  expect rows[101] == "Car A,S1,100.000,2.000,50.000,0.000,finished"
+  expect rows[580] == "Car A,T1,578.540,14.337,22.147,,finished"
 
   // The corner holds B at the root of 981, which is 31.3209 m/s, so 31.321 would be too fast.
-  expect rows[1160] == "Car B,T1,578.540,12.685,31.320,"
+  expect rows[1160] == "Car B,T1,578.540,12.685,31.320,,finished"
 }
 
 test "the download and the table round half a millisecond the same way" {
   // At 80 m/s, 3 m take 37.5 ms.
   tab = open_design(Design { ..solo([:straight(3)], 288), car_a: Car { ..coupe, top_speed: 288 } })
   expect headlines(tab)[0] == "0.038 s"
-  expect download(tab).last() == "Car A,S1,3.000,0.038,80.000,"
+  expect download(tab).last() == "Car A,S1,3.000,0.038,80.000,,finished"
 }
 
 test "the download says when a car is too fast" {
