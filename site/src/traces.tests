@@ -1,5 +1,7 @@
 import test_tabs { BrowserTab, css, wait }
+import ./car { Car }
 import ./design { Design }
+import ./helpers { coupe }
 import ./page_helpers { duel, one_stop, open_design, solo }
 
 with test_tabs
@@ -65,6 +67,15 @@ test "the replay runs in real time, pauses, stops at the end and starts over" {
   expect readout(tab)[0] == "At 579 m"
   tab.click("Replay")
   expect readout(tab)[0] == "At 0 m"
+}
+
+test "the replay gets away from a standing start on ice, on a fast screen" {
+  // At 0.3 g, a second from rest covers 1.47 m.
+  tab = open_design(Design { ..solo([:straight(100)], 0), car_a: Car { ..coupe, grip: 30 } })
+  tab.set_frame_rate(144)
+  tab.click("Replay")
+  wait(1s)
+  expect readout(tab)[0] == "At 1 m"
 }
 
 test "the other car is drawn where it is at the same moment" {
