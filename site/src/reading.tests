@@ -33,3 +33,13 @@ test "a reading is on the right piece, and the replay gets there at its time" (
   expect before <= meters <= before + F64(race.shapes[found.piece].length()) / 1000.0 + 1e-6
   expect meters_after(run, found.seconds).is_near(meters, 0.01)
 }
+
+// The replay reads its clock back from its place on every frame, so any error here adds up.
+test "the place for a time reads back as that time, however short" (seed: u32, halvings: u8) {
+  race = each(helpers.draw_race(seed), helpers.draw_extreme_race(seed))
+  run = Run(race.shapes, race.car, each(0, race.entry))
+  if run.end() == 0 { return }
+  seconds = run.seconds_at(run.end()) * 0.5.powi(halvings % 20)
+  found = at(run, meters_after(run, seconds)) else panic("the car gets there")
+  expect found.seconds.is_near(seconds, 1e-6)
+}
