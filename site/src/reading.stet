@@ -18,7 +18,10 @@ pub fn at(run: Run, meters: F64) -> Reading? {
   share = ((meters - run.positions[i]) / run.steps[i].meters()).clamp(0.0, 1.0)
   (from, to) = (run.speeds[i], run.speeds[i + 1])
   speed = from + (F64(to - from) * share).round().to_int_clamped()
-  mean = (units.to_mps(from) + units.to_mps(speed)) / 2.0
+
+  // This can't use `speed`, which rounds to nothing just after a standing start.
+  (first, last) = (units.to_mps(from), units.to_mps(to))
+  mean = (first + (first * first * (1.0 - share) + last * last * share).sqrt()) / 2.0
   seconds = run.seconds_at(i) + if mean > 0.0 { share * run.steps[i].meters() / mean } else { 0.0 }
   Reading { piece: run.steps[i].piece, speed, acceleration: run.acceleration(i), seconds }
 }
