@@ -7,13 +7,22 @@ A calculator for a racing game's track designer. It turns a few straights and co
     stet prove
     stet release        # writes the site to site/dist
 
+## Questions for the owner
+
+The brief doesn't settle these, and each can mislead a designer.
+
+1. **Should grip be shared exactly on a banked corner?** A corner's limit is exact, but the grip that's left for braking under that limit is worked out as if the road were flat. That flatters a corner that leans outward. Put a 90° turn of radius 20 m straight after a 20° turn of radius 200 m that's banked −15°. The page lets the Hot hatch enter at 123 km/h, where the exact forces allow about 119. Exact sharing would also need a rule for a slow car that slides down a steep bank.
+2. **What should a car do above its top speed?** Drag can't slow one that's at a corner's limit. Send the Racing truck, whose top speed is 160 km/h, in at 200, down a 60 m straight and into a 90° turn of radius 350 m. It holds 182.6 all the way round, in 10.834 s. With a slightly tighter turn just after, it's a hair under the limit, so drag does slow it, and it takes 11.746 s. Each car could enter at no more than its top speed, or drag could act without using grip.
+3. **Should steep banking have a limit?** Once grip times the banking's tangent reaches 1, the formula holds any speed. That's from 20° for the Formula car, and from 36° for the GT racer. So the Formula car takes a 5 m hairpin at over 300 km/h, and Find a radius answers 5 m for every speed. A cap on the tires' load would end that.
+4. **Should braking be called early when it moves by less than a meter?** In about one in nine of the yellow zones on drawn sections, the earlier corner needs the same braking point by itself. The card says so, but the map still says "Brake early". Such a zone could be red.
+
 ## Using it
 
 - **Section** has the entry speed and up to 20 pieces. Pick one in the list or on the map to set its length, or its radius, angle and banking. Drag its handle to move it.
 - **Cars** has the grip, brakes, power, mass and top speed of one car, or of two to compare.
 - **Find a radius** gives the tightest radius that holds a speed, and says how fast the car would really take that turn.
 
-The map is colored by speed, with a red edge where the car brakes. The edge is yellow where a later corner forces braking before an earlier one, and the page says how much earlier than if the road were clear from that corner on. Under the map are traces of speed, of acceleration and braking, and of the gap between the cars. Point at them for a reading, or press Replay to watch the cars race. If an entry is too fast, the page names the corner, and offers a slower entry or a longer run-up.
+The map is colored by speed, with a red edge where the car brakes. The edge is yellow where a later corner forces braking before an earlier one, and the page says how much earlier than if the road were clear from that corner on. Under the map are traces of speed, of acceleration and braking, and of the gap between the cars. Point at them for a reading, or press Replay to watch the cars race. If an entry is too fast, the page names the corner, and offers a slower entry, or a longer run-up if there's room for one.
 
 The design is saved in the browser, where every tab shows the same one, and Undo works until a reload. When a link or an example replaces it, it's kept under **Earlier designs**. Share copies a link to it, or downloads the trace as CSV.
 
@@ -30,7 +39,7 @@ The brief leaves the physics open, so these are this page's choices. "How it's w
 
 ## The rules, and what's proved
 
-These are proved for every section, car and entry speed that the page accepts. They're about the model's steps, on each of which the acceleration is steady, and the grip that's left is that of its faster end.
+These are proved for every section, car and entry speed that the page accepts. They're about the model's steps, on each of which the acceleration is steady, and the grip that's left is that of its faster end. On a banked corner they use the model's sharing of grip, which can leave more or less for braking than real tires would (question 1).
 
 | The rule | Where, in site/src |
 |-|-|
@@ -43,10 +52,11 @@ These are proved for every section, car and entry speed that the page accepts. T
 | Each step takes its length over its mean speed. Each piece has one time, which is that of its own steps to under 1 ms, and the total is within half of that. | `Run`, `stopwatch.stet` |
 | The pieces' times, in whole milliseconds, add up to the total, and so do the second car's gains and losses. | `timing.stet` |
 | The braking zones are in order, and don't overlap. The car brakes at the start of each, and outside them only drag slows it. | `braking.zones`, `braking.only_drag_elsewhere` |
-| A zone ends where its corner begins, and that corner forces it: a car that brakes any later gets there above its limit, give or take that millionth. The corners that it's said to come before are just those that begin inside it. | `braking.zones`, `braking.later_is_too_late` |
+| A zone ends where its corner begins, and that corner forces it: a car that brakes any later gets there above its limit, give or take that millionth. The corners that it's said to come before are just those that begin inside it. One of those may need the same braking too (question 4). | `braking.zones`, `braking.later_is_too_late` |
 | Where braking could wait is just where a car first brakes in the zone, if it has the run's speed a step before, and the road is clear from the zone's corner on. | `Zone.start_without_target` |
-| The radius that's found holds the intended speed, and no smaller whole radius does. | `grip.radius_for` |
-| A time that's printed from milliseconds reads back as just those, and a printed speed is its own, rounded down. A chart's thinned line keeps the ends of every piece. | `figures.stet`, `plot.stet` |
+| The radius that's found holds the intended speed, and no smaller whole radius does. The page shows 5 m for any that's less. | `grip.radius_for` |
+| A time that's printed from milliseconds reads back as just those, and a printed speed is its own, rounded down, apart from the speed in a too-fast report. A chart's thinned line keeps the ends of every piece. | `figures.stet`, `plot.stet` |
+| Adding to the earlier designs never drops or changes one. That the page adds each design that it replaces is only tested. | `earlier.keep` |
 | Working out a run, its zones and their waits always ends, and never panics, provided that the engine moves the car. | `Run.new`, `braking.stet` |
 
 The prover can't follow the engine's curve. So that the engine moves the car is checked on every step, and tested for the weakest one. The other proofs cover the calculations that finish.
