@@ -3,6 +3,7 @@ import test_tabs { BrowserTab, css, open_tab }
 import ./car { Car }
 import ./design { Design }
 import ./helpers { coupe, left }
+import ./presets { Model }
 import ./track { Shape }
 import ./units { Kmh }
 
@@ -25,6 +26,11 @@ pub fn solo(shapes: [Shape], entry: Kmh) -> Design {
     car_b: roadster,
     is_comparing: false,
   }
+}
+
+// One of the page's own cars by itself.
+pub fn driving(model: Model, entry: Kmh, shapes: [Shape]) -> Design {
+  Design { ..solo(shapes, entry), car_a: model.car() }
 }
 
 // The coupe holds 70 m/s for 275.3 m, and brakes for 4.878 s to take the corner at 22.147 m/s.
