@@ -43,3 +43,11 @@ test "the place for a time reads back as that time, however short" (seed: u32, h
   found = at(run, meters_after(run, seconds)) else panic("the car gets there")
   expect found.seconds.is_near(seconds, 1e-6)
 }
+
+// The map, the readout and Replay read a run between its points, where the proofs don't reach.
+test "no reading is above the car's top speed" (seed: u32, entry: units.Kmh, share: u16) {
+  race = each(helpers.draw_race(seed), helpers.draw_extreme_race(seed))
+  run = Run(race.shapes, race.car, entry)
+  found = at(run, reach(run) * F64(share) / 65_535.0) else return
+  expect found.speed <= units.squared(race.car.top_speed)
+}

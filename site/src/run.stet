@@ -29,6 +29,9 @@ pub type Run {
   claim step.is_cut(@shapes, @car, @steps)
   claim driver.are_ceilings(@steps, @ceilings) and 1 <= @speeds.size <= @ceilings.size
 
+  // The car is never above its top speed, whether or not it gets through.
+  claim every speed in @speeds { speed <= squared(@car.top_speed) }
+
   // A car that gets through is flat out wherever it can be. See also `never_brakes_early`.
   claim if @ending is :finished(_) { driver.is_flat_out(@steps, @car, @ceilings, @speeds) }
 
@@ -197,7 +200,11 @@ fn find_positions(steps: [Step]) -> List<F64> {
 }
 
 // The highest whole km/h at which the car can enter and still get through.
-pub fn Run.fastest_entry(self) -> Kmh { @ceilings[0].isqrt() / 10 }
+pub fn Run.fastest_entry(self) -> Kmh {
+  claim result <= @car.top_speed
+
+  @ceilings[0].isqrt() / 10
+}
 
 // The meters of straight that would have to come first, for the car to get through.
 pub fn Run.missing_run_up(self) -> Int {
