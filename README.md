@@ -12,7 +12,6 @@ A calculator for a racing game's track designer. It turns a few straights and co
 The brief doesn't settle these, and each can mislead a designer.
 
 1. **Should grip be shared exactly on a banked corner?** A corner's limit is exact, but the grip that's left for braking under that limit is worked out as if the road were flat. That flatters a corner that leans outward. Put a 90° turn of radius 20 m straight after a 20° turn of radius 200 m that's banked −15°. The page lets the Hot hatch enter at 123 km/h, where the exact forces allow about 119. Exact sharing would also need a rule for a slow car that slides down a steep bank.
-2. **What should a car do above its top speed?** Drag can't slow one that's at a corner's limit. Send the Racing truck, whose top speed is 160 km/h, in at 200, down a 60 m straight and into a 90° turn of radius 350 m. It holds 182.6 all the way round, in 10.834 s. With a slightly tighter turn just after, it's a hair under the limit, so drag does slow it, and it takes 11.746 s. Each car could enter at no more than its top speed, or drag could act without using grip.
 3. **Should steep banking have a limit?** Once grip times the banking's tangent reaches 1, the formula holds any speed. That's from 20° for the Formula car, and from 36° for the GT racer. So the Formula car takes a 5 m hairpin at over 300 km/h, and Find a radius answers 5 m for every speed. A cap on the tires' load would end that.
 4. **Should braking be called early when it moves by less than a meter?** In about one in nine of the yellow zones on drawn sections, the earlier corner needs the same braking point by itself. The card says so, but the map still says "Brake early". Such a zone could be red.
 
@@ -33,7 +32,7 @@ The brief leaves the physics open, so these are this page's choices. "How it's w
 - The car is a point on the middle of the road, with no downforce, gears or hills. The road is cut into steps of a meter at most, so braking points are found to a step.
 - Grip is shared. The harder a car is turning, the less it can brake or accelerate, and its brakes can never use more than its grip. On a banked corner, that sharing is an approximation.
 - Banking sets only an upper limit. A slow car isn't made to slide down a steep bank.
-- Both cars enter at the same speed. Drag slows one that enters above its top speed, but never harder than its brakes could, so not at all while it's at a corner's limit.
+- Each car enters at the entry speed or its own top speed, whichever is lower, and its headline says so when that's less than was typed. The design, its links and the section's headline keep what was typed.
 - A car that enters too fast gets no times on the page. Its trace is dashed, and ends where it meets the corner that can't hold it. Its rows in the CSV end there too, and their `outcome` is `too_fast` in place of `finished`.
 - Speeds are shown rounded down, in the CSV too, and radii rounded up to a whole meter. A speed that's too fast is shown at least a tenth over the limit.
 
@@ -45,13 +44,14 @@ These are proved for every section, car and entry speed that the page accepts. T
 |-|-|
 | At both ends of every step that a car drives in a corner, its grip holds it on the road. | `Run.new`, `grip.holds` |
 | On no step does it slow harder than its brakes allow, or turn and change speed harder than its tires do. | `Run.new`, `physics.stet` |
-| A run either covers every piece within those limits, or is reported as too fast. It's reported just when the entry is above the fastest entry that's given. | `Run`, `Run.new` |
+| A car starts at the entry speed or its top speed, whichever is lower. It's never above its top speed, and nor is the fastest entry that's given. | `Run`, `Run.new`, `Run.fastest_entry` |
+| A run either covers every piece within those limits, or is reported as too fast. It's reported just when the car enters above the fastest entry that's given. | `Run`, `Run.new` |
 | When it's reported, no other way of driving those steps would have got through, unless it came within rounding of the tires' limit. Rounding costs up to 0.0003 g, and about a millionth of a corner's limit. | `run.too_fast_is_final`, `step.allows_what_physics_does` |
 | The report has the first corner that the car can't take with full braking, its speed at that corner's start, and the highest speed that the corner holds. No driver could get there slower. | `Run`, `run.crash_is_unavoidable` |
 | A car that gets through never brakes early. From the same speed and with the same engine, no driver could end a step faster and still get through. | `Run`, `run.never_brakes_early` |
 | Each step takes its length over its mean speed. Each piece has one time, which is that of its own steps to under 1 ms, and the total is within half of that. | `Run`, `stopwatch.stet` |
 | The pieces' times, in whole milliseconds, add up to the total, and so do the second car's gains and losses. | `timing.stet` |
-| The braking zones are in order, and don't overlap. The car brakes at the start of each, and outside them only drag slows it. | `braking.zones`, `braking.only_drag_elsewhere` |
+| The braking zones are in order, and don't overlap. The car brakes at the start of each, and outside them it never slows. | `braking.zones` |
 | A zone ends where its corner begins, and that corner forces it: a car that brakes any later gets there above its limit, give or take that millionth. The corners that it's said to come before are just those that begin inside it. One of those may need the same braking too (question 4). | `braking.zones`, `braking.later_is_too_late` |
 | Where braking could wait is just where a car first brakes in the zone, if it has the run's speed a step before, and the road is clear from the zone's corner on. | `Zone.start_without_target` |
 | The radius that's found holds the intended speed, and no smaller whole radius does. The page shows 5 m for any that's less. | `grip.radius_for` |

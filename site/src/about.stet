@@ -19,7 +19,7 @@ pub view About() {
       <div>
         <dt>"Power and brakes"</dt>
         <dd>
-          "The engine always has its full power, and drag uses all of it at the top speed. The brakes' figure is the hardest that the car can slow, drag included."
+          "The engine always has its full power, and drag uses all of it at the top speed. A car enters at the entry speed or its top speed, whichever is lower. The brakes' figure is the hardest that the car can slow, drag included."
         </dd>
       </div>
       <div>

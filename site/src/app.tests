@@ -1,7 +1,7 @@
 import test_tabs { css, open_tab, role }
 import ./design { Design }
 import ./helpers { left }
-import ./page_helpers { duel, headlines, one_stop, open_design, solo, splits }
+import ./page_helpers { duel, headlines, hot_duel, one_stop, open_design, solo, splits }
 import ./presets { Example }
 
 with test_tabs
@@ -9,7 +9,7 @@ with test_tabs
 test "the figures for one car match those worked out by hand" {
   tab = open_design(one_stop())
   expect headlines(tab)
-    == ["12.356 s", "Can enter at up to 365 km/h", "579 m", "Entered at 252 km/h"]
+    == ["12.356 s", "Can enter at up to 252 km/h", "579 m", "Entered at 252 km/h"]
   expect splits(tab) == [
     "Straight 1 | 500 m | none | 252.0 | 79.7 | 79.7 | 8.810",
     "Turn 1 | 90° left, r 50 m | 79.7 | 79.7 | 79.7 | 79.7 | 3.546",
@@ -36,7 +36,7 @@ test "the second car's gain is shown for each piece, and adds up" {
 }
 
 test "a car that enters too fast gets no time, and the other keeps its own" {
-  tab = open_design(Design { ..duel(), entry: 366 })
+  tab = open_design(Design { ..hot_duel(), entry: 366 })
   expect headlines(tab)[..2] == ["Too fast", "Can enter at up to 365 km/h"]
   expect splits(tab)[1].starts_with("Turn 1 | 90° left, r 50 m | 79.7 | – | – | – | – | 2.50")
   expect not tab.is_visible("B against A")

@@ -9,12 +9,9 @@ import ./units { Squared }
 // begins. On the way it enters the corners in `through`.
 pub data Zone { from: Size, to: Size, target: Size, through: List<Size> }
 
-// Whether the ceiling brings the car's speed down on a step. A car that slows while it's under the
-// ceiling is only being slowed by drag.
-spec fn is_braking(speeds: [Squared], ceilings: [Squared], at: Int) -> Bool {
-  0 <= at < min(speeds.size, ceilings.size) - 1
-    and speeds[at + 1] < speeds[at]
-    and speeds[at + 1] == ceilings[at + 1]
+// The engine never slows a car, so one that slows on a step is braking.
+spec fn is_braking(speeds: [Squared], at: Int) -> Bool {
+  0 <= at < speeds.size - 1 and speeds[at + 1] < speeds[at]
 }
 
 // Whether the car brakes at the zone's start, and the ceiling falls from there to where the target
@@ -22,7 +19,8 @@ spec fn is_braking(speeds: [Squared], ceilings: [Squared], at: Int) -> Bool {
 spec fn Zone.is_for_target(self, run: Run) -> Bool {
   run.ending is :finished(_)
     and @from < @to < run.steps.size
-    and is_braking(run.speeds, run.ceilings, @from)
+    and is_braking(run.speeds, @from)
+    and run.speeds[@from + 1] == run.ceilings[@from + 1]
     and (every at in @from..@to { run.ceilings[at + 1] < run.ceilings[at] })
     and @target == run.steps[@to].piece
     and @to == run.start_of(@target)
@@ -45,13 +43,12 @@ spec fn is_in_a_zone(found: [Zone], at: Int) -> Bool {
 }
 
 // The first step from `start` on where the car brakes.
-fn next_braking(speeds: [Squared], ceilings: [Squared], start: Size) -> Size? {
-  require speeds.size <= ceilings.size
-  claim if result is some(at) { at >= start and is_braking(speeds, ceilings, at) }
-  claim every at in start..(result else speeds.size) { not is_braking(speeds, ceilings, at) }
+fn next_braking(speeds: [Squared], start: Size) -> Size? {
+  claim if result is some(at) { at >= start and is_braking(speeds, at) }
+  claim every at in start..(result else speeds.size) { not is_braking(speeds, at) }
 
   for at in start..speeds.size - 1 {
-    if speeds[at + 1] < speeds[at] and speeds[at + 1] == ceilings[at + 1] { return at }
+    if speeds[at + 1] < speeds[at] { return at }
   }
 
   none
@@ -67,20 +64,20 @@ pub fn zones(run: Run) -> List<Zone> {
 
   claim every i in 1..result.size { result[i - 1].to <= result[i].from }
 
-  // No braking is left out.
+  // No braking is left out: outside the zones, the car never slows.
   claim if run.ending is :finished(_) {
     every at in 0..run.steps.size {
-      if is_braking(run.speeds, run.ceilings, at) { is_in_a_zone(result, at) }
+      if is_braking(run.speeds, at) { is_in_a_zone(result, at) }
     }
   }
 
   var found = List<Zone>(), done: Size = 0
   if run.crash() is not none { return found }
-  while next_braking(run.speeds, run.ceilings, done) is some(from) {
+  while next_braking(run.speeds, done) is some(from) {
     decreases run.speeds.size - done
     invariant every zone in found { zone.to <= done }
     invariant every at in 0..done {
-      if is_braking(run.speeds, run.ceilings, at) { is_in_a_zone(found, at) }
+      if is_braking(run.speeds, at) { is_in_a_zone(found, at) }
     }
 
     zone = zone_from(run, from)
@@ -92,7 +89,7 @@ pub fn zones(run: Run) -> List<Zone> {
 }
 
 fn zone_from(run: Run, from: Size) -> Zone {
-  proved require run.ending is :finished(_) and is_braking(run.speeds, run.ceilings, from)
+  proved require run.ending is :finished(_) and is_braking(run.speeds, from)
   claim terminates
   claim never panics
   claim result.from == from and result.is_for_target(run)
@@ -126,14 +123,6 @@ fn corners_between(shapes: [Shape], first: Size, last: Size) -> List<Size> {
   }
 
   corners
-}
-
-// A designer who follows the zones meets no other braking: outside them, only drag slows the car.
-pub proof fn only_drag_elsewhere(run: Run, at: Size) {
-  require run.ending is :finished(_), at < run.steps.size, not is_in_a_zone(zones(run), at)
-
-  spec engine = run.car.at_full_power(run.speeds[at], run.steps[at].meters())
-  claim run.speeds[at + 1] >= min(run.speeds[at], engine)
 }
 
 // The target really forces the braking. A car that's any faster after the zone's first step comes
@@ -176,8 +165,8 @@ pub fn Zone.start_without_target(self, run: Run) -> Size? {
   spec first = (result else @to) - @lead_in()
   claim every it: Attempt {
     if it.is_without_target(self, run) {
-      (every at in @from - @lead_in()..first { not is_braking(it.speeds, it.ceilings, at) })
-        and (result is none or is_braking(it.speeds, it.ceilings, first))
+      (every at in @from - @lead_in()..first { not is_braking(it.speeds, at) })
+        and (result is none or is_braking(it.speeds, first))
     }
   }
 
@@ -204,7 +193,7 @@ pub fn Zone.start_without_target(self, run: Run) -> Size? {
     driver.flat_out_is_unique(steps, run.car, ceilings, it.speeds, speeds)
   }
 
-  next_braking(speeds, ceilings, @from - start).map(at => start + at)
+  next_braking(speeds, @from - start).map(at => start + at)
 }
 
 pub fn Zone.meters(self, run: Run) -> F64 { run.positions[@to] - run.positions[@from] }

@@ -36,16 +36,8 @@ test "corners that are far apart each have a zone of their own" {
   expect found.map(zone => (zone.target, zone.through.size)) == [(1, 0), (3, 0)]
 }
 
-test "slowing by drag isn't braking" {
-  shapes = [Shape.straight(300)]
-  expect zones(Run(shapes, coupe, 300)).is_empty()
-}
-
-test "drag that takes over from the brakes doesn't cut a zone short" {
-  shapes = [right(287, 5, banking: 37), left(230, 11, banking: 37), left(227, 5, banking: 37)]
-  kart = Car { grip: 30, brakes: 30, power: 5, mass: 100, top_speed: 140 }
-  run = Run(shapes, kart, min(202, Run(shapes, kart, 0).fastest_entry()))
-  expect zones(run).first()?.to == run.start_of(2)
+test "a car doesn't brake down to its top speed" {
+  expect zones(Run([:straight(300)], coupe, 300)).is_empty()
 }
 
 test "every zone ends where its corner begins, at that corner's limit" (

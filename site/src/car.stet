@@ -1,6 +1,6 @@
 // A game car, and what its engine can do.
 import json { Json }
-import ./units { CentiG, Squared, max_kmh }
+import ./units { CentiG, Kmh, Squared, max_kmh, squared }
 
 pub type Kilowatts = Int where 5 <= it <= 2000
 pub type Kilograms = Int where 100 <= it <= 10_000
@@ -19,10 +19,21 @@ pub Car is Json
 // The hardest that the car can brake in a straight line, since brakes work through the tires.
 pub fn Car.stopping(self) -> CentiG { min(@brakes, @grip) }
 
-// The speed after some meters at full power, if the tires never slip. Drag grows with the square of
-// the speed, and uses all of the power at the top speed. So the cube of the speed closes in on the
-// cube of the top speed exponentially, from below or from above.
+// No car enters a section faster than it can go.
+pub fn Car.entering(self, entry: Kmh) -> Kmh { min(entry, @top_speed) }
+
+// The speed after some meters at full power, if the tires never slip.
 pub fn Car.at_full_power(self, speed: Squared, meters: F64) -> Squared {
+  require speed <= squared(@top_speed)
+  claim speed <= result <= squared(@top_speed)
+
+  // The curve stays in this range by itself, as a test checks, but the prover can't follow it.
+  @curve(speed, meters).clamp(speed, squared(@top_speed))
+}
+
+// Drag grows with the square of the speed, and uses all of the power at the top speed. So the cube
+// of the speed closes in on the cube of the top speed exponentially.
+fn Car.curve(self, speed: Squared, meters: F64) -> Squared {
   top = (F64(@top_speed) / 3.6).powi(3)
   watts_per_kg = F64(@power) * 1000.0 / F64(@mass)
   gap = top - units.to_mps(speed).powi(3)

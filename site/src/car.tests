@@ -5,11 +5,20 @@ fn kmh_after(speed: units.Kmh, meters: F64) -> Text {
   units.to_kmh(coupe.at_full_power(units.squared(speed), meters)).to_fixed(1)
 }
 
-test "the engine pulls the car toward its top speed, from either side" {
+test "the engine pulls the car toward its top speed" {
   // The top speed is 70 m/s, so after 300 m, v³ = 343000 − (343000 − v₀³) · e^−0.52478.
   expect kmh_after(0, 300.0) == "187.0"
   expect kmh_after(252, 300.0) == "252.0"
-  expect kmh_after(360, 300.0) == "324.4"
+}
+
+test "the engine's curve never slows a car or passes its top speed, even by rounding" (
+  car: Car,
+  speed: Squared,
+  length: step.StepLength,
+) {
+  top = squared(car.top_speed)
+  start = each(0, speed % top, top - 1, top)
+  expect start <= car.curve(start, F64(length) / 1000.0) <= top
 }
 
 test "brakes that are stronger than the tires are wasted" {
@@ -19,7 +28,7 @@ test "brakes that are stronger than the tires are wasted" {
 
 // This is the one thing that `Run.new`'s proof that it never panics leaves to a test.
 test "the engine always moves the car" (car: Car, speed: Squared, length: step.StepLength) {
-  expect car.at_full_power(speed, F64(length) / 1000.0) >= 900
+  expect car.at_full_power(min(speed, squared(car.top_speed)), F64(length) / 1000.0) >= 900
   expect car.at_full_power(0, F64(length) / 1000.0) >= 900
 }
 
@@ -33,7 +42,7 @@ test "the weakest engine moves the heaviest car on the shortest step" {
 
 test "the engine's curve is what its power and drag add up to, a millimeter at a time" (seed: u32) {
   race = helpers.draw_race(seed)
-  (car, start) = (race.car, max(race.entry, 20))
+  (car, start) = (race.car, race.car.entering(max(race.entry, 20)))
   (top, watts_per_kg) = (F64(car.top_speed) / 3.6, F64(car.power) * 1000.0 / F64(car.mass))
   var speed = F64(start) / 3.6
   for _ in 0..1000 {

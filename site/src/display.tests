@@ -9,7 +9,7 @@ import ./display_helpers { racers_in }
 import ./display_map { check_road, check_tags }
 import ./display_traces { check_strips, check_traces }
 import ./helpers { coupe, left, right }
-import ./page_helpers { duel, open_design }
+import ./page_helpers { duel, hot_duel, open_design }
 import ./presets { Example }
 import ./track { Shape }
 import ./units { Kmh }
@@ -49,7 +49,7 @@ test "each example shows its own runs" {
 test "the page shows the right run when either car, or both, is too fast" {
   set_time_limit(120s)
 
-  (weak, strong) = (duel().car_a, duel().car_b)
+  (weak, strong) = (hot_duel().car_a, hot_duel().car_b)
   shapes = [Shape.straight(60), left(400, 10), right(30, 90, banking: 5), :straight(20)]
   check_page(
     each(
@@ -57,6 +57,7 @@ test "the page shows the right run when either car, or both, is too fast" {
       race(shapes, strong, weak, 200),
       race(shapes, strong, weak, 300),
       race(shapes[2..], weak, strong, 80),
+      race(shapes, Car { ..weak, top_speed: 220 }, duel().car_b, 500),
     )
   )
 }

@@ -49,6 +49,9 @@ pub fn check_headlines(tab: BrowserTab, racers: [Racer], entry: Kmh) {
   for racer in racers {
     expected.push(racer.run.times().map(it => "{figures.seconds(it.total)} s") else "Too fast")
     expected.push("Can enter at up to {racer.run.fastest_entry()} km/h")
+    if racer.run.speeds[0] < units.squared(entry) {
+      expected.push("Enters at its top speed, {racer.run.speeds[0].isqrt() / 10} km/h")
+    }
   }
 
   if gaps_of(racers)?.last() is some(gap) {

@@ -2,7 +2,7 @@
 // A list of speeds has one for the start of each step, and one for the end of the last.
 import ./car { Car }
 import ./step { Step }
-import ./units { Squared, max_squared }
+import ./units { Squared, max_squared, squared }
 
 // Whether these speeds keep within every grip limit, and within the car's brakes and tires.
 pub spec fn is_drivable(steps: [Step], speeds: [Squared]) -> Bool {
@@ -43,10 +43,9 @@ pub proof fn no_recovery_above(steps: [Step], ceilings: [Squared], speeds: [Squa
 
 fn hardest_braking(step: Step, speed: Squared) -> Squared { max(speed - step.braking(speed), 0) }
 
-// The speed at the end of a step with the throttle open. Drag slows a car that's above its top
-// speed, and even that is held to what its brakes could do.
+// The speed at the end of a step with the throttle open.
 fn flat_out(step: Step, car: Car, speed: Squared) -> Squared {
-  require speed <= step.cap()
+  require speed <= step.cap(), speed <= squared(car.top_speed)
   claim step.allows(speed, result)
   claim if car.at_full_power(speed, step.meters()) > 0 { result > 0 }
 
@@ -57,12 +56,11 @@ fn flat_out(step: Step, car: Car, speed: Squared) -> Squared {
     }
   }
 
-  // Nor is it faster than the engine makes it, unless drag would slow it harder than its brakes.
-  claim result <= max(car.at_full_power(speed, step.meters()), speed - step.braking(speed))
+  // Nor is it faster than the engine makes it, or slower than it was.
+  claim speed <= result <= car.at_full_power(speed, step.meters())
 
   prove step.traction(1) >= 1
-  powered = max(car.at_full_power(speed, step.meters()), hardest_braking(step, speed))
-  min(powered, step.highest_within(speed, step.tires))
+  min(car.at_full_power(speed, step.meters()), step.highest_within(speed, step.tires))
 }
 
 // The prover can't follow the engine's curve, so it's only tested that this never happens.
@@ -71,9 +69,12 @@ pub fn engine_stalled() -> never { panic("the engine didn't move the car") }
 // Whether the car only holds back to the speed that the road ahead allows, so it never brakes
 // early.
 pub spec fn is_flat_out(steps: [Step], car: Car, ceilings: [Squared], speeds: [Squared]) -> Bool {
-  is_drivable(steps, speeds) and ceilings.size == speeds.size and every i in 0..steps.size {
-    speeds[i + 1] == min(flat_out(steps[i], car, speeds[i]), ceilings[i + 1])
-  }
+  is_drivable(steps, speeds)
+    and ceilings.size == speeds.size
+    and (every speed in speeds { speed <= squared(car.top_speed) })
+    and every i in 0..steps.size {
+      speeds[i + 1] == min(flat_out(steps[i], car, speeds[i]), ceilings[i + 1])
+    }
 }
 
 proof fn ceilings_are_above_zero(steps: [Step], ceilings: [Squared], at: Size) {
@@ -86,6 +87,7 @@ proof fn ceilings_are_above_zero(steps: [Step], ceilings: [Squared], at: Size) {
 
 pub fn drive(steps: [Step], car: Car, ceilings: [Squared], entry: Squared) -> List<Squared> {
   proved require are_ceilings(steps, ceilings) and entry <= ceilings[0]
+  proved require entry <= squared(car.top_speed)
   claim is_drivable(steps, result) and result[0] == entry
   claim is_flat_out(steps, car, ceilings, result)
   claim every i in 1..result.size { result[i] > 0 }
@@ -93,7 +95,7 @@ pub fn drive(steps: [Step], car: Car, ceilings: [Squared], entry: Squared) -> Li
   var speeds: List<Squared> = [entry]
   for i, step in steps {
     invariant speeds.size == i + 1 and speeds[0] == entry
-    invariant every j in 0..=i { speeds[j] <= ceilings[j] }
+    invariant every j in 0..=i { speeds[j] <= min(ceilings[j], squared(car.top_speed)) }
     invariant every j in 0..i { steps[j].allows(speeds[j], speeds[j + 1]) }
 
     proof ceilings_are_above_zero(steps, ceilings, i + 1)
@@ -156,7 +158,7 @@ pub fn skid(steps: [Step], ceilings: [Squared], entry: Squared) -> List<Squared>
   claim 1 <= result.size <= steps.size and result[0] == entry
   claim is_drivable(steps[..result.size - 1], result)
   claim is_skid(steps, result)
-  claim every speed in result { speed > 0 }
+  claim every speed in result { 0 < speed <= entry }
 
   var speeds: List<Squared> = [entry], at = 0
   while speeds[at] <= steps[at].cap() {

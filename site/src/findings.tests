@@ -1,7 +1,6 @@
 import test_tabs { BrowserTab, css }
-import ./design { Design }
 import ./helpers { left, right }
-import ./page_helpers { duel, one_stop, open_design, solo }
+import ./page_helpers { duel, hot_duel, hot_stop, one_stop, open_design, solo }
 import ./track { Shape }
 
 with test_tabs
@@ -53,7 +52,7 @@ test "a section with no braking says so" {
 
 test "an entry that's too fast is reported, and either remedy works" {
   // From 400 km/h, the stop takes (12345.7 − 490.5) / 19.62 = 604.2 m.
-  tab = open_design(Design { ..one_stop(), entry: 400 })
+  tab = open_design(hot_stop())
   expect findings(tab) == [
     "Car A enters too fast to recover",
     "Even braking as hard as it can from the start, it reaches Turn 1 at 181.2 km/h, where its grip holds 79.7.",
@@ -66,7 +65,7 @@ test "an entry that's too fast is reported, and either remedy works" {
 }
 
 test "a car that isn't being shown is still reported" {
-  tab = open_design(Design { ..duel(), entry: 400 })
+  tab = open_design(hot_duel())
   tab.click("Show Car B")
   expect findings(tab)[0] == "Car A enters too fast to recover"
   expect findings(tab)[2].starts_with("Brake ")

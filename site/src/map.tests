@@ -1,7 +1,6 @@
 import test_tabs { BrowserTab, css }
-import ./design { Design }
 import ./helpers { left, right }
-import ./page_helpers { duel, one_stop, open_design, solo }
+import ./page_helpers { duel, hot_stop, one_stop, open_design, solo }
 
 with test_tabs
 
@@ -52,7 +51,7 @@ test "the map can show the second car" {
 
 test "the map marks where a car that's too fast leaves the road" {
   // After 500 m of braking from 400 km/h, v² = 12345.7 − 9810.
-  tab = open_design(Design { ..one_stop(), entry: 400 })
+  tab = open_design(hot_stop())
   expect tags(tab) == ["Too fast: 181.2 km/h", "Turn 1: limit 79.7", "In: 400.0 km/h"]
   expect tab.count(css("g.crash")) == 1
 }

@@ -45,6 +45,18 @@ pub fn duel() -> Design {
   }
 }
 
+// The same road and grip as the duel, for cars that can reach 400 km/h. That's too fast for car A.
+pub fn hot_duel() -> Design {
+  Design {
+    ..duel(),
+    entry: 400,
+    car_a: Car { ..coupe, top_speed: 400 },
+    car_b: Car { ..roadster, top_speed: 400 },
+  }
+}
+
+pub fn hot_stop() -> Design { Design { ..hot_duel(), is_comparing: false } }
+
 pub fn headlines(tab: BrowserTab) -> List<Text> { tab.texts(css(".summary dd")) }
 
 // The table, a row at a time.

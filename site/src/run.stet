@@ -84,7 +84,7 @@ pub fn Run.new(shapes: [Shape], car: Car, entry: Kmh) -> Run {
   spec steps = result.steps
   spec speeds = result.speeds
   claim result.shapes == shapes and result.car == car
-  claim steps == step.cut(shapes, car) and speeds[0] == squared(entry)
+  claim steps == step.cut(shapes, car) and speeds[0] == squared(min(entry, car.top_speed))
 
   // The car never slides off a corner, at either end of any step that it drives.
   claim every i in 0..speeds.size - 1 {
@@ -102,14 +102,15 @@ pub fn Run.new(shapes: [Shape], car: Car, entry: Kmh) -> Run {
   claim every i in 0..speeds.size - 1 { steps[i].is_possible(car, speeds[i], speeds[i + 1], false) }
 
   // It either drives the whole section, or says that it can't. See also `too_fast_is_final`.
-  claim (result.ending is :finished(_)) == (entry <= result.fastest_entry())
+  claim (result.ending is :finished(_)) == (min(entry, car.top_speed) <= result.fastest_entry())
 
   road = step.cut(shapes, car)
   ceilings = driver.find_ceilings(road)
-  trace = if squared(entry) <= ceilings[0] {
-    driver.drive(road, car, ceilings, squared(entry))
+  start = squared(car.entering(entry))
+  trace = if start <= ceilings[0] {
+    driver.drive(road, car, ceilings, start)
   } else {
-    driver.skid(road, ceilings, squared(entry))
+    driver.skid(road, ceilings, start)
   }
 
   prove every i in 0..trace.size - 1 {
@@ -145,7 +146,8 @@ spec fn is_possible(steps: [Step], car: Car, speeds: [Squared]) -> Bool {
 pub proof fn too_fast_is_final(shapes: [Shape], car: Car, entry: Kmh, speeds: [Squared]) {
   spec run = Run(shapes, car, entry)
 
-  require speeds.size > 0, speeds[0] == squared(entry), run.ending is :too_fast(_)
+  require speeds.size > 0, speeds[0] == squared(min(entry, car.top_speed))
+  require run.ending is :too_fast(_)
 
   claim not driver.is_drivable(run.steps, speeds)
 
@@ -203,7 +205,7 @@ fn find_positions(steps: [Step]) -> List<F64> {
 pub fn Run.fastest_entry(self) -> Kmh {
   claim result <= @car.top_speed
 
-  @ceilings[0].isqrt() / 10
+  @car.entering(@ceilings[0].isqrt() / 10)
 }
 
 // The meters of straight that would have to come first, for the car to get through.

@@ -55,7 +55,7 @@ test "a run obeys the physics" (drawn: [Shape], car: Car, entry: Kmh) {
     (from, to) = (units.to_mps(run.speeds[i]), units.to_mps(run.speeds[i + 1]))
     along = (to * to - from * from) / (2.0 * run.steps[i].meters() * 9.81)
     expect along.is_near(run.acceleration(i), 1e-6) and -along <= F64(car.brakes) / 100.0
-    expect run.speeds[i + 1] <= squared(max(entry, car.top_speed))
+    expect run.speeds[i + 1] <= squared(car.top_speed)
     :corner(corner) = shapes[run.steps[i].piece] else continue
     across = max(from, to).powi(2) / (F64(corner.radius) * 9.81)
     tilt = F64(corner.banking).to_radians()

@@ -2,7 +2,7 @@ import test_tabs { open_tab }
 import ./car { Car }
 import ./design { Design }
 import ./helpers { coupe }
-import ./page_helpers { download, duel, enter, headlines, one_stop, open_design, solo }
+import ./page_helpers { download, duel, enter, headlines, hot_duel, one_stop, open_design, solo }
 
 with test_tabs
 
@@ -52,7 +52,7 @@ test "the download and the table round half a millisecond the same way" {
 
 test "the download says when a car is too fast" {
   // Car A meets the corner at 50.357 m/s, where its grip holds 22.147. Car B gets through.
-  rows = download(open_design(Design { ..duel(), entry: 400 }))
+  rows = download(open_design(hot_duel()))
   expect rows[501] == "Car A,T1,500.000,6.193,50.357,,too_fast"
   expect rows[502].starts_with("Car B,S1,0.000,") and rows[502].ends_with(",finished")
 }

@@ -34,6 +34,9 @@ view Time(seat: Seat) {
       <dd class="loss">"Too fast"</dd>
     }
     <dd>"Can enter at up to {@run.fastest_entry()} km/h"</dd>
+    if @run.car.top_speed < workbench.current.entry {
+      <dd>"Enters at its top speed, {@run.car.top_speed} km/h"</dd>
+    }
   </div>
 }
 

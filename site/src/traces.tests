@@ -2,7 +2,7 @@ import test_tabs { BrowserTab, css, wait }
 import ./car { Car }
 import ./design { Design }
 import ./helpers { coupe }
-import ./page_helpers { duel, one_stop, open_design, solo }
+import ./page_helpers { duel, hot_stop, one_stop, open_design, solo }
 
 with test_tabs
 
@@ -37,7 +37,7 @@ test "the gap trace ends at the total, above each piece's share" {
 }
 
 test "a car that's too fast has no trace in the corner" {
-  tab = open_design(Design { ..one_stop(), entry: 400 })
+  tab = open_design(hot_stop())
   expect points(tab, ".speed .doomed").last()?.starts_with("500,181.2") == true
   tab.type(slider, "520")
   expect readout(tab) == ["At 520 m", "Car A: off the road"]
