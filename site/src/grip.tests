@@ -1,3 +1,4 @@
+import ./helpers { forces }
 import ./track { Radius }
 
 fn limit_kmh(radius: Radius, banking: Banking, grip: CentiG) -> Text? {
@@ -34,5 +35,35 @@ test "every banking's slope is its tangent" {
   for banking in -15..=45 {
     angle = F64(banking) * 3.141592653589793 / 180.0
     expect (F64(slope(banking)) / 10_000.0).is_near(angle.sin() / angle.cos(), 0.000051)
+  }
+}
+
+// The sideways force as a share of all that the tires have.
+fn share_used(radius: Int, banking: Banking, grip: CentiG, speed: F64) -> F64 {
+  here = forces(radius, banking, speed)
+  here.sideways / (F64(grip) / 100.0 * here.load)
+}
+
+// The slack here and below is for the banking's angle, which the code knows to four places.
+test "every corner has a limit, at which turning takes all of the grip" (
+  radius: Radius,
+  grip: CentiG,
+) {
+  for banking in -15..=45 {
+    highest = limit(Corner { side: :left, radius, angle: 90, banking }, grip) else panic("no limit")
+    expect share_used(radius, banking, grip, units.to_mps(highest)) <= 1.0005
+    expect share_used(radius, banking, grip, units.to_mps(highest + 1)) >= 0.9995
+  }
+}
+
+test "the radius that's found holds its speed, and a meter less doesn't" (
+  speed: Kmh,
+  grip: CentiG,
+) {
+  for banking in -15..=45 {
+    radius = radius_for(speed, banking, grip)
+    expect share_used(radius, banking, grip, F64(speed) / 3.6) <= 1.0005
+    expect radius == 1
+      or not 0.0 <= share_used(radius - 1, banking, grip, F64(speed) / 3.6) < 0.9995
   }
 }

@@ -15,6 +15,18 @@ pub fn right(radius: Radius, angle: Angle, banking: Banking = 0) -> Shape {
   :corner(Corner { side: :right, radius, angle, banking })
 }
 
+// The forces in a corner in g, at a speed in m/s. They're worked out from the angle itself, and
+// share nothing with the code or its claims.
+pub data Forces { load: F64, sideways: F64 }
+
+pub fn forces(radius: Int, banking: Banking, speed: F64) -> Forces {
+  (tilt, turning) = (F64(banking).to_radians(), speed * speed / (F64(radius) * 9.81))
+  Forces {
+    load: min(tilt.cos() + turning * tilt.sin(), 2.0),
+    sideways: max(turning * tilt.cos() - tilt.sin(), 0.0),
+  }
+}
+
 // Makes generated shapes into a section that's quick to drive, with corners close enough together
 // to affect each other.
 pub fn small_section(shapes: [Shape]) -> List<Shape> {
