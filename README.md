@@ -12,7 +12,6 @@ A calculator for a racing game's track designer. It turns a few straights and co
 The brief doesn't settle these, and each can mislead a designer.
 
 1. **Should grip be shared exactly on a banked corner?** A corner's limit is exact, but the grip that's left for braking under that limit is worked out as if the road were flat. That flatters a corner that leans outward. Put a 90° turn of radius 20 m straight after a 20° turn of radius 200 m that's banked −15°. The page lets the Hot hatch enter at 123 km/h, where the exact forces allow about 119. Exact sharing would also need a rule for a slow car that slides down a steep bank.
-3. **Should steep banking have a limit?** Once grip times the banking's tangent reaches 1, the formula holds any speed. That's from 20° for the Formula car, and from 36° for the GT racer. So the Formula car takes a 5 m hairpin at over 300 km/h, and Find a radius answers 5 m for every speed. A cap on the tires' load would end that.
 4. **Should braking be called early when it moves by less than a meter?** In about one in nine of the yellow zones on drawn sections, the earlier corner needs the same braking point by itself. The card says so, but the map still says "Brake early". Such a zone could be red.
 
 ## Using it
@@ -31,6 +30,7 @@ The brief leaves the physics open, so these are this page's choices. "How it's w
 
 - The car is a point on the middle of the road, with no downforce, gears or hills. The road is cut into steps of a meter at most, so braking points are found to a step.
 - Grip is shared. The harder a car is turning, the less it can brake or accelerate, and its brakes can never use more than its grip. On a banked corner, that sharing is an approximation.
+- Load beyond twice the car's weight adds no grip, so every corner has a limit. The table gives it even when it's over 500 km/h, which no car can reach.
 - Banking sets only an upper limit. A slow car isn't made to slide down a steep bank.
 - Each car enters at the entry speed or its own top speed, whichever is lower, and its headline says so when that's less than was typed. The design, its links and the section's headline keep what was typed.
 - A car that enters too fast gets no times on the page. Its trace is dashed, and ends where it meets the corner that can't hold it. Its rows in the CSV end there too, and their `outcome` is `too_fast` in place of `finished`.

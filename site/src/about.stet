@@ -7,7 +7,7 @@ pub view About() {
       <div>
         <dt>"Corners"</dt>
         <dd>
-          "A corner holds a speed of √(r · g · (μ + tan θ) / (1 − μ · tan θ)), for radius r, grip μ and banking θ. The car follows the middle of the road, so enter the radius of the racing line if it may cut across."
+          "At speed v, radius r and banking θ, the load on the tires is g · cos θ + (v² / r) · sin θ for each unit of mass, but counts as 2g at most. The sideways force is (v² / r) · cos θ − g · sin θ, or zero if that's negative. A corner's limit is the highest speed at which the sideways force is at most grip · load. The car follows the middle of the road, so enter the radius of the racing line if it may cut across."
         </dd>
       </div>
       <div>

@@ -1,7 +1,7 @@
 // How numbers and pieces are written on the page.
 import ./friction { Limit }
 import ./track { Shape }
-import ./units { Squared, max_squared }
+import ./units { Squared }
 
 // The number that's written with this many places after its point, counted in the last of them.
 spec fn read(text: [u8], places: Int) -> Int? {
@@ -43,9 +43,9 @@ pub fn kmh_over(speed: Int, highest: Int) -> Text {
   tenths(max(speed.isqrt(), highest.isqrt() + 1))
 }
 
-// A limit that no car can reach is as good as none.
+// Only a straight has no limit.
 pub fn limit(highest: Limit?) -> Text {
-  if highest is some(speed) and speed <= max_squared { kmh(speed) } else { "none" }
+  if highest is some(speed) { kmh(speed) } else { "none" }
 }
 
 pub fn seconds(ms: Int) -> Text {
@@ -101,7 +101,7 @@ pub fn listed(names: [Text]) -> Text {
 expect kmh(640_000) == "80.0" and kmh(639_999) == "79.9"
 expect mps(6_350_400) == "70.000" and mps(6_350_399) == "69.999"
 expect kmh_over(640_001, 640_000) == "80.1" and kmh_over(810_001, 640_000) == "90.0"
-expect limit(none) == "none" and limit(25_000_001) == "none" and limit(25_000_000) == "500.0"
+expect limit(none) == "none" and limit(36_000_000) == "600.0" and limit(25_000_000) == "500.0"
 expect seconds(12_045) == "12.045" and gap(-5) == "−0.005" and gap(0) == "0.000"
 expect signed(-0.001, 2) == "0.00" and signed(1.236, 2) == "+1.24"
 expect round_step(20.0) == 20.0 and round_step(21.0) == 50.0 and round_step(0.7) == 1.0

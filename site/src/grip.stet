@@ -2,42 +2,64 @@
 import ./track { Banking, Corner }
 import ./units { CentiG, Kmh, gravity, squared }
 
-// The tangent of the banking, in ten-thousandths.
+// The tangent of the banking, in ten-thousandths. It's how far the road rises over 10,000 of level
+// ground, where its width along the surface is the secant.
 type Slope = Int where -2680 <= it <= 10_000
+type Width = Int where 10_000 <= it <= 14_142
 
 fn slope(banking: Banking) -> Slope {
   (F64(banking).to_radians().tan() * 10_000.0).round().to_int_clamped(-2680, 10_000)
 }
 
-// The physics that the code is held to: the force that slides the car up the road is no more than
-// its grip times the force that presses it into the road. `speed` is squared.
-pub spec fn holds(radius: Int, banking: Banking, grip: CentiG, speed: Int) -> Bool {
-  weight = radius * gravity
-  turning = speed * 100
-  sliding = turning * 10_000 - weight * slope(banking)
-  pressing = weight * 10_000 + turning * slope(banking)
-  sliding * 100 <= grip * pressing
+fn width(banking: Banking) -> Width {
+  (10_000.0 / F64(banking).to_radians().cos()).round().to_int_clamped(10_000, 14_142)
 }
 
-// The limit is v² = r · g · (μ + tan θ) / (1 − μ · tan θ), and these are its two halves.
+// The physics that the code is held to. Forces are counted in a unit that keeps them whole, of
+// which this many make the car's weight. Speeds are squared.
+spec fn weight(radius: Int, banking: Banking) -> Int { radius * gravity * width(banking) }
+
+// The force that presses the car into the road is g · cos θ + (v² / r) · sin θ, up to 2 g.
+spec fn load(radius: Int, banking: Banking, speed: Int) -> Int {
+  min(radius * gravity * 10_000 + speed * 100 * slope(banking), 2 * weight(radius, banking))
+}
+
+// The force that slides it up the road is (v² / r) · cos θ − g · sin θ. It never slides down.
+spec fn sideways(radius: Int, banking: Banking, speed: Int) -> Int {
+  max(speed * 100 * 10_000 - radius * gravity * slope(banking), 0)
+}
+
+pub spec fn holds(radius: Int, banking: Banking, grip: CentiG, speed: Int) -> Bool {
+  sideways(radius, banking, speed) * 100 <= grip * load(radius, banking, speed)
+}
+
+// Under the cap on the load, the limit is v² = r · g · (μ + tan θ) / (1 − μ · tan θ), and these are
+// its two halves. On a steep bank the second isn't positive, and only the cap sets a limit.
 fn support(banking: Banking, grip: CentiG) -> Int { gravity * (grip * 100 + slope(banking)) }
 fn demand(banking: Banking, grip: CentiG) -> Int { 1_000_000 - grip * slope(banking) }
 
-// The highest squared speed that the corner holds. It's none if the banking is so steep that going
-// faster only presses the car harder into the road.
-pub fn limit(corner: Corner, grip: CentiG) -> Int? {
-  claim if result is some(highest) { highest > 1 }
+// At the cap, the limit is v² = r · g · (tan θ + 2μ / cos θ).
+fn capped_support(banking: Banking, grip: CentiG) -> Int {
+  gravity * (2 * grip * width(banking) + 100 * slope(banking))
+}
+
+const capped_demand = 100_000_000
+
+// The highest squared speed that the corner holds.
+pub fn limit(corner: Corner, grip: CentiG) -> Int {
+  claim result > 1
   claim every speed: Int {
     if speed >= 0 {
-      holds(corner.radius, corner.banking, grip, speed) == (speed <= (result else speed))
+      holds(corner.radius, corner.banking, grip, speed) == (speed <= result)
     }
   }
 
   claim never panics
 
+  capped = corner.radius * capped_support(corner.banking, grip) / capped_demand
   divisor = demand(corner.banking, grip)
-  if divisor <= 0 { return none }
-  corner.radius * support(corner.banking, grip) / divisor
+  if divisor <= 0 { return capped }
+  min(corner.radius * support(corner.banking, grip) / divisor, capped)
 }
 
 // The smallest radius, in whole meters, that holds the car at this speed. It may be outside the
@@ -52,5 +74,7 @@ pub fn radius_for(speed: Kmh, banking: Banking, grip: CentiG) -> Int {
 
   claim never panics
 
-  max(1, (squared(speed) * demand(banking, grip)).ceil_div(support(banking, grip)))
+  uncapped = (squared(speed) * demand(banking, grip)).ceil_div(support(banking, grip))
+  capped = (squared(speed) * capped_demand).ceil_div(capped_support(banking, grip))
+  max(1, max(uncapped, capped))
 }

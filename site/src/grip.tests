@@ -1,8 +1,8 @@
 import ./helpers { forces }
 import ./track { Radius }
 
-fn limit_kmh(radius: Radius, banking: Banking, grip: CentiG) -> Text? {
-  highest = try limit(Corner { side: :left, radius, angle: 90, banking }, grip)
+fn limit_kmh(radius: Radius, banking: Banking, grip: CentiG) -> Text {
+  highest = limit(Corner { side: :left, radius, angle: 90, banking }, grip)
   units.to_kmh(highest).to_fixed(1)
 }
 
@@ -17,10 +17,11 @@ test "banking raises the limit, and leaning outward lowers it" {
   expect limit_kmh(5, -15, 30) == "4.3"
 }
 
-test "steep banking holds a car with enough grip at any speed" {
-  expect limit_kmh(50, 45, 100) is none
-  expect limit_kmh(50, 45, 99) is not none
-  expect radius_for(500, 45, 100) == 1
+test "load beyond twice the car's weight adds no grip" {
+  // v² = 50 × 9.81 × (tan 45° + 2μ / cos 45°), where an uncapped load would hold any speed at 1 g.
+  expect limit_kmh(50, 45, 100) == "156.0"
+  expect limit_kmh(50, 45, 99) == "155.4"
+  expect radius_for(500, 45, 100) == 514
 }
 
 test "the radius for a speed is rounded up" {
@@ -31,10 +32,11 @@ test "the radius for a speed is rounded up" {
   expect radius_for(0, 0, 100) == 1
 }
 
-test "every banking's slope is its tangent" {
+test "every banking's slope is its tangent, and its width is its secant" {
   for banking in -15..=45 {
     angle = F64(banking) * 3.141592653589793 / 180.0
     expect (F64(slope(banking)) / 10_000.0).is_near(angle.sin() / angle.cos(), 0.000051)
+    expect (F64(width(banking)) / 10_000.0).is_near(1.0 / angle.cos(), 0.000051)
   }
 }
 
@@ -50,7 +52,7 @@ test "every corner has a limit, at which turning takes all of the grip" (
   grip: CentiG,
 ) {
   for banking in -15..=45 {
-    highest = limit(Corner { side: :left, radius, angle: 90, banking }, grip) else panic("no limit")
+    highest = limit(Corner { side: :left, radius, angle: 90, banking }, grip)
     expect share_used(radius, banking, grip, units.to_mps(highest)) <= 1.0005
     expect share_used(radius, banking, grip, units.to_mps(highest + 1)) >= 0.9995
   }
