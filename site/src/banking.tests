@@ -1,7 +1,9 @@
 // Banked corners, on the page.
 import test_tabs { css }
+import ./design { Design }
 import ./helpers { right }
 import ./page_helpers { driving, enter, headlines, open_design, splits }
+import ./units { Kmh }
 
 with test_tabs
 
@@ -37,4 +39,27 @@ test "a limit that's reached under twice the car's weight isn't capped" {
   tab = open_design(driving(:gt, 200, [:straight(300), right(100, 90, banking: 10)]))
   expect splits(tab)[1].starts_with("Turn 1 | 90° right, r 100 m, bank +10° | 163.1 |")
   expect headlines(tab)[..2] == ["8.506 s", "Can enter at up to 300 km/h"]
+}
+
+fn leaning_outward(entry: Kmh) -> Design {
+  driving(:hatchback, entry, [right(200, 20, banking: -15), right(20, 90)])
+}
+
+test "a corner that leans outward leaves less grip for braking" {
+  tab = open_design(leaning_outward(123))
+  expect headlines(tab)[..2] == ["Too fast", "Can enter at up to 118 km/h"]
+  expect tab.texts(css(".too-fast p"))[0].contains("it reaches Turn 2 at")
+  expect tab.texts(css(".splits tbody tr > :nth-child(3)"))[..2] == ["124.5", "51.6"]
+}
+
+test "braking starts earlier in a corner that leans outward" {
+  tab = open_design(leaning_outward(115))
+  expect tab.texts(css(".cards h3")) == ["Brake 65 m before Turn 2"]
+  expect headlines(tab)[0] == "4.983 s"
+}
+
+test "a car pulls away on a bank with the grip that it has standing there" {
+  tab = open_design(driving(:hatchback, 0, [right(20, 90, banking: 45)]))
+  expect tab.texts(css(".readout span"))[1] == "Car A: 0.0 km/h, +0.74 g"
+  expect splits(tab)[0].ends_with("| 100.4 | 0.0 | 0.0 | 76.8 | 2.937")
 }
