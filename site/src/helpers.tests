@@ -27,6 +27,16 @@ pub fn forces(radius: Int, banking: Banking, speed: F64) -> Forces {
   }
 }
 
+// What's left for braking or accelerating on a piece, in g, with this many g of grip.
+pub fn grip_left(shape: Shape, grip: F64, speed: F64) -> F64 {
+  :corner(corner) = shape else return grip
+  [moving, standing] = [speed, 0.0].map(it => {
+    here = forces(corner.radius, corner.banking, it)
+    max((grip * here.load).powi(2) - here.sideways.powi(2), 0.0).sqrt()
+  }) else never
+  min(moving, standing)
+}
+
 // Makes generated shapes into a section that's quick to drive, with corners close enough together
 // to affect each other.
 pub fn small_section(shapes: [Shape]) -> List<Shape> {

@@ -1,4 +1,4 @@
-import ./helpers { coupe, left, right, small_section }
+import ./helpers { coupe, grip_left, left, right, small_section }
 
 fn total(run: Run) -> Int { run.times()?.total else panic("it should have finished") }
 
@@ -62,5 +62,37 @@ test "a run obeys the physics" (drawn: [Shape], car: Car, entry: Kmh) {
     sliding = across * tilt.cos() - tilt.sin()
     expect sliding <= (friction + 0.001) * (tilt.cos() + across * tilt.sin())
     if corner.banking == 0 { expect along.hypot(across) <= friction + 1e-9 }
+  }
+}
+
+// The slack on the grip is for the banking's angle, which the code knows to four places.
+test "on any banking, a car uses all the grip that's left when it needs to, and never more" (
+  seed: u32,
+  banking: track.Banking,
+) {
+  race = each(helpers.draw_race(seed), helpers.draw_extreme_race(seed))
+  shapes = race.shapes.map(shape => match shape {
+    :corner(corner) => Shape.corner(track.Corner { ..corner, banking })
+    else => shape
+  })
+
+  (car, friction) = (race.car, F64(race.car.grip) / 100.0)
+  run = Run(shapes, car, each(0, race.entry))
+  for i in 0..run.end() {
+    (from, to) = (run.speeds[i], run.speeds[i + 1])
+    (shape, speed) = (shapes[run.steps[i].piece], units.to_mps(max(from, to)))
+    used = run.acceleration(i).abs()
+    expect used <= grip_left(shape, friction * 1.0005, speed)
+
+    // It needs to unless the engine, the brakes or the road ahead is what holds it back.
+    is_skidding = run.crash() is not none
+    is_on_ceiling = from == run.ceilings[i] and to < from < run.steps[i].cap()
+    is_pulling = to < min(run.ceilings[i + 1], car.at_full_power(from, run.steps[i].meters()))
+    most = grip_left(shape, friction * 0.9995, speed + 0.05)
+    if is_skidding or is_on_ceiling {
+      expect used >= min(most, F64(car.brakes) / 100.0) - 0.0003
+    } else if is_pulling {
+      expect used >= most - 0.0003
+    }
   }
 }
