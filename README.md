@@ -9,10 +9,9 @@ A calculator for a racing game's track designer. It turns a few straights and co
 
 ## Questions for the owner
 
-The brief doesn't settle these, and each can mislead a designer.
+The brief doesn't settle this, and it can mislead a designer.
 
-1. **Should grip be shared exactly on a banked corner?** A corner's limit is exact, but the grip that's left for braking under that limit is worked out as if the road were flat. That flatters a corner that leans outward. Put a 90° turn of radius 20 m straight after a 20° turn of radius 200 m that's banked −15°. The page lets the Hot hatch enter at 123 km/h, where the exact forces allow about 119. Exact sharing would also need a rule for a slow car that slides down a steep bank.
-4. **Should braking be called early when it moves by less than a meter?** In about one in nine of the yellow zones on drawn sections, the earlier corner needs the same braking point by itself. The card says so, but the map still says "Brake early". Such a zone could be red.
+1. **Should braking be called early when it moves by less than a meter?** In about one in nine of the yellow zones on drawn sections, the earlier corner needs the same braking point by itself. The card says so, but the map still says "Brake early". Such a zone could be red.
 
 ## Using it
 
@@ -29,7 +28,7 @@ The design is saved in the browser, where every tab shows the same one, and Undo
 The brief leaves the physics open, so these are this page's choices. "How it's worked out", at its foot, has the formulas.
 
 - The car is a point on the middle of the road, with no downforce, gears or hills. The road is cut into steps of a meter at most, so braking points are found to a step.
-- Grip is shared. The harder a car is turning, the less it can brake or accelerate, and its brakes can never use more than its grip. On a banked corner, that sharing is an approximation.
+- Grip is shared. The harder a car is turning, the less it can brake or accelerate, and its brakes can never use more than its grip. On a bank that goes by the real forces, but a moving car never has more left than a standing one.
 - Load beyond twice the car's weight adds no grip, so every corner has a limit. The table gives it even when it's over 500 km/h, which no car can reach.
 - Banking sets only an upper limit. A slow car isn't made to slide down a steep bank.
 - Each car enters at the entry speed or its own top speed, whichever is lower, and its headline says so when that's less than was typed. The design, its links and the section's headline keep what was typed.
@@ -38,7 +37,7 @@ The brief leaves the physics open, so these are this page's choices. "How it's w
 
 ## The rules, and what's proved
 
-These are proved for every section, car and entry speed that the page accepts. They're about the model's steps, on each of which the acceleration is steady, and the grip that's left is that of its faster end. On a banked corner they use the model's sharing of grip, which can leave more or less for braking than real tires would (question 1).
+These are proved for every section, car and entry speed that the page accepts. They're about the model's steps, on each of which the acceleration is steady, and the grip that's left is that of its faster end.
 
 | The rule | Where, in site/src |
 |-|-|
@@ -52,7 +51,7 @@ These are proved for every section, car and entry speed that the page accepts. T
 | Each step takes its length over its mean speed. Each piece has one time, which is that of its own steps to under 1 ms, and the total is within half of that. | `Run`, `stopwatch.stet` |
 | The pieces' times, in whole milliseconds, add up to the total, and so do the second car's gains and losses. | `timing.stet` |
 | The braking zones are in order, and don't overlap. The car brakes at the start of each, and outside them it never slows. | `braking.zones` |
-| A zone ends where its corner begins, and that corner forces it: a car that brakes any later gets there above its limit, give or take that millionth. The corners that it's said to come before are just those that begin inside it. One of those may need the same braking too (question 4). | `braking.zones`, `braking.later_is_too_late` |
+| A zone ends where its corner begins, and that corner forces it: a car that brakes any later gets there above its limit, give or take that millionth. The corners that it's said to come before are just those that begin inside it. One of those may need the same braking too (question 1). | `braking.zones`, `braking.later_is_too_late` |
 | Where braking could wait is just where a car first brakes in the zone, if it has the run's speed a step before, and the road is clear from the zone's corner on. | `Zone.start_without_target` |
 | The radius that's found holds the intended speed, and no smaller whole radius does. The page shows 5 m for any that's less. | `grip.radius_for` |
 | A time that's printed from milliseconds reads back as just those, and a printed speed is its own, rounded down, apart from the speed in a too-fast report. A chart's thinned line keeps the ends of every piece. | `figures.stet`, `plot.stet` |

@@ -13,7 +13,7 @@ pub view About() {
       <div>
         <dt>"Grip"</dt>
         <dd>
-          "Turning at speed v in a corner whose limit is L leaves √(1 − (v / L)⁴) of the grip for braking or accelerating. At the limit, the car can do neither. There's no downforce, and the road has no hills."
+          "Turning leaves √((grip · load)² − sideways²) for braking or accelerating, but never more than a standing car has on that bank. At the limit, the car can do neither. There's no downforce, and the road has no hills."
         </dd>
       </div>
       <div>

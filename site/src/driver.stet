@@ -60,7 +60,8 @@ fn flat_out(step: Step, car: Car, speed: Squared) -> Squared {
   claim speed <= result <= car.at_full_power(speed, step.meters())
 
   prove step.traction(1) >= 1
-  min(car.at_full_power(speed, step.meters()), step.highest_within(speed, step.tires))
+  gain = car.at_full_power(speed, step.meters()) - speed
+  step.highest_within(speed, min(gain, step.tires))
 }
 
 // The prover can't follow the engine's curve, so it's only tested that this never happens.

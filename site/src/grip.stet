@@ -4,28 +4,29 @@ import ./units { CentiG, Kmh, gravity, squared }
 
 // The tangent of the banking, in ten-thousandths. It's how far the road rises over 10,000 of level
 // ground, where its width along the surface is the secant.
-type Slope = Int where -2680 <= it <= 10_000
-type Width = Int where 10_000 <= it <= 14_142
+pub type Slope = Int where -2680 <= it <= 10_000
+pub type Width = Int where 10_000 <= it <= 14_142
 
-fn slope(banking: Banking) -> Slope {
+pub fn slope(banking: Banking) -> Slope {
   (F64(banking).to_radians().tan() * 10_000.0).round().to_int_clamped(-2680, 10_000)
 }
 
-fn width(banking: Banking) -> Width {
-  (10_000.0 / F64(banking).to_radians().cos()).round().to_int_clamped(10_000, 14_142)
+// This is Pythagoras, to the nearest whole number.
+pub fn width(banking: Banking) -> Width {
+  ((4 * (10_000 * 10_000 + slope(banking) * slope(banking))).isqrt() + 1) / 2
 }
 
 // The physics that the code is held to. Forces are counted in a unit that keeps them whole, of
 // which this many make the car's weight. Speeds are squared.
-spec fn weight(radius: Int, banking: Banking) -> Int { radius * gravity * width(banking) }
+pub spec fn weight(radius: Int, banking: Banking) -> Int { radius * gravity * width(banking) }
 
 // The force that presses the car into the road is g · cos θ + (v² / r) · sin θ, up to 2 g.
-spec fn load(radius: Int, banking: Banking, speed: Int) -> Int {
+pub spec fn load(radius: Int, banking: Banking, speed: Int) -> Int {
   min(radius * gravity * 10_000 + speed * 100 * slope(banking), 2 * weight(radius, banking))
 }
 
 // The force that slides it up the road is (v² / r) · cos θ − g · sin θ. It never slides down.
-spec fn sideways(radius: Int, banking: Banking, speed: Int) -> Int {
+pub spec fn sideways(radius: Int, banking: Banking, speed: Int) -> Int {
   max(speed * 100 * 10_000 - radius * gravity * slope(banking), 0)
 }
 

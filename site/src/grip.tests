@@ -32,11 +32,12 @@ test "the radius for a speed is rounded up" {
   expect radius_for(0, 0, 100) == 1
 }
 
-test "every banking's slope is its tangent, and its width is its secant" {
+test "every banking's slope is its tangent, and its width is that slope's secant" {
   for banking in -15..=45 {
     angle = F64(banking) * 3.141592653589793 / 180.0
     expect (F64(slope(banking)) / 10_000.0).is_near(angle.sin() / angle.cos(), 0.000051)
-    expect (F64(width(banking)) / 10_000.0).is_near(1.0 / angle.cos(), 0.000051)
+    rounded = (F64(slope(banking)) / 10_000.0).atan()
+    expect (F64(width(banking)) / 10_000.0).is_near(1.0 / rounded.cos(), 0.000051)
   }
 }
 

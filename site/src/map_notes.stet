@@ -49,7 +49,7 @@ fn turn(run: Run, piece: Size, name: Name, side: F64) -> Note {
     (going_in, coming_out) = (figures.kmh(run.speeds[from]), figures.kmh(run.speeds[to]))
     if going_in == coming_out { "{going_in} km/h" } else { "{going_in} → {coming_out}" }
   } else {
-    "limit {figures.limit(run.steps[from].limit)}"
+    "limit {figures.limit(run.steps[from].limit())}"
   }
 
   meters = (run.positions[from] + run.positions[to]) / 2.0

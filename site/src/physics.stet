@@ -1,7 +1,9 @@
 // The physics that the steps are held to, with no rounding and none of the code's arithmetic.
 // Nothing here runs on the page.
 import ./car { Car }
-import ./units { gravity }
+import ./grip { holds, load, sideways, weight }
+import ./track { Corner }
+import ./units { CentiG, gravity }
 
 // A part of a whole, as an exact fraction.
 pub spec data Share { part: Int, whole: Int }
@@ -10,13 +12,26 @@ pub spec fn Share.is_at_most(self, other: Share) -> Bool {
   @part >= 0 and @whole > 0 and other.whole > 0 and @part * other.whole <= other.part * @whole
 }
 
-// The friction circle: the squares of the two shares add up to one at most.
-pub spec fn is_in_circle(along: Share, across: Share) -> Bool {
+// The square of what's left for braking or accelerating, which is (grip · load)² − sideways².
+pub spec fn left_squared(corner: Corner, grip: CentiG, speed: Int) -> Int {
+  whole = grip * load(corner.radius, corner.banking, speed)
+  used = 100 * sideways(corner.radius, corner.banking, speed)
+  whole * whole - used * used
+}
+
+// Whether this share of `full` is no more than the root of `square`.
+pub spec fn Share.fits(self, full: Int, square: Int) -> Bool {
   opaque
 
-  (x, y) = (along.part * across.whole, across.part * along.whole)
-  radius = along.whole * across.whole
-  x * x + y * y <= radius * radius
+  (@part * full) * (@part * full) <= @whole * @whole * square
+}
+
+// Whether a corner leaves this share of the grip that the car has on a straight. It never leaves
+// more than a standing car has there.
+pub spec fn leaves(corner: Corner, grip: CentiG, speed: Int, along: Share) -> Bool {
+  left = min(left_squared(corner, grip, speed), left_squared(corner, grip, 0))
+  holds(corner.radius, corner.banking, grip, speed)
+    and along.fits(grip * weight(corner.radius, corner.banking), left)
 }
 
 // The share of an acceleration that it takes to change a squared speed by `change` over `length`
@@ -25,42 +40,14 @@ pub spec fn share_of(acceleration: Int, length: Int, change: Int) -> Share {
   Share { part: change * 10_000_000, whole: 2 * acceleration * gravity * length }
 }
 
-// Whether the tires can change the speed by this much while they turn the car. `limit` is the
-// corner's, if there is one.
-pub spec fn tires_can(car: Car, length: Int, limit: Int?, speed: Int, change: Int) -> Bool {
+// Whether the tires can change the speed by this much, while they take any corner.
+pub spec fn tires_can(car: Car, length: Int, corner: Corner?, speed: Int, change: Int) -> Bool {
   along = share_of(car.grip, length, change)
-  highest = limit else return along.part <= along.whole
-  is_in_circle(along, Share { part: speed, whole: highest })
+  turn = corner else return along.part <= along.whole
+  leaves(turn, car.grip, speed, along)
 }
 
 pub spec fn brakes_can(car: Car, length: Int, change: Int) -> Bool {
   share = share_of(car.brakes, length, change)
   share.part <= share.whole
-}
-
-pub proof fn less_stays_in_circle(along: Share, across: Share, more: Share, wider: Share) {
-  require along.is_at_most(more), across.is_at_most(wider), is_in_circle(more, wider)
-  claim is_in_circle(along, across)
-
-  // Scaled so that the two circles are the same size, each coordinate is no greater.
-  spec (x, y) = (along.part * across.whole, across.part * along.whole)
-  spec (far_x, far_y) = (more.part * wider.whole, wider.part * more.whole)
-  spec (radius, far_radius) = (along.whole * across.whole, more.whole * wider.whole)
-  scales_down(x, y, radius, far_x, far_y, far_radius)
-}
-
-proof fn scales_down(x: Int, y: Int, radius: Int, far_x: Int, far_y: Int, far_radius: Int) {
-  require x >= 0, y >= 0, radius > 0, far_radius > 0
-  require x * far_radius <= far_x * radius, y * far_radius <= far_y * radius
-  require far_x * far_x + far_y * far_y <= far_radius * far_radius
-  claim x * x + y * y <= radius * radius
-
-  squares_keep_order(x * far_radius, far_x * radius)
-  squares_keep_order(y * far_radius, far_y * radius)
-  mul_monotonic(far_x * far_x + far_y * far_y, far_radius * far_radius, radius * radius)
-}
-
-proof fn squares_keep_order(low: Int, high: Int) {
-  require 0 <= low <= high
-  claim low * low <= high * high
 }

@@ -30,7 +30,7 @@ fn piece_row(piece: Size, run: Run) -> Row {
   Row {
     ..time_row(workbench.names[piece].long, times => times.pieces[piece]),
     shape: figures.shape(workbench.shapes[piece]),
-    limit: figures.limit(run.steps[from].limit),
+    limit: figures.limit(run.steps[from].limit()),
     speed_in: speed.first().map(it => figures.kmh(it)) else missing,
     lowest: speed.min().map(it => figures.kmh(it)) else missing,
     speed_out: speed.last().map(it => figures.kmh(it)) else missing,

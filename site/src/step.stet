@@ -1,7 +1,6 @@
 // A step is up to a meter of road, with what one car can do on it.
 import ./car { Car }
-import ./friction { Limit, million }
-import ./grip
+import ./friction { Bend, Limit, million }
 import ./physics { Share }
 import ./track { Millimeters, Shape }
 import ./units { CentiG, Squared, gravity, max_squared }
@@ -13,7 +12,7 @@ pub type Change = Int where 0 <= it <= 110_000
 
 // `length` is in millimeters. `tires` and `brakes` are what each could change the speed by, if the
 // car weren't turning.
-pub data Step { piece: Size, length: StepLength, limit: Limit?, tires: Change, brakes: Change }
+pub data Step { piece: Size, length: StepLength, bend: Bend?, tires: Change, brakes: Change }
   where tires >= 3000 and brakes > 0
 
 // This is v² − u² = 2as, rounded down.
@@ -21,13 +20,17 @@ fn change(acceleration: CentiG, length: StepLength) -> Change {
   2 * acceleration * gravity * length / 10_000_000
 }
 
-pub fn limit_of(shape: Shape, car: Car) -> Limit? {
+pub fn bend_of(shape: Shape, car: Car) -> Bend? {
   :corner(corner) = shape else return none
-  grip.limit(corner, car.grip)
+  Bend(corner, car.grip)
 }
 
-pub fn Step.new(piece: Size, length: StepLength, limit: Limit?, car: Car) -> Step {
-  Step { piece, length, limit, tires: change(car.grip, length), brakes: change(car.brakes, length) }
+pub fn Step.new(piece: Size, length: StepLength, bend: Bend?, car: Car) -> Step {
+  Step { piece, length, bend, tires: change(car.grip, length), brakes: change(car.brakes, length) }
+}
+
+spec fn Step.is_for(self, car: Car) -> Bool {
+  self == Step(@piece, @length, @bend, car) and (@bend?.grip else car.grip) == car.grip
 }
 
 // Cuts a length into steps that are as near to equal as millimeters allow.
@@ -56,11 +59,11 @@ pub spec fn are_in_order(steps: [Step]) -> Bool {
   }
 }
 
-// Whether each step has its own piece's limit, and the steps cover every piece, in order.
+// Whether each step has its own piece's bend, and the steps cover every piece, in order.
 pub spec fn is_cut(shapes: [Shape], car: Car, steps: [Step]) -> Bool {
   are_for_the_car = every step in steps {
     step.piece < shapes.size
-      and step == Step(step.piece, step.length, limit_of(shapes[step.piece], car), car)
+      and step == Step(step.piece, step.length, bend_of(shapes[step.piece], car), car)
   }
 
   are_for_the_car
@@ -78,7 +81,7 @@ pub fn cut(shapes: [Shape], car: Car) -> List<Step> {
       length_on(steps, other) == if other < piece { shapes[other].length() } else { 0 }
     }
 
-    limit = limit_of(shape, car)
+    bend = bend_of(shape, car)
     lengths = step_lengths(shape.length())
     spec before = steps
     for i, length in lengths {
@@ -87,7 +90,7 @@ pub fn cut(shapes: [Shape], car: Car) -> List<Step> {
           == length_on(before, other) + if other == piece { lengths[..i].sum() } else { 0 }
       }
 
-      steps.push(Step(piece, length, limit, car))
+      steps.push(Step(piece, length, bend, car))
     }
   }
 
@@ -106,13 +109,15 @@ pub fn start_of(steps: [Step], piece: Size) -> Size {
 
 pub fn Step.meters(self) -> F64 { F64(@length) / 1000.0 }
 
+pub fn Step.limit(self) -> Limit? { @bend?.limit }
+
 // The highest speed that's allowed anywhere on the step.
-pub fn Step.cap(self) -> Squared { min(@limit else max_squared, max_squared) }
+pub fn Step.cap(self) -> Squared { min(@limit() else max_squared, max_squared) }
 
 // How much the tires can change the speed by, if the faster end of the step has this speed.
 pub fn Step.traction(self, speed: Squared) -> Change {
-  limit = @limit else return @tires
-  @tires * friction.spare(speed, limit) / million
+  bend = @bend else return @tires
+  @tires * bend.spare(speed) / million
 }
 
 // How much the car can slow down by, if it starts the step at this speed.
@@ -125,7 +130,7 @@ pub spec fn Step.allows(self, from: Squared, to: Squared) -> Bool {
 }
 
 pub proof fn brakes_within_reason(step: Step, car: Car, speed: Squared) {
-  require step == Step(step.piece, step.length, step.limit, car)
+  require step.is_for(car)
   claim step.braking(speed) * 10_000_000 <= 2 * min(car.brakes, car.grip) * gravity * step.length
 }
 
@@ -137,49 +142,43 @@ const rounding = 3
 // must still do so when both the change and the speed are overstated by as much as rounding could.
 pub spec fn Step.is_possible(self, car: Car, from: Int, to: Int, is_cautious: Bool) -> Bool {
   extra = if is_cautious { rounding } else { 0 }
-  margin = if is_cautious and @limit is some(limit) { friction.margin(limit) } else { 0 }
-  max(from, to) <= (@limit else max_squared)
+  margin = if is_cautious and @limit() is some(limit) { friction.margin(limit) } else { 0 }
+  (speed, amount) = (max(from, to) + margin, (from - to).abs() + extra)
+  max(from, to) <= (@limit() else max_squared)
     and physics.brakes_can(car, @length, from - to)
-    and physics.tires_can(car, @length, @limit, max(from, to) + margin, (from - to).abs() + extra)
+    and physics.tires_can(car, @length, @bend?.corner, speed, amount)
 }
 
 // The rules of the road are those of physics: they allow nothing more, and only rounding less.
 pub proof fn allows_what_physics_does(step: Step, car: Car, from: Squared, to: Squared) {
-  require step == Step(step.piece, step.length, step.limit, car)
+  require step.is_for(car)
   claim if step.allows(from, to) { step.is_possible(car, from, to, false) }
   claim if step.is_possible(car, from, to, true) { step.allows(from, to) }
 
   spec speed = max(from, to)
-  if step.limit is some(limit) and speed <= limit {
-    traction_is_the_circle(step, car, limit, speed, (from - to).abs())
+  if step.bend is some(bend) and speed <= bend.limit {
+    traction_is_the_circle(step, car, bend, speed, (from - to).abs())
   }
 }
 
-proof fn traction_is_the_circle(step: Step, car: Car, limit: Limit, speed: Squared, amount: Int) {
-  require step.tires == change(car.grip, step.length), step.limit == limit
-  require speed <= limit, amount >= 0
+proof fn traction_is_the_circle(step: Step, car: Car, bend: Bend, speed: Squared, amount: Int) {
+  require step.tires == change(car.grip, step.length), step.bend == bend, bend.grip == car.grip
+  require speed <= bend.limit, amount >= 0
 
   spec along = physics.share_of(car.grip, step.length, amount)
-  spec across = Share { part: speed, whole: limit }
   spec more = physics.share_of(car.grip, step.length, amount + rounding)
-  spec wider = Share { part: speed + friction.margin(limit), whole: limit }
-  claim if amount <= step.traction(speed) { physics.is_in_circle(along, across) }
-  claim if amount > step.traction(speed) { not physics.is_in_circle(more, wider) }
+  spec faster = speed + friction.margin(bend.limit)
+  claim if amount <= step.traction(speed) { physics.leaves(bend.corner, car.grip, speed, along) }
+  claim if amount > step.traction(speed) { not physics.leaves(bend.corner, car.grip, faster, more) }
 
-  spec spare = friction.spare(speed, limit)
-  friction.spare_is_on_the_edge(speed, limit)
-  if amount <= step.traction(speed) {
-    physics.less_stays_in_circle(along, across, Share { part: spare, whole: million }, across)
-  } else if physics.is_in_circle(more, wider) {
-    physics.less_stays_in_circle(Share { part: spare + 1, whole: million }, wider, more, wider)
-  }
+  friction.spare_is_on_the_edge(bend, speed)
 }
 
 pub proof fn less_traction_when_faster(step: Step, slower: Squared, faster: Squared) {
   require slower <= faster
   claim step.traction(faster) <= step.traction(slower)
 
-  if step.limit is some(limit) { friction.less_spare_when_faster(slower, faster, limit) }
+  if step.bend is some(bend) { friction.less_spare_when_faster(bend, slower, faster) }
 }
 
 // The highest speed on the step that differs from `other` by no more than both the tires and
@@ -191,7 +190,9 @@ pub fn Step.highest_within(self, other: Squared, most: Change) -> Squared {
   }
 
   var low: Squared = min(other, @cap()), high: Squared = min(other + min(most, @tires), @cap())
-  if @limit is none { return high }
+
+  // The tires usually aren't what holds the car back, and on a bank they're slow to work out.
+  if low < high and high - other <= @traction(high) { low = high }
   while low < high {
     invariant low <= high <= @cap() and high - other <= most and low - other <= @traction(low)
     invariant every speed: Squared {
@@ -219,7 +220,7 @@ pub fn Step.highest_within(self, other: Squared, most: Change) -> Squared {
 
 // Whether a speed is far enough under the step's limit, by about a millionth, to brake down to.
 pub spec fn Step.has_room(self, speed: Squared) -> Bool {
-  limit = @limit else return true
+  limit = @limit() else return true
   (speed + 1) * million <= (million - 1) * limit
 }
 

@@ -10,33 +10,42 @@ test "the steps of a piece add up to its length" (shape: Shape) {
   expect cut([shape], coupe).sum(step => step.length) == shape.length()
 }
 
+// At 1 g, this corner's limit is 1,589,220. A meter at 1 g changes v² by 19.62 m²/s², which is
+// 25,427.52 in these units.
+fn meter_of_corner(banking: track.Banking, car: Car) -> Step {
+  Step(0, 1000, bend_of(left(125, 90, banking: banking), car), car)
+}
+
+const flat_limit = 1_589_220
+const at_60_percent = 953_532
+const at_96_percent = 1_525_651
+
 test "turning uses up the grip that braking needs" {
-  // A meter at 1 g changes v² by 19.62 m²/s², which is 25,427.52 in these units.
-  step = Step(0, 1000, 1_000_000, Car { ..coupe, brakes: 50 })
+  step = meter_of_corner(0, Car { ..coupe, brakes: 50 })
   expect step.traction(0) == 25_427 and step.braking(0) == 12_713
-  expect step.traction(600_000) == 20_341 and step.braking(600_000) == 12_713
-  expect step.traction(960_000) == 7119 and step.braking(960_000) == 7119
-  expect step.traction(1_000_000) == 0
+  expect step.traction(at_60_percent) == 20_341 and step.braking(at_60_percent) == 12_713
+  expect step.traction(at_96_percent) == 7119 and step.braking(at_96_percent) == 7119
+  expect step.limit() == flat_limit and step.traction(flat_limit) == 0
 }
 
 test "the highest speed to brake from allows for the grip that's left at that speed" {
-  step = Step(0, 1000, 1_000_000, Car { ..coupe, brakes: 50 })
-  expect step.highest_within(960_000 - 7119, step.brakes) == 960_000
+  step = meter_of_corner(0, Car { ..coupe, brakes: 50 })
+  expect step.highest_within(at_96_percent - 7119, step.brakes) == at_96_percent
   expect step.highest_within(100_000, step.brakes) == 112_713
-  expect step.highest_within(2_000_000, step.brakes) == 1_000_000
+  expect step.highest_within(2_000_000, step.brakes) == flat_limit
 }
 
 // The claims rest on `is_possible`, so it's checked against figures that were worked out by hand.
 test "physics allows what the friction circle and the brakes do" {
   // At 0.6 of the limit, 0.8 of the tires' 25,427.52 is left, which is 20,342.02.
-  step = Step(0, 1000, 1_000_000, coupe)
-  claim step.is_possible(coupe, 600_000, 600_000 - 20_342, false)
-  claim not step.is_possible(coupe, 600_000, 600_000 - 20_343, false)
-  claim step.is_possible(coupe, 600_000 - 20_342, 600_000, false)
-  claim not step.is_possible(coupe, 600_000 - 20_343, 600_000, false)
-  claim step.is_possible(coupe, 600_000, 600_000 - 20_338, true)
-  claim step.is_possible(coupe, 1_000_000, 1_000_000, false)
-  claim not step.is_possible(coupe, 1_000_001, 1_000_001, false)
+  step = meter_of_corner(0, coupe)
+  claim step.is_possible(coupe, at_60_percent, at_60_percent - 20_342, false)
+  claim not step.is_possible(coupe, at_60_percent, at_60_percent - 20_343, false)
+  claim step.is_possible(coupe, at_60_percent - 20_342, at_60_percent, false)
+  claim not step.is_possible(coupe, at_60_percent - 20_343, at_60_percent, false)
+  claim step.is_possible(coupe, at_60_percent, at_60_percent - 20_338, true)
+  claim step.is_possible(coupe, flat_limit, flat_limit, false)
+  claim not step.is_possible(coupe, flat_limit + 1, flat_limit + 1, false)
 
   weak = Car { ..coupe, brakes: 50 }
   straight = Step(0, 1000, none, weak)
@@ -44,4 +53,25 @@ test "physics allows what the friction circle and the brakes do" {
   claim not straight.is_possible(weak, 12_714, 0, false)
   claim straight.is_possible(weak, 0, 25_427, false)
   claim not straight.is_possible(weak, 0, 25_428, false)
+}
+
+test "on a bank, physics and the code allow what the load leaves" {
+  // Standing on 45°, the car has 0.7071 g, or 17,980. At v² / r = g it has twice the load, and no
+  // sideways force, but is allowed no more.
+  steep = meter_of_corner(45, coupe)
+  expect steep.traction(0) == 17_979 and steep.traction(flat_limit) == 17_979
+  claim steep.is_possible(coupe, flat_limit, flat_limit - 17_980, false)
+  claim not steep.is_possible(coupe, flat_limit, flat_limit - 17_981, false)
+
+  // At 3.7 g the load is capped at 2 and the sideways force is 1.9092, which leaves 0.5958 g.
+  expect steep.traction(5_880_114) == 15_148
+  claim steep.is_possible(coupe, 5_880_114, 5_880_114 - 15_148, false)
+  claim not steep.is_possible(coupe, 5_880_114, 5_880_114 - 15_152, false)
+
+  // At 0.5 g on a slope of −0.2679, the load is 0.83652 and the sideways force is 0.74172, which
+  // leaves 0.38681 g.
+  leaning = meter_of_corner(-15, coupe)
+  expect leaning.traction(794_610) == 9835
+  claim leaning.is_possible(coupe, 794_610, 794_610 - 9835, false)
+  claim not leaning.is_possible(coupe, 794_610, 794_610 - 9836, false)
 }

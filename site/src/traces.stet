@@ -94,7 +94,7 @@ view Limits(seat: Seat) {
   run = workbench.run_of(seat)
 
   for piece in 0..workbench.shapes.size {
-    kmh = units.to_kmh(run.steps[run.start_of(piece)].limit else continue).round_to(3)
+    kmh = units.to_kmh(run.steps[run.start_of(piece)].limit() else continue).round_to(3)
     (from, to) = workbench.span_of(piece)
     <line class="limit seat-{seat.name}" x1={from} x2={to} y1={kmh} y2={kmh}/>
   }
