@@ -1,6 +1,8 @@
 import test_tabs { BrowserTab, css }
+import ./car { Car }
+import ./design { Design }
 import ./helpers { left, right }
-import ./page_helpers { duel, hot_duel, hot_stop, one_stop, open_design, solo }
+import ./page_helpers { driving, duel, hot_duel, hot_stop, one_stop, open_design, solo }
 import ./track { Shape }
 
 with test_tabs
@@ -38,11 +40,43 @@ test "it doesn't put down to one turn the braking that the next would need too" 
     == "Turn 2 forces braking before Turn 1. Without it, the car wouldn't brake here at all."
 }
 
-test "it says when the later corner hardly moves the braking" {
+test "a zone isn't early if the later corner hardly moves the braking" {
   // Turn 1 is entered at v² = 1962 · sin(asin(0.98) + 2 × 17.5 / 200) = 1961.4, in place of 1962.
   tab = open_design(solo([:straight(500), left(200, 5), right(196, 90)], 252))
+  expect findings(tab)[2] == "The car brakes on through Turn 1."
+}
+
+test "a zone that the first corner needs by itself is red, and names the turn inside it" {
+  tab = open_design(driving(:gt, 200, [:straight(400), right(60, 30), left(25, 90)]))
+  expect findings(tab) == [
+    "Brake 179 m before Turn 2",
+    "At 252 m, on Straight 1. From 243.8 to 66.7 km/h in 4.34 s, at up to 1.30 g.",
+    "The car brakes on through Turn 1.",
+  ]
+  expect tab.texts(css(".tag[data-kind=brake] text")) == ["Brake", "179 m to T2"]
+  expect tab.count(css(".early, .cards strong")) == 0
+}
+
+test "it names each turn that the car brakes on through" {
+  tab = open_design(driving(:gt, 200, [:straight(400), right(60, 15), right(60, 15), left(25, 90)]))
+  expect findings(tab)[2] == "The car brakes on through Turn 1 and Turn 2."
+}
+
+test "the same zone is yellow when the first corner is gentler" {
+  tab = open_design(driving(:gt, 200, [:straight(400), right(120, 15), left(25, 90)]))
+  expect findings(tab)[0] == "Brake 170 m before Turn 2"
   expect findings(tab)[2]
-    == "Turn 2 forces braking before Turn 1. Without it, braking would start within a meter of here anyway."
+    == "Turn 2 forces braking before Turn 1. Without it, braking could wait another 19 m."
+  expect tab.texts(css(".tag[data-kind=early] text")) == ["Brake early", "170 m to T2"]
+  expect tab.count(css("article.early, .zone.early, .brake.early")) == 3
+}
+
+test "a wait of under half a meter isn't called no wait at all" {
+  // Each of these turns is one step of 0.436 m.
+  turns = [20, 20, -10, -15].map(banking => left(5, 5, banking: banking))
+  car = Car { grip: 100, brakes: 60, power: 100, mass: 1000, top_speed: 100 }
+  tab = open_design(Design { ..solo([Shape.straight(2)] + turns, 0), car_a: car })
+  expect findings(tab)[2].ends_with("braking could wait another 0.4 m.")
 }
 
 test "a section with no braking says so" {
