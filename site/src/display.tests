@@ -10,7 +10,7 @@ import ./display_map { check_road, check_tags }
 import ./display_traces { check_strips, check_traces }
 import ./helpers { coupe, left, right }
 import ./page_helpers { duel, hot_duel, open_design }
-import ./presets { Example }
+import ./presets { Example, Model }
 import ./track { Shape }
 import ./units { Kmh }
 
@@ -60,6 +60,13 @@ test "the page shows the right run when either car, or both, is too fast" {
       race(shapes, Car { ..weak, top_speed: 220 }, duel().car_b, 500),
     )
   )
+}
+
+test "a zone that's early for one car needn't be for the other" {
+  set_time_limit(120s)
+
+  shapes = [Shape.straight(400), right(60, 30), left(25, 90), :straight(100), right(40, 60)]
+  check_page(race(shapes, Model.gt.car(), Model.kart.car(), 200))
 }
 
 test "a long section of twenty pieces shows its own runs" {

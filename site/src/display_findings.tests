@@ -1,7 +1,7 @@
 // Checks the braking points and the too-fast reports, for display.tests.
 import test_tabs { BrowserTab, css }
 import ./braking { Zone }
-import ./display_helpers { Racer, limit_text, long_name, meters_between, number }
+import ./display_helpers { Racer, is_really_early, limit_text, long_name, meters_between, number, start_on_shorter_section }
 import ./figures
 import ./run { Run }
 
@@ -34,6 +34,7 @@ pub fn check_findings(tab: BrowserTab, racers: [Racer], shown: Racer) {
 
   found = tab.texts(css(".cards .whose, .cards h3, .cards p"))
   expect found.map(text => "{text.cut_text(" For a braking zone").0}") == expected
+  expect tab.count(css("article.early")) == expected.count(it => it.contains(" forces braking "))
 }
 
 fn card(run: Run, zone: Zone) -> List<Text> {
@@ -48,10 +49,11 @@ fn card(run: Run, zone: Zone) -> List<Text> {
   if zone.through.is_empty() { return lines }
 
   earlier = figures.listed(zone.through.map(piece => long_name(run, piece)))
+  if not is_really_early(run, zone) { return lines + ["The car brakes on through {earlier}."] }
+
   is_last = run.shapes.find_last_where(shape => shape is :corner(_)) == zone.target
-  outcome = match zone.start_without_target(run) {
+  outcome = match start_on_shorter_section(run, zone) {
     none => "the car wouldn't brake here at all"
-    some(later) if later == zone.from => "braking would start within a meter of here anyway"
     some(later) => "braking could wait another {meters_between(run, zone.from, later)}"
   }
 

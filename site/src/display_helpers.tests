@@ -1,5 +1,6 @@
 // What the checks in display.tests share. They name pieces and find their ends in their own way.
 import test_tabs { BrowserTab, css }
+import ./braking { Zone }
 import ./design { Design, Seat }
 import ./figures
 import ./grip
@@ -39,6 +40,20 @@ pub fn limit_text(run: Run, piece: Size) -> Text {
 
 pub fn meters_between(run: Run, from: Size, to: Size) -> Text {
   figures.meters(run.positions[to] - run.positions[from])
+}
+
+// Where the car first slows on a zone's road, in a run of its own that stops short of the target.
+pub fn start_on_shorter_section(run: Run, zone: Zone) -> Size? {
+  speeds = Run(run.shapes[..zone.target], run.car, run.speeds[0].isqrt() / 10).speeds
+  for at in zone.from..zone.to {
+    if speeds[at + 1] < speeds[at] { return at }
+  }
+
+  none
+}
+
+pub fn is_really_early(run: Run, zone: Zone) -> Bool {
+  zone.through.size > 0 and start_on_shorter_section(run, zone) != zone.from
 }
 
 // The squared speed changes evenly along a step.

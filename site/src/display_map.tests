@@ -2,7 +2,7 @@
 import test_tabs { BrowserTab, css }
 import ./braking
 import ./display_helpers {
-  Racer, kmh_at, limit_text, long_name, meters_between, nth, number, points, short_name, span,
+  Racer, is_really_early, kmh_at, limit_text, long_name, meters_between, nth, number, points, short_name, span,
 }
 import ./figures
 import ./layout { Layout, Point }
@@ -16,7 +16,7 @@ pub fn check_tags(tab: BrowserTab, run: Run) {
   }
 
   for zone in braking.zones(run) {
-    title = if zone.through.is_empty() { "Brake" } else { "Brake early" }
+    title = if is_really_early(run, zone) { "Brake early" } else { "Brake" }
     expected.push(
       "{title}: {meters_between(run, zone.from, zone.to)} to {short_name(run, zone.target)}"
     )
@@ -61,7 +61,7 @@ pub fn check_road(tab: BrowserTab, racers: [Racer], shown: Racer) {
     expect Point { x: (ends[0] + ends[1]) / 2.0, y: (ends[2] + ends[3]) / 2.0 }.distance_to(start)
       < 0.1
     for kind in [".zone", ".brake"] {
-      expect nth(tab, svg, kind, i, "class").contains("early") == (zone.through.size > 0)
+      expect nth(tab, svg, kind, i, "class").contains("early") == is_really_early(run, zone)
     }
   }
 
