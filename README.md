@@ -7,19 +7,13 @@ A calculator for a racing game's track designer. It turns a few straights and co
     stet prove
     stet release        # writes the site to site/dist
 
-## Questions for the owner
-
-The brief doesn't settle this, and it can mislead a designer.
-
-1. **Should braking be called early when it moves by less than a meter?** In about one in nine of the yellow zones on drawn sections, the earlier corner needs the same braking point by itself. The card says so, but the map still says "Brake early". Such a zone could be red.
-
 ## Using it
 
 - **Section** has the entry speed and up to 20 pieces. Pick one in the list or on the map to set its length, or its radius, angle and banking. Drag its handle to move it.
 - **Cars** has the grip, brakes, power, mass and top speed of one car, or of two to compare.
 - **Find a radius** gives the tightest radius that holds a speed, and says how fast the car would really take that turn.
 
-The map is colored by speed, with a red edge where the car brakes. The edge is yellow where a later corner forces braking before an earlier one, and the page says how much earlier than if the road were clear from that corner on. Under the map are traces of speed, of acceleration and braking, and of the gap between the cars. Point at them for a reading, or press Replay to watch the cars race. If an entry is too fast, the page names the corner, and offers a slower entry, or a longer run-up if there's room for one.
+The map is colored by speed, with a red edge where the car brakes. The edge is yellow where a later corner forces braking before an earlier one: if the road were clear from that corner on, braking could wait by a step or more, or wouldn't happen at all. The page says which. If the earlier corner needs the same braking point by itself, the edge stays red, and the page names the turns that the car brakes on through. Under the map are traces of speed, of acceleration and braking, and of the gap between the cars. Point at them for a reading, or press Replay to watch the cars race. If an entry is too fast, the page names the corner, and offers a slower entry, or a longer run-up if there's room for one.
 
 The design is saved in the browser, where every tab shows the same one, and Undo works until a reload. When a link or an example replaces it, it's kept under **Earlier designs**. Share copies a link to it, or downloads the trace as CSV.
 
@@ -51,7 +45,7 @@ These are proved for every section, car and entry speed that the page accepts. T
 | Each step takes its length over its mean speed. Each piece has one time, which is that of its own steps to under 1 ms, and the total is within half of that. | `Run`, `stopwatch.stet` |
 | The pieces' times, in whole milliseconds, add up to the total, and so do the second car's gains and losses. | `timing.stet` |
 | The braking zones are in order, and don't overlap. The car brakes at the start of each, and outside them it never slows. | `braking.zones` |
-| A zone ends where its corner begins, and that corner forces it: a car that brakes any later gets there above its limit, give or take that millionth. The corners that it's said to come before are just those that begin inside it. One of those may need the same braking too (question 1). | `braking.zones`, `braking.later_is_too_late` |
+| A zone ends where its corner begins, and that corner forces it: a car that brakes any later gets there above its limit, give or take that millionth. The corners that it's said to come before are just those that begin inside it. | `braking.zones`, `braking.later_is_too_late` |
 | Where braking could wait is just where a car first brakes in the zone, if it has the run's speed a step before, and the road is clear from the zone's corner on. | `Zone.start_without_target` |
 | The radius that's found holds the intended speed, and no smaller whole radius does. The page shows 5 m for any that's less. | `grip.radius_for` |
 | A time that's printed from milliseconds reads back as just those, and a printed speed is its own, rounded down, apart from the speed in a too-fast report. A chart's thinned line keeps the ends of every piece. | `figures.stet`, `plot.stet` |

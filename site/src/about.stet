@@ -25,7 +25,7 @@ pub view About() {
       <div>
         <dt>"The driver"</dt>
         <dd>
-          "The driver is flat out until the last moment at which every corner ahead can still be made, found to within a meter. The road is taken to be clear after the last piece."
+          "The driver is flat out until the last moment at which every corner ahead can still be made, found to within a meter. The road is taken to be clear after the last piece. Braking for a corner is called early if it starts before an earlier corner, and could wait or wouldn't happen at all without that later corner and those after it."
         </dd>
       </div>
     </dl>

@@ -196,6 +196,12 @@ pub fn Zone.start_without_target(self, run: Run) -> Size? {
   next_braking(speeds, @from - start).map(at => start + at)
 }
 
+// Whether the target forces braking before an earlier corner, which by itself would let the car
+// brake later, or not at all.
+pub fn Zone.is_early(self, run: Run) -> Bool {
+  not @through.is_empty() and @start_without_target(run) != @from
+}
+
 pub fn Zone.meters(self, run: Run) -> F64 { run.positions[@to] - run.positions[@from] }
 
 // The hardest braking in the zone, in g.

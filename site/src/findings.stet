@@ -76,15 +76,19 @@ fn explain_crash(run: Run, crash: Crash) -> Text {
 }
 
 view BrakingPoint(zone: Zone, run: Run) {
-  <article class.early={not zone.through.is_empty()}>
+  live is_early = zone.is_early(run)
+  live earlier = figures.listed(zone.through.map(piece => name_of(piece)))
+
+  <article class.early={@is_early}>
     <h3>"Brake {figures.meters(zone.meters(run))} before {name_of(zone.target)}"</h3>
     <p>{describe(zone, run)}</p>
-    if not zone.through.is_empty() {
-      earlier = figures.listed(zone.through.map(piece => name_of(piece)))
+    if @is_early {
       <p class="why">
-        <strong>"{name_of(zone.target)} forces braking before {earlier}."</strong>
+        <strong>"{name_of(zone.target)} forces braking before {@earlier}."</strong>
         " {without_target(zone, run)}"
       </p>
+    } else if not zone.through.is_empty() {
+      <p class="why">"The car brakes on through {@earlier}."</p>
     }
   </article>
 }
@@ -108,10 +112,8 @@ fn without_target(zone: Zone, run: Run) -> Text {
 
   later =
     zone.start_without_target(run) else return "{without}, the car wouldn't brake here at all."
-  if later == zone.from {
-    return "{without}, braking would start within a meter of here anyway."
-  }
 
+  // The shortest step would round to no wait at all.
   wait = run.positions[later] - run.positions[zone.from]
-  "{without}, braking could wait another {figures.meters(wait)}."
+  "{without}, braking could wait another {wait.to_fixed(if wait < 0.5 { 1 } else { 0 })} m."
 }

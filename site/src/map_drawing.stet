@@ -84,7 +84,7 @@ view Road() {
   for i, zone in workbench.zones key i {
     <polyline
       class="zone"
-      class.early={not zone.through.is_empty()}
+      class.early={zone.is_early(workbench.shown)}
       points={@layout.line(@positions[zone.from], @positions[zone.to])}
       stroke-width={@road_width + 9.0}
     />
@@ -121,7 +121,7 @@ view Marks(run: Run) {
   <Across kind="gate" meters={@layout.length()} overhang={6.0}/>
   for i, zone in workbench.zones key i {
     <Across
-      kind={if zone.through.is_empty() { "brake" } else { "brake early" }}
+      kind={if zone.is_early(run) { "brake early" } else { "brake" }}
       meters={run.positions[zone.from]}
       overhang={9.0}
     />

@@ -32,7 +32,7 @@ pub fn all(run: Run, zones: [Zone], shapes: [Shape], names: [Name]) -> List<Note
 }
 
 fn braking_point(run: Run, zone: Zone, target: Name) -> Note {
-  is_early = not zone.through.is_empty()
+  is_early = zone.is_early(run)
   Note {
     kind: if is_early { :early } else { :brake },
     title: if is_early { "Brake early" } else { "Brake" },
