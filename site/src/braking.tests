@@ -71,6 +71,17 @@ test "the wait allows for the speed that the car would gain just before the zone
   expect zone.start_without_target(run) == start_on_shorter_section(zone, shapes, car, 8)
 }
 
+test "the wait allows for the target having held the car just under an earlier limit" {
+  // For Turn 3, the car goes round Turn 1 a millionth under its limit. Starting from that speed
+  // gave a meter more.
+  shapes = [Shape.straight(109), left(32, 49), :straight(2), right(30, 5), left(18, 85)]
+  car = Car { grip: 207, brakes: 227, power: 97, mass: 979, top_speed: 212 }
+  run = Run(shapes, car, 157)
+  zone = zones(run).last() else panic("there should be a zone")
+  expect zone.from == 124 and start_on_shorter_section(zone, shapes, car, 157) == 137
+  expect zone.start_without_target(run) == 137
+}
+
 // The seeds are fixed, since about one zone in 100,000 differs for a fair reason: the target held
 // the car a millionth under an earlier corner's limit, so it came to the zone at another speed.
 test "the wait is what the page would show if the section ended before the target" {
