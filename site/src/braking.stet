@@ -141,16 +141,16 @@ pub proof fn later_is_too_late(run: Run, zone: Zone, speeds: [Squared]) {
 // target parts from this one a step before the zone.
 fn Zone.lead_in(self) -> Size { max(@from - 1, 0) }
 
-// A way of driving from a zone's lead-in to its end, with its ceilings.
+// A way of driving from the start of the section to a zone's end, with its ceilings.
 data Attempt { ceilings: List<Squared>, speeds: List<Squared> }
 
-// Whether it starts at the run's speed, and is flat out on a road that's clear after the zone.
+// Whether it enters as the run does, and is flat out on a road that's clear after the zone.
 spec fn Attempt.is_without_target(self, zone: Zone, run: Run) -> Bool {
   if not zone.from <= zone.to <= run.end() { return false }
-  steps = run.steps[zone.lead_in()..zone.to]
+  steps = run.steps[..zone.to]
   driver.are_ceilings(steps, @ceilings)
     and driver.is_flat_out(steps, run.car, @ceilings, @speeds)
-    and @speeds[0] == run.speeds[zone.lead_in()]
+    and @speeds[0] == run.speeds[0]
 }
 
 // Where braking would begin if the road were clear from the zone's target on. It's none if the car
@@ -162,11 +162,10 @@ pub fn Zone.start_without_target(self, run: Run) -> Size? {
   claim if result is some(later) { @from <= later < @to }
 
   // Such a car doesn't brake in the zone before the result, and does brake there.
-  spec first = (result else @to) - @lead_in()
   claim every it: Attempt {
     if it.is_without_target(self, run) {
-      (every at in @from - @lead_in()..first { not is_braking(it.speeds, at) })
-        and (result is none or is_braking(it.speeds, first))
+      (every at in @from..(result else @to) { not is_braking(it.speeds, at) })
+        and (result is none or is_braking(it.speeds, result else @to))
     }
   }
 
@@ -184,21 +183,19 @@ pub fn Zone.start_without_target(self, run: Run) -> Size? {
 
   speeds = driver.drive(steps, run.car, ceilings, entry)
 
-  // There's just one such car.
-  prove Attempt { ceilings, speeds }.is_without_target(self, run)
-  prove every it: Attempt {
-    if it.is_without_target(self, run) { it.ceilings == ceilings and it.speeds == speeds }
-  } by {
-    driver.ceilings_are_unique(steps, it.ceilings, ceilings)
-    driver.flat_out_is_unique(steps, run.car, ceilings, it.speeds, speeds)
-  }
-
   next_braking(speeds, @from - start).map(at => start + at)
 }
 
 // Whether the target forces braking before an earlier corner, which by itself would let the car
 // brake later, or not at all.
 pub fn Zone.is_early(self, run: Run) -> Bool {
+  require run.ending is :finished(_), @from < @to <= run.steps.size
+  claim every it: Attempt {
+    if it.is_without_target(self, run) {
+      result == (@through.size > 0 and not is_braking(it.speeds, @from))
+    }
+  }
+
   not @through.is_empty() and @start_without_target(run) != @from
 }
 

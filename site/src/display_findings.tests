@@ -1,7 +1,9 @@
 // Checks the braking points and the too-fast reports, for display.tests.
 import test_tabs { BrowserTab, css }
 import ./braking { Zone }
-import ./display_helpers { Racer, is_really_early, limit_text, long_name, meters_between, number, start_on_shorter_section }
+import ./display_helpers {
+  Racer, is_really_early, limit_text, long_name, meters_between, number, start_on_shorter_section,
+}
 import ./figures
 import ./run { Run }
 

@@ -2,7 +2,8 @@
 import test_tabs { BrowserTab, css }
 import ./braking
 import ./display_helpers {
-  Racer, is_really_early, kmh_at, limit_text, long_name, meters_between, nth, number, points, short_name, span,
+  Racer, is_really_early, kmh_at, limit_text, long_name, meters_between, nth, number, points,
+  short_name, span,
 }
 import ./figures
 import ./layout { Layout, Point }

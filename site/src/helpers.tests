@@ -34,6 +34,7 @@ pub fn grip_left(shape: Shape, grip: F64, speed: F64) -> F64 {
     here = forces(corner.radius, corner.banking, it)
     max((grip * here.load).powi(2) - here.sideways.powi(2), 0.0).sqrt()
   }) else never
+
   min(moving, standing)
 }
 
