@@ -46,7 +46,8 @@ These are proved for every section, car and entry speed that the page accepts. T
 | The pieces' times, in whole milliseconds, add up to the total, and so do the second car's gains and losses. | `timing.stet` |
 | The braking zones are in order, and don't overlap. The car brakes at the start of each, and outside them it never slows. | `braking.zones` |
 | A zone ends where its corner begins, and that corner forces it: a car that brakes any later gets there above its limit, give or take that millionth. The corners that it's said to come before are just those that begin inside it. | `braking.zones`, `braking.later_is_too_late` |
-| Where braking could wait is just where a car first brakes in the zone, if it has the run's speed a step before, and the road is clear from the zone's corner on. | `Zone.start_without_target` |
+| Where braking could wait is just where the same car, from the same entry, first brakes in the zone if the road is clear from the zone's corner on. So the rare wrong wait, of about one zone in 100,000, is gone. | `Zone.start_without_target` |
+| A zone is early just when a corner begins inside it, and that other car doesn't brake where the zone starts. | `Zone.is_early` |
 | The radius that's found holds the intended speed, and no smaller whole radius does. The page shows 5 m for any that's less. | `grip.radius_for` |
 | A time that's printed from milliseconds reads back as just those, and a printed speed is its own, rounded down, apart from the speed in a too-fast report. A chart's thinned line keeps the ends of every piece. | `figures.stet`, `plot.stet` |
 | Adding to the earlier designs never drops or changes one. That the page adds each design that it replaces is only tested. | `earlier.keep` |
@@ -58,7 +59,6 @@ The rest is only tested:
 
 - What the proofs share with the code: the units, the value of g, the tangent of the banking (to four places), the length of an arc and the engine's curve. They're compared with answers that were worked out by hand, with the textbook's formulas, and with adding up the forces.
 - That the car slows all the way through a zone, a zone's length and hardest braking, the run-up that's missing, and readings between two points.
-- That a wait is what the page would show for the section cut short before that corner. In about one zone in 100,000 it isn't, since the corner had already held the car a millionth under an earlier one's limit.
 - Everything that the page draws, prints, saves and shares, since no claim says what a view draws. `display.tests` opens 37 designs, shows each car in turn, and compares the table, headlines, braking points, map, charts and CSV with that car's run. It samples every ninth stroke of the map's paint, and doesn't check the colors that the style sheet gives.
 
 ## The code

@@ -137,9 +137,18 @@ pub proof fn later_is_too_late(run: Run, zone: Zone, speeds: [Squared]) {
   prove every at in zone.from + 1..=zone.to { speeds[at] > run.ceilings[at] }
 }
 
-// The target may already hold the car back on the step before it brakes, so a run without the
-// target parts from this one a step before the zone.
-fn Zone.lead_in(self) -> Size { max(@from - 1, 0) }
+// The last point up to the zone at which the car is under its ceiling, or else the start. The
+// target may have been holding the car back since then, but can't have done so before.
+fn Zone.lead_in(self, run: Run) -> Size {
+  require @from < run.speeds.size
+  claim result <= @from and (result == 0 or run.speeds[result] < run.ceilings[result])
+
+  for at in reverse 1..=@from {
+    if run.speeds[at] < run.ceilings[at] { return at }
+  }
+
+  0
+}
 
 // A way of driving from the start of the section to a zone's end, with its ceilings.
 data Attempt { ceilings: List<Squared>, speeds: List<Squared> }
@@ -151,6 +160,20 @@ spec fn Attempt.is_without_target(self, zone: Zone, run: Run) -> Bool {
   driver.are_ceilings(steps, @ceilings)
     and driver.is_flat_out(steps, run.car, @ceilings, @speeds)
     and @speeds[0] == run.speeds[0]
+}
+
+// Taking the target away changes the car's speed only where the run is on its ceiling.
+proof fn same_under_the_ceiling(zone: Zone, run: Run, other: Attempt, at: Size) {
+  require run.ending is :finished(_), other.is_without_target(zone, run), at <= zone.to
+  claim other.speeds[at] >= run.speeds[at]
+  claim other.speeds[at] == run.speeds[at] or run.speeds[at] == run.ceilings[at]
+
+  if at > 0 {
+    same_under_the_ceiling(zone, run, other, at - 1)
+    if run.speeds[at] > other.ceilings[at] {
+      driver.no_recovery_above(run.steps[..zone.to], other.ceilings, run.speeds[..=zone.to], at)
+    }
+  }
 }
 
 // Where braking would begin if the road were clear from the zone's target on. It's none if the car
@@ -169,7 +192,7 @@ pub fn Zone.start_without_target(self, run: Run) -> Size? {
     }
   }
 
-  start = @lead_in()
+  start = @lead_in(run)
   steps = run.steps[start..@to]
   ceilings = driver.find_ceilings(steps)
   entry = run.speeds[start]
@@ -182,6 +205,15 @@ pub fn Zone.start_without_target(self, run: Run) -> Size? {
   }
 
   speeds = driver.drive(steps, run.car, ceilings, entry)
+
+  // From the lead-in on, any such car drives just these speeds.
+  prove every it: Attempt {
+    if it.is_without_target(self, run) { it.speeds[start..] == speeds }
+  } by {
+    same_under_the_ceiling(self, run, it, start)
+    driver.ceilings_are_unique(steps, it.ceilings[start..], ceilings)
+    driver.flat_out_is_unique(steps, run.car, ceilings, it.speeds[start..], speeds)
+  }
 
   next_braking(speeds, @from - start).map(at => start + at)
 }

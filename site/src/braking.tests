@@ -82,8 +82,6 @@ test "the wait allows for the target having held the car just under an earlier l
   expect zone.start_without_target(run) == 137
 }
 
-// The seeds are fixed, since about one zone in 100,000 differs for a fair reason: the target held
-// the car a millionth under an earlier corner's limit, so it came to the zone at another speed.
 test "the wait is what the page would show if the section ended before the target" {
   set_time_limit(120s)
 
