@@ -74,6 +74,7 @@ pub fn check_headlines(tab: BrowserTab, racers: [Racer], entry: Kmh) {
 pub fn check_download(tab: BrowserTab, racers: [Racer]) {
   rows = download(tab).map(row => row.split(',').list().map(cell => "{cell}"))
   expect rows[0] == ["car", "piece", "meters", "seconds", "meters_per_second", "g", "outcome"]
+  expect rows.all(row => not row.has("-0.000"))
   expect rows.size == 1 + racers.sum(racer => racer.run.speeds.size)
   for racer in racers {
     (run, own) = (racer.run, rows.filter(row => row[0] == racer.label))

@@ -1,7 +1,7 @@
 import test_tabs { open_tab }
 import ./car { Car }
 import ./design { Design }
-import ./helpers { coupe }
+import ./helpers { coupe, left }
 import ./page_helpers { download, duel, enter, headlines, hot_duel, one_stop, open_design, solo }
 
 with test_tabs
@@ -55,4 +55,15 @@ test "the download says when a car is too fast" {
   rows = download(open_design(hot_duel()))
   expect rows[501] == "Car A,T1,500.000,6.193,50.357,,too_fast"
   expect rows[502].starts_with("Car B,S1,0.000,") and rows[502].ends_with(",finished")
+}
+
+test "the download gives the gentlest braking as 0.000, with no sign" {
+  // On ice, a car at the first corner's limit begins to brake at 0.0004 g.
+  rows = download(open_design(Design {
+    ..solo([left(200, 90), left(20, 90)], 80),
+    car_a: Car { ..coupe, grip: 30 },
+  }))
+
+  expect rows.count(row => row.contains("-0.000")) == 0
+  expect rows.any(row => row.contains(",-0.00"))
 }
