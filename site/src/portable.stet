@@ -25,7 +25,7 @@ pub fn to_csv(seats: [Seat], runs: [Run], names: [Name]) -> Text {
       seconds = figures.seconds(timing.nearest_ms(run.clock[point]))
       place = "{run.positions[point].to_fixed(3)},{seconds}"
       speed = figures.mps(run.speeds[point])
-      g = if point < run.end() { run.acceleration(point).to_fixed(3) } else { "" }
+      g = if point < run.end() { run.acceleration(point).round_to(3).to_fixed(3) } else { "" }
       csv.add("{seats[i].label},{piece},{place},{speed},{g},{outcome}\n")
     }
   }
