@@ -1,6 +1,9 @@
 import test_tabs { BrowserTab, css }
+import ./design { Design }
 import ./helpers { left, right }
-import ./page_helpers { duel, hot_stop, one_stop, open_design, solo }
+import ./page_helpers { driving, duel, headlines, hot_stop, one_stop, open_design, solo }
+import ./presets { Model }
+import ./track { Shape }
 
 with test_tabs
 
@@ -67,4 +70,22 @@ test "the map fills its panel" {
   tab = open_design(one_stop())
   expect tab.bounding_box(css(".map svg[role=img]")).width
     > tab.bounding_box(css(".map")).width - 40.0
+}
+
+fn labels_under_buttons(tab: BrowserTab) -> Int {
+  buttons = ["Zoom in", "Zoom out", "Show all"].map(name => tab.bounding_box(name))
+  labels = tab.bounding_boxes(css(".tag rect"))
+  expect labels.size >= 2
+  labels.count(label => buttons.any(button => button.overlaps(label)))
+}
+
+test "the zoom buttons don't cover the label of a turn that's beside them" {
+  shapes = [Shape.straight(400), right(60, 30), left(25, 90), :straight(100), right(40, 60)]
+  opened = Design { ..driving(:gt, 200, shapes), car_b: Model.lightweight.car() }
+  tab = open_design(Design { ..opened, is_comparing: true })
+  tab.resize(1440, 1000)
+  expect labels_under_buttons(tab) == 0
+  tab.click("Show Car B")
+  expect labels_under_buttons(tab) == 0
+  expect headlines(tab)[0] == "15.560 s" and headlines(tab)[2] == "15.469 s"
 }
