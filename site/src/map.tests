@@ -89,3 +89,20 @@ test "the zoom buttons don't cover the label of a turn that's beside them" {
   expect labels_under_buttons(tab) == 0
   expect headlines(tab)[0] == "15.560 s" and headlines(tab)[2] == "15.469 s"
 }
+
+// The buttons keep their size as the map shrinks. These windows draw each of its frames smallest.
+test "no label is under a zoom button, however crowded or small the map is" {
+  set_time_limit(120s)
+
+  seed = each(0..6)
+  var shapes = List<Shape>()
+  for part in 0..1 + seed {
+    shapes.extend(helpers.draw_race(u32(seed * 10 + part)).shapes)
+  }
+
+  tab = open_design(solo(shapes[..min(shapes.size, 20)], 0))
+  for width in [320, 521, 900, 1061, 1240, 1381] {
+    tab.resize(width, 1000)
+    expect labels_under_buttons(tab) == 0
+  }
+}
