@@ -12,6 +12,11 @@ pub data Label { note: Note, anchor: Point, center: Point, width: F64 }
 pub const height = 34.0
 const letter_width = 6.6
 
+// The zoom buttons take 112 by 40 pixels of the bottom right corner, whatever size the map is. This
+// is that in the frame's units on the smallest phone, where each is two thirds of a pixel.
+const buttons_width = 168.0
+const buttons_height = 60.0
+
 // Earlier notes get the better places. `road_width` is in the frame's units.
 pub fn place(notes: [Note], layout: Layout, road_width: F64) -> List<Label> {
   road = layout.stations().map(meters => layout.pose_at(meters).at)
@@ -25,7 +30,7 @@ pub fn place(notes: [Note], layout: Layout, road_width: F64) -> List<Label> {
   placed
 }
 
-// The places to try, starting with the best.
+// The places to try, starting with the best. All are in the frame, and clear of the zoom buttons.
 fn candidates(note: Note, layout: Layout, road_width: F64) -> List<Label> {
   pose = layout.pose_at(note.meters)
   width = F64(max(note.title.char_count(), note.detail.char_count())) * letter_width + 14.0
@@ -37,7 +42,9 @@ fn candidates(note: Note, layout: Layout, road_width: F64) -> List<Label> {
         to_edge = (heading.sin().abs() * width + heading.cos().abs() * height) / 2.0
         wanted = Pose { at: pose.at, heading }.beside(side * (road_width / 2.0 + gap + to_edge))
         x = wanted.x.clamp(width / 2.0 + 1.0, layout.width - width / 2.0 - 1.0)
-        y = wanted.y.clamp(height / 2.0 + 1.0, layout.height - height / 2.0 - 1.0)
+        is_over_buttons = x + width / 2.0 > layout.width - buttons_width
+        bottom = layout.height - if is_over_buttons { buttons_height } else { 0.0 }
+        y = wanted.y.clamp(height / 2.0 + 1.0, bottom - height / 2.0 - 1.0)
         all.push(Label { note, anchor: pose.at, center: Point { x, y }, width })
       }
     }
@@ -46,7 +53,8 @@ fn candidates(note: Note, layout: Layout, road_width: F64) -> List<Label> {
   all
 }
 
-// How many labels or controls this one would cover, and then whether it would cover the road.
+// How many labels this one would cover, counting the scale, and then whether it would cover the
+// road.
 fn clashes(
   label: Label,
   others: [Label],
@@ -56,11 +64,10 @@ fn clashes(
 ) -> (Int, Bool) {
   labels = others.count(it => label.is_within(it.center, it.width / 2.0 + 3.0, height / 2.0 + 3.0))
 
-  // The scale and the zoom buttons are in the bottom corners.
-  corners = [Point { x: 0.0, y: frame.height }, Point { x: frame.width, y: frame.height }]
-  controls = corners.count(corner => label.is_within(corner, 100.0, 36.0))
+  // The scale is in the bottom left corner.
+  scale = if label.is_within(Point { x: 0.0, y: frame.height }, 100.0, 36.0) { 1 } else { 0 }
   clearance = road_width / 2.0 + 3.0
-  (labels + controls, road.any(point => label.is_within(point, clearance, clearance)))
+  (labels + scale, road.any(point => label.is_within(point, clearance, clearance)))
 }
 
 fn Label.is_within(self, point: Point, across: F64, down: F64) -> Bool {
