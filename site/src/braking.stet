@@ -173,6 +173,16 @@ proof fn same_under_the_ceiling(zone: Zone, run: Run, other: Attempt, at: Size) 
     if run.speeds[at] > other.ceilings[at] {
       driver.no_recovery_above(run.steps[..zone.to], other.ceilings, run.speeds[..=zone.to], at)
     }
+
+    // If the other car is already faster, the ceiling isn't rising, so the run stays on it.
+    if other.speeds[at - 1] > run.speeds[at - 1] {
+      prove run.steps[at - 1].allows(other.speeds[at - 1], other.speeds[at])
+      prove run.ceilings[at] <= run.ceilings[at - 1]
+      prove other.speeds[at] > run.ceilings[at]
+      prove run.speeds[at] == run.ceilings[at]
+    } else {
+      prove run.steps[..zone.to][at - 1] == run.steps[at - 1]
+    }
   }
 }
 

@@ -33,46 +33,221 @@ fn turning(speed: Squared, limit: Limit) -> Millionths {
   min((speed * million).ceil_div(limit), million)
 }
 
-// The share of a straight's grip that's left for braking or accelerating, rounded down. Within a
-// millionth of the limit, there's none.
+// The share of a straight's grip that's left for braking or accelerating, rounded down.
 pub fn Bend.spare(self, speed: Squared) -> Millionths {
+  claim never panics
+
+  // Within a millionth of the limit there's none. Under that, there's enough to change speed with.
+  claim if speed * million <= (million - 1) * @limit { result >= 350 } else { result == 0 }
+
   used = turning(speed, @limit)
   if used == million { return 0 }
 
   // On the flat the load is just the car's weight, so the sums are far smaller and quicker.
   if @slope == 0 { return (million * million - used * used).isqrt() }
-  min(@left_on_bank(speed), @left_on_bank(0))
+  (moving, standing) = (@left_on_bank(speed), @left_on_bank(0))
+  proof physics.some_is_left(@corner, @grip, speed, @limit)
+  proof physics.some_is_left(@corner, @grip, 0, @limit)
+  proof physics.standing_has_plenty(@corner, @grip)
+  proof root_is_between(moving, @full(), @left_squared(speed))
+  proof root_is_between(standing, @full(), @left_squared(0))
+  min(moving, standing)
+}
+
+// The grip that the car has on a straight, in the unit of this corner's forces.
+spec fn Bend.full(self) -> Int {
+  claim result >= million * million
+
+  @grip * grip.weight(@corner.radius, @corner.banking)
+}
+
+spec fn Bend.left_squared(self, speed: Int) -> Int { physics.left_squared(@corner, @grip, speed) }
+
+// Whether the root of `square` is this many whole millionths of `full`, each rounded up.
+spec fn is_root(share: Int, full: Int, square: Int) -> Bool {
+  opaque
+
+  unit = full.ceil_div(million)
+  share >= 0 and share * share * (unit * unit) <= square < (share + 1) * (share + 1) * (unit * unit)
 }
 
 // This is √((grip · load)² − sideways²), in millionths of a straight's grip. The forces aren't
 // rounded, or a faster car might come out with a hair more grip than a slower one.
 fn Bend.left_on_bank(self, speed: Squared) -> Int {
   require speed <= @limit
+  claim never panics
+  claim is_root(result, @full(), @left_squared(speed))
 
   (down, outward) = (@corner.radius * gravity, speed * 100)
   pressing = min(down * 10_000 + outward * @slope, 2 * down * @width)
   sliding = max(outward * 10_000 - down * @slope, 0)
-  (whole, used) = (i128(pressing) * @grip, i128(sliding) * 100)
-  millionth = i128((down * @width * @grip).ceil_div(million))
-  Int((whole * whole - used * used) / (millionth * millionth)).isqrt()
+  prove grip.holds(@corner.radius, @corner.banking, @grip, speed)
+  prove pressing == grip.load(@corner.radius, @corner.banking, speed)
+  prove sliding == grip.sideways(@corner.radius, @corner.banking, speed)
+  prove down * @width * @grip == @full()
+  prove pressing * @grip <= 2 * @full()
+  root(pressing * @grip, sliding * 100, down * @width * @grip)
+}
+
+// The root of whole² − used², in millionths of `full`.
+fn root(whole: Size, used: Size, full: Size) -> Int {
+  require used <= whole <= 2 * full, full > 0
+  claim never panics
+  claim is_root(result, full, whole * whole - used * used)
+
+  unit = full.ceil_div(million)
+  proof physics.squares_keep_order(used, whole)
+  proof physics.squares_keep_order(whole, 2 * million * unit)
+  Int((i128(whole) * whole - i128(used) * used) / (i128(unit) * unit)).isqrt()
+}
+
+proof fn root_is_between(share: Int, full: Int, square: Int) {
+  require full >= million * million, is_root(share, full, square)
+  claim if square * 8_000_000 >= full * full { share >= 350 }
+  claim if square <= full * full { share <= million }
+
+  spec unit = full.ceil_div(million)
+  physics.squares_keep_order(999_999 * unit, full)
+  physics.squares_keep_order(full, million * unit)
+  if share < 350 {
+    mul_monotonic((share + 1) * (share + 1), 350 * 350, unit * unit)
+  }
+
+  if share > million {
+    mul_monotonic((million + 1) * (million + 1), share * share, unit * unit)
+  }
+}
+
+proof fn roots_keep_order(share: Int, other: Int, full: Int, square: Int, larger: Int) {
+  require full > 0, is_root(share, full, square), is_root(other, full, larger), square <= larger
+  claim share <= other
+
+  spec unit = full.ceil_div(million)
+  if other < share {
+    physics.squares_keep_order(other + 1, share)
+    mul_monotonic((other + 1) * (other + 1), share * share, unit * unit)
+  }
+}
+
+proof fn root_is_on_the_edge(share: Int, full: Int, square: Int) {
+  require full >= million * million, is_root(share, full, square), share <= million
+  claim Share { part: share, whole: million }.fits(full, square)
+  claim not Share { part: share + 3, whole: million }.fits(full, square)
+
+  spec unit = full.ceil_div(million)
+  mul_monotonic(full, million * unit, share)
+  physics.squares_keep_order(share * full, share * million * unit)
+  mul_monotonic(million * unit, full + million, share + 1)
+  physics.squares_keep_order((share + 1) * million * unit, (share + 3) * full)
 }
 
 // A millionth of a limit, rounded up, is the most that `turning` overstates a speed by. The limit
 // itself was rounded down by under one more.
 pub spec fn margin(limit: Limit) -> Int { limit.ceil_div(million) + 1 }
 
-// The spare share is on the circle's edge: it's inside, and two millionths more are outside at a
+// The spare share is on the circle's edge: it's inside, and three millionths more are outside at a
 // speed that's a millionth nearer the limit.
 pub proof fn spare_is_on_the_edge(bend: Bend, speed: Squared) {
   require speed <= bend.limit
 
   spec along = Share { part: bend.spare(speed), whole: million }
-  spec more = Share { part: along.part + 2, whole: million }
+  spec more = Share { part: along.part + 3, whole: million }
+  spec faster = speed + margin(bend.limit)
   claim physics.leaves(bend.corner, bend.grip, speed, along)
-  claim not physics.leaves(bend.corner, bend.grip, speed + margin(bend.limit), more)
+  claim not physics.leaves(bend.corner, bend.grip, faster, more)
+
+  spec (standing, moving) = (bend.left_squared(0), bend.left_squared(speed))
+  prove grip.holds(bend.corner.radius, bend.corner.banking, bend.grip, speed)
+  physics.never_dips(bend.corner, bend.grip, 0, speed)
+  if turning(speed, bend.limit) == million {
+    prove faster > bend.limit
+    prove not grip.holds(bend.corner.radius, bend.corner.banking, bend.grip, faster)
+  } else if bend.slope == 0 {
+    flat_is_on_the_edge(bend, speed)
+  } else {
+    spec (on_the_move, at_rest) = (bend.left_on_bank(speed), bend.left_on_bank(0))
+    if moving <= standing {
+      roots_keep_order(on_the_move, at_rest, bend.full(), moving, standing)
+    } else {
+      roots_keep_order(at_rest, on_the_move, bend.full(), standing, moving)
+    }
+
+    root_is_on_the_edge(along.part, bend.full(), min(moving, standing))
+    if physics.leaves(bend.corner, bend.grip, faster, more) {
+      physics.never_dips(bend.corner, bend.grip, speed, faster)
+      physics.less_fits(
+        more,
+        more,
+        bend.full(),
+        min(bend.left_squared(faster), standing),
+        min(moving, standing),
+      )
+    }
+  }
+}
+
+proof fn flat_is_on_the_edge(bend: Bend, speed: Squared) {
+  require bend.slope == 0, turning(speed, bend.limit) < million
+
+  spec (used, spare, full) = (turning(speed, bend.limit), bend.spare(speed), bend.full())
+  spec faster = speed + margin(bend.limit)
+  claim Share { part: spare, whole: million }.fits(
+    full,
+    min(bend.left_squared(speed), bend.left_squared(0)),
+  )
+  claim not Share { part: spare + 3, whole: million }.fits(
+    full,
+    min(bend.left_squared(faster), bend.left_squared(0)),
+  )
+
+  // Each Squared of speed makes the same sideways force, and the limit is where that's `full`.
+  spec per_unit = 100_000_000
+  flat_forces(bend, 0)
+  flat_forces(bend, speed)
+  flat_forces(bend, faster)
+  flat_forces(bend, bend.limit)
+  flat_forces(bend, bend.limit + 1)
+  prove bend.limit * per_unit <= full < (bend.limit + 1) * per_unit
+  prove speed * million <= used * bend.limit and used * (bend.limit + 1) <= faster * million
+  mul_monotonic(bend.limit * per_unit, full, used)
+  mul_monotonic(full, (bend.limit + 1) * per_unit, used)
+  scales_up(spare, used, full, speed * per_unit, faster * per_unit)
+}
+
+proof fn flat_forces(bend: Bend, speed: Int) {
+  require bend.slope == 0, speed >= 0
+
+  spec used = speed * 100_000_000
+  claim bend.left_squared(speed) == bend.full() * bend.full() - used * used
+  claim grip.holds(bend.corner.radius, bend.corner.banking, bend.grip, speed)
+    == (used <= bend.full())
+}
+
+proof fn scales_up(spare: Int, used: Int, full: Int, low: Int, high: Int) {
+  require spare >= 0, used >= 0, full > 0, 0 <= low * million <= used * full <= high * million
+  require spare * spare <= million * million - used * used < (spare + 1) * (spare + 1)
+  claim Share { part: spare, whole: million }.fits(full, full * full - low * low)
+  claim not Share { part: spare + 3, whole: million }.fits(full, full * full - high * high)
+
+  physics.squares_keep_order(low * million, used * full)
+  physics.squares_keep_order(used * full, high * million)
+  mul_monotonic(spare * spare + used * used, million * million, full * full)
+  mul_monotonic(million * million + 1, (spare + 3) * (spare + 3) + used * used, full * full)
 }
 
 pub proof fn less_spare_when_faster(bend: Bend, slower: Squared, faster: Squared) {
   require slower <= faster
   claim bend.spare(faster) <= bend.spare(slower)
+
+  if bend.slope != 0 and turning(faster, bend.limit) < million {
+    physics.never_dips(bend.corner, bend.grip, slower, faster)
+    spec least = if bend.left_squared(0) <= bend.left_squared(faster) { 0 } else { faster }
+    roots_keep_order(
+      bend.left_on_bank(least),
+      bend.left_on_bank(slower),
+      bend.full(),
+      bend.left_squared(least),
+      bend.left_squared(slower),
+    )
+  }
 }

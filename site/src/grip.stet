@@ -13,6 +13,9 @@ pub fn slope(banking: Banking) -> Slope {
 
 // This is Pythagoras, to the nearest whole number.
 pub fn width(banking: Banking) -> Width {
+  claim if slope(banking) == 0 { result == 10_000 }
+  claim if slope(banking) < 0 { result <= 10_353 }
+
   ((4 * (10_000 * 10_000 + slope(banking) * slope(banking))).isqrt() + 1) / 2
 }
 
@@ -46,6 +49,28 @@ fn capped_support(banking: Banking, grip: CentiG) -> Int {
 
 const capped_demand = 100_000_000
 
+// A corner holds a speed just when it's under both limits.
+proof fn holds_under_both(radius: Int, banking: Banking, grip: CentiG, speed: Int) {
+  require radius >= 1, speed >= 0
+  claim holds(radius, banking, grip, speed)
+    == (speed * demand(banking, grip) <= radius * support(banking, grip)
+      and speed * capped_demand <= radius * capped_support(banking, grip))
+}
+
+pub proof fn holds_when_slower(
+  radius: Int,
+  banking: Banking,
+  grip: CentiG,
+  slower: Int,
+  faster: Int,
+) {
+  require radius >= 1, 0 <= slower <= faster, holds(radius, banking, grip, faster)
+  claim holds(radius, banking, grip, slower)
+
+  holds_under_both(radius, banking, grip, slower)
+  holds_under_both(radius, banking, grip, faster)
+}
+
 // The highest squared speed that the corner holds.
 pub fn limit(corner: Corner, grip: CentiG) -> Int {
   claim result > 1
@@ -56,6 +81,16 @@ pub fn limit(corner: Corner, grip: CentiG) -> Int {
   }
 
   claim never panics
+
+  prove every speed: Int {
+    if speed >= 0 {
+      holds(corner.radius, corner.banking, grip, speed)
+        == (speed * demand(corner.banking, grip) <= corner.radius * support(corner.banking, grip)
+          and speed * capped_demand <= corner.radius * capped_support(corner.banking, grip))
+    }
+  } by {
+    if speed >= 0 { holds_under_both(corner.radius, corner.banking, grip, speed) }
+  }
 
   capped = corner.radius * capped_support(corner.banking, grip) / capped_demand
   divisor = demand(corner.banking, grip)
@@ -77,5 +112,13 @@ pub fn radius_for(speed: Kmh, banking: Banking, grip: CentiG) -> Int {
 
   uncapped = (squared(speed) * demand(banking, grip)).ceil_div(support(banking, grip))
   capped = (squared(speed) * capped_demand).ceil_div(capped_support(banking, grip))
+  prove every radius: Int {
+    if radius >= 1 {
+      holds(radius, banking, grip, squared(speed)) == (radius >= uncapped and radius >= capped)
+    }
+  } by {
+    if radius >= 1 { holds_under_both(radius, banking, grip, squared(speed)) }
+  }
+
   max(1, max(uncapped, capped))
 }

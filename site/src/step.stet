@@ -21,6 +21,11 @@ fn change(acceleration: CentiG, length: StepLength) -> Change {
 }
 
 pub fn bend_of(shape: Shape, car: Car) -> Bend? {
+  claim match shape {
+    :corner(corner) => result is some(bend) and bend.corner == corner and bend.grip == car.grip
+    :straight(_) => result is none
+  }
+
   :corner(corner) = shape else return none
   Bend(corner, car.grip)
 }
@@ -171,7 +176,19 @@ proof fn traction_is_the_circle(step: Step, car: Car, bend: Bend, speed: Squared
   claim if amount <= step.traction(speed) { physics.leaves(bend.corner, car.grip, speed, along) }
   claim if amount > step.traction(speed) { not physics.leaves(bend.corner, car.grip, faster, more) }
 
+  spec spare = bend.spare(speed)
   friction.spare_is_on_the_edge(bend, speed)
+  if amount <= step.traction(speed) {
+    physics.less_is_left(bend.corner, car.grip, speed, along, Share { part: spare, whole: million })
+  } else if physics.leaves(bend.corner, car.grip, faster, more) {
+    physics.less_is_left(
+      bend.corner,
+      car.grip,
+      faster,
+      Share { part: spare + 3, whole: million },
+      more,
+    )
+  }
 }
 
 pub proof fn less_traction_when_faster(step: Step, slower: Squared, faster: Squared) {
