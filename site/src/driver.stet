@@ -59,7 +59,6 @@ fn flat_out(step: Step, car: Car, speed: Squared) -> Squared {
   // Nor is it faster than the engine makes it, or slower than it was.
   claim speed <= result <= car.at_full_power(speed, step.meters())
 
-  prove step.traction(1) >= 1
   gain = car.at_full_power(speed, step.meters()) - speed
   step.highest_within(speed, min(gain, step.tires))
 }

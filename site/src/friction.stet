@@ -46,6 +46,8 @@ pub fn Bend.spare(self, speed: Squared) -> Millionths {
   // On the flat the load is just the car's weight, so the sums are far smaller and quicker.
   if @slope == 0 { return (million * million - used * used).isqrt() }
   (moving, standing) = (@left_on_bank(speed), @left_on_bank(0))
+  prove grip.holds(@corner.radius, @corner.banking, @grip, @limit)
+  prove speed * million <= (million - 1) * @limit
   proof physics.some_is_left(@corner, @grip, speed, @limit)
   proof physics.some_is_left(@corner, @grip, 0, @limit)
   proof physics.standing_has_plenty(@corner, @grip)
@@ -63,7 +65,8 @@ spec fn Bend.full(self) -> Int {
 
 spec fn Bend.left_squared(self, speed: Int) -> Int { physics.left_squared(@corner, @grip, speed) }
 
-// Whether the root of `square` is this many whole millionths of `full`, each rounded up.
+// Whether `share` millionths of `full` fit in the root of `square`, and no more do. A millionth is
+// rounded up to a whole unit of force.
 spec fn is_root(share: Int, full: Int, square: Int) -> Bool {
   opaque
 
@@ -82,10 +85,6 @@ fn Bend.left_on_bank(self, speed: Squared) -> Int {
   pressing = min(down * 10_000 + outward * @slope, 2 * down * @width)
   sliding = max(outward * 10_000 - down * @slope, 0)
   prove grip.holds(@corner.radius, @corner.banking, @grip, speed)
-  prove pressing == grip.load(@corner.radius, @corner.banking, speed)
-  prove sliding == grip.sideways(@corner.radius, @corner.banking, speed)
-  prove down * @width * @grip == @full()
-  prove pressing * @grip <= 2 * @full()
   root(pressing * @grip, sliding * 100, down * @width * @grip)
 }
 
@@ -96,7 +95,6 @@ fn root(whole: Size, used: Size, full: Size) -> Int {
   claim is_root(result, full, whole * whole - used * used)
 
   unit = full.ceil_div(million)
-  proof physics.squares_keep_order(used, whole)
   proof physics.squares_keep_order(whole, 2 * million * unit)
   Int((i128(whole) * whole - i128(used) * used) / (i128(unit) * unit)).isqrt()
 }
@@ -109,24 +107,11 @@ proof fn root_is_between(share: Int, full: Int, square: Int) {
   spec unit = full.ceil_div(million)
   physics.squares_keep_order(999_999 * unit, full)
   physics.squares_keep_order(full, million * unit)
-  if share < 350 {
-    mul_monotonic((share + 1) * (share + 1), 350 * 350, unit * unit)
-  }
-
-  if share > million {
-    mul_monotonic((million + 1) * (million + 1), share * share, unit * unit)
-  }
 }
 
 proof fn roots_keep_order(share: Int, other: Int, full: Int, square: Int, larger: Int) {
   require full > 0, is_root(share, full, square), is_root(other, full, larger), square <= larger
   claim share <= other
-
-  spec unit = full.ceil_div(million)
-  if other < share {
-    physics.squares_keep_order(other + 1, share)
-    mul_monotonic((other + 1) * (other + 1), share * share, unit * unit)
-  }
 }
 
 proof fn root_is_on_the_edge(share: Int, full: Int, square: Int) {
@@ -135,9 +120,7 @@ proof fn root_is_on_the_edge(share: Int, full: Int, square: Int) {
   claim not Share { part: share + 3, whole: million }.fits(full, square)
 
   spec unit = full.ceil_div(million)
-  mul_monotonic(full, million * unit, share)
   physics.squares_keep_order(share * full, share * million * unit)
-  mul_monotonic(million * unit, full + million, share + 1)
   physics.squares_keep_order((share + 1) * million * unit, (share + 3) * full)
 }
 
@@ -157,14 +140,13 @@ pub proof fn spare_is_on_the_edge(bend: Bend, speed: Squared) {
   claim not physics.leaves(bend.corner, bend.grip, faster, more)
 
   spec (standing, moving) = (bend.left_squared(0), bend.left_squared(speed))
-  prove grip.holds(bend.corner.radius, bend.corner.banking, bend.grip, speed)
   physics.never_dips(bend.corner, bend.grip, 0, speed)
-  if turning(speed, bend.limit) == million {
-    prove faster > bend.limit
-    prove not grip.holds(bend.corner.radius, bend.corner.banking, bend.grip, faster)
-  } else if bend.slope == 0 {
+
+  // Without room under the limit, there's no spare share, and the corner doesn't hold `faster`.
+  spec has_room = turning(speed, bend.limit) < million
+  if has_room and bend.slope == 0 {
     flat_is_on_the_edge(bend, speed)
-  } else {
+  } else if has_room {
     spec (on_the_move, at_rest) = (bend.left_on_bank(speed), bend.left_on_bank(0))
     if moving <= standing {
       roots_keep_order(on_the_move, at_rest, bend.full(), moving, standing)
@@ -174,7 +156,6 @@ pub proof fn spare_is_on_the_edge(bend: Bend, speed: Squared) {
 
     root_is_on_the_edge(along.part, bend.full(), min(moving, standing))
     if physics.leaves(bend.corner, bend.grip, faster, more) {
-      physics.never_dips(bend.corner, bend.grip, speed, faster)
       physics.less_fits(
         more,
         more,
@@ -202,12 +183,9 @@ proof fn flat_is_on_the_edge(bend: Bend, speed: Squared) {
 
   // Each Squared of speed makes the same sideways force, and the limit is where that's `full`.
   spec per_unit = 100_000_000
-  flat_forces(bend, 0)
-  flat_forces(bend, speed)
   flat_forces(bend, faster)
   flat_forces(bend, bend.limit)
   flat_forces(bend, bend.limit + 1)
-  prove bend.limit * per_unit <= full < (bend.limit + 1) * per_unit
   prove speed * million <= used * bend.limit and used * (bend.limit + 1) <= faster * million
   mul_monotonic(bend.limit * per_unit, full, used)
   mul_monotonic(full, (bend.limit + 1) * per_unit, used)
@@ -223,6 +201,8 @@ proof fn flat_forces(bend: Bend, speed: Int) {
     == (used <= bend.full())
 }
 
+// The circle in millionths is the circle in forces, for any sideways force from `low` to `high`
+// that `used` stands between.
 proof fn scales_up(spare: Int, used: Int, full: Int, low: Int, high: Int) {
   require spare >= 0, used >= 0, full > 0, 0 <= low * million <= used * full <= high * million
   require spare * spare <= million * million - used * used < (spare + 1) * (spare + 1)
@@ -231,8 +211,6 @@ proof fn scales_up(spare: Int, used: Int, full: Int, low: Int, high: Int) {
 
   physics.squares_keep_order(low * million, used * full)
   physics.squares_keep_order(used * full, high * million)
-  mul_monotonic(spare * spare + used * used, million * million, full * full)
-  mul_monotonic(million * million + 1, (spare + 3) * (spare + 3) + used * used, full * full)
 }
 
 pub proof fn less_spare_when_faster(bend: Bend, slower: Squared, faster: Squared) {

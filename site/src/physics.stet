@@ -66,18 +66,12 @@ pub proof fn less_fits(along: Share, more: Share, full: Int, square: Int, larger
   require along.is_at_most(more), square <= larger, more.fits(full, square)
   claim along.fits(full, larger)
 
-  squares_keep_order(along.part * more.whole, more.part * along.whole)
   spec (a, b) = (along.part * more.whole, more.part * along.whole)
   mul_monotonic(a * a, b * b, full * full)
   mul_monotonic(
     (more.part * full) * (more.part * full),
     more.whole * more.whole * larger,
     along.whole * along.whole,
-  )
-  cancels(
-    (along.part * full) * (along.part * full),
-    along.whole * along.whole * larger,
-    more.whole * more.whole,
   )
 }
 
@@ -105,15 +99,9 @@ pub proof fn never_dips(corner: Corner, grip: CentiG, slower: Int, faster: Int) 
   spec (c, d) = (grip * load(radius, banking, faster), 100 * sideways(radius, banking, faster))
   spec (e, f) = (grip * load(radius, banking, slower), 100 * sideways(radius, banking, slower))
   prove b <= a
-  squares_keep_order(b, a)
   squares_keep_order(d, c)
   if faster > 0 {
     forces_between(corner, slower, faster)
-    mul_monotonic(
-      rest * load(radius, banking, 0) + slower * load(radius, banking, faster),
-      faster * load(radius, banking, slower),
-      grip,
-    )
     mixes(a, b, c, d, e, f, rest, slower, least)
   }
 }
@@ -132,14 +120,16 @@ proof fn mixes(a: Int, b: Int, c: Int, d: Int, e: Int, f: Int, m: Int, n: Int, l
   mul_monotonic(least, a * a - b * b, m * m)
   mul_monotonic(least, c * c - d * d, n * n)
   mul_monotonic(least, a * c - b * d, m * n)
-  cancels(least, e * e - f * f, (m + n) * (m + n))
 }
 
+// This is the term that crosses the two pairs, when their mix is squared.
 proof fn crosses(a: Int, b: Int, c: Int, d: Int, least: Int) {
   require 0 <= b <= a, 0 <= d <= c, 0 <= least <= a * a - b * b, least <= c * c - d * d
   claim a * c - b * d >= least
 
   spec (cross, skew) = (a * c - b * d, a * d - b * c)
+
+  // So the square of `cross` is at least that of `least`.
   prove cross * cross == (a * a - b * b) * (c * c - d * d) + skew * skew
   mul_monotonic(least, a * a - b * b, c * c - d * d)
   mul_monotonic(least, c * c - d * d, least)
@@ -161,28 +151,22 @@ pub proof fn some_is_left(corner: Corner, grip: CentiG, slower: Int, faster: Int
   spec (e, f) = (grip * load(radius, banking, slower), 100 * sideways(radius, banking, slower))
   standing_has_plenty(corner, grip)
   holds_when_slower(radius, banking, grip, slower, faster)
-  sum_holds_up(corner, grip, slower)
   forces_between(corner, slower, faster)
-  mul_monotonic(
-    rest * load(radius, banking, 0) + slower * load(radius, banking, faster),
-    faster * load(radius, banking, slower),
-    grip,
-  )
   gap_shrinks_evenly(a, b, c, d, e, f, rest, slower)
 }
 
+// e² − f² is (e − f) · (e + f). The first keeps a millionth of its size, and the second most of
+// its.
 proof fn gap_shrinks_evenly(a: Int, b: Int, c: Int, d: Int, e: Int, f: Int, m: Int, n: Int) {
   require 0 <= b <= a, d <= c, n >= 0, 0 < m + n <= m * 1_000_000, 4 * (e + f) >= 3 * (a + b)
   require (m + n) * e >= m * a + n * c, (m + n) * f <= m * b + n * d
   claim (e * e - f * f) * 4_000_000 >= 3 * (a * a - b * b)
 
-  mul_monotonic(d, c, n)
-  mul_monotonic(m + n, m * 1_000_000, a - b)
   cancels(a - b, (e - f) * 1_000_000, m + n)
-  mul_monotonic(a - b, (e - f) * 1_000_000, 4 * (e + f))
-  mul_monotonic(3 * (a + b), 4 * (e + f), a - b)
 }
 
+// Even on the worst bank, a standing car has over 0.4 of its grip, and on none has it more than
+// all.
 pub proof fn standing_has_plenty(corner: Corner, grip: CentiG) {
   spec full = grip * weight(corner.radius, corner.banking)
   spec (a, b) = (
@@ -192,23 +176,13 @@ pub proof fn standing_has_plenty(corner: Corner, grip: CentiG) {
   claim 0 <= b <= a
   claim left_squared(corner, grip, 0) <= full * full <= 6 * left_squared(corner, grip, 0)
 
-  prove a == grip * corner.radius * gravity * 10_000
   squares_keep_order(a, full)
   if b > 0 {
     prove 1000 * b <= 894 * a and 1000 * full <= 1036 * a
     squares_keep_order(1000 * b, 894 * a)
-    squares_keep_order(1000 * full, 1036 * a)
   } else {
     squares_keep_order(full, 2 * a)
   }
-}
-
-proof fn sum_holds_up(corner: Corner, grip: CentiG, speed: Int) {
-  require 0 <= speed, holds(corner.radius, corner.banking, grip, speed)
-
-  spec (radius, banking) = (corner.radius, corner.banking)
-  claim 4 * (grip * load(radius, banking, speed) + 100 * sideways(radius, banking, speed))
-    >= 3 * (grip * load(radius, banking, 0) + 100 * sideways(radius, banking, 0))
 }
 
 pub proof fn squares_keep_order(low: Int, high: Int) {
@@ -216,7 +190,7 @@ pub proof fn squares_keep_order(low: Int, high: Int) {
   claim low * low <= high * high
 }
 
-pub proof fn cancels(low: Int, high: Int, factor: Int) {
+proof fn cancels(low: Int, high: Int, factor: Int) {
   require factor > 0, low * factor <= high * factor
   claim low <= high
 }
