@@ -22,7 +22,7 @@ The design is saved in the browser, where every tab shows the same one, and Undo
 The brief leaves the physics open, so these are this page's choices. "How it's worked out", at its foot, has the formulas.
 
 - The car is a point on the middle of the road, with no downforce, gears or hills. The road is cut into steps of a meter at most, so braking points are found to a step.
-- Grip is shared. The harder a car is turning, the less it can brake or accelerate, and its brakes can never use more than its grip. On a bank that goes by the real forces, but a moving car never has more left than a standing one.
+- Grip is shared by the real forces. What's left for braking or accelerating is √((grip · load)² − sideways²), but never more than a standing car has on that bank. Brakes can never use more than that.
 - Load beyond twice the car's weight adds no grip, so every corner has a limit. The table gives it even when it's over 500 km/h, which no car can reach.
 - Banking sets only an upper limit. A slow car isn't made to slide down a steep bank.
 - Each car enters at the entry speed or its own top speed, whichever is lower, and its headline says so when that's less than was typed. The design, its links and the section's headline keep what was typed.
@@ -35,8 +35,9 @@ These are proved for every section, car and entry speed that the page accepts. T
 
 | The rule | Where, in site/src |
 |-|-|
+| Every corner has a limit, which is the highest speed at which the sideways force is at most grip · load. | `grip.limit` |
 | At both ends of every step that a car drives in a corner, its grip holds it on the road. | `Run.new`, `grip.holds` |
-| On no step does it slow harder than its brakes allow, or turn and change speed harder than its tires do. | `Run.new`, `physics.stet` |
+| On no step, at any banking, does it slow harder than its brakes allow, or change speed harder than the load and the sideways force leave grip for. | `Run.new`, `physics.stet` |
 | A car starts at the entry speed or its top speed, whichever is lower. It's never above its top speed, and nor is the fastest entry that's given. | `Run`, `Run.new`, `Run.fastest_entry` |
 | A run either covers every piece within those limits, or is reported as too fast. It's reported just when the car enters above the fastest entry that's given. | `Run`, `Run.new` |
 | When it's reported, no other way of driving those steps would have got through, unless it came within rounding of the tires' limit. Rounding costs up to 0.0003 g, and about a millionth of a corner's limit. | `run.too_fast_is_final`, `step.allows_what_physics_does` |
@@ -53,16 +54,18 @@ These are proved for every section, car and entry speed that the page accepts. T
 | Adding to the earlier designs never drops or changes one. That the page adds each design that it replaces is only tested. | `earlier.keep` |
 | Working out a run, its zones and their waits always ends, and never panics, provided that the engine moves the car. | `Run.new`, `braking.stet` |
 
-The prover can't follow the engine's curve. So that the engine moves the car is checked on every step, and tested for the weakest one. The other proofs cover the calculations that finish.
+The prover can't follow the engine's curve. So that the engine moves the car is checked on every step, and tested for the weakest one. The curve is also held between the car's speed and its top speed, and that it stays there by itself is only tested. The other proofs cover the calculations that finish.
 
 The rest is only tested:
 
-- What the proofs share with the code: the units, the value of g, the tangent of the banking (to four places), the length of an arc and the engine's curve. They're compared with answers that were worked out by hand, with the textbook's formulas, and with adding up the forces.
+- What the proofs share with the code: the units, the value of g, the tangent and secant of the banking, the length of an arc and the engine's curve. They're compared with answers that were worked out by hand, with the textbook's formulas, and with adding up the forces.
+- How near the banking's angle is to the true one. The proofs take its tangent to four places, which is within 0.003°. Limits, radii and steps are tested against the true angle's forces, give or take 0.05% of the grip.
 - That the car slows all the way through a zone, a zone's length and hardest braking, the run-up that's missing, and readings between two points.
-- Everything that the page draws, prints, saves and shares, since no claim says what a view draws. `display.tests` opens 37 designs, shows each car in turn, and compares the table, headlines, braking points, map, charts and CSV with that car's run. It samples every ninth stroke of the map's paint, and doesn't check the colors that the style sheet gives.
+- Everything that the page draws, prints, saves and shares, since no claim says what a view draws. `display.tests` opens 39 designs, shows each car in turn, and compares the table, headlines, braking points, map, charts and CSV with that car's run. It samples every ninth stroke of the map's paint, and doesn't check the colors that the style sheet gives.
+- That no label on the fitted map is under a zoom button, which is measured in Chromium, in windows from 320 pixels wide. On a small or crowded map, labels can still cover each other.
 
 ## The code
 
-The rules have no vars or views. They build on each other in this order: `units`, `track`, `car`, `grip`, `physics`, `friction`, `step`, `driver`, `timing`, `stopwatch`, `run` and `braking`. `physics` is only for the proofs. Speeds in them are squared whole numbers, so no rounding can carry one over a limit. `design` is what's entered, `earlier` keeps the ones that were replaced, `workbench` and `cursor` hold the state, and `app` puts the views together.
+The rules have no vars or views. They build on each other in this order: `units`, `track`, `car`, `grip`, `physics`, `friction`, `step`, `driver`, `timing`, `stopwatch`, `run` and `braking`. `physics` is only for the proofs. `friction` has one sum for a bank and a quicker one for the flat, and both are proved against the same forces. Speeds in them are squared whole numbers, so no rounding can carry one over a limit. `design` is what's entered, `earlier` keeps the ones that were replaced, `workbench` and `cursor` hold the state, and `app` puts the views together.
 
 The page uses Stet's look, data table, sortable list, zoomable frame, undo, tabs, menus, toasts, tooltips, shortcuts and icons. It leaves out extra/panes, since the page scrolls as a whole and its fields gain nothing from more width, and the dialog, since Undo takes the place of asking. Stet has no part for charts here, so those are plain SVG.
