@@ -18,13 +18,21 @@ pub type Bend {
   pub readonly limit: Limit,
   slope: Slope,
   width: Width,
+  standing: Int,
 }
   claim @limit == grip.limit(@corner, @grip)
   claim @slope == grip.slope(@corner.banking) and @width == grip.width(@corner.banking)
+  claim is_root(
+    @standing,
+    @grip * grip.weight(@corner.radius, @corner.banking),
+    physics.left_squared(@corner, @grip, 0),
+  )
 
 pub fn Bend.new(corner: Corner, tires: CentiG) -> Bend {
   (slope, width) = (grip.slope(corner.banking), grip.width(corner.banking))
-  Bend { corner, grip: tires, limit: grip.limit(corner, tires), slope, width }
+  limit = grip.limit(corner, tires)
+  standing = left_on_bank(corner, tires, slope, width, 0)
+  Bend { corner, grip: tires, limit, slope, width, standing }
 }
 
 // How near a speed is to the limit, rounded up. On the flat, it's the share of the grip that
@@ -45,15 +53,23 @@ pub fn Bend.spare(self, speed: Squared) -> Millionths {
 
   // On the flat the load is just the car's weight, so the sums are far smaller and quicker.
   if @slope == 0 { return (million * million - used * used).isqrt() }
-  (moving, standing) = (@left_on_bank(speed), @left_on_bank(0))
+  moving = @moving(speed)
   prove grip.holds(@corner.radius, @corner.banking, @grip, @limit)
   prove speed * million <= (million - 1) * @limit
   proof physics.some_is_left(@corner, @grip, speed, @limit)
   proof physics.some_is_left(@corner, @grip, 0, @limit)
   proof physics.standing_has_plenty(@corner, @grip)
   proof root_is_between(moving, @full(), @left_squared(speed))
-  proof root_is_between(standing, @full(), @left_squared(0))
-  min(moving, standing)
+  proof root_is_between(@standing, @full(), @left_squared(0))
+  min(moving, @standing)
+}
+
+fn Bend.moving(self, speed: Squared) -> Int {
+  require speed <= @limit
+  claim is_root(result, @full(), @left_squared(speed))
+
+  prove grip.holds(@corner.radius, @corner.banking, @grip, speed)
+  left_on_bank(@corner, @grip, @slope, @width, speed)
 }
 
 // The grip that the car has on a straight, in the unit of this corner's forces.
@@ -76,16 +92,18 @@ spec fn is_root(share: Int, full: Int, square: Int) -> Bool {
 
 // This is √((grip · load)² − sideways²), in millionths of a straight's grip. The forces aren't
 // rounded, or a faster car might come out with a hair more grip than a slower one.
-fn Bend.left_on_bank(self, speed: Squared) -> Int {
-  require speed <= @limit
+fn left_on_bank(corner: Corner, tires: CentiG, slope: Slope, width: Width, speed: Squared) -> Int {
+  proved require slope == grip.slope(corner.banking) and width == grip.width(corner.banking)
+  proved require grip.holds(corner.radius, corner.banking, tires, speed)
   claim never panics
-  claim is_root(result, @full(), @left_squared(speed))
 
-  (down, outward) = (@corner.radius * gravity, speed * 100)
-  pressing = min(down * 10_000 + outward * @slope, 2 * down * @width)
-  sliding = max(outward * 10_000 - down * @slope, 0)
-  prove grip.holds(@corner.radius, @corner.banking, @grip, speed)
-  root(pressing * @grip, sliding * 100, down * @width * @grip)
+  spec full = tires * grip.weight(corner.radius, corner.banking)
+  claim is_root(result, full, physics.left_squared(corner, tires, speed))
+
+  (down, outward) = (corner.radius * gravity, speed * 100)
+  pressing = min(down * 10_000 + outward * slope, 2 * down * width)
+  sliding = max(outward * 10_000 - down * slope, 0)
+  root(pressing * tires, sliding * 100, down * width * tires)
 }
 
 // The root of whole² − used², in millionths of `full`.
@@ -147,7 +165,7 @@ pub proof fn spare_is_on_the_edge(bend: Bend, speed: Squared) {
   if has_room and bend.slope == 0 {
     flat_is_on_the_edge(bend, speed)
   } else if has_room {
-    spec (on_the_move, at_rest) = (bend.left_on_bank(speed), bend.left_on_bank(0))
+    spec (on_the_move, at_rest) = (bend.moving(speed), bend.standing)
     if moving <= standing {
       roots_keep_order(on_the_move, at_rest, bend.full(), moving, standing)
     } else {
@@ -221,8 +239,8 @@ pub proof fn less_spare_when_faster(bend: Bend, slower: Squared, faster: Squared
     physics.never_dips(bend.corner, bend.grip, slower, faster)
     spec least = if bend.left_squared(0) <= bend.left_squared(faster) { 0 } else { faster }
     roots_keep_order(
-      bend.left_on_bank(least),
-      bend.left_on_bank(slower),
+      if least == 0 { bend.standing } else { bend.moving(faster) },
+      bend.moving(slower),
       bend.full(),
       bend.left_squared(least),
       bend.left_squared(slower),

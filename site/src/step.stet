@@ -208,22 +208,35 @@ pub fn Step.highest_within(self, other: Squared, most: Change) -> Squared {
 
   var low: Squared = min(other, @cap()), high: Squared = min(other + min(most, @tires), @cap())
 
-  // The tires usually aren't what holds the car back, and on a bank they're slow to work out.
-  if low < high and high - other <= @traction(high) { low = high }
+  // The tires usually aren't what holds the car back, so the highest speed is tried first.
+  var guess: Squared = high
   while low < high {
     invariant low <= high <= @cap() and high - other <= most and low - other <= @traction(low)
+    invariant low == high or low < guess <= high
     invariant every speed: Squared {
       if high < speed <= @cap() { speed - other > min(most, @traction(speed)) }
     }
 
-    middle = (low + high + 1) / 2
     prove every speed: Squared {
-      if speed >= middle { @traction(speed) <= @traction(middle) }
+      if speed >= guess {
+        @traction(speed) <= @traction(guess)
+      } else {
+        @traction(speed) >= @traction(guess)
+      }
     } by {
-      if speed >= middle { less_traction_when_faster(self, middle, speed) }
+      less_traction_when_faster(self, min(speed, guess), max(speed, guess))
     }
 
-    if middle - other <= @traction(middle) { low = middle } else { high = middle - 1 }
+    // The answer is between the guess and what its traction reaches. That closes in within a few
+    // tries, which matters on a bank, where traction is slow to work out.
+    reach = other + @traction(guess)
+    if guess <= reach {
+      (low, high) = (guess, min(high, reach))
+    } else {
+      (low, high) = (max(low, reach), guess - 1)
+    }
+
+    guess = (low + high + 1) / 2
   }
 
   prove every speed: Squared {
