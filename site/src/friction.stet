@@ -56,6 +56,8 @@ pub fn Bend.spare(self, speed: Squared) -> Millionths {
   moving = @moving(speed)
   prove grip.holds(@corner.radius, @corner.banking, @grip, @limit)
   prove speed * million <= (million - 1) * @limit
+
+  // Both the moving car and the standing one are far enough under the limit to have some left.
   proof physics.some_is_left(@corner, @grip, speed, @limit)
   proof physics.some_is_left(@corner, @grip, 0, @limit)
   proof physics.standing_has_plenty(@corner, @grip)
@@ -68,7 +70,6 @@ fn Bend.moving(self, speed: Squared) -> Int {
   require speed <= @limit
   claim is_root(result, @full(), @left_squared(speed))
 
-  prove grip.holds(@corner.radius, @corner.banking, @grip, speed)
   left_on_bank(@corner, @grip, @slope, @width, speed)
 }
 
@@ -113,7 +114,6 @@ fn root(whole: Size, used: Size, full: Size) -> Int {
   claim is_root(result, full, whole * whole - used * used)
 
   unit = full.ceil_div(million)
-  proof physics.squares_keep_order(whole, 2 * million * unit)
   Int((i128(whole) * whole - i128(used) * used) / (i128(unit) * unit)).isqrt()
 }
 

@@ -66,8 +66,6 @@ pub proof fn less_fits(along: Share, more: Share, full: Int, square: Int, larger
   require along.is_at_most(more), square <= larger, more.fits(full, square)
   claim along.fits(full, larger)
 
-  spec (a, b) = (along.part * more.whole, more.part * along.whole)
-  mul_monotonic(a * a, b * b, full * full)
   mul_monotonic(
     (more.part * full) * (more.part * full),
     more.whole * more.whole * larger,

@@ -239,12 +239,6 @@ pub fn Step.highest_within(self, other: Squared, most: Change) -> Squared {
     guess = (low + high + 1) / 2
   }
 
-  prove every speed: Squared {
-    if speed <= low { @traction(speed) >= @traction(low) }
-  } by {
-    if speed <= low { less_traction_when_faster(self, speed, low) }
-  }
-
   low
 }
 
