@@ -10,20 +10,25 @@ A calculator for a racing game's track designer. It turns a few straights and co
 ## Using it
 
 - **Section** has the entry speed and up to 20 pieces. Pick one in the list or on the map to set its length, or its radius, angle and banking. Drag its handle to move it.
-- **Cars** has the grip, brakes, power, mass and top speed of one car, or of two to compare.
-- **Find a radius** gives the tightest radius that holds a speed, and says how fast the car would really take that turn.
+- **Cars** has the grip, downforce, brakes, power, mass and top speed of one car, or of two to compare. It says what downforce raises the grip to, and warns of brakes that are stronger than a standing car's tires.
+- **Find a radius** gives the tightest radius that holds a speed, with each car's downforce at that speed, and says how fast the car would really take that turn.
 
-The map is colored by speed, with a red edge where the car brakes. The edge is yellow where a later corner forces braking before an earlier one: if the road were clear from that corner on, braking could wait by a step or more, or wouldn't happen at all. The page says which. If the earlier corner needs the same braking point by itself, the edge stays red, and the page names the turns that the car brakes on through. Under the map are traces of speed, of acceleration and braking, and of the gap between the cars. Point at them for a reading, or press Replay to watch the cars race. If an entry is too fast, the page names the corner, and offers a slower entry, or a longer run-up if there's room for one.
+The map is colored by speed, with a red edge where the car brakes. The edge is yellow where a later corner forces braking before an earlier one: if the road were clear from that corner on, braking could wait by a step or more, or wouldn't happen at all. The page says which. If the earlier corner needs the same braking point by itself, the edge stays red, and the page names the turns that the car brakes on through. Under the map are traces of speed, of acceleration and braking, and of the gap between the cars. The dotted line for full braking is the lesser of the car's brakes and its grip on a straight, at the speed that it has there. Point at the traces for a reading, or press Replay to watch the cars race.
 
-The design is saved in the browser, where every tab shows the same one, and Undo works until a reload. When a link or an example replaces it, it's kept under **Earlier designs**. Share copies a link to it, or downloads the trace as CSV.
+If an entry is too fast, the page names the corner, and offers a slower entry, or the fewest whole meters of run-up that get the car through, if there's room for them. It also finds the first turn after which the section could be cut off with the same "Can enter at up to". If that's a later turn, it says that this one sets the fastest entry.
+
+No label on the fitted map covers another. One that has no room is left out, but never "Too fast" or the picked turn's, and the yellow ones come next.
+
+The design is saved in the browser, where every tab shows the same one, and Undo works until a reload. When a link or an example replaces it, it's kept under **Earlier designs**. Share copies a link to it, or downloads the trace as CSV. Designs and links from before there was downforce open with none, so the Formula car of that time keeps its figures, as Custom.
 
 ## The model
 
 The brief leaves the physics open, so these are this page's choices. "How it's worked out", at its foot, has the formulas.
 
-- The car is a point on the middle of the road, with no downforce, gears or hills. The road is cut into steps of a meter at most, so braking points are found to a step.
-- Grip is shared by the real forces. What's left for braking or accelerating is √((grip · load)² − sideways²), but never more than a standing car has on that bank. Brakes can never use more than that.
-- Load beyond twice the car's weight adds no grip, so every corner has a limit. The table gives it even when it's over 500 km/h, which no car can reach.
+- The car is a point on the middle of the road, with no gears or hills. The road is cut into steps of a meter at most, so braking points are found to a step.
+- Grip is shared by the real forces. What's left for braking or accelerating is √((grip · load)² − sideways²), but never more than a standing car would have on that bank with the downforce of the present speed. Brakes can never use more than that. Grip can fade as a car slows, so each step uses only the lesser of what's left at its two ends.
+- Downforce is given in whole kg at 200 km/h, from 0 to 3,000. It grows with the square of the speed, and counts as three times the car's weight at most. It presses straight into the road, and changes neither drag nor top speed.
+- The load from weight and banking counts as twice the car's weight at most, and downforce is added after that. So every corner has a limit. The table gives it even when it's over 500 km/h, which no car can reach.
 - Banking sets only an upper limit. A slow car isn't made to slide down a steep bank.
 - Each car enters at the entry speed or its own top speed, whichever is lower, and its headline says so when that's less than was typed. The design, its links and the section's headline keep what was typed.
 - A car that enters too fast gets no times on the page. Its trace is dashed, and ends where it meets the corner that can't hold it. Its rows in the CSV end there too, and their `outcome` is `too_fast` in place of `finished`.
