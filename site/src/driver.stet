@@ -41,8 +41,6 @@ pub proof fn no_recovery_above(steps: [Step], ceilings: [Squared], speeds: [Squa
   }
 }
 
-fn hardest_braking(step: Step, speed: Squared) -> Squared { max(speed - step.braking(speed), 0) }
-
 // The speed at the end of a step with the throttle open.
 fn flat_out(step: Step, car: Car, speed: Squared) -> Squared {
   require speed <= step.cap(), speed <= squared(car.top_speed)
@@ -135,7 +133,7 @@ pub spec fn is_skid(steps: [Step], speeds: [Squared]) -> Bool {
   end = speeds.size - 1
   0 <= end < steps.size and speeds[end] > steps[end].cap() and every i in 0..end {
     steps[i].allows(speeds[i], speeds[i + 1])
-      and speeds[i + 1] == hardest_braking(steps[i], speeds[i])
+      and speeds[i + 1] == steps[i].hardest_braking(speeds[i])
   }
 }
 
@@ -164,7 +162,7 @@ pub fn skid(steps: [Step], ceilings: [Squared], entry: Squared) -> List<Squared>
   while speeds[at] <= steps[at].cap() {
     invariant speeds[at] > ceilings[at]
 
-    speeds.push(hardest_braking(steps[at], speeds[at]))
+    speeds.push(steps[at].hardest_braking(speeds[at]))
     at += 1
   }
 

@@ -116,7 +116,7 @@ pub fn Run.new(shapes: [Shape], car: Car, entry: Kmh) -> Run {
   prove every i in 0..trace.size - 1 {
     (trace[i] - trace[i + 1]) * 10_000_000 <= 2 * car.stopping() * gravity * road[i].length
   } by {
-    step.brakes_within_reason(road[i], car, trace[i])
+    step.brakes_within_reason(road[i], car, trace[i], trace[i + 1])
   }
 
   prove every i in 0..trace.size - 1 {
@@ -208,10 +208,16 @@ pub fn Run.fastest_entry(self) -> Kmh {
   @car.entering(@ceilings[0].isqrt() / 10)
 }
 
-// The meters of straight that would have to come first, for the car to get through.
+// The fewest meters of straight that would have to come first, for the car to get through.
 pub fn Run.missing_run_up(self) -> Int {
   a_meter = Step(0, 1000, none, @car)
-  max(@speeds[0] - @ceilings[0], 0).ceil_div(a_meter.braking(0))
+  var meters = 0, ceiling = @ceilings[0]
+  while ceiling < @speeds[0] {
+    ceiling = a_meter.highest_within(ceiling, a_meter.brakes)
+    meters += 1
+  }
+
+  meters
 }
 
 pub fn Run.times(self) -> Times? {

@@ -119,24 +119,25 @@ pub fn Step.limit(self) -> Limit? { @bend?.limit }
 // The highest speed that's allowed anywhere on the step.
 pub fn Step.cap(self) -> Squared { min(@limit() else max_squared, max_squared) }
 
-// How much the tires can change the speed by, if the faster end of the step has this speed.
+// How much the tires could change the speed by, with the grip that's left at this speed.
 pub fn Step.traction(self, speed: Squared) -> Change {
   bend = @bend else return @tires
   @tires * bend.spare(speed) / million
 }
 
-// How much the car can slow down by, if it starts the step at this speed.
-pub fn Step.braking(self, speed: Squared) -> Change { min(@brakes, @traction(speed)) }
+// The tires may use only the lesser of what's left at the step's two ends.
+spec fn Step.grips(self, from: Squared, to: Squared) -> Bool {
+  (from - to).abs() <= min(@traction(from), @traction(to))
+}
 
 // Whether the car can go from one speed to the other on this step. These are the rules of the road.
 pub spec fn Step.allows(self, from: Squared, to: Squared) -> Bool {
-  is_held = from <= @cap() and to <= @cap()
-  is_held and from - to <= @braking(from) and to - from <= @traction(to)
+  from <= @cap() and to <= @cap() and from - to <= @brakes and @grips(from, to)
 }
 
-pub proof fn brakes_within_reason(step: Step, car: Car, speed: Squared) {
-  require step.is_for(car)
-  claim step.braking(speed) * 10_000_000 <= 2 * min(car.brakes, car.grip) * gravity * step.length
+pub proof fn brakes_within_reason(step: Step, car: Car, from: Squared, to: Squared) {
+  require step.is_for(car), step.allows(from, to)
+  claim (from - to) * 10_000_000 <= 2 * min(car.brakes, car.grip) * gravity * step.length
 }
 
 // Rounding costs the tires less than this much change of squared speed on a step. For each meter,
@@ -198,48 +199,75 @@ pub proof fn less_traction_when_faster(step: Step, slower: Squared, faster: Squa
   if step.bend is some(bend) { friction.less_spare_when_faster(bend, slower, faster) }
 }
 
-// The highest speed on the step that differs from `other` by no more than both the tires and
-// `most` allow. Traction only falls as the speed rises, so this can search by halves.
-pub fn Step.highest_within(self, other: Squared, most: Change) -> Squared {
-  claim result <= @cap()
+spec fn is_between(speed: Int, one: Int, other: Int) -> Bool {
+  min(one, other) <= speed <= max(one, other)
+}
+
+// Traction may rise with the speed and then fall, but it never dips and recovers.
+pub proof fn traction_never_dips(step: Step, one: Squared, middle: Squared, other: Squared) {
+  require is_between(middle, one, other)
+  claim step.traction(middle) >= min(step.traction(one), step.traction(other))
+
+  less_traction_when_faster(step, middle, max(one, other))
+}
+
+fn moved(from: Squared, goal: Squared, amount: Int) -> Squared {
+  require 0 <= amount <= (goal - from).abs()
+
+  if goal > from { from + amount } else { from - amount }
+}
+
+// The speed nearest to `goal` that the tires can take the car to. Since traction never dips, they
+// can make any smaller change too, so this can search by halves.
+fn Step.toward(self, from: Squared, goal: Squared) -> Squared {
+  claim is_between(result, from, goal)
   claim every speed: Squared {
-    (speed <= result) == (speed <= @cap() and speed - other <= min(most, @traction(speed)))
+    if is_between(speed, from, goal) { @grips(from, speed) == is_between(speed, from, result) }
   }
 
-  var low: Squared = min(other, @cap()), high: Squared = min(other + min(most, @tires), @cap())
+  if goal == from { return from }
+  var low: Change = 0, high: Change = min((goal - from).abs(), @traction(from))
 
-  // The tires usually aren't what holds the car back, so the highest speed is tried first.
-  var guess: Squared = high
+  // The tires usually aren't what holds the car back, so the largest change is tried first.
+  var guess: Change = high
   while low < high {
-    invariant low <= high <= @cap() and high - other <= most and low - other <= @traction(low)
-    invariant low == high or low < guess <= high
-    invariant every speed: Squared {
-      if high < speed <= @cap() { speed - other > min(most, @traction(speed)) }
-    }
-
-    prove every speed: Squared {
-      if speed >= guess {
-        @traction(speed) <= @traction(guess)
-      } else {
-        @traction(speed) >= @traction(guess)
-      }
-    } by {
-      less_traction_when_faster(self, min(speed, guess), max(speed, guess))
-    }
-
-    // The answer is between the guess and what its traction reaches. That closes in within a few
-    // tries, which matters on a bank, where traction is slow to work out.
-    reach = other + @traction(guess)
-    if guess <= reach {
-      (low, high) = (guess, min(high, reach))
+    // The answer is between the guess and its traction. That closes in within a few tries, which
+    // matters on a bank, where traction is slow to work out.
+    there = @traction(moved(from, goal, guess))
+    if guess <= there {
+      (low, high) = (guess, min(high, there))
     } else {
-      (low, high) = (max(low, reach), guess - 1)
+      (low, high) = (max(low, there), guess - 1)
     }
 
     guess = (low + high + 1) / 2
   }
 
-  low
+  moved(from, goal, low)
+}
+
+// The highest speed on the step that differs from `other` by no more than both the tires and
+// `most` allow.
+pub fn Step.highest_within(self, other: Squared, most: Change) -> Squared {
+  claim result <= @cap()
+  claim every speed: Squared {
+    (speed <= result)
+      == (speed <= @cap() and speed - other <= min(most, min(@traction(other), @traction(speed))))
+  }
+
+  if other >= @cap() { return @cap() }
+  @toward(other, min(other + most, @cap()))
+}
+
+// The lowest speed that the car can brake to, if it starts the step at this one.
+pub fn Step.hardest_braking(self, from: Squared) -> Squared {
+  require from <= @cap()
+  claim result <= from
+  claim every speed: Squared {
+    if speed <= from { @allows(from, speed) == (speed >= result) }
+  }
+
+  @toward(from, max(from - @brakes, 0))
 }
 
 // Whether a speed is far enough under the step's limit, by about a millionth, to brake down to.
@@ -250,5 +278,5 @@ pub spec fn Step.has_room(self, speed: Squared) -> Bool {
 
 pub proof fn brakes_just_where_there_is_room(step: Step, speed: Squared) {
   require speed < max_squared
-  claim step.has_room(speed) == (speed < step.cap() and step.braking(speed + 1) > 0)
+  claim step.has_room(speed) == step.allows(speed + 1, speed)
 }

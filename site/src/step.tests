@@ -16,15 +16,17 @@ fn meter_of_corner(banking: track.Banking, car: Car) -> Step {
   Step(0, 1000, bend_of(left(125, 90, banking: banking), car), car)
 }
 
+fn braking(step: Step, speed: Squared) -> Int { speed - step.hardest_braking(speed) }
+
 const flat_limit = 1_589_220
 const at_60_percent = 953_532
 const at_96_percent = 1_525_651
 
 test "turning uses up the grip that braking needs" {
   step = meter_of_corner(0, Car { ..coupe, brakes: 50 })
-  expect step.traction(0) == 25_427 and step.braking(0) == 12_713
-  expect step.traction(at_60_percent) == 20_341 and step.braking(at_60_percent) == 12_713
-  expect step.traction(at_96_percent) == 7119 and step.braking(at_96_percent) == 7119
+  expect step.traction(0) == 25_427 and braking(step, 12_714) == 12_713
+  expect step.traction(at_60_percent) == 20_341 and braking(step, at_60_percent) == 12_713
+  expect step.traction(at_96_percent) == 7119 and braking(step, at_96_percent) == 7119
   expect step.limit() == flat_limit and step.traction(flat_limit) == 0
 }
 
