@@ -42,10 +42,10 @@ test "a car doesn't brake down to its top speed" {
 
 test "every zone ends where its corner begins, at that corner's limit" (
   drawn: [Shape],
-  car: Car,
+  any_car: Car,
   entry: Kmh,
 ) {
-  shapes = small_section(drawn)
+  (shapes, car) = (small_section(drawn), each(any_car, Car { ..any_car, downforce: 0 }))
   fastest = Run(shapes, car, 0).fastest_entry()
   run = Run(shapes, car, min(entry, fastest))
   for zone in zones(run) {
@@ -86,8 +86,10 @@ test "the wait is what the page would show if the section ended before the targe
   set_time_limit(120s)
 
   var waits = 0
+  has_wings = each(false, true)
   for seed in 0..600 {
-    race = draw_race(u32(seed))
+    drawn = draw_race(u32(seed))
+    race = if has_wings { drawn.with_wings(u32(seed)) } else { drawn }
     run = Run(race.shapes, race.car, race.entry)
     for zone in zones(run) {
       later = zone.start_without_target(run)
@@ -100,7 +102,7 @@ test "the wait is what the page would show if the section ended before the targe
 }
 
 test "the car slows all through a zone, whose length and peak are those of its steps" (seed: u32) {
-  race = draw_race(seed)
+  race = each(draw_race(seed), draw_race(seed).with_wings(seed))
   run = Run(race.shapes, race.car, race.entry)
   for zone in zones(run) {
     var millimeters = 0, peak = 0.0

@@ -6,15 +6,26 @@ pub type Kilowatts = Int where 5 <= it <= 2000
 pub type Kilograms = Int where 100 <= it <= 10_000
 pub type TopSpeed = Int where 40 <= it <= max_kmh
 
+// In kg at 200 km/h.
+pub type Downforce = Int where 0 <= it <= 3000
+pub type Parts = Int where 400_000_000 <= it <= 40_000_000_000
+
 pub data Car {
   grip: CentiG,
   brakes: CentiG,
   power: Kilowatts,
   mass: Kilograms,
   top_speed: TopSpeed,
+  downforce: Downforce = 0,
 }
 
 pub Car is Json
+
+// Downforce is counted in parts that keep it whole at every speed. This many make the car's weight.
+pub fn Car.parts(self) -> Parts { @mass * squared(200) }
+
+// It grows with the square of the speed, up to three times the car's weight.
+pub fn Car.downforce_at(self, speed: Squared) -> Size { min(@downforce * speed, 3 * @parts()) }
 
 // The hardest that the car can brake in a straight line, since brakes work through the tires.
 pub fn Car.stopping(self) -> CentiG { min(@brakes, @grip) }

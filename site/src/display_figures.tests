@@ -112,7 +112,7 @@ fn check_warning(rows: [List<Text>], run: Run) {
   expect number(rows[rows.size - 1][2]) == F64(run.shapes.sum(it => Int(it.length()))) / 1000.0
   for piece, shape in run.shapes {
     :corner(corner) = shape else continue
-    limit = units.to_mps(grip.limit(corner, run.car.grip))
+    limit = units.to_mps(grip.limit(corner, run.car))
     name = short_name(run, piece)
     expect rows.all(row => row[1] != name or number(row[4]) <= limit + 1e-9)
   }

@@ -35,7 +35,7 @@ pub fn short_name(run: Run, piece: Size) -> Text {
 
 pub fn limit_text(run: Run, piece: Size) -> Text {
   :corner(corner) = run.shapes[piece] else return "none"
-  figures.limit(grip.limit(corner, run.car.grip))
+  figures.limit(grip.limit(corner, run.car))
 }
 
 pub fn meters_between(run: Run, from: Size, to: Size) -> Text {

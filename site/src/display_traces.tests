@@ -48,7 +48,7 @@ fn check_speed(tab: BrowserTab, racer: Racer) {
   var limits = 0
   for piece, shape in run.shapes {
     :corner(corner) = shape else continue
-    limit = grip.limit(corner, run.car.grip)
+    limit = grip.limit(corner, run.car)
     (from, to) = span(run, piece)
     ends = ["x1", "x2", "y1", "y2"].map(
       name => number(nth(tab, ".speed g", ".limit{seat}", limits, name))

@@ -58,7 +58,7 @@ fn flat_out(step: Step, car: Car, speed: Squared) -> Squared {
   claim speed <= result <= car.at_full_power(speed, step.meters())
 
   gain = car.at_full_power(speed, step.meters()) - speed
-  step.highest_within(speed, min(gain, step.tires))
+  step.highest_within(speed, gain)
 }
 
 // The prover can't follow the engine's curve, so it's only tested that this never happens.
@@ -143,11 +143,9 @@ pub proof fn none_slower(steps: [Step], skidding: [Squared], speeds: [Squared], 
   require speeds[0] == skidding[0], at < skidding.size
   claim speeds[at] >= skidding[at]
 
-  // A faster car has no more grip to brake with, so it never catches up.
-  if at > 0 {
-    none_slower(steps, skidding, speeds, at - 1)
-    step.less_traction_when_faster(steps[at - 1], skidding[at - 1], speeds[at - 1])
-  }
+  // A faster car may have more grip, but to get below the skid it would have to brake through the
+  // skid's own speeds, with no more grip than the skid has there.
+  if at > 0 { none_slower(steps, skidding, speeds, at - 1) }
 }
 
 // Brakes as hard as possible from an entry that's too fast, up to the step that can't hold the car.

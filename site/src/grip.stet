@@ -1,6 +1,7 @@
 // How fast a corner can be taken, and the radius that a speed needs.
-import ./track { Banking, Corner }
-import ./units { CentiG, Kmh, gravity, squared }
+import ./car { Car }
+import ./track { Banking, Corner, Radius }
+import ./units { CentiG, Kmh, Squared, gravity, squared }
 
 // The tangent of the banking, in ten-thousandths. It's how far the road rises over 10,000 of level
 // ground, where its width along the surface is the secant.
@@ -23,7 +24,7 @@ pub fn width(banking: Banking) -> Width {
 // which this many make the car's weight. Speeds are squared.
 pub spec fn weight(radius: Int, banking: Banking) -> Int { radius * gravity * width(banking) }
 
-// The force that presses the car into the road is g · cos θ + (v² / r) · sin θ, up to 2 g.
+// Without downforce, what presses the car into the road is g · cos θ + (v² / r) · sin θ, up to 2 g.
 pub spec fn load(radius: Int, banking: Banking, speed: Int) -> Int {
   min(radius * gravity * 10_000 + speed * 100 * slope(banking), 2 * weight(radius, banking))
 }
@@ -33,92 +34,112 @@ pub spec fn sideways(radius: Int, banking: Banking, speed: Int) -> Int {
   max(speed * 100 * 10_000 - radius * gravity * slope(banking), 0)
 }
 
-pub spec fn holds(radius: Int, banking: Banking, grip: CentiG, speed: Int) -> Bool {
-  sideways(radius, banking, speed) * 100 <= grip * load(radius, banking, speed)
+// For downforce to be whole too, each of those units is cut into this many parts.
+pub spec fn parts(car: Car) -> Int { car.mass * 2000 * 2000 }
+
+// Downforce is g · (downforce / mass) · (v / 200 km/h)², up to 3 g. `parts` of these make 1 g.
+pub spec fn downforce(car: Car, speed: Int) -> Int { min(car.downforce * speed, 3 * parts(car)) }
+
+// The load with the downforce of the speed `air` added, in parts.
+pub spec fn whole_load(radius: Int, banking: Banking, car: Car, speed: Int, air: Int) -> Int {
+  load(radius, banking, speed) * parts(car) + weight(radius, banking) * downforce(car, air)
 }
 
-// Under the cap on the load, the limit is v² = r · g · (μ + tan θ) / (1 − μ · tan θ), and these are
-// its two halves. On a steep bank the second isn't positive, and only the cap sets a limit.
-fn support(banking: Banking, grip: CentiG) -> Int { gravity * (grip * 100 + slope(banking)) }
-fn demand(banking: Banking, grip: CentiG) -> Int { 1_000_000 - grip * slope(banking) }
-
-// At the cap, the limit is v² = r · g · (tan θ + 2μ / cos θ).
-fn capped_support(banking: Banking, grip: CentiG) -> Int {
-  gravity * (2 * grip * width(banking) + 100 * slope(banking))
+pub spec fn holds(radius: Int, banking: Banking, car: Car, speed: Int) -> Bool {
+  100 * sideways(radius, banking, speed) * parts(car)
+    <= car.grip * whole_load(radius, banking, car, speed, speed)
 }
 
-const capped_demand = 100_000_000
+// With no downforce, a corner holds a speed if v² · demand ≤ r · support. Each g of downforce adds
+// `wings` to the support.
+data Bound { demand: Int, support: Int, wings: Int }
+  where -500_000_000 <= demand <= 500_000_000
+    and 0 < support <= 100_000_000_000_000
+    and 0 < wings <= 10_000_000_000_000
 
-// A corner holds a speed just when it's under both limits.
-proof fn holds_under_both(radius: Int, banking: Banking, grip: CentiG, speed: Int) {
+// Under the cap on the load, it's v² · (1 − μ · tan θ) ≤ r · g · (μ + tan θ). On a steep bank the
+// demand isn't positive, and only the cap sets a limit.
+fn under_cap(banking: Banking, grip: CentiG) -> Bound {
+  Bound {
+    demand: 100 * (1_000_000 - grip * slope(banking)),
+    support: 100 * gravity * (grip * 100 + slope(banking)),
+    wings: gravity * grip * width(banking),
+  }
+}
+
+// At the cap, it's v² ≤ r · g · (tan θ + 2μ / cos θ).
+fn at_cap(banking: Banking, grip: CentiG) -> Bound {
+  Bound {
+    demand: 100_000_000,
+    support: gravity * (2 * grip * width(banking) + 100 * slope(banking)),
+    wings: gravity * grip * width(banking),
+  }
+}
+
+spec fn Bound.holds(self, radius: Int, car: Car, speed: Int) -> Bool {
+  speed * @demand * parts(car) <= radius * (@support * parts(car) + @wings * downforce(car, speed))
+}
+
+// A corner holds a speed just when it's under both bounds.
+proof fn holds_under_both(radius: Int, banking: Banking, car: Car, speed: Int) {
   require radius >= 1, speed >= 0
-  claim holds(radius, banking, grip, speed)
-    == (speed * demand(banking, grip) <= radius * support(banking, grip)
-      and speed * capped_demand <= radius * capped_support(banking, grip))
+  claim holds(radius, banking, car, speed)
+    == (under_cap(banking, car.grip).holds(radius, car, speed)
+      and at_cap(banking, car.grip).holds(radius, car, speed))
 }
 
-pub proof fn holds_when_slower(
-  radius: Int,
-  banking: Banking,
-  grip: CentiG,
-  slower: Int,
-  faster: Int,
-) {
-  require radius >= 1, 0 <= slower <= faster, holds(radius, banking, grip, faster)
-  claim holds(radius, banking, grip, slower)
+// The highest speed under the bound, or none if every speed is.
+fn Bound.highest(self, radius: Radius, car: Car) -> Int? {
+  claim (result is none) == (@demand <= 0)
+  claim every speed: Int {
+    if speed >= 0 { @holds(radius, car, speed) == (speed <= (result else speed)) }
+  }
 
-  holds_under_both(radius, banking, grip, slower)
-  holds_under_both(radius, banking, grip, faster)
+  if @demand <= 0 { return none }
+  at_most_downforce = radius * (@support + 3 * @wings) / @demand
+
+  // Until it's capped, downforce grows with v² as the demand does, and so takes some of that away.
+  demand = i128(@demand) * car.parts() - i128(radius * @wings) * car.downforce
+  if demand <= 0 { return at_most_downforce }
+  Int(min(i128(radius * @support) * car.parts() / demand, at_most_downforce))
 }
 
 // The highest squared speed that the corner holds.
-pub fn limit(corner: Corner, grip: CentiG) -> Int {
+pub fn limit(corner: Corner, car: Car) -> Int {
   claim result > 1
   claim every speed: Int {
     if speed >= 0 {
-      holds(corner.radius, corner.banking, grip, speed) == (speed <= result)
+      holds(corner.radius, corner.banking, car, speed) == (speed <= result)
     }
   }
 
   claim never panics
 
-  prove every speed: Int {
-    if speed >= 0 {
-      holds(corner.radius, corner.banking, grip, speed)
-        == (speed * demand(corner.banking, grip) <= corner.radius * support(corner.banking, grip)
-          and speed * capped_demand <= corner.radius * capped_support(corner.banking, grip))
-    }
-  } by {
-    if speed >= 0 { holds_under_both(corner.radius, corner.banking, grip, speed) }
-  }
+  capped = at_cap(corner.banking, car.grip).highest(corner.radius, car) else never
+  min(under_cap(corner.banking, car.grip).highest(corner.radius, car) else capped, capped)
+}
 
-  capped = corner.radius * capped_support(corner.banking, grip) / capped_demand
-  divisor = demand(corner.banking, grip)
-  if divisor <= 0 { return capped }
-  min(corner.radius * support(corner.banking, grip) / divisor, capped)
+// The smallest radius that puts a speed under the bound.
+fn Bound.tightest(self, speed: Squared, car: Car) -> Int {
+  claim every radius: Int { @holds(radius, car, speed) == (radius >= result) }
+
+  support = i128(@support) * car.parts() + i128(@wings) * car.downforce_at(speed)
+  Int((i128(speed * @demand) * car.parts() + support - 1).floor_div(support))
 }
 
 // The smallest radius, in whole meters, that holds the car at this speed. It may be outside the
 // range that a corner can have.
-pub fn radius_for(speed: Kmh, banking: Banking, grip: CentiG) -> Int {
+pub fn radius_for(speed: Kmh, banking: Banking, car: Car) -> Int {
   claim result >= 1
   claim every radius: Int {
     if radius >= 1 {
-      holds(radius, banking, grip, squared(speed)) == (radius >= result)
+      holds(radius, banking, car, squared(speed)) == (radius >= result)
     }
   }
 
   claim never panics
 
-  uncapped = (squared(speed) * demand(banking, grip)).ceil_div(support(banking, grip))
-  capped = (squared(speed) * capped_demand).ceil_div(capped_support(banking, grip))
-  prove every radius: Int {
-    if radius >= 1 {
-      holds(radius, banking, grip, squared(speed)) == (radius >= uncapped and radius >= capped)
-    }
-  } by {
-    if radius >= 1 { holds_under_both(radius, banking, grip, squared(speed)) }
-  }
-
+  uncapped = under_cap(banking, car.grip).tightest(squared(speed), car)
+  capped = at_cap(banking, car.grip).tightest(squared(speed), car)
   max(1, max(uncapped, capped))
 }

@@ -7,6 +7,9 @@ import ./units { Kmh }
 // It has 1 g of grip and of brakes, which makes answers easy to work out by hand.
 pub const coupe = Car { grip: 100, brakes: 100, power: 200, mass: 1000, top_speed: 252 }
 
+// At 200 km/h its downforce is its own weight, so it has 2 g of grip there. From 346.4 it has 4 g.
+pub const winged = Car { ..coupe, brakes: 400, top_speed: 400, downforce: 1000 }
+
 pub fn left(radius: Radius, angle: Angle, banking: Banking = 0) -> Shape {
   :corner(Corner { side: :left, radius, angle, banking })
 }
@@ -19,19 +22,25 @@ pub fn right(radius: Radius, angle: Angle, banking: Banking = 0) -> Shape {
 // share nothing with the code or its claims.
 pub data Forces { load: F64, sideways: F64 }
 
-pub fn forces(radius: Int, banking: Banking, speed: F64) -> Forces {
+pub fn forces(radius: Int, banking: Banking, speed: F64, downforce: F64) -> Forces {
   (tilt, turning) = (F64(banking).to_radians(), speed * speed / (F64(radius) * 9.81))
   Forces {
-    load: min(tilt.cos() + turning * tilt.sin(), 2.0),
+    load: min(tilt.cos() + turning * tilt.sin(), 2.0) + downforce,
     sideways: max(turning * tilt.cos() - tilt.sin(), 0.0),
   }
 }
 
-// What's left for braking or accelerating on a piece, in g, with this many g of grip.
-pub fn grip_left(shape: Shape, grip: F64, speed: F64) -> F64 {
-  :corner(corner) = shape else return grip
+// A car's downforce in g, at a speed in m/s.
+pub fn downforce_of(car: Car, speed: F64) -> F64 {
+  min(F64(car.downforce) / F64(car.mass) * (speed * 3.6 / 200.0).powi(2), 3.0)
+}
+
+// What's left for braking or accelerating on a piece, in g, with `slack` times the car's grip.
+pub fn grip_left(shape: Shape, car: Car, slack: F64, speed: F64) -> F64 {
+  (grip, downforce) = (F64(car.grip) / 100.0 * slack, downforce_of(car, speed))
+  :corner(corner) = shape else return grip * (1.0 + downforce)
   [moving, standing] = [speed, 0.0].map(it => {
-    here = forces(corner.radius, corner.banking, it)
+    here = forces(corner.radius, corner.banking, it, downforce)
     max((grip * here.load).powi(2) - here.sideways.powi(2), 0.0).sqrt()
   }) else never
 
@@ -114,4 +123,13 @@ fn draw_extreme_car(edit rng: random.Rng) -> Car {
     mass: [100, 10_000][rng.below(2)],
     top_speed: [40, 500][rng.below(2)],
   }
+}
+
+// The same race with downforce on both cars, from a little to the most that there can be.
+pub fn Race.with_wings(self, seed: u32) -> Race {
+  var rng = random.new(seed)
+  car = Car { ..@car, downforce: [1, 1 + rng.below(400), 1 + rng.below(3000), 3000][rng.below(4)] }
+  rival = Car { ..@rival, downforce: 1 + rng.below(3000) }
+  entry = rng.below(Run(@shapes, car, 0).fastest_entry() * 9 / 8 + 1)
+  Race { ..self, car, rival, entry: min(entry, 500) }
 }

@@ -1,9 +1,9 @@
 // The physics that the steps are held to, with no rounding and none of the code's arithmetic.
 // Nothing here runs on the page.
 import ./car { Car }
-import ./grip { holds, holds_when_slower, load, sideways, weight }
+import ./grip { downforce, holds, load, parts, sideways, weight, whole_load }
 import ./track { Corner }
-import ./units { CentiG, gravity }
+import ./units { gravity }
 
 // A part of a whole, as an exact fraction.
 pub spec data Share { part: Int, whole: Int }
@@ -12,11 +12,30 @@ pub spec fn Share.is_at_most(self, other: Share) -> Bool {
   @part >= 0 and @whole > 0 and other.whole > 0 and @part * other.whole <= other.part * @whole
 }
 
+// The grip that a car has standing on a straight, in the parts that a corner's forces are counted
+// in.
+pub spec fn full_grip(corner: Corner, car: Car) -> Int {
+  car.grip * weight(corner.radius, corner.banking) * parts(car)
+}
+
+// This is grip · load, with the downforce of the speed `air`.
+pub spec fn whole_grip(corner: Corner, car: Car, speed: Int, air: Int) -> Int {
+  car.grip * whole_load(corner.radius, corner.banking, car, speed, air)
+}
+
+pub spec fn used_grip(corner: Corner, car: Car, speed: Int) -> Int {
+  100 * sideways(corner.radius, corner.banking, speed) * parts(car)
+}
+
 // The square of what's left for braking or accelerating, which is (grip · load)² − sideways².
-pub spec fn left_squared(corner: Corner, grip: CentiG, speed: Int) -> Int {
-  whole = grip * load(corner.radius, corner.banking, speed)
-  used = 100 * sideways(corner.radius, corner.banking, speed)
+pub spec fn left_squared(corner: Corner, car: Car, speed: Int, air: Int) -> Int {
+  (whole, used) = (whole_grip(corner, car, speed, air), used_grip(corner, car, speed))
   whole * whole - used * used
+}
+
+// A car never has more than it would standing there, with the downforce of its present speed.
+pub spec fn usable_squared(corner: Corner, car: Car, speed: Int) -> Int {
+  min(left_squared(corner, car, speed, speed), left_squared(corner, car, 0, speed))
 }
 
 // Whether this share of `full` is no more than the root of `square`.
@@ -26,12 +45,10 @@ pub spec fn Share.fits(self, full: Int, square: Int) -> Bool {
   (@part * full) * (@part * full) <= @whole * @whole * square
 }
 
-// Whether a corner leaves this share of the grip that the car has on a straight. It never leaves
-// more than a standing car has there.
-pub spec fn leaves(corner: Corner, grip: CentiG, speed: Int, along: Share) -> Bool {
-  left = min(left_squared(corner, grip, speed), left_squared(corner, grip, 0))
-  holds(corner.radius, corner.banking, grip, speed)
-    and along.fits(grip * weight(corner.radius, corner.banking), left)
+// Whether a corner leaves this share of the grip that the car has standing on a straight.
+pub spec fn leaves(corner: Corner, car: Car, speed: Int, along: Share) -> Bool {
+  holds(corner.radius, corner.banking, car, speed)
+    and along.fits(full_grip(corner, car), usable_squared(corner, car, speed))
 }
 
 // The share of an acceleration that it takes to change a squared speed by `change` over `length`
@@ -43,8 +60,8 @@ pub spec fn share_of(acceleration: Int, length: Int, change: Int) -> Share {
 // Whether the tires can change the speed by this much, while they take any corner.
 pub spec fn tires_can(car: Car, length: Int, corner: Corner?, speed: Int, change: Int) -> Bool {
   along = share_of(car.grip, length, change)
-  turn = corner else return along.part <= along.whole
-  leaves(turn, car.grip, speed, along)
+  if corner is some(turn) { return leaves(turn, car, speed, along) }
+  along.part * parts(car) <= along.whole * (parts(car) + downforce(car, speed))
 }
 
 pub spec fn brakes_can(car: Car, length: Int, change: Int) -> Bool {
@@ -54,12 +71,12 @@ pub spec fn brakes_can(car: Car, length: Int, change: Int) -> Bool {
 
 // The rest are lemmas about those forces.
 
-pub proof fn less_is_left(corner: Corner, grip: CentiG, speed: Int, along: Share, more: Share) {
-  require along.is_at_most(more), leaves(corner, grip, speed, more)
-  claim leaves(corner, grip, speed, along)
+pub proof fn less_is_left(corner: Corner, car: Car, speed: Int, along: Share, more: Share) {
+  require along.is_at_most(more), leaves(corner, car, speed, more)
+  claim leaves(corner, car, speed, along)
 
-  spec left = min(left_squared(corner, grip, speed), left_squared(corner, grip, 0))
-  less_fits(along, more, grip * weight(corner.radius, corner.banking), left, left)
+  spec left = usable_squared(corner, car, speed)
+  less_fits(along, more, full_grip(corner, car), left, left)
 }
 
 pub proof fn less_fits(along: Share, more: Share, full: Int, square: Int, larger: Int) {
@@ -74,34 +91,22 @@ pub proof fn less_fits(along: Share, more: Share, full: Int, square: Int, larger
 }
 
 // The load bends down as the speed rises, and the sideways force bends up.
-proof fn forces_between(corner: Corner, slower: Int, faster: Int) {
-  require 0 <= slower <= faster
+proof fn forces_between(corner: Corner, car: Car, slower: Int, middle: Int, faster: Int) {
+  require 0 <= slower <= middle <= faster
 
-  spec (radius, banking, rest) = (corner.radius, corner.banking, faster - slower)
-  claim faster * load(radius, banking, slower)
-    >= rest * load(radius, banking, 0) + slower * load(radius, banking, faster)
-  claim faster * sideways(radius, banking, slower)
-    <= rest * sideways(radius, banking, 0) + slower * sideways(radius, banking, faster)
+  spec (m, n) = (faster - middle, middle - slower)
+  claim (m + n) * whole_grip(corner, car, middle, middle)
+    >= m * whole_grip(corner, car, slower, slower) + n * whole_grip(corner, car, faster, faster)
+  claim (m + n) * used_grip(corner, car, middle)
+    <= m * used_grip(corner, car, slower) + n * used_grip(corner, car, faster)
 }
 
-// What's left may rise with the speed before it falls, but it never dips and recovers. That's why a
-// car that's held to what it has standing never has more when it's faster.
-pub proof fn never_dips(corner: Corner, grip: CentiG, slower: Int, faster: Int) {
-  require 0 <= slower <= faster, holds(corner.radius, corner.banking, grip, faster)
+// What's left may rise with the speed before it falls, but it never dips and recovers.
+pub proof fn never_dips(corner: Corner, car: Car, slower: Int, middle: Int, faster: Int) {
+  require 0 <= slower <= middle <= faster, holds(corner.radius, corner.banking, car, faster)
 
-  spec least = min(left_squared(corner, grip, 0), left_squared(corner, grip, faster))
-  claim left_squared(corner, grip, slower) >= least and least >= 0
-
-  spec (radius, banking, rest) = (corner.radius, corner.banking, faster - slower)
-  spec (a, b) = (grip * load(radius, banking, 0), 100 * sideways(radius, banking, 0))
-  spec (c, d) = (grip * load(radius, banking, faster), 100 * sideways(radius, banking, faster))
-  spec (e, f) = (grip * load(radius, banking, slower), 100 * sideways(radius, banking, slower))
-  prove b <= a
-  squares_keep_order(d, c)
-  if faster > 0 {
-    forces_between(corner, slower, faster)
-    mixes(a, b, c, d, e, f, rest, slower, least)
-  }
+  spec least = min(usable_squared(corner, car, slower), usable_squared(corner, car, faster))
+  claim usable_squared(corner, car, middle) >= least and least >= 0
 }
 
 // If a² − b² and c² − d² are both at least `least`, so is e² − f², where e is at least a mix of a
@@ -136,21 +141,12 @@ proof fn crosses(a: Int, b: Int, c: Int, d: Int, least: Int) {
 }
 
 // A millionth under a speed that the corner holds, there's still a little grip left.
-pub proof fn some_is_left(corner: Corner, grip: CentiG, slower: Int, faster: Int) {
+pub proof fn some_is_left(corner: Corner, car: Car, slower: Int, faster: Int) {
   require 0 <= slower, 0 < faster, slower * 1_000_000 <= faster * 999_999
-  require holds(corner.radius, corner.banking, grip, faster)
+  require holds(corner.radius, corner.banking, car, faster)
 
-  spec (radius, banking, rest) = (corner.radius, corner.banking, faster - slower)
-  spec full = grip * weight(radius, banking)
-  claim left_squared(corner, grip, slower) * 8_000_000 >= full * full
-
-  spec (a, b) = (grip * load(radius, banking, 0), 100 * sideways(radius, banking, 0))
-  spec (c, d) = (grip * load(radius, banking, faster), 100 * sideways(radius, banking, faster))
-  spec (e, f) = (grip * load(radius, banking, slower), 100 * sideways(radius, banking, slower))
-  standing_has_plenty(corner, grip)
-  holds_when_slower(radius, banking, grip, slower, faster)
-  forces_between(corner, slower, faster)
-  gap_shrinks_evenly(a, b, c, d, e, f, rest, slower)
+  spec full = full_grip(corner, car)
+  claim usable_squared(corner, car, slower) * 8_000_000 >= full * full
 }
 
 // e² − f² is (e − f) · (e + f). The first keeps a millionth of its size, and the second most of
@@ -163,24 +159,11 @@ proof fn gap_shrinks_evenly(a: Int, b: Int, c: Int, d: Int, e: Int, f: Int, m: I
   cancels(a - b, (e - f) * 1_000_000, m + n)
 }
 
-// Even on the worst bank, a standing car has over 0.4 of its grip, and on none has it more than
-// all.
-pub proof fn standing_has_plenty(corner: Corner, grip: CentiG) {
-  spec full = grip * weight(corner.radius, corner.banking)
-  spec (a, b) = (
-    grip * load(corner.radius, corner.banking, 0),
-    100 * sideways(corner.radius, corner.banking, 0),
-  )
-  claim 0 <= b <= a
-  claim left_squared(corner, grip, 0) <= full * full <= 6 * left_squared(corner, grip, 0)
-
-  squares_keep_order(a, full)
-  if b > 0 {
-    prove 1000 * b <= 894 * a and 1000 * full <= 1036 * a
-    squares_keep_order(1000 * b, 894 * a)
-  } else {
-    squares_keep_order(full, 2 * a)
-  }
+// Even on the worst bank, a standing car has over 0.4 of its grip.
+pub proof fn standing_has_plenty(corner: Corner, car: Car) {
+  spec full = full_grip(corner, car)
+  claim 0 <= used_grip(corner, car, 0) <= whole_grip(corner, car, 0, 0)
+  claim full * full <= 6 * left_squared(corner, car, 0, 0)
 }
 
 pub proof fn squares_keep_order(low: Int, high: Int) {

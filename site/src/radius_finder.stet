@@ -31,7 +31,7 @@ task forget_banking {
 }
 
 fn needed(seat: Seat) -> Int {
-  grip.radius_for(@speed, @banking, workbench.current.car(seat).grip)
+  grip.radius_for(@speed, @banking, workbench.current.car(seat))
 }
 
 // The design with this radius in it, or none if there's no room for another piece.

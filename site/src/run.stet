@@ -52,7 +52,7 @@ spec fn are_positions(steps: [Step], positions: [F64]) -> Bool {
 
 spec fn is_held(shape: Shape, car: Car, speed: Squared) -> Bool {
   :corner(corner) = shape else return true
-  grip.holds(corner.radius, corner.banking, car.grip, speed)
+  grip.holds(corner.radius, corner.banking, car, speed)
 }
 
 // Whether a report has the corner at whose start the trace ends, the speed there, and the highest
@@ -92,11 +92,8 @@ pub fn Run.new(shapes: [Shape], car: Car, entry: Kmh) -> Run {
     is_held(shape, car, speeds[i]) and is_held(shape, car, speeds[i + 1])
   }
 
-  // It never slows harder than its brakes or its tires can: u² − v² ≤ 2as.
-  claim every i in 0..speeds.size - 1 {
-    (speeds[i] - speeds[i + 1]) * 10_000_000
-      <= 2 * min(car.brakes, car.grip) * gravity * steps[i].length
-  }
+  // It never slows harder than its brakes can, or changes speed on downforce that it doesn't have.
+  claim every i in 0..speeds.size - 1 { steps[i].is_within_reason(car, speeds[i], speeds[i + 1]) }
 
   // Turning and changing speed together never ask more of the tires than they have.
   claim every i in 0..speeds.size - 1 { steps[i].is_possible(car, speeds[i], speeds[i + 1], false) }
@@ -114,15 +111,13 @@ pub fn Run.new(shapes: [Shape], car: Car, entry: Kmh) -> Run {
   }
 
   prove every i in 0..trace.size - 1 {
-    (trace[i] - trace[i + 1]) * 10_000_000 <= 2 * car.stopping() * gravity * road[i].length
-  } by {
-    step.brakes_within_reason(road[i], car, trace[i], trace[i + 1])
-  }
-
-  prove every i in 0..trace.size - 1 {
     road[i].is_possible(car, trace[i], trace[i + 1], false)
   } by {
     step.allows_what_physics_does(road[i], car, trace[i], trace[i + 1])
+  }
+
+  prove every i in 0..trace.size - 1 { road[i].is_within_reason(car, trace[i], trace[i + 1]) } by {
+    step.stays_within_reason(road[i], car, trace[i], trace[i + 1])
   }
 
   clock = stopwatch.run_clock(road, trace)

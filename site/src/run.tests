@@ -1,4 +1,4 @@
-import ./helpers { coupe, grip_left, left, right, small_section }
+import ./helpers { coupe, downforce_of, grip_left, left, right, small_section }
 
 fn total(run: Run) -> Int { run.times()?.total else panic("it should have finished") }
 
@@ -38,8 +38,8 @@ test "a section that starts with a corner can be too fast at once" {
 
 test "an empty section takes no time" { expect total(Run([], coupe, 500)) == 0 }
 
-test "the missing run-up is just enough" (drawn: [Shape], car: Car, entry: Kmh) {
-  shapes = small_section(drawn)
+test "the missing run-up is just enough" (drawn: [Shape], any_car: Car, entry: Kmh) {
+  (shapes, car) = (small_section(drawn), each(any_car, Car { ..any_car, downforce: 0 }))
   meters = track.Length.of(Run(shapes, car, entry).missing_run_up()) else return
   expect Run([Shape.straight(meters)] + shapes, car, entry).crash() is none
   shorter = track.Length.of(meters - 1) else return
@@ -47,8 +47,8 @@ test "the missing run-up is just enough" (drawn: [Shape], car: Car, entry: Kmh) 
 }
 
 // This checks the units and the rounding against the textbook's formulas, in meters and seconds.
-test "a run obeys the physics" (drawn: [Shape], car: Car, entry: Kmh) {
-  shapes = small_section(drawn)
+test "a run obeys the physics" (drawn: [Shape], any_car: Car, entry: Kmh) {
+  (shapes, car) = (small_section(drawn), each(any_car, Car { ..any_car, downforce: 0 }))
   run = Run(shapes, car, entry)
   friction = F64(car.grip) / 100.0
   for i in 0..run.end() {
@@ -60,8 +60,13 @@ test "a run obeys the physics" (drawn: [Shape], car: Car, entry: Kmh) {
     across = max(from, to).powi(2) / (F64(corner.radius) * 9.81)
     tilt = F64(corner.banking).to_radians()
     sliding = across * tilt.cos() - tilt.sin()
-    expect sliding <= (friction + 0.001) * (tilt.cos() + across * tilt.sin())
-    if corner.banking == 0 { expect along.hypot(across) <= friction + 1e-9 }
+    wings = downforce_of(car, max(from, to))
+    expect sliding <= (friction + 0.001) * (tilt.cos() + across * tilt.sin() + wings)
+    if corner.banking != 0 { continue }
+    for speed in [from, to] {
+      expect along.hypot(speed * speed / (F64(corner.radius) * 9.81))
+        <= friction * (1.0 + downforce_of(car, speed)) + 1e-9
+    }
   }
 }
 
@@ -70,25 +75,29 @@ test "on any banking, a car uses all the grip that's left when it needs to, and 
   seed: u32,
   banking: track.Banking,
 ) {
-  race = each(helpers.draw_race(seed), helpers.draw_extreme_race(seed))
+  drawn = each(helpers.draw_race(seed), helpers.draw_extreme_race(seed))
+  race = each(drawn, drawn.with_wings(seed))
   shapes = race.shapes.map(shape => match shape {
     :corner(corner) => Shape.corner(track.Corner { ..corner, banking })
     else => shape
   })
 
-  (car, friction) = (race.car, F64(race.car.grip) / 100.0)
+  car = race.car
   run = Run(shapes, car, each(0, race.entry))
   for i in 0..run.end() {
     (from, to) = (run.speeds[i], run.speeds[i + 1])
-    (shape, speed) = (shapes[run.steps[i].piece], units.to_mps(max(from, to)))
+    shape = shapes[run.steps[i].piece]
+    (slower, faster) = (units.to_mps(min(from, to)), units.to_mps(max(from, to)))
     used = run.acceleration(i).abs()
-    expect used <= grip_left(shape, friction * 1.0005, speed)
+    for speed in [slower, (slower + faster) / 2.0, faster] {
+      expect used <= grip_left(shape, car, 1.0005, speed)
+    }
 
     // It needs to unless the engine, the brakes or the road ahead is what holds it back.
     is_skidding = run.crash() is not none
     is_on_ceiling = from == run.ceilings[i] and to < from < run.steps[i].cap()
     is_pulling = to < min(run.ceilings[i + 1], car.at_full_power(from, run.steps[i].meters()))
-    most = grip_left(shape, friction * 0.9995, speed + 0.05)
+    most = min(grip_left(shape, car, 0.9995, slower), grip_left(shape, car, 0.9995, faster + 0.05))
     if is_skidding or is_on_ceiling {
       expect used >= min(most, F64(car.brakes) / 100.0) - 0.0003
     } else if is_pulling {

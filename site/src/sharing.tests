@@ -1,8 +1,11 @@
-import test_tabs { open_tab }
+import codec
+import test_tabs { open_tab, role }
 import ./car { Car }
 import ./design { Design }
 import ./helpers { coupe, left }
-import ./page_helpers { download, duel, enter, headlines, hot_duel, one_stop, open_design, solo }
+import ./page_helpers {
+  download, duel, enter, headlines, hot_duel, one_stop, open_design, solo, splits,
+}
 
 with test_tabs
 
@@ -66,4 +69,27 @@ test "the download gives the gentlest braking as 0.000, with no sign" {
 
   expect rows.count(row => row.contains("-0.000")) == 0
   expect rows.any(row => row.contains(",-0.00"))
+}
+
+// The page wrote this before cars had downforce. Car A is the Formula car of that time.
+const old_design = `{"pieces":[{"id":0,"shape":{"straight":400}},{"id":1,"shape":{"corner":{"side":"right","radius":18,"angle":90,"banking":0}}},{"id":2,"shape":{"straight":100}}],"entry":250,"car_a":{"grip":280,"brakes":280,"power":700,"mass":800,"top_speed":335},"car_b":{"grip":200,"brakes":200,"power":200,"mass":1000,"top_speed":180},"is_comparing":false}`
+
+test "a link, a saved design and an earlier design from before downforce open with none" {
+  tab = open_tab("/")
+  match each("link", "saved", "earlier") {
+    "link" => tab.visit("/#{codec.base64_url(old_design)}")
+    "saved" => {
+      tab.store(:local, "design", old_design)
+      tab.reload()
+    }
+    else => {
+      tab.store(:local, "earlier", "[{old_design}]")
+      tab.reload()
+      tab.click("Earlier designs")
+      tab.click(role(:menuitem, "Design 1: 3 pieces, 528 m, entered at 250 km/h"))
+    }
+  }
+
+  expect headlines(tab)[0] == "9.290 s"
+  expect splits(tab)[1].starts_with("Turn 1 | 90° right, r 18 m | 80.0 |")
 }

@@ -8,34 +8,46 @@ import ./units { CentiG, Squared, gravity, max_squared }
 pub type StepLength = Int where 400 <= it <= 1000
 
 // A change of squared speed over one step.
-pub type Change = Int where 0 <= it <= 110_000
+pub type Change = Int where 0 <= it <= 410_000
 
-// `length` is in millimeters. `tires` and `brakes` are what each could change the speed by, if the
-// car weren't turning.
-pub data Step { piece: Size, length: StepLength, bend: Bend?, tires: Change, brakes: Change }
-  where tires >= 3000 and brakes > 0
+// A change in thousandths, so that four times as much grip doesn't lose four times the rounding.
+type FineChange = Int where 3_000_000 <= it <= 102_000_000
+
+// `length` is in millimeters. `tires` and `brakes` are what each could change the speed by, with no
+// turning and no downforce.
+pub data Step {
+  piece: Size,
+  length: StepLength,
+  bend: Bend?,
+  car: Car,
+  tires: FineChange,
+  brakes: Change,
+} where brakes > 0
 
 // This is v² − u² = 2as, rounded down.
-fn change(acceleration: CentiG, length: StepLength) -> Change {
-  2 * acceleration * gravity * length / 10_000_000
+fn change(acceleration: CentiG, length: StepLength) -> FineChange {
+  2 * acceleration * gravity * length / 10_000
 }
 
 pub fn bend_of(shape: Shape, car: Car) -> Bend? {
   claim match shape {
-    :corner(corner) => result is some(bend) and bend.corner == corner and bend.grip == car.grip
+    :corner(corner) => result is some(bend) and bend.corner == corner and bend.car == car
     :straight(_) => result is none
   }
 
   :corner(corner) = shape else return none
-  Bend(corner, car.grip)
+  Bend(corner, car)
 }
 
 pub fn Step.new(piece: Size, length: StepLength, bend: Bend?, car: Car) -> Step {
-  Step { piece, length, bend, tires: change(car.grip, length), brakes: change(car.brakes, length) }
+  // A car with no downforce keeps to whole changes, so that saved designs keep their speeds.
+  fine = change(car.grip, length)
+  tires = if car.downforce == 0 { fine - fine % 1000 } else { fine }
+  Step { piece, length, bend, car, tires, brakes: change(car.brakes, length) / 1000 }
 }
 
 spec fn Step.is_for(self, car: Car) -> Bool {
-  self == Step(@piece, @length, @bend, car) and (@bend?.grip else car.grip) == car.grip
+  self == Step(@piece, @length, @bend, car) and (@bend?.car else car) == car
 }
 
 // Cuts a length into steps that are as near to equal as millimeters allow.
@@ -121,8 +133,13 @@ pub fn Step.cap(self) -> Squared { min(@limit() else max_squared, max_squared) }
 
 // How much the tires could change the speed by, with the grip that's left at this speed.
 pub fn Step.traction(self, speed: Squared) -> Change {
-  bend = @bend else return @tires
-  @tires * bend.spare(speed) / million
+  spare = if @bend is some(bend) {
+    bend.spare(speed)
+  } else {
+    friction.spare_on_straight(@car, speed)
+  }
+
+  @tires * spare / (1000 * million)
 }
 
 // The tires may use only the lesser of what's left at the step's two ends.
@@ -135,9 +152,16 @@ pub spec fn Step.allows(self, from: Squared, to: Squared) -> Bool {
   from <= @cap() and to <= @cap() and from - to <= @brakes and @grips(from, to)
 }
 
-pub proof fn brakes_within_reason(step: Step, car: Car, from: Squared, to: Squared) {
-  require step.is_for(car), step.allows(from, to)
-  claim (from - to) * 10_000_000 <= 2 * min(car.brakes, car.grip) * gravity * step.length
+// Whether a change of speed is within the brakes, and within the grip that the car has on a
+// straight with the downforce of the slower end: |u² − v²| ≤ 2as.
+pub spec fn Step.is_within_reason(self, car: Car, from: Int, to: Int) -> Bool {
+  physics.brakes_can(car, @length, from - to)
+    and physics.tires_can(car, @length, none, min(from, to), (from - to).abs())
+}
+
+pub proof fn stays_within_reason(step: Step, car: Car, from: Squared, to: Squared) {
+  require step.is_possible(car, from, to, false)
+  claim step.is_within_reason(car, from, to)
 }
 
 // Rounding costs the tires less than this much change of squared speed on a step. For each meter,
@@ -149,10 +173,11 @@ const rounding = 3
 pub spec fn Step.is_possible(self, car: Car, from: Int, to: Int, is_cautious: Bool) -> Bool {
   extra = if is_cautious { rounding } else { 0 }
   margin = if is_cautious and @limit() is some(limit) { friction.margin(limit) } else { 0 }
-  (speed, amount) = (max(from, to) + margin, (from - to).abs() + extra)
+  amount = (from - to).abs() + extra
   max(from, to) <= (@limit() else max_squared)
     and physics.brakes_can(car, @length, from - to)
-    and physics.tires_can(car, @length, @bend?.corner, speed, amount)
+    and physics.tires_can(car, @length, @bend?.corner, min(from, to), amount)
+    and physics.tires_can(car, @length, @bend?.corner, max(from, to) + margin, amount)
 }
 
 // The rules of the road are those of physics: they allow nothing more, and only rounding less.
@@ -160,40 +185,11 @@ pub proof fn allows_what_physics_does(step: Step, car: Car, from: Squared, to: S
   require step.is_for(car)
   claim if step.allows(from, to) { step.is_possible(car, from, to, false) }
   claim if step.is_possible(car, from, to, true) { step.allows(from, to) }
-
-  spec speed = max(from, to)
-  if step.bend is some(bend) and speed <= bend.limit {
-    traction_is_the_circle(step, car, bend, speed, (from - to).abs())
-  }
 }
 
-proof fn traction_is_the_circle(step: Step, car: Car, bend: Bend, speed: Squared, amount: Int) {
-  require step.tires == change(car.grip, step.length), step.bend == bend, bend.grip == car.grip
-  require speed <= bend.limit, amount >= 0
-
-  spec along = physics.share_of(car.grip, step.length, amount)
-  spec more = physics.share_of(car.grip, step.length, amount + rounding)
-  spec faster = speed + friction.margin(bend.limit)
-  claim if amount <= step.traction(speed) { physics.leaves(bend.corner, car.grip, speed, along) }
-  claim if amount > step.traction(speed) { not physics.leaves(bend.corner, car.grip, faster, more) }
-
-  spec spare = bend.spare(speed)
-  friction.spare_is_on_the_edge(bend, speed)
-  if amount <= step.traction(speed) {
-    physics.less_is_left(bend.corner, car.grip, speed, along, Share { part: spare, whole: million })
-  } else if physics.leaves(bend.corner, car.grip, faster, more) {
-    physics.less_is_left(
-      bend.corner,
-      car.grip,
-      faster,
-      Share { part: spare + 3, whole: million },
-      more,
-    )
-  }
-}
-
-pub proof fn less_traction_when_faster(step: Step, slower: Squared, faster: Squared) {
-  require slower <= faster
+// Without downforce, a faster car never has more grip.
+pub proof fn less_traction_when_faster(step: Step, car: Car, slower: Squared, faster: Squared) {
+  require step.is_for(car), car.downforce == 0, slower <= faster
   claim step.traction(faster) <= step.traction(slower)
 
   if step.bend is some(bend) { friction.less_spare_when_faster(bend, slower, faster) }
@@ -208,7 +204,9 @@ pub proof fn traction_never_dips(step: Step, one: Squared, middle: Squared, othe
   require is_between(middle, one, other)
   claim step.traction(middle) >= min(step.traction(one), step.traction(other))
 
-  less_traction_when_faster(step, middle, max(one, other))
+  if step.bend is some(bend) {
+    friction.spare_never_dips(bend, min(one, other), middle, max(one, other))
+  }
 }
 
 fn moved(from: Squared, goal: Squared, amount: Int) -> Squared {
@@ -248,7 +246,7 @@ fn Step.toward(self, from: Squared, goal: Squared) -> Squared {
 
 // The highest speed on the step that differs from `other` by no more than both the tires and
 // `most` allow.
-pub fn Step.highest_within(self, other: Squared, most: Change) -> Squared {
+pub fn Step.highest_within(self, other: Squared, most: Squared) -> Squared {
   claim result <= @cap()
   claim every speed: Squared {
     (speed <= result)

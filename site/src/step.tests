@@ -1,4 +1,4 @@
-import ./helpers { coupe, left }
+import ./helpers { coupe, left, winged }
 
 test "a piece is cut into steps of a meter or just under" {
   steps = cut([:straight(2), left(5, 40)], coupe)
@@ -76,4 +76,32 @@ test "on a bank, physics and the code allow what the load leaves" {
   expect leaning.traction(794_610) == 9835
   claim leaning.is_possible(coupe, 794_610, 794_610 - 9835, false)
   claim not leaning.is_possible(coupe, 794_610, 794_610 - 9836, false)
+}
+
+const at_200_kmh = 4_000_000
+
+test "a step may use only the downforce of its slower end" {
+  // At 200 km/h the tires have 2 × 25,427.52. Braking by x leaves 25,427.52 × (2 − x / 4,000,000),
+  // so x is 50,533.8.
+  straight = Step(0, 1000, none, winged)
+  expect straight.traction(at_200_kmh) == 50_855 and braking(straight, at_200_kmh) == 50_533
+  expect straight.highest_within(at_200_kmh, straight.brakes) == at_200_kmh + 50_855
+  claim straight.is_possible(winged, at_200_kmh, at_200_kmh - 50_533, false)
+  claim not straight.is_possible(winged, at_200_kmh, at_200_kmh - 50_534, false)
+  claim straight.is_possible(winged, at_200_kmh, at_200_kmh + 50_855, false)
+  claim not straight.is_possible(winged, at_200_kmh, at_200_kmh + 50_856, false)
+
+  // Downforce counts as 3 g at most.
+  expect straight.traction(24_000_000) == 101_710
+}
+
+test "on a bank, a car has no more than it would standing there with its present downforce" {
+  // At 200 km/h it's 0.7071 + 1 g, or 43,407.6, though the load is 3 g and sideways is only 1.07.
+  steep = meter_of_corner(45, winged)
+  expect steep.traction(at_200_kmh) == 43_407
+  claim steep.is_possible(winged, at_200_kmh, at_200_kmh + 43_407, false)
+  claim not steep.is_possible(winged, at_200_kmh, at_200_kmh + 43_408, false)
+
+  // At 100 km/h on the flat, the load is 1.25 and sideways is 0.62924, which leaves 1.08007 g.
+  expect meter_of_corner(0, winged).traction(1_000_000) == 27_463
 }
