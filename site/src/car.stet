@@ -27,6 +27,21 @@ pub fn Car.parts(self) -> Parts { @mass * squared(200) }
 // It grows with the square of the speed, up to three times the car's weight.
 pub fn Car.downforce_at(self, speed: Squared) -> Size { min(@downforce * speed, 3 * @parts()) }
 
+// The grip on a straight, in g.
+pub fn Car.grip_at(self, speed: Squared) -> F64 {
+  F64(@grip * (@parts() + @downforce_at(speed))) / F64(100 * @parts())
+}
+
+// The km/h, rounded down, at which downforce gives the tires all that the brakes can ask of them.
+// It's none if that doesn't happen by the top speed.
+pub fn Car.catch_up_speed(self) -> Int? {
+  require @brakes > @grip
+
+  missing = (@brakes - @grip) * @parts()
+  if @grip * @downforce_at(squared(@top_speed)) < missing { return none }
+  (missing / (@grip * @downforce)).isqrt() / 10
+}
+
 // The hardest that the car can brake in a straight line, since brakes work through the tires.
 pub fn Car.stopping(self) -> CentiG { min(@brakes, @grip) }
 

@@ -1,4 +1,4 @@
-import ./helpers { coupe }
+import ./helpers { coupe, downforce_of, winged }
 import ./step
 
 fn kmh_after(speed: units.Kmh, meters: F64) -> Text {
@@ -24,6 +24,26 @@ test "the engine's curve never slows a car or passes its top speed, even by roun
 test "brakes that are stronger than the tires are wasted" {
   expect Car { ..coupe, brakes: 80 }.stopping() == 80
   expect Car { ..coupe, brakes: 200 }.stopping() == 100
+}
+
+test "the tires catch up with the brakes at the speed that's given, or not by the top speed" (
+  car: Car,
+) {
+  if car.brakes <= car.grip { return }
+  (grip, brakes) = (F64(car.grip), F64(car.brakes))
+  if car.catch_up_speed() is some(speed) {
+    expect speed <= car.top_speed
+    expect grip * (1.0 + downforce_of(car, F64(speed) / 3.6)) <= brakes + 1e-9
+    expect grip * (1.0 + downforce_of(car, F64(speed + 1) / 3.6)) >= brakes - 1e-9
+  } else {
+    expect grip * (1.0 + downforce_of(car, F64(car.top_speed) / 3.6)) < brakes + 1e-9
+  }
+}
+
+test "the tires can catch up just at the top speed, or just as downforce is capped" {
+  expect Car { ..winged, brakes: 200, top_speed: 200 }.catch_up_speed() == 200
+  expect Car { ..winged, brakes: 200, top_speed: 199 }.catch_up_speed() is none
+  expect winged.catch_up_speed() == 346 and Car { ..winged, grip: 99 }.catch_up_speed() is none
 }
 
 // This is the one thing that `Run.new`'s proof that it never panics leaves to a test.

@@ -3,6 +3,7 @@ import ./car { Car }
 import ./design { Seat }
 import ./dial { Dial }
 import ./presets { Model }
+import ./units
 import ./workbench
 
 pub view CarEditor() {
@@ -18,13 +19,14 @@ pub view CarEditor() {
   </label>
   if workbench.current.is_comparing { <CarFields seat={:b}/> }
   <p class="hint">
-    "Grip is shared: the harder a car is turning, the less it can brake or accelerate."
+    "Grip is shared: the harder a car is turning, the less it can brake or accelerate. Downforce is given at 200 km/h."
   </p>
 }
 
 view CarFields(seat: Seat) {
   live car = workbench.current.car(seat)
   live model: Model? = Model.all.first_where(it => it.car() == @car)
+  live top_grip = @car.grip_at(units.squared(@car.top_speed)).to_fixed(2)
 
   fn set(next: Car) { workbench.change(it => it.set_car(seat, next)) }
 
@@ -47,6 +49,15 @@ view CarFields(seat: Seat) {
       on.change={set(Car { ..@car, grip: value })}
     />
     <Dial
+      setting={:downforce}
+      of={seat.label}
+      number={@car.downforce}
+      on.change={set(Car { ..@car, downforce: value })}
+    />
+    if @car.downforce > 0 {
+      <p class="hint">"Grip rises to {@top_grip} g at top speed."</p>
+    }
+    <Dial
       setting={:brakes}
       of={seat.label}
       number={@car.brakes}
@@ -54,7 +65,11 @@ view CarFields(seat: Seat) {
     />
     if @car.brakes > @car.grip {
       <p class="hint warning">
-        "The tires give out first, so braking is held to {(F64(@car.grip) / 100.0).to_fixed(2)} g."
+        if @car.catch_up_speed() is some(speed) {
+          "Below {speed} km/h the tires give out first."
+        } else {
+          "The tires give out first, so braking is held to {@top_grip} g."
+        }
       </p>
     }
     <Dial

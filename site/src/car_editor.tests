@@ -1,5 +1,6 @@
-import test_tabs { css }
-import ./page_helpers { duel, enter, headlines, one_stop, open_design, splits }
+import test_tabs { BrowserTab, css, open_tab }
+import ./helpers { left }
+import ./page_helpers { driving, duel, enter, headlines, one_stop, open_design, splits }
 
 with test_tabs
 
@@ -42,4 +43,48 @@ test "turning the comparison off goes back to car A, and keeps car B for later" 
   expect splits(tab)[1] == "Turn 1 | 90° left, r 50 m | 79.7 | 79.7 | 79.7 | 79.7 | 3.546"
   tab.click("Compare with a second car")
   expect headlines(tab)[4] == "−1.652 s"
+}
+
+fn notes(tab: BrowserTab) -> List<Text> { tab.texts(css("section[aria-label='Car A'] .hint")) }
+
+test "the notes say what downforce does for the grip and the brakes" {
+  tab = open_design(driving(:gt, 100, [:straight(100)]))
+  tab.click("Cars")
+  expect tab.value("Downforce of Car A") == "0" and notes(tab).is_empty()
+  enter(tab, "Downforce of Car A", "400")
+  expect notes(tab) == ["Grip rises to 2.41 g at top speed."]
+  enter(tab, "Brakes of Car A", "3")
+  expect notes(tab) == [
+    "Grip rises to 2.41 g at top speed.",
+    "The tires give out first, so braking is held to 2.41 g.",
+  ]
+
+  // 1.4 × (1 + 0.32 × (v / 200)²) is 2 at 231.46 km/h.
+  enter(tab, "Brakes of Car A", "2")
+  expect notes(tab)[1] == "Below 231 km/h the tires give out first."
+}
+
+test "downforce beyond three times a kart's weight adds nothing" {
+  tab = open_design(driving(:kart, 50, [left(10, 90)]))
+  tab.click("Cars")
+  enter(tab, "Downforce of Car A", each("3000", "2500"))
+  expect splits(tab)[0].starts_with("Turn 1 | 90° left, r 10 m | 95.6 |")
+}
+
+test "downforce is refused out of range, undone, saved and shared like the other figures" {
+  tab = open_design(duel())
+  tab.click("Cars")
+  enter(tab, "Downforce of Car B", "3001")
+  expect tab.is_visible("Downforce has to be from 0 to 3000 kg.")
+  enter(tab, "Downforce of Car B", "700")
+  tab.click("Undo")
+  expect tab.value("Downforce of Car B") == "0" and headlines(tab)[2] == "12.685 s"
+  tab.click("Redo")
+  tab.reload()
+  tab.click("Share")
+  tab.click("Copy a link")
+  friend = open_tab("/#{(tab.copied() else "").cut('#').1 else ""}", browser: "friend")
+  friend.click("Cars")
+  expect friend.value("Downforce of Car B") == "700" and friend.value("Downforce of Car A") == "0"
+  expect headlines(friend) == headlines(tab) and headlines(tab)[2] != "12.685 s"
 }

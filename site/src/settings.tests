@@ -1,4 +1,4 @@
-import ./car { Kilograms, Kilowatts, TopSpeed }
+import ./car { Downforce, Kilograms, Kilowatts, TopSpeed }
 import ./track { Angle, Banking, Length, Radius }
 import ./units { CentiG, Kmh }
 
@@ -10,6 +10,7 @@ fn fits(setting: Setting, number: Int) -> Bool {
     :angle => Angle.of(number) is not none
     :banking => Banking.of(number) is not none
     :grip | :brakes => CentiG.of(number) is not none
+    :downforce => Downforce.of(number) is not none
     :power => Kilowatts.of(number) is not none
     :mass => Kilograms.of(number) is not none
     :top_speed => TopSpeed.of(number) is not none
