@@ -42,8 +42,8 @@ pub fn Car.catch_up_speed(self) -> Int? {
   (missing / (@grip * @downforce)).isqrt() / 10
 }
 
-// The hardest that the car can brake in a straight line, since brakes work through the tires.
-pub fn Car.stopping(self) -> CentiG { min(@brakes, @grip) }
+// The hardest that the car can brake in a straight line, in g, since brakes work through the tires.
+pub fn Car.stopping(self, speed: Squared) -> F64 { min(F64(@brakes) / 100.0, @grip_at(speed)) }
 
 // No car enters a section faster than it can go.
 pub fn Car.entering(self, entry: Kmh) -> Kmh { min(entry, @top_speed) }

@@ -22,8 +22,9 @@ test "the engine's curve never slows a car or passes its top speed, even by roun
 }
 
 test "brakes that are stronger than the tires are wasted" {
-  expect Car { ..coupe, brakes: 80 }.stopping() == 80
-  expect Car { ..coupe, brakes: 200 }.stopping() == 100
+  expect Car { ..coupe, brakes: 80 }.stopping(0) == 0.8
+  expect Car { ..coupe, brakes: 200 }.stopping(0) == 1.0
+  expect winged.stopping(0) == 1.0 and winged.stopping(squared(200)) == 2.0
 }
 
 test "the tires catch up with the brakes at the speed that's given, or not by the top speed" (

@@ -93,6 +93,15 @@ test "pieces and cars at the ends of their ranges show their own runs" {
   check_page(race(drawn.shapes, drawn.car, drawn.rival, drawn.entry))
 }
 
+test "cars with downforce show their own runs" {
+  set_time_limit(120s)
+
+  seed = u32(each(0..9))
+  wingless = if seed < 6 { helpers.draw_race(seed) } else { helpers.draw_extreme_race(seed) }
+  drawn = wingless.with_wings(seed)
+  check_page(race(drawn.shapes, drawn.car, drawn.rival, drawn.entry))
+}
+
 // This needs a real browser's layout, so it's kept apart from the rest, which are quicker without.
 test "each piece's name and gap are over that piece" {
   set_time_limit(120s)

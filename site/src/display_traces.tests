@@ -4,6 +4,7 @@ import ./display_helpers {
   Racer, gaps_of, kmh_at, milliseconds, nth, number, points, short_name, span,
 }
 import ./grip
+import ./helpers { grip_left }
 import ./layout { Point }
 import ./run { Run }
 import ./units
@@ -64,17 +65,34 @@ fn check_speed(tab: BrowserTab, racer: Racer) {
   expect tab.count(css(".speed .limit{seat}")) == limits
 }
 
+// With no downforce it's level across the section. Otherwise it goes as far as the car does.
+fn check_full_braking(dotted: [Point], run: Run) {
+  (car, ends) = (run.car, [dotted[0], dotted[dotted.size - 1]].map(it => point_at(run, it.x)))
+  if car.downforce == 0 {
+    expect ends == [0, run.steps.size]
+    expect dotted.all(it => it.y == -F64(min(car.brakes, car.grip)) / 100.0)
+    return
+  }
+
+  expect ends == [0, run.end()]
+  for it in dotted {
+    grip = grip_left(:straight(1), car, 1.0, units.to_mps(run.speeds[point_at(run, it.x)]))
+    expect it.y.is_near(-min(F64(car.brakes) / 100.0, grip), 0.00051)
+  }
+}
+
 fn check_pedals(tab: BrowserTab, racer: Racer, is_shown: Bool = false) {
   (run, seat) = (racer.run, ".seat-{racer.seat.name}")
-  hardest = number(tab.attribute(css(".pedals .limit{seat}"), "y1") else "")
-  expect hardest == -F64(min(run.car.brakes, run.car.grip)) / 100.0
+  dotted = line(tab, ".pedals .limit{seat}")
+  check_full_braking(dotted, run)
   if run.end() == 0 { return }
 
   // The line is in pairs: from the start of one step to the end of the same or a later one.
   trace = line(tab, ".pedals .line{seat}")
   expect trace[0].x == 0.0 and point_at(run, trace[trace.size - 1].x) == run.end()
   for i, it in trace {
-    expect it.y.is_near(run.acceleration(point_at(run, it.x) - i % 2), 0.00051) and it.y >= hardest
+    expect it.y.is_near(run.acceleration(point_at(run, it.x) - i % 2), 0.00051)
+    expect it.y >= dotted[dotted.partition_point(dot => dot.x < it.x)].y
   }
 
   if is_shown {

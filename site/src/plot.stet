@@ -47,6 +47,16 @@ pub fn acceleration(run: Run) -> List<Point> {
   line
 }
 
+// The hardest that the car could brake on a straight, at the speed that it has at each point. With
+// no downforce that needs no speed, so it spans the section even if the car doesn't get through.
+pub fn full_braking(run: Run) -> List<Point> {
+  if run.car.downforce == 0 {
+    return [0, run.steps.size].map(i => Point { x: run.positions[i], y: -run.car.stopping(0) })
+  }
+
+  notable_points(run).map(i => Point { x: run.positions[i], y: -run.car.stopping(run.speeds[i]) })
+}
+
 // The seconds by which `b` trails `a`, for two runs that get through the same section.
 pub fn gap(a: Run, b: Run) -> List<Point> {
   notable_points(a).map(i => Point { x: a.positions[i], y: b.seconds_at(i) - a.seconds_at(i) })

@@ -103,23 +103,17 @@ view Limits(seat: Seat) {
 view Acceleration() {
   live lines = workbench.runs.map(run => plot.acceleration(run))
   live shown = plot.acceleration(workbench.shown)
-  live hardest = workbench.runs.map(run => -F64(run.car.stopping()) / 100.0)
+  live hardest = workbench.runs.map(run => plot.full_braking(run))
 
   <Chart
     name="pedals"
     title="Acceleration in g (dotted: full braking)"
-    axis={Axis(heights(@lines) + @hardest, 6.0)}
+    axis={Axis(heights(@lines) + heights(@hardest), 6.0)}
   >
     <polygon class="go" points={plot.text(plot.area(@shown, 1.0))}/>
     <polygon class="stop" points={plot.text(plot.area(@shown, -1.0))}/>
     for i, seat in workbench.seats key seat {
-      <line
-        class="limit seat-{seat.name}"
-        x1="0"
-        x2={workbench.length}
-        y1={@hardest[i]}
-        y2={@hardest[i]}
-      />
+      <polyline class="limit seat-{seat.name}" points={plot.text(@hardest[i])}/>
     }
     <Lines lines={@lines}/>
   </Chart>

@@ -1,7 +1,7 @@
 import test_tabs { BrowserTab, css, wait }
 import ./car { Car }
 import ./design { Design }
-import ./helpers { coupe }
+import ./helpers { coupe, left, winged }
 import ./page_helpers { duel, hot_stop, one_stop, open_design, solo }
 
 with test_tabs
@@ -32,8 +32,16 @@ test "the gap trace ends at the total, above each piece's share" {
   expect tab.texts(css(".gaps span")) == ["−0.613", "−1.039"]
   expect points(tab, ".speed .line.seat-b").has("500,112.755")
   expect tab.attribute(css(".speed .limit.seat-b"), "y1") == "112.755"
-  expect tab.attribute(css(".pedals .limit.seat-a"), "y1") == "-1"
-  expect tab.attribute(css(".pedals .limit.seat-b"), "y1") == "-2"
+  expect points(tab, ".pedals .limit.seat-a") == ["0,-1", "578.54,-1"]
+  expect points(tab, ".pedals .limit.seat-b") == ["0,-2", "578.54,-2"]
+}
+
+test "the line for full braking follows a car's downforce, up to its brakes" {
+  // The corner holds v² = 981 / (1 − 981 / 3086.42), where the grip is 1.466 g.
+  car = Car { ..winged, brakes: 250, top_speed: 300 }
+  tab = open_design(Design { ..solo([:straight(300), left(100, 90)], 300), car_a: car })
+  dotted = points(tab, ".pedals .limit")
+  expect dotted[0] == "0,-2.5" and dotted.has("300,-1.466") and dotted.last() == "457.08,-1.466"
 }
 
 test "a car that's too fast has no trace in the corner" {
