@@ -5,15 +5,21 @@ pub view About() {
     <summary>"How it's worked out"</summary>
     <dl>
       <div>
+        <dt>"Downforce"</dt>
+        <dd>
+          "At speed v, downforce is g · (downforce / mass) · (v / 200 km/h)² for each unit of mass, but counts as 3g at most. It presses straight into the road, and changes neither drag nor top speed. On a straight, the load on the tires is g plus downforce."
+        </dd>
+      </div>
+      <div>
         <dt>"Corners"</dt>
         <dd>
-          "At speed v, radius r and banking θ, the load on the tires is g · cos θ + (v² / r) · sin θ for each unit of mass, but counts as 2g at most. The sideways force is (v² / r) · cos θ − g · sin θ, or zero if that's negative. A corner's limit is the highest speed at which the sideways force is at most grip · load. The car follows the middle of the road, so enter the radius of the racing line if it may cut across."
+          "At speed v, radius r and banking θ, the load on the tires is g · cos θ + (v² / r) · sin θ for each unit of mass, but counts as 2g at most. Downforce is added after that. The sideways force is (v² / r) · cos θ − g · sin θ, or zero if that's negative. A corner's limit is the highest speed at which the sideways force is at most grip · load. The car follows the middle of the road, so enter the radius of the racing line if it may cut across."
         </dd>
       </div>
       <div>
         <dt>"Grip"</dt>
         <dd>
-          "Turning leaves √((grip · load)² − sideways²) for braking or accelerating, but never more than a standing car has on that bank. At the limit, the car can do neither. There's no downforce, and the road has no hills."
+          "Turning leaves √((grip · load)² − sideways²) for braking or accelerating, but never more than a standing car would have on that bank with the downforce of the present speed. At the limit, the car can do neither. Grip can fade as a car slows, so each step of up to a meter uses only the lesser of what's left at its two ends. The road has no hills."
         </dd>
       </div>
       <div>

@@ -1,18 +1,24 @@
 // Banked corners, on the page.
 import test_tabs { css }
+import ./car { Car }
 import ./design { Design }
 import ./helpers { right }
-import ./page_helpers { driving, enter, headlines, open_design, splits }
+import ./page_helpers { driving, enter, headlines, open_design, solo, splits }
+import ./track { Shape }
 import ./units { Kmh }
 
 with test_tabs
 
+// The Formula car as it was before it had wings.
+fn old_formula(entry: Kmh, shapes: [Shape]) -> Design {
+  Design {
+    ..solo(shapes, entry),
+    car_a: Car { grip: 280, brakes: 280, power: 700, mass: 800, top_speed: 335 },
+  }
+}
+
 test "a steep bank doesn't hold a hairpin at any speed" {
-  tab = open_design(driving(:formula, 200, [
-    :straight(100),
-    right(5, 180, banking: 20),
-    :straight(100),
-  ]))
+  tab = open_design(old_formula(200, [:straight(100), right(5, 180, banking: 20), :straight(100)]))
   expect splits(tab)[1].starts_with("Turn 1 | 180° right, r 5 m, bank +20° | 63.4 | 63.4 |")
   expect tab.texts(css(".cards h3")) == ["Brake 65 m before Turn 1"]
   expect headlines(tab)[..2] == ["5.431 s", "Can enter at up to 274 km/h"]
@@ -31,7 +37,7 @@ test "the steepest bank has a limit" {
 
 test "the table gives a corner's limit even if no car could reach it" {
   // The load is capped, so v² = 300 × 9.81 × (1 + 2 × 2.8 / cos 45°).
-  tab = open_design(driving(:formula, 200, [right(300, 20, banking: 45)]))
+  tab = open_design(old_formula(200, [right(300, 20, banking: 45)]))
   expect splits(tab)[0].starts_with("Turn 1 | 20° right, r 300 m, bank +45° | 583.2 |")
 }
 

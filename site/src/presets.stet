@@ -19,7 +19,7 @@ pub table Model.car(self) -> Car {
   :lightweight => Car { grip: 165, brakes: 150, power: 125, mass: 620, top_speed: 225 }
   :hatchback   => Car { grip: 105, brakes: 100, power: 200, mass: 1350, top_speed: 245 }
   :muscle      => Car { grip: 95, brakes: 85, power: 520, mass: 1750, top_speed: 310 }
-  :formula     => Car { grip: 280, brakes: 280, power: 700, mass: 800, top_speed: 335 }
+  :formula     => Car { grip: 160, brakes: 400, power: 700, mass: 800, top_speed: 335, downforce: 900 }
   :kart        => Car { grip: 180, brakes: 110, power: 22, mass: 160, top_speed: 130 }
   :truck       => Car { grip: 75, brakes: 70, power: 800, mass: 5300, top_speed: 160 }
 }

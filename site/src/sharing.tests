@@ -92,4 +92,7 @@ test "a link, a saved design and an earlier design from before downforce open wi
 
   expect headlines(tab)[0] == "9.290 s"
   expect splits(tab)[1].starts_with("Turn 1 | 90° right, r 18 m | 80.0 |")
+  tab.click("Cars")
+  expect tab.value("Model of Car A") == "" and tab.value("Downforce of Car A") == "0"
+  expect tab.value("Grip of Car A") == "2.8"
 }
