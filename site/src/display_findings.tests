@@ -2,7 +2,7 @@
 import test_tabs { BrowserTab, css }
 import ./braking { Zone }
 import ./display_helpers {
-  Racer, is_really_early, limit_text, long_name, meters_between, number, start_on_shorter_section,
+  Racer, first_turn_with_same_entry, is_really_early, limit_text, long_name, meters_between, number, start_on_shorter_section,
 }
 import ./figures
 import ./run { Run }
@@ -25,6 +25,10 @@ pub fn check_findings(tab: BrowserTab, racers: [Racer], shown: Racer) {
       expected.push(
         "{how} {long_name(run, crash.piece)} at {speed} km/h, where its grip holds {limit}."
       )
+      if first_turn_with_same_entry(run) is some(piece) and piece > crash.piece {
+        expected.push("{long_name(run, piece)} sets the fastest entry.")
+      }
+
       expect tab.is_visible("Enter at {run.fastest_entry()} km/h")
       continue
     }

@@ -56,6 +56,16 @@ pub fn is_really_early(run: Run, zone: Zone) -> Bool {
   zone.through.size > 0 and start_on_shorter_section(run, zone) != zone.from
 }
 
+// The first turn after which a section that's cut off has the same fastest entry.
+pub fn first_turn_with_same_entry(run: Run) -> Size? {
+  for piece, shape in run.shapes {
+    entry = Run(run.shapes[..=piece], run.car, 0).fastest_entry()
+    if shape is :corner(_) and entry == run.fastest_entry() { return piece }
+  }
+
+  none
+}
+
 // The squared speed changes evenly along a step.
 pub fn kmh_at(run: Run, meters: F64) -> F64 {
   at = run.positions[1..run.end()].count(it => it <= meters)

@@ -44,10 +44,14 @@ view TooFast(seat: Seat, crash: Crash) {
   live run = workbench.run_of(seat)
   live entry = @run.fastest_entry()
   live run_up = @run.missing_run_up()
+  live limiting_turn = @run.limiting_turn()
 
   <article class="too-fast" role="alert">
     <h3><Icon name={icons.triangle_alert}/>"{seat.label} enters too fast to recover"</h3>
     <p>{explain_crash(@run, crash)}</p>
+    if @limiting_turn is some(piece) and piece > crash.piece {
+      <p class="why">"{name_of(piece)} sets the fastest entry."</p>
+    }
     <div class="row">
       <button
         class="small"

@@ -2,7 +2,8 @@ import test_tabs { BrowserTab, css }
 import ./car { Car }
 import ./design { Design }
 import ./helpers { left, right }
-import ./page_helpers { driving, duel, hot_duel, hot_stop, one_stop, open_design, solo }
+import ./page_helpers { driving, duel, headlines, hot_duel, hot_stop, one_stop, open_design, solo }
+import ./presets { Example }
 import ./track { Shape }
 
 with test_tabs
@@ -96,6 +97,25 @@ test "an entry that's too fast is reported, and either remedy works" {
   tab.click("Undo")
   tab.click("Enter at 365 km/h")
   expect tab.is_visible("Entered at 365 km/h") and tab.count(css(".too-fast")) == 0
+}
+
+test "a report names a later turn if that's the one that sets the fastest entry" {
+  hot = Example.too_hot.design()
+  tab = open_design(hot)
+  expect findings(tab)[1].contains("it reaches Turn 1 at 142.9 km/h")
+  expect findings(tab)[2] == "Turn 2 sets the fastest entry."
+  expect headlines(tab)[1] == "Can enter at up to 212 km/h"
+
+  cut_off = open_design(Design { ..hot, pieces: hot.pieces[..2], is_comparing: false })
+  expect headlines(cut_off)[1] == "Can enter at up to 216 km/h" and findings(cut_off).size == 2
+}
+
+test "a later turn isn't named if it takes less than a whole km/h off the fastest entry" {
+  // The first turn alone allows 178.3 km/h. With the second it's 178.1, or 177.98 at 47 m.
+  first = [Shape.straight(100), left(50, 5)]
+  expect findings(open_design(solo(first + [right(48, 90)], 200))).size == 2
+  expect findings(open_design(solo(first + [right(47, 90)], 200)))[2]
+    == "Turn 2 sets the fastest entry."
 }
 
 test "a car that isn't being shown is still reported" {

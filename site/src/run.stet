@@ -203,6 +203,14 @@ pub fn Run.fastest_entry(self) -> Kmh {
   @car.entering(@ceilings[0].isqrt() / 10)
 }
 
+// The first turn after which the section could be cut off with the same fastest entry. That's the
+// one that the car fails at if it enters a km/h faster. It's none if the top speed sets the entry.
+pub fn Run.limiting_turn(self) -> Size? {
+  if @fastest_entry() == @car.top_speed { return none }
+  speeds = driver.skid(@steps, @ceilings, squared(@fastest_entry() + 1))
+  @steps[speeds.size - 1].piece
+}
+
 // The fewest meters of straight that would have to come first, for the car to get through.
 pub fn Run.missing_run_up(self) -> Int {
   a_meter = Step(0, 1000, none, @car)

@@ -1,3 +1,4 @@
+import ./display_helpers { first_turn_with_same_entry }
 import ./helpers { coupe, downforce_of, grip_left, left, right, small_section }
 
 fn total(run: Run) -> Int { run.times()?.total else panic("it should have finished") }
@@ -44,6 +45,14 @@ test "the missing run-up is just enough" (drawn: [Shape], any_car: Car, entry: K
   expect Run([Shape.straight(meters)] + shapes, car, entry).crash() is none
   shorter = track.Length.of(meters - 1) else return
   expect Run([Shape.straight(shorter)] + shapes, car, entry).crash() is not none
+}
+
+test "the limiting turn is the first after which the section could be cut off" (seed: u32) {
+  drawn = each(helpers.draw_race(seed), helpers.draw_extreme_race(seed))
+  race = each(drawn, drawn.with_wings(seed))
+  run = Run(race.shapes, race.car, 500)
+  expect run.limiting_turn()
+    == if run.crash() is none { none } else { first_turn_with_same_entry(run) }
 }
 
 // This checks the units and the rounding against the textbook's formulas, in meters and seconds.
