@@ -16,7 +16,7 @@ import ./units { Kmh }
 
 with test_tabs
 
-fn check_page(opened: Design) {
+fn check_page(opened: Design, is_crowded: Bool = false) {
   tab = open_design(opened)
   racers = racers_in(opened)
   for shown in racers {
@@ -25,7 +25,7 @@ fn check_page(opened: Design) {
     check_times(tab, racers)
     check_headlines(tab, racers, opened.entry)
     check_findings(tab, racers, shown)
-    check_tags(tab, shown.run)
+    check_tags(tab, shown.run, is_crowded)
     check_road(tab, racers, shown)
     check_traces(tab, racers, shown)
   }
@@ -73,7 +73,7 @@ test "a long section of twenty pieces shows its own runs" {
   set_time_limit(120s)
 
   lap = [Shape.straight(331), left(300, 9), right(25, 80), :straight(7), left(60, 45, banking: 45)]
-  check_page(race(List.filled_by(20, i => lap[i % 5]), coupe, duel().car_b, 0))
+  check_page(race(List.filled_by(20, i => lap[i % 5]), coupe, duel().car_b, 0), is_crowded: true)
 }
 
 // A page takes a second to check, so these have a few seeds in place of hundreds of generated ones.

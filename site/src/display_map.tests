@@ -10,7 +10,8 @@ import ./layout { Layout, Point }
 import ./run { Run }
 import ./units
 
-pub fn check_tags(tab: BrowserTab, run: Run) {
+// A crowded map may leave out its plain labels. labels.tests checks that they had no room.
+pub fn check_tags(tab: BrowserTab, run: Run, is_crowded: Bool) {
   var expected = List<Text>()
   if run.crash() is some(crash) {
     expected.push("Too fast: {figures.kmh_over(crash.speed, crash.limit)} km/h")
@@ -41,7 +42,13 @@ pub fn check_tags(tab: BrowserTab, run: Run) {
     expected.push("Out: {figures.kmh(run.speeds[run.end()])} km/h")
   }
 
-  expect tab.texts(css(".tag text")).chunks(2).map(lines => lines.join(": ")) == expected
+  found = tab.texts(css(".tag text")).chunks(2).map(lines => lines.join(": "))
+  if is_crowded {
+    kept = expected.filter(it => found.has(it) or it.starts_with("Too fast") or it.starts_with("Brake early"))
+    expect found.sorted() == kept.sorted() and found.size >= 12
+  } else {
+    expect found == expected
+  }
 }
 
 // Where a distance falls on the map is left to `Layout`, which has its own tests.

@@ -79,6 +79,12 @@ fn labels_under_buttons(tab: BrowserTab) -> Int {
   labels.count(label => buttons.any(button => button.overlaps(label)))
 }
 
+// These boxes take in a label's words too, in case they're wider than its frame.
+fn covered_labels(tab: BrowserTab) -> Int {
+  boxes = tab.bounding_boxes(css(".tag"))
+  boxes.count(box => boxes.count(other => other.overlaps(box)) > 1)
+}
+
 test "the zoom buttons don't cover the label of a turn that's beside them" {
   shapes = [Shape.straight(400), right(60, 30), left(25, 90), :straight(100), right(40, 60)]
   opened = Design { ..driving(:gt, 200, shapes), car_b: Model.lightweight.car() }
@@ -91,7 +97,7 @@ test "the zoom buttons don't cover the label of a turn that's beside them" {
 }
 
 // The buttons keep their size as the map shrinks. These windows draw each of its frames smallest.
-test "no label is under a zoom button, however crowded or small the map is" {
+test "no label covers another or is under a zoom button, however crowded or small the map is" {
   set_time_limit(120s)
 
   seed = each(0..6)
@@ -103,6 +109,45 @@ test "no label is under a zoom button, however crowded or small the map is" {
   tab = open_design(solo(shapes[..min(shapes.size, 20)], 0))
   for width in [320, 521, 900, 1061, 1240, 1381] {
     tab.resize(width, 1000)
-    expect labels_under_buttons(tab) == 0
+    expect labels_under_buttons(tab) == 0 and covered_labels(tab) == 0
   }
+}
+
+fn circuit() -> Design {
+  driving(:gt, 200, [
+    :straight(600), right(25, 90), :straight(40), left(30, 80), :straight(350),
+    right(220, 70, banking: 4), :straight(200), left(60, 45), right(45, 90), :straight(150),
+    right(18, 150), :straight(500), left(150, 30), right(140, 40), left(90, 50), :straight(120),
+    right(70, 110, banking: 8), :straight(300), left(20, 70), right(22, 75),
+  ])
+}
+
+test "a map of a dozen turns leaves out the labels that have no room, but never the picked turn's" {
+  set_time_limit(120s)
+
+  tab = open_design(circuit())
+  tab.resize(each(1440, 360), 900)
+  expect headlines(tab)[0] == "77.309 s"
+  expect labels_under_buttons(tab) == 0 and covered_labels(tab) == 0
+  for turn in 1..=12 {
+    tab.click("Edit Turn {turn}")
+    expect tags(tab).any(it => it.starts_with("Turn {turn}: "))
+    expect labels_under_buttons(tab) == 0 and covered_labels(tab) == 0
+  }
+}
+
+test "a crowded map on a phone keeps both Too fast and the picked turn" {
+  tab = open_design(Design { ..circuit(), pieces: circuit().pieces[1..] })
+  tab.resize(360, 900)
+  tab.click("Edit Turn 2")
+  expect tags(tab).size < 14 and covered_labels(tab) == 0
+  expect tags(tab).has("Too fast: 200.0 km/h") and tags(tab).has("Turn 2: limit 73.0")
+}
+
+test "a simple map keeps all of its labels" {
+  tab = open_design(driving(:formula, 250, [:straight(400), right(18, 90), :straight(100)]))
+  tab.resize(1440, 900)
+  expect tags(tab)
+    == ["Brake: 112 m to T1", "Turn 1: 63.8 km/h", "In: 250.0 km/h", "Out: 214.7 km/h"]
+  expect covered_labels(tab) == 0
 }

@@ -7,7 +7,7 @@ import ./reading
 import ./run { Run }
 import ./track { Shape }
 
-pub fn all(run: Run, zones: [Zone], shapes: [Shape], names: [Name]) -> List<Note> {
+pub fn all(run: Run, zones: [Zone], shapes: [Shape], names: [Name], picked: Size?) -> List<Note> {
   var notes = List<Note>()
   if run.crash() is some(crash) {
     detail = "{figures.kmh_over(crash.speed, crash.limit)} km/h"
@@ -23,7 +23,8 @@ pub fn all(run: Run, zones: [Zone], shapes: [Shape], names: [Name]) -> List<Note
   for zone in zones { notes.push(braking_point(run, zone, names[zone.target])) }
   for piece, shape in shapes {
     :corner(corner) = shape else continue
-    notes.push(turn(run, piece, names[piece], if corner.side is :left { 1.0 } else { -1.0 }))
+    note = turn(run, piece, names[piece], if corner.side is :left { 1.0 } else { -1.0 })
+    notes.push(Note { ..note, is_picked: picked == piece })
   }
 
   notes.push(gate("In", run, 0))
