@@ -104,6 +104,12 @@ fn zone_from(run: Run, from: Size) -> Zone {
     to += 1
   }
 
+  proof step.allows_any_part(
+    run.steps[to - 1],
+    run.ceilings[to - 1],
+    run.ceilings[to],
+    run.ceilings[to] + 1,
+  )
   proof step.brakes_just_where_there_is_room(run.steps[to - 1], run.ceilings[to])
   proof step.brakes_just_where_there_is_room(run.steps[to], run.ceilings[to])
   target = run.steps[to].piece
@@ -133,6 +139,14 @@ pub proof fn later_is_too_late(run: Run, zone: Zone, speeds: [Squared]) {
   require every at in zone.from + 1..zone.to { run.steps[at].allows(speeds[at], speeds[at + 1]) }
 
   claim speeds[zone.to] > run.ceilings[zone.to]
+
+  prove every at in zone.from + 1..zone.to {
+    speeds[at] <= run.ceilings[at] or speeds[at + 1] > run.ceilings[at + 1]
+  } by {
+    if speeds[at + 1] <= run.ceilings[at + 1] {
+      step.starts_within(run.steps[at], speeds[at], speeds[at + 1], run.ceilings[at + 1])
+    }
+  }
 
   prove every at in zone.from + 1..=zone.to { speeds[at] > run.ceilings[at] }
 }
@@ -178,6 +192,15 @@ proof fn same_under_the_ceiling(zone: Zone, run: Run, other: Attempt, at: Size) 
     if other.speeds[at - 1] > run.speeds[at - 1] {
       prove run.steps[at - 1].allows(other.speeds[at - 1], other.speeds[at])
       prove run.ceilings[at] <= run.ceilings[at - 1]
+      if other.speeds[at] <= run.ceilings[at] {
+        step.starts_within(
+          run.steps[at - 1],
+          other.speeds[at - 1],
+          other.speeds[at],
+          run.ceilings[at],
+        )
+      }
+
       prove other.speeds[at] > run.ceilings[at]
       prove run.speeds[at] == run.ceilings[at]
     } else {

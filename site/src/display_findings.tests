@@ -2,7 +2,8 @@
 import test_tabs { BrowserTab, css }
 import ./braking { Zone }
 import ./display_helpers {
-  Racer, first_turn_with_same_entry, is_really_early, limit_text, long_name, meters_between, number, start_on_shorter_section,
+  Racer, first_turn_with_same_entry, is_really_early, limit_text, long_name, meters_between, number,
+  start_on_shorter_section,
 }
 import ./figures
 import ./run { Run }

@@ -6,7 +6,6 @@ import ./figures
 import ./grip
 import ./layout { Point }
 import ./run { Run }
-import ./track { Shape }
 
 // A car, and what the page should show for it.
 pub data Racer { seat: Seat, label: Text, run: Run }

@@ -44,7 +44,9 @@ pub fn check_tags(tab: BrowserTab, run: Run, is_crowded: Bool) {
 
   found = tab.texts(css(".tag text")).chunks(2).map(lines => lines.join(": "))
   if is_crowded {
-    kept = expected.filter(it => found.has(it) or it.starts_with("Too fast") or it.starts_with("Brake early"))
+    kept = expected.filter(
+      it => found.has(it) or it.starts_with("Too fast") or it.starts_with("Brake early")
+    )
     expect found.sorted() == kept.sorted() and found.size >= 12
   } else {
     expect found == expected

@@ -33,18 +33,23 @@ pub fn find_ceilings(steps: [Step]) -> List<Squared> {
 pub proof fn no_recovery_above(steps: [Step], ceilings: [Squared], speeds: [Squared], at: Size) {
   require are_ceilings(steps, ceilings), at < min(speeds.size, ceilings.size)
   require speeds[at] > ceilings[at]
+  decreases steps.size - at
   claim not is_drivable(steps, speeds)
 
   // Such a car would stay above the ceiling to the end, where the ceiling is the fastest speed.
-  if is_drivable(steps, speeds) {
-    prove every i in at..=steps.size { speeds[i] > ceilings[i] }
+  if is_drivable(steps, speeds) and at < steps.size {
+    if speeds[at + 1] <= ceilings[at + 1] {
+      step.starts_within(steps[at], speeds[at], speeds[at + 1], ceilings[at + 1])
+    } else {
+      no_recovery_above(steps, ceilings, speeds, at + 1)
+    }
   }
 }
 
 // The speed at the end of a step with the throttle open.
 fn flat_out(step: Step, car: Car, speed: Squared) -> Squared {
   require speed <= step.cap(), speed <= squared(car.top_speed)
-  claim step.allows(speed, result)
+  claim every other in speed..=result { step.allows(speed, other) }
   claim if car.at_full_power(speed, step.meters()) > 0 { result > 0 }
 
   // Nothing that the engine can reach and the step allows is faster.
@@ -145,7 +150,12 @@ pub proof fn none_slower(steps: [Step], skidding: [Squared], speeds: [Squared], 
 
   // A faster car may have more grip, but to get below the skid it would have to brake through the
   // skid's own speeds, with no more grip than the skid has there.
-  if at > 0 { none_slower(steps, skidding, speeds, at - 1) }
+  if at > 0 {
+    none_slower(steps, skidding, speeds, at - 1)
+    if speeds[at] < skidding[at] {
+      step.allows_any_part(steps[at - 1], speeds[at - 1], speeds[at], skidding[at - 1])
+    }
+  }
 }
 
 // Brakes as hard as possible from an entry that's too fast, up to the step that can't hold the car.
@@ -160,9 +170,65 @@ pub fn skid(steps: [Step], ceilings: [Squared], entry: Squared) -> List<Squared>
   while speeds[at] <= steps[at].cap() {
     invariant speeds[at] > ceilings[at]
 
-    speeds.push(steps[at].hardest_braking(speeds[at]))
+    next = steps[at].hardest_braking(speeds[at])
+    proof if next <= ceilings[at + 1] {
+      step.starts_within(steps[at], speeds[at], next, ceilings[at + 1])
+    }
+
+    speeds.push(next)
     at += 1
   }
 
   speeds
+}
+
+// A road that's cut off can be driven from a skid's entry just if the skid gets to its end.
+pub proof fn skid_decides(steps: [Step], skidding: [Squared], end: Size, ceilings: [Squared]) {
+  require is_skid(steps, skidding), end <= steps.size, are_ceilings(steps[..end], ceilings)
+  claim (skidding[0] <= ceilings[0]) == (end < skidding.size)
+
+  if end < skidding.size and skidding[0] > ceilings[0] {
+    no_recovery_above(steps[..end], ceilings, skidding[..=end], 0)
+  } else if end >= skidding.size and skidding[0] <= ceilings[0] {
+    skid_stays_under(steps, skidding, end, ceilings, skidding.size - 1)
+  }
+}
+
+proof fn skid_stays_under(
+  steps: [Step],
+  skidding: [Squared],
+  end: Size,
+  ceilings: [Squared],
+  at: Size,
+) {
+  require is_skid(steps, skidding), at < skidding.size <= end <= steps.size
+  require are_ceilings(steps[..end], ceilings), skidding[0] <= ceilings[0]
+  claim skidding[at] <= ceilings[at]
+
+  if at > 0 {
+    skid_stays_under(steps, skidding, end, ceilings, at - 1)
+    prove ceilings[at - 1] == steps[at - 1].highest_within(ceilings[at], steps[at - 1].brakes)
+    if ceilings[at] < skidding[at - 1] {
+      prove steps[at - 1].allows(skidding[at - 1], ceilings[at])
+    }
+  }
+}
+
+// Cutting a road off never lowers a ceiling.
+pub proof fn cut_off_is_higher(
+  steps: [Step],
+  whole: [Squared],
+  end: Size,
+  cut: [Squared],
+  at: Size,
+) {
+  require at <= end <= steps.size, are_ceilings(steps, whole), are_ceilings(steps[..end], cut)
+  decreases end - at
+  claim cut[at] >= whole[at]
+
+  if at < end {
+    cut_off_is_higher(steps, whole, end, cut, at + 1)
+    prove cut[at] == steps[at].highest_within(cut[at + 1], steps[at].brakes)
+    step.starts_within(steps[at], whole[at], min(whole[at], whole[at + 1]), cut[at + 1])
+  }
 }

@@ -32,11 +32,17 @@ pub type Bend {
 pub fn Bend.new(corner: Corner, car: Car) -> Bend {
   (slope, width) = (grip.slope(corner.banking), grip.width(corner.banking))
   limit = grip.limit(corner, car)
+  proof physics.standing_has_plenty(corner, car)
   standing = left_on_bank(corner, car, slope, width, 0, 0)
   Bend { corner, car, limit, slope, width, standing }
 }
 
 pub fn spare_on_straight(car: Car, speed: Squared) -> Spare {
+  spec parts = grip.parts(car)
+  claim result * parts <= million * (parts + grip.downforce(car, speed)) < (result + 1) * parts
+  claim if car.downforce == 0 { result == million }
+  claim never panics
+
   million + car.downforce_at(speed) / (car.parts() / million)
 }
 
@@ -59,7 +65,9 @@ pub fn Bend.spare(self, speed: Squared) -> Spare {
 
   // Where the load is just the car's weight, the sums are far smaller and quicker.
   if @is_plain() { return (million * million - used * used).isqrt() }
-  @usable(speed)
+  share = @usable(speed)
+  proof usable_is_between(self, speed, share)
+  share
 }
 
 fn Bend.is_plain(self) -> Bool { @slope == 0 and @car.downforce == 0 }
@@ -68,13 +76,61 @@ fn Bend.usable(self, speed: Squared) -> Int {
   proved require speed <= @limit
   claim is_root(result, unit(@corner, @car), physics.usable_squared(@corner, @car, speed))
 
+  claim never panics
+
+  proof physics.holds_within_grip(@corner, @car, speed)
+  proof physics.standing_grows(@corner, @car, speed, speed)
   moving = left_on_bank(@corner, @car, @slope, @width, speed, speed)
-  if @car.downforce == 0 { return min(moving, @standing) }
-  min(moving, left_on_bank(@corner, @car, @slope, @width, 0, speed))
+  standing = if @car.downforce == 0 {
+    @standing
+  } else {
+    left_on_bank(@corner, @car, @slope, @width, 0, speed)
+  }
+
+  proof {
+    if @car.downforce == 0 { physics.no_wings(@corner, @car, speed) }
+    lesser_root(
+      moving,
+      standing,
+      unit(@corner, @car),
+      physics.left_squared(@corner, @car, speed, speed),
+      physics.left_squared(@corner, @car, 0, speed),
+    )
+    unfold physics.usable_squared(@corner, @car, speed)
+  }
+
+  min(moving, standing)
+}
+
+proof fn usable_is_between(bend: Bend, speed: Squared, share: Int) {
+  spec (corner, car) = (bend.corner, bend.car)
+  spec square = physics.usable_squared(corner, car, speed)
+
+  require speed * million <= (million - 1) * bend.limit, is_root(share, unit(corner, car), square)
+
+  claim 350 <= share <= if car.downforce == 0 { million } else { 4 * million }
+
+  spec (full, straight) =
+    (physics.full_grip(corner, car), physics.straight_grip(corner, car, speed))
+  prove grip.holds(corner.radius, corner.banking, car, bend.limit)
+  physics.some_is_left(corner, car, speed, bend.limit)
+  physics.straight_has_most(corner, car, speed)
+  root_is_at_least(share, unit(corner, car), square, full)
+  root_is_at_most(
+    share,
+    unit(corner, car),
+    square,
+    straight,
+    if car.downforce == 0 { million } else { 4 * million },
+  )
 }
 
 // A millionth of a standing car's grip on a straight, rounded up to a whole unit of force.
 spec fn unit(corner: Corner, car: Car) -> Int {
+  opaque
+
+  claim result > 0 and 999_999 * result <= physics.full_grip(corner, car) <= million * result
+
   (car.grip * grip.weight(corner.radius, corner.banking)).ceil_div(million) * grip.parts(car)
 }
 
@@ -106,12 +162,42 @@ fn left_on_bank(
   sliding = max(outward * 10_000 - down * slope, 0)
   full = down * width * car.grip
   wings = i128(full) * car.downforce_at(air)
-  whole = square_down(
-    pressing * car.grip + Int(wings / car.parts()),
-    Int(wings % car.parts()),
-    car.parts(),
+  proof mul_monotonic(car.downforce_at(air), 3 * car.parts(), full)
+  proof mul_monotonic(pressing, 2 * down * width, car.grip)
+  prove wings / car.parts() <= 3 * full
+  (whole, rest) = (pressing * car.grip + Int(wings / car.parts()), Int(wings % car.parts()))
+  prove whole * car.parts() + rest == physics.whole_grip(corner, car, speed, air)
+  prove sliding * 100 * car.parts() == physics.used_grip(corner, car, speed)
+  prove sliding * 100 <= whole
+  prove whole <= 5 * full
+  share = root(whole, rest, car.parts(), sliding * 100, full.ceil_div(million))
+  proof same_root(
+    share,
+    full.ceil_div(million) * car.parts(),
+    whole * car.parts() + rest,
+    sliding * 100 * car.parts(),
+    corner,
+    car,
+    speed,
+    air,
   )
-  root(whole - i128(sliding * 100) * (sliding * 100), full.ceil_div(million))
+  share
+}
+
+proof fn same_root(
+  share: Int,
+  size: Int,
+  whole: Int,
+  used: Int,
+  corner: Corner,
+  car: Car,
+  speed: Int,
+  air: Int,
+) {
+  require is_root(share, size, whole * whole - used * used), size == unit(corner, car)
+  require whole == physics.whole_grip(corner, car, speed, air),
+    used == physics.used_grip(corner, car, speed)
+  claim is_root(share, unit(corner, car), physics.left_squared(corner, car, speed, air))
 }
 
 // The square of `whole` and `rest` parts, rounded down. Squaring it in parts would overflow.
@@ -121,15 +207,90 @@ fn square_down(whole: Size, rest: Size, parts: Parts) -> i128 {
 
   spec exact = whole * parts + rest
   claim result * (parts * parts) <= exact * exact < (result + 1) * (parts * parts)
+  claim whole * whole <= result <= (whole + 1) * (whole + 1)
 
-  i128(whole) * whole + (2 * i128(whole) * rest + i128(rest) * rest / parts) / parts
+  crossed = 2 * i128(whole) * rest + i128(rest) * rest / parts
+  extra = crossed / parts
+  proof mul_monotonic(extra * parts, crossed, parts)
+  proof mul_monotonic(crossed + 1, (extra + 1) * parts, parts)
+  proof mul_monotonic(rest, parts, 2 * whole + 1)
+  prove rest * rest / parts <= rest
+  i128(whole) * whole + extra
 }
 
-fn root(square: i128, unit: Size) -> Int {
-  require unit > 0, square >= 0
-  claim is_root(result, unit, square)
+// The root of (whole + rest / parts)² − used², in units.
+fn root(whole: Size, rest: Size, parts: Parts, used: Size, unit: Size) -> Int {
+  require rest < parts, used <= whole <= 5 * million * unit, unit > 0
+  claim never panics
 
-  Int(square / (i128(unit) * unit)).isqrt()
+  spec exact = whole * parts + rest
+  claim is_root(result, unit * parts, exact * exact - (used * parts) * (used * parts))
+
+  down = square_down(whole, rest, parts)
+  proof physics.squares_keep_order(used, whole)
+  proof physics.squares_keep_order(whole + 1, 6 * million * unit)
+  square = down - i128(used) * used
+  share = Int(square / (i128(unit) * unit)).isqrt()
+  proof root_in_parts(share, unit, square, parts, exact * exact - (used * parts) * (used * parts))
+  share
+}
+
+proof fn root_in_parts(share: Int, unit: Int, square: Int, parts: Int, exact: Int) {
+  require unit > 0, square >= 0, share >= 0
+  require share * share <= square / (unit * unit) < (share + 1) * (share + 1)
+  require square * (parts * parts) <= exact < (square + 1) * (parts * parts)
+  claim is_root(share, unit * parts, exact)
+
+  mul_monotonic(share * share, square / (unit * unit), unit * unit)
+  mul_monotonic(square / (unit * unit) + 1, (share + 1) * (share + 1), unit * unit)
+  mul_monotonic(share * share * (unit * unit), square, parts * parts)
+  mul_monotonic(square + 1, (share + 1) * (share + 1) * (unit * unit), parts * parts)
+}
+
+proof fn root_is_at_least(share: Int, unit: Int, square: Int, full: Int) {
+  require is_root(share, unit, square),
+    0 < 999_999 * unit <= full,
+    square * 8_000_000 >= full * full
+  claim share >= 350
+
+  physics.squares_keep_order(999_999 * unit, full)
+  if share < 350 {
+    mul_monotonic((share + 1) * (share + 1), 350 * 350, unit * unit)
+  }
+}
+
+proof fn root_is_at_most(share: Int, unit: Int, square: Int, root: Int, most: Int) {
+  require is_root(share, unit, square), unit > 0, square <= root * root, 0 <= root <= most * unit
+  claim share <= most
+
+  if share > most {
+    mul_monotonic(most + 1, share, unit)
+    physics.squares_keep_order(root + 1, share * unit)
+  }
+}
+
+proof fn lesser_root(share: Int, other: Int, unit: Int, square: Int, other_square: Int) {
+  require unit > 0, is_root(share, unit, square), is_root(other, unit, other_square)
+  claim is_root(min(share, other), unit, min(square, other_square))
+
+  if square <= other_square {
+    roots_keep_order(share, other, unit, square, other_square)
+  } else {
+    roots_keep_order(other, share, unit, other_square, square)
+  }
+}
+
+proof fn root_is_on_the_edge(share: Int, unit: Int, square: Int, full: Int) {
+  require is_root(share, unit, square), share <= 4 * million
+  require 0 < 999_999 * unit <= full <= million * unit
+  claim Share { part: share, whole: million }.fits(full, square)
+  claim not Share { part: share + 6, whole: million }.fits(full, square)
+
+  mul_monotonic(full, million * unit, share)
+  mul_monotonic(999_999 * unit, full, share + 6)
+  mul_monotonic(share, 4 * million, unit)
+  physics.squares_keep_order(share * full, share * million * unit)
+  physics.squares_keep_order((share + 1) * million * unit, (share + 6) * full)
 }
 
 proof fn roots_keep_order(share: Int, other: Int, unit: Int, square: Int, larger: Int) {
@@ -151,6 +312,62 @@ pub proof fn spare_is_on_the_edge(bend: Bend, speed: Squared) {
   claim physics.leaves(bend.corner, bend.car, speed, along)
   claim not physics.leaves(bend.corner, bend.car, speed, more)
     or not physics.leaves(bend.corner, bend.car, speed + margin(bend.limit), more)
+
+  spec (corner, car) = (bend.corner, bend.car)
+  spec (full, square) = (physics.full_grip(corner, car), physics.usable_squared(corner, car, speed))
+  prove grip.holds(corner.radius, corner.banking, car, speed)
+  if turning(speed, bend.limit) == million {
+    // Without room under the limit, there's no spare share, and the corner doesn't hold any faster.
+    physics.never_dips(corner, car, speed, speed, speed)
+    prove along.fits(full, square)
+    prove speed + margin(bend.limit) > bend.limit
+  } else if bend.is_plain() {
+    flat_is_on_the_edge(bend, speed)
+  } else {
+    prove along.part == bend.usable(speed)
+    root_is_on_the_edge(along.part, unit(corner, car), square, full)
+  }
+}
+
+proof fn flat_is_on_the_edge(bend: Bend, speed: Squared) {
+  require bend.is_plain(), turning(speed, bend.limit) < million
+
+  spec (corner, car) = (bend.corner, bend.car)
+  spec (used, spare) = (turning(speed, bend.limit), bend.spare(speed))
+  spec (full, faster) = (physics.full_grip(corner, car), speed + margin(bend.limit))
+  claim Share { part: spare, whole: million }.fits(full, physics.usable_squared(corner, car, speed))
+  claim not Share { part: spare + 6, whole: million }.fits(
+    full,
+    physics.usable_squared(corner, car, faster),
+  )
+
+  // Each Squared of speed makes the same sideways force, and the limit is where that's `full`.
+  spec per_unit = 100_000_000 * grip.parts(car)
+  flat_forces(bend, speed)
+  flat_forces(bend, faster)
+  flat_forces(bend, bend.limit)
+  flat_forces(bend, bend.limit + 1)
+  prove speed * million <= used * bend.limit and used * (bend.limit + 1) <= faster * million
+  mul_monotonic(speed * million, used * bend.limit, per_unit)
+  mul_monotonic(used * (bend.limit + 1), faster * million, per_unit)
+  mul_monotonic(bend.limit * per_unit, full, used)
+  mul_monotonic(full, (bend.limit + 1) * per_unit, used)
+  scales_up(spare, used, full, speed * per_unit, faster * per_unit)
+}
+
+proof fn flat_forces(bend: Bend, speed: Int) {
+  require bend.is_plain(), speed >= 0
+
+  spec (corner, car) = (bend.corner, bend.car)
+  spec (full, used) = (physics.full_grip(corner, car), speed * (100_000_000 * grip.parts(car)))
+  claim physics.usable_squared(corner, car, speed) == full * full - used * used
+  claim grip.holds(corner.radius, corner.banking, car, speed) == (used <= full)
+
+  prove physics.whole_grip(corner, car, speed, speed) == full
+  prove physics.whole_grip(corner, car, 0, speed) == full
+  prove physics.used_grip(corner, car, speed) == used and physics.used_grip(corner, car, 0) == 0
+  physics.holds_within_grip(corner, car, speed)
+  unfold physics.usable_squared(corner, car, speed)
 }
 
 // The circle in millionths is the circle in forces, for any sideways force from `low` to `high`
@@ -168,10 +385,52 @@ proof fn scales_up(spare: Int, used: Int, full: Int, low: Int, high: Int) {
 pub proof fn spare_never_dips(bend: Bend, slower: Squared, middle: Squared, faster: Squared) {
   require slower <= middle <= faster
   claim bend.spare(middle) >= min(bend.spare(slower), bend.spare(faster))
+
+  spec (corner, car) = (bend.corner, bend.car)
+  if bend.is_plain() {
+    prove turning(middle, bend.limit) <= turning(faster, bend.limit)
+    physics.squares_keep_order(turning(middle, bend.limit), turning(faster, bend.limit))
+    prove bend.spare(faster) <= bend.spare(middle)
+  } else if turning(faster, bend.limit) < million {
+    prove turning(slower, bend.limit) < million and turning(middle, bend.limit) < million
+    prove faster <= bend.limit
+    physics.never_dips(corner, car, slower, middle, faster)
+    spec least = if physics.usable_squared(corner, car, slower)
+        <= physics.usable_squared(corner, car, faster) {
+      slower
+    } else {
+      faster
+    }
+
+    roots_keep_order(
+      bend.usable(least),
+      bend.usable(middle),
+      unit(corner, car),
+      physics.usable_squared(corner, car, least),
+      physics.usable_squared(corner, car, middle),
+    )
+  }
 }
 
 // Without downforce, a faster car never has more grip.
 pub proof fn less_spare_when_faster(bend: Bend, slower: Squared, faster: Squared) {
   require slower <= faster, bend.car.downforce == 0
   claim bend.spare(faster) <= bend.spare(slower)
+
+  // It has no more than it has standing, and in between it never dips.
+  spec (corner, car) = (bend.corner, bend.car)
+  spare_never_dips(bend, 0, slower, faster)
+  if not bend.is_plain() and turning(faster, bend.limit) < million {
+    prove faster <= bend.limit
+    physics.no_wings(corner, car, faster)
+    unfold physics.usable_squared(corner, car, 0)
+    unfold physics.usable_squared(corner, car, faster)
+    roots_keep_order(
+      bend.usable(faster),
+      bend.usable(0),
+      unit(corner, car),
+      physics.usable_squared(corner, car, faster),
+      physics.usable_squared(corner, car, 0),
+    )
+  }
 }

@@ -46,6 +46,8 @@ pub spec fn whole_load(radius: Int, banking: Banking, car: Car, speed: Int, air:
 }
 
 pub spec fn holds(radius: Int, banking: Banking, car: Car, speed: Int) -> Bool {
+  opaque
+
   100 * sideways(radius, banking, speed) * parts(car)
     <= car.grip * whole_load(radius, banking, car, speed, speed)
 }
@@ -54,7 +56,7 @@ pub spec fn holds(radius: Int, banking: Banking, car: Car, speed: Int) -> Bool {
 // `wings` to the support.
 data Bound { demand: Int, support: Int, wings: Int }
   where -500_000_000 <= demand <= 500_000_000
-    and 0 < support <= 100_000_000_000_000
+    and 1_000_000_000 <= support <= 100_000_000_000_000
     and 0 < wings <= 10_000_000_000_000
 
 // Under the cap on the load, it's v² · (1 − μ · tan θ) ≤ r · g · (μ + tan θ). On a steep bank the
@@ -77,6 +79,8 @@ fn at_cap(banking: Banking, grip: CentiG) -> Bound {
 }
 
 spec fn Bound.holds(self, radius: Int, car: Car, speed: Int) -> Bool {
+  opaque
+
   speed * @demand * parts(car) <= radius * (@support * parts(car) + @wings * downforce(car, speed))
 }
 
@@ -86,6 +90,20 @@ proof fn holds_under_both(radius: Int, banking: Banking, car: Car, speed: Int) {
   claim holds(radius, banking, car, speed)
     == (under_cap(banking, car.grip).holds(radius, car, speed)
       and at_cap(banking, car.grip).holds(radius, car, speed))
+
+  spec sliding = 100 * (speed * 100 * 10_000 - radius * gravity * slope(banking)) * parts(car)
+  spec wings = car.grip * weight(radius, banking) * downforce(car, speed)
+  spec free = radius * gravity * 10_000 + speed * 100 * slope(banking)
+  spec (capped, scale) = (2 * weight(radius, banking), car.grip * parts(car))
+  prove under_cap(banking, car.grip).holds(radius, car, speed) == (sliding <= free * scale + wings)
+  prove at_cap(banking, car.grip).holds(radius, car, speed) == (sliding <= capped * scale + wings)
+  mul_monotonic(min(free, capped), max(free, capped), scale)
+  if speed * 100 * 10_000 < radius * gravity * slope(banking) {
+    prove slope(banking) > 0 and free >= 0 and capped >= 0
+    mul_nonnegative(min(free, capped), scale)
+    mul_nonnegative(car.grip * weight(radius, banking), downforce(car, speed))
+    mul_monotonic(speed * 100 * 10_000, radius * gravity * slope(banking), parts(car))
+  }
 }
 
 // The highest speed under the bound, or none if every speed is.
@@ -95,6 +113,20 @@ fn Bound.highest(self, radius: Radius, car: Car) -> Int? {
     if speed >= 0 { @holds(radius, car, speed) == (speed <= (result else speed)) }
   }
 
+  claim (result else 2) > 1
+  claim never panics
+
+  prove every speed: Int {
+    if speed >= 0 {
+      @holds(radius, car, speed)
+        == (speed * @demand <= radius * (@support + 3 * @wings)
+          and speed * (@demand * parts(car) - radius * @wings * car.downforce)
+            <= radius * @support * parts(car))
+    }
+  } by {
+    if speed >= 0 { under_both_downforces(self, radius, car, speed) }
+  }
+
   if @demand <= 0 { return none }
   at_most_downforce = radius * (@support + 3 * @wings) / @demand
 
@@ -102,6 +134,24 @@ fn Bound.highest(self, radius: Radius, car: Car) -> Int? {
   demand = i128(@demand) * car.parts() - i128(radius * @wings) * car.downforce
   if demand <= 0 { return at_most_downforce }
   Int(min(i128(radius * @support) * car.parts() / demand, at_most_downforce))
+}
+
+proof fn under_both_downforces(bound: Bound, radius: Radius, car: Car, speed: Int) {
+  require speed >= 0
+
+  spec (demand, support, wings) = (bound.demand, radius * bound.support, radius * bound.wings)
+  claim bound.holds(radius, car, speed)
+    == (speed * demand <= support + 3 * wings
+      and speed * (demand * parts(car) - wings * car.downforce) <= support * parts(car))
+
+  unfold bound.holds(radius, car, speed)
+  mul_monotonic(downforce(car, speed), car.downforce * speed, wings)
+  mul_monotonic(downforce(car, speed), 3 * parts(car), wings)
+  if speed * demand <= support + 3 * wings {
+    mul_monotonic(speed * demand, support + 3 * wings, parts(car))
+  } else {
+    mul_monotonic(support + 3 * wings + 1, speed * demand, parts(car))
+  }
 }
 
 // The highest squared speed that the corner holds.
@@ -115,6 +165,16 @@ pub fn limit(corner: Corner, car: Car) -> Int {
 
   claim never panics
 
+  prove every speed: Int {
+    if speed >= 0 {
+      holds(corner.radius, corner.banking, car, speed)
+        == (under_cap(corner.banking, car.grip).holds(corner.radius, car, speed)
+          and at_cap(corner.banking, car.grip).holds(corner.radius, car, speed))
+    }
+  } by {
+    if speed >= 0 { holds_under_both(corner.radius, corner.banking, car, speed) }
+  }
+
   capped = at_cap(corner.banking, car.grip).highest(corner.radius, car) else never
   min(under_cap(corner.banking, car.grip).highest(corner.radius, car) else capped, capped)
 }
@@ -122,6 +182,7 @@ pub fn limit(corner: Corner, car: Car) -> Int {
 // The smallest radius that puts a speed under the bound.
 fn Bound.tightest(self, speed: Squared, car: Car) -> Int {
   claim every radius: Int { @holds(radius, car, speed) == (radius >= result) }
+  claim never panics
 
   support = i128(@support) * car.parts() + i128(@wings) * car.downforce_at(speed)
   Int((i128(speed * @demand) * car.parts() + support - 1).floor_div(support))
@@ -141,5 +202,13 @@ pub fn radius_for(speed: Kmh, banking: Banking, car: Car) -> Int {
 
   uncapped = under_cap(banking, car.grip).tightest(squared(speed), car)
   capped = at_cap(banking, car.grip).tightest(squared(speed), car)
+  prove every radius: Int {
+    if radius >= 1 {
+      holds(radius, banking, car, squared(speed)) == (radius >= uncapped and radius >= capped)
+    }
+  } by {
+    if radius >= 1 { holds_under_both(radius, banking, car, squared(speed)) }
+  }
+
   max(1, max(uncapped, capped))
 }

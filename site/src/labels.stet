@@ -31,13 +31,14 @@ const letter_width = 6.6
 const buttons_width = 168.0
 const buttons_height = 60.0
 
+spec fn Label.covers(self, other: Label) -> Bool {
+  (other.center.x - @center.x).abs() < @width / 2.0 + other.width / 2.0
+    and (other.center.y - @center.y).abs() < height
+}
+
 spec fn are_apart(labels: [Label]) -> Bool {
   every i in 0..labels.size {
-    every earlier in 0..i {
-      (a, b) = (labels[i], labels[earlier])
-      not ((b.center.x - a.center.x).abs() < a.width / 2.0 + b.width / 2.0
-        and (b.center.y - a.center.y).abs() < height)
-    }
+    every earlier in 0..i { not labels[i].covers(labels[earlier]) }
   }
 }
 
@@ -57,6 +58,8 @@ fn place_in_order(notes: [Note], layout: Layout, road_width: F64, is_crowded: Bo
   road = layout.stations().map(meters => layout.pose_at(meters).at)
   var placed = List<Label>()
   for note in notes {
+    invariant are_apart(placed)
+
     var free = candidates(note, layout, road_width).filter(label => label.has_room(placed, layout))
     if free.is_empty() and is_crowded and note.is_essential() {
       spot = layout.pose_at(note.meters).at
@@ -113,6 +116,10 @@ fn last_resorts(note: Note, spot: Point, layout: Layout) -> List<Label> {
 
 // Whether it's clear of the other labels, and of the scale in the bottom left corner.
 fn Label.has_room(self, others: [Label], frame: Layout) -> Bool {
+  claim if result {
+    every other in others { not @covers(other) }
+  }
+
   not others.any(it => @is_within(it.center, it.width / 2.0 + 3.0, height / 2.0 + 3.0))
     and not @is_within(Point { x: 0.0, y: frame.height }, 100.0, 36.0)
 }

@@ -158,7 +158,9 @@ view Racer(seat: Seat) {
 
 // The lines go underneath, so that none crosses a label's words.
 view Tags() {
-  live notes = map_notes.all(workbench.shown, workbench.zones, workbench.shapes, workbench.names, workbench.selected)
+  live notes = map_notes.all(
+    workbench.shown, workbench.zones, workbench.shapes, workbench.names, workbench.selected,
+  )
   live placed = labels.place(@notes, @layout, @road_width)
 
   for i, label in @placed key i {

@@ -15,15 +15,25 @@ pub spec fn Share.is_at_most(self, other: Share) -> Bool {
 // The grip that a car has standing on a straight, in the parts that a corner's forces are counted
 // in.
 pub spec fn full_grip(corner: Corner, car: Car) -> Int {
+  opaque
+
+  claim result > 0
+
   car.grip * weight(corner.radius, corner.banking) * parts(car)
 }
 
 // This is grip · load, with the downforce of the speed `air`.
 pub spec fn whole_grip(corner: Corner, car: Car, speed: Int, air: Int) -> Int {
+  opaque
+
   car.grip * whole_load(corner.radius, corner.banking, car, speed, air)
 }
 
 pub spec fn used_grip(corner: Corner, car: Car, speed: Int) -> Int {
+  opaque
+
+  claim result >= 0
+
   100 * sideways(corner.radius, corner.banking, speed) * parts(car)
 }
 
@@ -35,6 +45,8 @@ pub spec fn left_squared(corner: Corner, car: Car, speed: Int, air: Int) -> Int 
 
 // A car never has more than it would standing there, with the downforce of its present speed.
 pub spec fn usable_squared(corner: Corner, car: Car, speed: Int) -> Int {
+  opaque
+
   min(left_squared(corner, car, speed, speed), left_squared(corner, car, 0, speed))
 }
 
@@ -79,6 +91,15 @@ pub proof fn less_is_left(corner: Corner, car: Car, speed: Int, along: Share, mo
   less_fits(along, more, full_grip(corner, car), left, left)
 }
 
+pub proof fn shares_keep_order(low: Share, middle: Share, high: Share) {
+  require low.is_at_most(middle), middle.is_at_most(high)
+  claim low.is_at_most(high)
+
+  mul_monotonic(low.part * middle.whole, middle.part * low.whole, high.whole)
+  mul_monotonic(middle.part * high.whole, high.part * middle.whole, low.whole)
+  cancels(low.part * high.whole, high.part * low.whole, middle.whole)
+}
+
 pub proof fn less_fits(along: Share, more: Share, full: Int, square: Int, larger: Int) {
   require along.is_at_most(more), square <= larger, more.fits(full, square)
   claim along.fits(full, larger)
@@ -90,7 +111,36 @@ pub proof fn less_fits(along: Share, more: Share, full: Int, square: Int, larger
   )
 }
 
-// The load bends down as the speed rises, and the sideways force bends up.
+pub proof fn holds_within_grip(corner: Corner, car: Car, speed: Int) {
+  claim holds(corner.radius, corner.banking, car, speed)
+    == (used_grip(corner, car, speed) <= whole_grip(corner, car, speed, speed))
+}
+
+proof fn holds_when_slower(corner: Corner, car: Car, slower: Int, faster: Int) {
+  require 0 <= slower <= faster, holds(corner.radius, corner.banking, car, faster)
+  claim holds(corner.radius, corner.banking, car, slower)
+  claim used_grip(corner, car, slower) <= whole_grip(corner, car, slower, slower)
+
+  prove faster <= grip.limit(corner, car)
+
+  holds_within_grip(corner, car, slower)
+}
+
+// A straight line with a cap on it bends down.
+proof fn capped_line(base: Int, rate: Int, cap: Int, slower: Int, middle: Int, faster: Int) {
+  require slower <= middle <= faster
+
+  spec (m, n) = (faster - middle, middle - slower)
+  spec (low, high) = (min(base + rate * slower, cap), min(base + rate * faster, cap))
+  claim (m + n) * min(base + rate * middle, cap) >= m * low + n * high
+
+  mul_monotonic(low, cap, m)
+  mul_monotonic(high, cap, n)
+  mul_monotonic(low, base + rate * slower, m)
+  mul_monotonic(high, base + rate * faster, n)
+}
+
+// The load and the downforce bend down as the speed rises, and the sideways force bends up.
 proof fn forces_between(corner: Corner, car: Car, slower: Int, middle: Int, faster: Int) {
   require 0 <= slower <= middle <= faster
 
@@ -99,6 +149,61 @@ proof fn forces_between(corner: Corner, car: Car, slower: Int, middle: Int, fast
     >= m * whole_grip(corner, car, slower, slower) + n * whole_grip(corner, car, faster, faster)
   claim (m + n) * used_grip(corner, car, middle)
     <= m * used_grip(corner, car, slower) + n * used_grip(corner, car, faster)
+
+  spec (radius, banking) = (corner.radius, corner.banking)
+  spec (down, slope) = (radius * gravity, grip.slope(banking))
+  capped_line(down * 10_000, 100 * slope, 2 * weight(radius, banking), slower, middle, faster)
+  capped_line(0, car.downforce, 3 * parts(car), slower, middle, faster)
+  capped_line(down * slope, -1_000_000, 0, slower, middle, faster)
+  mul_monotonic(
+    m * load(radius, banking, slower) + n * load(radius, banking, faster),
+    (m + n) * load(radius, banking, middle),
+    car.grip * parts(car),
+  )
+  mul_monotonic(
+    m * downforce(car, slower) + n * downforce(car, faster),
+    (m + n) * downforce(car, middle),
+    car.grip * weight(radius, banking),
+  )
+  mul_monotonic(
+    (m + n) * sideways(radius, banking, middle),
+    m * sideways(radius, banking, slower) + n * sideways(radius, banking, faster),
+    100 * parts(car),
+  )
+}
+
+// More downforce never leaves a standing car with less.
+pub proof fn standing_grows(corner: Corner, car: Car, slower: Int, faster: Int) {
+  require 0 <= slower <= faster
+
+  spec (a, b) = (whole_grip(corner, car, 0, slower), whole_grip(corner, car, 0, faster))
+  claim used_grip(corner, car, 0) <= a <= b
+  claim 0 <= left_squared(corner, car, 0, slower) <= left_squared(corner, car, 0, faster)
+
+  standing_has_plenty(corner, car)
+  downforce_adds(corner, car, 0, 0, slower)
+  downforce_adds(corner, car, 0, slower, faster)
+  squares_keep_order(used_grip(corner, car, 0), a)
+  squares_keep_order(a, b)
+}
+
+pub proof fn no_wings(corner: Corner, car: Car, air: Int) {
+  require car.downforce == 0
+  claim left_squared(corner, car, 0, air) == left_squared(corner, car, 0, 0)
+
+  prove whole_grip(corner, car, 0, air) == whole_grip(corner, car, 0, 0)
+}
+
+proof fn downforce_adds(corner: Corner, car: Car, speed: Int, less: Int, more: Int) {
+  require less <= more
+  claim whole_grip(corner, car, speed, less) <= whole_grip(corner, car, speed, more)
+
+  mul_monotonic(less, more, car.downforce)
+  mul_monotonic(
+    downforce(car, less),
+    downforce(car, more),
+    car.grip * weight(corner.radius, corner.banking),
+  )
 }
 
 // What's left may rise with the speed before it falls, but it never dips and recovers.
@@ -107,6 +212,99 @@ pub proof fn never_dips(corner: Corner, car: Car, slower: Int, middle: Int, fast
 
   spec least = min(usable_squared(corner, car, slower), usable_squared(corner, car, faster))
   claim usable_squared(corner, car, middle) >= least and least >= 0
+
+  unfold usable_squared(corner, car, slower)
+  unfold usable_squared(corner, car, middle)
+  unfold usable_squared(corner, car, faster)
+  spec (a, b) = (whole_grip(corner, car, slower, slower), used_grip(corner, car, slower))
+  spec (c, d) = (whole_grip(corner, car, faster, faster), used_grip(corner, car, faster))
+  spec (e, f) = (whole_grip(corner, car, middle, middle), used_grip(corner, car, middle))
+  holds_when_slower(corner, car, slower, faster)
+  holds_within_grip(corner, car, faster)
+  squares_keep_order(b, a)
+  squares_keep_order(d, c)
+  standing_grows(corner, car, slower, middle)
+  standing_grows(corner, car, middle, faster)
+  if faster > slower {
+    forces_between(corner, car, slower, middle, faster)
+    mixes(a, b, c, d, e, f, faster - middle, middle - slower, least)
+  }
+}
+
+// So what the tires can do at two speeds, they can do at every speed in between.
+pub proof fn tires_can_between(
+  car: Car,
+  length: Int,
+  corner: Corner?,
+  slower: Int,
+  middle: Int,
+  faster: Int,
+  change: Int,
+) {
+  require 0 <= slower <= middle <= faster, length > 0, change >= 0
+  require tires_can(car, length, corner, slower, change)
+  require tires_can(car, length, corner, faster, change)
+  claim tires_can(car, length, corner, middle, change)
+
+  spec along = share_of(car.grip, length, change)
+  if corner is some(turn) {
+    holds_when_slower(turn, car, middle, faster)
+    never_dips(turn, car, slower, middle, faster)
+    spec least = min(usable_squared(turn, car, slower), usable_squared(turn, car, faster))
+    less_fits(along, along, full_grip(turn, car), least, usable_squared(turn, car, middle))
+  } else {
+    mul_monotonic(slower, middle, car.downforce)
+    mul_monotonic(downforce(car, slower), downforce(car, middle), along.whole)
+  }
+}
+
+// The grip that a car has on a straight at this speed, in the parts of a corner's forces.
+pub spec fn straight_grip(corner: Corner, car: Car, speed: Int) -> Int {
+  opaque
+
+  car.grip * weight(corner.radius, corner.banking) * (parts(car) + downforce(car, speed))
+}
+
+pub proof fn straight_has_most(corner: Corner, car: Car, speed: Int) {
+  require speed >= 0
+
+  spec (full, straight) = (full_grip(corner, car), straight_grip(corner, car, speed))
+  claim usable_squared(corner, car, speed) <= straight * straight
+  claim 0 <= straight <= 4 * full and (car.downforce > 0 or straight == full)
+
+  spec (radius, banking) = (corner.radius, corner.banking)
+  unfold usable_squared(corner, car, speed)
+  standing_grows(corner, car, 0, speed)
+  mul_monotonic(load(radius, banking, 0), weight(radius, banking), car.grip * parts(car))
+  mul_monotonic(downforce(car, speed), 3 * parts(car), car.grip * weight(radius, banking))
+  prove whole_grip(corner, car, 0, speed) <= straight
+  squares_keep_order(whole_grip(corner, car, 0, speed), straight)
+}
+
+// No corner lets the tires do more than they could on a straight at the same speed.
+pub proof fn tires_can_on_straight(car: Car, length: Int, corner: Corner, speed: Int, change: Int) {
+  require speed >= 0, length > 0, change >= 0, tires_can(car, length, corner, speed, change)
+  claim tires_can(car, length, none, speed, change)
+
+  spec along = share_of(car.grip, length, change)
+  spec (full, straight) = (full_grip(corner, car), straight_grip(corner, car, speed))
+  straight_has_most(corner, car, speed)
+  fits_under_root(along, full, usable_squared(corner, car, speed), straight)
+  cancels(
+    along.part * parts(car),
+    along.whole * (parts(car) + downforce(car, speed)),
+    car.grip * weight(corner.radius, corner.banking),
+  )
+}
+
+proof fn fits_under_root(along: Share, full: Int, square: Int, root: Int) {
+  require along.whole > 0, root >= 0, square <= root * root, along.fits(full, square)
+  claim along.part * full <= along.whole * root
+
+  mul_monotonic(square, root * root, along.whole * along.whole)
+  if along.part * full > along.whole * root {
+    squares_keep_order(along.whole * root + 1, along.part * full)
+  }
 }
 
 // If a² − b² and c² − d² are both at least `least`, so is e² − f², where e is at least a mix of a
@@ -147,6 +345,42 @@ pub proof fn some_is_left(corner: Corner, car: Car, slower: Int, faster: Int) {
 
   spec full = full_grip(corner, car)
   claim usable_squared(corner, car, slower) * 8_000_000 >= full * full
+
+  unfold usable_squared(corner, car, slower)
+  spec (a, b) = (whole_grip(corner, car, 0, 0), used_grip(corner, car, 0))
+  spec (c, d) = (whole_grip(corner, car, faster, faster), used_grip(corner, car, faster))
+  spec (e, f) = (whole_grip(corner, car, slower, slower), used_grip(corner, car, slower))
+  standing_has_plenty(corner, car)
+  standing_grows(corner, car, 0, slower)
+  holds_within_grip(corner, car, faster)
+  holds_when_slower(corner, car, slower, faster)
+  forces_between(corner, car, 0, slower, faster)
+  downforce_adds(corner, car, slower, 0, slower)
+  sum_keeps_up(corner, car, slower)
+  gap_shrinks_evenly(a, b, c, d, e, f, faster - slower, slower)
+}
+
+// A corner that leans outward loses load as the speed rises, but gains nearly as much sideways
+// force.
+proof fn sum_keeps_up(corner: Corner, car: Car, speed: Int) {
+  require speed >= 0
+
+  spec standing = whole_grip(corner, car, 0, 0) + used_grip(corner, car, 0)
+  spec used = used_grip(corner, car, speed)
+  claim used >= standing or 4 * (whole_grip(corner, car, speed, 0) + used) >= 3 * standing
+
+  spec (radius, banking) = (corner.radius, corner.banking)
+  spec before = car.grip * load(radius, banking, 0) + 100 * sideways(radius, banking, 0)
+  spec sliding = 100 * sideways(radius, banking, speed)
+  spec after = car.grip * load(radius, banking, speed) + sliding
+  prove standing == before * parts(car) and used == sliding * parts(car)
+  prove whole_grip(corner, car, speed, 0) + used == after * parts(car)
+  if sliding >= before {
+    mul_monotonic(before, sliding, parts(car))
+  } else {
+    mul_monotonic(-400 * 2680, car.grip * grip.slope(banking), speed)
+    mul_monotonic(3 * before, 4 * after, parts(car))
+  }
 }
 
 // e² − f² is (e − f) · (e + f). The first keeps a millionth of its size, and the second most of
@@ -164,6 +398,21 @@ pub proof fn standing_has_plenty(corner: Corner, car: Car) {
   spec full = full_grip(corner, car)
   claim 0 <= used_grip(corner, car, 0) <= whole_grip(corner, car, 0, 0)
   claim full * full <= 6 * left_squared(corner, car, 0, 0)
+
+  spec (radius, banking) = (corner.radius, corner.banking)
+  spec (pressing, sliding) =
+    (car.grip * load(radius, banking, 0), 100 * sideways(radius, banking, 0))
+  spec (a, b) = (whole_grip(corner, car, 0, 0), used_grip(corner, car, 0))
+  prove a == pressing * parts(car) and b == sliding * parts(car)
+  if sliding > 0 {
+    mul_monotonic(1000 * sliding, 894 * pressing, parts(car))
+    mul_monotonic(1000 * car.grip * weight(radius, banking), 1036 * pressing, parts(car))
+    squares_keep_order(1000 * b, 894 * a)
+    squares_keep_order(1000 * full, 1036 * a)
+  } else {
+    mul_monotonic(car.grip * weight(radius, banking), 2 * pressing, parts(car))
+    squares_keep_order(full, 2 * a)
+  }
 }
 
 pub proof fn squares_keep_order(low: Int, high: Int) {

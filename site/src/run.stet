@@ -206,9 +206,26 @@ pub fn Run.fastest_entry(self) -> Kmh {
 // The first turn after which the section could be cut off with the same fastest entry. That's the
 // one that the car fails at if it enters a km/h faster. It's none if the top speed sets the entry.
 pub fn Run.limiting_turn(self) -> Size? {
+  claim (result is none) == (@fastest_entry() == @car.top_speed)
+
   if @fastest_entry() == @car.top_speed { return none }
   speeds = driver.skid(@steps, @ceilings, squared(@fastest_entry() + 1))
   @steps[speeds.size - 1].piece
+}
+
+// Cut off after that turn or any later piece, the section has the same fastest entry. Cut off any
+// sooner, it has a higher one.
+pub proof fn limiting_turn_is_first(run: Run, turn: Size, last: Size, ceilings: [Squared]) {
+  require run.limiting_turn() == turn, last < run.shapes.size
+  require driver.are_ceilings(run.steps[..run.start_of(last + 1)], ceilings)
+
+  spec entry = min(ceilings[0].isqrt() / 10, run.car.top_speed)
+  claim if last >= turn { entry == run.fastest_entry() } else { entry > run.fastest_entry() }
+
+  spec end = run.start_of(last + 1)
+  spec skidding = driver.skid(run.steps, run.ceilings, squared(run.fastest_entry() + 1))
+  driver.cut_off_is_higher(run.steps, run.ceilings, end, ceilings, 0)
+  driver.skid_decides(run.steps, skidding, end, ceilings)
 }
 
 // The fewest meters of straight that would have to come first, for the car to get through.

@@ -1,6 +1,7 @@
 // A step is up to a meter of road, with what one car can do on it.
 import ./car { Car }
-import ./friction { Bend, Limit, million }
+import ./friction { Bend, Limit, Spare, million }
+import ./grip
 import ./physics { Share }
 import ./track { Millimeters, Shape }
 import ./units { CentiG, Squared, gravity, max_squared }
@@ -131,16 +132,12 @@ pub fn Step.limit(self) -> Limit? { @bend?.limit }
 // The highest speed that's allowed anywhere on the step.
 pub fn Step.cap(self) -> Squared { min(@limit() else max_squared, max_squared) }
 
-// How much the tires could change the speed by, with the grip that's left at this speed.
-pub fn Step.traction(self, speed: Squared) -> Change {
-  spare = if @bend is some(bend) {
-    bend.spare(speed)
-  } else {
-    friction.spare_on_straight(@car, speed)
-  }
-
-  @tires * spare / (1000 * million)
+fn Step.spare(self, speed: Squared) -> Spare {
+  if @bend is some(bend) { bend.spare(speed) } else { friction.spare_on_straight(@car, speed) }
 }
+
+// How much the tires could change the speed by, with the grip that's left at this speed.
+pub fn Step.traction(self, speed: Squared) -> Change { @tires * @spare(speed) / (1000 * million) }
 
 // The tires may use only the lesser of what's left at the step's two ends.
 spec fn Step.grips(self, from: Squared, to: Squared) -> Bool {
@@ -162,17 +159,25 @@ pub spec fn Step.is_within_reason(self, car: Car, from: Int, to: Int) -> Bool {
 pub proof fn stays_within_reason(step: Step, car: Car, from: Squared, to: Squared) {
   require step.is_possible(car, from, to, false)
   claim step.is_within_reason(car, from, to)
+
+  if step.bend is some(bend) {
+    physics.tires_can_on_straight(car, step.length, bend.corner, min(from, to), (from - to).abs())
+  }
 }
 
 // Rounding costs the tires less than this much change of squared speed on a step. For each meter,
 // it's about a ten-thousandth of a g.
 const rounding = 3
 
+spec fn Step.margin(self) -> Int {
+  if @limit() is some(limit) { friction.margin(limit) } else { 0 }
+}
+
 // Whether physics lets the car go from one speed to the other on this step. With `is_cautious`, it
 // must still do so when both the change and the speed are overstated by as much as rounding could.
 pub spec fn Step.is_possible(self, car: Car, from: Int, to: Int, is_cautious: Bool) -> Bool {
   extra = if is_cautious { rounding } else { 0 }
-  margin = if is_cautious and @limit() is some(limit) { friction.margin(limit) } else { 0 }
+  margin = if is_cautious { @margin() } else { 0 }
   amount = (from - to).abs() + extra
   max(from, to) <= (@limit() else max_squared)
     and physics.brakes_can(car, @length, from - to)
@@ -185,6 +190,72 @@ pub proof fn allows_what_physics_does(step: Step, car: Car, from: Squared, to: S
   require step.is_for(car)
   claim if step.allows(from, to) { step.is_possible(car, from, to, false) }
   claim if step.is_possible(car, from, to, true) { step.allows(from, to) }
+
+  spec (slower, faster, amount) = (min(from, to), max(from, to), (from - to).abs())
+  if faster <= step.cap() {
+    traction_is_the_grip(step, car, slower, amount)
+    traction_is_the_grip(step, car, faster, amount)
+    if step.is_possible(car, from, to, true) {
+      spec (corner, top, more) = (step.bend?.corner, faster + step.margin(), amount + rounding)
+      physics.tires_can_between(car, step.length, corner, slower, faster, top, more)
+      physics.tires_can_between(car, step.length, corner, slower, slower + step.margin(), top, more)
+    }
+  }
+}
+
+proof fn traction_is_the_grip(step: Step, car: Car, speed: Squared, amount: Int) {
+  require step.is_for(car), speed <= step.cap(), amount >= 0
+
+  spec (length, corner) = (step.length, step.bend?.corner)
+  claim if amount <= step.traction(speed) { physics.tires_can(car, length, corner, speed, amount) }
+  claim if amount > step.traction(speed) {
+    not physics.tires_can(car, length, corner, speed, amount + rounding)
+      or not physics.tires_can(car, length, corner, speed + step.margin(), amount + rounding)
+  }
+
+  spec along = physics.share_of(car.grip, length, amount)
+  spec more = physics.share_of(car.grip, length, amount + rounding)
+  spec inside = Share { part: step.spare(speed), whole: million }
+  spec outside = Share { part: inside.part + 6, whole: million }
+  traction_rounds_down(step, car, inside.part, amount)
+  if step.bend is some(bend) {
+    spec faster = speed + step.margin()
+    friction.spare_is_on_the_edge(bend, speed)
+    if amount <= step.traction(speed) {
+      physics.less_is_left(bend.corner, car, speed, along, inside)
+    } else if physics.leaves(bend.corner, car, speed, more)
+        and physics.leaves(bend.corner, car, faster, more) {
+      physics.less_is_left(bend.corner, car, speed, outside, more)
+      physics.less_is_left(bend.corner, car, faster, outside, more)
+    }
+  } else {
+    spec parts = grip.parts(car)
+    spec straight = Share { part: parts + grip.downforce(car, speed), whole: parts }
+    if amount <= step.traction(speed) {
+      physics.shares_keep_order(along, inside, straight)
+    } else if more.is_at_most(straight) {
+      physics.shares_keep_order(outside, more, straight)
+    }
+  }
+}
+
+proof fn traction_rounds_down(step: Step, car: Car, spare: Spare, amount: Int) {
+  require step.is_for(car), amount >= 0, car.downforce > 0 or spare <= million
+
+  spec along = physics.share_of(car.grip, step.length, amount)
+  spec more = physics.share_of(car.grip, step.length, amount + rounding)
+  claim if amount <= step.tires * spare / (1000 * million) {
+    along.is_at_most(Share { part: spare, whole: million })
+  } else {
+    Share { part: spare + 6, whole: million }.is_at_most(more)
+  }
+
+  mul_monotonic(step.tires * 10_000, along.whole, spare)
+  mul_monotonic(
+    along.whole,
+    (step.tires + if car.downforce == 0 { 1000 } else { 1 }) * 10_000,
+    spare,
+  )
 }
 
 // Without downforce, a faster car never has more grip.
@@ -206,7 +277,12 @@ pub proof fn traction_never_dips(step: Step, one: Squared, middle: Squared, othe
 
   if step.bend is some(bend) {
     friction.spare_never_dips(bend, min(one, other), middle, max(one, other))
+  } else {
+    mul_monotonic(min(one, other), middle, step.car.downforce)
+    prove step.spare(min(one, other)) <= step.spare(middle)
   }
+
+  mul_monotonic(min(step.spare(one), step.spare(other)), step.spare(middle), step.tires)
 }
 
 fn moved(from: Squared, goal: Squared, amount: Int) -> Squared {
@@ -229,6 +305,35 @@ fn Step.toward(self, from: Squared, goal: Squared) -> Squared {
   // The tires usually aren't what holds the car back, so the largest change is tried first.
   var guess: Change = high
   while low < high {
+    invariant low <= high <= min((goal - from).abs(), @traction(from))
+    invariant low == high or low < guess <= high
+    invariant every speed: Squared {
+      if is_between(speed, from, goal) {
+        if (speed - from).abs() <= low {
+          @grips(from, speed)
+        } else {
+          (speed - from).abs() <= high or not @grips(from, speed)
+        }
+      }
+    }
+
+    spec tried = moved(from, goal, guess)
+    prove every speed: Squared {
+      if is_between(speed, from, tried) {
+        @traction(speed) >= min(@traction(from), @traction(tried))
+      }
+    } by {
+      traction_never_dips(self, from, speed, tried)
+    }
+
+    prove every speed: Squared {
+      if is_between(tried, from, speed) {
+        @traction(tried) >= min(@traction(from), @traction(speed))
+      }
+    } by {
+      traction_never_dips(self, from, tried, speed)
+    }
+
     // The answer is between the guess and its traction. That closes in within a few tries, which
     // matters on a bank, where traction is slow to work out.
     there = @traction(moved(from, goal, guess))
@@ -266,6 +371,22 @@ pub fn Step.hardest_braking(self, from: Squared) -> Squared {
   }
 
   @toward(from, max(from - @brakes, 0))
+}
+
+// A car that can make a change of speed can make any part of it.
+pub proof fn allows_any_part(step: Step, from: Squared, to: Squared, middle: Squared) {
+  require step.allows(from, to), is_between(middle, from, to)
+  claim step.allows(from, middle) and step.allows(middle, to)
+
+  traction_never_dips(step, from, middle, to)
+}
+
+// A car that can end a step at or under a speed can brake from where it starts to just that speed.
+pub proof fn starts_within(step: Step, from: Squared, to: Squared, ceiling: Squared) {
+  require step.allows(from, to), to <= ceiling
+  claim from <= step.highest_within(ceiling, step.brakes)
+
+  if ceiling < from { allows_any_part(step, from, to, ceiling) }
 }
 
 // Whether a speed is far enough under the step's limit, by about a millionth, to brake down to.
