@@ -140,6 +140,7 @@ pub proof fn later_is_too_late(run: Run, zone: Zone, speeds: [Squared]) {
 
   claim speeds[zone.to] > run.ceilings[zone.to]
 
+  // A car that's above one ceiling is above the next, and so on to the target.
   prove every at in zone.from + 1..zone.to {
     speeds[at] <= run.ceilings[at] or speeds[at + 1] > run.ceilings[at + 1]
   } by {
@@ -147,8 +148,6 @@ pub proof fn later_is_too_late(run: Run, zone: Zone, speeds: [Squared]) {
       step.starts_within(run.steps[at], speeds[at], speeds[at + 1], run.ceilings[at + 1])
     }
   }
-
-  prove every at in zone.from + 1..=zone.to { speeds[at] > run.ceilings[at] }
 }
 
 // The last point up to the zone at which the car is under its ceiling, or else the start. The

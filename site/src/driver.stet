@@ -228,7 +228,6 @@ pub proof fn cut_off_is_higher(
 
   if at < end {
     cut_off_is_higher(steps, whole, end, cut, at + 1)
-    prove cut[at] == steps[at].highest_within(cut[at + 1], steps[at].brakes)
     step.starts_within(steps[at], whole[at], min(whole[at], whole[at + 1]), cut[at + 1])
   }
 }

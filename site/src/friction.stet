@@ -32,7 +32,6 @@ pub type Bend {
 pub fn Bend.new(corner: Corner, car: Car) -> Bend {
   (slope, width) = (grip.slope(corner.banking), grip.width(corner.banking))
   limit = grip.limit(corner, car)
-  proof physics.standing_has_plenty(corner, car)
   standing = left_on_bank(corner, car, slope, width, 0, 0)
   Bend { corner, car, limit, slope, width, standing }
 }
@@ -72,10 +71,10 @@ pub fn Bend.spare(self, speed: Squared) -> Spare {
 
 fn Bend.is_plain(self) -> Bool { @slope == 0 and @car.downforce == 0 }
 
+// The lesser of what's left on the move, and standing with the same downforce.
 fn Bend.usable(self, speed: Squared) -> Int {
   proved require speed <= @limit
   claim is_root(result, unit(@corner, @car), physics.usable_squared(@corner, @car, speed))
-
   claim never panics
 
   proof physics.holds_within_grip(@corner, @car, speed)
@@ -96,7 +95,6 @@ fn Bend.usable(self, speed: Squared) -> Int {
       physics.left_squared(@corner, @car, speed, speed),
       physics.left_squared(@corner, @car, 0, speed),
     )
-    unfold physics.usable_squared(@corner, @car, speed)
   }
 
   min(moving, standing)
@@ -110,19 +108,8 @@ proof fn usable_is_between(bend: Bend, speed: Squared, share: Int) {
 
   claim 350 <= share <= if car.downforce == 0 { million } else { 4 * million }
 
-  spec (full, straight) =
-    (physics.full_grip(corner, car), physics.straight_grip(corner, car, speed))
-  prove grip.holds(corner.radius, corner.banking, car, bend.limit)
   physics.some_is_left(corner, car, speed, bend.limit)
   physics.straight_has_most(corner, car, speed)
-  root_is_at_least(share, unit(corner, car), square, full)
-  root_is_at_most(
-    share,
-    unit(corner, car),
-    square,
-    straight,
-    if car.downforce == 0 { million } else { 4 * million },
-  )
 }
 
 // A millionth of a standing car's grip on a straight, rounded up to a whole unit of force.
@@ -161,6 +148,8 @@ fn left_on_bank(
   pressing = min(down * 10_000 + outward * slope, 2 * down * width)
   sliding = max(outward * 10_000 - down * slope, 0)
   full = down * width * car.grip
+
+  // Downforce adds a whole number of units to the grip, and some parts of one more.
   wings = i128(full) * car.downforce_at(air)
   proof mul_monotonic(car.downforce_at(air), 3 * car.parts(), full)
   proof mul_monotonic(pressing, 2 * down * width, car.grip)
@@ -168,8 +157,6 @@ fn left_on_bank(
   (whole, rest) = (pressing * car.grip + Int(wings / car.parts()), Int(wings % car.parts()))
   prove whole * car.parts() + rest == physics.whole_grip(corner, car, speed, air)
   prove sliding * 100 * car.parts() == physics.used_grip(corner, car, speed)
-  prove sliding * 100 <= whole
-  prove whole <= 5 * full
   share = root(whole, rest, car.parts(), sliding * 100, full.ceil_div(million))
   proof same_root(
     share,
@@ -184,6 +171,7 @@ fn left_on_bank(
   share
 }
 
+// The code's figures are the spec's, so a root of one is a root of the other.
 proof fn same_root(
   share: Int,
   size: Int,
@@ -211,10 +199,6 @@ fn square_down(whole: Size, rest: Size, parts: Parts) -> i128 {
 
   crossed = 2 * i128(whole) * rest + i128(rest) * rest / parts
   extra = crossed / parts
-  proof mul_monotonic(extra * parts, crossed, parts)
-  proof mul_monotonic(crossed + 1, (extra + 1) * parts, parts)
-  proof mul_monotonic(rest, parts, 2 * whole + 1)
-  prove rest * rest / parts <= rest
   i128(whole) * whole + extra
 }
 
@@ -227,7 +211,6 @@ fn root(whole: Size, rest: Size, parts: Parts, used: Size, unit: Size) -> Int {
   claim is_root(result, unit * parts, exact * exact - (used * parts) * (used * parts))
 
   down = square_down(whole, rest, parts)
-  proof physics.squares_keep_order(used, whole)
   proof physics.squares_keep_order(whole + 1, 6 * million * unit)
   square = down - i128(used) * used
   share = Int(square / (i128(unit) * unit)).isqrt()
@@ -240,44 +223,11 @@ proof fn root_in_parts(share: Int, unit: Int, square: Int, parts: Int, exact: In
   require share * share <= square / (unit * unit) < (share + 1) * (share + 1)
   require square * (parts * parts) <= exact < (square + 1) * (parts * parts)
   claim is_root(share, unit * parts, exact)
-
-  mul_monotonic(share * share, square / (unit * unit), unit * unit)
-  mul_monotonic(square / (unit * unit) + 1, (share + 1) * (share + 1), unit * unit)
-  mul_monotonic(share * share * (unit * unit), square, parts * parts)
-  mul_monotonic(square + 1, (share + 1) * (share + 1) * (unit * unit), parts * parts)
-}
-
-proof fn root_is_at_least(share: Int, unit: Int, square: Int, full: Int) {
-  require is_root(share, unit, square),
-    0 < 999_999 * unit <= full,
-    square * 8_000_000 >= full * full
-  claim share >= 350
-
-  physics.squares_keep_order(999_999 * unit, full)
-  if share < 350 {
-    mul_monotonic((share + 1) * (share + 1), 350 * 350, unit * unit)
-  }
-}
-
-proof fn root_is_at_most(share: Int, unit: Int, square: Int, root: Int, most: Int) {
-  require is_root(share, unit, square), unit > 0, square <= root * root, 0 <= root <= most * unit
-  claim share <= most
-
-  if share > most {
-    mul_monotonic(most + 1, share, unit)
-    physics.squares_keep_order(root + 1, share * unit)
-  }
 }
 
 proof fn lesser_root(share: Int, other: Int, unit: Int, square: Int, other_square: Int) {
   require unit > 0, is_root(share, unit, square), is_root(other, unit, other_square)
   claim is_root(min(share, other), unit, min(square, other_square))
-
-  if square <= other_square {
-    roots_keep_order(share, other, unit, square, other_square)
-  } else {
-    roots_keep_order(other, share, unit, other_square, square)
-  }
 }
 
 proof fn root_is_on_the_edge(share: Int, unit: Int, square: Int, full: Int) {
@@ -285,12 +235,6 @@ proof fn root_is_on_the_edge(share: Int, unit: Int, square: Int, full: Int) {
   require 0 < 999_999 * unit <= full <= million * unit
   claim Share { part: share, whole: million }.fits(full, square)
   claim not Share { part: share + 6, whole: million }.fits(full, square)
-
-  mul_monotonic(full, million * unit, share)
-  mul_monotonic(999_999 * unit, full, share + 6)
-  mul_monotonic(share, 4 * million, unit)
-  physics.squares_keep_order(share * full, share * million * unit)
-  physics.squares_keep_order((share + 1) * million * unit, (share + 6) * full)
 }
 
 proof fn roots_keep_order(share: Int, other: Int, unit: Int, square: Int, larger: Int) {
@@ -315,7 +259,6 @@ pub proof fn spare_is_on_the_edge(bend: Bend, speed: Squared) {
 
   spec (corner, car) = (bend.corner, bend.car)
   spec (full, square) = (physics.full_grip(corner, car), physics.usable_squared(corner, car, speed))
-  prove grip.holds(corner.radius, corner.banking, car, speed)
   if turning(speed, bend.limit) == million {
     // Without room under the limit, there's no spare share, and the corner doesn't hold any faster.
     physics.never_dips(corner, car, speed, speed, speed)
@@ -324,7 +267,6 @@ pub proof fn spare_is_on_the_edge(bend: Bend, speed: Squared) {
   } else if bend.is_plain() {
     flat_is_on_the_edge(bend, speed)
   } else {
-    prove along.part == bend.usable(speed)
     root_is_on_the_edge(along.part, unit(corner, car), square, full)
   }
 }
@@ -347,7 +289,6 @@ proof fn flat_is_on_the_edge(bend: Bend, speed: Squared) {
   flat_forces(bend, faster)
   flat_forces(bend, bend.limit)
   flat_forces(bend, bend.limit + 1)
-  prove speed * million <= used * bend.limit and used * (bend.limit + 1) <= faster * million
   mul_monotonic(speed * million, used * bend.limit, per_unit)
   mul_monotonic(used * (bend.limit + 1), faster * million, per_unit)
   mul_monotonic(bend.limit * per_unit, full, used)
@@ -366,8 +307,6 @@ proof fn flat_forces(bend: Bend, speed: Int) {
   prove physics.whole_grip(corner, car, speed, speed) == full
   prove physics.whole_grip(corner, car, 0, speed) == full
   prove physics.used_grip(corner, car, speed) == used and physics.used_grip(corner, car, 0) == 0
-  physics.holds_within_grip(corner, car, speed)
-  unfold physics.usable_squared(corner, car, speed)
 }
 
 // The circle in millionths is the circle in forces, for any sideways force from `low` to `high`
@@ -389,10 +328,8 @@ pub proof fn spare_never_dips(bend: Bend, slower: Squared, middle: Squared, fast
   spec (corner, car) = (bend.corner, bend.car)
   if bend.is_plain() {
     prove turning(middle, bend.limit) <= turning(faster, bend.limit)
-    physics.squares_keep_order(turning(middle, bend.limit), turning(faster, bend.limit))
     prove bend.spare(faster) <= bend.spare(middle)
   } else if turning(faster, bend.limit) < million {
-    prove turning(slower, bend.limit) < million and turning(middle, bend.limit) < million
     prove faster <= bend.limit
     physics.never_dips(corner, car, slower, middle, faster)
     spec least = if physics.usable_squared(corner, car, slower)
@@ -421,10 +358,7 @@ pub proof fn less_spare_when_faster(bend: Bend, slower: Squared, faster: Squared
   spec (corner, car) = (bend.corner, bend.car)
   spare_never_dips(bend, 0, slower, faster)
   if not bend.is_plain() and turning(faster, bend.limit) < million {
-    prove faster <= bend.limit
     physics.no_wings(corner, car, faster)
-    unfold physics.usable_squared(corner, car, 0)
-    unfold physics.usable_squared(corner, car, faster)
     roots_keep_order(
       bend.usable(faster),
       bend.usable(0),

@@ -99,10 +99,7 @@ proof fn holds_under_both(radius: Int, banking: Banking, car: Car, speed: Int) {
   prove at_cap(banking, car.grip).holds(radius, car, speed) == (sliding <= capped * scale + wings)
   mul_monotonic(min(free, capped), max(free, capped), scale)
   if speed * 100 * 10_000 < radius * gravity * slope(banking) {
-    prove slope(banking) > 0 and free >= 0 and capped >= 0
-    mul_nonnegative(min(free, capped), scale)
     mul_nonnegative(car.grip * weight(radius, banking), downforce(car, speed))
-    mul_monotonic(speed * 100 * 10_000, radius * gravity * slope(banking), parts(car))
   }
 }
 

@@ -94,10 +94,6 @@ pub proof fn less_is_left(corner: Corner, car: Car, speed: Int, along: Share, mo
 pub proof fn shares_keep_order(low: Share, middle: Share, high: Share) {
   require low.is_at_most(middle), middle.is_at_most(high)
   claim low.is_at_most(high)
-
-  mul_monotonic(low.part * middle.whole, middle.part * low.whole, high.whole)
-  mul_monotonic(middle.part * high.whole, high.part * middle.whole, low.whole)
-  cancels(low.part * high.whole, high.part * low.whole, middle.whole)
 }
 
 pub proof fn less_fits(along: Share, more: Share, full: Int, square: Int, larger: Int) {
@@ -122,8 +118,6 @@ proof fn holds_when_slower(corner: Corner, car: Car, slower: Int, faster: Int) {
   claim used_grip(corner, car, slower) <= whole_grip(corner, car, slower, slower)
 
   prove faster <= grip.limit(corner, car)
-
-  holds_within_grip(corner, car, slower)
 }
 
 // A straight line with a cap on it bends down.
@@ -136,8 +130,6 @@ proof fn capped_line(base: Int, rate: Int, cap: Int, slower: Int, middle: Int, f
 
   mul_monotonic(low, cap, m)
   mul_monotonic(high, cap, n)
-  mul_monotonic(low, base + rate * slower, m)
-  mul_monotonic(high, base + rate * faster, n)
 }
 
 // The load and the downforce bend down as the speed rises, and the sideways force bends up.
@@ -181,29 +173,11 @@ pub proof fn standing_grows(corner: Corner, car: Car, slower: Int, faster: Int) 
   claim 0 <= left_squared(corner, car, 0, slower) <= left_squared(corner, car, 0, faster)
 
   standing_has_plenty(corner, car)
-  downforce_adds(corner, car, 0, 0, slower)
-  downforce_adds(corner, car, 0, slower, faster)
-  squares_keep_order(used_grip(corner, car, 0), a)
-  squares_keep_order(a, b)
 }
 
 pub proof fn no_wings(corner: Corner, car: Car, air: Int) {
   require car.downforce == 0
   claim left_squared(corner, car, 0, air) == left_squared(corner, car, 0, 0)
-
-  prove whole_grip(corner, car, 0, air) == whole_grip(corner, car, 0, 0)
-}
-
-proof fn downforce_adds(corner: Corner, car: Car, speed: Int, less: Int, more: Int) {
-  require less <= more
-  claim whole_grip(corner, car, speed, less) <= whole_grip(corner, car, speed, more)
-
-  mul_monotonic(less, more, car.downforce)
-  mul_monotonic(
-    downforce(car, less),
-    downforce(car, more),
-    car.grip * weight(corner.radius, corner.banking),
-  )
 }
 
 // What's left may rise with the speed before it falls, but it never dips and recovers.
@@ -213,16 +187,11 @@ pub proof fn never_dips(corner: Corner, car: Car, slower: Int, middle: Int, fast
   spec least = min(usable_squared(corner, car, slower), usable_squared(corner, car, faster))
   claim usable_squared(corner, car, middle) >= least and least >= 0
 
-  unfold usable_squared(corner, car, slower)
-  unfold usable_squared(corner, car, middle)
-  unfold usable_squared(corner, car, faster)
   spec (a, b) = (whole_grip(corner, car, slower, slower), used_grip(corner, car, slower))
   spec (c, d) = (whole_grip(corner, car, faster, faster), used_grip(corner, car, faster))
   spec (e, f) = (whole_grip(corner, car, middle, middle), used_grip(corner, car, middle))
   holds_when_slower(corner, car, slower, faster)
   holds_within_grip(corner, car, faster)
-  squares_keep_order(b, a)
-  squares_keep_order(d, c)
   standing_grows(corner, car, slower, middle)
   standing_grows(corner, car, middle, faster)
   if faster > slower {
@@ -252,9 +221,6 @@ pub proof fn tires_can_between(
     never_dips(turn, car, slower, middle, faster)
     spec least = min(usable_squared(turn, car, slower), usable_squared(turn, car, faster))
     less_fits(along, along, full_grip(turn, car), least, usable_squared(turn, car, middle))
-  } else {
-    mul_monotonic(slower, middle, car.downforce)
-    mul_monotonic(downforce(car, slower), downforce(car, middle), along.whole)
   }
 }
 
@@ -272,13 +238,7 @@ pub proof fn straight_has_most(corner: Corner, car: Car, speed: Int) {
   claim usable_squared(corner, car, speed) <= straight * straight
   claim 0 <= straight <= 4 * full and (car.downforce > 0 or straight == full)
 
-  spec (radius, banking) = (corner.radius, corner.banking)
-  unfold usable_squared(corner, car, speed)
-  standing_grows(corner, car, 0, speed)
-  mul_monotonic(load(radius, banking, 0), weight(radius, banking), car.grip * parts(car))
-  mul_monotonic(downforce(car, speed), 3 * parts(car), car.grip * weight(radius, banking))
   prove whole_grip(corner, car, 0, speed) <= straight
-  squares_keep_order(whole_grip(corner, car, 0, speed), straight)
 }
 
 // No corner lets the tires do more than they could on a straight at the same speed.
@@ -290,21 +250,11 @@ pub proof fn tires_can_on_straight(car: Car, length: Int, corner: Corner, speed:
   spec (full, straight) = (full_grip(corner, car), straight_grip(corner, car, speed))
   straight_has_most(corner, car, speed)
   fits_under_root(along, full, usable_squared(corner, car, speed), straight)
-  cancels(
-    along.part * parts(car),
-    along.whole * (parts(car) + downforce(car, speed)),
-    car.grip * weight(corner.radius, corner.banking),
-  )
 }
 
 proof fn fits_under_root(along: Share, full: Int, square: Int, root: Int) {
   require along.whole > 0, root >= 0, square <= root * root, along.fits(full, square)
   claim along.part * full <= along.whole * root
-
-  mul_monotonic(square, root * root, along.whole * along.whole)
-  if along.part * full > along.whole * root {
-    squares_keep_order(along.whole * root + 1, along.part * full)
-  }
 }
 
 // If a² − b² and c² − d² are both at least `least`, so is e² − f², where e is at least a mix of a
@@ -346,16 +296,13 @@ pub proof fn some_is_left(corner: Corner, car: Car, slower: Int, faster: Int) {
   spec full = full_grip(corner, car)
   claim usable_squared(corner, car, slower) * 8_000_000 >= full * full
 
-  unfold usable_squared(corner, car, slower)
   spec (a, b) = (whole_grip(corner, car, 0, 0), used_grip(corner, car, 0))
   spec (c, d) = (whole_grip(corner, car, faster, faster), used_grip(corner, car, faster))
   spec (e, f) = (whole_grip(corner, car, slower, slower), used_grip(corner, car, slower))
   standing_has_plenty(corner, car)
   standing_grows(corner, car, 0, slower)
   holds_within_grip(corner, car, faster)
-  holds_when_slower(corner, car, slower, faster)
   forces_between(corner, car, 0, slower, faster)
-  downforce_adds(corner, car, slower, 0, slower)
   sum_keeps_up(corner, car, slower)
   gap_shrinks_evenly(a, b, c, d, e, f, faster - slower, slower)
 }
@@ -373,14 +320,7 @@ proof fn sum_keeps_up(corner: Corner, car: Car, speed: Int) {
   spec before = car.grip * load(radius, banking, 0) + 100 * sideways(radius, banking, 0)
   spec sliding = 100 * sideways(radius, banking, speed)
   spec after = car.grip * load(radius, banking, speed) + sliding
-  prove standing == before * parts(car) and used == sliding * parts(car)
-  prove whole_grip(corner, car, speed, 0) + used == after * parts(car)
-  if sliding >= before {
-    mul_monotonic(before, sliding, parts(car))
-  } else {
-    mul_monotonic(-400 * 2680, car.grip * grip.slope(banking), speed)
-    mul_monotonic(3 * before, 4 * after, parts(car))
-  }
+  if sliding < before { mul_monotonic(3 * before, 4 * after, parts(car)) }
 }
 
 // e² − f² is (e − f) · (e + f). The first keeps a millionth of its size, and the second most of
@@ -405,12 +345,9 @@ pub proof fn standing_has_plenty(corner: Corner, car: Car) {
   spec (a, b) = (whole_grip(corner, car, 0, 0), used_grip(corner, car, 0))
   prove a == pressing * parts(car) and b == sliding * parts(car)
   if sliding > 0 {
-    mul_monotonic(1000 * sliding, 894 * pressing, parts(car))
-    mul_monotonic(1000 * car.grip * weight(radius, banking), 1036 * pressing, parts(car))
     squares_keep_order(1000 * b, 894 * a)
     squares_keep_order(1000 * full, 1036 * a)
   } else {
-    mul_monotonic(car.grip * weight(radius, banking), 2 * pressing, parts(car))
     squares_keep_order(full, 2 * a)
   }
 }

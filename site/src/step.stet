@@ -95,10 +95,6 @@ pub fn cut(shapes: [Shape], car: Car) -> List<Step> {
 
   var steps = List<Step>()
   for piece, shape in shapes {
-    invariant every other in 0..shapes.size {
-      length_on(steps, other) == if other < piece { shapes[other].length() } else { 0 }
-    }
-
     bend = bend_of(shape, car)
     lengths = step_lengths(shape.length())
     spec before = steps
@@ -221,9 +217,8 @@ proof fn traction_is_the_grip(step: Step, car: Car, speed: Squared, amount: Int)
   if step.bend is some(bend) {
     spec faster = speed + step.margin()
     friction.spare_is_on_the_edge(bend, speed)
-    if amount <= step.traction(speed) {
-      physics.less_is_left(bend.corner, car, speed, along, inside)
-    } else if physics.leaves(bend.corner, car, speed, more)
+    if amount > step.traction(speed)
+        and physics.leaves(bend.corner, car, speed, more)
         and physics.leaves(bend.corner, car, faster, more) {
       physics.less_is_left(bend.corner, car, speed, outside, more)
       physics.less_is_left(bend.corner, car, faster, outside, more)
@@ -239,6 +234,7 @@ proof fn traction_is_the_grip(step: Step, car: Car, speed: Squared, amount: Int)
   }
 }
 
+// Traction is the spare share of the tires' true figure, less no more than `rounding`.
 proof fn traction_rounds_down(step: Step, car: Car, spare: Spare, amount: Int) {
   require step.is_for(car), amount >= 0, car.downforce > 0 or spare <= million
 
@@ -250,7 +246,6 @@ proof fn traction_rounds_down(step: Step, car: Car, spare: Spare, amount: Int) {
     Share { part: spare + 6, whole: million }.is_at_most(more)
   }
 
-  mul_monotonic(step.tires * 10_000, along.whole, spare)
   mul_monotonic(
     along.whole,
     (step.tires + if car.downforce == 0 { 1000 } else { 1 }) * 10_000,
@@ -277,12 +272,7 @@ pub proof fn traction_never_dips(step: Step, one: Squared, middle: Squared, othe
 
   if step.bend is some(bend) {
     friction.spare_never_dips(bend, min(one, other), middle, max(one, other))
-  } else {
-    mul_monotonic(min(one, other), middle, step.car.downforce)
-    prove step.spare(min(one, other)) <= step.spare(middle)
   }
-
-  mul_monotonic(min(step.spare(one), step.spare(other)), step.spare(middle), step.tires)
 }
 
 fn moved(from: Squared, goal: Squared, amount: Int) -> Squared {
@@ -317,6 +307,7 @@ fn Step.toward(self, from: Squared, goal: Squared) -> Squared {
       }
     }
 
+    // A smaller change has at least the guess's traction, and a larger one has no more.
     spec tried = moved(from, goal, guess)
     prove every speed: Squared {
       if is_between(speed, from, tried) {
@@ -331,6 +322,7 @@ fn Step.toward(self, from: Squared, goal: Squared) -> Squared {
         @traction(tried) >= min(@traction(from), @traction(speed))
       }
     } by {
+      // This is the same lemma, with the guess in the middle.
       traction_never_dips(self, from, tried, speed)
     }
 
