@@ -13,7 +13,7 @@ A calculator for a racing game's track designer. It turns a few straights and co
 - **Cars** has the grip, downforce, brakes, power, mass and top speed of one car, or of two to compare. It says what downforce raises the grip to, and warns of brakes that are stronger than a standing car's tires.
 - **Find a radius** gives the tightest radius that holds a speed, with each car's downforce at that speed, and says how fast the car would really take that turn.
 
-The map is colored by speed, with a red edge where the car brakes. The edge is yellow where a later corner forces braking before an earlier one: if the road were clear from that corner on, braking could wait by a step or more, or wouldn't happen at all. The page says which. If the earlier corner needs the same braking point by itself, the edge stays red, and the page names the turns that the car brakes on through. Under the map are traces of speed, of acceleration and braking, and of the gap between the cars. The dotted line for full braking is the lesser of the car's brakes and its grip on a straight, at the speed that it has there. Point at the traces for a reading, or press Replay to watch the cars race.
+The map is colored by speed, with a red edge where the car brakes. The edge is yellow where a later corner forces braking before an earlier one: if the road were clear from that corner on, braking could wait by a step or more, or wouldn't happen at all. The page says which. If the earlier corner needs the same braking point by itself, the edge stays red, and the page names the turns that the car brakes on through. Under the map are traces of speed, of acceleration and braking, and of the gap between the cars. The dotted line for full braking is the lesser of the car's brakes and its grip on a straight, at the speed that it has there. So for a car with downforce that's too fast, it ends where the trace does. Point at the traces for a reading, or press Replay to watch the cars race.
 
 If an entry is too fast, the page names the corner, and offers a slower entry, or the fewest whole meters of run-up that get the car through, if there's room for them. It also finds the first turn after which the section could be cut off with the same "Can enter at up to". If that's a later turn, it says that this one sets the fastest entry.
 
@@ -36,17 +36,20 @@ The brief leaves the physics open, so these are this page's choices. "How it's w
 
 ## The rules, and what's proved
 
-These are proved for every section, car and entry speed that the page accepts. They're about the model's steps, on each of which the acceleration is steady, and the grip that's left is that of its faster end.
+These are proved for every section, car and entry speed that the page accepts. They're about the model's steps, on each of which the acceleration is steady, and the grip that's left is the lesser of that at its two ends. The load includes downforce throughout.
 
 | The rule | Where, in site/src |
 |-|-|
 | Every corner has a limit, which is the highest speed at which the sideways force is at most grip · load. | `grip.limit` |
 | At both ends of every step that a car drives in a corner, its grip holds it on the road. | `Run.new`, `grip.holds` |
 | On no step, at any banking, does it slow harder than its brakes allow, or change speed harder than the load and the sideways force leave grip for. | `Run.new`, `physics.stet` |
+| No car turns, brakes or accelerates on downforce that it doesn't have. Each step is within the grip at both of its ends and at every speed between them, and within a straight's grip at its slower end. | `Run.new`, `physics.tires_can_between` |
+| With no downforce, a faster car never has more grip. With any, grip may rise with the speed and then fall, but never dips and recovers. | `step.less_traction_when_faster`, `step.traction_never_dips` |
 | A car starts at the entry speed or its top speed, whichever is lower. It's never above its top speed, and nor is the fastest entry that's given. | `Run`, `Run.new`, `Run.fastest_entry` |
 | A run either covers every piece within those limits, or is reported as too fast. It's reported just when the car enters above the fastest entry that's given. | `Run`, `Run.new` |
 | When it's reported, no other way of driving those steps would have got through, unless it came within rounding of the tires' limit. Rounding costs up to 0.0003 g, and about a millionth of a corner's limit. | `run.too_fast_is_final`, `step.allows_what_physics_does` |
 | The report has the first corner that the car can't take with full braking, its speed at that corner's start, and the highest speed that the corner holds. No driver could get there slower. | `Run`, `run.crash_is_unavoidable` |
+| Cut off after the turn that sets the fastest entry, or any later, the section has the same fastest entry. Cut off any sooner, it has a higher one. | `run.limiting_turn_is_first` |
 | A car that gets through never brakes early. From the same speed and with the same engine, no driver could end a step faster and still get through. | `Run`, `run.never_brakes_early` |
 | Each step takes its length over its mean speed. Each piece has one time, which is that of its own steps to under 1 ms, and the total is within half of that. | `Run`, `stopwatch.stet` |
 | The pieces' times, in whole milliseconds, add up to the total, and so do the second car's gains and losses. | `timing.stet` |
@@ -56,6 +59,7 @@ These are proved for every section, car and entry speed that the page accepts. T
 | A zone is early just when a corner begins inside it, and that other car doesn't brake where the zone starts. | `Zone.is_early` |
 | The radius that's found holds the intended speed, and no smaller whole radius does. The page shows 5 m for any that's less. | `grip.radius_for` |
 | A time that's printed from milliseconds reads back as just those, and a printed speed is its own, rounded down, apart from the speed in a too-fast report. A chart's thinned line keeps the ends of every piece. | `figures.stet`, `plot.stet` |
+| No two of the boxes that are placed for the map's labels overlap. Which labels are kept, and that their words don't meet, is only tested. | `labels.place` |
 | Adding to the earlier designs never drops or changes one. That the page adds each design that it replaces is only tested. | `earlier.keep` |
 | Working out a run, its zones and their waits always ends, and never panics, provided that the engine moves the car. | `Run.new`, `braking.stet` |
 
@@ -66,11 +70,13 @@ The rest is only tested:
 - What the proofs share with the code: the units, the value of g, the tangent and secant of the banking, the length of an arc and the engine's curve. They're compared with answers that were worked out by hand, with the textbook's formulas, and with adding up the forces.
 - How near the banking's angle is to the true one. The proofs take its tangent to four places, which is within 0.003°. Limits, radii and steps are tested against the true angle's forces, give or take 0.05% of the grip.
 - That the car slows all the way through a zone, a zone's length and hardest braking, the run-up that's missing, and readings between two points.
-- Everything that the page draws, prints, saves and shares, since no claim says what a view draws. `display.tests` opens 39 designs, shows each car in turn, and compares the table, headlines, braking points, map, charts and CSV with that car's run. It samples every ninth stroke of the map's paint, and doesn't check the colors that the style sheet gives.
-- That no label on the fitted map is under a zoom button, which is measured in Chromium, in windows from 320 pixels wide. On a small or crowded map, labels can still cover each other.
+- That a car with no downforce keeps the speeds, braking points and times that it had before there was any. `wingless.tests` compares 12,000 runs with the earlier program's.
+- The grip at top speed, the speed at which the tires catch up with the brakes, and the dotted line for full braking.
+- Everything that the page draws, prints, saves and shares, since no claim says what a view draws. `display.tests` opens 48 designs, shows each car in turn, and compares the table, headlines, braking points, map, charts and CSV with that car's run. It samples every ninth stroke of the map's paint, and doesn't check the colors that the style sheet gives.
+- That no label on the fitted map covers another as it's drawn, or is under a zoom button, which is measured in Chromium, in windows from 320 pixels wide. "Too fast" and the picked turn's label are looked for on drawn maps. On a small or crowded map, a label can still cover some of the road.
 
 ## The code
 
-The rules have no vars or views. They build on each other in this order: `units`, `track`, `car`, `grip`, `physics`, `friction`, `step`, `driver`, `timing`, `stopwatch`, `run` and `braking`. `physics` is only for the proofs. `friction` has one sum for a bank and a quicker one for the flat, and both are proved against the same forces. Speeds in them are squared whole numbers, so no rounding can carry one over a limit. `design` is what's entered, `earlier` keeps the ones that were replaced, `workbench` and `cursor` hold the state, and `app` puts the views together.
+The rules have no vars or views. They build on each other in this order: `units`, `track`, `car`, `grip`, `physics`, `friction`, `step`, `driver`, `timing`, `stopwatch`, `run` and `braking`. `physics` is only for the proofs. `friction` has one sum for any corner and a quicker one for the flat with no downforce, and both are proved against the same forces. Speeds in them are squared whole numbers, so no rounding can carry one over a limit. `design` is what's entered, `earlier` keeps the ones that were replaced, `workbench` and `cursor` hold the state, and `app` puts the views together.
 
 The page uses Stet's look, data table, sortable list, zoomable frame, undo, tabs, menus, toasts, tooltips, shortcuts and icons. It leaves out extra/panes, since the page scrolls as a whole and its fields gain nothing from more width, and the dialog, since Undo takes the place of asking. Stet has no part for charts here, so those are plain SVG.
