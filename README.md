@@ -9,17 +9,19 @@ A calculator for a racing game's track designer. It turns a few straights and co
 
 ## Using it
 
-- **Section** has the entry speed and up to 20 pieces. Pick one in the list or on the map to set its length, or its radius, angle and banking. Drag its handle to move it.
+- **Section** has the entry speed, the exit limit and up to 20 pieces. Pick one in the list or on the map to set its length, or its radius, angle and banking. Drag its handle to move it. For no exit limit, empty its field or press the ✕ in it.
 - **Cars** has the grip, downforce, brakes, power, mass and top speed of one car, or of two to compare. It says what downforce raises the grip to, and warns of brakes that are stronger than a standing car's tires.
 - **Find a radius** gives the tightest radius that holds a speed, with each car's downforce at that speed, and says how fast the car would really take that turn.
 
-The map is colored by speed, with a red edge where the car brakes. The edge is yellow where a later corner forces braking before an earlier one: if the road were clear from that corner on, braking could wait by a step or more, or wouldn't happen at all. The page says which. If the earlier corner needs the same braking point by itself, the edge stays red, and the page names the turns that the car brakes on through. Under the map are traces of speed, of acceleration and braking, and of the gap between the cars. The dotted line for full braking is the lesser of the car's brakes and its grip on a straight, at the speed that it has there. So for a car with downforce that's too fast, it ends where the trace does. Point at the traces for a reading, or press Replay to watch the cars race.
+The map is colored by speed, with a red edge where the car brakes. The edge is yellow where a later corner forces braking before an earlier one: if the road were clear from that corner on, braking could wait by a step or more, or wouldn't happen at all. The page says which. If the earlier corner needs the same braking point by itself, the edge stays red, and the page names the turns that the car brakes on through. Under the map are traces of speed, of acceleration and braking, and of the gap between the cars. The dotted line for full braking is the lesser of the car's brakes and its grip on a straight, at the speed that it has there. So for a car with downforce that's too fast, it ends where the trace does. Point at the traces for a reading, or press Replay to watch the cars race. A piece's figure under the gap trace is left out unless it fits in that piece with clear space on each side. The table has them all.
 
-If an entry is too fast, the page names the corner, and offers a slower entry, or the fewest whole meters of run-up that get the car through, if there's room for them. It also finds the first turn after which the section could be cut off with the same "Can enter at up to". If that's a later turn, it says that this one sets the fastest entry.
+Braking for the exit limit is a zone like any other. It's yellow by the same rule, against the same run with no exit limit. A road that's clear from a corner on has no exit limit either, so a corner's yellow card then says "Without it and the exit limit".
+
+If an entry is too fast, the page names the corner, or the exit if the car can take every corner but can't slow to the exit limit. It offers a slower entry, or the fewest whole meters of run-up that get the car through, if there's room for them. It also finds the first turn after which the section could be cut off, with a clear road beyond, and have the same "Can enter at up to". If that's a later turn, it says that this one sets the fastest entry. If there's no such turn, and the car fails before the exit, it says that the exit limit does.
 
 No label on the fitted map covers another. One that has no room is left out, but never "Too fast" or the picked turn's, and the yellow ones come next.
 
-The design is saved in the browser, where every tab shows the same one, and Undo works until a reload. When a link or an example replaces it, it's kept under **Earlier designs**. Share copies a link to it, or downloads the trace as CSV. Designs and links from before there was downforce open with none, so the Formula car of that time keeps its figures, as Custom.
+The design is saved in the browser, where every tab shows the same one, and Undo works until a reload. When a link or an example replaces it, it's kept under **Earlier designs**. Share copies a link to it, or downloads the trace as CSV. Designs and links from before there was downforce open with none, so the Formula car of that time keeps its figures, as Custom. The examples have no exit limit, and nor do designs and links from before there was one.
 
 ## The model
 
@@ -31,7 +33,9 @@ The brief leaves the physics open, so these are this page's choices. "How it's w
 - The load from weight and banking counts as twice the car's weight at most, and downforce is added after that. So every corner has a limit. The table gives it even when it's over 500 km/h, which no car can reach.
 - Banking sets only an upper limit. A slow car isn't made to slide down a steep bank.
 - Each car enters at the entry speed or its own top speed, whichever is lower, and its headline says so when that's less than was typed. The design, its links and the section's headline keep what was typed.
-- A car that enters too fast gets no times on the page. Its trace is dashed, and ends where it meets the corner that can't hold it. Its rows in the CSV end there too, and their `outcome` is `too_fast` in place of `finished`.
+- The exit limit is in whole km/h from 10 to 500, and is the same for both cars. It applies only at the very end of the last piece, and a car brakes as late as it can to be at or below it there. With none, the road is clear after the last piece.
+- No car finishes above the exit limit. One that can't slow to it in time has entered too fast, so "Can enter at up to" allows for it.
+- A car that enters too fast gets no times on the page. Its trace is dashed, and ends where it meets the corner that can't hold it, or at the exit. Its rows in the CSV end there too, and their `outcome` is `too_fast` in place of `finished`.
 - Speeds are shown rounded down, in the CSV too, and radii rounded up to a whole meter. A speed that's too fast is shown at least a tenth over the limit.
 
 ## The rules, and what's proved
