@@ -170,7 +170,7 @@ data Attempt { ceilings: List<Squared>, speeds: List<Squared> }
 spec fn Attempt.is_without_target(self, zone: Zone, run: Run) -> Bool {
   if not zone.from <= zone.to <= run.end() { return false }
   steps = run.steps[..zone.to]
-  driver.are_ceilings(steps, @ceilings)
+  driver.are_clear_ceilings(steps, @ceilings)
     and driver.is_flat_out(steps, run.car, @ceilings, @speeds)
     and @speeds[0] == run.speeds[0]
 }

@@ -26,7 +26,8 @@ pub fn check_findings(tab: BrowserTab, racers: [Racer], shown: Racer) {
       expected.push(
         "{how} {long_name(run, crash.piece)} at {speed} km/h, where its grip holds {limit}."
       )
-      if first_turn_with_same_entry(run) is some(piece) and piece > crash.piece {
+      piece = first_turn_with_same_entry(run)
+      if piece > crash.piece {
         expected.push("{long_name(run, piece)} sets the fastest entry.")
       }
 

@@ -55,14 +55,15 @@ pub fn is_really_early(run: Run, zone: Zone) -> Bool {
   zone.through.size > 0 and start_on_shorter_section(run, zone) != zone.from
 }
 
-// The first turn after which a section that's cut off has the same fastest entry.
-pub fn first_turn_with_same_entry(run: Run) -> Size? {
+// The first turn after which a section that's cut off has the same fastest entry. If there's
+// none, it's the piece after the last, which stands for the exit.
+pub fn first_turn_with_same_entry(run: Run) -> Size {
   for piece, shape in run.shapes {
     entry = Run(run.shapes[..=piece], run.car, 0).fastest_entry()
     if shape is :corner(_) and entry == run.fastest_entry() { return piece }
   }
 
-  none
+  run.shapes.size
 }
 
 // The squared speed changes evenly along a step.

@@ -1,5 +1,6 @@
-// A perfect driver, who is at full power except when that would make a corner impossible.
-// A list of speeds has one for the start of each step, and one for the end of the last.
+// A perfect driver, who is at full power except when that would make a corner or the exit limit
+// impossible. A list of speeds has one for the start of each step, and one for the end of the last.
+// `exit` is the highest speed that's allowed there.
 import ./car { Car }
 import ./step { Step }
 import ./units { Squared, max_squared, squared }
@@ -10,18 +11,30 @@ pub spec fn is_drivable(steps: [Step], speeds: [Squared]) -> Bool {
     and every i in 0..steps.size { steps[i].allows(speeds[i], speeds[i + 1]) }
 }
 
+// Whether they keep to the exit limit too.
+pub spec fn gets_through(steps: [Step], exit: Squared, speeds: [Squared]) -> Bool {
+  is_drivable(steps, speeds) and speeds[steps.size] <= exit
+}
+
+// The last ceiling is the exit's, and the others follow from it.
 pub spec fn are_ceilings(steps: [Step], speeds: [Squared]) -> Bool {
-  speeds.size == steps.size + 1 and speeds[steps.size] == max_squared and every i in 0..steps.size {
+  speeds.size == steps.size + 1 and speeds[steps.size] > 0 and every i in 0..steps.size {
     speeds[i] == steps[i].highest_within(speeds[i + 1], steps[i].brakes)
   }
 }
 
+// Whether they're the ceilings for a road that's clear after these steps.
+pub spec fn are_clear_ceilings(steps: [Step], speeds: [Squared]) -> Bool {
+  are_ceilings(steps, speeds) and speeds[steps.size] == max_squared
+}
+
 // The highest speed at each point from which the rest can still be driven. Working backward is
 // what lets a corner slow the car before the corners that come ahead of it.
-pub fn find_ceilings(steps: [Step]) -> List<Squared> {
-  claim are_ceilings(steps, result)
+pub fn find_ceilings(steps: [Step], exit: Squared = max_squared) -> List<Squared> {
+  require exit > 0
+  claim are_ceilings(steps, result) and result[steps.size] == exit
 
-  var ceilings = List<Squared>.filled(steps.size + 1, max_squared)
+  var ceilings = List<Squared>.filled(steps.size + 1, exit)
   for i in reverse 0..steps.size {
     ceilings[i] = steps[i].highest_within(ceilings[i + 1], steps[i].brakes)
   }
@@ -34,9 +47,9 @@ pub proof fn no_recovery_above(steps: [Step], ceilings: [Squared], speeds: [Squa
   require are_ceilings(steps, ceilings), at < min(speeds.size, ceilings.size)
   require speeds[at] > ceilings[at]
   decreases steps.size - at
-  claim not is_drivable(steps, speeds)
+  claim not gets_through(steps, ceilings[steps.size], speeds)
 
-  // Such a car would stay above the ceiling to the end, where the ceiling is the fastest speed.
+  // Such a car would stay above the ceiling to the end, where the ceiling is the exit's.
   if is_drivable(steps, speeds) and at < steps.size {
     if speeds[at + 1] <= ceilings[at + 1] {
       step.starts_within(steps[at], speeds[at], speeds[at + 1], ceilings[at + 1])
@@ -112,6 +125,7 @@ pub fn drive(steps: [Step], car: Car, ceilings: [Squared], entry: Squared) -> Li
 
 pub proof fn ceilings_are_unique(steps: [Step], one: [Squared], other: [Squared]) {
   require are_ceilings(steps, one), are_ceilings(steps, other)
+  require one[steps.size] == other[steps.size]
   claim one == other
 
   // They agree at the end, and so at each point working backward.
@@ -132,42 +146,54 @@ pub proof fn flat_out_is_unique(
   prove every i in 0..=steps.size { one[i] == other[i] }
 }
 
+// The highest speed that's allowed on the step that starts at a point, or else at the exit.
+pub fn cap_at(steps: [Step], exit: Squared, point: Size) -> Squared {
+  steps.get(point)?.cap() else exit
+}
+
 // Whether the car brakes as hard as it can all the way, and stops short at a step that can't hold
-// it.
-pub spec fn is_skid(steps: [Step], speeds: [Squared]) -> Bool {
+// it, or comes to the exit above its limit.
+pub spec fn is_skid(steps: [Step], exit: Squared, speeds: [Squared]) -> Bool {
   end = speeds.size - 1
-  0 <= end < steps.size and speeds[end] > steps[end].cap() and every i in 0..end {
+  0 <= end <= steps.size and speeds[end] > cap_at(steps, exit, end) and every i in 0..end {
     steps[i].allows(speeds[i], speeds[i + 1])
       and speeds[i + 1] == steps[i].hardest_braking(speeds[i])
   }
 }
 
 // No way of driving from the same entry is slower than a skid, at any point.
-pub proof fn none_slower(steps: [Step], skidding: [Squared], speeds: [Squared], at: Size) {
-  require is_skid(steps, skidding), is_drivable(steps[..skidding.size - 1], speeds)
+pub proof fn none_slower(
+  steps: [Step],
+  exit: Squared,
+  skidding: [Squared],
+  speeds: [Squared],
+  at: Size,
+) {
+  require is_skid(steps, exit, skidding), is_drivable(steps[..skidding.size - 1], speeds)
   require speeds[0] == skidding[0], at < skidding.size
   claim speeds[at] >= skidding[at]
 
   // A faster car may have more grip, but to get below the skid it would have to brake through the
   // skid's own speeds, with no more grip than the skid has there.
   if at > 0 {
-    none_slower(steps, skidding, speeds, at - 1)
+    none_slower(steps, exit, skidding, speeds, at - 1)
     if speeds[at] < skidding[at] {
       step.allows_any_part(steps[at - 1], speeds[at - 1], speeds[at], skidding[at - 1])
     }
   }
 }
 
-// Brakes as hard as possible from an entry that's too fast, up to the step that can't hold the car.
+// Brakes as hard as possible from an entry that's too fast, up to the step that can't hold the car,
+// or else to the exit.
 pub fn skid(steps: [Step], ceilings: [Squared], entry: Squared) -> List<Squared> {
   proved require are_ceilings(steps, ceilings) and entry > ceilings[0]
-  claim 1 <= result.size <= steps.size and result[0] == entry
+  claim 1 <= result.size <= steps.size + 1 and result[0] == entry
   claim is_drivable(steps[..result.size - 1], result)
-  claim is_skid(steps, result)
+  claim is_skid(steps, ceilings[steps.size], result)
   claim every speed in result { 0 < speed <= entry }
 
   var speeds: List<Squared> = [entry], at = 0
-  while speeds[at] <= steps[at].cap() {
+  while at < steps.size and speeds[at] <= steps[at].cap() {
     invariant speeds[at] > ceilings[at]
 
     next = steps[at].hardest_braking(speeds[at])
@@ -183,30 +209,39 @@ pub fn skid(steps: [Step], ceilings: [Squared], entry: Squared) -> List<Squared>
 }
 
 // A road that's cut off can be driven from a skid's entry just if the skid gets to its end.
-pub proof fn skid_decides(steps: [Step], skidding: [Squared], end: Size, ceilings: [Squared]) {
-  require is_skid(steps, skidding), end <= steps.size, are_ceilings(steps[..end], ceilings)
+pub proof fn skid_decides(
+  steps: [Step],
+  exit: Squared,
+  skidding: [Squared],
+  end: Size,
+  ceilings: [Squared],
+) {
+  require is_skid(steps, exit, skidding),
+    end <= steps.size,
+    are_clear_ceilings(steps[..end], ceilings)
   claim (skidding[0] <= ceilings[0]) == (end < skidding.size)
 
   if end < skidding.size and skidding[0] > ceilings[0] {
     no_recovery_above(steps[..end], ceilings, skidding[..=end], 0)
   } else if end >= skidding.size and skidding[0] <= ceilings[0] {
-    skid_stays_under(steps, skidding, end, ceilings, skidding.size - 1)
+    skid_stays_under(steps, exit, skidding, end, ceilings, skidding.size - 1)
   }
 }
 
 proof fn skid_stays_under(
   steps: [Step],
+  exit: Squared,
   skidding: [Squared],
   end: Size,
   ceilings: [Squared],
   at: Size,
 ) {
-  require is_skid(steps, skidding), at < skidding.size <= end <= steps.size
+  require is_skid(steps, exit, skidding), at < skidding.size <= end <= steps.size
   require are_ceilings(steps[..end], ceilings), skidding[0] <= ceilings[0]
   claim skidding[at] <= ceilings[at]
 
   if at > 0 {
-    skid_stays_under(steps, skidding, end, ceilings, at - 1)
+    skid_stays_under(steps, exit, skidding, end, ceilings, at - 1)
     prove ceilings[at - 1] == steps[at - 1].highest_within(ceilings[at], steps[at - 1].brakes)
     if ceilings[at] < skidding[at - 1] {
       prove steps[at - 1].allows(skidding[at - 1], ceilings[at])
@@ -222,7 +257,7 @@ pub proof fn cut_off_is_higher(
   cut: [Squared],
   at: Size,
 ) {
-  require at <= end <= steps.size, are_ceilings(steps, whole), are_ceilings(steps[..end], cut)
+  require at <= end <= steps.size, are_ceilings(steps, whole), are_clear_ceilings(steps[..end], cut)
   decreases end - at
   claim cut[at] >= whole[at]
 

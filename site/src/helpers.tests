@@ -1,7 +1,7 @@
 import random
 import ./car { Car }
 import ./run { Run }
-import ./track { Angle, Banking, Corner, Radius, Shape }
+import ./track { Angle, Banking, Corner, ExitLimit, Radius, Shape }
 import ./units { Kmh }
 
 // It has 1 g of grip and of brakes, which makes answers easy to work out by hand.
@@ -132,4 +132,10 @@ pub fn Race.with_wings(self, seed: u32) -> Race {
   rival = Car { ..@rival, downforce: 1 + rng.below(3000) }
   entry = rng.below(Run(@shapes, car, 0).fastest_entry() * 9 / 8 + 1)
   Race { ..self, car, rival, entry: min(entry, 500) }
+}
+
+// An exit limit for a drawn race. Most are low enough to matter, and some too low to be met.
+pub fn draw_exit_limit(seed: u32) -> ExitLimit {
+  var rng = random.new(seed +% 1)
+  [10, 500, 10 + rng.below(40), 10 + rng.below(100), 10 + rng.below(200)][rng.below(5)]
 }

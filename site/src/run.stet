@@ -5,11 +5,11 @@ import ./grip
 import ./step { Step }
 import ./stopwatch
 import ./timing { Times }
-import ./track { Shape, max_pieces }
-import ./units { Kmh, Squared, gravity, squared }
+import ./track { ExitLimit, Shape, max_pieces }
+import ./units { Kmh, Squared, gravity, max_squared, squared }
 
 // Even with full braking from the start, the car reaches `piece` at `speed`, which is above
-// `limit`.
+// `limit`. The piece after the last stands for the exit.
 pub data Crash { piece: Size, speed: Squared, limit: Squared }
 pub type Ending = finished(Times) | too_fast(Crash)
 
@@ -19,6 +19,7 @@ pub type Ending = finished(Times) | too_fast(Crash)
 pub type Run {
   pub readonly shapes: List<Shape>,
   pub readonly car: Car,
+  pub readonly exit_limit: ExitLimit?,
   pub readonly steps: List<Step>,
   pub readonly ceilings: List<Squared>,
   pub readonly speeds: List<Squared>,
@@ -28,6 +29,12 @@ pub type Run {
 }
   claim step.is_cut(@shapes, @car, @steps)
   claim driver.are_ceilings(@steps, @ceilings) and 1 <= @speeds.size <= @ceilings.size
+  claim @ceilings[@steps.size] == exit_cap(@exit_limit)
+
+  // No car finishes the section above the exit limit.
+  claim if @ending is :finished(_) and @exit_limit is some(limit) {
+    @speeds[@steps.size] <= squared(limit)
+  }
 
   // The car is never above its top speed, whether or not it gets through.
   claim every speed in @speeds { speed <= squared(@car.top_speed) }
@@ -37,11 +44,18 @@ pub type Run {
 
   // One that doesn't has braked as hard as it can. See also `crash_is_unavoidable`.
   claim if @ending is :too_fast(crash) {
-    driver.is_skid(@steps, @speeds) and is_reported(crash, @shapes, @car, @steps, @speeds)
+    driver.is_skid(@steps, exit_cap(@exit_limit), @speeds)
+      and (is_reported(crash, @shapes, @car, @steps, @speeds)
+        or is_reported_at_exit(crash, @shapes, @exit_limit, @steps, @speeds))
   }
 
   claim are_positions(@steps, @positions) and stopwatch.is_clock(@steps, @speeds, @clock)
   claim if @ending is :finished(times) { stopwatch.are_times(@shapes.size, @steps, @clock, times) }
+
+// The highest speed that's allowed at the very end. With no limit, the road beyond is clear.
+fn exit_cap(exit_limit: ExitLimit?) -> Squared {
+  if exit_limit is some(limit) { squared(limit) } else { max_squared }
+}
 
 spec fn length_of(steps: [Step]) -> Int { steps.sum(it => Int(it.length)) }
 
@@ -76,14 +90,29 @@ spec fn is_reported(
     }
 }
 
-pub fn Run.new(shapes: [Shape], car: Car, entry: Kmh) -> Run {
+// Whether the trace gets to the exit, and a report has the speed there and the limit, which is
+// less.
+spec fn is_reported_at_exit(
+  crash: Crash,
+  shapes: [Shape],
+  exit_limit: ExitLimit?,
+  steps: [Step],
+  speeds: [Squared],
+) -> Bool {
+  limit = exit_limit else return false
+  speeds.size == steps.size + 1
+    and crash == Crash { piece: shapes.size, speed: speeds[steps.size], limit: squared(limit) }
+    and crash.speed > crash.limit
+}
+
+pub fn Run.new(shapes: [Shape], car: Car, entry: Kmh, exit_limit: ExitLimit? = none) -> Run {
   require shapes.size <= max_pieces
   claim terminates
   claim never panics except [driver.engine_stalled]
 
   spec steps = result.steps
   spec speeds = result.speeds
-  claim result.shapes == shapes and result.car == car
+  claim result.shapes == shapes and result.car == car and result.exit_limit == exit_limit
   claim steps == step.cut(shapes, car) and speeds[0] == squared(min(entry, car.top_speed))
 
   // The car never slides off a corner, at either end of any step that it drives.
@@ -102,7 +131,7 @@ pub fn Run.new(shapes: [Shape], car: Car, entry: Kmh) -> Run {
   claim (result.ending is :finished(_)) == (min(entry, car.top_speed) <= result.fastest_entry())
 
   road = step.cut(shapes, car)
-  ceilings = driver.find_ceilings(road)
+  ceilings = driver.find_ceilings(road, exit: exit_cap(exit_limit))
   start = squared(car.entering(entry))
   trace = if start <= ceilings[0] {
     driver.drive(road, car, ceilings, start)
@@ -121,14 +150,17 @@ pub fn Run.new(shapes: [Shape], car: Car, entry: Kmh) -> Run {
   }
 
   clock = stopwatch.run_clock(road, trace)
+  speed = trace[trace.size - 1]
   ending: Ending = if road.get(trace.size - 1) is some(next) {
-    :too_fast(Crash { piece: next.piece, speed: trace[trace.size - 1], limit: next.cap() })
+    :too_fast(Crash { piece: next.piece, speed, limit: next.cap() })
+  } else if speed > exit_cap(exit_limit) {
+    :too_fast(Crash { piece: shapes.size, speed, limit: exit_cap(exit_limit) })
   } else {
     :finished(stopwatch.piece_times(shapes.size, road, clock))
   }
 
   positions = find_positions(road)
-  Run { shapes, car, steps: road, ceilings, speeds: trace, positions, clock, ending }
+  Run { shapes, car, exit_limit, steps: road, ceilings, speeds: trace, positions, clock, ending }
 }
 
 // Whether physics lets the car drive these speeds, with a margin for rounding.
@@ -138,16 +170,22 @@ spec fn is_possible(steps: [Step], car: Car, speeds: [Squared]) -> Bool {
 }
 
 // When the page says that an entry is too fast, no way of driving would have got through.
-pub proof fn too_fast_is_final(shapes: [Shape], car: Car, entry: Kmh, speeds: [Squared]) {
-  spec run = Run(shapes, car, entry)
+pub proof fn too_fast_is_final(
+  shapes: [Shape],
+  car: Car,
+  entry: Kmh,
+  exit_limit: ExitLimit?,
+  speeds: [Squared],
+) {
+  spec run = Run(shapes, car, entry, exit_limit: exit_limit)
 
   require speeds.size > 0, speeds[0] == squared(min(entry, car.top_speed))
   require run.ending is :too_fast(_)
 
-  claim not driver.is_drivable(run.steps, speeds)
+  claim not driver.gets_through(run.steps, exit_cap(exit_limit), speeds)
 
   // That isn't down to the rules being too strict, since physics wouldn't have let it through.
-  claim not is_possible(run.steps, car, speeds)
+  claim not (is_possible(run.steps, car, speeds) and speeds[run.steps.size] <= exit_cap(exit_limit))
 
   driver.no_recovery_above(run.steps, run.ceilings, speeds, 0)
   if is_possible(run.steps, car, speeds) {
@@ -157,20 +195,26 @@ pub proof fn too_fast_is_final(shapes: [Shape], car: Car, entry: Kmh, speeds: [S
   }
 }
 
-// Any driver who gets as far as the reported corner reaches it at the reported speed or more.
+// Any driver who gets as far as the reported corner or exit reaches it at the reported speed or
+// more.
 pub proof fn crash_is_unavoidable(run: Run, crash: Crash, speeds: [Squared]) {
   require run.ending == :too_fast(crash)
   require driver.is_drivable(run.steps[..run.end()], speeds), speeds[0] == run.speeds[0]
   claim speeds[run.end()] >= crash.speed
-  claim not is_held(run.shapes[crash.piece], run.car, speeds[run.end()])
+  claim if run.is_exit(crash.piece) {
+    run.exit_limit is some(limit) and speeds[run.end()] > squared(limit)
+  } else {
+    not is_held(run.shapes[crash.piece], run.car, speeds[run.end()])
+  }
 
-  driver.none_slower(run.steps, run.speeds, speeds, run.end())
+  driver.none_slower(run.steps, exit_cap(run.exit_limit), run.speeds, speeds, run.end())
 }
 
 // No driver who gets through could leave a step faster than the run does, if he came to it at the
 // same speed and had the same engine.
 pub proof fn never_brakes_early(run: Run, speeds: [Squared], at: Size) {
-  require run.ending is :finished(_), driver.is_drivable(run.steps, speeds), at < run.steps.size
+  require run.ending is :finished(_), at < run.steps.size
+  require driver.gets_through(run.steps, exit_cap(run.exit_limit), speeds)
   require speeds[at] == run.speeds[at]
   require speeds[at + 1] <= run.car.at_full_power(speeds[at], run.steps[at].meters())
   claim speeds[at + 1] <= run.speeds[at + 1]
@@ -204,20 +248,21 @@ pub fn Run.fastest_entry(self) -> Kmh {
 }
 
 // The first turn after which the section could be cut off with the same fastest entry. That's the
-// one that the car fails at if it enters a km/h faster. It's none if the top speed sets the entry.
+// one that the car fails at if it enters a km/h faster. It's the piece after the last if the exit
+// limit sets the entry, and none if the top speed does.
 pub fn Run.limiting_turn(self) -> Size? {
   claim (result is none) == (@fastest_entry() == @car.top_speed)
 
   if @fastest_entry() == @car.top_speed { return none }
   speeds = driver.skid(@steps, @ceilings, squared(@fastest_entry() + 1))
-  @steps[speeds.size - 1].piece
+  @piece_at(speeds.size - 1)
 }
 
 // Cut off after that turn or any later piece, the section has the same fastest entry. Cut off any
-// sooner, it has a higher one.
+// sooner, it has a higher one. A section that's cut off has no exit limit.
 pub proof fn limiting_turn_is_first(run: Run, turn: Size, last: Size, ceilings: [Squared]) {
   require run.limiting_turn() == turn, last < run.shapes.size
-  require driver.are_ceilings(run.steps[..run.start_of(last + 1)], ceilings)
+  require driver.are_clear_ceilings(run.steps[..run.start_of(last + 1)], ceilings)
 
   spec entry = min(ceilings[0].isqrt() / 10, run.car.top_speed)
   claim if last >= turn { entry == run.fastest_entry() } else { entry > run.fastest_entry() }
@@ -225,7 +270,7 @@ pub proof fn limiting_turn_is_first(run: Run, turn: Size, last: Size, ceilings: 
   spec end = run.start_of(last + 1)
   spec skidding = driver.skid(run.steps, run.ceilings, squared(run.fastest_entry() + 1))
   driver.cut_off_is_higher(run.steps, run.ceilings, end, ceilings, 0)
-  driver.skid_decides(run.steps, skidding, end, ceilings)
+  driver.skid_decides(run.steps, exit_cap(run.exit_limit), skidding, end, ceilings)
 }
 
 // The fewest meters of straight that would have to come first, for the car to get through.
@@ -255,6 +300,11 @@ pub fn Run.end(self) -> Size { @speeds.size - 1 }
 
 // The point at which a piece starts. For the piece after the last, it's the end of the section.
 pub fn Run.start_of(self, piece: Size) -> Size { step.start_of(@steps, piece) }
+
+// The piece that goes on from a point. At the end of the section, it's the piece after the last.
+pub fn Run.piece_at(self, point: Size) -> Size { @steps.get(point)?.piece else @shapes.size }
+
+pub fn Run.is_exit(self, piece: Size) -> Bool { piece == @shapes.size }
 
 // The seconds from the start to a point.
 pub fn Run.seconds_at(self, point: Size) -> F64 { F64(@clock[point]) / 1e9 }

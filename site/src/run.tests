@@ -1,5 +1,5 @@
 import ./display_helpers { first_turn_with_same_entry }
-import ./helpers { coupe, downforce_of, grip_left, left, right, small_section }
+import ./helpers { coupe, downforce_of, draw_exit_limit, grip_left, left, right, small_section }
 
 fn total(run: Run) -> Int { run.times()?.total else panic("it should have finished") }
 
@@ -39,18 +39,69 @@ test "a section that starts with a corner can be too fast at once" {
 
 test "an empty section takes no time" { expect total(Run([], coupe, 500)) == 0 }
 
-test "the missing run-up is just enough" (drawn: [Shape], any_car: Car, entry: Kmh) {
+test "a car brakes as late as it can for the exit limit" {
+  // From 70 m/s to 20 takes 229.4 m and 5.097 s, and the 270.6 m before that take 3.866 s.
+  run = Run([:straight(500)], coupe, 252, exit_limit: 72)
+  expect run.speeds[270] == squared(252) and run.speeds[271] < squared(252)
+  expect run.speeds[500] == squared(72) and total(run) == 8963
+}
+
+test "a car that can't slow to the exit limit is too fast, and has no times" {
+  // 100 m of braking take 1962 off v², so 20 m/s can be reached from 48.6, which is 174.96 km/h.
+  expect Run([:straight(100)], coupe, 174, exit_limit: 72).crash() is none
+  run = Run([:straight(100)], coupe, 175, exit_limit: 72)
+  expect run.times() is none and run.end() == 100 and run.fastest_entry() == 174
+  expect run.crash() is some(Crash { piece: 1, limit: 518_400, .. }) and run.missing_run_up() == 1
+}
+
+test "a car that's too fast for a corner is reported there, though the exit limit sets its entry" {
+  run = Run([:straight(100), left(50, 5)], coupe, 200, exit_limit: 10)
+  expect run.crash()?.piece == 1 and run.limiting_turn() == 2
+}
+
+test "an exit limit is met, never speeds a car up, and leaves a slower one alone" (seed: u32) {
+  drawn = each(helpers.draw_race(seed), helpers.draw_extreme_race(seed))
+  race = each(drawn, drawn.with_wings(seed))
+  free = Run(race.shapes, race.car, race.entry)
+
+  // The last two are on either side of the speed that the car would leave at.
+  leaving = free.speeds[free.end()].isqrt() / 10
+  limit = ExitLimit.of(each(draw_exit_limit(seed), leaving, leaving + 1)) else return
+  run = Run(race.shapes, race.car, race.entry, exit_limit: limit)
+  if free.crash() is not none or free.speeds[free.end()] <= squared(limit) {
+    expect run.speeds == free.speeds and run.ending == free.ending
+    return
+  }
+
+  expect run.speeds.size == free.speeds.size
+  for i, speed in run.speeds { expect speed <= free.speeds[i] }
+  if run.crash() is none {
+    expect run.speeds[run.end()] == squared(limit) and total(run) >= total(free)
+  } else {
+    expect run.speeds[run.end()] > squared(limit) and run.crash()?.piece == race.shapes.size
+  }
+}
+
+test "the missing run-up is just enough" (
+  drawn: [Shape],
+  any_car: Car,
+  entry: Kmh,
+  limit: ExitLimit,
+) {
   (shapes, car) = (small_section(drawn), each(any_car, Car { ..any_car, downforce: 0 }))
-  meters = track.Length.of(Run(shapes, car, entry).missing_run_up()) else return
-  expect Run([Shape.straight(meters)] + shapes, car, entry).crash() is none
+  exit_limit = each(none, some(limit))
+  run = Run(shapes, car, entry, exit_limit: exit_limit)
+  meters = track.Length.of(run.missing_run_up()) else return
+  expect Run([Shape.straight(meters)] + shapes, car, entry, exit_limit: exit_limit).crash() is none
   shorter = track.Length.of(meters - 1) else return
-  expect Run([Shape.straight(shorter)] + shapes, car, entry).crash() is not none
+  expect Run([Shape.straight(shorter)] + shapes, car, entry, exit_limit: exit_limit).crash()
+    is not none
 }
 
 test "the limiting turn is the first after which the section could be cut off" (seed: u32) {
   drawn = each(helpers.draw_race(seed), helpers.draw_extreme_race(seed))
   race = each(drawn, drawn.with_wings(seed))
-  run = Run(race.shapes, race.car, 500)
+  run = Run(race.shapes, race.car, 500, exit_limit: each(none, some(draw_exit_limit(seed))))
   expect run.limiting_turn()
     == if run.crash() is none { none } else { first_turn_with_same_entry(run) }
 }
@@ -92,7 +143,8 @@ test "on any banking, a car uses all the grip that's left when it needs to, and 
   })
 
   car = race.car
-  run = Run(shapes, car, each(0, race.entry))
+  exit_limit = each(none, some(draw_exit_limit(seed)))
+  run = Run(shapes, car, each(0, race.entry), exit_limit: exit_limit)
   for i in 0..run.end() {
     (from, to) = (run.speeds[i], run.speeds[i + 1])
     shape = shapes[run.steps[i].piece]

@@ -1,5 +1,6 @@
 // The straights and corners that a section of track is made of.
 import json { Json }
+import ./units { max_kmh }
 
 pub const max_pieces = 20
 pub const max_length = 2000
@@ -14,6 +15,9 @@ pub type Angle = Int where 5 <= it <= 270
 // A corner with negative banking leans outward. Past -15°, the car with the least grip would slide
 // off it at any speed.
 pub type Banking = Int where -15 <= it <= 45
+
+// The highest km/h at which a car may leave the last piece.
+pub type ExitLimit = Int where 10 <= it <= max_kmh
 
 pub type Side = left | right
 pub data Corner { side: Side, radius: Radius, angle: Angle, banking: Banking = 0 }
