@@ -1,12 +1,13 @@
-// Finds where a run brakes, and which corner each braking zone is for.
+// Finds where a run brakes, and whether each braking zone is for a corner or the exit limit.
 import ./driver
 import ./run { Run }
 import ./step
 import ./track { Shape }
-import ./units { Squared }
+import ./units { Squared, squared }
 
 // The car brakes without a break from one point of the run to another, where the corner `target`
-// begins. On the way it enters the corners in `through`.
+// begins. The piece after the last stands for the exit. On the way it enters the corners in
+// `through`.
 pub data Zone { from: Size, to: Size, target: Size, through: List<Size> }
 
 // The engine never slows a car, so one that slows on a step is braking.
@@ -15,17 +16,20 @@ spec fn is_braking(speeds: [Squared], at: Int) -> Bool {
 }
 
 // Whether the car brakes at the zone's start, and the ceiling falls from there to where the target
-// begins, at which it's that corner's own limit.
+// begins, at which it's that corner's own limit, or the exit limit.
 spec fn Zone.is_for_target(self, run: Run) -> Bool {
   run.ending is :finished(_)
-    and @from < @to < run.steps.size
+    and @from < @to <= run.steps.size
     and is_braking(run.speeds, @from)
     and run.speeds[@from + 1] == run.ceilings[@from + 1]
     and (every at in @from..@to { run.ceilings[at + 1] < run.ceilings[at] })
-    and @target == run.steps[@to].piece
+    and @target == run.piece_at(@to)
     and @to == run.start_of(@target)
-    and run.shapes[@target] is :corner(_)
-    and not run.steps[@to].has_room(run.ceilings[@to])
+    and if @to == run.steps.size {
+      run.exit_limit is some(limit) and run.ceilings[@to] == squared(limit)
+    } else {
+      run.shapes[@target] is :corner(_) and not run.steps[@to].has_room(run.ceilings[@to])
+    }
 }
 
 // Whether `corners` are just those that begin between two points, each once and in order.
@@ -95,10 +99,10 @@ fn zone_from(run: Run, from: Size) -> Zone {
   claim result.from == from and result.is_for_target(run)
   claim are_entered(run, from, result.to, result.through)
 
-  // The ceiling falls all the way to the corner that sets it.
+  // The ceiling falls all the way to the corner that sets it, or to the exit.
   var to = from + 1
-  while run.ceilings[to + 1] < run.ceilings[to] {
-    invariant from < to < run.steps.size
+  while to < run.steps.size and run.ceilings[to + 1] < run.ceilings[to] {
+    invariant from < to <= run.steps.size
     invariant every at in from..to { run.ceilings[at + 1] < run.ceilings[at] }
 
     to += 1
@@ -111,8 +115,11 @@ fn zone_from(run: Run, from: Size) -> Zone {
     run.ceilings[to] + 1,
   )
   proof step.brakes_just_where_there_is_room(run.steps[to - 1], run.ceilings[to])
-  proof step.brakes_just_where_there_is_room(run.steps[to], run.ceilings[to])
-  target = run.steps[to].piece
+  proof if to < run.steps.size {
+    step.brakes_just_where_there_is_room(run.steps[to], run.ceilings[to])
+  }
+
+  target = run.piece_at(to)
   Zone { from, to, target, through: corners_between(run.shapes, run.steps[from].piece, target) }
 }
 
@@ -132,7 +139,7 @@ fn corners_between(shapes: [Shape], first: Size, last: Size) -> List<Size> {
 }
 
 // The target really forces the braking. A car that's any faster after the zone's first step comes
-// to the target above its ceiling, which is that corner's limit, however it brakes in between.
+// to the target above its ceiling, which is the target's limit, however it brakes in between.
 pub proof fn later_is_too_late(run: Run, zone: Zone, speeds: [Squared]) {
   require zone.is_for_target(run), speeds.size > zone.to
   require speeds[zone.from + 1] > run.speeds[zone.from + 1]
@@ -208,8 +215,8 @@ proof fn same_under_the_ceiling(zone: Zone, run: Run, other: Attempt, at: Size) 
   }
 }
 
-// Where braking would begin if the road were clear from the zone's target on. It's none if the car
-// then wouldn't brake at all.
+// Where braking would begin if the road were clear from the zone's target on, with no exit limit.
+// It's none if the car then wouldn't brake at all.
 pub fn Zone.start_without_target(self, run: Run) -> Size? {
   require run.ending is :finished(_), @from < @to <= run.steps.size
   claim terminates
@@ -229,7 +236,7 @@ pub fn Zone.start_without_target(self, run: Run) -> Size? {
   ceilings = driver.find_ceilings(steps)
   entry = run.speeds[start]
 
-  // The car got over these steps, so taking a corner away can't have made it too fast for them.
+  // The car got over these steps, so taking the target away can't have made it too fast for them.
   prove entry <= ceilings[0] by {
     if entry > ceilings[0] {
       driver.no_recovery_above(steps, ceilings, run.speeds[start..=@to], 0)

@@ -1,5 +1,5 @@
 import ./car { Car }
-import ./helpers { coupe, draw_race, left, right, small_section }
+import ./helpers { coupe, draw_exit_limit, draw_race, left, right, small_section }
 import ./units { Kmh }
 
 test "braking starts (u² − v²) / 2a before a corner" {
@@ -40,6 +40,28 @@ test "a car doesn't brake down to its top speed" {
   expect zones(Run([:straight(300)], coupe, 300)).is_empty()
 }
 
+test "braking for the exit limit is a zone, whose target is the piece after the last" {
+  // From 70 m/s to 20 takes 229.4 m.
+  run = Run([:straight(500)], coupe, 252, exit_limit: 72)
+  expect zones(run) == [Zone { from: 270, to: 500, target: 1, through: [] }]
+  expect not zones(run)[0].is_early(run)
+  expect zones(Run([:straight(500)], coupe, 252, exit_limit: 252)).is_empty()
+}
+
+test "the exit limit forces braking before a last turn that would be flat out" {
+  run = Run([:straight(500), left(1000, 5)], coupe, 252, exit_limit: 72)
+  [zone] = zones(run) else panic("there should be one zone")
+  expect zone.target == 2 and zone.through == [1] and zone.to == run.end()
+  expect zone.is_early(run) and zone.start_without_target(run) is none
+}
+
+test "an exit limit that the car is under anyway changes no zone" (seed: u32) {
+  race = each(draw_race(seed), draw_race(seed).with_wings(seed))
+  free = Run(race.shapes, race.car, race.entry)
+  limit = track.ExitLimit.of(free.speeds[free.end()].isqrt() / 10 + 1) else return
+  expect zones(Run(race.shapes, race.car, race.entry, exit_limit: limit)) == zones(free)
+}
+
 test "every zone ends where its corner begins, at that corner's limit" (
   drawn: [Shape],
   any_car: Car,
@@ -55,7 +77,8 @@ test "every zone ends where its corner begins, at that corner's limit" (
   }
 }
 
-// Where the car brakes on the zone's road, in a run of its own that stops short of the target.
+// Where the car brakes on the zone's road, in a run of its own that stops short of the target
+// and has no exit limit.
 fn start_on_shorter_section(zone: Zone, shapes: [Shape], car: Car, entry: Kmh) -> Size? {
   zones(Run(shapes[..zone.target], car, entry)).first_where(it => it.to > zone.from)?.from
 }
@@ -85,25 +108,27 @@ test "the wait allows for the target having held the car just under an earlier l
 test "the wait is what the page would show if the section ended before the target" {
   set_time_limit(120s)
 
-  var waits = 0
-  has_wings = each(false, true)
+  var waits = 0, exit_waits = 0
+  (has_wings, has_limit) = (each(false, true), each(false, true))
   for seed in 0..600 {
     drawn = draw_race(u32(seed))
     race = if has_wings { drawn.with_wings(u32(seed)) } else { drawn }
-    run = Run(race.shapes, race.car, race.entry)
+    exit_limit = if has_limit { some(draw_exit_limit(u32(seed))) } else { none }
+    run = Run(race.shapes, race.car, race.entry, exit_limit: exit_limit)
     for zone in zones(run) {
       later = zone.start_without_target(run)
       expect later == start_on_shorter_section(zone, race.shapes, race.car, race.entry)
       if later is not none { waits += 1 }
+      if later is not none and run.is_exit(zone.target) { exit_waits += 1 }
     }
   }
 
-  expect waits >= 50
+  expect waits >= 50 and (exit_waits >= 10) == has_limit
 }
 
 test "the car slows all through a zone, whose length and peak are those of its steps" (seed: u32) {
   race = each(draw_race(seed), draw_race(seed).with_wings(seed))
-  run = Run(race.shapes, race.car, race.entry)
+  run = Run(race.shapes, race.car, race.entry, exit_limit: each(none, some(draw_exit_limit(seed))))
   for zone in zones(run) {
     var millimeters = 0, peak = 0.0
     for at in zone.from..zone.to {
