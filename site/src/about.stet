@@ -31,7 +31,13 @@ pub view About() {
       <div>
         <dt>"The driver"</dt>
         <dd>
-          "The driver is flat out until the last moment at which every corner ahead can still be made, found to within a meter. The road is taken to be clear after the last piece. Braking for a corner is called early if it starts before an earlier corner, and could wait or wouldn't happen at all without that later corner and those after it."
+          "The driver is flat out until the last moment at which every corner ahead can still be made, and any exit limit met, found to within a meter. Braking for a corner is called early if it starts before an earlier corner, and could wait or wouldn't happen at all without that later corner, those after it and the exit limit."
+        </dd>
+      </div>
+      <div>
+        <dt>"The exit limit"</dt>
+        <dd>
+          "It applies to both cars, and only at the very end of the last piece. With none, the road is taken to be clear from there. A car brakes as late as it can to be at or below it, and one that can't slow to it has entered too fast. That braking is called early if it starts before a corner, and could wait or wouldn't happen at all with no exit limit."
         </dd>
       </div>
     </dl>

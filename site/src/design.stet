@@ -1,7 +1,8 @@
 // All that the designer has entered, and the changes that he can make to it.
 import json { Json }
 import ./car { Car }
-import ./track { Banking, Corner, Length, Radius, Shape, Side, max_pieces }
+import ./run { Run }
+import ./track { Banking, Corner, ExitLimit, Length, Radius, Shape, Side, max_pieces }
 import ./units { Kmh }
 
 pub type PieceId = Int where 0 <= it < max_pieces
@@ -12,8 +13,14 @@ pub table Seat | label: Str {
   b            | "Car B"
 }
 
-pub data Design { pieces: List<Piece>, entry: Kmh, car_a: Car, car_b: Car, is_comparing: Bool }
-  where 1 <= pieces.size <= max_pieces and have_distinct_ids(pieces)
+pub data Design {
+  pieces: List<Piece>,
+  entry: Kmh,
+  exit_limit: ExitLimit? = none,
+  car_a: Car,
+  car_b: Car,
+  is_comparing: Bool,
+} where 1 <= pieces.size <= max_pieces and have_distinct_ids(pieces)
 
 pub Design is Json
 
@@ -29,6 +36,12 @@ pub fn Design.shapes(self) -> List<Shape> { @pieces.map(piece => piece.shape) }
 
 pub fn Design.car(self, seat: Seat) -> Car {
   if seat is :a { @car_a } else { @car_b }
+}
+
+pub fn Design.run(self, seat: Seat) -> Run {
+  claim result.shapes == @shapes() and result.car == @car(seat) and result.exit_limit == @exit_limit
+
+  Run(@shapes(), @car(seat), @entry, exit_limit: @exit_limit)
 }
 
 pub fn Design.set_car(edit self, seat: Seat, car: Car) {

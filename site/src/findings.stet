@@ -40,6 +40,15 @@ view BrakingPoints(seat: Seat) {
 
 fn name_of(piece: Size) -> Text { workbench.names[piece].long }
 
+// Where a car has to be slow, and what makes it so. A turn is both.
+fn place_of(run: Run, target: Size) -> Text {
+  if run.is_exit(target) { "the exit" } else { name_of(target) }
+}
+
+fn cause_of(run: Run, target: Size) -> Text {
+  if run.is_exit(target) { "The exit limit" } else { name_of(target) }
+}
+
 view TooFast(seat: Seat, crash: Crash) {
   live run = workbench.run_of(seat)
   live entry = @run.fastest_entry()
@@ -50,7 +59,7 @@ view TooFast(seat: Seat, crash: Crash) {
     <h3><Icon name={icons.triangle_alert}/>"{seat.label} enters too fast to recover"</h3>
     <p>{explain_crash(@run, crash)}</p>
     if @limiting_turn is some(piece) and piece > crash.piece {
-      <p class="why">"{name_of(piece)} sets the fastest entry."</p>
+      <p class="why">"{cause_of(@run, piece)} sets the fastest entry."</p>
     }
     <div class="row">
       <button
@@ -75,8 +84,10 @@ fn explain_crash(run: Run, crash: Crash) -> Text {
     "Even braking as hard as it can from the start, it reaches"
   }
 
-  speeds = "at {figures.kmh_over(crash.speed, crash.limit)} km/h, where its grip holds {figures.kmh(crash.limit)}"
-  "{how} {name_of(crash.piece)} {speeds}."
+  bound = if run.is_exit(crash.piece) { "the limit is" } else { "its grip holds" }
+  speeds =
+    "at {figures.kmh_over(crash.speed, crash.limit)} km/h, where {bound} {figures.kmh(crash.limit)}"
+  "{how} {place_of(run, crash.piece)} {speeds}."
 }
 
 view BrakingPoint(zone: Zone, run: Run) {
@@ -84,11 +95,11 @@ view BrakingPoint(zone: Zone, run: Run) {
   live earlier = figures.listed(zone.through.map(piece => name_of(piece)))
 
   <article class.early={@is_early}>
-    <h3>"Brake {figures.meters(zone.meters(run))} before {name_of(zone.target)}"</h3>
+    <h3>"Brake {figures.meters(zone.meters(run))} before {place_of(run, zone.target)}"</h3>
     <p>{describe(zone, run)}</p>
     if @is_early {
       <p class="why">
-        <strong>"{name_of(zone.target)} forces braking before {@earlier}."</strong>
+        <strong>"{cause_of(run, zone.target)} forces braking before {@earlier}."</strong>
         " {without_target(zone, run)}"
       </p>
     } else if not zone.through.is_empty() {
@@ -107,17 +118,24 @@ fn describe(zone: Zone, run: Run) -> Text {
 }
 
 fn without_target(zone: Zone, run: Run) -> Text {
-  // The road is cleared from the target on, and a later turn might need the same braking.
-  without = if run.shapes[zone.target + 1..].any(shape => shape is :corner(_)) {
-    "Without it and the turns after it"
-  } else {
-    "Without it"
-  }
-
+  without = "Without {figures.listed(cleared(zone, run))}"
   later =
     zone.start_without_target(run) else return "{without}, the car wouldn't brake here at all."
 
   // The shortest step would round to no wait at all.
   wait = run.positions[later] - run.positions[zone.from]
   "{without}, braking could wait another {wait.to_fixed(if wait < 0.5 { 1 } else { 0 })} m."
+}
+
+// The road is cleared from the target on, and a later turn or the exit limit might need the same
+// braking.
+fn cleared(zone: Zone, run: Run) -> List<Text> {
+  var gone: List<Text> = ["it"]
+  if run.is_exit(zone.target) { return gone }
+  if run.shapes[zone.target + 1..].any(shape => shape is :corner(_)) {
+    gone.push("the turns after it")
+  }
+
+  if run.exit_limit is not none { gone.push("the exit limit") }
+  gone
 }

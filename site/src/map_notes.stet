@@ -20,7 +20,7 @@ pub fn all(run: Run, zones: [Zone], shapes: [Shape], names: [Name], picked: Size
     })
   }
 
-  for zone in zones { notes.push(braking_point(run, zone, names[zone.target])) }
+  for zone in zones { notes.push(braking_point(run, zone, names)) }
   for piece, shape in shapes {
     :corner(corner) = shape else continue
     note = turn(run, piece, names[piece], if corner.side is :left { 1.0 } else { -1.0 })
@@ -32,12 +32,13 @@ pub fn all(run: Run, zones: [Zone], shapes: [Shape], names: [Name], picked: Size
   notes
 }
 
-fn braking_point(run: Run, zone: Zone, target: Name) -> Note {
+fn braking_point(run: Run, zone: Zone, names: [Name]) -> Note {
+  target = if run.is_exit(zone.target) { "exit" } else { names[zone.target].short }
   is_early = zone.is_early(run)
   Note {
     kind: if is_early { :early } else { :brake },
     title: if is_early { "Brake early" } else { "Brake" },
-    detail: "{figures.meters(zone.meters(run))} to {target.short}",
+    detail: "{figures.meters(zone.meters(run))} to {target}",
     meters: run.positions[zone.from],
     side: -1.0,
   }

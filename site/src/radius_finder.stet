@@ -93,8 +93,7 @@ view Answer(seat: Seat) {
 
 view Offer(seat: Seat, radius: Radius) {
   live next = proposal(radius)
-  live outlook =
-    @next.map(it => preview(Run(it.shapes(), it.car(seat), it.entry), @position, @speed))
+  live outlook = @next.map(it => preview(it.run(seat), @position, @speed))
 
   // The new turn becomes the target, so a second press doesn't add another.
   fn apply() {

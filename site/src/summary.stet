@@ -19,6 +19,7 @@ pub view Summary() {
       <dt>"Section"</dt>
       <dd>{figures.meters(workbench.length)}</dd>
       <dd>"Entered at {workbench.current.entry} km/h"</dd>
+      if workbench.current.exit_limit is some(limit) { <dd>"Exit limit {limit} km/h"</dd> }
     </div>
   </dl>
 }

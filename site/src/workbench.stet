@@ -23,13 +23,8 @@ pub live earlier_designs = @earlier_store.value
 pub live shapes = @current.shapes()
 pub live names = design.names(@shapes)
 
-pub live run_a = Run(@shapes, @current.car_a, @current.entry)
-
-pub live run_b: Run? = if @current.is_comparing {
-  Run(@shapes, @current.car_b, @current.entry)
-} else {
-  none
-}
+pub live run_a = @current.run(:a)
+pub live run_b: Run? = if @current.is_comparing { @current.run(:b) } else { none }
 
 pub live seats: List<Seat> = if @current.is_comparing { [:a, :b] } else { [:a] }
 pub live runs = @seats.map(which => run_of(which))
