@@ -41,4 +41,7 @@ test "a design reads back from JSON, unless it has been damaged" {
   text = json.encode(of([:straight(10), left(50, 90)]))
   expect json.try_decode<Design>(text.replace(`"radius":50`, `"radius":0`)) is none
   expect json.try_decode<Design>(text.replace(`"id":1`, `"id":0`)) is none
+  limited = json.encode(Design { ..of([:straight(10)]), exit_limit: 80 })
+  expect json.try_decode<Design>(limited)?.exit_limit == 80
+  expect json.try_decode<Design>(limited.replace(`"exit_limit":80`, `"exit_limit":9`)) is none
 }

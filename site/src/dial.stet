@@ -1,38 +1,49 @@
 // A number that can be typed or slid.
+import icons { Icon }
 import ./settings { Setting }
 import ./workbench
 
+// The number that was showing when an entry was refused. The complaint goes when that changes.
+data Refusal { showing: Int? }
+
 // `of` says whose number it is, for a screen reader. `on.change` only sends numbers that are in
-// range.
-pub view Dial(setting: Setting, number: Int, on.change: Int, of: Str = "") {
+// range, and `on.clear` is for a setting that can be none.
+pub view Dial(setting: Setting, number: Int?, on.change: Int, on.clear, of: Str = "") {
   var is_sliding = false
 
-  // The number that was showing when an entry was refused. The complaint goes when that changes.
-  var refused_at: Int? = none
+  var refusal: Refusal? = none
 
   live name = if of.is_empty() { "{setting.label}" } else { "{setting.label} of {of}" }
 
-  fn enter(typed: F64) {
-    @refused_at = none
-    if setting.read(typed) is some(valid) { on.change(valid) } else { @refused_at = number }
+  // No limit is looser than any, so the slider rests at its top.
+  live position: Int = number else setting.usual
+
+  fn enter(typed: F64?) {
+    @refusal = none
+    given = typed else return on.clear()
+    if setting.read(given) is some(valid) {
+      on.change(valid)
+    } else {
+      @refusal = Refusal { showing: number }
+    }
   }
 
   // A whole drag is one step for Undo.
   fn slide(to: Int) {
-    @refused_at = none
+    @refusal = none
     if @is_sliding { workbench.amend(() => on.change(to)) } else { on.change(to) }
     @is_sliding = true
   }
 
-  <div class="dial">
+  <div class="dial" class.unset={number is none}>
     <span aria-hidden="true">{setting.label}</span>
     <input
       type="range"
       aria-label="{@name}, slider"
-      aria-valuetext="{setting.shown(number)} {setting.unit}"
+      aria-valuetext={number.map(it => "{setting.shown(it)} {setting.unit}") else "none"}
       min={setting.low}
       max={setting.usual}
-      value={number}
+      value={@position}
       on.input={slide(value)}
       on.change={@is_sliding = false}
       on.pointerdown={@is_sliding = false}
@@ -44,10 +55,21 @@ pub view Dial(setting: Setting, number: Int, on.change: Int, of: Str = "") {
       min={setting.shown(setting.low)}
       max={setting.shown(setting.high)}
       step={setting.shown(1)}
-      value={setting.shown(number)}
+      placeholder={if setting.can_be_none() { some("none") } else { none }}
+      value={number.map(it => setting.shown(it))}
       on.change={enter(value)}
     />
+    if setting.can_be_none() and number is not none {
+      <button
+        class="plain clear"
+        aria-label="Clear {@name}"
+        data-tip="Set to none"
+        on.click={enter(none)}
+      >
+        <Icon name={icons.x}/>
+      </button>
+    }
     <small>{setting.unit}</small>
-    if @refused_at == number { <p role="alert">{setting.range()}</p> }
+    if @refusal == Refusal { showing: number } { <p role="alert">{setting.range()}</p> }
   </div>
 }

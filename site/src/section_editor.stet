@@ -15,6 +15,12 @@ pub view SectionEditor() {
     number={workbench.current.entry}
     on.change={workbench.change(it => it.entry = value)}
   />
+  <Dial
+    setting={:exit_limit}
+    number={workbench.current.exit_limit}
+    on.change={workbench.change(it => it.exit_limit = value)}
+    on.clear={workbench.change(it => it.exit_limit = none)}
+  />
   <Sortable
     items={workbench.current.pieces}
     id={piece => piece.id}

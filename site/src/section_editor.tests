@@ -1,6 +1,7 @@
 import test_tabs { BrowserTab, css }
+import ./design { Design }
 import ./helpers { left }
-import ./page_helpers { enter, headlines, one_stop, open_design, solo, splits }
+import ./page_helpers { driving, enter, headlines, one_stop, open_design, solo, splits }
 
 with test_tabs
 
@@ -71,6 +72,55 @@ test "each drag of a slider is one step to undo" {
   expect tab.value("Entry speed") == first
   tab.click("Undo")
   expect tab.value("Entry speed") == "252" and tab.is_disabled("Undo")
+}
+
+fn pit_lane() -> Design {
+  Design { ..driving(:gt, 150, [:straight(500)]), exit_limit: 80 }
+}
+
+test "an exit limit that's typed is still there after a reload" {
+  tab = open_design(Design { ..pit_lane(), exit_limit: none })
+  expect tab.value("Exit limit") == "" and not tab.is_visible("Clear Exit limit")
+  enter(tab, "Exit limit", "80")
+  tab.reload()
+  expect tab.value("Exit limit") == "80" and headlines(tab)[0] == "9.633 s"
+}
+
+test "an exit limit is from 10 to 500" {
+  tab = open_design(Design { ..pit_lane(), exit_limit: each(none, some(80)) })
+  (before, complaint) = (tab.value("Exit limit"), "Exit limit has to be from 10 to 500 km/h.")
+  expect not tab.is_visible(complaint)
+  for typed in ["9", "501", "0"] {
+    enter(tab, "Exit limit", typed)
+    expect tab.is_visible(complaint) and tab.value("Exit limit") == before
+  }
+
+  expect tab.is_disabled("Undo")
+  for typed in ["10", "500"] {
+    enter(tab, "Exit limit", typed)
+    expect tab.is_visible("Exit limit {typed} km/h") and not tab.is_visible(complaint)
+  }
+}
+
+test "an exit limit can be set back to none, and Undo brings it back" {
+  tab = open_design(pit_lane())
+  if each(true, false) { enter(tab, "Exit limit", "") } else { tab.click("Clear Exit limit") }
+  expect tab.value("Exit limit") == ""
+  expect headlines(tab)
+    == ["8.398 s", "Can enter at up to 300 km/h", "500 m", "Entered at 150 km/h"]
+  tab.click("Undo")
+  expect tab.value("Exit limit") == "80" and headlines(tab)[0] == "9.633 s"
+  tab.click("Redo")
+  tab.reload()
+  expect tab.value("Exit limit") == "" and headlines(tab)[0] == "8.398 s"
+}
+
+test "a drag sets an exit limit where there was none, and is one step to undo" {
+  tab = open_design(Design { ..pit_lane(), exit_limit: none })
+  drag_slider(tab, "Exit limit, slider", [50.0, 40.0, 30.0])
+  expect tab.is_visible("Exit limit {tab.value("Exit limit")} km/h")
+  tab.click("Undo")
+  expect tab.value("Exit limit") == "" and tab.is_disabled("Undo")
 }
 
 test "a piece can be removed, and brought back" {

@@ -3,6 +3,7 @@
 // A slider stops at `usual`, so that it's fine enough for common values. More can be typed.
 pub table Setting | label: Str       | unit: Str | low: Int | usual: Int | high: Int | per_unit: Int {
   entry           | "Entry speed"    | "km/h"    | 0        | 400        | 500       | 1
+  exit_limit      | "Exit limit"     | "km/h"    | 10       | 400        | 500       | 1
   length          | "Length"         | "m"       | 1        | 800        | 2000      | 1
   radius          | "Radius"         | "m"       | 5        | 300        | 1000      | 1
   angle           | "Angle"          | "°"       | 5        | 180        | 270       | 1
@@ -15,6 +16,8 @@ pub table Setting | label: Str       | unit: Str | low: Int | usual: Int | high:
   top_speed       | "Top speed"      | "km/h"    | 40       | 400        | 500       | 1
   intended        | "Intended speed" | "km/h"    | 10       | 300        | 500       | 1
 }
+
+pub fn Setting.can_be_none(self) -> Bool { self is :exit_limit }
 
 pub fn Setting.shown(self, number: Int) -> F64 { F64(number) / F64(@per_unit) }
 

@@ -1,10 +1,11 @@
 import ./car { Downforce, Kilograms, Kilowatts, TopSpeed }
-import ./track { Angle, Banking, Length, Radius }
+import ./track { Angle, Banking, ExitLimit, Length, Radius }
 import ./units { CentiG, Kmh }
 
 fn fits(setting: Setting, number: Int) -> Bool {
   match setting {
     :entry | :intended => Kmh.of(number) is not none
+    :exit_limit => ExitLimit.of(number) is not none
     :length => Length.of(number) is not none
     :radius => Radius.of(number) is not none
     :angle => Angle.of(number) is not none

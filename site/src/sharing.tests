@@ -21,6 +21,15 @@ test "a link opens the same design in another browser, and only once" {
   expect friend.value("Entry speed") == "99"
 }
 
+test "a link keeps the exit limit" {
+  tab = open_design(Design { ..one_stop(), exit_limit: 60 })
+  tab.click("Share")
+  tab.click("Copy a link")
+  (_, some(fragment)) = (tab.copied() else "").cut('#') else panic("the link has no design")
+  friend = open_tab("/#{fragment}", browser: "friend")
+  expect friend.value("Exit limit") == "60" and headlines(friend) == headlines(tab)
+}
+
 test "Undo brings back the design that a link replaced" {
   tab = open_design(one_stop())
   tab.visit("/#{portable.to_fragment(duel())}")
@@ -92,7 +101,20 @@ test "a link, a saved design and an earlier design from before downforce open wi
 
   expect headlines(tab)[0] == "9.290 s"
   expect splits(tab)[1].starts_with("Turn 1 | 90° right, r 18 m | 80.0 |")
+  expect tab.value("Exit limit") == ""
   tab.click("Cars")
   expect tab.value("Model of Car A") == "" and tab.value("Downforce of Car A") == "0"
   expect tab.value("Grip of Car A") == "2.8"
+}
+
+// The page wrote this once cars had downforce, but before sections had exit limits.
+const unlimited_design = `{"pieces":[{"id":0,"shape":{"straight":500}}],"entry":150,"car_a":{"grip":140,"brakes":130,"power":400,"mass":1250,"top_speed":300,"downforce":0},"car_b":{"grip":200,"brakes":200,"power":200,"mass":1000,"top_speed":180,"downforce":0},"is_comparing":false}`
+
+test "a link from before exit limits opens with none, over a design that has one" {
+  tab = open_design(Design { ..one_stop(), exit_limit: 60 })
+  tab.visit("/#{codec.base64_url(unlimited_design)}")
+  expect tab.value("Exit limit") == "" and headlines(tab)[0] == "8.398 s"
+  tab.click("Earlier designs")
+  tab.click(role(:menuitem, "Design 1: 2 pieces, 579 m, entered at 252 km/h"))
+  expect tab.value("Exit limit") == "60"
 }
