@@ -102,6 +102,25 @@ test "cars with downforce show their own runs" {
   check_page(race(drawn.shapes, drawn.car, drawn.rival, drawn.entry))
 }
 
+test "sections with an exit limit show their own runs" {
+  set_time_limit(120s)
+
+  seed = u32(each(0..10))
+  wingless = if seed < 7 { helpers.draw_race(seed) } else { helpers.draw_extreme_race(seed) }
+  drawn = if seed % 2 == 0 { wingless } else { wingless.with_wings(seed) }
+  opened = race(drawn.shapes, drawn.car, drawn.rival, drawn.entry)
+  check_page(Design { ..opened, exit_limit: 10 + 5 * Int(seed) })
+}
+
+test "the page shows the right run when a car is too fast for the exit limit" {
+  set_time_limit(120s)
+
+  // Car B always gets through. Car A does too, or else fails at the exit, or at the turn.
+  shapes = [Shape.straight(150), left(100, 10), :straight(10)]
+  opened = race(shapes, hot_duel().car_a, hot_duel().car_b, each(200, 220, 240))
+  check_page(Design { ..opened, exit_limit: 30 })
+}
+
 // This needs a real browser's layout, so it's kept apart from the rest, which are quicker without.
 test "each piece's name and gap are over that piece" {
   set_time_limit(120s)

@@ -67,7 +67,9 @@ pub fn check_headlines(tab: BrowserTab, racers: [Racer], entry: Kmh) {
   }
 
   length = F64(racers[0].run.shapes.sum(shape => Int(shape.length()))) / 1000.0
-  expect headlines(tab) == expected + [figures.meters(length), "Entered at {entry} km/h"]
+  expected.extend([figures.meters(length), "Entered at {entry} km/h"])
+  if racers[0].run.exit_limit is some(limit) { expected.push("Exit limit {limit} km/h") }
+  expect headlines(tab) == expected
   expect tab.texts(css(".summary dt"))[..racers.size] == racers.map(racer => racer.label)
 }
 
@@ -101,7 +103,7 @@ pub fn check_download(tab: BrowserTab, racers: [Racer]) {
 }
 
 // The file is read without the page. So a car's rows either all say that it's too fast, or cover
-// the whole section within every corner's limit.
+// the whole section within every corner's limit and the exit limit.
 fn check_warning(rows: [List<Text>], run: Run) {
   if rows.all(row => row.last() == "too_fast") {
     expect run.crash() is not none
@@ -110,6 +112,7 @@ fn check_warning(rows: [List<Text>], run: Run) {
 
   expect rows.all(row => row.last() == "finished")
   expect number(rows[rows.size - 1][2]) == F64(run.shapes.sum(it => Int(it.length()))) / 1000.0
+  expect number(rows[rows.size - 1][4]) * 3.6 <= F64(run.exit_limit else 500) + 1e-9
   for piece, shape in run.shapes {
     :corner(corner) = shape else continue
     limit = units.to_mps(grip.limit(corner, run.car))

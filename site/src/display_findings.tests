@@ -20,15 +20,21 @@ pub fn check_findings(tab: BrowserTab, racers: [Racer], shown: Racer) {
         "Even braking as hard as it can from the start, it reaches"
       }
 
-      (speed, limit) = (figures.kmh_over(crash.speed, crash.limit), limit_text(run, crash.piece))
+      (bound, limit) = if crash.piece < run.shapes.size {
+        ("its grip holds", limit_text(run, crash.piece))
+      } else {
+        ("the limit is", "{run.exit_limit else 0}.0")
+      }
+
+      speed = figures.kmh_over(crash.speed, crash.limit)
       expect number(speed) > number(limit)
       expected.push("{racer.label} enters too fast to recover")
       expected.push(
-        "{how} {long_name(run, crash.piece)} at {speed} km/h, where its grip holds {limit}."
+        "{how} {names_of(run, crash.piece).0} at {speed} km/h, where {bound} {limit}."
       )
       piece = first_turn_with_same_entry(run)
       if piece > crash.piece {
-        expected.push("{long_name(run, piece)} sets the fastest entry.")
+        expected.push("{names_of(run, piece).1} sets the fastest entry.")
       }
 
       expect tab.is_visible("Enter at {run.fastest_entry()} km/h")
@@ -45,8 +51,15 @@ pub fn check_findings(tab: BrowserTab, racers: [Racer], shown: Racer) {
   expect tab.count(css("article.early")) == expected.count(it => it.contains(" forces braking "))
 }
 
+// What a turn or the exit is called as a place, and as the cause of something.
+fn names_of(run: Run, piece: Size) -> (Text, Text) {
+  if piece == run.shapes.size { return ("the exit", "The exit limit") }
+  (long_name(run, piece), long_name(run, piece))
+}
+
 fn card(run: Run, zone: Zone) -> List<Text> {
-  (start, target) = (long_name(run, run.steps[zone.from].piece), long_name(run, zone.target))
+  start = long_name(run, run.steps[zone.from].piece)
+  (target, cause) = names_of(run, zone.target)
   place = "At {meters_between(run, 0, zone.from)}, {if start.starts_with("Turn") { "in" } else { "on" }} {start}"
   speeds = "From {figures.kmh(run.speeds[zone.from])} to {figures.kmh(run.speeds[zone.to])} km/h"
   seconds = (run.seconds_at(zone.to) - run.seconds_at(zone.from)).to_fixed(2)
@@ -59,13 +72,19 @@ fn card(run: Run, zone: Zone) -> List<Text> {
   earlier = figures.listed(zone.through.map(piece => long_name(run, piece)))
   if not is_really_early(run, zone) { return lines + ["The car brakes on through {earlier}."] }
 
-  is_last = run.shapes.find_last_where(shape => shape is :corner(_)) == zone.target
+  is_last = (run.shapes.find_last_where(shape => shape is :corner(_)) else 0) <= zone.target
   outcome = match start_on_shorter_section(run, zone) {
     none => "the car wouldn't brake here at all"
     some(later) => "braking could wait another {meters_between(run, zone.from, later)}"
   }
 
-  others = if is_last { "" } else { " and the turns after it" }
-  lines.push("{target} forces braking before {earlier}. Without it{others}, {outcome}.")
+  others = match (is_last, run.exit_limit is some(_) and target != "the exit") {
+    (true, false) => ""
+    (true, true) => " and the exit limit"
+    (false, false) => " and the turns after it"
+    (false, true) => ", the turns after it and the exit limit"
+  }
+
+  lines.push("{cause} forces braking before {earlier}. Without it{others}, {outcome}.")
   lines
 }

@@ -12,8 +12,9 @@ pub data Racer { seat: Seat, label: Text, run: Run }
 
 pub fn racers_in(opened: Design) -> List<Racer> {
   shapes = opened.pieces.map(piece => piece.shape)
-  a = Racer { seat: :a, label: "Car A", run: Run(shapes, opened.car_a, opened.entry) }
-  b = Racer { seat: :b, label: "Car B", run: Run(shapes, opened.car_b, opened.entry) }
+  (entry, limit) = (opened.entry, opened.exit_limit)
+  a = Racer { seat: :a, label: "Car A", run: Run(shapes, opened.car_a, entry, exit_limit: limit) }
+  b = Racer { seat: :b, label: "Car B", run: Run(shapes, opened.car_b, entry, exit_limit: limit) }
   if opened.is_comparing { [a, b] } else { [a] }
 }
 
@@ -29,6 +30,7 @@ pub fn long_name(run: Run, piece: Size) -> Text {
 }
 
 pub fn short_name(run: Run, piece: Size) -> Text {
+  if piece == run.shapes.size { return "exit" }
   long_name(run, piece).replace("Turn ", "T").replace("Straight ", "S")
 }
 
@@ -41,7 +43,8 @@ pub fn meters_between(run: Run, from: Size, to: Size) -> Text {
   figures.meters(run.positions[to] - run.positions[from])
 }
 
-// Where the car first slows on a zone's road, in a run of its own that stops short of the target.
+// Where the car first slows on a zone's road, in a run of its own that stops short of the target
+// and has no exit limit.
 pub fn start_on_shorter_section(run: Run, zone: Zone) -> Size? {
   speeds = Run(run.shapes[..zone.target], run.car, run.speeds[0].isqrt() / 10).speeds
   for at in zone.from..zone.to {

@@ -80,9 +80,8 @@ pub fn check_road(tab: BrowserTab, racers: [Racer], shown: Racer) {
     moved = (tab.attribute(css("g.crash"), "transform") else "")
       .replace("translate(", "")
       .replace(")", "")
-    expect points(moved.replace(" ", ","))[0]
-        .distance_to(road.pose_at(road.span_of(crash.piece).0).at)
-      < 0.1
+    meters = if crash.piece < run.shapes.size { road.span_of(crash.piece).0 } else { road.length() }
+    expect points(moved.replace(" ", ","))[0].distance_to(road.pose_at(meters).at) < 0.1
   }
 
   check_paint(tab, racers, run, road)
