@@ -1,6 +1,8 @@
 import test_tabs { BrowserTab, css, open_tab }
 import ./helpers { left }
-import ./page_helpers { driving, duel, enter, headlines, one_stop, open_design, splits }
+import ./page_helpers {
+  drag_slider, driving, duel, enter, headlines, one_stop, open_design, splits,
+}
 
 with test_tabs
 
@@ -33,6 +35,17 @@ test "a model fills in the numbers, and is custom once one is changed" {
   expect tab.value("Power of Car A") == "22" and tab.value("Model of Car A") == "kart"
   enter(tab, "Power of Car A", "30")
   expect tab.value("Model of Car A") == ""
+}
+
+test "the Brakes slider can be dragged down, and back up to the Formula car's" {
+  tab = open_design(driving(:formula, 100, [:straight(100)]))
+  tab.click("Cars")
+  slider = "Brakes of Car A, slider"
+  top = tab.bounding_box(slider).width - 2.0
+  drag_slider(tab, slider, [40.0])
+  expect tab.value("Brakes of Car A") != "4" and tab.value("Model of Car A") == ""
+  drag_slider(tab, slider, [top])
+  expect tab.value("Brakes of Car A") == "4" and tab.value("Model of Car A") == "formula"
 }
 
 test "turning the comparison off goes back to car A, and keeps car B for later" {

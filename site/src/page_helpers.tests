@@ -76,3 +76,10 @@ pub fn enter(tab: BrowserTab, field: Str, text: Str) {
   tab.type(field, text)
   tab.press("enter")
 }
+
+pub fn drag_slider(tab: BrowserTab, label: Str, stops: [F64]) {
+  tab.point_at(label, 60.0, 8.0)
+  tab.pointer_down()
+  for x in stops { tab.point_at(label, x, 8.0) }
+  tab.pointer_up()
+}

@@ -1,7 +1,9 @@
 import test_tabs { BrowserTab, css }
 import ./design { Design }
 import ./helpers { left }
-import ./page_helpers { driving, enter, headlines, one_stop, open_design, solo, splits }
+import ./page_helpers {
+  drag_slider, driving, enter, headlines, one_stop, open_design, solo, splits,
+}
 
 with test_tabs
 
@@ -53,13 +55,6 @@ test "a number that's left in its field goes to its own piece" {
   tab.click("Edit Turn 2")
   expect pieces(tab) == ["Turn 1: 90° left, r 55 m", "Turn 2: 90° left, r 70 m"]
   expect tab.value("Radius") == "70"
-}
-
-fn drag_slider(tab: BrowserTab, label: Str, stops: [F64]) {
-  tab.point_at(label, 60.0, 8.0)
-  tab.pointer_down()
-  for x in stops { tab.point_at(label, x, 8.0) }
-  tab.pointer_up()
 }
 
 test "each drag of a slider is one step to undo" {

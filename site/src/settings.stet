@@ -10,7 +10,7 @@ pub table Setting | label: Str       | unit: Str | low: Int | usual: Int | high:
   banking         | "Banking"        | "°"       | -15      | 45         | 45        | 1
   grip            | "Grip"           | "g"       | 30       | 300        | 400       | 100
   downforce       | "Downforce"      | "kg"      | 0        | 1500       | 3000      | 1
-  brakes          | "Brakes"         | "g"       | 30       | 300        | 400       | 100
+  brakes          | "Brakes"         | "g"       | 30       | 400        | 400       | 100
   power           | "Power"          | "kW"      | 5        | 900        | 2000      | 1
   mass            | "Mass"           | "kg"      | 100      | 2500       | 10_000    | 1
   top_speed       | "Top speed"      | "km/h"    | 40       | 400        | 500       | 1
