@@ -158,16 +158,18 @@ fn check_readout(tab: BrowserTab, racers: [Racer]) {
   }
 }
 
-// The words in the boxes above and below the charts. A box under 40 pixels wide may hide them.
+// The words in the boxes above and below the charts. A box under 40 pixels wide may hide its
+// name, and one that couldn't hold the widest gap with 7 pixels to spare may hide its gap.
 pub fn check_strips(tab: BrowserTab, racers: [Racer]) {
   run = racers[0].run
   for piece in 0..run.shapes.size {
     box = "div:nth-child({piece + 1})"
-    is_narrow = tab.bounding_box(css(".names > {box}")).width < 40.0
+    width = tab.bounding_box(css(".names > {box}")).width
     name = tab.texts(css(".names > {box} span"))
-    expect name == [short_name(run, piece)] or (is_narrow and name.is_empty())
+    expect name == [short_name(run, piece)] or (width < 40.0 and name.is_empty())
     gaps = gaps_of(racers) else continue
     gap = tab.texts(css(".gaps > {box} span")).map(milliseconds)
+    is_narrow = tab.bounding_boxes(css(".gaps span")).any(it => width < it.width + 7.1)
     expect gap == [some(gaps[piece])] or (is_narrow and gap.is_empty())
     expect nth(tab, ".gaps", "div", piece, "style") == nth(tab, ".names", "div", piece, "style")
   }

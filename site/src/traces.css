@@ -10,7 +10,14 @@
 
 /* A piece that's too short for its words goes without. They're still in the table. */
 @container (width < 17px) { .names span { visibility: hidden } }
-@container (width < 40px) { .gaps span { visibility: hidden } }
+
+/* A figure's width depends on its digits and the font. So an unseen copy takes that much of the piece,
+   and the figure is shown only if enough is spare. Centered, it ends halfway across what's spare. */
+.fit { display: flex; height: 100%; overflow: hidden; white-space: nowrap }
+.fit::before { content: attr(data-figure); visibility: hidden }
+.spare { flex: 1; position: relative; container-type: inline-size }
+.spare span { position: absolute; right: 50% }
+@container (width < 7px) { .spare span { visibility: hidden } }
 
 .line, .limit { fill: none; vector-effect: non-scaling-stroke }
 .line { stroke: var(--seat); stroke-width: 1.8; stroke-linejoin: round }

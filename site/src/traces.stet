@@ -134,7 +134,11 @@ view Gap(gaps: Times) {
   <div class="strip gaps">
     for piece, gap in gaps.pieces key piece {
       <Over piece={piece}>
-        <span class.gain={gap < 0} class.loss={gap > 0}>{figures.gap(gap)}</span>
+        <div class="fit" data-figure={figures.gap(gap)}>
+          <div class="spare">
+            <span class.gain={gap < 0} class.loss={gap > 0}>{figures.gap(gap)}</span>
+          </div>
+        </div>
       </Over>
     }
   </div>

@@ -1,8 +1,10 @@
 import test_tabs { BrowserTab, css, wait }
 import ./car { Car }
 import ./design { Design }
-import ./helpers { coupe, left, winged }
-import ./page_helpers { duel, hot_stop, one_stop, open_design, solo }
+import ./helpers { coupe, left, right, winged }
+import ./page_helpers { driving, duel, hot_stop, one_stop, open_design, solo, splits }
+import ./presets { Model }
+import ./track { Shape }
 
 with test_tabs
 
@@ -34,6 +36,34 @@ test "the gap trace ends at the total, above each piece's share" {
   expect tab.attribute(css(".speed .limit.seat-b"), "y1") == "112.755"
   expect points(tab, ".pedals .limit.seat-a") == ["0,-1", "578.54,-1"]
   expect points(tab, ".pedals .limit.seat-b") == ["0,-2", "578.54,-2"]
+}
+
+test "a figure under the gap trace is left out unless it has clear space on each side" {
+  set_time_limit(120s)
+
+  // The pieces are all about 1,000 m long, and nearly every gap is about +17 s.
+  lap = [Shape.straight(1000), left(500, 115), :straight(1000), right(500, 115)]
+  formula = driving(:formula, 100, List.filled_by(20, i => lap[i % 4]))
+  tab = open_design(Design { ..formula, car_b: Model.kart.car(), is_comparing: true })
+  tab.resize(1720, 900)
+  gaps = splits(tab)[..20].map(row => "{row.cut_last(' ').1 else ""}")
+  expect tab.texts(css(".gaps span")) == gaps
+  widths = tab.bounding_boxes(css(".gaps span")).map(box => box.width)
+  for window in [1440, 1420, 1380, 1300, 1100] {
+    tab.resize(window, 900)
+    expect tab.count(css(".splits .loss")) == 21
+    for i, piece in tab.bounding_boxes(css(".gaps > div")) {
+      words = css(".gaps > :nth-child({i + 1}) span")
+      if not tab.is_visible(words) {
+        expect piece.width < widths[i] + 7.1
+        continue
+      }
+
+      figure = tab.bounding_box(words)
+      (before, after) = (figure.x - piece.x, piece.x + piece.width - figure.x - figure.width)
+      expect before >= 3.0 and after.is_near(before, 0.1)
+    }
+  }
 }
 
 test "the line for full braking follows a car's downforce, up to its brakes" {
