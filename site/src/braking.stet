@@ -270,6 +270,24 @@ pub fn Zone.is_early(self, run: Run) -> Bool {
   not @through.is_empty() and @start_without_target(run) != @from
 }
 
+// For the exit's zone, the car that it's judged against is just the same run with no exit limit.
+pub proof fn exit_is_judged_without_its_limit(zone: Zone, run: Run, free: Run) {
+  require zone.is_for_target(run), run.is_exit(zone.target)
+  require free.exit_limit is none, free.steps == run.steps, free.car == run.car
+  require free.speeds[0] == run.speeds[0]
+  claim Attempt { ceilings: free.ceilings, speeds: free.speeds }.is_without_target(zone, run)
+
+  if free.ending is :too_fast(_) {
+    driver.none_slower(
+      run.steps,
+      units.max_squared,
+      free.speeds,
+      run.speeds[..=free.end()],
+      free.end(),
+    )
+  }
+}
+
 pub fn Zone.meters(self, run: Run) -> F64 { run.positions[@to] - run.positions[@from] }
 
 // The hardest braking in the zone, in g.

@@ -3,7 +3,7 @@ import json { Json }
 import ./car { Car }
 import ./run { Run }
 import ./track { Banking, Corner, ExitLimit, Length, Radius, Shape, Side, max_pieces }
-import ./units { Kmh }
+import ./units { Kmh, squared }
 
 pub type PieceId = Int where 0 <= it < max_pieces
 pub data Piece { key id: PieceId, shape: Shape }
@@ -40,6 +40,7 @@ pub fn Design.car(self, seat: Seat) -> Car {
 
 pub fn Design.run(self, seat: Seat) -> Run {
   claim result.shapes == @shapes() and result.car == @car(seat) and result.exit_limit == @exit_limit
+  claim result.speeds[0] == squared(min(@entry, @car(seat).top_speed))
 
   Run(@shapes(), @car(seat), @entry, exit_limit: @exit_limit)
 }

@@ -29,9 +29,7 @@ pub fn check_findings(tab: BrowserTab, racers: [Racer], shown: Racer) {
       speed = figures.kmh_over(crash.speed, crash.limit)
       expect number(speed) > number(limit)
       expected.push("{racer.label} enters too fast to recover")
-      expected.push(
-        "{how} {names_of(run, crash.piece).0} at {speed} km/h, where {bound} {limit}."
-      )
+      expected.push("{how} {names_of(run, crash.piece).0} at {speed} km/h, where {bound} {limit}.")
       piece = first_turn_with_same_entry(run)
       if piece > crash.piece {
         expected.push("{names_of(run, piece).1} sets the fastest entry.")
@@ -78,7 +76,7 @@ fn card(run: Run, zone: Zone) -> List<Text> {
     some(later) => "braking could wait another {meters_between(run, zone.from, later)}"
   }
 
-  others = match (is_last, run.exit_limit is some(_) and target != "the exit") {
+  others = match (is_last, run.exit_limit is not none and target != "the exit") {
     (true, false) => ""
     (true, true) => " and the exit limit"
     (false, false) => " and the turns after it"

@@ -159,6 +159,9 @@ pub fn Run.new(shapes: [Shape], car: Car, entry: Kmh, exit_limit: ExitLimit? = n
     :finished(stopwatch.piece_times(shapes.size, road, clock))
   }
 
+  prove (ending is :finished(_)) == (start <= ceilings[0])
+  prove (start <= ceilings[0]) == (car.entering(entry) <= ceilings[0].isqrt() / 10)
+
   positions = find_positions(road)
   Run { shapes, car, exit_limit, steps: road, ceilings, speeds: trace, positions, clock, ending }
 }
@@ -224,6 +227,37 @@ pub proof fn never_brakes_early(run: Run, speeds: [Squared], at: Size) {
   }
 }
 
+// An exit limit changes nothing for a car that would leave at or below it anyway.
+pub proof fn slower_car_drives_as_before(free: Run, limited: Run, limit: ExitLimit) {
+  require free.exit_limit is none, limited.exit_limit == limit
+  require limited.steps == free.steps, limited.car == free.car, limited.speeds[0] == free.speeds[0]
+  require free.ending is :finished(_), free.speeds[free.end()] <= squared(limit)
+  claim limited.ending is :finished(_) and limited.speeds == free.speeds
+
+  // The free run gets through the limit, so it's under the lower ceilings too.
+  prove every at in 0..=free.steps.size {
+    free.speeds[at] <= limited.ceilings[at] <= free.ceilings[at]
+  } by {
+    if free.speeds[at] > limited.ceilings[at] {
+      driver.no_recovery_above(free.steps, limited.ceilings, free.speeds, at)
+    }
+
+    driver.cut_off_is_higher(free.steps, limited.ceilings, free.steps.size, free.ceilings, at)
+  }
+
+  if limited.ending is :too_fast(_) {
+    driver.none_slower(
+      free.steps,
+      squared(limit),
+      limited.speeds,
+      free.speeds[..=limited.end()],
+      limited.end(),
+    )
+  } else {
+    driver.flat_out_is_unique(free.steps, free.car, limited.ceilings, free.speeds, limited.speeds)
+  }
+}
+
 // The meters from the start to each point.
 fn find_positions(steps: [Step]) -> List<F64> {
   claim are_positions(steps, result)
@@ -269,6 +303,7 @@ pub proof fn limiting_turn_is_first(run: Run, turn: Size, last: Size, ceilings: 
 
   spec end = run.start_of(last + 1)
   spec skidding = driver.skid(run.steps, run.ceilings, squared(run.fastest_entry() + 1))
+  prove (last >= turn) == (end >= skidding.size)
   driver.cut_off_is_higher(run.steps, run.ceilings, end, ceilings, 0)
   driver.skid_decides(run.steps, exit_cap(run.exit_limit), skidding, end, ceilings)
 }
