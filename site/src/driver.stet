@@ -194,6 +194,7 @@ pub fn skid(steps: [Step], ceilings: [Squared], entry: Squared) -> List<Squared>
 
   var speeds: List<Squared> = [entry], at = 0
   while at < steps.size and speeds[at] <= steps[at].cap() {
+    // So a car that gets as far as the exit is above its limit.
     invariant speeds[at] > ceilings[at]
 
     next = steps[at].hardest_braking(speeds[at])

@@ -159,6 +159,7 @@ pub fn Run.new(shapes: [Shape], car: Car, entry: Kmh, exit_limit: ExitLimit? = n
     :finished(stopwatch.piece_times(shapes.size, road, clock))
   }
 
+  // The first ceiling decides both the ending and the fastest entry.
   prove (ending is :finished(_)) == (start <= ceilings[0])
   prove (start <= ceilings[0]) == (car.entering(entry) <= ceilings[0].isqrt() / 10)
 
@@ -303,6 +304,8 @@ pub proof fn limiting_turn_is_first(run: Run, turn: Size, last: Size, ceilings: 
 
   spec end = run.start_of(last + 1)
   spec skidding = driver.skid(run.steps, run.ceilings, squared(run.fastest_entry() + 1))
+
+  // The skid ends just where that turn begins, or at the exit.
   prove (last >= turn) == (end >= skidding.size)
   driver.cut_off_is_higher(run.steps, run.ceilings, end, ceilings, 0)
   driver.skid_decides(run.steps, exit_cap(run.exit_limit), skidding, end, ceilings)
