@@ -40,7 +40,7 @@ The brief leaves the physics open, so these are this page's choices. "How it's w
 
 ## The rules, and what's proved
 
-These are proved for every section, car and entry speed that the page accepts. They're about the model's steps, on each of which the acceleration is steady, and the grip that's left is the lesser of that at its two ends. The load includes downforce throughout.
+These are proved for every section, car, entry speed and exit limit that the page accepts. They're about the model's steps, on each of which the acceleration is steady, and the grip that's left is the lesser of that at its two ends. The load includes downforce throughout.
 
 | The rule | Where, in site/src |
 |-|-|
@@ -50,16 +50,18 @@ These are proved for every section, car and entry speed that the page accepts. T
 | No car turns, brakes or accelerates on downforce that it doesn't have. Each step is within the grip at both of its ends and at every speed between them, and within a straight's grip at its slower end. | `Run.new`, `physics.tires_can_between` |
 | With no downforce, a faster car never has more grip. With any, grip may rise with the speed and then fall, but never dips and recovers. | `step.less_traction_when_faster`, `step.traction_never_dips` |
 | A car starts at the entry speed or its top speed, whichever is lower. It's never above its top speed, and nor is the fastest entry that's given. | `Run`, `Run.new`, `Run.fastest_entry` |
+| No car finishes the section above the design's exit limit. | `Run`, `Design.run` |
+| A car that would leave at or below the exit limit anyway has every speed that it has with none. | `run.slower_car_drives_as_before` |
 | A run either covers every piece within those limits, or is reported as too fast. It's reported just when the car enters above the fastest entry that's given. | `Run`, `Run.new` |
-| When it's reported, no other way of driving those steps would have got through, unless it came within rounding of the tires' limit. Rounding costs up to 0.0003 g, and about a millionth of a corner's limit. | `run.too_fast_is_final`, `step.allows_what_physics_does` |
-| The report has the first corner that the car can't take with full braking, its speed at that corner's start, and the highest speed that the corner holds. No driver could get there slower. | `Run`, `run.crash_is_unavoidable` |
-| Cut off after the turn that sets the fastest entry, or any later, the section has the same fastest entry. Cut off any sooner, it has a higher one. | `run.limiting_turn_is_first` |
-| A car that gets through never brakes early. From the same speed and with the same engine, no driver could end a step faster and still get through. | `Run`, `run.never_brakes_early` |
+| When it's reported, no other way of driving those steps would have got through and met the exit limit, unless it came within rounding of the tires' limit. Rounding costs up to 0.0003 g, and about a millionth of a corner's limit. | `run.too_fast_is_final`, `step.allows_what_physics_does` |
+| The report has the first corner that the car can't take with full braking, its speed at that corner's start, and the highest speed that the corner holds. If it can take them all, it has its speed at the exit, and the exit limit. No driver could get there slower. | `Run`, `run.crash_is_unavoidable` |
+| Cut off after the turn that sets the fastest entry, or any later, the section has the same fastest entry. Cut off any sooner, it has a higher one. The road is clear after a cut, and if the exit limit sets the fastest entry, every cut gives a higher one. | `run.limiting_turn_is_first` |
+| A car that gets through never brakes early. From the same speed and with the same engine, no driver could end a step faster and still get through within the exit limit. | `Run`, `run.never_brakes_early` |
 | Each step takes its length over its mean speed. Each piece has one time, which is that of its own steps to under 1 ms, and the total is within half of that. | `Run`, `stopwatch.stet` |
 | The pieces' times, in whole milliseconds, add up to the total, and so do the second car's gains and losses. | `timing.stet` |
 | The braking zones are in order, and don't overlap. The car brakes at the start of each, and outside them it never slows. | `braking.zones` |
-| A zone ends where its corner begins, and that corner forces it: a car that brakes any later gets there above its limit, give or take that millionth. The corners that it's said to come before are just those that begin inside it. | `braking.zones`, `braking.later_is_too_late` |
-| Where braking could wait is just where the same car, from the same entry, first brakes in the zone if the road is clear from the zone's corner on. So the rare wrong wait, of about one zone in 100,000, is gone. | `Zone.start_without_target` |
+| A zone ends where its corner begins, or at the exit if that has a limit, and that's what forces it: a car that brakes any later gets there above its limit, give or take that millionth. The corners that it's said to come before are just those that begin inside it. | `braking.zones`, `braking.later_is_too_late` |
+| Where braking could wait is just where the same car, from the same entry, first brakes in the zone if the road is clear from the zone's end on. So the rare wrong wait, of about one zone in 100,000, is gone. For the exit's zone, that's the same run with no exit limit. | `Zone.start_without_target`, `braking.exit_is_judged_without_its_limit` |
 | A zone is early just when a corner begins inside it, and that other car doesn't brake where the zone starts. | `Zone.is_early` |
 | The radius that's found holds the intended speed, and no smaller whole radius does. The page shows 5 m for any that's less. | `grip.radius_for` |
 | A time that's printed from milliseconds reads back as just those, and a printed speed is its own, rounded down, apart from the speed in a too-fast report. A chart's thinned line keeps the ends of every piece. | `figures.stet`, `plot.stet` |
@@ -75,9 +77,11 @@ The rest is only tested:
 - How near the banking's angle is to the true one. The proofs take its tangent to four places, which is within 0.003°. Limits, radii and steps are tested against the true angle's forces, give or take 0.05% of the grip.
 - That the car slows all the way through a zone, a zone's length and hardest braking, the run-up that's missing, and readings between two points.
 - That a car with no downforce keeps the speeds, braking points and times that it had before there was any. `wingless.tests` compares 12,000 runs with the earlier program's.
+- That with no exit limit, every speed, braking point and time is as it was before there was one. `clear_road.tests` compares 8,000 runs with the earlier program's.
 - The grip at top speed, the speed at which the tires catch up with the brakes, and the dotted line for full braking.
-- Everything that the page draws, prints, saves and shares, since no claim says what a view draws. `display.tests` opens 48 designs, shows each car in turn, and compares the table, headlines, braking points, map, charts and CSV with that car's run. It samples every ninth stroke of the map's paint, and doesn't check the colors that the style sheet gives.
+- Everything that the page draws, prints, saves and shares, since no claim says what a view draws. `display.tests` opens 61 designs, shows each car in turn, and compares the table, headlines, braking points, map, charts and CSV with that car's run. It samples every ninth stroke of the map's paint, and doesn't check the colors that the style sheet gives.
 - That no label on the fitted map covers another as it's drawn, or is under a zoom button, which is measured in Chromium, in windows from 320 pixels wide. "Too fast" and the picked turn's label are looked for on drawn maps. On a small or crowded map, a label can still cover some of the road.
+- That a figure under the gap trace has at least 3 pixels clear on each side, and is shown if it has room, which is measured in Chromium too.
 
 ## The code
 
