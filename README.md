@@ -40,7 +40,7 @@ The brief leaves the physics open, so these are this page's choices. "How it's w
 
 ## The rules, and what's proved
 
-These are proved for every section, car, entry speed and exit limit that the page accepts. They're about the model's steps, on each of which the acceleration is steady, and the grip that's left is the lesser of that at its two ends. The load includes downforce throughout.
+These are proved for every section, car, entry speed and exit limit that the page accepts. A *run* is one car's drive through the section, and a *zone* is a stretch of it where the car brakes. The rules are about runs as the model works them out, in steps of up to a meter, each with a steady acceleration. The load always includes downforce. That the page shows those runs faithfully is only tested.
 
 | The rule | Where, in site/src |
 |-|-|
@@ -49,31 +49,31 @@ These are proved for every section, car, entry speed and exit limit that the pag
 | On no step, at any banking, does it slow harder than its brakes allow, or change speed harder than the load and the sideways force leave grip for. | `Run.new`, `physics.stet` |
 | No car turns, brakes or accelerates on downforce that it doesn't have. Each step is within the grip at both of its ends and at every speed between them, and within a straight's grip at its slower end. | `Run.new`, `physics.tires_can_between` |
 | With no downforce, a faster car never has more grip. With any, grip may rise with the speed and then fall, but never dips and recovers. | `step.less_traction_when_faster`, `step.traction_never_dips` |
-| A car starts at the entry speed or its top speed, whichever is lower. It's never above its top speed, and nor is the fastest entry that's given. | `Run`, `Run.new`, `Run.fastest_entry` |
+| A car starts at the entry speed or its top speed, whichever is lower. It's never above its top speed, and is never told that it can enter above it. | `Run`, `Run.new`, `Run.fastest_entry` |
 | No car finishes the section above the design's exit limit. | `Run`, `Design.run` |
 | A car that would leave at or below the exit limit anyway has every speed that it has with none. | `run.slower_car_drives_as_before` |
-| A run either covers every piece within those limits, or is reported as too fast. It's reported just when the car enters above the fastest entry that's given. | `Run`, `Run.new` |
-| When it's reported, no other way of driving those steps would have got through and met the exit limit, unless it came within rounding of the tires' limit. Rounding costs up to 0.0003 g, and about a millionth of a corner's limit. | `run.too_fast_is_final`, `step.allows_what_physics_does` |
+| A run either covers every piece within those limits, or is reported as too fast. It's reported exactly when the car enters above its fastest entry, which the page calls "Can enter at up to". | `Run`, `Run.new` |
+| When a car is reported as too fast, no other way of driving would have got through and met the exit limit, unless it came within rounding of the tires' limit. Rounding costs up to 0.0003 g, and about a millionth of a corner's limit. | `run.too_fast_is_final`, `step.allows_what_physics_does` |
 | The report has the first corner that the car can't take with full braking, its speed at that corner's start, and the highest speed that the corner holds. If it can take them all, it has its speed at the exit, and the exit limit. No driver could get there slower. | `Run`, `run.crash_is_unavoidable` |
-| Cut off after the turn that sets the fastest entry, or any later, the section has the same fastest entry. Cut off any sooner, it has a higher one. The road is clear after a cut, and if the exit limit sets the fastest entry, every cut gives a higher one. | `run.limiting_turn_is_first` |
-| A car that gets through never brakes early. From the same speed and with the same engine, no driver could end a step faster and still get through within the exit limit. | `Run`, `run.never_brakes_early` |
-| Each step takes its length over its mean speed. Each piece has one time, which is that of its own steps to under 1 ms, and the total is within half of that. | `Run`, `stopwatch.stet` |
+| The turn that "sets the fastest entry" really does. With a clear road after that turn, the fastest entry is the same, and with a clear road from any sooner, it's higher. If the exit limit sets it, it's higher with none. | `run.limiting_turn_is_first` |
+| A car that gets through never brakes sooner than it has to. From the same speed and with the same engine, no driver could end a step faster and still get through within the exit limit. | `Run`, `run.never_brakes_early` |
+| A step's time is its length divided by its mean speed. A piece's time is within 1 ms of the sum of its own steps, and the total is within 0.5 ms of the sum of them all. | `Run`, `stopwatch.stet` |
 | The pieces' times, in whole milliseconds, add up to the total, and so do the second car's gains and losses. | `timing.stet` |
 | The braking zones are in order, and don't overlap. The car brakes at the start of each, and outside them it never slows. | `braking.zones` |
-| A zone ends where its corner begins, or at the exit if that has a limit, and that's what forces it: a car that brakes any later gets there above its limit, give or take that millionth. The corners that it's said to come before are just those that begin inside it. | `braking.zones`, `braking.later_is_too_late` |
-| Where braking could wait is just where the same car, from the same entry, first brakes in the zone if the road is clear from the zone's end on. So the rare wrong wait, of about one zone in 100,000, is gone. For the exit's zone, that's the same run with no exit limit. | `Zone.start_without_target`, `braking.exit_is_judged_without_its_limit` |
-| A zone is early just when a corner begins inside it, and that other car doesn't brake where the zone starts. | `Zone.is_early` |
-| The radius that's found holds the intended speed, and no smaller whole radius does. The page shows 5 m for any that's less. | `grip.radius_for` |
-| A time that's printed from milliseconds reads back as just those, and a printed speed is its own, rounded down, apart from the speed in a too-fast report. A chart's thinned line keeps the ends of every piece. | `figures.stet`, `plot.stet` |
+| A zone ends at the corner or the exit limit that it's for. A car that brakes any later gets there above the limit, to within rounding. The other corners that a zone names are exactly those that begin inside it. | `braking.zones`, `braking.later_is_too_late` |
+| "Braking could wait" is measured to where the same car, from the same entry, would first brake in the zone if the road were clear from the zone's end on. For the exit's zone, that's the same run with no exit limit. | `Zone.start_without_target`, `braking.exit_is_judged_without_its_limit` |
+| A zone is yellow when a later corner forces braking before an earlier one. This is proved only for the corner or exit that the zone ends at: it's yellow exactly when another corner begins inside it, and with a clear road from its end, the car would brake later or not at all. A corner in the middle of a zone isn't judged, so it can force early braking in a zone that's red (see REVIEWS.md). | `Zone.is_early` |
+| The radius that's found holds the intended speed, and no smaller whole radius does. The page shows 5 m for any that's less, since no corner can be tighter. | `grip.radius_for` |
+| Piece times, totals and gaps are printed to the exact millisecond. Speeds are printed rounded down, apart from the speed in a too-fast report. A chart that leaves out points keeps those at the ends of every piece. | `figures.stet`, `plot.stet` |
 | No two of the boxes that are placed for the map's labels overlap. Which labels are kept, and that their words don't meet, is only tested. | `labels.place` |
-| Adding to the earlier designs never drops or changes one. That the page adds each design that it replaces is only tested. | `earlier.keep` |
+| Adding to the earlier designs never drops or changes one. That the page adds each design that it replaces, and saves the list, is only tested. If the browser's storage is full, the page says that it couldn't save, and the replaced design can be gone after a reload. | `earlier.keep` |
 | Working out a run, its zones and their waits always ends, and never panics, provided that the engine moves the car. | `Run.new`, `braking.stet` |
 
-The prover can't follow the engine's curve. So that the engine moves the car is checked on every step, and tested for the weakest one. The curve is also held between the car's speed and its top speed, and that it stays there by itself is only tested. The other proofs cover the calculations that finish.
+The prover can't follow the formula for the engine's power. So the code checks on every step that the engine moves the car, and a test tries the weakest engine. The code also caps the formula's answer, so that the engine never slows a car or takes it above its top speed. That the cap is never needed is only tested. Where the table doesn't say that a calculation ends, its rule holds whenever it does.
 
 The rest is only tested:
 
-- What the proofs share with the code: the units, the value of g, the tangent and secant of the banking, the length of an arc and the engine's curve. They're compared with answers that were worked out by hand, with the textbook's formulas, and with adding up the forces.
+- What the proofs share with the code: the units, the value of g, the tangent and secant of the banking, the length of an arc and the engine's formula. They're compared with answers that were worked out by hand, with the textbook's formulas, and with adding up the forces.
 - How near the banking's angle is to the true one. The proofs take its tangent to four places, which is within 0.003°. Limits, radii and steps are tested against the true angle's forces, give or take 0.05% of the grip.
 - That the car slows all the way through a zone, a zone's length and hardest braking, the run-up that's missing, and readings between two points.
 - That a car with no downforce keeps the speeds, braking points and times that it had before there was any. `wingless.tests` compares 12,000 runs with the earlier program's.
