@@ -1,5 +1,38 @@
 # Reviews
 
+## 2027-01-09, second review, of b739227
+
+One small bug, in keeping earlier designs. No wrong speed, time, radius or braking point was found. The code hasn't changed since the review below, so its bug and its three questions are still open.
+
+### Bug: of two links that open at once, one's design isn't kept
+
+**Input.** Open the page, and set the entry speed to 99. Then open two links in two new tabs at the same moment, as a browser does for a folder of bookmarks. Both are for the GT racer on a 300 m straight, one with entry 51 and one with entry 52.
+
+**The right answer.** One link's design is open, and Earlier designs has the other and the designer's own. README.md says of the open design, "When a link or an example replaces it, it's kept under Earlier designs". That's what happens with links that open 0.3 s apart.
+
+**What it did.** In 22 of 30 tries, every tab showed the same link's design, and the other link's was neither open nor under Earlier designs. With four links, up to 0.1 s apart, at least one went missing in 50 of 60 tries.
+
+The harm is small. The designer's own design was kept in all 90 tries, and a missing one comes back if its link is opened again.
+
+### For the owner to decide
+
+1. **Replay stops when the car on the map does, so the other may never finish.** Car A the Formula car and Car B the Kart, entry 100; straight 200 m. Replay ends with the Kart a little past halfway. It also ends where the car on the map fails, if that one is too fast.
+2. **A zoomed map stays zoomed when another design opens, and can be blank.** Press Zoom in five times, and open "Banked bowl". No road shows until the map is zoomed out.
+3. **Saved data that can't be read is set aside without a word.** With the saved design cut short, the page opens on the first example. With one entry speed of 901 among the earlier designs, that whole list is set aside. The old text stays in the browser's storage, but the page offers no way to it. The damage had to be done by hand.
+4. **A click on a very short piece can pick the one before it.** Straight 1,200 m; right r 15 m, 90°; straight 10 m; left r 15 m, 90°; straight 1,200 m. Clicks on the first half of Straight 2 pick Turn 1.
+
+### What was tried
+
+All of it was on the released page, in Chromium, and found nothing else.
+
+- 1,200 drawn designs, half of them with figures at the ends of their ranges. Car A's corner limits, and each step of its CSV, were checked against README.md's forces. The table's times added up and matched the CSV's total, no car sped up inside a zone, and every yellow card had its label on the map. Nothing panicked.
+- 400 answers of Find a radius, for drawn cars, speeds and banks, against the same forces. Each held its speed and was the tightest, give or take 0.2%.
+- Typing a number and then, without Enter, clicking the map, another piece, a tab, a slider, Use, Undo or an example, or dragging a piece. Also commas and decimals in the cars' fields.
+- Moving pieces by mouse, keyboard and touch, and Undo after a move, a removal, a remedy and a link.
+- Designs and earlier designs saved by the builds of 338db31 and e9d6a37, and a tab of each left open beside today's. The old tab can't overwrite an exit limit, and says that it couldn't save.
+- Storage that's blocked, a tab that's frozen while another edits, a tab closed straight after an edit, and 69 earlier designs.
+- Replay with the weakest engine from a standing start, with an edit on the way, and with a car that fails at the start. Picking each piece of three switchback roads on the map.
+
 ## 2027-01-09, of 69abcf1
 
 One bug, in what the page says about a braking zone. No wrong speed, time or braking point was found.
