@@ -148,3 +148,48 @@ test "braking that starts inside a corner isn't said to come before it" {
   meters = findings(tab)[0].split(' ').list()[1].to_int() else 0
   expect 147 <= meters <= 152
 }
+
+// Turn 1 needs no braking at all, and Turn 2 needs it from 312 m.
+fn kink_and_bend(after: [Shape]) -> Design {
+  driving(:gt, 200, [Shape.straight(400), left(400, 10), right(60, 30)] + after)
+}
+
+test "a third turn doesn't hide that the second forces braking before the first" {
+  tab = open_design(kink_and_bend([left(30, 90)]))
+  expect findings(tab).size == 3 and findings(tab)[0] == "Brake 189 m before Turn 3"
+  expect findings(tab)[1].starts_with("At 312 m,") and headlines(tab)[0] == "11.680 s"
+  expect findings(tab)[2]
+    == "Turn 2 forces braking before Turn 1. Without it and the turns after it, the car wouldn't brake here at all."
+  expect tab.texts(css(".tag[data-kind=early] text")) == ["Brake early", "189 m to T3"]
+  expect tab.count(css("article.early, .zone.early, .brake.early")) == 3
+}
+
+test "nor does the exit limit hide it" {
+  tab = open_design(Design { ..kink_and_bend([]), exit_limit: 80 })
+  expect findings(tab)[0] == "Brake 189 m before the exit"
+  expect findings(tab)[2]
+    == "Turn 2 forces braking before Turn 1. Without it and the exit limit, the car wouldn't brake here at all."
+  expect tab.count(css("article.early, .zone.early, .brake.early")) == 3
+}
+
+test "the third turn is the one named if it brings the braking forward too" {
+  expect findings(open_design(kink_and_bend([left(25, 90)])))[2]
+    == "Turn 3 forces braking before Turn 1 and Turn 2. Without it, braking could wait another 1 m."
+}
+
+test "of two turns inside a zone that force its braking, the later is named" {
+  turns = [left(400, 10), right(80, 20), left(25, 15), right(20, 90)]
+  tab = open_design(driving(:gt, 200, [Shape.straight(400)] + turns))
+  expect findings(tab)[0] == "Brake 189 m before Turn 4"
+  expect findings(tab)[1].starts_with("At 315 m,")
+  expect findings(tab)[2]
+    == "Turn 3 forces braking before Turn 1 and Turn 2. Without it and the turns after it, braking could wait another 5 m."
+}
+
+test "a zone of three turns is red if the first needs its braking point by itself" {
+  tab = open_design(driving(:gt, 200, [:straight(400), left(80, 30), right(60, 10), left(20, 90)]))
+  expect findings(tab)[0] == "Brake 191 m before Turn 3"
+  expect findings(tab)[1].starts_with("At 261 m,")
+  expect findings(tab)[2] == "The car brakes on through Turn 1 and Turn 2."
+  expect tab.count(css(".early, .cards strong")) == 0
+}
