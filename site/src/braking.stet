@@ -170,16 +170,20 @@ fn Zone.lead_in(self, run: Run) -> Size {
   0
 }
 
-// A way of driving from the start of the section to a zone's end, with its ceilings.
+// A way of driving from the start of the section to some point, with its ceilings.
 data Attempt { ceilings: List<Squared>, speeds: List<Squared> }
 
-// Whether it enters as the run does, and is flat out on a road that's clear after the zone.
-spec fn Attempt.is_without_target(self, zone: Zone, run: Run) -> Bool {
-  if not zone.from <= zone.to <= run.end() { return false }
-  steps = run.steps[..zone.to]
+// Whether it enters as the run does, and is flat out on a road that's clear from `end` on.
+spec fn Attempt.is_clear_from(self, run: Run, end: Size) -> Bool {
+  if end > run.end() { return false }
+  steps = run.steps[..end]
   driver.are_clear_ceilings(steps, @ceilings)
     and driver.is_flat_out(steps, run.car, @ceilings, @speeds)
     and @speeds[0] == run.speeds[0]
+}
+
+spec fn Attempt.is_without_target(self, zone: Zone, run: Run) -> Bool {
+  zone.from <= zone.to and @is_clear_from(run, zone.to)
 }
 
 // Taking the target away changes the car's speed only where the run is on its ceiling.
@@ -257,13 +261,33 @@ pub fn Zone.start_without_target(self, run: Run) -> Size? {
   next_braking(speeds, @from - start).map(at => start + at)
 }
 
-// Whether the target forces braking before an earlier corner, which by itself would let the car
-// brake later, or not at all.
+// Whether `piece` is a corner in the zone or its target, and comes after a corner that's in it.
+spec fn Zone.has_later(self, piece: Size) -> Bool {
+  (piece == @target or @through.has(piece)) and any corner in @through { corner < piece }
+}
+
+// Whether, with a clear road from `piece` on, the car would brake later than it does or not at all.
+spec fn Zone.is_forced_by(self, run: Run, piece: Size) -> Bool {
+  every it: Attempt {
+    if it.is_clear_from(run, run.start_of(piece)) { not is_braking(it.speeds, @from) }
+  }
+}
+
+// Whether it would brake at the same point all the same.
+spec fn Zone.is_needed_without(self, run: Run, piece: Size) -> Bool {
+  every it: Attempt {
+    if it.is_clear_from(run, run.start_of(piece)) { is_braking(it.speeds, @from) }
+  }
+}
+
+// Whether a later corner or the exit limit forces the zone's braking before an earlier corner.
 pub fn Zone.is_early(self, run: Run) -> Bool {
-  require run.ending is :finished(_), @from < @to <= run.steps.size
-  claim every it: Attempt {
-    if it.is_without_target(self, run) {
-      result == (@through.size > 0 and not is_braking(it.speeds, @from))
+  require run.ending is :finished(_), @from < @to <= run.steps.size, @to == run.start_of(@target)
+  claim if result {
+    any piece: Size { @has_later(piece) and @is_forced_by(run, piece) }
+  } else {
+    every piece: Size {
+      if @has_later(piece) { @is_needed_without(run, piece) }
     }
   }
 

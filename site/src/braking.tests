@@ -1,4 +1,5 @@
 import ./car { Car }
+import ./display_helpers { real_cause }
 import ./helpers { coupe, draw_exit_limit, draw_race, left, right, small_section }
 import ./units { Kmh }
 
@@ -124,6 +125,30 @@ test "the wait is what the page would show if the section ended before the targe
   }
 
   expect waits >= 50 and (exit_waits >= 10) == has_limit
+}
+
+test "a zone is early just if cutting the section off after one of its turns lets braking wait" {
+  set_time_limit(120s)
+
+  var by_middle = 0, by_end = 0, by_none = 0
+  (has_wings, has_limit) = (each(false, true), each(false, true))
+  for seed in 0..300 {
+    drawn = helpers.draw_tightening_race(u32(seed))
+    race = if has_wings { drawn.with_wings(u32(seed)) } else { drawn }
+    exit_limit = if has_limit { some(draw_exit_limit(u32(seed))) } else { none }
+    run = Run(race.shapes, race.car, race.entry, exit_limit: exit_limit)
+    for zone in zones(run) {
+      cause = real_cause(run, zone)
+      expect zone.is_early(run) == (cause is not none)
+      match cause {
+        some(piece) if piece < zone.target => by_middle += 1
+        some(_) => by_end += 1
+        none => if zone.through.size > 1 { by_none += 1 }
+      }
+    }
+  }
+
+  expect by_middle >= 10 and by_end >= 10 and by_none >= 1
 }
 
 test "the car slows all through a zone, whose length and peak are those of its steps" (seed: u32) {

@@ -86,6 +86,15 @@ test "a drawn race shows its own runs" {
   check_page(Design { ..opened, is_comparing: seed % 4 > 0 })
 }
 
+test "zones that go through several turns show their own runs" {
+  set_time_limit(120s)
+
+  seed = u32(each(0..6))
+  drawn = helpers.draw_tightening_race(seed)
+  opened = race(drawn.shapes, drawn.car, drawn.rival, drawn.entry)
+  check_page(Design { ..opened, exit_limit: if seed % 2 == 0 { none } else { 30 } })
+}
+
 test "pieces and cars at the ends of their ranges show their own runs" {
   set_time_limit(120s)
 

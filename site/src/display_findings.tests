@@ -2,8 +2,8 @@
 import test_tabs { BrowserTab, css }
 import ./braking { Zone }
 import ./display_helpers {
-  Racer, first_turn_with_same_entry, is_really_early, limit_text, long_name, meters_between, number,
-  start_on_shorter_section,
+  Racer, first_turn_with_same_entry, limit_text, long_name, meters_between, number, real_cause,
+  start_without,
 }
 import ./figures
 import ./run { Run }
@@ -57,32 +57,32 @@ fn names_of(run: Run, piece: Size) -> (Text, Text) {
 
 fn card(run: Run, zone: Zone) -> List<Text> {
   start = long_name(run, run.steps[zone.from].piece)
-  (target, cause) = names_of(run, zone.target)
   place = "At {meters_between(run, 0, zone.from)}, {if start.starts_with("Turn") { "in" } else { "on" }} {start}"
   speeds = "From {figures.kmh(run.speeds[zone.from])} to {figures.kmh(run.speeds[zone.to])} km/h"
   seconds = (run.seconds_at(zone.to) - run.seconds_at(zone.from)).to_fixed(2)
   var lines: List<Text> = [
-    "Brake {meters_between(run, zone.from, zone.to)} before {target}",
+    "Brake {meters_between(run, zone.from, zone.to)} before {names_of(run, zone.target).0}",
     "{place}. {speeds} in {seconds} s, at up to {zone.peak(run).to_fixed(2)} g.",
   ]
   if zone.through.is_empty() { return lines }
 
-  earlier = figures.listed(zone.through.map(piece => long_name(run, piece)))
-  if not is_really_early(run, zone) { return lines + ["The car brakes on through {earlier}."] }
+  cause = real_cause(run, zone) else zone.target
+  earlier = figures.listed(zone.through.filter(it => it < cause).map(it => long_name(run, it)))
+  if real_cause(run, zone) is none { return lines + ["The car brakes on through {earlier}."] }
 
-  is_last = (run.shapes.find_last_where(shape => shape is :corner(_)) else 0) <= zone.target
-  outcome = match start_on_shorter_section(run, zone) {
+  is_last = (run.shapes.find_last_where(shape => shape is :corner(_)) else 0) <= cause
+  outcome = match start_without(run, zone, cause) {
     none => "the car wouldn't brake here at all"
     some(later) => "braking could wait another {meters_between(run, zone.from, later)}"
   }
 
-  others = match (is_last, run.exit_limit is not none and target != "the exit") {
+  others = match (is_last, run.exit_limit is not none and cause < run.shapes.size) {
     (true, false) => ""
     (true, true) => " and the exit limit"
     (false, false) => " and the turns after it"
     (false, true) => ", the turns after it and the exit limit"
   }
 
-  lines.push("{cause} forces braking before {earlier}. Without it{others}, {outcome}.")
+  lines.push("{names_of(run, cause).1} forces braking before {earlier}. Without it{others}, {outcome}.")
   lines
 }

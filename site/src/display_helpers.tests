@@ -43,20 +43,23 @@ pub fn meters_between(run: Run, from: Size, to: Size) -> Text {
   figures.meters(run.positions[to] - run.positions[from])
 }
 
-// Where the car first slows on a zone's road, in a run of its own that stops short of the target
-// and has no exit limit.
-pub fn start_on_shorter_section(run: Run, zone: Zone) -> Size? {
-  speeds = Run(run.shapes[..zone.target], run.car, run.speeds[0].isqrt() / 10).speeds
-  for at in zone.from..zone.to {
+// Where the car first slows on a zone's road, in a run of its own that stops short of `piece` and
+// has no exit limit.
+pub fn start_without(run: Run, zone: Zone, piece: Size) -> Size? {
+  speeds = Run(run.shapes[..piece], run.car, run.speeds[0].isqrt() / 10).speeds
+  for at in zone.from..speeds.size - 1 {
     if speeds[at + 1] < speeds[at] { return at }
   }
 
   none
 }
 
-pub fn is_really_early(run: Run, zone: Zone) -> Bool {
-  zone.through.size > 0 and start_on_shorter_section(run, zone) != zone.from
+// The last turn or exit in a zone, apart from the first, without which its braking could wait.
+pub fn real_cause(run: Run, zone: Zone) -> Size? {
+  (zone.through + [zone.target])[1..].last_where(it => start_without(run, zone, it) != zone.from)
 }
+
+pub fn is_really_early(run: Run, zone: Zone) -> Bool { real_cause(run, zone) is not none }
 
 // The first turn after which a section that's cut off has the same fastest entry. If there's
 // none, it's the piece after the last, which stands for the exit.

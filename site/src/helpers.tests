@@ -84,6 +84,20 @@ pub fn draw_race(seed: u32) -> Race {
   Race { shapes, car, rival, entry: min(entry, 500) }
 }
 
+// A straight and then short turns that mostly tighten, so that one zone goes through several.
+pub fn draw_tightening_race(seed: u32) -> Race {
+  var rng = random.new(seed)
+  var shapes: List<Shape> = [:straight(200 + rng.below(200))], radius = 100 + rng.below(500)
+  for _ in 0..3 + rng.below(3) {
+    shapes.push(left(radius, 5 + rng.below(min(2000 / radius, 30))))
+    if rng.below(5) == 0 { shapes.push(:straight(1 + rng.below(10))) }
+    radius = max(radius * (15 + rng.below(90)) / 100, 8)
+  }
+
+  (car, rival) = (draw_car(edit rng), draw_car(edit rng))
+  Race { shapes, car, rival, entry: rng.below(Run(shapes, car, 0).fastest_entry() + 1) }
+}
+
 fn draw_car(edit rng: random.Rng) -> Car {
   Car {
     grip: 30 + rng.below(250),
