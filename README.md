@@ -13,7 +13,7 @@ A calculator for a racing game's track designer. It turns a few straights and co
 - **Cars** has the grip, downforce, brakes, power, mass and top speed of one car, or of two to compare. It says what downforce raises the grip to, and warns of brakes that are stronger than a standing car's tires.
 - **Find a radius** gives the tightest radius that holds a speed, with each car's downforce at that speed, and says how fast the car would really take that turn.
 
-The map is colored by speed, with a red edge where the car brakes. The edge is yellow where a later corner forces braking before an earlier one: if the road were clear from that corner on, braking could wait by a step or more, or wouldn't happen at all. The page says which. If the earlier corner needs the same braking point by itself, the edge stays red, and the page names the turns that the car brakes on through. Under the map are traces of speed, of acceleration and braking, and of the gap between the cars. The dotted line for full braking is the lesser of the car's brakes and its grip on a straight, at the speed that it has there. So for a car with downforce that's too fast, it ends where the trace does. Point at the traces for a reading, or press Replay to watch the cars race. A piece's figure under the gap trace is left out unless it fits in that piece with clear space on each side. The table has them all.
+The map is colored by speed, with a red edge where the car brakes. The edge is yellow where a later corner forces braking before an earlier one: if the road were clear from that corner on, braking could wait by a step or more, or wouldn't happen at all. Each turn that begins inside a zone is judged so, apart from the first, and so is the turn at its end. The card names the last that forces the braking, the zone's turns before that one, and the wait without it. If the first turn needs the same braking point by itself, the edge stays red, and the page names the turns that the car brakes on through. Under the map are traces of speed, of acceleration and braking, and of the gap between the cars. The dotted line for full braking is the lesser of the car's brakes and its grip on a straight, at the speed that it has there. So for a car with downforce that's too fast, it ends where the trace does. Point at the traces for a reading, or press Replay to watch the cars race. A piece's figure under the gap trace is left out unless it fits in that piece with clear space on each side. The table has them all.
 
 Braking for the exit limit is a zone like any other. It's yellow by the same rule, against the same run with no exit limit. A road that's clear from a corner on has no exit limit either, so a corner's yellow card then says "Without it and the exit limit".
 
@@ -61,8 +61,8 @@ These are proved for every section, car, entry speed and exit limit that the pag
 | The pieces' times, in whole milliseconds, add up to the total, and so do the second car's gains and losses. | `timing.stet` |
 | The braking zones are in order, and don't overlap. The car brakes at the start of each, and outside them it never slows. | `braking.zones` |
 | A zone ends at the corner or the exit limit that it's for. A car that brakes any later gets there above the limit, to within rounding. The other corners that a zone names are exactly those that begin inside it. | `braking.zones`, `braking.later_is_too_late` |
-| "Braking could wait" is measured to where the same car, from the same entry, would first brake in the zone if the road were clear from the zone's end on. For the exit's zone, that's the same run with no exit limit. | `Zone.start_without_target`, `braking.exit_is_judged_without_its_limit` |
-| A zone is yellow when a later corner forces braking before an earlier one. This is proved only for the corner or exit that the zone ends at: it's yellow exactly when another corner begins inside it, and with a clear road from its end, the car would brake later or not at all. A corner in the middle of a zone isn't judged, so it can force early braking in a zone that's red (see REVIEWS.md). | `Zone.is_early` |
+| "Braking could wait" is measured to where the same car, from the same entry, would first brake in the zone if the road were clear from the turn that's named on. For the exit limit, that's the same run with none. | `Zone.start_without_target`, `braking.exit_is_judged_without_its_limit` |
+| A zone is yellow exactly when a later turn, or the exit limit, forces its braking before an earlier turn. That's when, with a clear road from one of its turns or its end on, the car would brake later or not at all, and another turn begins in the zone before that one. The one that's named is the last of which that's true, with just the zone's turns before it. | `Zone.is_early`, `Zone.forced_part` |
 | The radius that's found holds the intended speed, and no smaller whole radius does. The page shows 5 m for any that's less, since no corner can be tighter. | `grip.radius_for` |
 | Piece times, totals and gaps are printed to the exact millisecond. Speeds are printed rounded down, apart from the speed in a too-fast report. A chart that leaves out points keeps those at the ends of every piece. | `figures.stet`, `plot.stet` |
 | No two of the boxes that are placed for the map's labels overlap. Which labels are kept, and that their words don't meet, is only tested. | `labels.place` |
@@ -79,7 +79,7 @@ The rest is only tested:
 - That a car with no downforce keeps the speeds, braking points and times that it had before there was any. `wingless.tests` compares 12,000 runs with the earlier program's.
 - That with no exit limit, every speed, braking point and time is as it was before there was one. `clear_road.tests` compares 8,000 runs with the earlier program's.
 - The grip at top speed, the speed at which the tires catch up with the brakes, and the dotted line for full braking.
-- Everything that the page draws, prints, saves and shares, since no claim says what a view draws. `display.tests` opens 61 designs, shows each car in turn, and compares the table, headlines, braking points, map, charts and CSV with that car's run. It samples every ninth stroke of the map's paint, and doesn't check the colors that the style sheet gives.
+- Everything that the page draws, prints, saves and shares, since no claim says what a view draws. `display.tests` opens 67 designs, shows each car in turn, and compares the table, headlines, braking points, map, charts and CSV with that car's run. It samples every ninth stroke of the map's paint, and doesn't check the colors that the style sheet gives.
 - That no label on the fitted map covers another as it's drawn, or is under a zoom button, which is measured in Chromium, in windows from 320 pixels wide. "Too fast" and the picked turn's label are looked for on drawn maps. On a small or crowded map, a label can still cover some of the road.
 - That a figure under the gap trace has at least 3 pixels clear on each side, and is shown if it has room, which is measured in Chromium too.
 

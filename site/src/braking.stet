@@ -66,6 +66,7 @@ pub fn zones(run: Run) -> List<Zone> {
     zone.is_for_target(run) and are_entered(run, zone.from, zone.to, zone.through)
   }
 
+  claim every zone in result { zone.is_in_order(run) }
   claim every i in 1..result.size { result[i - 1].to <= result[i].from }
 
   // No braking is left out: outside the zones, the car never slows.
@@ -97,7 +98,7 @@ fn zone_from(run: Run, from: Size) -> Zone {
   claim terminates
   claim never panics
   claim result.from == from and result.is_for_target(run)
-  claim are_entered(run, from, result.to, result.through)
+  claim are_entered(run, from, result.to, result.through) and result.is_in_order(run)
 
   // The ceiling falls all the way to the corner that sets it, or to the exit.
   var to = from + 1
@@ -280,9 +281,58 @@ spec fn Zone.is_needed_without(self, run: Run, piece: Size) -> Bool {
   }
 }
 
+// Whether its corners come in order, and they and its target all begin after the braking does.
+fn Zone.is_in_order(self, run: Run) -> Bool {
+  @from < @to
+    and @to == run.start_of(@target)
+    and @through.all(corner => corner < @target and @from < run.start_of(corner))
+    and @through.is_sorted()
+}
+
+// The zone as far as the last corner, or the exit, that forces its braking before an earlier
+// corner. It's none if the first corner needs the same braking point by itself.
+pub fn Zone.forced_part(self, run: Run) -> Zone? {
+  require run.ending is :finished(_), @is_in_order(run)
+  claim terminates
+  claim never panics except [driver.engine_stalled]
+  claim if result is some(part) {
+    @has_later(part.target)
+      and @is_forced_by(run, part.target)
+      and (part.from, part.to) == (@from, run.start_of(part.target))
+      and part.through == @through.filter(corner => corner < part.target)
+  }
+
+  // No corner or exit after that one forces it.
+  claim every piece in (result?.target else 0) + 1..=@target {
+    if @has_later(piece) { @is_needed_without(run, piece) }
+  }
+
+  targets = @through + [@target]
+  prove every piece: Size {
+    if @has_later(piece) { targets.has(piece) }
+  }
+
+  for i, target in reverse targets {
+    invariant every piece in targets[i..] {
+      if @has_later(piece) { @is_needed_without(run, piece) }
+    }
+
+    through = @through.filter(corner => corner < target)
+    part = Zone { from: @from, to: run.start_of(target), target, through }
+    if not through.is_empty() and part.start_without_target(run) != @from {
+      prove every piece in targets { piece <= target or targets[i + 1..].has(piece) }
+      return part
+    }
+
+    prove if @has_later(target) { @is_needed_without(run, target) }
+  }
+
+  none
+}
+
 // Whether a later corner or the exit limit forces the zone's braking before an earlier corner.
 pub fn Zone.is_early(self, run: Run) -> Bool {
-  require run.ending is :finished(_), @from < @to <= run.steps.size, @to == run.start_of(@target)
+  require run.ending is :finished(_), @is_in_order(run)
   claim if result {
     any piece: Size { @has_later(piece) and @is_forced_by(run, piece) }
   } else {
@@ -291,7 +341,7 @@ pub fn Zone.is_early(self, run: Run) -> Bool {
     }
   }
 
-  not @through.is_empty() and @start_without_target(run) != @from
+  @forced_part(run) is not none
 }
 
 // For the exit's zone, the car that it's judged against is just the same run with no exit limit.

@@ -139,7 +139,7 @@ test "a zone is early just if cutting the section off after one of its turns let
     run = Run(race.shapes, race.car, race.entry, exit_limit: exit_limit)
     for zone in zones(run) {
       cause = real_cause(run, zone)
-      expect zone.is_early(run) == (cause is not none)
+      expect zone.is_early(run) == (cause is not none) and zone.forced_part(run)?.target == cause
       match cause {
         some(piece) if piece < zone.target => by_middle += 1
         some(_) => by_end += 1

@@ -92,7 +92,10 @@ test "zones that go through several turns show their own runs" {
   seed = u32(each(0..6))
   drawn = helpers.draw_tightening_race(seed)
   opened = race(drawn.shapes, drawn.car, drawn.rival, drawn.entry)
-  check_page(Design { ..opened, exit_limit: if seed % 2 == 0 { none } else { 30 } })
+  limited = Design { ..opened, exit_limit: if seed % 2 == 0 { none } else { 30 } }
+
+  // The turns are so close together that a label may have no room.
+  check_page(limited, is_crowded: true)
 }
 
 test "pieces and cars at the ends of their ranges show their own runs" {

@@ -83,6 +83,8 @@ fn card(run: Run, zone: Zone) -> List<Text> {
     (false, true) => ", the turns after it and the exit limit"
   }
 
-  lines.push("{names_of(run, cause).1} forces braking before {earlier}. Without it{others}, {outcome}.")
+  lines.push(
+    "{names_of(run, cause).1} forces braking before {earlier}. Without it{others}, {outcome}."
+  )
   lines
 }

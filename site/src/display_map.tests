@@ -47,7 +47,7 @@ pub fn check_tags(tab: BrowserTab, run: Run, is_crowded: Bool) {
     kept = expected.filter(
       it => found.has(it) or it.starts_with("Too fast") or it.starts_with("Brake early")
     )
-    expect found.sorted() == kept.sorted() and found.size >= 12
+    expect found.sorted() == kept.sorted() and found.size >= min(12, expected.size - 1)
   } else {
     expect found == expected
   }

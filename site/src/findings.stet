@@ -91,22 +91,23 @@ fn explain_crash(run: Run, crash: Crash) -> Text {
 }
 
 view BrakingPoint(zone: Zone, run: Run) {
-  live is_early = zone.is_early(run)
-  live earlier = figures.listed(zone.through.map(piece => name_of(piece)))
+  live forced = zone.forced_part(run)
 
-  <article class.early={@is_early}>
+  <article class.early={@forced is not none}>
     <h3>"Brake {figures.meters(zone.meters(run))} before {place_of(run, zone.target)}"</h3>
     <p>{describe(zone, run)}</p>
-    if @is_early {
+    if @forced is some(part) {
       <p class="why">
-        <strong>"{cause_of(run, zone.target)} forces braking before {@earlier}."</strong>
-        " {without_target(zone, run)}"
+        <strong>"{cause_of(run, part.target)} forces braking before {turns_in(part)}."</strong>
+        " {without_target(part, run)}"
       </p>
     } else if not zone.through.is_empty() {
-      <p class="why">"The car brakes on through {@earlier}."</p>
+      <p class="why">"The car brakes on through {turns_in(zone)}."</p>
     }
   </article>
 }
+
+fn turns_in(zone: Zone) -> Text { figures.listed(zone.through.map(piece => name_of(piece))) }
 
 fn describe(zone: Zone, run: Run) -> Text {
   piece = run.steps[zone.from].piece

@@ -87,7 +87,8 @@ pub fn draw_race(seed: u32) -> Race {
 // A straight and then short turns that mostly tighten, so that one zone goes through several.
 pub fn draw_tightening_race(seed: u32) -> Race {
   var rng = random.new(seed)
-  var shapes: List<Shape> = [:straight(200 + rng.below(200))], radius = 100 + rng.below(500)
+  var shapes: List<Shape> = [:straight(200 + rng.below(200))]
+  var radius = 30 + rng.below([60, 600][rng.below(2)])
   for _ in 0..3 + rng.below(3) {
     shapes.push(left(radius, 5 + rng.below(min(2000 / radius, 30))))
     if rng.below(5) == 0 { shapes.push(:straight(1 + rng.below(10))) }
