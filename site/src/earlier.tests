@@ -1,6 +1,6 @@
 import json
 import random
-import test_tabs { BrowserTab, css, open_tab, role }
+import test_tabs { BrowserTab, css, open_blank_tab, open_tab, role }
 import ./design { Design }
 import ./page_helpers { duel, enter, headlines, one_stop, open_design, solo }
 import ./portable
@@ -95,4 +95,54 @@ test "every design that was replaced can be opened again, on another day" {
   }
 
   for it in replaced { expect found.has(it) }
+}
+
+fn everything_stored(tab: BrowserTab) -> List<(Text, Text?)> {
+  tab.stored_keys(:local).map(key => (key, tab.stored(:local, key)))
+}
+
+// The designs in the tests below are told apart by their entry speeds.
+fn earlier_entries(tab: BrowserTab) -> List<Int> {
+  earlier_labels(tab).map(label => {
+    words = label.words().list()
+    words[(words.find("at") else never) + 1].to_int() else never
+  })
+}
+
+// What a tab writes as it opens a link, if it hears nothing from the other tabs meanwhile.
+fn writes_for_link(stored: [(Text, Text?)], shared: Design) -> List<(Text, Text?)> {
+  tab = open_blank_tab(browser: "for {shared.entry}")
+  for (key, text) in stored { tab.store(:local, key, text) }
+  tab.visit("/#{portable.to_fragment(shared)}")
+  writes = everything_stored(tab).filter(it => not stored.has(it))
+  tab.close()
+  writes
+}
+
+test "links that open at once lose no design, in whatever order their writes land" {
+  set_time_limit(120s)
+
+  var rng = random.new(u32(each(0..4))), entries: List<Int> = [10, 99]
+  tab = open_design(solo([:straight(5)], 99))
+
+  // The page used to save its earlier designs as one list.
+  tab.store(:local, "earlier", json.encode([solo([:straight(5)], 10)]))
+  for round in 0..2 {
+    before = earlier_entries(tab)
+    var writes = List<(Text, Text?)>()
+    for i in 0..2 + rng.below(3) {
+      entry = 50 + 10 * round + i
+      entries.push(entry)
+      writes.extend(writes_for_link(everything_stored(tab), solo([:straight(5)], entry)))
+    }
+
+    rng.shuffle(edit writes)
+    for (key, text) in writes { tab.store(:local, key, text) }
+    if rng.below(2) == 0 { tab.reload() }
+    listed = earlier_entries(tab)
+    expect Set.of(listed + [Int(saved(tab).entry)]).keys().sorted() == entries.sorted()
+
+    // None is listed twice, and those that were there keep their numbers.
+    expect Set.of(listed).size == listed.size and listed.ends_with(before)
+  }
 }
