@@ -21,7 +21,7 @@ If an entry is too fast, the page names the corner, or the exit if the car can t
 
 No label on the fitted map covers another. One that has no room is left out, but never "Too fast" or the picked turn's, and the yellow ones come next.
 
-The design is saved in the browser, where every tab shows the same one, and Undo works until a reload. When a link or an example replaces it, it's kept under **Earlier designs**. Share copies a link to it, or downloads the trace as CSV. Designs and links from before there was downforce open with none, so the Formula car of that time keeps its figures, as Custom. The examples have no exit limit, and nor do designs and links from before there was one.
+The design is saved in the browser, where every tab shows the same one, and Undo works until a reload. When a link, an example or an earlier design replaces it, it's kept under **Earlier designs**, unless it's an unchanged example. A link's design is listed there as soon as it opens, so that none is lost when several links open at once. No design is listed twice. Share copies a link to it, or downloads the trace as CSV. Designs and links from before there was downforce open with none, so the Formula car of that time keeps its figures, as Custom. The examples have no exit limit, and nor do designs and links from before there was one.
 
 ## The model
 
@@ -85,6 +85,6 @@ The rest is only tested:
 
 ## The code
 
-The rules have no vars or views. They build on each other in this order: `units`, `track`, `car`, `grip`, `physics`, `friction`, `step`, `driver`, `timing`, `stopwatch`, `run` and `braking`. `physics` is only for the proofs. `friction` has one sum for any corner and a quicker one for the flat with no downforce, and both are proved against the same forces. Speeds in them are squared whole numbers, so no rounding can carry one over a limit. `design` is what's entered, `earlier` keeps the ones that were replaced, `workbench` and `cursor` hold the state, and `app` puts the views together.
+The rules have no vars or views. They build on each other in this order: `units`, `track`, `car`, `grip`, `physics`, `friction`, `step`, `driver`, `timing`, `stopwatch`, `run` and `braking`. `physics` is only for the proofs. `friction` has one sum for any corner and a quicker one for the flat with no downforce, and both are proved against the same forces. Speeds in them are squared whole numbers, so no rounding can carry one over a limit. `design` is what's entered, `earlier` has the rules for the ones that were replaced, `shelf` saves those, `workbench` and `cursor` hold the state, and `app` puts the views together.
 
 The page uses Stet's look, data table, sortable list, zoomable frame, undo, tabs, menus, toasts, tooltips, shortcuts and icons. It leaves out extra/panes, since the page scrolls as a whole and its fields gain nothing from more width, and the dialog, since Undo takes the place of asking. Stet has no part for charts here, so those are plain SVG.

@@ -16,6 +16,16 @@ pub fn keep(edit kept: List<Design>, replaced: Design) {
   if not kept.has(replaced) { kept.push(replaced) }
 }
 
+// Two tabs may have saved the same design.
+pub fn each_once(kept: [Design]) -> List<Design> {
+  claim every it: Design { result.has(it) == kept.has(it) }
+  claim every later in 0..result.size {
+    every sooner in 0..later { result[sooner] != result[later] }
+  }
+
+  Set.of(kept).keys()
+}
+
 pub fn label(position: Size, kept: Design) -> Text {
   length = F64(kept.shapes().sum(shape => Int(shape.length()))) / 1000.0
   size = "{kept.pieces.size.with_noun("piece", "pieces")}, {figures.meters(length)}"

@@ -4,6 +4,7 @@ import widgets/menus
 import ./earlier
 import ./presets { Example }
 import ./sharing
+import ./shelf
 import ./workbench
 
 pub view Toolbar() {
@@ -13,7 +14,7 @@ pub view Toolbar() {
       <p>"Speeds and braking points for a stretch of race track"</p>
     </hgroup>
     <div class="row">
-      if not workbench.earlier_designs.is_empty() { <EarlierDesigns/> }
+      if not shelf.designs.is_empty() { <EarlierDesigns/> }
       <menus.Menu>
         view label() { "Examples" <Icon name={icons.chevron_down}/> }
         for example in Example.all {
@@ -54,7 +55,7 @@ pub view Toolbar() {
 view EarlierDesigns() {
   <menus.Menu>
     view label() { "Earlier designs" <Icon name={icons.chevron_down}/> }
-    for i, kept in reverse workbench.earlier_designs key i {
+    for i, kept in reverse shelf.designs key i {
       <menus.MenuItem on.click={workbench.open(kept)}>{earlier.label(i, kept)}</menus.MenuItem>
     }
   </menus.Menu>

@@ -3,23 +3,20 @@ import storage
 import extra/undo
 import ./braking
 import ./design { Design, PieceId, Seat }
-import ./earlier
 import ./presets { Example }
 import ./run { Run }
+import ./shelf
 
 var history = undo.History<Design>.new()
 
 live store =
   storage.slot("design", Example.quick_pair.design(), on.outside_change: @history.clear())
 
-live earlier_store = storage.slot("earlier", List<Design>())
-
 var is_amending = false
 var chosen_seat = Seat.a
 var chosen_piece: PieceId? = none
 
 pub live current = @store.value
-pub live earlier_designs = @earlier_store.value
 pub live shapes = @current.shapes()
 pub live names = design.names(@shapes)
 
@@ -77,11 +74,12 @@ pub fn amend(make: fn()) {
   @is_amending = false
 }
 
-// Every tab shares the one open design, so the one that this replaces is saved first.
+// Every tab shares the one open design, so the one that this replaces is kept first. The new one is
+// kept too, since another tab may be replacing it at this moment, and won't have heard of it.
 pub fn open(next: Design) {
-  replaced = copy @current
-  if replaced != next and earlier.is_worth_keeping(replaced) {
-    @earlier_store.change(kept => earlier.keep(edit kept, replaced))
+  if next != @current {
+    shelf.keep(@current)
+    shelf.keep(next)
   }
 
   replace_with(next)
