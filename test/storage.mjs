@@ -1,5 +1,6 @@
 #!/usr/bin/env node
-// Tries the built page on Chromium's own storage. A page test can't, since its tabs take turns.
+// Tries the built page on Chromium's own storage. A page test can't, since its tabs take turns, and
+// its full storage refuses even a write that needs no more room.
 import assert from "node:assert/strict";
 import { spawn, spawnSync } from "node:child_process";
 import { once } from "node:events";
@@ -102,13 +103,27 @@ async function linksAtOnce(own, open, entries) {
   await own.reload();
   for (const tab of [own, ...tabs]) {
     const [shown, listed] = [await openEntry(tab), await earlierEntries(tab)];
-    const found = `${shown} is open, and ${listed} listed`;
+    const found = `${shown} is open, and [${listed}] listed`;
     assert(entries.includes(shown) && new Set(listed).size === listed.length, found);
     for (const entry of [99, ...entries]) assert(entry === shown || listed.includes(entry), found);
   }
 }
 
+async function linkWhenFull(own, open) {
+  await own.run(`for (let size = 1 << 23, junk = ""; size > 0; size >>= 1) {
+    try { localStorage.setItem("junk", junk + "x".repeat(size)); junk += "x".repeat(size); } catch {}
+  }`);
+  await sleep(1000);
+  const tab = await open(link(51));
+  assert.equal(await openEntry(tab), 51);
+  const saysKept = await tab.run(`document.body.innerText.includes("under Earlier designs")`);
+  await tab.reload();
+  const [shown, listed] = [await openEntry(tab), await earlierEntries(tab)];
+  assert(listed.includes(99) || (shown === 99 && !saysKept), `${shown} is open, and [${listed}] listed`);
+}
+
 try {
+  await attempt(linkWhenFull);
   for (let i = 0; i < 3; i++) {
     await attempt((own, open) => linksAtOnce(own, open, [51, 52]));
     await attempt((own, open) => linksAtOnce(own, open, [51, 52, 53, 54]));

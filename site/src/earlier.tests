@@ -2,7 +2,9 @@ import json
 import random
 import test_tabs { BrowserTab, css, open_blank_tab, open_tab, role }
 import ./design { Design }
-import ./page_helpers { duel, enter, headlines, one_stop, open_design, solo }
+import ./page_helpers {
+  duel, earlier_entries, earlier_labels, enter, headlines, one_stop, open_design, pick, saved, solo,
+}
 import ./portable
 import ./presets { Example }
 
@@ -17,23 +19,6 @@ test "a look at someone's link in another tab doesn't cost the designer his own 
   tab.click("Earlier designs")
   tab.click(role(:menuitem, "Design 1: 2 pieces, 579 m, entered at 252 km/h"))
   expect headlines(tab)[0] == "12.356 s"
-}
-
-fn saved(tab: BrowserTab) -> Design {
-  json.try_decode<Design>(tab.stored(:local, "design") else "") else panic("no design is saved")
-}
-
-fn earlier_labels(tab: BrowserTab) -> List<Text> {
-  if not tab.is_visible("Earlier designs") { return [] }
-  tab.click("Earlier designs")
-  labels = tab.texts(css("[role=menuitem]"))
-  tab.press("escape")
-  labels
-}
-
-fn pick(tab: BrowserTab, menu: Str, label: Str) {
-  tab.click(menu)
-  tab.click(role(:menuitem, label))
 }
 
 // Puts another design in place of the open one, in any of the ways that the page has.
@@ -99,14 +84,6 @@ test "every design that was replaced can be opened again, on another day" {
 
 fn everything_stored(tab: BrowserTab) -> List<(Text, Text?)> {
   tab.stored_keys(:local).map(key => (key, tab.stored(:local, key)))
-}
-
-// The designs in the tests below are told apart by their entry speeds.
-fn earlier_entries(tab: BrowserTab) -> List<Int> {
-  earlier_labels(tab).map(label => {
-    words = label.words().list()
-    words[(words.find("at") else never) + 1].to_int() else never
-  })
 }
 
 // What a tab writes as it opens a link, if it hears nothing from the other tabs meanwhile.

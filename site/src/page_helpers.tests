@@ -1,5 +1,5 @@
 import json
-import test_tabs { BrowserTab, css, open_tab }
+import test_tabs { BrowserTab, css, open_tab, role }
 import ./car { Car }
 import ./design { Design }
 import ./helpers { coupe, left }
@@ -82,4 +82,29 @@ pub fn drag_slider(tab: BrowserTab, label: Str, stops: [F64]) {
   tab.pointer_down()
   for x in stops { tab.point_at(label, x, 8.0) }
   tab.pointer_up()
+}
+
+pub fn saved(tab: BrowserTab) -> Design {
+  json.try_decode<Design>(tab.stored(:local, "design") else "") else panic("no design is saved")
+}
+
+pub fn earlier_labels(tab: BrowserTab) -> List<Text> {
+  if not tab.is_visible("Earlier designs") { return [] }
+  tab.click("Earlier designs")
+  labels = tab.texts(css("[role=menuitem]"))
+  tab.press("escape")
+  labels
+}
+
+// The earlier designs' entry speeds, by which tests tell them apart.
+pub fn earlier_entries(tab: BrowserTab) -> List<Int> {
+  earlier_labels(tab).map(label => {
+    words = label.words().list()
+    words[(words.find("at") else never) + 1].to_int() else never
+  })
+}
+
+pub fn pick(tab: BrowserTab, menu: Str, label: Str) {
+  tab.click(menu)
+  tab.click(role(:menuitem, label))
 }
