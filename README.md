@@ -3,7 +3,7 @@
 A calculator for a racing game's track designer. It turns a few straights and corners into speeds and braking points, or finds the radius for an intended corner speed. It's a web page with no server, written in Stet, whose pages are experimental and have been tried mostly in Chromium.
 
     stet run --watch    # serves the page, and needs Node 22.15 or later
-    stet test           # some of the tests need Chromium
+    stet test --scripts # some of the tests need Chromium
     stet prove
     stet release        # writes the site to site/dist
 
@@ -22,6 +22,8 @@ If an entry is too fast, the page names the corner, or the exit if the car can t
 No label on the fitted map covers another. One that has no room is left out, but never "Too fast" or the picked turn's, and the yellow ones come next.
 
 The design is saved in the browser, where every tab shows the same one, and Undo works until a reload. When a link, an example or an earlier design replaces it, it's kept under **Earlier designs**, unless it's an unchanged example. A link's design is listed there as soon as it opens, so that none is lost when several links open at once. No design is listed twice. Share copies a link to it, or downloads the trace as CSV. Designs and links from before there was downforce open with none, so the Formula car of that time keeps its figures, as Custom. The examples have no exit limit, and nor do designs and links from before there was one.
+
+Only its own edits overwrite a saved design before it's safely kept. If the browser's storage is too full to keep it, a link, an example or an earlier design still opens, but in that tab alone. The page says that this one couldn't be saved, and a reload brings the saved one back. Each later change tries again. An earlier design that couldn't be saved is marked "Not saved", and is listed only until a reload.
 
 ## The model
 
@@ -66,7 +68,7 @@ These are proved for every section, car, entry speed and exit limit that the pag
 | The radius that's found holds the intended speed, and no smaller whole radius does. The page shows 5 m for any that's less, since no corner can be tighter. | `grip.radius_for` |
 | Piece times, totals and gaps are printed to the exact millisecond. Speeds are printed rounded down, apart from the speed in a too-fast report. A chart that leaves out points keeps those at the ends of every piece. | `figures.stet`, `plot.stet` |
 | No two of the boxes that are placed for the map's labels overlap. Which labels are kept, and that their words don't meet, is only tested. | `labels.place` |
-| Adding to the earlier designs never drops or changes one. That the page adds each design that it replaces, and saves the list, is only tested. If the browser's storage is full, the page says that it couldn't save, and the replaced design can be gone after a reload. | `earlier.keep` |
+| The list of earlier designs has each design that was found in the browser's storage just once, and adding to those that wait to be saved never drops or changes one. Saving and finding them is only tested. | `earlier.each_once`, `earlier.keep` |
 | Working out a run, its zones and their waits always ends, and never panics, provided that the engine moves the car. | `Run.new`, `braking.stet` |
 
 The prover can't follow the formula for the engine's power. So the code checks on every step that the engine moves the car, and a test tries the weakest engine. The code also caps the formula's answer, so that the engine never slows a car or takes it above its top speed. That the cap is never needed is only tested. Where the table doesn't say that a calculation ends, its rule holds whenever it does.
@@ -80,6 +82,7 @@ The rest is only tested:
 - That with no exit limit, every speed, braking point and time is as it was before there was one. `clear_road.tests` compares 8,000 runs with the earlier program's.
 - The grip at top speed, the speed at which the tires catch up with the brakes, and the dotted line for full braking.
 - Everything that the page draws, prints, saves and shares, since no claim says what a view draws. `display.tests` opens 67 designs, shows each car in turn, and compares the table, headlines, braking points, map, charts and CSV with that car's run. It samples every ninth stroke of the map's paint, and doesn't check the colors that the style sheet gives.
+- That opening a design never loses one that was saved. `earlier.tests` draws the order in which several tabs' writes land, and `shelf.tests` draws sessions in which saves fail. `test/storage.mjs` opens links at once in real tabs, and fills Chromium's real storage.
 - That no label on the fitted map covers another as it's drawn, or is under a zoom button, which is measured in Chromium, in windows from 320 pixels wide. "Too fast" and the picked turn's label are looked for on drawn maps. On a small or crowded map, a label can still cover some of the road.
 - That a figure under the gap trace has at least 3 pixels clear on each side, and is shown if it has room, which is measured in Chromium too.
 

@@ -2,8 +2,8 @@
 import browser
 import router
 import widgets/toasts
-import ./earlier
 import ./portable
+import ./shelf
 import ./workbench
 
 pub action copy_link() {
@@ -27,11 +27,11 @@ task open_link {
 
   if router.fragment().is_empty() { return }
   if portable.from_fragment(router.fragment()) is some(shared) {
-    if shared != workbench.current and earlier.is_worth_keeping(workbench.current) {
+    replaced = copy workbench.current
+    workbench.open(shared)
+    if shared != replaced and shelf.is_saved(replaced) {
       toasts.show("Opened the link's design. Yours is under Earlier designs.")
     }
-
-    workbench.open(shared)
   } else {
     toasts.show("That link is damaged or cut short, so it wasn't opened.", kind: :error)
   }

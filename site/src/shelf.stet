@@ -20,6 +20,9 @@ var waiting = List<Design>()
 live saved = earlier.each_once(@old_list.value + @stored)
 pub live designs = earlier.each_once(@saved + @waiting)
 
+// Whether it would still be listed after a reload.
+pub fn is_saved(kept: Design) -> Bool { @saved.has(kept) }
+
 fn keys() -> List<Text> { Storage.keys(:local).filter(key => key.starts_with(prefix)) }
 
 fn read_stored() -> List<Design> {
@@ -34,7 +37,7 @@ pub fn keep(kept: Design) {
   @stored = read_stored()
   earlier.keep(edit @waiting, kept)
   while @waiting.first() is some(next) {
-    if not @saved.has(next) {
+    if not is_saved(next) {
       if not Storage.set(:local, new_key(), json.encode(next)) { return }
       @stored.push(next)
     }

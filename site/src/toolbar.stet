@@ -50,13 +50,21 @@ pub view Toolbar() {
       </button>
     </div>
   </header>
+  if workbench.is_held_back {
+    <p class="alert warning" role="alert">
+      "This design couldn't be saved on this device, since there's no room to keep the one that it replaced. A reload brings that one back."
+    </p>
+  }
 }
 
 view EarlierDesigns() {
   <menus.Menu>
     view label() { "Earlier designs" <Icon name={icons.chevron_down}/> }
     for i, kept in reverse shelf.designs key i {
-      <menus.MenuItem on.click={workbench.open(kept)}>{earlier.label(i, kept)}</menus.MenuItem>
+      <menus.MenuItem on.click={workbench.open(kept)}>
+        {earlier.label(i, kept)}
+        if not shelf.is_saved(kept) { " " <span class="badge warning">"Not saved"</span> }
+      </menus.MenuItem>
     }
   </menus.Menu>
 }

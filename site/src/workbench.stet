@@ -1,22 +1,35 @@
 // The design that's open, which is saved in the browser, and the runs that follow from it.
+import json
+import page
 import storage
 import extra/undo
 import ./braking
 import ./design { Design, PieceId, Seat }
+import ./earlier
 import ./presets { Example }
 import ./run { Run }
 import ./shelf
 
-var history = undo.History<Design>.new()
+// `opening` is new each time that a design is opened, and stays the same through its edits.
+data Version { design: Design, opening: Text }
+
+var history = undo.History<Version>.new()
 
 live store =
   storage.slot("design", Example.quick_pair.design(), on.outside_change: @history.clear())
+
+var saved_opening = ""
+
+// The open design, for as long as saving it would overwrite another that couldn't be kept.
+var held_back: Version? = none
+live version = @held_back else Version { design: @store.value, opening: @saved_opening }
 
 var is_amending = false
 var chosen_seat = Seat.a
 var chosen_piece: PieceId? = none
 
-pub live current = @store.value
+pub live current = @version.design
+pub live is_held_back = @held_back is not none
 pub live shapes = @current.shapes()
 pub live names = design.names(@shapes)
 
@@ -53,13 +66,34 @@ pub fn show(which: Seat) { @chosen_seat = which }
 
 pub fn select(id: PieceId?) { @chosen_piece = id }
 
-pub fn replace_with(next: Design) {
-  if next == @current { return }
+// Keeps the saved design, and returns whether `next` can then take its place with nothing lost.
+// After a save that failed, or one that this tab hasn't heard of, it isn't the slot's value.
+fn make_way_for(next: Design) -> Bool {
+  saved = json.try_decode<Design>(Storage.get(:local, "design") else "") else return true
+  if saved == next or not earlier.is_worth_keeping(saved) { return true }
+  shelf.keep(saved)
+  shelf.is_saved(saved)
+}
+
+// Only its own edits may overwrite a saved design that isn't kept.
+fn save(next: Version) {
+  if next.opening == @saved_opening or make_way_for(next.design) {
+    (@held_back, @saved_opening) = (none, next.opening)
+    @store.set(next.design)
+  } else {
+    @held_back = next
+  }
+}
+
+fn step_to(next: Version) {
+  if next.design == @current { return }
 
   // Straight after an Undo, there's no step left to amend.
-  if not @is_amending or @history.can_redo() { @history.record(@current) }
-  @store.set(next)
+  if not @is_amending or @history.can_redo() { @history.record(@version) }
+  save(next)
 }
+
+pub fn replace_with(next: Design) { step_to(Version { ..@version, design: next }) }
 
 pub fn change(make: fn(edit Design)) {
   var next = copy @current
@@ -82,16 +116,16 @@ pub fn open(next: Design) {
     shelf.keep(next)
   }
 
-  replace_with(next)
+  step_to(Version { design: next, opening: page.uuid() })
   (@chosen_seat, @chosen_piece) = (:a, none)
 }
 
 pub fn undo() {
-  var earlier = copy @current
-  if @history.undo(edit earlier) { @store.set(earlier) }
+  var previous = copy @version
+  if @history.undo(edit previous) { save(previous) }
 }
 
 pub fn redo() {
-  var later = copy @current
-  if @history.redo(edit later) { @store.set(later) }
+  var later = copy @version
+  if @history.redo(edit later) { save(later) }
 }
