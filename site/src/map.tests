@@ -1,7 +1,9 @@
 import test_tabs { BrowserTab, css }
 import ./design { Design }
 import ./helpers { left, right }
-import ./page_helpers { driving, duel, headlines, hot_stop, one_stop, open_design, solo }
+import ./page_helpers {
+  driving, duel, enter, headlines, hot_stop, one_stop, open_design, pick, solo,
+}
 import ./presets { Model }
 import ./track { Shape }
 
@@ -150,4 +152,23 @@ test "a simple map keeps all of its labels" {
   expect tags(tab)
     == ["Brake: 112 m to T1", "Turn 1: 63.8 km/h", "In: 250.0 km/h", "Out: 214.7 km/h"]
   expect covered_labels(tab) == 0
+}
+
+// Whether the whole drawing is inside the map's frame.
+fn is_whole(tab: BrowserTab) -> Bool {
+  tab.bounding_box(css(".map svg[role=img]")).width
+    <= tab.bounding_box(css(".map .zoomable-frame")).width + 1.0
+}
+
+test "an example opens with its whole map, and edits and the other car keep the zoom" {
+  tab = open_design(one_stop())
+  for _ in 0..3 { tab.click("Zoom in") }
+  expect not is_whole(tab)
+  pick(tab, "Examples", "Banked bowl")
+  expect is_whole(tab)
+  tab.click("Zoom in")
+  enter(tab, "Entry speed", "99")
+  tab.click("Undo")
+  tab.click("Show Car B")
+  expect not is_whole(tab)
 }
