@@ -1,9 +1,10 @@
-import test_tabs { BrowserTab, css }
+import test_tabs { BrowserTab, css, open_tab }
 import ./design { Design }
 import ./helpers { left, right }
 import ./page_helpers {
   driving, duel, enter, headlines, hot_stop, one_stop, open_design, pick, solo,
 }
+import ./portable
 import ./presets { Model }
 import ./track { Shape }
 
@@ -171,4 +172,44 @@ test "an example opens with its whole map, and edits and the other car keep the 
   tab.click("Undo")
   tab.click("Show Car B")
   expect not is_whole(tab)
+}
+
+type Change =
+  | example
+  | same_example
+  | link
+  | link_with_storage_full
+  | earlier_design
+  | undo_of_opening
+  | new_entry
+  | new_piece
+  | undo_of_edit
+
+test "every way of opening a design shows its whole map in every tab, and no edit does" {
+  set_time_limit(120s)
+
+  change = Change.all[each(0..Change.all.size)]
+  tab = open_design(one_stop())
+  pick(tab, "Examples", "Banked bowl")
+  if change is :undo_of_edit | :link_with_storage_full { enter(tab, "Entry speed", "98") }
+  other = open_tab("/")
+  for it in [other, tab] { it.click("Zoom in") }
+  tab.set_storage_full(change is :link_with_storage_full)
+  match change {
+    :example => pick(tab, "Examples", "Tightening esses")
+    :same_example => pick(tab, "Examples", "Banked bowl")
+    :link | :link_with_storage_full => tab.visit("/#{portable.to_fragment(duel())}")
+    :earlier_design => pick(tab, "Earlier designs", page_helpers.earlier_labels(tab)[0])
+    :undo_of_opening | :undo_of_edit => tab.click("Undo")
+    :new_entry => enter(tab, "Entry speed", "99")
+    :new_piece => tab.click("Add straight")
+  }
+
+  is_edit = change is :new_entry | :new_piece | :undo_of_edit
+  expect is_whole(tab) != is_edit
+
+  // In these two, the other tab goes on showing the design that it had.
+  is_left_alone = change is :same_example | :link_with_storage_full
+  expect test_tabs.becomes_true(5s, () => is_left_alone or headlines(other) == headlines(tab))
+  expect is_whole(other) != (is_edit or is_left_alone)
 }
