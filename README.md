@@ -19,7 +19,7 @@ Braking for the exit limit is a zone like any other. It's yellow by the same rul
 
 If an entry is too fast, the page names the corner, or the exit if the car can take every corner but can't slow to the exit limit. It offers a slower entry, or the fewest whole meters of run-up that get the car through, if there's room for them. It also finds the first turn after which the section could be cut off, with a clear road beyond, and have the same "Can enter at up to". If that's a later turn, it says that this one sets the fastest entry. If there's no such turn, and the car fails before the exit, it says that the exit limit does.
 
-No label on the fitted map covers another. One that has no room is left out, but never "Too fast" or the picked turn's, and the yellow ones come next.
+No label on the fitted map covers another. One that has no room is left out, but never "Too fast" or the picked turn's, and the yellow ones come next. A design that opens shows its whole map, in every tab, and so does an Undo or Redo of an opening. Editing it, undoing an edit or showing the other car keeps the zoom.
 
 The design is saved in the browser, where every tab shows the same one, and Undo works until a reload. When a link, an example or an earlier design replaces it, it's kept under **Earlier designs**, unless it's an unchanged example. A link's design is listed there as soon as it opens, so that none is lost when several links open at once. No design is listed twice. Share copies a link to it, or downloads the trace as CSV. Designs and links from before there was downforce open with none, so the Formula car of that time keeps its figures, as Custom. The examples have no exit limit, and nor do designs and links from before there was one.
 

@@ -1,9 +1,17 @@
 // The map's panel, with its legend and its buttons.
 import icons { Icon }
-import extra/zoomable { Zoomable }
+import extra/zoomable { Zoom, Zoomable }
 import ./cursor
 import ./map_drawing { MapDrawing }
 import ./workbench
+
+var zoom = Zoom()
+
+task show_whole_map {
+  restart on workbench.latest_opening
+
+  @zoom = Zoom()
+}
 
 pub view TrackMap() {
   <section class="panel map">
@@ -13,7 +21,7 @@ pub view TrackMap() {
       <ReplayButton/>
       if workbench.current.is_comparing { <SeatSwitch/> }
     </header>
-    <Zoomable label="Map of the section">
+    <Zoomable label="Map of the section" zoom={edit @zoom}>
       <MapDrawing/>
     </Zoomable>
   </section>

@@ -18,18 +18,24 @@ var history = undo.History<Version>.new()
 live store =
   storage.slot("design", Example.quick_pair.design(), on.outside_change: @history.clear())
 
-var saved_opening = ""
+// The saved design's opening, by which a tab tells another's edit from another design.
+live saved_opening = storage.slot("opening", "", shows_notice: false)
 
 // The open design, for as long as saving it would overwrite another that couldn't be kept.
 var held_back: Version? = none
-live version = @held_back else Version { design: @store.value, opening: @saved_opening }
+live version = @held_back else Version { design: @store.value, opening: @saved_opening.value }
 
+var times_opened = 0
 var is_amending = false
 var chosen_seat = Seat.a
 var chosen_piece: PieceId? = none
 
 pub live current = @version.design
 pub live is_held_back = @held_back is not none
+
+// It changes whenever a design opens, even the one that's open already, and never for an edit.
+pub live latest_opening = (@version.opening, @times_opened)
+
 pub live shapes = @current.shapes()
 pub live names = design.names(@shapes)
 
@@ -77,9 +83,10 @@ fn make_way_for(next: Design) -> Bool {
 
 // Only its own edits may overwrite a saved design that isn't kept.
 fn save(next: Version) {
-  if next.opening == @saved_opening or make_way_for(next.design) {
-    (@held_back, @saved_opening) = (none, next.opening)
+  if next.opening == @saved_opening.value or make_way_for(next.design) {
+    @held_back = none
     @store.set(next.design)
+    if next.opening != @saved_opening.value { @saved_opening.set(next.opening) }
   } else {
     @held_back = next
   }
@@ -117,6 +124,7 @@ pub fn open(next: Design) {
   }
 
   step_to(Version { design: next, opening: page.uuid() })
+  @times_opened += 1
   (@chosen_seat, @chosen_piece) = (:a, none)
 }
 
