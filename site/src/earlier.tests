@@ -1,12 +1,14 @@
 import json
 import random
 import test_tabs { BrowserTab, css, open_blank_tab, open_tab, role }
+import ./car { Car }
 import ./design { Design }
 import ./page_helpers {
-  duel, earlier_entries, earlier_labels, enter, headlines, one_stop, open_design, pick, saved, solo,
+  driving, duel, earlier_entries, earlier_labels, enter, headlines, one_stop, open_design, pick,
+  saved, solo,
 }
 import ./portable
-import ./presets { Example }
+import ./presets { Example, Model }
 
 with test_tabs
 
@@ -122,4 +124,31 @@ test "links that open at once lose no design, in whatever order their writes lan
     // None is listed twice, and those that were there keep their numbers.
     expect Set.of(listed).size == listed.size and listed.ends_with(before)
   }
+}
+
+test "an earlier design is described with its cars and its exit limit, in full on a phone" {
+  straight = driving(:gt, 150, [:straight(500)])
+  tab = open_design(Design { ..straight, exit_limit: 60 })
+  for next in [
+    Design { ..straight, car_b: Model.kart.car(), is_comparing: true },
+    Design { ..straight, car_a: Car { ..straight.car_a, grip: 141 } },
+  ] {
+    open_tab("/#{portable.to_fragment(next)}").close()
+  }
+
+  pick(tab, "Examples", Example.blank.label)
+  expect earlier_labels(tab) == [
+    "Design 3: 1 piece, 500 m, Custom, entered at 150 km/h",
+    "Design 2: 1 piece, 500 m, GT racer and Kart, entered at 150 km/h",
+    "Design 1: 1 piece, 500 m, GT racer, entered at 150 km/h, exit limit 60 km/h",
+  ]
+  expect_menu_to_fit_a_phone(tab)
+}
+
+fn expect_menu_to_fit_a_phone(tab: BrowserTab) {
+  tab.resize(320, 740)
+  tab.click("Earlier designs")
+  items = tab.bounding_boxes(css("[role=menuitem]"))
+  expect items.size > 0 and items.all(item => item.x >= 0.0 and item.x + item.width <= 320.0)
+  expect not tab.overflows_horizontally(css("[role=menu], [role=menuitem], [role=menuitem] *"))
 }
