@@ -3,6 +3,7 @@ import random
 import test_tabs { BrowserTab, css, open_blank_tab, open_tab, role }
 import ./car { Car }
 import ./design { Design }
+import ./helpers
 import ./page_helpers {
   driving, duel, earlier_entries, earlier_labels, enter, headlines, one_stop, open_design, pick,
   saved, solo,
@@ -151,4 +152,29 @@ fn expect_menu_to_fit_a_phone(tab: BrowserTab) {
   items = tab.bounding_boxes(css("[role=menuitem]"))
   expect items.size > 0 and items.all(item => item.x >= 0.0 and item.x + item.width <= 320.0)
   expect not tab.overflows_horizontally(css("[role=menu], [role=menuitem], [role=menuitem] *"))
+}
+
+test "no two choices of cars and exit limit give a road the same description" {
+  cars = Model.all.map(model => model.car()) + [helpers.coupe]
+  var labels = List<Text>()
+  for limit in [none, some(60), some(80)] {
+    for car_a in cars {
+      alone = Design { ..solo([:straight(500)], 150), car_a, exit_limit: limit }
+      labels.push(label(0, alone))
+      for car_b in cars {
+        labels.push(label(0, Design { ..alone, car_b, is_comparing: true }))
+      }
+    }
+  }
+
+  expect Set.of(labels).size == labels.size
+}
+
+test "the longest description fits a phone, even when it's marked as not saved" {
+  truck = driving(:truck, 500, List.filled(20, :straight(51)))
+  tab = open_design(Design { ..truck, car_b: truck.car_a, is_comparing: true, exit_limit: 500 })
+  tab.set_storage_full(true)
+  pick(tab, "Examples", Example.blank.label)
+  expect earlier_labels(tab)[0].ends_with("exit limit 500 km/h Not saved")
+  expect_menu_to_fit_a_phone(tab)
 }
