@@ -64,3 +64,7 @@ h2 { margin: 0; font-size: 15px }
 .pieces { display: grid; grid-template-columns: minmax(0, 1fr); gap: 4px }
 .pieces > li { display: flex; align-items: start; gap: 2px; padding: 2px 8px 2px 4px; border: 1px solid transparent; border-radius: 8px; background: #1a202d }
 .pieces > li:has(.open) { border-color: var(--primary-text) }
+
+/* A description is wider than a phone, so it wraps. */
+.earlier-designs { max-width: calc(100vw - 16px) }
+.earlier-designs [role=menuitem] { white-space: normal; padding-block: 5px }

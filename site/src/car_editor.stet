@@ -25,7 +25,7 @@ pub view CarEditor() {
 
 view CarFields(seat: Seat) {
   live car = workbench.current.car(seat)
-  live model: Model? = Model.all.first_where(it => it.car() == @car)
+  live model: Model? = presets.model_of(@car)
   live top_grip = @car.grip_at(units.squared(@car.top_speed)).to_fixed(2)
 
   fn set(next: Car) { workbench.change(it => it.set_car(seat, next)) }
@@ -38,7 +38,7 @@ view CarFields(seat: Seat) {
         value={@model}
         on.change={if value is some(chosen) { set(chosen.car()) }}
       >
-        <option value="" disabled>"Custom"</option>
+        <option value="" disabled>{presets.custom}</option>
         for choice in Model.all { <option value={choice.name}>{choice.label}</option> }
       </select>
     </header>

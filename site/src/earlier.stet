@@ -1,4 +1,5 @@
 // The designs that others have replaced. Undo ends with its tab, so these are saved instead.
+import ./car { Car }
 import ./design { Design }
 import ./figures
 import ./presets { Example }
@@ -26,8 +27,17 @@ pub fn each_once(kept: [Design]) -> List<Design> {
   Set.of(kept).keys()
 }
 
+fn name_of(car: Car) -> Text { presets.model_of(car)?.label else presets.custom }
+
 pub fn label(position: Size, kept: Design) -> Text {
   length = F64(kept.shapes().sum(shape => Int(shape.length()))) / 1000.0
   size = "{kept.pieces.size.with_noun("piece", "pieces")}, {figures.meters(length)}"
-  "Design {position + 1}: {size}, entered at {kept.entry} km/h"
+  cars = if kept.is_comparing {
+    "{name_of(kept.car_a)} and {name_of(kept.car_b)}"
+  } else {
+    name_of(kept.car_a)
+  }
+
+  limit = if kept.exit_limit is some(speed) { ", exit limit {speed} km/h" } else { "" }
+  "Design {position + 1}: {size}, {cars}, entered at {kept.entry} km/h{limit}"
 }

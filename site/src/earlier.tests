@@ -1,7 +1,6 @@
 import json
 import random
 import test_tabs { BrowserTab, css, open_blank_tab, open_tab, role }
-import ./car { Car }
 import ./design { Design }
 import ./helpers
 import ./page_helpers {
@@ -20,7 +19,7 @@ test "a look at someone's link in another tab doesn't cost the designer his own 
   other.close()
   expect headlines(tab)[0] == "14.337 s" and tab.is_visible("Earlier designs")
   tab.click("Earlier designs")
-  tab.click(role(:menuitem, "Design 1: 2 pieces, 579 m, entered at 252 km/h"))
+  tab.click(role(:menuitem, "Design 1: 2 pieces, 579 m, Custom, entered at 252 km/h"))
   expect headlines(tab)[0] == "12.356 s"
 }
 
@@ -40,13 +39,15 @@ test "a design is listed once, with the newest first, and an unchanged example i
   tab = open_design(solo([:straight(5)], 50))
   for _ in 0..2 {
     pick(tab, "Examples", Example.blank.label)
-    pick(tab, "Earlier designs", "Design 1: 1 piece, 5 m, entered at 50 km/h")
+    pick(tab, "Earlier designs", "Design 1: 1 piece, 5 m, Custom, entered at 50 km/h")
   }
 
   enter(tab, "Entry speed", "60")
   pick(tab, "Examples", Example.blank.label)
-  expect earlier_labels(tab)
-    == ["Design 2: 1 piece, 5 m, entered at 60 km/h", "Design 1: 1 piece, 5 m, entered at 50 km/h"]
+  expect earlier_labels(tab) == [
+    "Design 2: 1 piece, 5 m, Custom, entered at 60 km/h",
+    "Design 1: 1 piece, 5 m, Custom, entered at 50 km/h",
+  ]
 }
 
 test "the oldest of many earlier designs can be reached on a phone" {
@@ -54,7 +55,7 @@ test "the oldest of many earlier designs can be reached on a phone" {
   tab.store(:local, "earlier", json.encode(List.filled_by(60, i => solo([:straight(5)], i))))
   tab.resize(360, 740)
   expect not tab.overflows_horizontally(css("html"))
-  pick(tab, "Earlier designs", "Design 1: 1 piece, 5 m, entered at 0 km/h")
+  pick(tab, "Earlier designs", "Design 1: 1 piece, 5 m, Custom, entered at 0 km/h")
   expect tab.is_visible("Entered at 0 km/h")
 }
 

@@ -24,6 +24,11 @@ pub table Model.car(self) -> Car {
   :truck       => Car { grip: 75, brakes: 70, power: 800, mass: 5300, top_speed: 160 }
 }
 
+// What a car is called when it has the figures of no model.
+pub const custom = "Custom"
+
+pub fn model_of(car: Car) -> Model? { Model.all.first_where(it => it.car() == car) }
+
 pub table Example | label: Str {
   quick_pair      | "Hard stop, quick pair"
   hidden_hairpin  | "Kink before a hairpin"

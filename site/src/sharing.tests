@@ -95,7 +95,7 @@ test "a link, a saved design and an earlier design from before downforce open wi
       tab.store(:local, "earlier", "[{old_design}]")
       tab.reload()
       tab.click("Earlier designs")
-      tab.click(role(:menuitem, "Design 1: 3 pieces, 528 m, entered at 250 km/h"))
+      tab.click(role(:menuitem, "Design 1: 3 pieces, 528 m, Custom, entered at 250 km/h"))
     }
   }
 
@@ -115,6 +115,8 @@ test "a link from before exit limits opens with none, over a design that has one
   tab.visit("/#{codec.base64_url(unlimited_design)}")
   expect tab.value("Exit limit") == "" and headlines(tab)[0] == "8.398 s"
   tab.click("Earlier designs")
-  tab.click(role(:menuitem, "Design 1: 2 pieces, 579 m, entered at 252 km/h"))
+  tab.click(
+    role(:menuitem, "Design 1: 2 pieces, 579 m, Custom, entered at 252 km/h, exit limit 60 km/h")
+  )
   expect tab.value("Exit limit") == "60"
 }

@@ -58,7 +58,7 @@ pub view Toolbar() {
 }
 
 view EarlierDesigns() {
-  <menus.Menu>
+  <menus.Menu popup_class="earlier-designs">
     view label() { "Earlier designs" <Icon name={icons.chevron_down}/> }
     for i, kept in reverse shelf.designs key i {
       <menus.MenuItem on.click={workbench.open(kept)}>
