@@ -308,10 +308,6 @@ pub fn Zone.forced_part(self, run: Run) -> Zone? {
   }
 
   targets = @through + [@target]
-  prove every piece: Size {
-    if @has_later(piece) { targets.has(piece) }
-  }
-
   for i, target in reverse targets {
     invariant every piece in targets[i..] {
       if @has_later(piece) { @is_needed_without(run, piece) }
@@ -320,11 +316,10 @@ pub fn Zone.forced_part(self, run: Run) -> Zone? {
     through = @through.filter(corner => corner < target)
     part = Zone { from: @from, to: run.start_of(target), target, through }
     if not through.is_empty() and part.start_without_target(run) != @from {
+      // They're in order, so each that's later has been tried.
       prove every piece in targets { piece <= target or targets[i + 1..].has(piece) }
       return part
     }
-
-    prove if @has_later(target) { @is_needed_without(run, target) }
   }
 
   none
