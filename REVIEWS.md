@@ -1,5 +1,7 @@
 # Reviews
 
+Both bugs below have since been fixed, and so have the blank map, the design lost to a full storage and the descriptions that were alike. The owner has chosen to leave the other four questions as they are.
+
 ## 2027-01-09, second review, of b739227
 
 One small bug, in keeping earlier designs. No wrong speed, time, radius or braking point was found. The code hasn't changed since the review below, so its bug and its three questions are still open.

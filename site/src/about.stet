@@ -31,7 +31,7 @@ pub view About() {
       <div>
         <dt>"The driver"</dt>
         <dd>
-          "The driver is flat out until the last moment at which every corner ahead can still be made, and any exit limit met, found to within a meter. Braking for a corner is called early if it starts before an earlier corner, and could wait or wouldn't happen at all without that later corner, those after it and the exit limit."
+          "The driver is flat out until the last moment at which every corner ahead can still be made, and any exit limit met, found to within a meter. Braking is called early if it starts before one corner and goes on to a later one, and could wait or wouldn't happen at all without that later corner, those after it and the exit limit."
         </dd>
       </div>
       <div>

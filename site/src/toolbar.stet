@@ -52,7 +52,7 @@ pub view Toolbar() {
   </header>
   if workbench.is_held_back {
     <p class="alert warning" role="alert">
-      "This design couldn't be saved on this device, since there's no room to keep the one that it replaced. A reload brings that one back."
+      "This design couldn't be saved on this device, since there's no room to keep the one that it replaced. A reload brings back what was last saved."
     </p>
   }
 }

@@ -73,8 +73,8 @@ pub fn show(which: Seat) { @chosen_seat = which }
 pub fn select(id: PieceId?) { @chosen_piece = id }
 
 // Keeps the saved design, and returns whether `next` can then take its place with nothing lost.
-// After a save that failed, or one that this tab hasn't heard of, it isn't the slot's value.
 fn make_way_for(next: Design) -> Bool {
+  // The slot's value won't do after a save that failed, or one that this tab hasn't heard of.
   saved = json.try_decode<Design>(Storage.get(:local, "design") else "") else return true
   if saved == next or not earlier.is_worth_keeping(saved) { return true }
   shelf.keep(saved)
