@@ -21,7 +21,7 @@ If an entry is too fast, the page names the corner, or the exit if the car can t
 
 No label on the fitted map covers another. One that has no room is left out, but never "Too fast" or the picked turn's, and the yellow ones come next. A design that opens shows its whole map, in every tab, and so does an Undo or Redo of an opening. Editing it, undoing an edit or showing the other car keeps the zoom.
 
-The design is saved in the browser, where every tab shows the same one, and Undo works until a reload. When a link, an example or an earlier design replaces it, it's kept under **Earlier designs**, unless it's an unchanged example. A link's design is listed there as soon as it opens, so that none is lost when several links open at once. No design is listed twice. Each is described by its pieces, its length, its car or cars as they're named under Cars, its entry speed and any exit limit. Share copies a link to it, or downloads the trace as CSV. Designs and links from before there was downforce open with none, so the Formula car of that time keeps its figures, as Custom. The examples have no exit limit, and nor do designs and links from before there was one.
+The design is saved in the browser, where every tab shows the same one, and Undo works until a reload. When a link, an example or an earlier design replaces it, it's kept under **Earlier designs**, unless it's an unchanged example. A link's design is listed there as soon as it opens, so that none is lost when several links open at once. No design is listed twice. Each is described by its pieces, its length, its car or cars as they're named under Cars, its entry speed and any exit limit. Share copies a link to the open design, or downloads the trace as CSV. Designs and links from before there was downforce open with none, so the Formula car of that time keeps its figures, as Custom. The examples have no exit limit, and nor do designs and links from before there was one.
 
 Only its own edits overwrite a saved design before it's safely kept. If the browser's storage is too full to keep it, a link, an example or an earlier design still opens, but in that tab alone. The page says that this one couldn't be saved, and a reload brings the saved one back. Each later change tries again. An earlier design that couldn't be saved is marked "Not saved", and is listed only until a reload.
 

@@ -10,7 +10,7 @@ import os from "node:os";
 import path from "node:path";
 import { setTimeout as sleep } from "node:timers/promises";
 
-const { SITE, PORT, SKIP_FILE, CHROME_PATH } = process.env;
+const { SITE, SKIP_FILE, CHROME_PATH } = process.env;
 const chrome = [CHROME_PATH, "chromium", "chromium-browser", "google-chrome"]
   .find(name => name && spawnSync(name, ["--version"]).status === 0);
 if (!chrome) {
@@ -18,24 +18,28 @@ if (!chrome) {
   process.exit(0);
 }
 
-const home = `http://127.0.0.1:${PORT}/`;
 const types = { ".html": "text/html", ".js": "text/javascript", ".css": "text/css" };
 const server = http.createServer((request, response) => {
   const file = path.join(SITE, new URL(request.url, home).pathname.replace(/\/$/, "/index.html"));
   if (!fs.existsSync(file)) return response.writeHead(404).end();
   response.writeHead(200, { "content-type": types[path.extname(file)] ?? "text/plain" });
   response.end(fs.readFileSync(file));
-}).listen(PORT, "127.0.0.1");
+}).listen(0, "127.0.0.1");
+await once(server, "listening");
+const home = `http://127.0.0.1:${server.address().port}/`;
 
 // Chromium takes commands on one pipe and answers on another, with a zero byte after each.
 const profile = fs.mkdtempSync(path.join(os.tmpdir(), "bend-"));
 const browser = spawn(
   chrome,
   ["--headless", "--no-sandbox", "--remote-debugging-pipe", `--user-data-dir=${profile}`],
-  { stdio: ["ignore", "ignore", "ignore", "pipe", "pipe"], timeout: 300_000 },
+  { stdio: ["ignore", "ignore", "pipe", "pipe", "pipe"], timeout: 300_000 },
 );
 const calls = [];
-let unread = "";
+let unread = "", log = "";
+const stoppedEarly = () => assert.fail(`Chromium stopped early: ${log}`);
+browser.stderr.on("data", text => log += text);
+browser.on("close", stoppedEarly);
 browser.stdio[4].setEncoding("utf8").on("data", text => {
   const replies = (unread + text).split("\0");
   unread = replies.pop();
@@ -130,6 +134,7 @@ try {
   }
 } finally {
   server.close();
+  browser.off("close", stoppedEarly);
   send("Browser.close");
   await once(browser, "exit");
   fs.rmSync(profile, { recursive: true, force: true, maxRetries: 5 });
