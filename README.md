@@ -25,6 +25,14 @@ The design is saved in the browser, where every tab shows the same one, and Undo
 
 Only its own edits overwrite a saved design before it's safely kept. If the browser's storage is too full to keep it, a link, an example or an earlier design still opens, but in that tab alone. The page says that this one couldn't be saved, and a reload brings the saved one back. Each later change tries again. An earlier design that couldn't be saved is marked "Not saved", and is listed only until a reload.
 
+## Limits
+
+- Replay stops when the car on the map does.
+- No run-up over 2,000 m is offered.
+- A click on a piece that's a few pixels long can pick the one before it.
+- Saved data that can't be read is set aside without a word.
+- Two earlier designs can have the same description, apart from their numbers.
+
 ## The model
 
 The brief leaves the physics open, so these are this page's choices. "How it's worked out", at its foot, has the formulas.
