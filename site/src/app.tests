@@ -1,7 +1,9 @@
 import test_tabs { css, open_tab, role }
 import ./design { Design }
 import ./helpers { left }
-import ./page_helpers { duel, headlines, hot_duel, one_stop, open_design, solo, splits }
+import ./page_helpers {
+  duel, headlines, hot_duel, milliseconds, one_stop, open_design, solo, splits,
+}
 import ./presets { Example }
 
 with test_tabs
@@ -42,17 +44,13 @@ test "a car that enters too fast gets no time, and the other keeps its own" {
   expect not tab.is_visible("B against A")
 }
 
-fn milliseconds(cell: Str) -> Int {
-  cell.replace(".", "").replace("−", "-").to_int() else panic("{cell} isn't a time")
-}
-
 test "the times shown for each example add up to the totals shown" {
   tab = open_tab("/")
   for example in [Example.quick_pair, :hidden_hairpin, :banked_bowl, :esses] {
     tab.click("Examples")
     tab.click(example.label)
     for column in 7..=9 {
-      times = tab.texts(css(".splits tbody tr > :nth-child({column})")).map(it => milliseconds(it))
+      times = tab.texts(css(".splits tbody tr > :nth-child({column})")).map(milliseconds)
       expect times.size == example.design().pieces.size + 1
       expect times[..times.size - 1].sum() == times[times.size - 1]
     }

@@ -3,7 +3,7 @@ import test_tabs { css }
 import ./car { Car }
 import ./design { Design }
 import ./helpers { right }
-import ./page_helpers { driving, enter, headlines, open_design, solo, splits }
+import ./page_helpers { driving, enter, headlines, open_design, readout, solo, splits }
 import ./track { Shape }
 import ./units { Kmh }
 
@@ -66,6 +66,6 @@ test "braking starts earlier in a corner that leans outward" {
 
 test "a car pulls away on a bank with the grip that it has standing there" {
   tab = open_design(driving(:hatchback, 0, [right(20, 90, banking: 45)]))
-  expect tab.texts(css(".readout span"))[1] == "Car A: 0.0 km/h, +0.74 g"
+  expect readout(tab)[1] == "Car A: 0.0 km/h, +0.74 g"
   expect splits(tab)[0].ends_with("| 100.4 | 0.0 | 0.0 | 76.8 | 2.937")
 }

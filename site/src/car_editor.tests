@@ -1,7 +1,7 @@
 import test_tabs { BrowserTab, css, open_tab }
 import ./helpers { left }
 import ./page_helpers {
-  drag_slider, driving, duel, enter, headlines, one_stop, open_design, splits,
+  copied_link, drag_slider, driving, duel, enter, headlines, one_stop, open_design, readout, splits,
 }
 
 with test_tabs
@@ -24,8 +24,7 @@ test "power, mass and top speed set the acceleration" {
   enter(tab, "Power of Car B", "600")
   enter(tab, "Mass of Car B", "2000")
   enter(tab, "Top speed of Car B", "360")
-  expect tab.texts(css(".readout span"))[1..]
-    == ["Car A: 180.0 km/h, 0.00 g", "Car B: 180.0 km/h, +0.53 g"]
+  expect readout(tab)[1..] == ["Car A: 180.0 km/h, 0.00 g", "Car B: 180.0 km/h, +0.53 g"]
 }
 
 test "a model fills in the numbers, and is custom once one is changed" {
@@ -94,9 +93,7 @@ test "downforce is refused out of range, undone, saved and shared like the other
   expect tab.value("Downforce of Car B") == "0" and headlines(tab)[2] == "12.685 s"
   tab.click("Redo")
   tab.reload()
-  tab.click("Share")
-  tab.click("Copy a link")
-  friend = open_tab("/#{(tab.copied() else "").cut('#').1 else ""}", browser: "friend")
+  friend = open_tab(copied_link(tab), browser: "friend")
   friend.click("Cars")
   expect friend.value("Downforce of Car B") == "700" and friend.value("Downforce of Car A") == "0"
   expect headlines(friend) == headlines(tab) and headlines(tab)[2] != "12.685 s"

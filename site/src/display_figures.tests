@@ -1,11 +1,11 @@
 // Checks the table, the headlines and the CSV, for display.tests.
 import test_tabs { BrowserTab, css }
 import ./display_helpers {
-  Racer, gaps_of, limit_text, long_name, milliseconds, number, short_name, span, times_of,
+  Racer, gaps_of, limit_text, long_name, number, short_name, span, times_of,
 }
 import ./figures
 import ./grip
-import ./page_helpers { download, headlines, splits }
+import ./page_helpers { download, headlines, milliseconds, splits }
 import ./run { Run }
 import ./units { Kmh }
 
@@ -31,7 +31,7 @@ fn column(tab: BrowserTab, heading: Str) -> List<Int>? {
   position = try tab.texts(css(".splits thead th")).find_where(it => it == heading)
   cells = tab.texts(css(".splits tbody tr > :nth-child({position + 1})"))
   if cells.all(cell => cell == "–") { return none }
-  times = cells.map(cell => milliseconds(cell) else panic("{cell} isn't a time"))
+  times = cells.map(milliseconds)
   expect times[..times.size - 1].sum() == times[times.size - 1]
   times
 }
@@ -40,8 +40,8 @@ pub fn check_times(tab: BrowserTab, racers: [Racer]) {
   for racer in racers { expect column(tab, racer.label) == times_of(racer.run) }
   expect column(tab, "B − A") == gaps_of(racers)
   gaps = gaps_of(racers) else []
-  expect tab.texts(css(".splits .gain")).filter_map(milliseconds) == gaps.filter(gap => gap < 0)
-  expect tab.texts(css(".splits .loss")).filter_map(milliseconds) == gaps.filter(gap => gap > 0)
+  expect tab.texts(css(".splits .gain")).map(milliseconds) == gaps.filter(gap => gap < 0)
+  expect tab.texts(css(".splits .loss")).map(milliseconds) == gaps.filter(gap => gap > 0)
 }
 
 pub fn check_headlines(tab: BrowserTab, racers: [Racer], entry: Kmh) {
@@ -97,7 +97,7 @@ pub fn check_download(tab: BrowserTab, racers: [Racer]) {
     // Between the rows at a piece's ends is the very time that the table gives it.
     for piece, time in column(tab, racer.label) else [] {
       (from, to) = if piece < run.shapes.size { span(run, piece) } else { (0, run.end()) }
-      expect milliseconds(own[to][3]) == (milliseconds(own[from][3]) else 0) + time
+      expect milliseconds(own[to][3]) == milliseconds(own[from][3]) + time
     }
   }
 }

@@ -91,8 +91,6 @@ pub fn number(text: Str) -> F64 {
   text.replace("−", "-").to_float() else panic("{text} isn't a number")
 }
 
-pub fn milliseconds(cell: Str) -> Int? { cell.replace(".", "").replace("−", "-").to_int() }
-
 pub fn points(text: Str) -> List<Point> {
   text.split(' ').list().map(pair => {
     (x, y) = pair.cut(',')

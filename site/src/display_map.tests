@@ -7,6 +7,7 @@ import ./display_helpers {
 }
 import ./figures
 import ./layout { Layout, Point }
+import ./page_helpers { map_labels }
 import ./run { Run }
 import ./units
 
@@ -42,7 +43,7 @@ pub fn check_tags(tab: BrowserTab, run: Run, is_crowded: Bool) {
     expected.push("Out: {figures.kmh(run.speeds[run.end()])} km/h")
   }
 
-  found = tab.texts(css(".tag text")).chunks(2).map(lines => lines.join(": "))
+  found = map_labels(tab)
   if is_crowded {
     kept = expected.filter(
       it => found.has(it) or it.starts_with("Too fast") or it.starts_with("Brake early")

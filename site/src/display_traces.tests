@@ -1,11 +1,10 @@
 // Checks the charts and their readout, for display.tests.
 import test_tabs { BrowserTab, css }
-import ./display_helpers {
-  Racer, gaps_of, kmh_at, milliseconds, nth, number, points, short_name, span,
-}
+import ./display_helpers { Racer, gaps_of, kmh_at, nth, number, points, short_name, span }
 import ./grip
 import ./helpers { grip_left }
 import ./layout { Point }
+import ./page_helpers { milliseconds, readout }
 import ./run { Run }
 import ./units
 
@@ -140,11 +139,11 @@ fn check_gap(tab: BrowserTab, racers: [Racer]) {
 fn check_readout(tab: BrowserTab, racers: [Racer]) {
   meters = racers[0].run.shapes.sum(shape => Int(shape.length())) * 2 / 3000
   tab.type("Distance along the section", "{meters}")
-  readout = tab.texts(css(".readout span"))
-  expect readout.size == 1 + racers.size and readout[0] == "At {meters} m"
+  lines = readout(tab)
+  expect lines.size == 1 + racers.size and lines[0] == "At {meters} m"
   for i, racer in racers {
     run = racer.run
-    reading = readout[i + 1].strip_prefix("{racer.label}: ") else panic("it's the wrong car")
+    reading = lines[i + 1].strip_prefix("{racer.label}: ") else panic("it's the wrong car")
     if run.end() == 0 or F64(meters) > run.positions[run.end()] {
       expect reading == "off the road"
       continue
@@ -170,7 +169,7 @@ pub fn check_strips(tab: BrowserTab, racers: [Racer]) {
     gaps = gaps_of(racers) else continue
     gap = tab.texts(css(".gaps > {box} span")).map(milliseconds)
     is_narrow = tab.bounding_boxes(css(".gaps span")).any(it => width < it.width + 7.1)
-    expect gap == [some(gaps[piece])] or (is_narrow and gap.is_empty())
+    expect gap == [gaps[piece]] or (is_narrow and gap.is_empty())
     expect nth(tab, ".gaps", "div", piece, "style") == nth(tab, ".names", "div", piece, "style")
   }
 }

@@ -1,7 +1,9 @@
 // The Formula car and its wings, on the page.
 import test_tabs { BrowserTab, css }
 import ./helpers { left, right }
-import ./page_helpers { download, driving, enter, headlines, open_design, splits }
+import ./page_helpers {
+  cards, download, driving, enter, grip_limits, headlines, open_design, readout, splits,
+}
 import ./presets { Example }
 import ./track { Shape }
 import ./units { Kmh }
@@ -12,15 +14,9 @@ fn open_formula(entry: Kmh, shapes: [Shape]) -> BrowserTab {
   open_design(driving(:formula, entry, shapes))
 }
 
-fn limits(tab: BrowserTab) -> List<Text> {
-  tab.texts(css(".splits tbody tr > :nth-child(3)")).filter(it => it != "none" and it != "")
-}
-
-fn cards(tab: BrowserTab) -> List<Text> { tab.texts(css(".cards h3, .cards p")) }
-
 test "braking for a hairpin fades with the speed" {
   tab = open_formula(250, [:straight(400), right(18, 90), :straight(100)])
-  expect limits(tab) == ["63.8"] and headlines(tab)[0] == "10.127 s"
+  expect grip_limits(tab) == ["63.8"] and headlines(tab)[0] == "10.127 s"
   expect cards(tab)[0] == "Brake 112 m before Turn 1"
   expect cards(tab)[1].contains("From 307.2 to 63.8 km/h") and cards(tab)[1].ends_with("4.00 g.")
   expect splits(tab)[2].starts_with("Straight 2 | 100 m | none | 63.8 | 63.8 | 214.7 |")
@@ -35,33 +31,33 @@ test "braking for a hairpin fades with the speed" {
 
 test "a sweeper is faster with wings, and less so for a heavier car" {
   tab = open_formula(250, [:straight(200), left(100, 90)])
-  expect limits(tab) == ["218.0"] and headlines(tab)[0] == "5.267 s"
+  expect grip_limits(tab) == ["218.0"] and headlines(tab)[0] == "5.267 s"
   expect cards(tab)[0] == "Brake 37 m before Turn 1"
   tab.click("Cars")
   enter(tab, "Mass of Car A", "1600")
 
   // The limit is 168.797, and speeds are shown rounded down.
-  expect limits(tab) == ["168.7"] and headlines(tab)[0] == "6.292 s"
+  expect grip_limits(tab) == ["168.7"] and headlines(tab)[0] == "6.292 s"
   expect cards(tab)[0] == "Brake 66 m before Turn 1"
 }
 
 test "the cap on downforce sets the limit of a wide corner" {
   tab = open_formula(250, [:straight(200), left(150, 90)])
-  expect limits(tab) == ["349.3"] and headlines(tab)[0] == "5.348 s"
+  expect grip_limits(tab) == ["349.3"] and headlines(tab)[0] == "5.348 s"
   expect cards(tab)[0].starts_with("Car A never has to brake")
 }
 
 test "downforce adds to a steep bank's load" {
   tab = open_formula(200, [:straight(100), right(40, 180, banking: 45), :straight(100)])
-  expect limits(tab) == ["203.8"] and headlines(tab)[0] == "5.377 s"
+  expect grip_limits(tab) == ["203.8"] and headlines(tab)[0] == "5.377 s"
   tab.click("Cars")
   enter(tab, "Downforce of Car A", "0")
-  expect limits(tab) == ["167.6"]
+  expect grip_limits(tab) == ["167.6"]
 }
 
 test "a standing car has no downforce to pull away with" {
   tab = open_formula(0, [right(20, 90, banking: 45)])
-  expect tab.texts(css(".readout span"))[1] == "Car A: 0.0 km/h, +1.13 g"
+  expect readout(tab)[1] == "Car A: 0.0 km/h, +1.13 g"
   expect splits(tab)[0].ends_with("| 103.9 | 2.315")
 }
 

@@ -4,17 +4,16 @@ import test_tabs { BrowserTab, css, open_blank_tab, open_tab, role }
 import ./design { Design }
 import ./helpers
 import ./page_helpers {
-  driving, duel, earlier_entries, earlier_labels, enter, headlines, one_stop, open_design, pick,
-  saved, solo,
+  driving, duel, earlier_entries, earlier_labels, enter, headlines, link_to, one_stop, open_design,
+  pick, saved, solo,
 }
-import ./portable
 import ./presets { Example, Model }
 
 with test_tabs
 
 test "a look at someone's link in another tab doesn't cost the designer his own design" {
   tab = open_design(one_stop())
-  other = open_tab("/#{portable.to_fragment(duel())}")
+  other = open_tab(link_to(duel()))
   expect other.is_visible("Opened the link's design. Yours is under Earlier designs.")
   other.close()
   expect headlines(tab)[0] == "14.337 s" and tab.is_visible("Earlier designs")
@@ -25,7 +24,7 @@ test "a look at someone's link in another tab doesn't cost the designer his own 
 
 // Puts another design in place of the open one, in any of the ways that the page has.
 fn replace_somehow(tab: BrowserTab, edit rng: random.Rng) {
-  link = "/#{portable.to_fragment(solo([:straight(10 + rng.below(3))], 50))}"
+  link = link_to(solo([:straight(10 + rng.below(3))], 50))
   labels = earlier_labels(tab)
   match rng.below(if labels.is_empty() { 3 } else { 4 }) {
     0 => tab.visit(link)
@@ -94,7 +93,7 @@ fn everything_stored(tab: BrowserTab) -> List<(Text, Text?)> {
 fn writes_for_link(stored: [(Text, Text?)], shared: Design) -> List<(Text, Text?)> {
   tab = open_blank_tab(browser: "for {shared.entry}")
   for (key, text) in stored { tab.store(:local, key, text) }
-  tab.visit("/#{portable.to_fragment(shared)}")
+  tab.visit(link_to(shared))
   writes = everything_stored(tab).filter(it => not stored.has(it))
   tab.close()
   writes
@@ -135,7 +134,7 @@ test "an earlier design is described with its cars and its exit limit, in full o
     Design { ..straight, car_b: Model.kart.car(), is_comparing: true },
     Design { ..straight, car_a: Car { ..straight.car_a, grip: 141 } },
   ] {
-    open_tab("/#{portable.to_fragment(next)}").close()
+    open_tab(link_to(next)).close()
   }
 
   pick(tab, "Examples", Example.blank.label)

@@ -2,7 +2,9 @@
 import test_tabs { BrowserTab, css, wait }
 import ./design { Design }
 import ./helpers { left, right }
-import ./page_helpers { download, driving, headlines, open_design, solo, splits }
+import ./page_helpers {
+  cards, download, driving, headlines, map_labels, open_design, readout, solo, splits,
+}
 import ./presets { Example, Model }
 import ./track { ExitLimit, Shape }
 
@@ -12,17 +14,11 @@ fn open_limited(opened: Design, exit_limit: ExitLimit?) -> BrowserTab {
   open_design(Design { ..opened, exit_limit })
 }
 
-fn cards(tab: BrowserTab) -> List<Text> { tab.texts(css(".cards h3, .cards p")) }
-
-fn tags(tab: BrowserTab) -> List<Text> {
-  tab.texts(css(".tag text")).chunks(2).map(lines => lines.join(": "))
-}
-
 fn pit_straight() -> Design { driving(:gt, 150, [:straight(500)]) }
 
 test "a car that would be slower than the exit limit anyway drives as before" {
   tab = open_limited(pit_straight(), each(none, some(260)))
-  expect headlines(tab)[0] == "8.398 s" and tags(tab) == ["In: 150.0 km/h", "Out: 255.5 km/h"]
+  expect headlines(tab)[0] == "8.398 s" and map_labels(tab) == ["In: 150.0 km/h", "Out: 255.5 km/h"]
   expect cards(tab)[0].starts_with("Car A never has to brake")
 }
 
@@ -32,7 +28,7 @@ test "braking for the exit limit has a card, a label and a red edge" {
   expect headlines(tab)[2..] == ["500 m", "Entered at 150 km/h", "Exit limit 80 km/h"]
   expect cards(tab).size == 2 and cards(tab)[0] == "Brake 154 m before the exit"
   expect cards(tab)[1].starts_with("At 346 m, on Straight 1. From 239.2 to 80.0 km/h")
-  expect tags(tab) == ["Brake: 154 m to exit", "In: 150.0 km/h", "Out: 80.0 km/h"]
+  expect map_labels(tab) == ["Brake: 154 m to exit", "In: 150.0 km/h", "Out: 80.0 km/h"]
   expect tab.count(css(".map .zone")) == 1 and tab.count(css(".early")) == 0
 }
 
@@ -50,12 +46,12 @@ test "the table, the CSV and the replay end at the exit limit" {
   wait(9s)
   expect tab.is_visible("Pause")
   wait(1s)
-  expect tab.texts(css(".readout span")) == ["At 500 m", "Car A: 80.0 km/h, −1.30 g"]
+  expect readout(tab) == ["At 500 m", "Car A: 80.0 km/h, −1.30 g"]
 }
 
 test "a car with downforce brakes for a hairpin as before, and then for the exit" {
   tab = open_limited(driving(:formula, 250, [:straight(400), right(18, 90), :straight(100)]), 60)
-  expect cards(tab)[0] == "Brake 112 m before Turn 1" and tags(tab).has("Turn 1: 63.8 km/h")
+  expect cards(tab)[0] == "Brake 112 m before Turn 1" and map_labels(tab).has("Turn 1: 63.8 km/h")
   expect cards(tab)[2] == "Brake 46 m before the exit"
   expect cards(tab)[3].contains("From 174.7 to 60.0 km/h") and headlines(tab)[0] == "10.758 s"
 }
@@ -65,7 +61,7 @@ test "the zone is yellow when the exit limit forces braking before a turn" {
   expect cards(tab).size == 3 and cards(tab)[0] == "Brake 170 m before the exit"
   expect cards(tab)[2]
     == "The exit limit forces braking before Turn 1. Without it, braking could wait another 14 m."
-  expect tags(tab)[0] == "Brake early: 170 m to exit" and headlines(tab)[0] == "9.912 s"
+  expect map_labels(tab)[0] == "Brake early: 170 m to exit" and headlines(tab)[0] == "9.912 s"
   expect tab.count(css("article.early, .zone.early, .brake.early")) == 3
 }
 
@@ -96,14 +92,14 @@ fn ending_in_a_turn() -> Design { driving(:gt, 150, [:straight(300), left(50, 90
 test "an exit limit above the last turn's own changes nothing" {
   tab = open_limited(ending_in_a_turn(), each(none, some(100)))
   expect cards(tab).size == 2 and cards(tab)[0] == "Brake 111 m before Turn 1"
-  expect tags(tab).last() == "Out: 94.3 km/h" and headlines(tab)[0] == "9.266 s"
+  expect map_labels(tab).last() == "Out: 94.3 km/h" and headlines(tab)[0] == "9.266 s"
 }
 
 test "a lower one adds a zone that starts in that turn" {
   tab = open_limited(ending_in_a_turn(), 50)
   expect cards(tab).size == 4 and cards(tab)[0] == "Brake 111 m before Turn 1"
   expect cards(tab)[2].ends_with(" m before the exit") and cards(tab)[3].contains(", in Turn 1. ")
-  expect tags(tab).last() == "Out: 50.0 km/h" and headlines(tab)[0] == "9.526 s"
+  expect map_labels(tab).last() == "Out: 50.0 km/h" and headlines(tab)[0] == "9.526 s"
 }
 
 test "both cars have the same exit limit" {
@@ -113,10 +109,10 @@ test "both cars have the same exit limit" {
   expect cards(tab)[2].starts_with("Car B never has to brake")
   expect headlines(tab)[0] == "9.693 s" and headlines(tab)[2] == "14.563 s"
   tab.click("Show Car B")
-  expect tags(tab).last() == "Out: 129.7 km/h"
+  expect map_labels(tab).last() == "Out: 129.7 km/h"
   slower = open_limited(duel, 120)
   slower.click("Show Car B")
-  expect tags(slower).last() == "Out: 120.0 km/h"
+  expect map_labels(slower).last() == "Out: 120.0 km/h"
 }
 
 test "a car that can't slow to the exit limit is reported, and either remedy works" {
@@ -127,10 +123,10 @@ test "a car that can't slow to the exit limit is reported, and either remedy wor
     "Car A enters too fast to recover",
     "Even braking as hard as it can from the start, it reaches the exit at 195.1 km/h, where the limit is 72.0.",
   ]
-  expect tags(tab) == ["Too fast: 195.1 km/h", "In: 252.0 km/h"]
+  expect map_labels(tab) == ["Too fast: 195.1 km/h", "In: 252.0 km/h"]
   expect download(tab)[1..].all(row => row.ends_with(",too_fast"))
   tab.click(each("Add 130 m of run-up", "Enter at 174 km/h"))
-  expect tab.count(css(".too-fast")) == 0 and tags(tab).last() == "Out: 72.0 km/h"
+  expect tab.count(css(".too-fast")) == 0 and map_labels(tab).last() == "Out: 72.0 km/h"
 }
 
 test "a report at a turn says if it's the exit limit that sets the fastest entry" {

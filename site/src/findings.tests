@@ -1,17 +1,17 @@
-import test_tabs { BrowserTab, css }
+import test_tabs { css }
 import ./car { Car }
 import ./design { Design }
 import ./helpers { left, right }
-import ./page_helpers { driving, duel, headlines, hot_duel, hot_stop, one_stop, open_design, solo }
+import ./page_helpers {
+  cards, driving, duel, headlines, hot_duel, hot_stop, one_stop, open_design, solo,
+}
 import ./presets { Example }
 import ./track { Shape }
 
 with test_tabs
 
-fn findings(tab: BrowserTab) -> List<Text> { tab.texts(css(".cards h3, .cards p")) }
-
 test "a braking point has its place, its speeds and its force" {
-  expect findings(open_design(one_stop())) == [
+  expect cards(open_design(one_stop())) == [
     "Brake 225 m before Turn 1",
     "At 275 m, on Straight 1. From 252.0 to 79.7 km/h in 4.88 s, at up to 1.00 g.",
   ]
@@ -20,36 +20,36 @@ test "a braking point has its place, its speeds and its force" {
 test "it says how much earlier a later corner makes the car brake" {
   // braking.tests works out that braking moves from 350 m to 293 m.
   tab = open_design(solo([:straight(500), left(200, 10), right(20, 90)], 252))
-  expect findings(tab)[0] == "Brake 242 m before Turn 2"
-  expect findings(tab)[2]
+  expect cards(tab)[0] == "Brake 242 m before Turn 2"
+  expect cards(tab)[2]
     == "Turn 2 forces braking before Turn 1. Without it, braking could wait another 57 m."
   expect tab.count(css(".map .zone.early")) == 1
 }
 
 test "it says when the earlier corners need no braking of their own" {
   tab = open_design(solo([:straight(500), left(1000, 5), right(900, 5), right(20, 90)], 252))
-  expect findings(tab)[2]
+  expect cards(tab)[2]
     == "Turn 3 forces braking before Turn 1 and Turn 2. Without it, the car wouldn't brake here at all."
 }
 
 test "it doesn't put down to one turn the braking that the next would need too" {
   // With Turn 2 straightened, the car would still brake from about the same place, for Turn 3.
   shapes = [Shape.straight(500), left(1000, 5), right(20, 10)]
-  expect findings(open_design(solo(shapes + [right(20, 90)], 252)))[2]
+  expect cards(open_design(solo(shapes + [right(20, 90)], 252)))[2]
     == "Turn 2 forces braking before Turn 1. Without it and the turns after it, the car wouldn't brake here at all."
-  expect findings(open_design(solo(shapes + [Shape.straight(90)], 252)))[2]
+  expect cards(open_design(solo(shapes + [Shape.straight(90)], 252)))[2]
     == "Turn 2 forces braking before Turn 1. Without it, the car wouldn't brake here at all."
 }
 
 test "a zone isn't early if the later corner hardly moves the braking" {
   // Turn 1 is entered at v² = 1962 · sin(asin(0.98) + 2 × 17.5 / 200) = 1961.4, in place of 1962.
   tab = open_design(solo([:straight(500), left(200, 5), right(196, 90)], 252))
-  expect findings(tab)[2] == "The car brakes on through Turn 1."
+  expect cards(tab)[2] == "The car brakes on through Turn 1."
 }
 
 test "a zone that the first corner needs by itself is red, and names the turn inside it" {
   tab = open_design(driving(:gt, 200, [:straight(400), right(60, 30), left(25, 90)]))
-  expect findings(tab) == [
+  expect cards(tab) == [
     "Brake 179 m before Turn 2",
     "At 252 m, on Straight 1. From 243.8 to 66.7 km/h in 4.34 s, at up to 1.30 g.",
     "The car brakes on through Turn 1.",
@@ -60,13 +60,13 @@ test "a zone that the first corner needs by itself is red, and names the turn in
 
 test "it names each turn that the car brakes on through" {
   tab = open_design(driving(:gt, 200, [:straight(400), right(60, 15), right(60, 15), left(25, 90)]))
-  expect findings(tab)[2] == "The car brakes on through Turn 1 and Turn 2."
+  expect cards(tab)[2] == "The car brakes on through Turn 1 and Turn 2."
 }
 
 test "the same zone is yellow when the first corner is gentler" {
   tab = open_design(driving(:gt, 200, [:straight(400), right(120, 15), left(25, 90)]))
-  expect findings(tab)[0] == "Brake 170 m before Turn 2"
-  expect findings(tab)[2]
+  expect cards(tab)[0] == "Brake 170 m before Turn 2"
+  expect cards(tab)[2]
     == "Turn 2 forces braking before Turn 1. Without it, braking could wait another 19 m."
   expect tab.texts(css(".tag[data-kind=early] text")) == ["Brake early", "170 m to T2"]
   expect tab.count(css("article.early, .zone.early, .brake.early")) == 3
@@ -77,23 +77,22 @@ test "a wait of under half a meter isn't called no wait at all" {
   turns = [20, 20, -10, -15].map(banking => left(5, 5, banking: banking))
   car = Car { grip: 100, brakes: 60, power: 100, mass: 1000, top_speed: 100 }
   tab = open_design(Design { ..solo([Shape.straight(2)] + turns, 0), car_a: car })
-  expect findings(tab)[2].ends_with("braking could wait another 0.4 m.")
+  expect cards(tab)[2].ends_with("braking could wait another 0.4 m.")
 }
 
 test "a section with no braking says so" {
-  expect findings(open_design(solo([:straight(500)], 100)))[0]
-    .starts_with("Car A never has to brake")
+  expect cards(open_design(solo([:straight(500)], 100)))[0].starts_with("Car A never has to brake")
 }
 
 test "an entry that's too fast is reported, and either remedy works" {
   // From 400 km/h, the stop takes (12345.7 − 490.5) / 19.62 = 604.2 m.
   tab = open_design(hot_stop())
-  expect findings(tab) == [
+  expect cards(tab) == [
     "Car A enters too fast to recover",
     "Even braking as hard as it can from the start, it reaches Turn 1 at 181.2 km/h, where its grip holds 79.7.",
   ]
   tab.click("Add 105 m of run-up")
-  expect findings(tab)[0].starts_with("Brake 60") and tab.count(css(".too-fast")) == 0
+  expect cards(tab)[0].starts_with("Brake 60") and tab.count(css(".too-fast")) == 0
   tab.click("Undo")
   tab.click("Enter at 365 km/h")
   expect tab.is_visible("Entered at 365 km/h") and tab.count(css(".too-fast")) == 0
@@ -102,32 +101,32 @@ test "an entry that's too fast is reported, and either remedy works" {
 test "a report names a later turn if that's the one that sets the fastest entry" {
   hot = Example.too_hot.design()
   tab = open_design(hot)
-  expect findings(tab)[1].contains("it reaches Turn 1 at 142.9 km/h")
-  expect findings(tab)[2] == "Turn 2 sets the fastest entry."
+  expect cards(tab)[1].contains("it reaches Turn 1 at 142.9 km/h")
+  expect cards(tab)[2] == "Turn 2 sets the fastest entry."
   expect headlines(tab)[1] == "Can enter at up to 212 km/h"
 
   cut_off = open_design(Design { ..hot, pieces: hot.pieces[..2], is_comparing: false })
-  expect headlines(cut_off)[1] == "Can enter at up to 216 km/h" and findings(cut_off).size == 2
+  expect headlines(cut_off)[1] == "Can enter at up to 216 km/h" and cards(cut_off).size == 2
 }
 
 test "a later turn isn't named if it takes less than a whole km/h off the fastest entry" {
   // The first turn alone allows 178.3 km/h. With the second it's 178.1, or 177.98 at 47 m.
   first = [Shape.straight(100), left(50, 5)]
-  expect findings(open_design(solo(first + [right(48, 90)], 200))).size == 2
-  expect findings(open_design(solo(first + [right(47, 90)], 200)))[2]
+  expect cards(open_design(solo(first + [right(48, 90)], 200))).size == 2
+  expect cards(open_design(solo(first + [right(47, 90)], 200)))[2]
     == "Turn 2 sets the fastest entry."
 }
 
 test "a car that isn't being shown is still reported" {
   tab = open_design(hot_duel())
   tab.click("Show Car B")
-  expect findings(tab)[0] == "Car A enters too fast to recover"
-  expect findings(tab)[2].starts_with("Brake ")
+  expect cards(tab)[0] == "Car A enters too fast to recover"
+  expect cards(tab)[2].starts_with("Brake ")
 }
 
 test "a section can be too fast from its very start" {
   tab = open_design(solo([left(50, 90)], 80))
-  expect findings(tab)[1] == "It starts in Turn 1 at 80.0 km/h, where its grip holds 79.7."
+  expect cards(tab)[1] == "It starts in Turn 1 at 80.0 km/h, where its grip holds 79.7."
 }
 
 test "each car has its own braking points, with the shown car's first" {
@@ -143,9 +142,8 @@ test "braking that starts inside a corner isn't said to come before it" {
   // Braking from the limit of a 200 m radius to that of 20 m takes 100 × acos(0.1) = 147.1 m,
   // out of the corner's 314.2.
   tab = open_design(solo([left(200, 90), right(20, 90)], 150))
-  expect findings(tab).size == 2
-    and findings(tab)[1].contains(" m, in Turn 1. From 159.4 to 50.4 km/h")
-  meters = findings(tab)[0].split(' ').list()[1].to_int() else 0
+  expect cards(tab).size == 2 and cards(tab)[1].contains(" m, in Turn 1. From 159.4 to 50.4 km/h")
+  meters = cards(tab)[0].split(' ').list()[1].to_int() else 0
   expect 147 <= meters <= 152
 }
 
@@ -156,9 +154,9 @@ fn kink_and_bend(after: [Shape]) -> Design {
 
 test "a third turn doesn't hide that the second forces braking before the first" {
   tab = open_design(kink_and_bend([left(30, 90)]))
-  expect findings(tab).size == 3 and findings(tab)[0] == "Brake 189 m before Turn 3"
-  expect findings(tab)[1].starts_with("At 312 m,") and headlines(tab)[0] == "11.680 s"
-  expect findings(tab)[2]
+  expect cards(tab).size == 3 and cards(tab)[0] == "Brake 189 m before Turn 3"
+  expect cards(tab)[1].starts_with("At 312 m,") and headlines(tab)[0] == "11.680 s"
+  expect cards(tab)[2]
     == "Turn 2 forces braking before Turn 1. Without it and the turns after it, the car wouldn't brake here at all."
   expect tab.texts(css(".tag[data-kind=early] text")) == ["Brake early", "189 m to T3"]
   expect tab.count(css("article.early, .zone.early, .brake.early")) == 3
@@ -166,30 +164,30 @@ test "a third turn doesn't hide that the second forces braking before the first"
 
 test "nor does the exit limit hide it" {
   tab = open_design(Design { ..kink_and_bend([]), exit_limit: 80 })
-  expect findings(tab)[0] == "Brake 189 m before the exit"
-  expect findings(tab)[2]
+  expect cards(tab)[0] == "Brake 189 m before the exit"
+  expect cards(tab)[2]
     == "Turn 2 forces braking before Turn 1. Without it and the exit limit, the car wouldn't brake here at all."
   expect tab.count(css("article.early, .zone.early, .brake.early")) == 3
 }
 
 test "the third turn is the one named if it brings the braking forward too" {
-  expect findings(open_design(kink_and_bend([left(25, 90)])))[2]
+  expect cards(open_design(kink_and_bend([left(25, 90)])))[2]
     == "Turn 3 forces braking before Turn 1 and Turn 2. Without it, braking could wait another 1 m."
 }
 
 test "of two turns inside a zone that force its braking, the later is named" {
   turns = [left(400, 10), right(80, 20), left(25, 15), right(20, 90)]
   tab = open_design(driving(:gt, 200, [Shape.straight(400)] + turns))
-  expect findings(tab)[0] == "Brake 189 m before Turn 4"
-  expect findings(tab)[1].starts_with("At 315 m,")
-  expect findings(tab)[2]
+  expect cards(tab)[0] == "Brake 189 m before Turn 4"
+  expect cards(tab)[1].starts_with("At 315 m,")
+  expect cards(tab)[2]
     == "Turn 3 forces braking before Turn 1 and Turn 2. Without it and the turns after it, braking could wait another 5 m."
 }
 
 test "a zone of three turns is red if the first needs its braking point by itself" {
   tab = open_design(driving(:gt, 200, [:straight(400), left(80, 30), right(60, 10), left(20, 90)]))
-  expect findings(tab)[0] == "Brake 191 m before Turn 3"
-  expect findings(tab)[1].starts_with("At 261 m,")
-  expect findings(tab)[2] == "The car brakes on through Turn 1 and Turn 2."
+  expect cards(tab)[0] == "Brake 191 m before Turn 3"
+  expect cards(tab)[1].starts_with("At 261 m,")
+  expect cards(tab)[2] == "The car brakes on through Turn 1 and Turn 2."
   expect tab.count(css(".early, .cards strong")) == 0
 }

@@ -2,17 +2,12 @@ import test_tabs { BrowserTab, css, open_tab }
 import ./design { Design }
 import ./helpers { left, right }
 import ./page_helpers {
-  driving, duel, enter, headlines, hot_stop, one_stop, open_design, pick, solo,
+  driving, duel, enter, headlines, hot_stop, link_to, map_labels, one_stop, open_design, pick, solo,
 }
-import ./portable
 import ./presets { Model }
 import ./track { Shape }
 
 with test_tabs
-
-fn tags(tab: BrowserTab) -> List<Text> {
-  tab.texts(css(".tag text")).chunks(2).map(lines => lines.join(": "))
-}
 
 fn heat(tab: BrowserTab, stroke: Str) -> Text {
   tab.attribute(css(".paint polyline:{stroke}"), "style") else ""
@@ -20,7 +15,7 @@ fn heat(tab: BrowserTab, stroke: Str) -> Text {
 
 test "the map gives the braking point, and the speeds in, through and out" {
   tab = open_design(one_stop())
-  expect tags(tab)
+  expect map_labels(tab)
     == ["Brake: 225 m to T1", "Turn 1: 79.7 km/h", "In: 252.0 km/h", "Out: 79.7 km/h"]
 }
 
@@ -50,23 +45,23 @@ test "the braking zone and the scale are drawn to size" {
 
 test "the map can show the second car" {
   tab = open_design(duel())
-  expect tags(tab)[..2] == ["Brake: 103 m to T1", "Turn 1: 79.7 km/h"]
+  expect map_labels(tab)[..2] == ["Brake: 103 m to T1", "Turn 1: 79.7 km/h"]
   tab.click("Show Car B")
-  expect tags(tab)[..2] == ["Brake: 39 m to T1", "Turn 1: 112.7 km/h"]
+  expect map_labels(tab)[..2] == ["Brake: 39 m to T1", "Turn 1: 112.7 km/h"]
 }
 
 test "the map marks where a car that's too fast leaves the road" {
   // After 500 m of braking from 400 km/h, v² = 12345.7 − 9810.
   tab = open_design(hot_stop())
-  expect tags(tab) == ["Too fast: 181.2 km/h", "Turn 1: limit 79.7", "In: 400.0 km/h"]
+  expect map_labels(tab) == ["Too fast: 181.2 km/h", "Turn 1: limit 79.7", "In: 400.0 km/h"]
   expect tab.count(css("g.crash")) == 1
 }
 
 test "a turn that the car brakes through has its speeds in and out" {
   // The car enters at v² = 852, as braking.tests works out, give or take a step of braking.
   tab = open_design(solo([:straight(500), left(200, 10), right(20, 90)], 252))
-  expect tags(tab)[0] == "Brake early: 242 m to T2"
-  expect tags(tab)[1].starts_with("Turn 1: 105.") and tags(tab)[1].ends_with(" → 50.4")
+  expect map_labels(tab)[0] == "Brake early: 242 m to T2"
+  expect map_labels(tab)[1].starts_with("Turn 1: 105.") and map_labels(tab)[1].ends_with(" → 50.4")
 }
 
 test "the map fills its panel" {
@@ -134,7 +129,7 @@ test "a map of a dozen turns leaves out the labels that have no room, but never 
   expect labels_under_buttons(tab) == 0 and covered_labels(tab) == 0
   for turn in 1..=12 {
     tab.click("Edit Turn {turn}")
-    expect tags(tab).any(it => it.starts_with("Turn {turn}: "))
+    expect map_labels(tab).any(it => it.starts_with("Turn {turn}: "))
     expect labels_under_buttons(tab) == 0 and covered_labels(tab) == 0
   }
 }
@@ -143,14 +138,14 @@ test "a crowded map on a phone keeps both Too fast and the picked turn" {
   tab = open_design(Design { ..circuit(), pieces: circuit().pieces[1..] })
   tab.resize(360, 900)
   tab.click("Edit Turn 2")
-  expect tags(tab).size < 14 and covered_labels(tab) == 0
-  expect tags(tab).has("Too fast: 200.0 km/h") and tags(tab).has("Turn 2: limit 73.0")
+  expect map_labels(tab).size < 14 and covered_labels(tab) == 0
+  expect map_labels(tab).has("Too fast: 200.0 km/h") and map_labels(tab).has("Turn 2: limit 73.0")
 }
 
 test "a simple map keeps all of its labels" {
   tab = open_design(driving(:formula, 250, [:straight(400), right(18, 90), :straight(100)]))
   tab.resize(1440, 900)
-  expect tags(tab)
+  expect map_labels(tab)
     == ["Brake: 112 m to T1", "Turn 1: 63.8 km/h", "In: 250.0 km/h", "Out: 214.7 km/h"]
   expect covered_labels(tab) == 0
 }
@@ -198,7 +193,7 @@ test "every way of opening a design shows its whole map in every tab, and no edi
   match change {
     :example => pick(tab, "Examples", "Tightening esses")
     :same_example => pick(tab, "Examples", "Banked bowl")
-    :link | :link_with_storage_full => tab.visit("/#{portable.to_fragment(duel())}")
+    :link | :link_with_storage_full => tab.visit(link_to(duel()))
     :earlier_design => pick(tab, "Earlier designs", page_helpers.earlier_labels(tab)[0])
     :undo_of_opening | :undo_of_edit => tab.click("Undo")
     :new_entry => enter(tab, "Entry speed", "99")

@@ -6,6 +6,7 @@ import ./helpers { coupe, left }
 import ./presets { Model }
 import ./track { Shape }
 import ./units { Kmh }
+import ./portable
 
 // It's slower than the coupe on a straight, at 50 m/s, and faster in a corner.
 pub const roadster = Car { grip: 200, brakes: 200, power: 200, mass: 1000, top_speed: 180 }
@@ -59,10 +60,29 @@ pub fn hot_stop() -> Design { Design { ..hot_duel(), is_comparing: false } }
 
 pub fn headlines(tab: BrowserTab) -> List<Text> { tab.texts(css(".summary dd")) }
 
+// The headings and paragraphs under Braking points.
+pub fn cards(tab: BrowserTab) -> List<Text> { tab.texts(css(".cards h3, .cards p")) }
+
+pub fn map_labels(tab: BrowserTab) -> List<Text> {
+  tab.texts(css(".tag text")).chunks(2).map(lines => lines.join(": "))
+}
+
+// The cursor's place on the traces, and then each car's reading there.
+pub fn readout(tab: BrowserTab) -> List<Text> { tab.texts(css(".readout span")) }
+
 // The table, a row at a time.
 pub fn splits(tab: BrowserTab) -> List<Text> {
   cells = tab.texts(css(".splits tbody td, .splits tbody th"))
   cells.chunks(tab.count(css(".splits thead th"))).map(row => row.join(" | "))
+}
+
+// The table's grip limit for each turn.
+pub fn grip_limits(tab: BrowserTab) -> List<Text> {
+  tab.texts(css(".splits tbody tr > :nth-child(3)")).filter(it => it != "none" and it != "")
+}
+
+pub fn milliseconds(cell: Str) -> Int {
+  cell.replace(".", "").replace("−", "-").to_int() else panic("{cell} isn't a time")
 }
 
 // The rows of the trace's CSV.
@@ -70,6 +90,15 @@ pub fn download(tab: BrowserTab) -> List<Text> {
   tab.click("Share")
   tab.click("Download the trace as CSV")
   (tab.downloads().last() else panic("nothing was downloaded")).text().lines().map(row => "{row}")
+}
+
+pub fn link_to(shared: Design, at: Str = "/") -> Text { "{at}#{portable.to_fragment(shared)}" }
+
+// The link that Share copies, as an address that a test can open.
+pub fn copied_link(tab: BrowserTab) -> Text {
+  pick(tab, "Share", "Copy a link")
+  (_, some(fragment)) = (tab.copied() else "").cut('#') else panic("the link has no design")
+  "/#{fragment}"
 }
 
 pub fn enter(tab: BrowserTab, field: Str, text: Str) {

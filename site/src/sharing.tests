@@ -4,17 +4,15 @@ import ./car { Car }
 import ./design { Design }
 import ./helpers { coupe, left }
 import ./page_helpers {
-  download, duel, enter, headlines, hot_duel, one_stop, open_design, solo, splits,
+  copied_link, download, duel, enter, headlines, hot_duel, link_to, one_stop, open_design, solo,
+  splits,
 }
 
 with test_tabs
 
 test "a link opens the same design in another browser, and only once" {
   tab = open_design(one_stop())
-  tab.click("Share")
-  tab.click("Copy a link")
-  (_, some(fragment)) = (tab.copied() else "").cut('#') else panic("the link has no design")
-  friend = open_tab("/#{fragment}", browser: "friend")
+  friend = open_tab(copied_link(tab), browser: "friend")
   expect headlines(friend) == headlines(tab)
   enter(friend, "Entry speed", "99")
   friend.reload()
@@ -23,16 +21,13 @@ test "a link opens the same design in another browser, and only once" {
 
 test "a link keeps the exit limit" {
   tab = open_design(Design { ..one_stop(), exit_limit: 60 })
-  tab.click("Share")
-  tab.click("Copy a link")
-  (_, some(fragment)) = (tab.copied() else "").cut('#') else panic("the link has no design")
-  friend = open_tab("/#{fragment}", browser: "friend")
+  friend = open_tab(copied_link(tab), browser: "friend")
   expect friend.value("Exit limit") == "60" and headlines(friend) == headlines(tab)
 }
 
 test "Undo brings back the design that a link replaced" {
   tab = open_design(one_stop())
-  tab.visit("/#{portable.to_fragment(duel())}")
+  tab.visit(link_to(duel()))
   expect headlines(tab)[0] == "14.337 s"
   tab.click("Undo")
   expect headlines(tab)[0] == "12.356 s"
@@ -40,7 +35,7 @@ test "Undo brings back the design that a link replaced" {
 
 test "a link that was cut short changes nothing" {
   tab = open_design(one_stop())
-  tab.visit("/#{portable.to_fragment(duel()).first_bytes(80)}")
+  tab.visit(link_to(duel()).first_bytes(82))
   expect tab.is_visible("That link is damaged or cut short, so it wasn't opened.")
   expect headlines(tab)[0] == "12.356 s"
 }

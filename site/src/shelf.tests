@@ -2,8 +2,9 @@
 import json
 import random
 import test_tabs { BrowserTab, open_tab, role, wait }
-import ./page_helpers { earlier_entries, earlier_labels, enter, open_design, pick, saved, solo }
-import ./portable
+import ./page_helpers {
+  earlier_entries, earlier_labels, enter, link_to, open_design, pick, saved, solo,
+}
 import ./presets { Example }
 import ./units { Kmh }
 
@@ -12,8 +13,6 @@ with test_tabs
 const says_kept = "Opened the link's design. Yours is under Earlier designs."
 
 fn seven_pieces() -> Design { solo(List.filled(7, :straight(10)), 99) }
-
-fn link_to(shared: Design) -> Text { "/#{portable.to_fragment(shared)}" }
 
 test "with the storage full, a link opens, and the page doesn't say that the saved design is kept" {
   tab = open_design(seven_pieces())
@@ -70,7 +69,7 @@ type Step = link | example | earlier | edit_entry | undo | redo
 // No two steps give the same entry speed, and no two links the same road.
 fn take_step(tab: BrowserTab, step: Step, number: Kmh) {
   match step {
-    :link => tab.visit("/?#{portable.to_fragment(solo([:straight(1 + number)], number))}")
+    :link => tab.visit(link_to(solo([:straight(1 + number)], number), at: "/?"))
     :example => pick(tab, "Examples", Example.blank.label)
     :earlier => pick(tab, "Earlier designs", earlier_labels(tab).last() else never)
     :edit_entry => enter(tab, "Entry speed", "{number}")

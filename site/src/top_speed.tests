@@ -2,10 +2,10 @@
 import test_tabs { css }
 import ./design { Design }
 import ./helpers { right }
-import ./page_helpers { download, driving, headlines, open_design, splits }
+import ./page_helpers { copied_link, download, driving, headlines, open_design, splits }
+import ./portable
 import ./presets { Model }
 import ./track { Shape }
-import ./portable
 
 with test_tabs
 
@@ -38,9 +38,7 @@ test "a tighter turn that needs no braking doesn't slow the one before it" {
 test "a link has the entry that was typed" {
   opened = truck_against_gt([:straight(60)])
   tab = open_design(opened)
-  tab.click("Share")
-  tab.click("Copy a link")
-  expect portable.from_fragment((tab.copied() else "").cut('#').1 else "") == opened
+  expect portable.from_fragment(copied_link(tab).cut('#').1 else "") == opened
 }
 
 test "a car that's too fast at its top speed is reported and helped from that speed" {

@@ -2,7 +2,7 @@ import test_tabs { BrowserTab, css, wait }
 import ./car { Car }
 import ./design { Design }
 import ./helpers { coupe, left, right, winged }
-import ./page_helpers { driving, duel, hot_stop, one_stop, open_design, solo, splits }
+import ./page_helpers { driving, duel, hot_stop, one_stop, open_design, readout, solo, splits }
 import ./presets { Model }
 import ./track { Shape }
 
@@ -13,8 +13,6 @@ const slider = "Distance along the section"
 fn points(tab: BrowserTab, selector: Str) -> List<Text> {
   (tab.attribute(css(selector), "points") else "").split(' ').list().map(point => "{point}")
 }
-
-fn readout(tab: BrowserTab) -> List<Text> { tab.texts(css(".readout span")) }
 
 test "the speed and braking traces are drawn from the run" {
   tab = open_design(one_stop())
