@@ -86,8 +86,8 @@ The rest is only tested:
 - What the proofs share with the code: the units, the value of g, the tangent and secant of the banking, the length of an arc and the engine's formula. They're compared with answers that were worked out by hand, with the textbook's formulas, and with adding up the forces.
 - How near the banking's angle is to the true one. The proofs take its tangent to four places, which is within 0.003°. Limits, radii and steps are tested against the true angle's forces, give or take 0.05% of the grip.
 - That the car slows all the way through a zone, a zone's length and hardest braking, the run-up that's missing, and readings between two points.
-- That a car with no downforce keeps the speeds, braking points and times that it had before there was any. `wingless.tests` compares 12,000 runs with the earlier program's.
-- That with no exit limit, every speed, braking point and time is as it was before there was one. `clear_road.tests` compares 8,000 runs with the earlier program's.
+- That a car with no downforce keeps the speeds, braking points and times that it had before there was any. `pinned.tests` compares 12,000 runs with the earlier program's.
+- That with no exit limit, every speed, braking point and time is as it was before there was one. `pinned.tests` compares 8,000 runs with the earlier program's.
 - The grip at top speed, the speed at which the tires catch up with the brakes, and the dotted line for full braking.
 - Everything that the page draws, prints, saves and shares, since no claim says what a view draws. `display.tests` opens 67 designs, shows each car in turn, and compares the table, headlines, braking points, map, charts and CSV with that car's run. It samples every ninth stroke of the map's paint, and doesn't check the colors that the style sheet gives.
 - That opening a design never loses one that was saved. `earlier.tests` draws the order in which several tabs' writes land, and `shelf.tests` draws sessions in which saves fail. `test/storage.mjs` opens links at once in real tabs, and fills Chromium's real storage.
