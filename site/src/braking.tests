@@ -1,6 +1,6 @@
 import ./car { Car }
-import ./display_helpers { real_cause }
 import ./helpers { coupe, draw_exit_limit, draw_race, left, right, small_section }
+import ./models { real_cause }
 import ./units { Kmh }
 
 test "braking starts (u² − v²) / 2a before a corner" {

@@ -1,4 +1,5 @@
-import ./helpers { coupe, downforce_of, winged }
+import ./helpers { coupe, winged }
+import ./models { downforce_of }
 import ./step
 
 fn kmh_after(speed: units.Kmh, meters: F64) -> Text {

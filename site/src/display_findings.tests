@@ -1,11 +1,9 @@
 // Checks the braking points and the too-fast reports, for display.tests.
 import test_tabs { BrowserTab, css }
 import ./braking { Zone }
-import ./display_helpers {
-  Racer, first_turn_with_same_entry, limit_text, long_name, meters_between, number, real_cause,
-  start_without,
-}
+import ./display_helpers { Racer, limit_text, long_name, meters_between, number }
 import ./figures
+import ./models { first_turn_with_same_entry, real_cause, start_without }
 import ./run { Run }
 
 // Cars that are too fast come first, and then the one that's shown.

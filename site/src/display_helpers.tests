@@ -1,6 +1,5 @@
 // What the checks in display.tests share. They name pieces and find their ends in their own way.
 import test_tabs { BrowserTab, css }
-import ./braking { Zone }
 import ./design { Design, Seat }
 import ./figures
 import ./grip
@@ -41,35 +40,6 @@ pub fn limit_text(run: Run, piece: Size) -> Text {
 
 pub fn meters_between(run: Run, from: Size, to: Size) -> Text {
   figures.meters(run.positions[to] - run.positions[from])
-}
-
-// Where the car first slows on a zone's road, in a run of its own that stops short of `piece` and
-// has no exit limit.
-pub fn start_without(run: Run, zone: Zone, piece: Size) -> Size? {
-  speeds = Run(run.shapes[..piece], run.car, run.speeds[0].isqrt() / 10).speeds
-  for at in zone.from..speeds.size - 1 {
-    if speeds[at + 1] < speeds[at] { return at }
-  }
-
-  none
-}
-
-// The last turn or exit in a zone, apart from the first, without which its braking could wait.
-pub fn real_cause(run: Run, zone: Zone) -> Size? {
-  (zone.through + [zone.target])[1..].last_where(it => start_without(run, zone, it) != zone.from)
-}
-
-pub fn is_really_early(run: Run, zone: Zone) -> Bool { real_cause(run, zone) is not none }
-
-// The first turn after which a section that's cut off has the same fastest entry. If there's
-// none, it's the piece after the last, which stands for the exit.
-pub fn first_turn_with_same_entry(run: Run) -> Size {
-  for piece, shape in run.shapes {
-    entry = Run(run.shapes[..=piece], run.car, 0).fastest_entry()
-    if shape is :corner(_) and entry == run.fastest_entry() { return piece }
-  }
-
-  run.shapes.size
 }
 
 // The squared speed changes evenly along a step.

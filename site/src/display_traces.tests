@@ -2,8 +2,8 @@
 import test_tabs { BrowserTab, css }
 import ./display_helpers { Racer, gaps_of, kmh_at, nth, number, points, short_name, span }
 import ./grip
-import ./helpers { grip_left }
 import ./layout { Point }
+import ./models { grip_left }
 import ./page_helpers { milliseconds, readout }
 import ./run { Run }
 import ./units

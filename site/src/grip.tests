@@ -1,4 +1,5 @@
-import ./helpers { coupe, downforce_of, forces, winged }
+import ./helpers { coupe, winged }
+import ./models { downforce_of, forces }
 
 fn gripping(grip: CentiG) -> Car { Car { ..coupe, grip } }
 

@@ -18,35 +18,6 @@ pub fn right(radius: Radius, angle: Angle, banking: Banking = 0) -> Shape {
   :corner(Corner { side: :right, radius, angle, banking })
 }
 
-// The forces in a corner in g, at a speed in m/s. They're worked out from the angle itself, and
-// share nothing with the code or its claims.
-pub data Forces { load: F64, sideways: F64 }
-
-pub fn forces(radius: Int, banking: Banking, speed: F64, downforce: F64) -> Forces {
-  (tilt, turning) = (F64(banking).to_radians(), speed * speed / (F64(radius) * 9.81))
-  Forces {
-    load: min(tilt.cos() + turning * tilt.sin(), 2.0) + downforce,
-    sideways: max(turning * tilt.cos() - tilt.sin(), 0.0),
-  }
-}
-
-// A car's downforce in g, at a speed in m/s.
-pub fn downforce_of(car: Car, speed: F64) -> F64 {
-  min(F64(car.downforce) / F64(car.mass) * (speed * 3.6 / 200.0).powi(2), 3.0)
-}
-
-// What's left for braking or accelerating on a piece, in g, with `slack` times the car's grip.
-pub fn grip_left(shape: Shape, car: Car, slack: F64, speed: F64) -> F64 {
-  (grip, downforce) = (F64(car.grip) / 100.0 * slack, downforce_of(car, speed))
-  :corner(corner) = shape else return grip * (1.0 + downforce)
-  [moving, standing] = [speed, 0.0].map(it => {
-    here = forces(corner.radius, corner.banking, it, downforce)
-    max((grip * here.load).powi(2) - here.sideways.powi(2), 0.0).sqrt()
-  }) else never
-
-  min(moving, standing)
-}
-
 // Makes generated shapes into a section that's quick to drive, with corners close enough together
 // to affect each other.
 pub fn small_section(shapes: [Shape]) -> List<Shape> {

@@ -1,5 +1,5 @@
-import ./display_helpers { first_turn_with_same_entry }
-import ./helpers { coupe, downforce_of, draw_exit_limit, grip_left, left, right, small_section }
+import ./helpers { coupe, draw_exit_limit, left, right, small_section }
+import ./models { downforce_of, first_turn_with_same_entry, grip_left }
 
 fn total(run: Run) -> Int { run.times()?.total else panic("it should have finished") }
 
