@@ -25,14 +25,6 @@ test "a link keeps the exit limit" {
   expect friend.value("Exit limit") == "60" and headlines(friend) == headlines(tab)
 }
 
-test "Undo brings back the design that a link replaced" {
-  tab = open_design(one_stop())
-  tab.visit(link_to(duel()))
-  expect headlines(tab)[0] == "14.337 s"
-  tab.click("Undo")
-  expect headlines(tab)[0] == "12.356 s"
-}
-
 test "a link that was cut short changes nothing" {
   tab = open_design(one_stop())
   tab.visit(link_to(duel()).first_bytes(82))

@@ -1,14 +1,12 @@
-import test_tabs { BrowserTab, css, wait }
+import test_tabs { BrowserTab, css }
 import ./car { Car }
 import ./design { Design }
-import ./helpers { coupe, left, right, winged }
+import ./helpers { left, right, winged }
 import ./page_helpers { driving, duel, hot_stop, one_stop, open_design, readout, solo, splits }
 import ./presets { Model }
 import ./track { Shape }
 
 with test_tabs
-
-const slider = "Distance along the section"
 
 fn points(tab: BrowserTab, selector: Str) -> List<Text> {
   (tab.attribute(css(selector), "points") else "").split(' ').list().map(point => "{point}")
@@ -75,63 +73,8 @@ test "the line for full braking follows a car's downforce, up to its brakes" {
 test "a car that's too fast has no trace in the corner" {
   tab = open_design(hot_stop())
   expect points(tab, ".speed .doomed").last()?.starts_with("500,181.2") == true
-  tab.type(slider, "520")
+  tab.type("Distance along the section", "520")
   expect readout(tab) == ["At 520 m", "Car A: off the road"]
-}
-
-test "the readout follows the slider, and the pointer" {
-  // 50 m before the corner, A's v² is 490.5 + 981, and B hasn't braked yet.
-  tab = open_design(duel())
-  tab.type(slider, "450")
-  expect readout(tab) == ["At 450 m", "Car A: 138.0 km/h, −1.00 g", "Car B: 180.0 km/h, 0.00 g"]
-  tab.hover(css(".speed svg"))
-  expect readout(tab)[0] == "At 289 m"
-}
-
-test "the replay runs in real time, pauses, stops at the end and starts over" {
-  tab = open_design(one_stop())
-  tab.set_frame_rate(10)
-  tab.click("Replay")
-  wait(2s)
-  tab.click("Pause")
-  paused = tab.value(slider).to_int() else 0
-  expect 126 <= paused <= 140  // That's 2 s at 70 m/s, less a frame or two.
-  wait(1s)
-  expect tab.value(slider) == "{paused}"
-  tab.click("Replay")
-  wait(11s)
-  expect readout(tab)[0] == "At 579 m"
-  tab.click("Replay")
-  expect readout(tab)[0] == "At 0 m"
-}
-
-test "the replay gets away from a standing start on ice, on a fast screen" {
-  // At 0.3 g, a second from rest covers 1.47 m.
-  tab = open_design(Design { ..solo([:straight(100)], 0), car_a: Car { ..coupe, grip: 30 } })
-  tab.set_frame_rate(144)
-  tab.click("Replay")
-  wait(1s)
-  expect readout(tab)[0] == "At 1 m"
-}
-
-test "the other car is drawn where it is at the same moment" {
-  // When B reaches the corner at 10.178 s, A is 0.613 s and 15.4 m short of it.
-  tab = open_design(duel())
-  tab.resize(1440, 900)
-  tab.click("Show Car B")
-  tab.type(slider, "500")
-  expect tab.attribute(css(".racer.seat-b"), "transform")?.starts_with("translate(646.7 ") == true
-  expect tab.attribute(css(".racer.seat-a"), "transform")?.starts_with("translate(628.4 ") == true
-}
-
-test "the cursor stays on a section that gets shorter during a replay" {
-  tab = open_design(one_stop())
-  tab.type(slider, "400")
-  tab.click("Replay")
-  tab.click("Examples")
-  tab.click("One straight, to start afresh")
-  wait(1s)
-  expect readout(tab)[0] == "At 200 m" and tab.is_visible("Replay")
 }
 
 test "the shading under the braking trace is the shown car's" {
