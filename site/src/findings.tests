@@ -1,3 +1,4 @@
+// The cards under "Braking points".
 import test_tabs { css }
 import ./car { Car }
 import ./design { Design }
@@ -10,6 +11,8 @@ import ./track { Shape }
 
 with test_tabs
 
+// Where a car brakes.
+
 test "a braking point has its place, its speeds and its force" {
   expect cards(open_design(one_stop())) == [
     "Brake 225 m before Turn 1",
@@ -17,7 +20,31 @@ test "a braking point has its place, its speeds and its force" {
   ]
 }
 
-test "it says how much earlier a later corner makes the car brake" {
+test "a section with no braking says so" {
+  expect cards(open_design(solo([:straight(500)], 100)))[0].starts_with("Car A never has to brake")
+}
+
+test "each car has its own braking points, with the shown car's first" {
+  // From 50 m/s, A needs (2500 − 490.5) / 19.62 = 102.4 m, and B (2500 − 981) / 39.24 = 38.7 m.
+  tab = open_design(duel())
+  expect tab.texts(css(".cards .whose, .cards h3"))
+    == ["Car A", "Brake 103 m before Turn 1", "Car B", "Brake 39 m before Turn 1"]
+  tab.click("Show Car B")
+  expect tab.texts(css(".cards .whose, .cards h3"))[..2] == ["Car B", "Brake 39 m before Turn 1"]
+}
+
+test "braking that starts inside a corner isn't said to come before it" {
+  // Braking from the limit of a 200 m radius to that of 20 m takes 100 × acos(0.1) = 147.1 m,
+  // out of the corner's 314.2.
+  tab = open_design(solo([left(200, 90), right(20, 90)], 150))
+  expect cards(tab).size == 2 and cards(tab)[1].contains(" m, in Turn 1. From 159.4 to 50.4 km/h")
+  meters = cards(tab)[0].split(' ').list()[1].to_int() else 0
+  expect 147 <= meters <= 152
+}
+
+// Whether a zone is red or yellow.
+
+test "a yellow card says how much earlier a later turn makes the car brake" {
   // braking.tests works out that braking moves from 350 m to 293 m.
   tab = open_design(solo([:straight(500), left(200, 10), right(20, 90)], 252))
   expect cards(tab)[0] == "Brake 242 m before Turn 2"
@@ -26,13 +53,13 @@ test "it says how much earlier a later corner makes the car brake" {
   expect tab.count(css(".map .zone.early")) == 1
 }
 
-test "it says when the earlier corners need no braking of their own" {
+test "a yellow card says when the earlier turns need no braking of their own" {
   tab = open_design(solo([:straight(500), left(1000, 5), right(900, 5), right(20, 90)], 252))
   expect cards(tab)[2]
     == "Turn 3 forces braking before Turn 1 and Turn 2. Without it, the car wouldn't brake here at all."
 }
 
-test "it doesn't put down to one turn the braking that the next would need too" {
+test "a yellow card doesn't put down to one turn the braking that the next would need too" {
   // With Turn 2 straightened, the car would still brake from about the same place, for Turn 3.
   shapes = [Shape.straight(500), left(1000, 5), right(20, 10)]
   expect cards(open_design(solo(shapes + [right(20, 90)], 252)))[2]
@@ -41,7 +68,7 @@ test "it doesn't put down to one turn the braking that the next would need too" 
     == "Turn 2 forces braking before Turn 1. Without it, the car wouldn't brake here at all."
 }
 
-test "a zone isn't early if the later corner hardly moves the braking" {
+test "a zone is red if the later turn hardly moves the braking" {
   // Turn 1 is entered at v² = 1962 · sin(asin(0.98) + 2 × 17.5 / 200) = 1961.4, in place of 1962.
   tab = open_design(solo([:straight(500), left(200, 5), right(196, 90)], 252))
   expect cards(tab)[2] == "The car brakes on through Turn 1."
@@ -58,12 +85,12 @@ test "a zone that the first corner needs by itself is red, and names the turn in
   expect tab.count(css(".early, .cards strong")) == 0
 }
 
-test "it names each turn that the car brakes on through" {
+test "a red card names each turn that the car brakes on through" {
   tab = open_design(driving(:gt, 200, [:straight(400), right(60, 15), right(60, 15), left(25, 90)]))
   expect cards(tab)[2] == "The car brakes on through Turn 1 and Turn 2."
 }
 
-test "the same zone is yellow when the first corner is gentler" {
+test "a gentle turn before a tight one makes the card, the label and the edge yellow" {
   tab = open_design(driving(:gt, 200, [:straight(400), right(120, 15), left(25, 90)]))
   expect cards(tab)[0] == "Brake 170 m before Turn 2"
   expect cards(tab)[2]
@@ -80,9 +107,52 @@ test "a wait of under half a meter isn't called no wait at all" {
   expect cards(tab)[2].ends_with("braking could wait another 0.4 m.")
 }
 
-test "a section with no braking says so" {
-  expect cards(open_design(solo([:straight(500)], 100)))[0].starts_with("Car A never has to brake")
+// Turn 1 needs no braking at all, and Turn 2 needs it from 312 m.
+fn kink_and_bend(after: [Shape]) -> Design {
+  driving(:gt, 200, [Shape.straight(400), left(400, 10), right(60, 30)] + after)
 }
+
+test "a zone is yellow if a turn inside it forces the braking, though it ends at a later turn" {
+  tab = open_design(kink_and_bend([left(30, 90)]))
+  expect cards(tab).size == 3 and cards(tab)[0] == "Brake 189 m before Turn 3"
+  expect cards(tab)[1].starts_with("At 312 m,") and headlines(tab)[0] == "11.680 s"
+  expect cards(tab)[2]
+    == "Turn 2 forces braking before Turn 1. Without it and the turns after it, the car wouldn't brake here at all."
+  expect tab.texts(css(".tag[data-kind=early] text")) == ["Brake early", "189 m to T3"]
+  expect tab.count(css("article.early, .zone.early, .brake.early")) == 3
+}
+
+test "a zone is yellow if a turn inside it forces the braking, though it ends at the exit" {
+  tab = open_design(Design { ..kink_and_bend([]), exit_limit: 80 })
+  expect cards(tab)[0] == "Brake 189 m before the exit"
+  expect cards(tab)[2]
+    == "Turn 2 forces braking before Turn 1. Without it and the exit limit, the car wouldn't brake here at all."
+  expect tab.count(css("article.early, .zone.early, .brake.early")) == 3
+}
+
+test "the turn at a zone's end is the one named if it forces the braking too" {
+  expect cards(open_design(kink_and_bend([left(25, 90)])))[2]
+    == "Turn 3 forces braking before Turn 1 and Turn 2. Without it, braking could wait another 1 m."
+}
+
+test "of two turns inside a zone that force its braking, the later is named" {
+  turns = [left(400, 10), right(80, 20), left(25, 15), right(20, 90)]
+  tab = open_design(driving(:gt, 200, [Shape.straight(400)] + turns))
+  expect cards(tab)[0] == "Brake 189 m before Turn 4"
+  expect cards(tab)[1].starts_with("At 315 m,")
+  expect cards(tab)[2]
+    == "Turn 3 forces braking before Turn 1 and Turn 2. Without it and the turns after it, braking could wait another 5 m."
+}
+
+test "a zone of three turns is red if the first needs its braking point by itself" {
+  tab = open_design(driving(:gt, 200, [:straight(400), left(80, 30), right(60, 10), left(20, 90)]))
+  expect cards(tab)[0] == "Brake 191 m before Turn 3"
+  expect cards(tab)[1].starts_with("At 261 m,")
+  expect cards(tab)[2] == "The car brakes on through Turn 1 and Turn 2."
+  expect tab.count(css(".early, .cards strong")) == 0
+}
+
+// Entries that are too fast.
 
 test "an entry that's too fast is reported, and either remedy works" {
   // From 400 km/h, the stop takes (12345.7 − 490.5) / 19.62 = 604.2 m.
@@ -127,67 +197,4 @@ test "a car that isn't being shown is still reported" {
 test "a section can be too fast from its very start" {
   tab = open_design(solo([left(50, 90)], 80))
   expect cards(tab)[1] == "It starts in Turn 1 at 80.0 km/h, where its grip holds 79.7."
-}
-
-test "each car has its own braking points, with the shown car's first" {
-  // From 50 m/s, A needs (2500 − 490.5) / 19.62 = 102.4 m, and B (2500 − 981) / 39.24 = 38.7 m.
-  tab = open_design(duel())
-  expect tab.texts(css(".cards .whose, .cards h3"))
-    == ["Car A", "Brake 103 m before Turn 1", "Car B", "Brake 39 m before Turn 1"]
-  tab.click("Show Car B")
-  expect tab.texts(css(".cards .whose, .cards h3"))[..2] == ["Car B", "Brake 39 m before Turn 1"]
-}
-
-test "braking that starts inside a corner isn't said to come before it" {
-  // Braking from the limit of a 200 m radius to that of 20 m takes 100 × acos(0.1) = 147.1 m,
-  // out of the corner's 314.2.
-  tab = open_design(solo([left(200, 90), right(20, 90)], 150))
-  expect cards(tab).size == 2 and cards(tab)[1].contains(" m, in Turn 1. From 159.4 to 50.4 km/h")
-  meters = cards(tab)[0].split(' ').list()[1].to_int() else 0
-  expect 147 <= meters <= 152
-}
-
-// Turn 1 needs no braking at all, and Turn 2 needs it from 312 m.
-fn kink_and_bend(after: [Shape]) -> Design {
-  driving(:gt, 200, [Shape.straight(400), left(400, 10), right(60, 30)] + after)
-}
-
-test "a third turn doesn't hide that the second forces braking before the first" {
-  tab = open_design(kink_and_bend([left(30, 90)]))
-  expect cards(tab).size == 3 and cards(tab)[0] == "Brake 189 m before Turn 3"
-  expect cards(tab)[1].starts_with("At 312 m,") and headlines(tab)[0] == "11.680 s"
-  expect cards(tab)[2]
-    == "Turn 2 forces braking before Turn 1. Without it and the turns after it, the car wouldn't brake here at all."
-  expect tab.texts(css(".tag[data-kind=early] text")) == ["Brake early", "189 m to T3"]
-  expect tab.count(css("article.early, .zone.early, .brake.early")) == 3
-}
-
-test "nor does the exit limit hide it" {
-  tab = open_design(Design { ..kink_and_bend([]), exit_limit: 80 })
-  expect cards(tab)[0] == "Brake 189 m before the exit"
-  expect cards(tab)[2]
-    == "Turn 2 forces braking before Turn 1. Without it and the exit limit, the car wouldn't brake here at all."
-  expect tab.count(css("article.early, .zone.early, .brake.early")) == 3
-}
-
-test "the third turn is the one named if it brings the braking forward too" {
-  expect cards(open_design(kink_and_bend([left(25, 90)])))[2]
-    == "Turn 3 forces braking before Turn 1 and Turn 2. Without it, braking could wait another 1 m."
-}
-
-test "of two turns inside a zone that force its braking, the later is named" {
-  turns = [left(400, 10), right(80, 20), left(25, 15), right(20, 90)]
-  tab = open_design(driving(:gt, 200, [Shape.straight(400)] + turns))
-  expect cards(tab)[0] == "Brake 189 m before Turn 4"
-  expect cards(tab)[1].starts_with("At 315 m,")
-  expect cards(tab)[2]
-    == "Turn 3 forces braking before Turn 1 and Turn 2. Without it and the turns after it, braking could wait another 5 m."
-}
-
-test "a zone of three turns is red if the first needs its braking point by itself" {
-  tab = open_design(driving(:gt, 200, [:straight(400), left(80, 30), right(60, 10), left(20, 90)]))
-  expect cards(tab)[0] == "Brake 191 m before Turn 3"
-  expect cards(tab)[1].starts_with("At 261 m,")
-  expect cards(tab)[2] == "The car brakes on through Turn 1 and Turn 2."
-  expect tab.count(css(".early, .cards strong")) == 0
 }
