@@ -1,7 +1,9 @@
 // Checks the map, for display.tests.
 import test_tabs { BrowserTab, css }
 import ./braking
-import ./display_helpers { Racer, kmh_at, limit_text, long_name, meters_between, nth, number, points, short_name, span }
+import ./display_helpers {
+  Racer, kmh_at, limit_text, long_name, meters_between, nth, number, points, short_name, span,
+}
 import ./figures
 import ./layout { Layout, Point }
 import ./models { is_really_early }

@@ -4,7 +4,8 @@ import ./car { Car }
 import ./design { Design }
 import ./helpers { left, right }
 import ./page_helpers {
-  cards, driving, duel, headlines, hot_duel, hot_stop, one_stop, open_design, solo,
+  banked_hairpin, cards, driving, duel, headlines, hot_duel, hot_kart, hot_stop, leaning_outward,
+  one_stop, open_design, solo,
 }
 import ./presets { Example }
 import ./track { Shape }
@@ -40,6 +41,18 @@ test "braking that starts inside a corner isn't said to come before it" {
   expect cards(tab).size == 2 and cards(tab)[1].contains(" m, in Turn 1. From 159.4 to 50.4 km/h")
   meters = cards(tab)[0].split(' ').list()[1].to_int() else 0
   expect 147 <= meters <= 152
+}
+
+test "a car brakes for a hairpin on a steep bank" {
+  tab = open_design(banked_hairpin())
+  expect tab.texts(css(".cards h3")) == ["Brake 65 m before Turn 1"]
+  expect headlines(tab)[..2] == ["5.431 s", "Can enter at up to 274 km/h"]
+}
+
+test "braking starts earlier in a corner that leans outward" {
+  tab = open_design(leaning_outward(115))
+  expect tab.texts(css(".cards h3")) == ["Brake 65 m before Turn 2"]
+  expect headlines(tab)[0] == "4.983 s"
 }
 
 // Whether a zone is red or yellow.
@@ -197,4 +210,28 @@ test "a car that isn't being shown is still reported" {
 test "a section can be too fast from its very start" {
   tab = open_design(solo([left(50, 90)], 80))
   expect cards(tab)[1] == "It starts in Turn 1 at 80.0 km/h, where its grip holds 79.7."
+}
+
+test "a corner that leans outward leaves less grip for braking" {
+  tab = open_design(leaning_outward(123))
+  expect headlines(tab)[..2] == ["Too fast", "Can enter at up to 118 km/h"]
+  expect tab.texts(css(".too-fast p"))[0].contains("it reaches Turn 2 at")
+}
+
+test "a car that's too fast at its top speed is reported and helped from that speed" {
+  tab = open_design(hot_kart())
+  expect headlines(tab)[..3]
+    == ["Too fast", "Can enter at up to 100 km/h", "Enters at its top speed, 130 km/h"]
+  expect tab.texts(css(".too-fast p"))[0]
+    .ends_with("it reaches Turn 1 at 106.3 km/h, where its grip holds 67.6.")
+  tab.click("Add 25 m of run-up")
+  expect tab.count(css(".too-fast")) == 0 and tab.value("Entry speed") == "220"
+  tab.click("Undo")
+  tab.click("Enter at 100 km/h")
+  expect tab.count(css(".too-fast")) == 0 and headlines(tab)[2] == "51 m"
+}
+
+test "a car isn't too fast because of a speed that it can't reach" {
+  tab = open_design(driving(:truck, 500, [right(350, 90)]))
+  expect headlines(tab)[0] == "12.370 s" and tab.count(css(".too-fast")) == 0
 }

@@ -2,7 +2,8 @@ import test_tabs { BrowserTab, css, open_tab }
 import ./design { Design }
 import ./helpers { left, right }
 import ./page_helpers {
-  driving, duel, enter, headlines, hot_stop, link_to, map_labels, one_stop, open_design, pick, solo,
+  driving, duel, enter, headlines, hot_kart, hot_stop, link_to, map_labels, one_stop, open_design,
+  pick, solo,
 }
 import ./presets { Model }
 import ./track { Shape }
@@ -55,6 +56,10 @@ test "the map marks where a car that's too fast leaves the road" {
   tab = open_design(hot_stop())
   expect map_labels(tab) == ["Too fast: 181.2 km/h", "Turn 1: limit 79.7", "In: 400.0 km/h"]
   expect tab.count(css("g.crash")) == 1
+}
+
+test "the map gives the speed that a car enters at, if that's its top speed" {
+  expect map_labels(open_design(hot_kart())).last() == "In: 130.0 km/h"
 }
 
 test "a turn that the car brakes through has its speeds in and out" {

@@ -1,5 +1,5 @@
-// Slow, plain models that tests compare the code with. Don't merge one with the code that it checks,
-// however alike they look, or one slip would change both.
+// Slow, plain models that tests compare the code with. Don't merge one with the code that it
+// checks, however alike they look, or one slip would change both.
 import ./braking { Zone }
 import ./car { Car }
 import ./run { Run }

@@ -2,11 +2,11 @@ import json
 import test_tabs { BrowserTab, css, open_tab, role }
 import ./car { Car }
 import ./design { Design }
-import ./helpers { coupe, left }
+import ./helpers { coupe, left, right }
+import ./portable
 import ./presets { Model }
 import ./track { Shape }
 import ./units { Kmh }
-import ./portable
 
 // It's slower than the coupe on a straight, at 50 m/s, and faster in a corner.
 pub const roadster = Car { grip: 200, brakes: 200, power: 200, mass: 1000, top_speed: 180 }
@@ -57,6 +57,27 @@ pub fn hot_duel() -> Design {
 }
 
 pub fn hot_stop() -> Design { Design { ..hot_duel(), is_comparing: false } }
+
+// It has the Formula car's engine, and more grip in place of its downforce.
+pub const wingless_racer = Car { grip: 280, brakes: 280, power: 700, mass: 800, top_speed: 335 }
+
+// But for the cap on the load, this bank would hold the car at any speed.
+pub fn banked_hairpin() -> Design {
+  shapes = [Shape.straight(100), right(5, 180, banking: 20), :straight(100)]
+  Design { ..solo(shapes, 200), car_a: wingless_racer }
+}
+
+pub fn leaning_outward(entry: Kmh) -> Design {
+  driving(:hatchback, entry, [right(200, 20, banking: -15), right(20, 90)])
+}
+
+// The entry is above the truck's top speed of 160 km/h.
+pub fn truck_against_gt(shapes: [Shape]) -> Design {
+  Design { ..driving(:truck, 200, shapes), car_b: Model.gt.car(), is_comparing: true }
+}
+
+// The Kart is too fast even at its top speed of 130 km/h.
+pub fn hot_kart() -> Design { driving(:kart, 220, [:straight(20), right(20, 90)]) }
 
 pub fn headlines(tab: BrowserTab) -> List<Text> { tab.texts(css(".summary dd")) }
 

@@ -1,7 +1,7 @@
 import test_tabs { BrowserTab, css }
 import ./design { Design }
 import ./helpers { left }
-import ./page_helpers { duel, enter, one_stop, open_design, solo, splits }
+import ./page_helpers { banked_hairpin, duel, enter, one_stop, open_design, solo, splits }
 
 with test_tabs
 
@@ -26,6 +26,13 @@ test "the radius that's found gives the turn its intended speed" {
   tab.click("Use 79 m, for Car A")
   expect splits(tab)[1].starts_with("Turn 1 | 90° left, r 79 m | 100.2 | 100.2 | 100.2 | 100.2")
   expect tab.is_disabled("In use")
+}
+
+test "a radius on a steep bank allows for the cap on the load" {
+  tab = open_finder(banked_hairpin())
+  enter(tab, "Intended speed", "200")
+  enter(tab, "Banking", "20")
+  expect tab.texts(css(".answer b")) == ["50 m"]
 }
 
 test "a new turn is added once, with its banking" {

@@ -4,8 +4,8 @@ import ./car { Car }
 import ./design { Design }
 import ./helpers { coupe, left }
 import ./page_helpers {
-  copied_link, download, duel, enter, headlines, hot_duel, link_to, one_stop, open_design, solo,
-  splits,
+  copied_link, download, duel, enter, headlines, hot_duel, hot_kart, link_to, one_stop, open_design,
+  solo, splits, truck_against_gt,
 }
 
 with test_tabs
@@ -23,6 +23,12 @@ test "a link keeps the exit limit" {
   tab = open_design(Design { ..one_stop(), exit_limit: 60 })
   friend = open_tab(copied_link(tab), browser: "friend")
   expect friend.value("Exit limit") == "60" and headlines(friend) == headlines(tab)
+}
+
+test "a link has the entry that was typed, even above a car's top speed" {
+  opened = truck_against_gt([:straight(60)])
+  tab = open_design(opened)
+  expect portable.from_fragment(copied_link(tab).cut('#').1 else "") == opened
 }
 
 test "a link that was cut short changes nothing" {
@@ -54,6 +60,12 @@ test "the download says when a car is too fast" {
   rows = download(open_design(hot_duel()))
   expect rows[501] == "Car A,T1,500.000,6.193,50.357,,too_fast"
   expect rows[502].starts_with("Car B,S1,0.000,") and rows[502].ends_with(",finished")
+}
+
+test "the download starts from a car's top speed, if the entry is above that" {
+  rows = download(open_design(hot_kart()))[1..]
+  expect rows[0].starts_with("Car A,S1,0.000,0.000,36.111,")
+  expect rows.all(row => row.ends_with(",too_fast"))
 }
 
 test "the download gives the gentlest braking as 0.000, with no sign" {

@@ -1,8 +1,10 @@
 // The table, "Piece by piece".
 import test_tabs { css, open_tab }
 import ./design { Design }
+import ./helpers { right }
 import ./page_helpers {
-  duel, headlines, hot_duel, milliseconds, one_stop, open_design, solo, splits,
+  banked_hairpin, driving, duel, grip_limits, headlines, hot_duel, leaning_outward, milliseconds,
+  one_stop, open_design, readout, solo, splits, truck_against_gt, wingless_racer,
 }
 import ./presets { Example }
 
@@ -55,4 +57,49 @@ test "the times shown for each example add up to the totals shown" {
       expect times[..times.size - 1].sum() == times[times.size - 1]
     }
   }
+}
+
+test "each car's speeds start from the entry speed or its top speed, whichever is lower" {
+  tab = open_design(truck_against_gt([:straight(60), right(350, 90)]))
+  expect splits(tab)[0].starts_with("Straight 1 | 60 m | none | 160.0 | 160.0 | 160.0 | 1.350 |")
+  expect splits(tab)[1].contains("| 182.6 | 160.0 | 160.0 | 160.0 | 12.370 |")
+  tab.click("Show Car B")
+  expect splits(tab)[0].starts_with("Straight 1 | 60 m | none | 200.0 |")
+}
+
+test "a tighter turn that needs no braking doesn't slow the one before it" {
+  tab = open_design(truck_against_gt([:straight(60), right(350, 90), right(340, 10)]))
+  expect splits(tab)[1].contains("| 182.6 | 160.0 | 160.0 | 160.0 | 12.370 |")
+}
+
+test "a steep bank doesn't hold a hairpin at any speed" {
+  tab = open_design(banked_hairpin())
+  expect splits(tab)[1].starts_with("Turn 1 | 180° right, r 5 m, bank +20° | 63.4 | 63.4 |")
+}
+
+test "the steepest bank has a limit" {
+  tab = open_design(driving(:hatchback, 0, [right(20, 90, banking: 45)]))
+  expect splits(tab)[0].starts_with("Turn 1 | 90° right, r 20 m, bank +45° | 100.4 |")
+}
+
+test "the table gives a corner's limit even if no car could reach it" {
+  // The load is capped, so v² = 300 × 9.81 × (1 + 2 × 2.8 / cos 45°).
+  tab = open_design(Design { ..solo([right(300, 20, banking: 45)], 200), car_a: wingless_racer })
+  expect splits(tab)[0].starts_with("Turn 1 | 20° right, r 300 m, bank +45° | 583.2 |")
+}
+
+test "a limit that's reached under twice the car's weight isn't capped" {
+  tab = open_design(driving(:gt, 200, [:straight(300), right(100, 90, banking: 10)]))
+  expect splits(tab)[1].starts_with("Turn 1 | 90° right, r 100 m, bank +10° | 163.1 |")
+  expect headlines(tab)[..2] == ["8.506 s", "Can enter at up to 300 km/h"]
+}
+
+test "a corner that leans outward has a lower limit" {
+  expect grip_limits(open_design(leaning_outward(123))) == ["124.5", "51.6"]
+}
+
+test "a car pulls away on a bank with the grip that it has standing there" {
+  tab = open_design(driving(:hatchback, 0, [right(20, 90, banking: 45)]))
+  expect readout(tab)[1] == "Car A: 0.0 km/h, +0.74 g"
+  expect splits(tab)[0].ends_with("| 100.4 | 0.0 | 0.0 | 76.8 | 2.937")
 }

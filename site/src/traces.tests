@@ -2,7 +2,9 @@ import test_tabs { BrowserTab, css }
 import ./car { Car }
 import ./design { Design }
 import ./helpers { left, right, winged }
-import ./page_helpers { driving, duel, hot_stop, one_stop, open_design, readout, solo, splits }
+import ./page_helpers {
+  banked_hairpin, driving, duel, hot_stop, one_stop, open_design, readout, solo, splits,
+}
 import ./presets { Model }
 import ./track { Shape }
 
@@ -21,6 +23,11 @@ test "the speed and braking traces are drawn from the run" {
   expect pedals.has("100,0") and pedals.has("400,-1") and pedals.has("578.54,0")
   expect points(tab, ".pedals .stop").has("400,-1") and points(tab, ".pedals .go").has("400,0")
   expect tab.count(css(".gap")) == 0
+}
+
+test "the line for a grip limit allows for the cap on a bank's load" {
+  tab = open_design(banked_hairpin())
+  expect tab.attribute(css(".speed .limit"), "y1")?.starts_with("63.4") == true
 }
 
 test "the gap trace ends at the total, above each piece's share" {
