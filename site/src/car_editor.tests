@@ -3,6 +3,7 @@ import ./helpers { left }
 import ./page_helpers {
   copied_link, drag_slider, driving, duel, enter, headlines, one_stop, open_design, readout, splits,
 }
+import ./presets { Example }
 
 with test_tabs
 
@@ -74,6 +75,14 @@ test "the notes say what downforce does for the grip and the brakes" {
   // 1.4 × (1 + 0.32 × (v / 200)²) is 2 at 231.46 km/h.
   enter(tab, "Brakes of Car A", "2")
   expect notes(tab)[1] == "Below 231 km/h the tires give out first."
+}
+
+test "the Formula car in the esses has downforce, and notes that say so" {
+  tab = open_design(Example.esses.design())
+  tab.click("Cars")
+  expect tab.value("Model of Car A") == "formula"
+  expect tab.texts(css("section[aria-label^=Car] .hint"))
+    == ["Grip rises to 6.40 g at top speed.", "Below 230 km/h the tires give out first."]
 }
 
 test "downforce beyond three times a kart's weight adds nothing" {

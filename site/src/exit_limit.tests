@@ -3,7 +3,8 @@ import test_tabs { BrowserTab, css, wait }
 import ./design { Design }
 import ./helpers { left, right }
 import ./page_helpers {
-  cards, download, driving, headlines, map_labels, open_design, readout, solo, splits,
+  cards, download, driving, formula_hairpin, headlines, map_labels, open_design, readout, solo,
+  splits,
 }
 import ./presets { Example, Model }
 import ./track { ExitLimit, Shape }
@@ -50,7 +51,7 @@ test "the table, the CSV and the replay end at the exit limit" {
 }
 
 test "a car with downforce brakes for a hairpin as before, and then for the exit" {
-  tab = open_limited(driving(:formula, 250, [:straight(400), right(18, 90), :straight(100)]), 60)
+  tab = open_limited(formula_hairpin(), 60)
   expect cards(tab)[0] == "Brake 112 m before Turn 1" and map_labels(tab).has("Turn 1: 63.8 km/h")
   expect cards(tab)[2] == "Brake 46 m before the exit"
   expect cards(tab)[3].contains("From 174.7 to 60.0 km/h") and headlines(tab)[0] == "10.758 s"

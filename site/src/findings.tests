@@ -4,8 +4,8 @@ import ./car { Car }
 import ./design { Design }
 import ./helpers { left, right }
 import ./page_helpers {
-  banked_hairpin, cards, driving, duel, headlines, hot_duel, hot_kart, hot_stop, leaning_outward,
-  one_stop, open_design, solo,
+  banked_hairpin, cards, driving, duel, enter, formula_hairpin, headlines, hot_duel, hot_kart,
+  hot_stop, leaning_outward, one_stop, open_design, solo,
 }
 import ./presets { Example }
 import ./track { Shape }
@@ -53,6 +53,31 @@ test "braking starts earlier in a corner that leans outward" {
   tab = open_design(leaning_outward(115))
   expect tab.texts(css(".cards h3")) == ["Brake 65 m before Turn 2"]
   expect headlines(tab)[0] == "4.983 s"
+}
+
+test "a car with downforce brakes harder than its standing tires could" {
+  tab = open_design(formula_hairpin())
+  expect cards(tab)[0] == "Brake 112 m before Turn 1"
+  expect cards(tab)[1].contains("From 307.2 to 63.8 km/h") and cards(tab)[1].ends_with("4.00 g.")
+}
+
+test "a heavier car with the same downforce brakes earlier for a sweeper" {
+  tab = open_design(driving(:formula, 250, [:straight(200), left(100, 90)]))
+  expect cards(tab)[0] == "Brake 37 m before Turn 1"
+  tab.click("Cars")
+  enter(tab, "Mass of Car A", "1600")
+  expect cards(tab)[0] == "Brake 66 m before Turn 1"
+}
+
+test "a car with downforce takes a wide corner with no braking" {
+  tab = open_design(driving(:formula, 250, [:straight(200), left(150, 90)]))
+  expect cards(tab)[0].starts_with("Car A never has to brake")
+}
+
+test "a car with downforce brakes in a corner that leans outward" {
+  tab = open_design(driving(:formula, 190, [right(200, 20, banking: -15), right(20, 90)]))
+  expect headlines(tab)[..2] == ["3.631 s", "Can enter at up to 193 km/h"]
+  expect cards(tab)[0] == "Brake 69 m before Turn 2"
 }
 
 // Whether a zone is red or yellow.
@@ -165,6 +190,13 @@ test "a zone of three turns is red if the first needs its braking point by itsel
   expect tab.count(css(".early, .cards strong")) == 0
 }
 
+test "the Formula car in the esses brakes early for the hairpin" {
+  tab = open_design(Example.esses.design())
+  expect headlines(tab)[0] == "11.586 s" and tab.count(css(".map .zone")) == 1
+  expect cards(tab)[0] == "Brake 107 m before Turn 4" and tab.count(css(".map .zone.early")) == 1
+  expect cards(tab)[2].ends_with("braking could wait another 29 m.")
+}
+
 // Entries that are too fast.
 
 test "an entry that's too fast is reported, and either remedy works" {
@@ -179,6 +211,22 @@ test "an entry that's too fast is reported, and either remedy works" {
   tab.click("Undo")
   tab.click("Enter at 365 km/h")
   expect tab.is_visible("Entered at 365 km/h") and tab.count(css(".too-fast")) == 0
+}
+
+test "both remedies allow for the grip that fades, and a meter less wouldn't do" {
+  tab = open_design(driving(:formula, 300, [:straight(30), right(20, 90)]))
+  expect cards(tab) == [
+    "Car A enters too fast to recover",
+    "Even braking as hard as it can from the start, it reaches Turn 1 at 243.8 km/h, where its grip holds 67.7.",
+  ]
+  tab.click("Enter at 144 km/h")
+  expect tab.count(css(".too-fast")) == 0
+  tab.click("Undo")
+  tab.click("Add 76 m of run-up")
+  expect tab.count(css(".too-fast")) == 0
+  tab.click("Edit Straight 1")
+  enter(tab, "Length", "105")
+  expect tab.is_visible("Add 1 m of run-up")
 }
 
 test "a report names a later turn if that's the one that sets the fastest entry" {

@@ -2,8 +2,8 @@ import test_tabs { BrowserTab, css, open_tab }
 import ./design { Design }
 import ./helpers { left, right }
 import ./page_helpers {
-  driving, duel, enter, headlines, hot_kart, hot_stop, link_to, map_labels, one_stop, open_design,
-  pick, solo,
+  driving, duel, enter, formula_hairpin, headlines, hot_kart, hot_stop, link_to, map_labels,
+  one_stop, open_design, pick, solo,
 }
 import ./presets { Model }
 import ./track { Shape }
@@ -148,7 +148,7 @@ test "a crowded map on a phone keeps both Too fast and the picked turn" {
 }
 
 test "a simple map keeps all of its labels" {
-  tab = open_design(driving(:formula, 250, [:straight(400), right(18, 90), :straight(100)]))
+  tab = open_design(formula_hairpin())
   tab.resize(1440, 900)
   expect map_labels(tab)
     == ["Brake: 112 m to T1", "Turn 1: 63.8 km/h", "In: 250.0 km/h", "Out: 214.7 km/h"]

@@ -79,6 +79,11 @@ pub fn truck_against_gt(shapes: [Shape]) -> Design {
 // The Kart is too fast even at its top speed of 130 km/h.
 pub fn hot_kart() -> Design { driving(:kart, 220, [:straight(20), right(20, 90)]) }
 
+// The Formula car loses its downforce as it slows.
+pub fn formula_hairpin() -> Design {
+  driving(:formula, 250, [:straight(400), right(18, 90), :straight(100)])
+}
+
 pub fn headlines(tab: BrowserTab) -> List<Text> { tab.texts(css(".summary dd")) }
 
 // The headings and paragraphs under Braking points.

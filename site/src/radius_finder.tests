@@ -1,7 +1,7 @@
 import test_tabs { BrowserTab, css }
 import ./design { Design }
 import ./helpers { left }
-import ./page_helpers { banked_hairpin, duel, enter, one_stop, open_design, solo, splits }
+import ./page_helpers { banked_hairpin, driving, duel, enter, one_stop, open_design, solo, splits }
 
 with test_tabs
 
@@ -33,6 +33,15 @@ test "a radius on a steep bank allows for the cap on the load" {
   enter(tab, "Intended speed", "200")
   enter(tab, "Banking", "20")
   expect tab.texts(css(".answer b")) == ["50 m"]
+}
+
+test "a radius is found with the downforce of the intended speed" {
+  tab = open_finder(driving(:formula, 100, [:straight(500)]))
+  for (speed, banking, radius) in [(100, 0, 39), (200, 0, 93), (300, 0, 126), (200, 10, 63)] {
+    enter(tab, "Intended speed", "{speed}")
+    enter(tab, "Banking", "{banking}")
+    expect tab.texts(css(".answer b")) == ["{radius} m"]
+  }
 }
 
 test "a new turn is added once, with its banking" {

@@ -4,8 +4,8 @@ import ./car { Car }
 import ./design { Design }
 import ./helpers { coupe, left }
 import ./page_helpers {
-  copied_link, download, duel, enter, headlines, hot_duel, hot_kart, link_to, one_stop, open_design,
-  solo, splits, truck_against_gt,
+  copied_link, download, duel, enter, formula_hairpin, headlines, hot_duel, hot_kart, link_to,
+  one_stop, open_design, solo, splits, truck_against_gt,
 }
 
 with test_tabs
@@ -66,6 +66,13 @@ test "the download starts from a car's top speed, if the entry is above that" {
   rows = download(open_design(hot_kart()))[1..]
   expect rows[0].starts_with("Car A,S1,0.000,0.000,36.111,")
   expect rows.all(row => row.ends_with(",too_fast"))
+}
+
+test "the download has braking that fades with the downforce" {
+  // At the limit, v² = 282.53 / (1 − 0.10298), where the grip is 1.7837 g.
+  rows = download(open_design(formula_hairpin()))
+  expect rows[290].ends_with(",-4.000,finished")
+  expect rows[400].starts_with("Car A,S1,399.000,") and rows[400].ends_with(",-1.784,finished")
 }
 
 test "the download gives the gentlest braking as 0.000, with no sign" {

@@ -1,10 +1,11 @@
 // The table, "Piece by piece".
 import test_tabs { css, open_tab }
 import ./design { Design }
-import ./helpers { right }
+import ./helpers { left, right }
 import ./page_helpers {
-  banked_hairpin, driving, duel, grip_limits, headlines, hot_duel, leaning_outward, milliseconds,
-  one_stop, open_design, readout, solo, splits, truck_against_gt, wingless_racer,
+  banked_hairpin, driving, duel, enter, formula_hairpin, grip_limits, headlines, hot_duel,
+  leaning_outward, milliseconds, one_stop, open_design, readout, solo, splits, truck_against_gt,
+  wingless_racer,
 }
 import ./presets { Example }
 
@@ -102,4 +103,43 @@ test "a car pulls away on a bank with the grip that it has standing there" {
   tab = open_design(driving(:hatchback, 0, [right(20, 90, banking: 45)]))
   expect readout(tab)[1] == "Car A: 0.0 km/h, +0.74 g"
   expect splits(tab)[0].ends_with("| 100.4 | 0.0 | 0.0 | 76.8 | 2.937")
+}
+
+test "downforce adds little in a hairpin" {
+  tab = open_design(formula_hairpin())
+  expect grip_limits(tab) == ["63.8"] and headlines(tab)[0] == "10.127 s"
+  expect splits(tab)[2].starts_with("Straight 2 | 100 m | none | 63.8 | 63.8 | 214.7 |")
+}
+
+test "a sweeper is faster with downforce, and less so for a heavier car" {
+  tab = open_design(driving(:formula, 250, [:straight(200), left(100, 90)]))
+  expect grip_limits(tab) == ["218.0"] and headlines(tab)[0] == "5.267 s"
+  tab.click("Cars")
+  enter(tab, "Mass of Car A", "1600")
+
+  // The limit is 168.797, and speeds are shown rounded down.
+  expect grip_limits(tab) == ["168.7"] and headlines(tab)[0] == "6.292 s"
+}
+
+test "the cap on downforce sets the limit of a wide corner" {
+  tab = open_design(driving(:formula, 250, [:straight(200), left(150, 90)]))
+  expect grip_limits(tab) == ["349.3"] and headlines(tab)[0] == "5.348 s"
+}
+
+test "downforce adds to a steep bank's load" {
+  tab = open_design(driving(:formula, 200, [
+    :straight(100),
+    right(40, 180, banking: 45),
+    :straight(100),
+  ]))
+  expect grip_limits(tab) == ["203.8"] and headlines(tab)[0] == "5.377 s"
+  tab.click("Cars")
+  enter(tab, "Downforce of Car A", "0")
+  expect grip_limits(tab) == ["167.6"]
+}
+
+test "a standing car has no downforce to pull away with" {
+  tab = open_design(driving(:formula, 0, [right(20, 90, banking: 45)]))
+  expect readout(tab)[1] == "Car A: 0.0 km/h, +1.13 g"
+  expect splits(tab)[0].ends_with("| 103.9 | 2.315")
 }

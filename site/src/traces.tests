@@ -3,7 +3,8 @@ import ./car { Car }
 import ./design { Design }
 import ./helpers { left, right, winged }
 import ./page_helpers {
-  banked_hairpin, driving, duel, hot_stop, one_stop, open_design, readout, solo, splits,
+  banked_hairpin, driving, duel, formula_hairpin, hot_stop, one_stop, open_design, readout, solo,
+  splits,
 }
 import ./presets { Model }
 import ./track { Shape }
@@ -75,6 +76,11 @@ test "the line for full braking follows a car's downforce, up to its brakes" {
   tab = open_design(Design { ..solo([:straight(300), left(100, 90)], 300), car_a: car })
   dotted = points(tab, ".pedals .limit")
   expect dotted[0] == "0,-2.5" and dotted.has("300,-1.466") and dotted.last() == "457.08,-1.466"
+}
+
+test "the line for full braking fades as the Formula car slows for a hairpin" {
+  dotted = points(open_design(formula_hairpin()), ".pedals .limit")
+  expect dotted.has("288,-4") and dotted.has("400,-1.784")
 }
 
 test "a car that's too fast has no trace in the corner" {
