@@ -3,7 +3,7 @@ import test_tabs { css, wait }
 import ./car { Car }
 import ./design { Design }
 import ./helpers { coupe }
-import ./page_helpers { duel, one_stop, open_design, readout, solo }
+import ./page_helpers { duel, one_stop, open_design, open_limited, pit_straight, readout, solo }
 
 with test_tabs
 
@@ -33,6 +33,16 @@ test "the replay runs in real time, pauses, stops at the end and starts over" {
   expect readout(tab)[0] == "At 579 m"
   tab.click("Replay")
   expect readout(tab)[0] == "At 0 m"
+}
+
+test "the replay ends at the exit limit" {
+  tab = open_limited(pit_straight(), 80)
+  tab.set_frame_rate(10)
+  tab.click("Replay")
+  wait(9s)
+  expect tab.is_visible("Pause")
+  wait(1s)
+  expect readout(tab) == ["At 500 m", "Car A: 80.0 km/h, −1.30 g"]
 }
 
 test "the replay gets away from a standing start on ice, on a fast screen" {

@@ -45,3 +45,5 @@ test "a design reads back from JSON, unless it has been damaged" {
   expect json.try_decode<Design>(limited)?.exit_limit == 80
   expect json.try_decode<Design>(limited.replace(`"exit_limit":80`, `"exit_limit":9`)) is none
 }
+
+expect Example.all.all(example => example.design().exit_limit is none)

@@ -5,7 +5,7 @@ import ./design { Design }
 import ./helpers { coupe, left, right }
 import ./portable
 import ./presets { Model }
-import ./track { Shape }
+import ./track { ExitLimit, Shape }
 import ./units { Kmh }
 
 // It's slower than the coupe on a straight, at 50 m/s, and faster in a corner.
@@ -16,6 +16,10 @@ pub fn open_design(opened: Design) -> BrowserTab {
   tab.store(:local, "design", json.encode(opened))
   tab.reload()
   tab
+}
+
+pub fn open_limited(opened: Design, exit_limit: ExitLimit?) -> BrowserTab {
+  open_design(Design { ..opened, exit_limit })
 }
 
 // The coupe by itself.
@@ -83,6 +87,8 @@ pub fn hot_kart() -> Design { driving(:kart, 220, [:straight(20), right(20, 90)]
 pub fn formula_hairpin() -> Design {
   driving(:formula, 250, [:straight(400), right(18, 90), :straight(100)])
 }
+
+pub fn pit_straight() -> Design { driving(:gt, 150, [:straight(500)]) }
 
 pub fn headlines(tab: BrowserTab) -> List<Text> { tab.texts(css(".summary dd")) }
 

@@ -1,7 +1,9 @@
 import test_tabs { BrowserTab, css }
 import ./design { Design }
 import ./helpers { left }
-import ./page_helpers { banked_hairpin, driving, duel, enter, one_stop, open_design, solo, splits }
+import ./page_helpers {
+  banked_hairpin, driving, duel, enter, one_stop, open_design, open_limited, solo, splits,
+}
 
 with test_tabs
 
@@ -62,13 +64,20 @@ test "each turn starts with its own banking" {
   expect tab.value("Banking") == "-5"
 }
 
-test "it says when the car won't have that speed in the turn" {
+test "an answer says when the car won't have that speed in the turn" {
   tab = open_finder(solo([:straight(5), left(50, 5)], 0))
   tab.type("Corner", "Turn 1")
   expect answers(tab)[1].ends_with("The road around it, or the engine, keeps it under 100.")
 }
 
-test "it says when the radius would make the entry too fast" {
+test "an answer has the speed that the exit limit leaves" {
+  tab = open_limited(solo([:straight(500)], 252), 50)
+  tab.click("Find a radius")
+  expect tab.texts(css(".answer p"))
+    == ["With it, the car takes the turn at between 50.0 and 100.2 km/h."]
+}
+
+test "an answer says when the radius would make the entry too fast" {
   tab = open_finder(solo([:straight(10)], 252))
   expect answers(tab)[1] == "With it, the car enters the section too fast to recover."
 }

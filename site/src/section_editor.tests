@@ -2,7 +2,7 @@ import test_tabs { BrowserTab, css }
 import ./design { Design }
 import ./helpers { left }
 import ./page_helpers {
-  drag_slider, driving, enter, headlines, one_stop, open_design, solo, splits,
+  drag_slider, enter, headlines, one_stop, open_design, pit_straight, solo, splits,
 }
 
 with test_tabs
@@ -69,9 +69,7 @@ test "each drag of a slider is one step to undo" {
   expect tab.value("Entry speed") == "252" and tab.is_disabled("Undo")
 }
 
-fn pit_lane() -> Design {
-  Design { ..driving(:gt, 150, [:straight(500)]), exit_limit: 80 }
-}
+fn pit_lane() -> Design { Design { ..pit_straight(), exit_limit: 80 } }
 
 test "an exit limit that's typed is still there after a reload" {
   tab = open_design(Design { ..pit_lane(), exit_limit: none })

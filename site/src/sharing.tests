@@ -5,7 +5,7 @@ import ./design { Design }
 import ./helpers { coupe, left }
 import ./page_helpers {
   copied_link, download, duel, enter, formula_hairpin, headlines, hot_duel, hot_kart, link_to,
-  one_stop, open_design, solo, splits, truck_against_gt,
+  one_stop, open_design, open_limited, pit_straight, solo, splits, truck_against_gt,
 }
 
 with test_tabs
@@ -62,6 +62,16 @@ test "the download says when a car is too fast" {
   expect rows[502].starts_with("Car B,S1,0.000,") and rows[502].ends_with(",finished")
 }
 
+test "the download says when a car can't slow to the exit limit" {
+  tab = open_limited(solo([:straight(100)], 252), 72)
+  expect download(tab)[1..].all(row => row.ends_with(",too_fast"))
+}
+
+test "the download ends at the exit limit" {
+  tab = open_limited(pit_straight(), 80)
+  expect download(tab).last() == "Car A,S1,500.000,9.633,22.222,,finished"
+}
+
 test "the download starts from a car's top speed, if the entry is above that" {
   rows = download(open_design(hot_kart()))[1..]
   expect rows[0].starts_with("Car A,S1,0.000,0.000,36.111,")
@@ -89,7 +99,7 @@ test "the download gives the gentlest braking as 0.000, with no sign" {
 // The page wrote this before cars had downforce. Car A is the Formula car of that time.
 const old_design = `{"pieces":[{"id":0,"shape":{"straight":400}},{"id":1,"shape":{"corner":{"side":"right","radius":18,"angle":90,"banking":0}}},{"id":2,"shape":{"straight":100}}],"entry":250,"car_a":{"grip":280,"brakes":280,"power":700,"mass":800,"top_speed":335},"car_b":{"grip":200,"brakes":200,"power":200,"mass":1000,"top_speed":180},"is_comparing":false}`
 
-test "a link, a saved design and an earlier design from before downforce open with none" {
+test "a link, a saved design and an earlier design that give no downforce open with none" {
   tab = open_tab("/")
   match each("link", "saved", "earlier") {
     "link" => tab.visit("/#{codec.base64_url(old_design)}")
@@ -116,7 +126,7 @@ test "a link, a saved design and an earlier design from before downforce open wi
 // The page wrote this once cars had downforce, but before sections had exit limits.
 const unlimited_design = `{"pieces":[{"id":0,"shape":{"straight":500}}],"entry":150,"car_a":{"grip":140,"brakes":130,"power":400,"mass":1250,"top_speed":300,"downforce":0},"car_b":{"grip":200,"brakes":200,"power":200,"mass":1000,"top_speed":180,"downforce":0},"is_comparing":false}`
 
-test "a link from before exit limits opens with none, over a design that has one" {
+test "a link that gives no exit limit opens with none, over a design that has one" {
   tab = open_design(Design { ..one_stop(), exit_limit: 60 })
   tab.visit("/#{codec.base64_url(unlimited_design)}")
   expect tab.value("Exit limit") == "" and headlines(tab)[0] == "8.398 s"

@@ -4,8 +4,8 @@ import ./design { Design }
 import ./helpers { left, right }
 import ./page_helpers {
   banked_hairpin, driving, duel, enter, formula_hairpin, grip_limits, headlines, hot_duel,
-  leaning_outward, milliseconds, one_stop, open_design, readout, solo, splits, truck_against_gt,
-  wingless_racer,
+  leaning_outward, milliseconds, one_stop, open_design, open_limited, pit_straight, readout, solo,
+  splits, truck_against_gt, wingless_racer,
 }
 import ./presets { Example }
 
@@ -142,4 +142,9 @@ test "a standing car has no downforce to pull away with" {
   tab = open_design(driving(:formula, 0, [right(20, 90, banking: 45)]))
   expect readout(tab)[1] == "Car A: 0.0 km/h, +1.13 g"
   expect splits(tab)[0].ends_with("| 103.9 | 2.315")
+}
+
+test "the table ends at the exit limit" {
+  tab = open_limited(pit_straight(), 80)
+  expect splits(tab)[0] == "Straight 1 | 500 m | none | 150.0 | 80.0 | 80.0 | 9.633"
 }
