@@ -1,9 +1,30 @@
 import test_tabs { css, open_tab, role }
 import ./design { Design }
 import ./helpers { left }
-import ./page_helpers { headlines, open_design, solo, splits }
+import ./page_helpers { cards, enter, headlines, open_design, pick, solo, splits }
 
 with test_tabs
+
+test "the example in README.md works as it's shown" {
+  tab = open_tab("/")
+  pick(tab, "Examples", "One straight, to start afresh")
+  enter(tab, "Entry speed", "150")
+  tab.click("Edit Straight 1")
+  enter(tab, "Length", "300")
+  tab.click("Add corner")
+  enter(tab, "Radius", "50")
+  enter(tab, "Angle", "90")
+  tab.click("Add straight")
+  expect cards(tab)[0] == "Brake 111 m before Turn 1" and headlines(tab)[0] == "11.908 s"
+  expect cards(tab)[1].contains("From 213.5 to 94.3 km/h")
+
+  tab.click("Find a radius")
+  tab.type("Corner", "Turn 1")
+  enter(tab, "Intended speed", "120")
+  expect tab.texts(css(".answer b")) == ["81 m"]
+  tab.click("Use 81 m, for Car A")
+  expect cards(tab)[0] == "Brake 98 m before Turn 1"
+}
 
 test "a damaged save gives the first example" {
   tab = open_tab("/")

@@ -1,9 +1,12 @@
 // The cursor on the traces, and Replay.
-import test_tabs { css, wait }
+import test_tabs { BrowserTab, css, wait }
 import ./car { Car }
-import ./design { Design }
+import ./design { Design, Seat }
 import ./helpers { coupe }
-import ./page_helpers { duel, one_stop, open_design, open_limited, pit_straight, readout, solo }
+import ./page_helpers {
+  driving, duel, one_stop, open_design, open_limited, pit_straight, readout, solo,
+}
+import ./presets { Model }
 
 with test_tabs
 
@@ -43,6 +46,26 @@ test "the replay ends at the exit limit" {
   expect tab.is_visible("Pause")
   wait(1s)
   expect readout(tab) == ["At 500 m", "Car A: 80.0 km/h, −1.30 g"]
+}
+
+// How far across the map a car is drawn.
+fn x_of(tab: BrowserTab, seat: Seat) -> F64 {
+  moved = tab.attribute(css(".racer.seat-{seat.name}"), "transform") else ""
+  moved.replace("translate(", "").cut(' ').0.to_float() else panic("the car isn't on the map")
+}
+
+test "the replay stops when the car on the map does" {
+  alone = driving(:formula, 100, [:straight(200)])
+  tab = open_design(Design { ..alone, car_b: Model.kart.car(), is_comparing: true })
+  (shown, time) = each((Seat.a, 3.6s), (Seat.b, 6.2s))
+  tab.click("Show {shown.label}")
+  tab.set_frame_rate(20)
+  tab.click("Replay")
+  wait(time - 200ms)
+  expect tab.is_visible("Pause")
+  wait(400ms)
+  expect tab.is_visible("Replay") and readout(tab)[0] == "At 200 m"
+  expect (x_of(tab, :b) < x_of(tab, :a)) == (shown is :a)
 }
 
 test "the replay gets away from a standing start on ice, on a fast screen" {

@@ -262,6 +262,27 @@ test "the turn at a zone's end is the one named if it forces the braking too" {
     == "Turn 3 forces braking before Turn 1 and Turn 2. Without it, braking could wait another 1 m."
 }
 
+test "two cars' zones can be yellow for different turns" {
+  alone = kink_and_bend([left(30, 90)])
+  tab = open_design(Design { ..alone, car_b: Model.formula.car(), is_comparing: true })
+  expect tab.count(css("article.early")) == 2 and cards(tab).size == 6
+  expect cards(tab)[0] == "Brake 189 m before Turn 3"
+  expect cards(tab)[2].starts_with("Turn 2 forces braking before Turn 1.")
+  expect cards(tab)[3] == "Brake 119 m before Turn 3"
+  expect cards(tab)[5]
+    == "Turn 3 forces braking before Turn 1 and Turn 2. Without it, braking could wait another 2 m."
+  expect headlines(tab)[0] == "11.680 s" and headlines(tab)[2] == "9.612 s"
+}
+
+test "a yellow zone for a turn can be followed by a red one for the exit" {
+  tab = open_limited(kink_and_bend([left(30, 90)]), 70)
+  expect tab.texts(css("article.early h3")) == ["Brake 189 m before Turn 3"]
+  expect cards(tab)[2]
+    == "Turn 2 forces braking before Turn 1. Without it, the turns after it and the exit limit, the car wouldn't brake here at all."
+  expect tab.texts(css("article:not(.early) h3")) == ["Brake 9 m before the exit"]
+  expect headlines(tab)[0] == "11.685 s"
+}
+
 test "of two turns inside a zone that force its braking, the later is named" {
   turns = [left(400, 10), right(80, 20), left(25, 15), right(20, 90)]
   tab = open_design(driving(:gt, 200, [Shape.straight(400)] + turns))
@@ -316,6 +337,13 @@ test "both remedies allow for the grip that fades, and a meter less wouldn't do"
   tab.click("Edit Straight 1")
   enter(tab, "Length", "105")
   expect tab.is_visible("Add 1 m of run-up")
+}
+
+test "no run-up over 2,000 m is offered" {
+  car = Car { ..Model.gt.car(), grip: 30, brakes: 30, top_speed: 420 }
+  tab = open_design(Design { ..solo([:straight(100), left(20, 90)], 420), car_a: car })
+  expect cards(tab)[1].ends_with("it reaches Turn 1 at 410.8 km/h, where its grip holds 27.6.")
+  expect tab.texts(css(".too-fast button")) == ["Enter at 91 km/h"]
 }
 
 test "a report names a later turn if that's the one that sets the fastest entry" {

@@ -41,6 +41,11 @@ pub fn driving(model: Model, entry: Kmh, shapes: [Shape]) -> Design {
 // The coupe holds 70 m/s for 275.3 m, and brakes for 4.878 s to take the corner at 22.147 m/s.
 pub fn one_stop() -> Design { solo([:straight(500), left(50, 90)], 252) }
 
+// The section of the example in README.md.
+pub fn one_bend() -> Design {
+  driving(:gt, 150, [:straight(300), right(50, 90), :straight(100)])
+}
+
 // Both cars are at their top speed of 50 m/s, and car B has twice the grip and brakes.
 pub fn duel() -> Design {
   Design {

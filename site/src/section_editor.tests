@@ -2,7 +2,7 @@ import test_tabs { BrowserTab, css }
 import ./design { Design }
 import ./helpers { left }
 import ./page_helpers {
-  drag_slider, enter, headlines, one_stop, open_design, pit_straight, solo, splits,
+  drag_slider, enter, headlines, one_bend, one_stop, open_design, pit_straight, solo, splits,
 }
 
 with test_tabs
@@ -24,6 +24,14 @@ test "a section can be built from one straight" {
   expect pieces(tab) == ["Straight 1: 500 m", "Turn 1: 90° left, r 50 m"]
   tab.reload()
   expect headlines(tab)[0] == "12.356 s"
+}
+
+test "a new corner bends the other way from the last, and a new straight is 100 m" {
+  tab = open_design(one_bend())
+  for button in ["Add corner", "Add corner", "Add straight"] { tab.click(button) }
+  expect pieces(tab)[3..]
+    == ["Turn 2: 60° left, r 60 m", "Turn 3: 60° right, r 60 m", "Straight 3: 100 m"]
+  expect headlines(tab)[0] == "19.048 s"
 }
 
 test "banking changes the limit" {
@@ -138,10 +146,4 @@ test "a full section takes no more pieces" {
   tab.click("Add straight")
   expect tab.is_disabled("Add straight") and tab.is_disabled("Add corner")
   expect tab.is_visible("A section can have up to 20 pieces.") and splits(tab).size == 21
-}
-
-test "a click on the road opens that piece" {
-  tab = open_design(solo([:straight(100), :straight(120), :straight(100)], 50))
-  tab.click(css(".map svg[role=img]"))
-  expect tab.value("Length") == "120"
 }

@@ -2,8 +2,9 @@
 import json
 import random
 import test_tabs { BrowserTab, open_tab, role, wait }
+import ./design { Design }
 import ./page_helpers {
-  earlier_entries, earlier_labels, enter, link_to, open_design, pick, saved, solo,
+  driving, earlier_entries, earlier_labels, enter, link_to, open_design, pick, saved, solo,
 }
 import ./presets { Example }
 import ./units { Kmh }
@@ -62,6 +63,21 @@ test "if nothing was ever saved, designs still open, and those replaced are list
   pick(tab, "Earlier designs", earlier_labels(tab)[1])
   expect tab.is_visible("Entered at 99 km/h")
   expect tab.is_visible("Your changes couldn't be saved on this device.")
+}
+
+test "an earlier design that can't be read is left out without a word, and the rest are listed" {
+  tab = open_tab("/")
+  for entry in [99, 51, 52] { tab.visit(link_to(driving(:gt, entry, [:straight(300)]))) }
+  expect earlier_entries(tab) == [52, 51, 99]
+  second = tab.stored_keys(:local).filter(key => key.starts_with(prefix)).sorted()[1]
+  text = tab.stored(:local, second) else never
+  tab.store(:local, second, text.replace(`"entry":51`, `"entry":901`))
+  tab.reload()
+  expect earlier_labels(tab) == [
+    "Design 2: 1 piece, 300 m, GT racer, entered at 52 km/h",
+    "Design 1: 1 piece, 300 m, GT racer, entered at 99 km/h",
+  ]
+  expect tab.count(role(:alert)) == 0 and not tab.screen().contains("couldn't")
 }
 
 type Step = link | example | earlier | edit_entry | undo | redo
