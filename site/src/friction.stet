@@ -13,6 +13,18 @@ pub type Millionths = Int where 0 <= it <= million
 // that.
 pub type Spare = Int where 0 <= it <= 4 * million
 
+// A spare share is short of the true one by less than this. Rounding its root down loses under 1.
+// Its `unit` is rounded up by at most 1 in 999,999, which on the largest share loses just over 4.
+// Together that can be just over 5.
+pub const spare_rounding = 6
+
+// The least that's spare at a millionth or more under a corner's limit. It's the root of the share
+// that `physics.some_is_left` proves, which is 353 millionths, rounded down. That's enough for the
+// weakest tires to change the speed on the shortest step, which takes 334.
+pub const least_spare = 350
+
+expect least_spare * least_spare * physics.left_squared_divisor <= million * million
+
 // A corner's grip limit, as a squared speed. There's always room to move under it.
 pub type Limit = Int where it > 1
 
@@ -57,7 +69,7 @@ pub fn Bend.spare(self, speed: Squared) -> Spare {
   claim if @car.downforce == 0 { result <= million }
 
   // Within a millionth of the limit there's none. Under that, there's enough to change speed with.
-  claim if speed * million <= (million - 1) * @limit { result >= 350 } else { result == 0 }
+  claim if speed * million <= (million - 1) * @limit { result >= least_spare } else { result == 0 }
 
   used = turning(speed, @limit)
   if used == million { return 0 }
@@ -106,7 +118,7 @@ proof fn usable_is_between(bend: Bend, speed: Squared, share: Int) {
 
   require speed * million <= (million - 1) * bend.limit, is_root(share, unit(corner, car), square)
 
-  claim 350 <= share <= if car.downforce == 0 { million } else { 4 * million }
+  claim least_spare <= share <= if car.downforce == 0 { million } else { 4 * million }
 
   physics.some_is_left(corner, car, speed, bend.limit)
   physics.straight_has_most(corner, car, speed)
@@ -234,7 +246,7 @@ proof fn root_is_on_the_edge(share: Int, unit: Int, square: Int, full: Int) {
   require is_root(share, unit, square), share <= 4 * million
   require 0 < 999_999 * unit <= full <= million * unit
   claim Share { part: share, whole: million }.fits(full, square)
-  claim not Share { part: share + 6, whole: million }.fits(full, square)
+  claim not Share { part: share + spare_rounding, whole: million }.fits(full, square)
 }
 
 proof fn roots_keep_order(share: Int, other: Int, unit: Int, square: Int, larger: Int) {
@@ -246,13 +258,13 @@ proof fn roots_keep_order(share: Int, other: Int, unit: Int, square: Int, larger
 // itself was rounded down by under one more.
 pub spec fn margin(limit: Limit) -> Int { limit.ceil_div(million) + 1 }
 
-// The spare share is on the circle's edge: it's inside, and six millionths more are outside, either
-// at this speed or at one that's a millionth nearer the limit.
+// The spare share is on the circle's edge: it's inside, and `spare_rounding` more is outside,
+// either at this speed or at one that's a millionth nearer the limit.
 pub proof fn spare_is_on_the_edge(bend: Bend, speed: Squared) {
   require speed <= bend.limit
 
   spec along = Share { part: bend.spare(speed), whole: million }
-  spec more = Share { part: along.part + 6, whole: million }
+  spec more = Share { part: along.part + spare_rounding, whole: million }
   claim physics.leaves(bend.corner, bend.car, speed, along)
   claim not physics.leaves(bend.corner, bend.car, speed, more)
     or not physics.leaves(bend.corner, bend.car, speed + margin(bend.limit), more)
@@ -278,7 +290,7 @@ proof fn flat_is_on_the_edge(bend: Bend, speed: Squared) {
   spec (used, spare) = (turning(speed, bend.limit), bend.spare(speed))
   spec (full, faster) = (physics.full_grip(corner, car), speed + margin(bend.limit))
   claim Share { part: spare, whole: million }.fits(full, physics.usable_squared(corner, car, speed))
-  claim not Share { part: spare + 6, whole: million }.fits(
+  claim not Share { part: spare + spare_rounding, whole: million }.fits(
     full,
     physics.usable_squared(corner, car, faster),
   )
@@ -315,7 +327,10 @@ proof fn scales_up(spare: Int, used: Int, full: Int, low: Int, high: Int) {
   require spare >= 0, used >= 0, full > 0, 0 <= low * million <= used * full <= high * million
   require spare * spare <= million * million - used * used < (spare + 1) * (spare + 1)
   claim Share { part: spare, whole: million }.fits(full, full * full - low * low)
-  claim not Share { part: spare + 6, whole: million }.fits(full, full * full - high * high)
+  claim not Share { part: spare + spare_rounding, whole: million }.fits(
+    full,
+    full * full - high * high,
+  )
 
   physics.squares_keep_order(low * million, used * full)
   physics.squares_keep_order(used * full, high * million)

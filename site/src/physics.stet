@@ -288,13 +288,18 @@ proof fn crosses(a: Int, b: Int, c: Int, d: Int, least: Int) {
   if cross < least { squares_keep_order(cross + 1, least) }
 }
 
+// Near a corner's limit, the square of what's left is at least that of the full grip over this. A
+// standing car has a sixth of it (`standing_has_plenty`). A car that's a millionth under the limit
+// keeps three quarters of a millionth of that (`gap_shrinks_evenly`). It comes to 8,000,000.
+pub const left_squared_divisor = 6 * 1_000_000 * 4 / 3
+
 // A millionth under a speed that the corner holds, there's still a little grip left.
 pub proof fn some_is_left(corner: Corner, car: Car, slower: Int, faster: Int) {
   require 0 <= slower, 0 < faster, slower * 1_000_000 <= faster * 999_999
   require holds(corner.radius, corner.banking, car, faster)
 
   spec full = full_grip(corner, car)
-  claim usable_squared(corner, car, slower) * 8_000_000 >= full * full
+  claim usable_squared(corner, car, slower) * left_squared_divisor >= full * full
 
   spec (a, b) = (whole_grip(corner, car, 0, 0), used_grip(corner, car, 0))
   spec (c, d) = (whole_grip(corner, car, faster, faster), used_grip(corner, car, faster))

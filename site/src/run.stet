@@ -125,7 +125,7 @@ pub fn Run.new(shapes: [Shape], car: Car, entry: Kmh, exit_limit: ExitLimit? = n
   claim every i in 0..speeds.size - 1 { steps[i].is_within_reason(car, speeds[i], speeds[i + 1]) }
 
   // Turning and changing speed together never ask more of the tires than they have.
-  claim every i in 0..speeds.size - 1 { steps[i].is_possible(car, speeds[i], speeds[i + 1], false) }
+  claim every i in 0..speeds.size - 1 { steps[i].is_possible(car, speeds[i], speeds[i + 1]) }
 
   // It either drives the whole section, or says that it can't. See also `too_fast_is_final`.
   claim (result.ending is :finished(_)) == (min(entry, car.top_speed) <= result.fastest_entry())
@@ -139,9 +139,7 @@ pub fn Run.new(shapes: [Shape], car: Car, entry: Kmh, exit_limit: ExitLimit? = n
     driver.skid(road, ceilings, start)
   }
 
-  prove every i in 0..trace.size - 1 {
-    road[i].is_possible(car, trace[i], trace[i + 1], false)
-  } by {
+  prove every i in 0..trace.size - 1 { road[i].is_possible(car, trace[i], trace[i + 1]) } by {
     step.allows_what_physics_does(road[i], car, trace[i], trace[i + 1])
   }
 
@@ -168,9 +166,10 @@ pub fn Run.new(shapes: [Shape], car: Car, entry: Kmh, exit_limit: ExitLimit? = n
 }
 
 // Whether physics lets the car drive these speeds, with a margin for rounding.
-spec fn is_possible(steps: [Step], car: Car, speeds: [Squared]) -> Bool {
-  speeds.size == steps.size + 1
-    and every i in 0..steps.size { steps[i].is_possible(car, speeds[i], speeds[i + 1], true) }
+spec fn is_possible_despite_rounding(steps: [Step], car: Car, speeds: [Squared]) -> Bool {
+  speeds.size == steps.size + 1 and every i in 0..steps.size {
+    steps[i].is_possible_despite_rounding(car, speeds[i], speeds[i + 1])
+  }
 }
 
 // When the page says that an entry is too fast, no way of driving would have got through.
@@ -189,10 +188,11 @@ pub proof fn too_fast_is_final(
   claim not driver.gets_through(run.steps, exit_cap(exit_limit), speeds)
 
   // That isn't down to the rules being too strict, since physics wouldn't have let it through.
-  claim not (is_possible(run.steps, car, speeds) and speeds[run.steps.size] <= exit_cap(exit_limit))
+  claim not (is_possible_despite_rounding(run.steps, car, speeds)
+    and speeds[run.steps.size] <= exit_cap(exit_limit))
 
   driver.no_recovery_above(run.steps, run.ceilings, speeds, 0)
-  if is_possible(run.steps, car, speeds) {
+  if is_possible_despite_rounding(run.steps, car, speeds) {
     prove every i in 0..run.steps.size { run.steps[i].allows(speeds[i], speeds[i + 1]) } by {
       step.allows_what_physics_does(run.steps[i], car, speeds[i], speeds[i + 1])
     }

@@ -11,8 +11,14 @@ pub type StepLength = Int where 400 <= it <= 1000
 // A change of squared speed over one step.
 pub type Change = Int where 0 <= it <= 410_000
 
+// What the weakest tires can do on the shortest step, in thousandths, rounded down.
+const least_tires = 3_000_000
+
+// So with the least grip that's ever spare, they can still make a change of 1.
+expect least_tires * friction.least_spare >= 1000 * million
+
 // A change in thousandths, so that four times as much grip doesn't lose four times the rounding.
-type FineChange = Int where 3_000_000 <= it <= 102_000_000
+type FineChange = Int where least_tires <= it <= 102_000_000
 
 // `length` is in millimeters. `tires` and `brakes` are what each could change the speed by, with no
 // turning and no downforce.
@@ -153,7 +159,7 @@ pub spec fn Step.is_within_reason(self, car: Car, from: Int, to: Int) -> Bool {
 }
 
 pub proof fn stays_within_reason(step: Step, car: Car, from: Squared, to: Squared) {
-  require step.is_possible(car, from, to, false)
+  require step.is_possible(car, from, to)
   claim step.is_within_reason(car, from, to)
 
   if step.bend is some(bend) {
@@ -161,7 +167,8 @@ pub proof fn stays_within_reason(step: Step, car: Car, from: Squared, to: Square
   }
 }
 
-// Rounding costs the tires less than this much change of squared speed on a step. For each meter,
+// Rounding costs the tires less than this much change of squared speed on a step. It's under 1 each
+// for `tires`, for `friction.spare_rounding` and for the division in `traction`. For each meter,
 // it's about a ten-thousandth of a g.
 const rounding = 3
 
@@ -169,29 +176,43 @@ spec fn Step.margin(self) -> Int {
   if @limit() is some(limit) { friction.margin(limit) } else { 0 }
 }
 
-// Whether physics lets the car go from one speed to the other on this step. With `is_cautious`, it
-// must still do so when both the change and the speed are overstated by as much as rounding could.
-pub spec fn Step.is_possible(self, car: Car, from: Int, to: Int, is_cautious: Bool) -> Bool {
-  extra = if is_cautious { rounding } else { 0 }
-  margin = if is_cautious { @margin() } else { 0 }
-  amount = (from - to).abs() + extra
+// Whether physics lets the car go from one speed to the other on this step.
+pub spec fn Step.is_possible(self, car: Car, from: Int, to: Int) -> Bool {
+  @is_possible_with(car, from, to, more_change: 0, more_speed: 0)
+}
+
+// Whether it still does when the change and the speed are overstated by as much as rounding could.
+pub spec fn Step.is_possible_despite_rounding(self, car: Car, from: Int, to: Int) -> Bool {
+  @is_possible_with(car, from, to, more_change: rounding, more_speed: @margin())
+}
+
+// The tires have to manage `more_change` than they make, with `more_speed` at the faster end.
+spec fn Step.is_possible_with(
+  self,
+  car: Car,
+  from: Int,
+  to: Int,
+  more_change: Int,
+  more_speed: Int,
+) -> Bool {
+  amount = (from - to).abs() + more_change
   max(from, to) <= (@limit() else max_squared)
     and physics.brakes_can(car, @length, from - to)
     and physics.tires_can(car, @length, @bend?.corner, min(from, to), amount)
-    and physics.tires_can(car, @length, @bend?.corner, max(from, to) + margin, amount)
+    and physics.tires_can(car, @length, @bend?.corner, max(from, to) + more_speed, amount)
 }
 
 // The rules of the road are those of physics: they allow nothing more, and only rounding less.
 pub proof fn allows_what_physics_does(step: Step, car: Car, from: Squared, to: Squared) {
   require step.is_for(car)
-  claim if step.allows(from, to) { step.is_possible(car, from, to, false) }
-  claim if step.is_possible(car, from, to, true) { step.allows(from, to) }
+  claim if step.allows(from, to) { step.is_possible(car, from, to) }
+  claim if step.is_possible_despite_rounding(car, from, to) { step.allows(from, to) }
 
   spec (slower, faster, amount) = (min(from, to), max(from, to), (from - to).abs())
   if faster <= step.cap() {
     traction_is_the_grip(step, car, slower, amount)
     traction_is_the_grip(step, car, faster, amount)
-    if step.is_possible(car, from, to, true) {
+    if step.is_possible_despite_rounding(car, from, to) {
       spec (corner, top, more) = (step.bend?.corner, faster + step.margin(), amount + rounding)
       physics.tires_can_between(car, step.length, corner, slower, faster, top, more)
       physics.tires_can_between(car, step.length, corner, slower, slower + step.margin(), top, more)
@@ -212,7 +233,7 @@ proof fn traction_is_the_grip(step: Step, car: Car, speed: Squared, amount: Int)
   spec along = physics.share_of(car.grip, length, amount)
   spec more = physics.share_of(car.grip, length, amount + rounding)
   spec inside = Share { part: step.spare(speed), whole: million }
-  spec outside = Share { part: inside.part + 6, whole: million }
+  spec outside = Share { part: inside.part + friction.spare_rounding, whole: million }
   traction_rounds_down(step, car, inside.part, amount)
   if step.bend is some(bend) {
     spec faster = speed + step.margin()

@@ -41,20 +41,20 @@ test "the highest speed to brake from allows for the grip that's left at that sp
 test "physics allows what the friction circle and the brakes do" {
   // At 0.6 of the limit, 0.8 of the tires' 25,427.52 is left, which is 20,342.02.
   step = meter_of_corner(0, coupe)
-  claim step.is_possible(coupe, at_60_percent, at_60_percent - 20_342, false)
-  claim not step.is_possible(coupe, at_60_percent, at_60_percent - 20_343, false)
-  claim step.is_possible(coupe, at_60_percent - 20_342, at_60_percent, false)
-  claim not step.is_possible(coupe, at_60_percent - 20_343, at_60_percent, false)
-  claim step.is_possible(coupe, at_60_percent, at_60_percent - 20_338, true)
-  claim step.is_possible(coupe, flat_limit, flat_limit, false)
-  claim not step.is_possible(coupe, flat_limit + 1, flat_limit + 1, false)
+  claim step.is_possible(coupe, at_60_percent, at_60_percent - 20_342)
+  claim not step.is_possible(coupe, at_60_percent, at_60_percent - 20_343)
+  claim step.is_possible(coupe, at_60_percent - 20_342, at_60_percent)
+  claim not step.is_possible(coupe, at_60_percent - 20_343, at_60_percent)
+  claim step.is_possible_despite_rounding(coupe, at_60_percent, at_60_percent - 20_338)
+  claim step.is_possible(coupe, flat_limit, flat_limit)
+  claim not step.is_possible(coupe, flat_limit + 1, flat_limit + 1)
 
   weak = Car { ..coupe, brakes: 50 }
   straight = Step(0, 1000, none, weak)
-  claim straight.is_possible(weak, 12_713, 0, true)
-  claim not straight.is_possible(weak, 12_714, 0, false)
-  claim straight.is_possible(weak, 0, 25_427, false)
-  claim not straight.is_possible(weak, 0, 25_428, false)
+  claim straight.is_possible_despite_rounding(weak, 12_713, 0)
+  claim not straight.is_possible(weak, 12_714, 0)
+  claim straight.is_possible(weak, 0, 25_427)
+  claim not straight.is_possible(weak, 0, 25_428)
 }
 
 test "on a bank, physics and the code allow what the load leaves" {
@@ -62,20 +62,20 @@ test "on a bank, physics and the code allow what the load leaves" {
   // sideways force, but is allowed no more.
   steep = meter_of_corner(45, coupe)
   expect steep.traction(0) == 17_979 and steep.traction(flat_limit) == 17_979
-  claim steep.is_possible(coupe, flat_limit, flat_limit - 17_980, false)
-  claim not steep.is_possible(coupe, flat_limit, flat_limit - 17_981, false)
+  claim steep.is_possible(coupe, flat_limit, flat_limit - 17_980)
+  claim not steep.is_possible(coupe, flat_limit, flat_limit - 17_981)
 
   // At 3.7 g the load is capped at 2 and the sideways force is 1.9092, which leaves 0.5958 g.
   expect steep.traction(5_880_114) == 15_148
-  claim steep.is_possible(coupe, 5_880_114, 5_880_114 - 15_148, false)
-  claim not steep.is_possible(coupe, 5_880_114, 5_880_114 - 15_152, false)
+  claim steep.is_possible(coupe, 5_880_114, 5_880_114 - 15_148)
+  claim not steep.is_possible(coupe, 5_880_114, 5_880_114 - 15_152)
 
   // At 0.5 g on a slope of −0.2679, the load is 0.83652 and the sideways force is 0.74172, which
   // leaves 0.38681 g.
   leaning = meter_of_corner(-15, coupe)
   expect leaning.traction(794_610) == 9835
-  claim leaning.is_possible(coupe, 794_610, 794_610 - 9835, false)
-  claim not leaning.is_possible(coupe, 794_610, 794_610 - 9836, false)
+  claim leaning.is_possible(coupe, 794_610, 794_610 - 9835)
+  claim not leaning.is_possible(coupe, 794_610, 794_610 - 9836)
 }
 
 const at_200_kmh = 4_000_000
@@ -86,10 +86,10 @@ test "a step may use only the downforce of its slower end" {
   straight = Step(0, 1000, none, winged)
   expect straight.traction(at_200_kmh) == 50_855 and braking(straight, at_200_kmh) == 50_533
   expect straight.highest_within(at_200_kmh, straight.brakes) == at_200_kmh + 50_855
-  claim straight.is_possible(winged, at_200_kmh, at_200_kmh - 50_533, false)
-  claim not straight.is_possible(winged, at_200_kmh, at_200_kmh - 50_534, false)
-  claim straight.is_possible(winged, at_200_kmh, at_200_kmh + 50_855, false)
-  claim not straight.is_possible(winged, at_200_kmh, at_200_kmh + 50_856, false)
+  claim straight.is_possible(winged, at_200_kmh, at_200_kmh - 50_533)
+  claim not straight.is_possible(winged, at_200_kmh, at_200_kmh - 50_534)
+  claim straight.is_possible(winged, at_200_kmh, at_200_kmh + 50_855)
+  claim not straight.is_possible(winged, at_200_kmh, at_200_kmh + 50_856)
 
   // Downforce counts as 3 g at most.
   expect straight.traction(24_000_000) == 101_710
@@ -99,8 +99,8 @@ test "on a bank, a car has no more than it would standing there with its present
   // At 200 km/h it's 0.7071 + 1 g, or 43,407.6, though the load is 3 g and sideways is only 1.07.
   steep = meter_of_corner(45, winged)
   expect steep.traction(at_200_kmh) == 43_407
-  claim steep.is_possible(winged, at_200_kmh, at_200_kmh + 43_407, false)
-  claim not steep.is_possible(winged, at_200_kmh, at_200_kmh + 43_408, false)
+  claim steep.is_possible(winged, at_200_kmh, at_200_kmh + 43_407)
+  claim not steep.is_possible(winged, at_200_kmh, at_200_kmh + 43_408)
 
   // At 100 km/h on the flat, the load is 1.25 and sideways is 0.62924, which leaves 1.08007 g.
   expect meter_of_corner(0, winged).traction(1_000_000) == 27_463
