@@ -2,13 +2,12 @@
 import ./driver
 import ./run { Run }
 import ./step
-import ./track { Shape }
+import ./track { Shape, Target }
 import ./units { Squared, squared }
 
-// The car brakes without a break from one point of the run to another, where the corner `target`
-// begins. The piece after the last stands for the exit. On the way it enters the corners in
-// `through`.
-pub data Zone { from: Size, to: Size, target: Size, through: List<Size> }
+// The car brakes without a break from one point of the run to another, where it comes to `target`.
+// On the way it enters the corners in `through`.
+pub data Zone { from: Size, to: Size, target: Target, through: List<Size> }
 
 // The engine never slows a car, so one that slows on a step is braking.
 spec fn is_braking(speeds: [Squared], at: Int) -> Bool {
@@ -23,12 +22,12 @@ spec fn Zone.is_for_target(self, run: Run) -> Bool {
     and is_braking(run.speeds, @from)
     and run.speeds[@from + 1] == run.ceilings[@from + 1]
     and (every at in @from..@to { run.ceilings[at + 1] < run.ceilings[at] })
-    and @target == run.piece_at(@to)
-    and @to == run.start_of(@target)
-    and if @to == run.steps.size {
-      run.exit_limit is some(limit) and run.ceilings[@to] == squared(limit)
-    } else {
-      run.shapes[@target] is :corner(_) and not run.steps[@to].has_room(run.ceilings[@to])
+    and @target == run.target_at(@to)
+    and @to == run.point_of(@target)
+    and match @target {
+      :exit => run.exit_limit is some(limit) and run.ceilings[@to] == squared(limit)
+      :turn(piece) =>
+        run.shapes[piece] is :corner(_) and not run.steps[@to].has_room(run.ceilings[@to])
     }
 }
 
@@ -120,20 +119,20 @@ fn zone_from(run: Run, from: Size) -> Zone {
     step.brakes_just_where_there_is_room(run.steps[to], run.ceilings[to])
   }
 
-  target = run.piece_at(to)
+  target = run.target_at(to)
   Zone { from, to, target, through: corners_between(run.shapes, run.steps[from].piece, target) }
 }
 
-fn corners_between(shapes: [Shape], first: Size, last: Size) -> List<Size> {
-  require last <= shapes.size
+fn corners_between(shapes: [Shape], first: Size, target: Target) -> List<Size> {
   claim every i in 1..result.size { result[i - 1] < result[i] }
   claim every piece: Size {
-    result.has(piece) == (first < piece < last and shapes[piece] is :corner(_))
+    result.has(piece)
+      == (first < piece < shapes.size and target.is_beyond(piece) and shapes[piece] is :corner(_))
   }
 
   var corners = List<Size>()
-  for piece in first + 1..last {
-    if shapes[piece] is :corner(_) { corners.push(piece) }
+  for piece in first + 1..shapes.size {
+    if target.is_beyond(piece) and shapes[piece] is :corner(_) { corners.push(piece) }
   }
 
   corners
@@ -262,30 +261,31 @@ pub fn Zone.start_without_target(self, run: Run) -> Size? {
   next_braking(speeds, @from - start).map(at => start + at)
 }
 
-// Whether `piece` is a corner in the zone or its target, and comes after a corner that's in it.
-spec fn Zone.has_later(self, piece: Size) -> Bool {
-  (piece == @target or @through.has(piece)) and any corner in @through { corner < piece }
+// Whether `cause` is a corner in the zone or its target, and comes after a corner that's in it.
+spec fn Zone.has_later(self, cause: Target) -> Bool {
+  (cause == @target or (cause is :turn(turn) and @through.has(turn)))
+    and any corner in @through { cause.is_beyond(corner) }
 }
 
-// Whether, with a clear road from `piece` on, the car would brake later than it does or not at all.
-spec fn Zone.is_forced_by(self, run: Run, piece: Size) -> Bool {
+// Whether, with a clear road from `cause` on, the car would brake later than it does or not at all.
+spec fn Zone.is_forced_by(self, run: Run, cause: Target) -> Bool {
   every it: Attempt {
-    if it.is_clear_from(run, run.start_of(piece)) { not is_braking(it.speeds, @from) }
+    if it.is_clear_from(run, run.point_of(cause)) { not is_braking(it.speeds, @from) }
   }
 }
 
 // Whether it would brake at the same point all the same.
-spec fn Zone.is_needed_without(self, run: Run, piece: Size) -> Bool {
+spec fn Zone.is_needed_without(self, run: Run, cause: Target) -> Bool {
   every it: Attempt {
-    if it.is_clear_from(run, run.start_of(piece)) { is_braking(it.speeds, @from) }
+    if it.is_clear_from(run, run.point_of(cause)) { is_braking(it.speeds, @from) }
   }
 }
 
 // Whether its corners come in order, and they and its target all begin after the braking does.
 fn Zone.is_in_order(self, run: Run) -> Bool {
   @from < @to
-    and @to == run.start_of(@target)
-    and @through.all(corner => corner < @target and @from < run.start_of(corner))
+    and @to == run.point_of(@target)
+    and @through.all(corner => @target.is_beyond(corner) and @from < run.start_of(corner))
     and @through.is_sorted()
 }
 
@@ -298,26 +298,29 @@ pub fn Zone.forced_part(self, run: Run) -> Zone? {
   claim if result is some(part) {
     @has_later(part.target)
       and @is_forced_by(run, part.target)
-      and (part.from, part.to) == (@from, run.start_of(part.target))
-      and part.through == @through.filter(corner => corner < part.target)
+      and (part.from, part.to) == (@from, run.point_of(part.target))
+      and part.through == @through.filter(corner => part.target.is_beyond(corner))
   }
 
   // No corner or exit after that one forces it.
-  claim every piece in (result?.target else 0) + 1..=@target {
-    if @has_later(piece) { @is_needed_without(run, piece) }
+  claim every cause: Target {
+    if @has_later(cause)
+        and (if result is some(part) { cause.is_after(part.target) } else { true }) {
+      @is_needed_without(run, cause)
+    }
   }
 
-  targets = @through + [@target]
+  targets = @through.map(corner => Target.turn(corner)) + [@target]
   for i, target in reverse targets {
-    invariant every piece in targets[i..] {
-      if @has_later(piece) { @is_needed_without(run, piece) }
+    invariant every cause in targets[i..] {
+      if @has_later(cause) { @is_needed_without(run, cause) }
     }
 
-    through = @through.filter(corner => corner < target)
-    part = Zone { from: @from, to: run.start_of(target), target, through }
+    through = @through.filter(corner => target.is_beyond(corner))
+    part = Zone { from: @from, to: run.point_of(target), target, through }
     if not through.is_empty() and part.start_without_target(run) != @from {
       // They're in order, so each that's later has been tried.
-      prove every piece in targets { piece <= target or targets[i + 1..].has(piece) }
+      prove every cause in targets { not cause.is_after(target) or targets[i + 1..].has(cause) }
       return part
     }
   }
@@ -329,10 +332,10 @@ pub fn Zone.forced_part(self, run: Run) -> Zone? {
 pub fn Zone.is_early(self, run: Run) -> Bool {
   require run.ending is :finished(_), @is_in_order(run)
   claim if result {
-    any piece: Size { @has_later(piece) and @is_forced_by(run, piece) }
+    any cause: Target { @has_later(cause) and @is_forced_by(run, cause) }
   } else {
-    every piece: Size {
-      if @has_later(piece) { @is_needed_without(run, piece) }
+    every cause: Target {
+      if @has_later(cause) { @is_needed_without(run, cause) }
     }
   }
 
@@ -341,7 +344,7 @@ pub fn Zone.is_early(self, run: Run) -> Bool {
 
 // For the exit's zone, the car that it's judged against is just the same run with no exit limit.
 pub proof fn exit_is_judged_without_its_limit(zone: Zone, run: Run, free: Run) {
-  require zone.is_for_target(run), run.is_exit(zone.target)
+  require zone.is_for_target(run), zone.target is :exit
   require free.exit_limit is none, free.steps == run.steps, free.car == run.car
   require free.speeds[0] == run.speeds[0]
   claim Attempt { ceilings: free.ceilings, speeds: free.speeds }.is_without_target(zone, run)

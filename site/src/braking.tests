@@ -1,13 +1,13 @@
 import ./car { Car }
 import ./helpers { coupe, draw_exit_limit, draw_race, left, right, small_section }
-import ./models { real_cause }
+import ./models { real_cause, shapes_before }
 import ./units { Kmh }
 
 test "braking starts (u² − v²) / 2a before a corner" {
   // From 70 m/s to the corner's 22.15 m/s takes 224.7 m.
   shapes = [Shape.straight(500), left(50, 90), :straight(100)]
   run = Run(shapes, coupe, 252)
-  expect zones(run) == [Zone { from: 275, to: 500, target: 1, through: [] }]
+  expect zones(run) == [Zone { from: 275, to: 500, target: :turn(1), through: [] }]
   zone = zones(run)[0]
   expect zone.meters(run) == 225.0 and zone.peak(run).to_fixed(2) == "1.00"
 }
@@ -16,7 +16,7 @@ test "a hairpin forces braking before a kink that would be flat out" {
   shapes = [Shape.straight(500), left(1000, 5), right(20, 90)]
   run = Run(shapes, coupe, 252)
   [zone] = zones(run) else panic("there should be one zone")
-  expect zone.target == 2 and zone.through == [1] and zone.from < 500
+  expect zone.target == :turn(2) and zone.through == [1] and zone.from < 500
   expect zone.start_without_target(run) is none
 }
 
@@ -34,17 +34,17 @@ test "a hairpin brings the braking for a faster corner forward" {
 test "corners that are far apart each have a zone of their own" {
   shapes = [Shape.straight(300), left(50, 90), :straight(300), right(20, 90)]
   found = zones(Run(shapes, coupe, 150))
-  expect found.map(zone => (zone.target, zone.through.size)) == [(1, 0), (3, 0)]
+  expect found.map(zone => (zone.target, zone.through.size)) == [(:turn(1), 0), (:turn(3), 0)]
 }
 
 test "a car doesn't brake down to its top speed" {
   expect zones(Run([:straight(300)], coupe, 300)).is_empty()
 }
 
-test "braking for the exit limit is a zone, whose target is the piece after the last" {
+test "braking for the exit limit is a zone, whose target is the exit" {
   // From 70 m/s to 20 takes 229.4 m.
   run = Run([:straight(500)], coupe, 252, exit_limit: 72)
-  expect zones(run) == [Zone { from: 270, to: 500, target: 1, through: [] }]
+  expect zones(run) == [Zone { from: 270, to: 500, target: :exit, through: [] }]
   expect not zones(run)[0].is_early(run)
   expect zones(Run([:straight(500)], coupe, 252, exit_limit: 252)).is_empty()
 }
@@ -52,7 +52,7 @@ test "braking for the exit limit is a zone, whose target is the piece after the 
 test "the exit limit forces braking before a last turn that would be flat out" {
   run = Run([:straight(500), left(1000, 5)], coupe, 252, exit_limit: 72)
   [zone] = zones(run) else panic("there should be one zone")
-  expect zone.target == 2 and zone.through == [1] and zone.to == run.end()
+  expect zone.target == :exit and zone.through == [1] and zone.to == run.end()
   expect zone.is_early(run) and zone.start_without_target(run) is none
 }
 
@@ -72,7 +72,8 @@ test "every zone ends where its corner begins, at that corner's limit" (
   fastest = Run(shapes, car, 0).fastest_entry()
   run = Run(shapes, car, min(entry, fastest))
   for zone in zones(run) {
-    expect shapes[zone.target] is :corner(_) and zone.to == run.start_of(zone.target)
+    :turn(piece) = zone.target else panic("there's no exit limit to brake for")
+    expect shapes[piece] is :corner(_) and zone.to == run.start_of(piece)
     expect units.to_kmh(run.speeds[zone.to]).is_near(units.to_kmh(run.steps[zone.to].cap()), 0.01)
     expect (zone.start_without_target(run) else zone.to) >= zone.from
   }
@@ -81,7 +82,8 @@ test "every zone ends where its corner begins, at that corner's limit" (
 // Where the car brakes on the zone's road, in a run of its own that stops short of the target
 // and has no exit limit.
 fn start_on_shorter_section(zone: Zone, shapes: [Shape], car: Car, entry: Kmh) -> Size? {
-  zones(Run(shapes[..zone.target], car, entry)).first_where(it => it.to > zone.from)?.from
+  zones(Run(shapes_before(shapes, zone.target), car, entry))
+    .first_where(it => it.to > zone.from)?.from
 }
 
 test "the wait allows for the speed that the car would gain just before the zone" {
@@ -120,7 +122,7 @@ test "the wait is what the page would show if the section ended before the targe
       later = zone.start_without_target(run)
       expect later == start_on_shorter_section(zone, race.shapes, race.car, race.entry)
       if later is not none { waits += 1 }
-      if later is not none and run.is_exit(zone.target) { exit_waits += 1 }
+      if later is not none and zone.target is :exit { exit_waits += 1 }
     }
   }
 
@@ -141,7 +143,7 @@ test "a zone is early just if cutting the section off after one of its turns let
       cause = real_cause(run, zone)
       expect zone.is_early(run) == (cause is not none) and zone.forced_part(run)?.target == cause
       match cause {
-        some(piece) if piece < zone.target => by_middle += 1
+        some(target) if target != zone.target => by_middle += 1
         some(_) => by_end += 1
         none => if zone.through.size > 1 { by_none += 1 }
       }

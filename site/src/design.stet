@@ -2,7 +2,7 @@
 import json { Json }
 import ./car { Car }
 import ./run { Run }
-import ./track { Banking, Corner, ExitLimit, Length, Radius, Shape, Side, max_pieces }
+import ./track { Banking, Corner, ExitLimit, Length, Radius, Shape, Side, Target, max_pieces }
 import ./units { Kmh, squared }
 
 pub type PieceId = Int where 0 <= it < max_pieces
@@ -115,4 +115,28 @@ pub fn names(shapes: [Shape]) -> List<Name> {
       :straight(_) => Name { long: "Straight {straights}", short: "S{straights}" }
     }
   })
+}
+
+// A target as a place on the road, as the cause of something, and on the map. `limit_is` leads up
+// to its highest speed.
+pub data TargetWords { place: Text, cause: Text, short: Text, limit_is: Text }
+
+pub fn words_for(target: Target, pieces: [Name]) -> TargetWords {
+  match target {
+    :turn(piece) => {
+      name = pieces[piece]
+      TargetWords {
+        place: name.long,
+        cause: name.long,
+        short: name.short,
+        limit_is: "its grip holds",
+      }
+    }
+    :exit => TargetWords {
+      place: "the exit",
+      cause: "The exit limit",
+      short: "exit",
+      limit_is: "the limit is",
+    }
+  }
 }

@@ -3,8 +3,9 @@ import test_tabs { BrowserTab, css }
 import ./braking { Zone }
 import ./display_helpers { Racer, limit_text, long_name, meters_between, number }
 import ./figures
-import ./models { first_turn_with_same_entry, real_cause, start_without }
+import ./models { real_cause, real_limiting_target, real_start_without, shapes_before }
 import ./run { Run }
+import ./track { Target }
 
 // Cars that are too fast come first, and then the one that's shown.
 pub fn check_findings(tab: BrowserTab, racers: [Racer], shown: Racer) {
@@ -18,8 +19,8 @@ pub fn check_findings(tab: BrowserTab, racers: [Racer], shown: Racer) {
         "Even braking as hard as it can from the start, it reaches"
       }
 
-      (bound, limit) = if crash.piece < run.shapes.size {
-        ("its grip holds", limit_text(run, crash.piece))
+      (bound, limit) = if crash.target is :turn(piece) {
+        ("its grip holds", limit_text(run, piece))
       } else {
         ("the limit is", "{run.exit_limit else 0}.0")
       }
@@ -27,10 +28,10 @@ pub fn check_findings(tab: BrowserTab, racers: [Racer], shown: Racer) {
       speed = figures.kmh_over(crash.speed, crash.limit)
       expect number(speed) > number(limit)
       expected.push("{racer.label} enters too fast to recover")
-      expected.push("{how} {names_of(run, crash.piece).0} at {speed} km/h, where {bound} {limit}.")
-      piece = first_turn_with_same_entry(run)
-      if piece > crash.piece {
-        expected.push("{names_of(run, piece).1} sets the fastest entry.")
+      expected.push("{how} {names_of(run, crash.target).0} at {speed} km/h, where {bound} {limit}.")
+      limiting = real_limiting_target(run)
+      if shapes_before(run.shapes, limiting).size > shapes_before(run.shapes, crash.target).size {
+        expected.push("{names_of(run, limiting).1} sets the fastest entry.")
       }
 
       expect tab.is_visible("Enter at {run.fastest_entry()} km/h")
@@ -48,8 +49,8 @@ pub fn check_findings(tab: BrowserTab, racers: [Racer], shown: Racer) {
 }
 
 // What a turn or the exit is called as a place, and as the cause of something.
-fn names_of(run: Run, piece: Size) -> (Text, Text) {
-  if piece == run.shapes.size { return ("the exit", "The exit limit") }
+fn names_of(run: Run, target: Target) -> (Text, Text) {
+  :turn(piece) = target else return ("the exit", "The exit limit")
   (long_name(run, piece), long_name(run, piece))
 }
 
@@ -65,16 +66,17 @@ fn card(run: Run, zone: Zone) -> List<Text> {
   if zone.through.is_empty() { return lines }
 
   cause = real_cause(run, zone) else zone.target
-  earlier = figures.listed(zone.through.filter(it => it < cause).map(it => long_name(run, it)))
+  before = shapes_before(run.shapes, cause).size
+  earlier = figures.listed(zone.through.filter(it => it < before).map(it => long_name(run, it)))
   if real_cause(run, zone) is none { return lines + ["The car brakes on through {earlier}."] }
 
-  is_last = (run.shapes.find_last_where(shape => shape is :corner(_)) else 0) <= cause
-  outcome = match start_without(run, zone, cause) {
+  is_last = (run.shapes.find_last_where(shape => shape is :corner(_)) else 0) <= before
+  outcome = match real_start_without(run, zone, cause) {
     none => "the car wouldn't brake here at all"
     some(later) => "braking could wait another {meters_between(run, zone.from, later)}"
   }
 
-  others = match (is_last, run.exit_limit is not none and cause < run.shapes.size) {
+  others = match (is_last, run.exit_limit is not none and cause is :turn(_)) {
     (true, false) => ""
     (true, true) => " and the exit limit"
     (false, false) => " and the turns after it"

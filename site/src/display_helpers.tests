@@ -29,7 +29,6 @@ pub fn long_name(run: Run, piece: Size) -> Text {
 }
 
 pub fn short_name(run: Run, piece: Size) -> Text {
-  if piece == run.shapes.size { return "exit" }
   long_name(run, piece).replace("Turn ", "T").replace("Straight ", "S")
 }
 

@@ -20,9 +20,8 @@ pub fn check_tags(tab: BrowserTab, run: Run, is_crowded: Bool) {
 
   for zone in braking.zones(run) {
     title = if is_really_early(run, zone) { "Brake early" } else { "Brake" }
-    expected.push(
-      "{title}: {meters_between(run, zone.from, zone.to)} to {short_name(run, zone.target)}"
-    )
+    target = if zone.target is :turn(piece) { short_name(run, piece) } else { "exit" }
+    expected.push("{title}: {meters_between(run, zone.from, zone.to)} to {target}")
   }
 
   for piece, shape in run.shapes {
@@ -81,7 +80,7 @@ pub fn check_road(tab: BrowserTab, racers: [Racer], shown: Racer) {
     moved = (tab.attribute(css("g.crash"), "transform") else "")
       .replace("translate(", "")
       .replace(")", "")
-    meters = if crash.piece < run.shapes.size { road.span_of(crash.piece).0 } else { road.length() }
+    meters = if crash.target is :turn(piece) { road.span_of(piece).0 } else { road.length() }
     expect points(moved.replace(" ", ","))[0].distance_to(road.pose_at(meters).at) < 0.1
   }
 

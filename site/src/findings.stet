@@ -1,9 +1,10 @@
 // Says in words where the car brakes and why, or that it came in too fast.
 import icons { Icon }
 import ./braking { Zone }
-import ./design { Design, Seat }
+import ./design { Design, Seat, TargetWords }
 import ./figures
 import ./run { Crash, Run }
+import ./track { Target }
 import ./workbench
 
 pub view Findings() {
@@ -40,26 +41,19 @@ view BrakingPoints(seat: Seat) {
 
 fn name_of(piece: Size) -> Text { workbench.names[piece].long }
 
-// Where a car has to be slow, and what makes it so. A turn is both.
-fn place_of(run: Run, target: Size) -> Text {
-  if run.is_exit(target) { "the exit" } else { name_of(target) }
-}
-
-fn cause_of(run: Run, target: Size) -> Text {
-  if run.is_exit(target) { "The exit limit" } else { name_of(target) }
-}
+fn words_for(target: Target) -> TargetWords { design.words_for(target, workbench.names) }
 
 view TooFast(seat: Seat, crash: Crash) {
   live run = workbench.run_of(seat)
   live entry = @run.fastest_entry()
   live run_up = @run.missing_run_up()
-  live limiting_turn = @run.limiting_turn()
+  live limiting_target = @run.limiting_target()
 
   <article class="too-fast" role="alert">
     <h3><Icon name={icons.triangle_alert}/>"{seat.label} enters too fast to recover"</h3>
     <p>{explain_crash(@run, crash)}</p>
-    if @limiting_turn is some(piece) and piece > crash.piece {
-      <p class="why">"{cause_of(@run, piece)} sets the fastest entry."</p>
+    if @limiting_target is some(target) and target.is_after(crash.target) {
+      <p class="why">"{words_for(target).cause} sets the fastest entry."</p>
     }
     <div class="row">
       <button
@@ -84,21 +78,20 @@ fn explain_crash(run: Run, crash: Crash) -> Text {
     "Even braking as hard as it can from the start, it reaches"
   }
 
-  bound = if run.is_exit(crash.piece) { "the limit is" } else { "its grip holds" }
-  speeds =
-    "at {figures.kmh_over(crash.speed, crash.limit)} km/h, where {bound} {figures.kmh(crash.limit)}"
-  "{how} {place_of(run, crash.piece)} {speeds}."
+  words = words_for(crash.target)
+  (speed, limit) = (figures.kmh_over(crash.speed, crash.limit), figures.kmh(crash.limit))
+  "{how} {words.place} at {speed} km/h, where {words.limit_is} {limit}."
 }
 
 view BrakingPoint(zone: Zone, run: Run) {
   live forced = zone.forced_part(run)
 
   <article class.early={@forced is not none}>
-    <h3>"Brake {figures.meters(zone.meters(run))} before {place_of(run, zone.target)}"</h3>
+    <h3>"Brake {figures.meters(zone.meters(run))} before {words_for(zone.target).place}"</h3>
     <p>{describe(zone, run)}</p>
     if @forced is some(part) {
       <p class="why">
-        <strong>"{cause_of(run, part.target)} forces braking before {turns_in(part)}."</strong>
+        <strong>"{words_for(part.target).cause} forces braking before {turns_in(part)}."</strong>
         " {without_target(part, run)}"
       </p>
     } else if not zone.through.is_empty() {
@@ -132,11 +125,14 @@ fn without_target(zone: Zone, run: Run) -> Text {
 // braking.
 fn cleared(zone: Zone, run: Run) -> List<Text> {
   var gone: List<Text> = ["it"]
-  if run.is_exit(zone.target) { return gone }
-  if run.shapes[zone.target + 1..].any(shape => shape is :corner(_)) {
+  last_turn = run.shapes.find_last_where(shape => shape is :corner(_))
+  if last_turn is some(piece) and Target.turn(piece).is_after(zone.target) {
     gone.push("the turns after it")
   }
 
-  if run.exit_limit is not none { gone.push("the exit limit") }
+  if run.exit_limit is not none and Target.exit.is_after(zone.target) {
+    gone.push("the exit limit")
+  }
+
   gone
 }

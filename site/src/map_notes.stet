@@ -33,7 +33,7 @@ pub fn all(run: Run, zones: [Zone], shapes: [Shape], names: [Name], picked: Size
 }
 
 fn braking_point(run: Run, zone: Zone, names: [Name]) -> Note {
-  target = if run.is_exit(zone.target) { "exit" } else { names[zone.target].short }
+  target = design.words_for(zone.target, names).short
   is_early = zone.is_early(run)
   Note {
     kind: if is_early { :early } else { :brake },
@@ -46,7 +46,7 @@ fn braking_point(run: Run, zone: Zone, names: [Name]) -> Note {
 
 // A turn's label gives the speeds in and out, or its limit if the car doesn't get through it.
 fn turn(run: Run, piece: Size, name: Name, side: F64) -> Note {
-  (from, to) = (run.start_of(piece), run.start_of(piece + 1))
+  (from, to) = (run.start_of(piece), run.end_of(piece))
   detail = if to <= run.end() {
     (going_in, coming_out) = (figures.kmh(run.speeds[from]), figures.kmh(run.speeds[to]))
     if going_in == coming_out { "{going_in} km/h" } else { "{going_in} → {coming_out}" }

@@ -3,7 +3,7 @@
 import ./braking { Zone }
 import ./car { Car }
 import ./run { Run }
-import ./track { Banking, Shape }
+import ./track { Banking, Shape, Target }
 
 // The forces in a corner in g, at a speed in m/s. They're worked out from the angle itself, and
 // share nothing with the code or its claims.
@@ -34,10 +34,15 @@ pub fn grip_left(shape: Shape, car: Car, slack: F64, speed: F64) -> F64 {
   min(moving, standing)
 }
 
-// Where the car first slows on a zone's road, in a run of its own that stops short of `piece` and
+// The pieces that come before a target.
+pub fn shapes_before(shapes: [Shape], target: Target) -> [Shape] {
+  if target is :turn(piece) { shapes[..piece] } else { shapes }
+}
+
+// Where the car first slows on a zone's road, in a run of its own that stops short of `target` and
 // has no exit limit.
-pub fn start_without(run: Run, zone: Zone, piece: Size) -> Size? {
-  speeds = Run(run.shapes[..piece], run.car, run.speeds[0].isqrt() / 10).speeds
+pub fn real_start_without(run: Run, zone: Zone, target: Target) -> Size? {
+  speeds = Run(shapes_before(run.shapes, target), run.car, run.speeds[0].isqrt() / 10).speeds
   for at in zone.from..speeds.size - 1 {
     if speeds[at + 1] < speeds[at] { return at }
   }
@@ -46,19 +51,20 @@ pub fn start_without(run: Run, zone: Zone, piece: Size) -> Size? {
 }
 
 // The last turn or exit in a zone, apart from the first, without which its braking could wait.
-pub fn real_cause(run: Run, zone: Zone) -> Size? {
-  (zone.through + [zone.target])[1..].last_where(it => start_without(run, zone, it) != zone.from)
+pub fn real_cause(run: Run, zone: Zone) -> Target? {
+  targets = zone.through.map(piece => Target.turn(piece)) + [zone.target]
+  targets[1..].last_where(it => real_start_without(run, zone, it) != zone.from)
 }
 
 pub fn is_really_early(run: Run, zone: Zone) -> Bool { real_cause(run, zone) is not none }
 
 // The first turn after which a section that's cut off has the same fastest entry. If there's
-// none, it's the piece after the last, which stands for the exit.
-pub fn first_turn_with_same_entry(run: Run) -> Size {
+// none, it's the exit.
+pub fn real_limiting_target(run: Run) -> Target {
   for piece, shape in run.shapes {
     entry = Run(run.shapes[..=piece], run.car, 0).fastest_entry()
-    if shape is :corner(_) and entry == run.fastest_entry() { return piece }
+    if shape is :corner(_) and entry == run.fastest_entry() { return :turn(piece) }
   }
 
-  run.shapes.size
+  :exit
 }

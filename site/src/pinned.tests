@@ -2,6 +2,7 @@
 import ./braking
 import ./helpers { Race, draw_extreme_race, draw_race }
 import ./run { Run }
+import ./track { Target }
 
 // The figures of both cars' runs in each seed's races, folded into one number.
 fn fingerprint(
@@ -44,14 +45,26 @@ fn with_and_without_wings(seed: u32) -> List<Race> {
   without_wings(seed).flat_map(race => [race, race.with_wings(seed)])
 }
 
+fn piece_of(target: Target) -> Int {
+  :turn(piece) = target else panic("these runs have no exit limit")
+  piece
+}
+
 // A run's speeds and times, its braking points and their waits, or what's said of its crash.
 fn answers(run: Run) -> List<Int> {
-  var all: List<Int> = [run.fastest_entry(), run.limiting_turn() else -1, run.missing_run_up()]
+  var all: List<Int> = [
+    run.fastest_entry(),
+    run.limiting_target().map(piece_of) else -1,
+    run.missing_run_up(),
+  ]
   for speed in run.speeds { all.push(speed) }
   all.extend(run.times()?.pieces else [])
-  if run.crash() is some(crash) { all.extend([crash.piece, crash.speed, crash.limit]) }
+  if run.crash() is some(crash) {
+    all.extend([piece_of(crash.target), crash.speed, crash.limit])
+  }
+
   for zone in braking.zones(run) {
-    all.extend([zone.from, zone.to, zone.target, zone.through.size])
+    all.extend([zone.from, zone.to, piece_of(zone.target), zone.through.size])
     all.push(zone.start_without_target(run) else -1)
   }
 

@@ -123,7 +123,7 @@ fn preview(run: Run, piece: Size, intended: Kmh) -> Text {
     return "With it, the car enters the section too fast to recover."
   }
 
-  speeds = run.speeds[run.start_of(piece)..=run.start_of(piece + 1)]
+  speeds = run.speeds[run.start_of(piece)..=run.end_of(piece)]
   (lowest, highest) = (speeds.min() else 0, speeds.max() else 0)
   (low, high) = (figures.kmh(lowest), figures.kmh(highest))
   taken = if low == high { "at {low} km/h" } else { "at between {low} and {high} km/h" }

@@ -5,12 +5,12 @@ import ./grip
 import ./step { Step }
 import ./stopwatch
 import ./timing { Times }
-import ./track { ExitLimit, Shape, max_pieces }
+import ./track { ExitLimit, Shape, Target, max_pieces }
 import ./units { Kmh, Squared, gravity, max_squared, squared }
 
-// Even with full braking from the start, the car reaches `piece` at `speed`, which is above
-// `limit`. The piece after the last stands for the exit.
-pub data Crash { piece: Size, speed: Squared, limit: Squared }
+// Even with full braking from the start, the car reaches `target` at `speed`, which is above
+// `limit`.
+pub data Crash { target: Target, speed: Squared, limit: Squared }
 pub type Ending = finished(Times) | too_fast(Crash)
 
 // A point is the start of a step, or the end of the last. `speeds` and `clock` have one item for
@@ -46,7 +46,7 @@ pub type Run {
   claim if @ending is :too_fast(crash) {
     driver.is_skid(@steps, exit_cap(@exit_limit), @speeds)
       and (is_reported(crash, @shapes, @car, @steps, @speeds)
-        or is_reported_at_exit(crash, @shapes, @exit_limit, @steps, @speeds))
+        or is_reported_at_exit(crash, @exit_limit, @steps, @speeds))
   }
 
   claim are_positions(@steps, @positions) and stopwatch.is_clock(@steps, @speeds, @clock)
@@ -78,30 +78,28 @@ spec fn is_reported(
   steps: [Step],
   speeds: [Squared],
 ) -> Bool {
+  :turn(piece) = crash.target else return false
   end = speeds.size - 1
   0 <= end < steps.size
-    and crash.piece < shapes.size
-    and crash.piece == steps[end].piece
-    and (end == 0 or steps[end - 1].piece < crash.piece)
+    and piece < shapes.size
+    and piece == steps[end].piece
+    and (end == 0 or steps[end - 1].piece < piece)
     and crash.speed == speeds[end]
     and crash.speed > crash.limit
-    and every speed: Squared {
-      is_held(shapes[crash.piece], car, speed) == (speed <= crash.limit)
-    }
+    and every speed: Squared { is_held(shapes[piece], car, speed) == (speed <= crash.limit) }
 }
 
 // Whether the trace gets to the exit, and a report has the speed there and the limit, which is
 // less.
 spec fn is_reported_at_exit(
   crash: Crash,
-  shapes: [Shape],
   exit_limit: ExitLimit?,
   steps: [Step],
   speeds: [Squared],
 ) -> Bool {
   limit = exit_limit else return false
   speeds.size == steps.size + 1
-    and crash == Crash { piece: shapes.size, speed: speeds[steps.size], limit: squared(limit) }
+    and crash == Crash { target: :exit, speed: speeds[steps.size], limit: squared(limit) }
     and crash.speed > crash.limit
 }
 
@@ -150,9 +148,9 @@ pub fn Run.new(shapes: [Shape], car: Car, entry: Kmh, exit_limit: ExitLimit? = n
   clock = stopwatch.run_clock(road, trace)
   speed = trace[trace.size - 1]
   ending: Ending = if road.get(trace.size - 1) is some(next) {
-    :too_fast(Crash { piece: next.piece, speed, limit: next.cap() })
+    :too_fast(Crash { target: :turn(next.piece), speed, limit: next.cap() })
   } else if speed > exit_cap(exit_limit) {
-    :too_fast(Crash { piece: shapes.size, speed, limit: exit_cap(exit_limit) })
+    :too_fast(Crash { target: :exit, speed, limit: exit_cap(exit_limit) })
   } else {
     :finished(stopwatch.piece_times(shapes.size, road, clock))
   }
@@ -205,10 +203,9 @@ pub proof fn crash_is_unavoidable(run: Run, crash: Crash, speeds: [Squared]) {
   require run.ending == :too_fast(crash)
   require driver.is_drivable(run.steps[..run.end()], speeds), speeds[0] == run.speeds[0]
   claim speeds[run.end()] >= crash.speed
-  claim if run.is_exit(crash.piece) {
-    run.exit_limit is some(limit) and speeds[run.end()] > squared(limit)
-  } else {
-    not is_held(run.shapes[crash.piece], run.car, speeds[run.end()])
+  claim match crash.target {
+    :exit => run.exit_limit is some(limit) and speeds[run.end()] > squared(limit)
+    :turn(piece) => not is_held(run.shapes[piece], run.car, speeds[run.end()])
   }
 
   driver.none_slower(run.steps, exit_cap(run.exit_limit), run.speeds, speeds, run.end())
@@ -282,31 +279,32 @@ pub fn Run.fastest_entry(self) -> Kmh {
   @car.entering(@ceilings[0].isqrt() / 10)
 }
 
-// The first turn after which the section could be cut off with the same fastest entry. That's the
-// one that the car fails at if it enters a km/h faster. It's the piece after the last if the exit
-// limit sets the entry, and none if the top speed does.
-pub fn Run.limiting_turn(self) -> Size? {
+// What sets the fastest entry, which is where the car fails if it enters a km/h faster. It's none
+// if the top speed does.
+pub fn Run.limiting_target(self) -> Target? {
   claim (result is none) == (@fastest_entry() == @car.top_speed)
+  claim if result is some(:turn(piece)) { @shapes[piece] is :corner(_) }
 
   if @fastest_entry() == @car.top_speed { return none }
   speeds = driver.skid(@steps, @ceilings, squared(@fastest_entry() + 1))
-  @piece_at(speeds.size - 1)
+  @target_at(speeds.size - 1)
 }
 
-// Cut off after that turn or any later piece, the section has the same fastest entry. Cut off any
+// Cut off anywhere after that target, the section has the same fastest entry. Cut off any
 // sooner, it has a higher one. A section that's cut off has no exit limit.
-pub proof fn limiting_turn_is_first(run: Run, turn: Size, last: Size, ceilings: [Squared]) {
-  require run.limiting_turn() == turn, last < run.shapes.size
-  require driver.are_clear_ceilings(run.steps[..run.start_of(last + 1)], ceilings)
+pub proof fn limiting_target_is_first(run: Run, target: Target, last: Size, ceilings: [Squared]) {
+  require run.limiting_target() == target, last < run.shapes.size
+  require driver.are_clear_ceilings(run.steps[..run.end_of(last)], ceilings)
 
   spec entry = min(ceilings[0].isqrt() / 10, run.car.top_speed)
-  claim if last >= turn { entry == run.fastest_entry() } else { entry > run.fastest_entry() }
+  spec is_cut_away = target.is_beyond(last)
+  claim if is_cut_away { entry > run.fastest_entry() } else { entry == run.fastest_entry() }
 
-  spec end = run.start_of(last + 1)
+  spec end = run.end_of(last)
   spec skidding = driver.skid(run.steps, run.ceilings, squared(run.fastest_entry() + 1))
 
-  // The skid ends just where that turn begins, or at the exit.
-  prove (last >= turn) == (end >= skidding.size)
+  // The skid ends just at the target.
+  prove is_cut_away == (end < skidding.size)
   driver.cut_off_is_higher(run.steps, run.ceilings, end, ceilings, 0)
   driver.skid_decides(run.steps, exit_cap(run.exit_limit), skidding, end, ceilings)
 }
@@ -336,13 +334,23 @@ pub fn Run.crash(self) -> Crash? {
 // The last point that the car reaches.
 pub fn Run.end(self) -> Size { @speeds.size - 1 }
 
-// The point at which a piece starts. For the piece after the last, it's the end of the section.
+// The points at which a piece starts and ends.
 pub fn Run.start_of(self, piece: Size) -> Size { step.start_of(@steps, piece) }
 
-// The piece that goes on from a point. At the end of the section, it's the piece after the last.
-pub fn Run.piece_at(self, point: Size) -> Size { @steps.get(point)?.piece else @shapes.size }
+pub fn Run.end_of(self, piece: Size) -> Size { step.end_of(@steps, piece) }
 
-pub fn Run.is_exit(self, piece: Size) -> Bool { piece == @shapes.size }
+// The point at which the car comes to a target.
+pub fn Run.point_of(self, target: Target) -> Size {
+  match target {
+    :turn(piece) => @start_of(piece)
+    :exit => @steps.size
+  }
+}
+
+// The target at a point where a turn begins or the section ends.
+pub fn Run.target_at(self, point: Size) -> Target {
+  if @steps.get(point) is some(next) { :turn(next.piece) } else { :exit }
+}
 
 // The seconds from the start to a point.
 pub fn Run.seconds_at(self, point: Size) -> F64 { F64(@clock[point]) / 1e9 }

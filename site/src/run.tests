@@ -1,5 +1,5 @@
 import ./helpers { coupe, draw_exit_limit, left, right, small_section }
-import ./models { downforce_of, first_turn_with_same_entry, grip_left }
+import ./models { downforce_of, real_limiting_target, grip_left }
 
 fn total(run: Run) -> Int { run.times()?.total else panic("it should have finished") }
 
@@ -24,17 +24,17 @@ test "an entry that's 1 km/h too fast is reported, with the corner that it fails
   expect Run(shapes, coupe, 178).crash() is none
   run = Run(shapes, coupe, 179)
   expect run.times() is none and run.fastest_entry() == 178
-  expect run.crash() is some(Crash { piece: 1, limit: 635_688, .. })
+  expect run.crash() is some(Crash { target: :turn(1), limit: 635_688, .. })
 }
 
 test "a car can get through one corner and still be too fast for the next" {
   run = Run([left(400, 10), right(20, 90)], coupe, 200)
-  expect run.crash()?.piece == 1
+  expect run.crash()?.target == :turn(1)
 }
 
 test "a section that starts with a corner can be too fast at once" {
   run = Run([left(50, 90)], coupe, 80)
-  expect run.end() == 0 and run.crash()?.piece == 0 and run.fastest_entry() == 79
+  expect run.end() == 0 and run.crash()?.target == :turn(0) and run.fastest_entry() == 79
 }
 
 test "an empty section takes no time" { expect total(Run([], coupe, 500)) == 0 }
@@ -51,12 +51,13 @@ test "a car that can't slow to the exit limit is too fast, and has no times" {
   expect Run([:straight(100)], coupe, 174, exit_limit: 72).crash() is none
   run = Run([:straight(100)], coupe, 175, exit_limit: 72)
   expect run.times() is none and run.end() == 100 and run.fastest_entry() == 174
-  expect run.crash() is some(Crash { piece: 1, limit: 518_400, .. }) and run.missing_run_up() == 1
+  expect run.crash() is some(Crash { target: :exit, limit: 518_400, .. })
+    and run.missing_run_up() == 1
 }
 
 test "a car that's too fast for a corner is reported there, though the exit limit sets its entry" {
   run = Run([:straight(100), left(50, 5)], coupe, 200, exit_limit: 10)
-  expect run.crash()?.piece == 1 and run.limiting_turn() == 2
+  expect run.crash()?.target == :turn(1) and run.limiting_target() == :exit
 }
 
 test "an exit limit is met, never speeds a car up, and leaves a slower one alone" (seed: u32) {
@@ -78,7 +79,7 @@ test "an exit limit is met, never speeds a car up, and leaves a slower one alone
   if run.crash() is none {
     expect run.speeds[run.end()] == squared(limit) and total(run) >= total(free)
   } else {
-    expect run.speeds[run.end()] > squared(limit) and run.crash()?.piece == race.shapes.size
+    expect run.speeds[run.end()] > squared(limit) and run.crash()?.target == :exit
   }
 }
 
@@ -98,12 +99,13 @@ test "the missing run-up is just enough" (
     is not none
 }
 
-test "the limiting turn is the first after which the section could be cut off" (seed: u32) {
+test "the fastest entry is set by the first turn that the section could end after, or the exit" (
+  seed: u32,
+) {
   drawn = each(helpers.draw_race(seed), helpers.draw_extreme_race(seed))
   race = each(drawn, drawn.with_wings(seed))
   run = Run(race.shapes, race.car, 500, exit_limit: each(none, some(draw_exit_limit(seed))))
-  expect run.limiting_turn()
-    == if run.crash() is none { none } else { first_turn_with_same_entry(run) }
+  expect run.limiting_target() == if run.crash() is none { none } else { real_limiting_target(run) }
 }
 
 // This checks the units and the rounding against the textbook's formulas, in meters and seconds.

@@ -24,7 +24,7 @@ Row is fields.Fields
 const missing = "–"
 
 fn piece_row(piece: Size, run: Run) -> Row {
-  (from, to) = (run.start_of(piece), run.start_of(piece + 1))
+  (from, to) = (run.start_of(piece), run.end_of(piece))
   is_driven = to <= run.end()
   speed = if is_driven { run.speeds[from..=to] } else { [] }
   Row {

@@ -117,7 +117,7 @@ pub fn cut(shapes: [Shape], car: Car) -> List<Step> {
   steps
 }
 
-// The position of a piece's first step. For the piece after the last, it's the number of steps.
+// The point at which a piece starts, which is the number of steps before it.
 pub fn start_of(steps: [Step], piece: Size) -> Size {
   claim result <= steps.size
   claim if are_in_order(steps) {
@@ -126,6 +126,8 @@ pub fn start_of(steps: [Step], piece: Size) -> Size {
 
   steps.partition_point(it => it.piece < piece)
 }
+
+pub fn end_of(steps: [Step], piece: Size) -> Size { start_of(steps, piece + 1) }
 
 pub fn Step.meters(self) -> F64 { F64(@length) / 1000.0 }
 

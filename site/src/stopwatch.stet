@@ -55,7 +55,7 @@ pub spec fn are_times(count: Size, steps: [Step], clock: [Size], times: Times) -
     and times.pieces.size == count
     and times.total == nearest_ms(clock[steps.size])
     and every piece in 0..count {
-      (from, to) = (step.start_of(steps, piece), step.start_of(steps, piece + 1))
+      (from, to) = (step.start_of(steps, piece), step.end_of(steps, piece))
       times.pieces[piece] == nearest_ms(clock[to]) - nearest_ms(clock[from])
     }
 }
@@ -73,7 +73,7 @@ pub fn piece_times(count: Size, steps: [Step], clock: [Size]) -> Times {
     invariant nanos.size == piece
     invariant every done in 0..=piece { nanos[..done].sum() == clock[step.start_of(steps, done)] }
 
-    (from, to) = (step.start_of(steps, piece), step.start_of(steps, piece + 1))
+    (from, to) = (step.start_of(steps, piece), step.end_of(steps, piece))
     prove every i in from..=to { clock[from] <= clock[i] }
     nanos.push(clock[to] - clock[from])
   }

@@ -24,6 +24,19 @@ pub data Corner { side: Side, radius: Radius, angle: Angle, banking: Banking = 0
 pub type Shape = straight(Length) | corner(Corner)
 pub Shape is Json
 
+// What a car has to slow for. A turn is given by its position among the pieces, and the exit is the
+// very end of the section.
+pub type Target = turn(Size) | exit
+
+pub fn Target.is_beyond(self, piece: Size) -> Bool {
+  match self {
+    :turn(own) => own > piece
+    :exit => true
+  }
+}
+
+pub fn Target.is_after(self, other: Target) -> Bool { other is :turn(piece) and @is_beyond(piece) }
+
 pub type Millimeters = Int where 400 <= it <= 5_000_000
 
 // The length along the middle of the road.

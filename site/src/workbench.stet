@@ -65,7 +65,7 @@ pub fn run_of(which: Seat) -> Run {
 }
 
 pub fn span_of(piece: Size) -> (F64, F64) {
-  (@run_a.positions[@run_a.start_of(piece)], @run_a.positions[@run_a.start_of(piece + 1)])
+  (@run_a.positions[@run_a.start_of(piece)], @run_a.positions[@run_a.end_of(piece)])
 }
 
 pub fn show(which: Seat) { @chosen_seat = which }
