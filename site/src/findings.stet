@@ -6,6 +6,7 @@ import ./figures
 import ./run { Crash, Run }
 import ./track { Target }
 import ./workbench
+import ./yellow { Forcing }
 
 pub view Findings() {
   // The car that's on the map comes first.
@@ -26,12 +27,14 @@ pub view Findings() {
 
 view BrakingPoints(seat: Seat) {
   live run = workbench.run_of(seat)
-  live zones = braking.zones(@run)
+  live zones = workbench.zones_of(seat)
 
   if workbench.current.is_comparing {
     <div class="whose"><span class="dot seat-{seat.name}"></span>{seat.label}</div>
   }
-  for i, zone in @zones key i { <BrakingPoint zone={zone} run={@run}/> }
+  for i, judged in @zones key i {
+    <BrakingPoint zone={judged.zone} forcing={judged.forcing} run={@run}/>
+  }
   if @zones.is_empty() {
     <p>
       "{seat.label} never has to brake here. For a braking zone, put a tighter corner after a longer straight."
@@ -40,6 +43,8 @@ view BrakingPoints(seat: Seat) {
 }
 
 fn name_of(piece: Size) -> Text { workbench.names[piece].long }
+
+fn names_of(pieces: [Size]) -> Text { figures.listed(pieces.map(piece => name_of(piece))) }
 
 fn words_for(target: Target) -> TargetWords { design.words_for(target, workbench.names) }
 
@@ -83,24 +88,22 @@ fn explain_crash(run: Run, crash: Crash) -> Text {
   "{how} {words.place} at {speed} km/h, where {words.limit_is} {limit}."
 }
 
-view BrakingPoint(zone: Zone, run: Run) {
-  live forced = zone.forced_part(run)
-
-  <article class.early={@forced is not none}>
+view BrakingPoint(zone: Zone, forcing: Forcing?, run: Run) {
+  <article class.early={forcing is not none}>
     <h3>"Brake {figures.meters(zone.meters(run))} before {words_for(zone.target).place}"</h3>
     <p>{describe(zone, run)}</p>
-    if @forced is some(part) {
+    if forcing is some(forced) {
       <p class="why">
-        <strong>"{words_for(part.target).cause} forces braking before {turns_in(part)}."</strong>
-        " {without_target(part, run)}"
+        <strong>
+          "{words_for(forced.cause).cause} forces braking before {names_of(forced.before)}."
+        </strong>
+        " {explain_wait(zone, forced, run)}"
       </p>
     } else if not zone.through.is_empty() {
-      <p class="why">"The car brakes on through {turns_in(zone)}."</p>
+      <p class="why">"The car brakes on through {names_of(zone.through)}."</p>
     }
   </article>
 }
-
-fn turns_in(zone: Zone) -> Text { figures.listed(zone.through.map(piece => name_of(piece))) }
 
 fn describe(zone: Zone, run: Run) -> Text {
   piece = run.steps[zone.from].piece
@@ -111,28 +114,25 @@ fn describe(zone: Zone, run: Run) -> Text {
   "{place} {speeds} in {seconds.to_fixed(2)} s, at up to {zone.peak(run).to_fixed(2)} g."
 }
 
-fn without_target(zone: Zone, run: Run) -> Text {
-  without = "Without {figures.listed(cleared(zone, run))}"
-  later =
-    zone.start_without_target(run) else return "{without}, the car wouldn't brake here at all."
+fn explain_wait(zone: Zone, forcing: Forcing, run: Run) -> Text {
+  without = "Without {figures.listed(cleared(forcing.cause, run))}"
+  later = forcing.start_without else return "{without}, the car wouldn't brake here at all."
 
   // The shortest step would round to no wait at all.
   wait = run.positions[later] - run.positions[zone.from]
   "{without}, braking could wait another {wait.to_fixed(if wait < 0.5 { 1 } else { 0 })} m."
 }
 
-// The road is cleared from the target on, and a later turn or the exit limit might need the same
+// The road is cleared from the cause on, and a later turn or the exit limit might need the same
 // braking.
-fn cleared(zone: Zone, run: Run) -> List<Text> {
+fn cleared(cause: Target, run: Run) -> List<Text> {
   var gone: List<Text> = ["it"]
   last_turn = run.shapes.find_last_where(shape => shape is :corner(_))
-  if last_turn is some(piece) and Target.turn(piece).is_after(zone.target) {
+  if last_turn is some(piece) and Target.turn(piece).is_after(cause) {
     gone.push("the turns after it")
   }
 
-  if run.exit_limit is not none and Target.exit.is_after(zone.target) {
-    gone.push("the exit limit")
-  }
+  if run.exit_limit is not none and Target.exit.is_after(cause) { gone.push("the exit limit") }
 
   gone
 }

@@ -141,7 +141,7 @@ test "both cars have the same exit limit" {
 // Whether a zone is red or yellow.
 
 test "a yellow card says how much earlier a later turn makes the car brake" {
-  // braking.tests works out that braking moves from 350 m to 293 m.
+  // yellow.tests works out that braking moves from 350 m to 293 m.
   tab = open_design(solo([:straight(500), left(200, 10), right(20, 90)], 252))
   expect cards(tab)[0] == "Brake 242 m before Turn 2"
   expect cards(tab)[2]

@@ -1,9 +1,9 @@
-import ./braking
 import ./design
 import ./helpers { draw_extreme_race, draw_race }
 import ./map_notes
 import ./run { Run }
 import ./track { Shape }
+import ./yellow
 
 fn note_of(kind: Kind, is_picked: Bool = false) -> Note {
   Note { kind, title: "Title", detail: "80.0 km/h", meters: 50.0, side: -1.0, is_picked }
@@ -62,7 +62,7 @@ test "on a drawn map, labels are apart, and only one that may go and has no room
   shapes.truncate(20)
   run = Run(shapes, draw_race(seed).car, if seed % 2 == 0 { 0 } else { 500 })
   picked = Int(pick) % shapes.size
-  notes = map_notes.all(run, braking.zones(run), shapes, design.names(shapes), picked)
+  notes = map_notes.all(run, yellow.judge(run), shapes, design.names(shapes), picked)
   expect notes.count(it => it.is_picked) == if shapes[picked] is :corner(_) { 1 } else { 0 }
 
   width = each(360.0, 760.0)

@@ -63,7 +63,7 @@ test "the map gives the speed that a car enters at, if that's its top speed" {
 }
 
 test "a turn that the car brakes through has its speeds in and out" {
-  // The car enters at v² = 852, as braking.tests works out, give or take a step of braking.
+  // The car enters at v² = 852, as yellow.tests works out, give or take a step of braking.
   tab = open_design(solo([:straight(500), left(200, 10), right(20, 90)], 252))
   expect map_labels(tab)[0] == "Brake early: 242 m to T2"
   expect map_labels(tab)[1].starts_with("Turn 1: 105.") and map_labels(tab)[1].ends_with(" → 50.4")

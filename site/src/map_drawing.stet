@@ -68,7 +68,7 @@ pub view MapDrawing() {
   </div>
 }
 
-// The bare road, with a red edge where the car brakes.
+// The bare road, with a red or yellow edge where the car brakes.
 view Road() {
   live positions = workbench.shown.positions
 
@@ -81,11 +81,11 @@ view Road() {
     points={@layout.line(0.0, @layout.length())}
     stroke-width={@road_width + 9.0}
   />
-  for i, zone in workbench.zones key i {
+  for i, judged in workbench.zones key i {
     <polyline
       class="zone"
-      class.early={zone.is_early(workbench.shown)}
-      points={@layout.line(@positions[zone.from], @positions[zone.to])}
+      class.early={judged.is_yellow()}
+      points={@layout.line(@positions[judged.zone.from], @positions[judged.zone.to])}
       stroke-width={@road_width + 9.0}
     />
   }
@@ -119,10 +119,10 @@ view Marks(run: Run) {
   }
   <Across kind="gate" meters={0.0} overhang={6.0}/>
   <Across kind="gate" meters={@layout.length()} overhang={6.0}/>
-  for i, zone in workbench.zones key i {
+  for i, judged in workbench.zones key i {
     <Across
-      kind={if zone.is_early(run) { "brake early" } else { "brake" }}
-      meters={run.positions[zone.from]}
+      kind={if judged.is_yellow() { "brake early" } else { "brake" }}
+      meters={run.positions[judged.zone.from]}
       overhang={9.0}
     />
   }

@@ -1,13 +1,19 @@
 // What the map says beside the road.
-import ./braking { Zone }
 import ./design { Name }
 import ./figures
 import ./labels { Note }
 import ./reading
 import ./run { Run }
 import ./track { Shape }
+import ./yellow { JudgedZone }
 
-pub fn all(run: Run, zones: [Zone], shapes: [Shape], names: [Name], picked: Size?) -> List<Note> {
+pub fn all(
+  run: Run,
+  zones: [JudgedZone],
+  shapes: [Shape],
+  names: [Name],
+  picked: Size?,
+) -> List<Note> {
   var notes = List<Note>()
   if run.crash() is some(crash) {
     detail = "{figures.kmh_over(crash.speed, crash.limit)} km/h"
@@ -20,7 +26,7 @@ pub fn all(run: Run, zones: [Zone], shapes: [Shape], names: [Name], picked: Size
     })
   }
 
-  for zone in zones { notes.push(braking_point(run, zone, names)) }
+  for judged in zones { notes.push(braking_point(run, judged, names)) }
   for piece, shape in shapes {
     :corner(corner) = shape else continue
     note = turn(run, piece, names[piece], if corner.side is :left { 1.0 } else { -1.0 })
@@ -32,14 +38,13 @@ pub fn all(run: Run, zones: [Zone], shapes: [Shape], names: [Name], picked: Size
   notes
 }
 
-fn braking_point(run: Run, zone: Zone, names: [Name]) -> Note {
-  target = design.words_for(zone.target, names).short
-  is_early = zone.is_early(run)
+fn braking_point(run: Run, judged: JudgedZone, names: [Name]) -> Note {
+  target = design.words_for(judged.zone.target, names).short
   Note {
-    kind: if is_early { :early } else { :brake },
-    title: if is_early { "Brake early" } else { "Brake" },
-    detail: "{figures.meters(zone.meters(run))} to {target}",
-    meters: run.positions[zone.from],
+    kind: if judged.is_yellow() { :early } else { :brake },
+    title: if judged.is_yellow() { "Brake early" } else { "Brake" },
+    detail: "{figures.meters(judged.zone.meters(run))} to {target}",
+    meters: run.positions[judged.zone.from],
     side: -1.0,
   }
 }

@@ -3,6 +3,7 @@ import ./braking
 import ./helpers { Race, draw_extreme_race, draw_race }
 import ./run { Run }
 import ./track { Target }
+import ./yellow
 
 // The figures of both cars' runs in each seed's races, folded into one number.
 fn fingerprint(
@@ -65,7 +66,7 @@ fn answers(run: Run) -> List<Int> {
 
   for zone in braking.zones(run) {
     all.extend([zone.from, zone.to, piece_of(zone.target), zone.through.size])
-    all.push(zone.start_without_target(run) else -1)
+    all.push(yellow.start_on_clear_road(run, zone.from, zone.to) else -1)
   }
 
   all

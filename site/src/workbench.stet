@@ -3,12 +3,12 @@ import json
 import page
 import storage
 import extra/undo
-import ./braking
 import ./design { Design, PieceId, Seat }
 import ./earlier
 import ./presets { Example }
 import ./run { Run }
 import ./shelf
+import ./yellow { JudgedZone }
 
 // `opening` is new each time that a design is opened, and stays the same through its edits.
 data Version { design: Design, opening: Text }
@@ -42,6 +42,9 @@ pub live names = design.names(@shapes)
 pub live run_a = @current.run(:a)
 pub live run_b: Run? = if @current.is_comparing { @current.run(:b) } else { none }
 
+live zones_a = yellow.judge(@run_a)
+live zones_b = @run_b.map(yellow.judge)
+
 pub live seats: List<Seat> = if @current.is_comparing { [:a, :b] } else { [:a] }
 pub live runs = @seats.map(which => run_of(which))
 pub live length = @run_a.positions[@run_a.steps.size]
@@ -49,7 +52,7 @@ pub live length = @run_a.positions[@run_a.steps.size]
 // The map, the braking points and the table's speeds are about one car at a time.
 pub live seat = if @current.is_comparing { @chosen_seat } else { Seat.a }
 pub live shown = run_of(@seat)
-pub live zones = braking.zones(@shown)
+pub live zones = zones_of(@seat)
 
 // How much longer car B takes than car A, if both get through.
 pub live gaps = if @run_a.times() is some(a) { @run_b?.times()?.behind(a) } else { none }
@@ -62,6 +65,10 @@ pub live can_redo = @history.can_redo()
 
 pub fn run_of(which: Seat) -> Run {
   if which is :b and @run_b is some(run) { run } else { @run_a }
+}
+
+pub fn zones_of(which: Seat) -> List<JudgedZone> {
+  if which is :b and @zones_b is some(judged) { judged } else { @zones_a }
 }
 
 pub fn span_of(piece: Size) -> (F64, F64) {
