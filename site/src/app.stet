@@ -4,6 +4,7 @@ import widgets/shortcuts { Command }
 import widgets/toasts
 import widgets/tooltips
 import ./about { About }
+import ./editing
 import ./findings { Findings }
 import ./map { TrackMap }
 import ./sidebar { Sidebar }
@@ -11,7 +12,6 @@ import ./splits { Splits }
 import ./summary { Summary }
 import ./toolbar { Toolbar }
 import ./traces { Traces }
-import ./workbench
 
 const config = site.Config { base: "./" }
 
@@ -28,8 +28,8 @@ view Page() {
   fn press(key: KeyEvent) {
     shortcut = @listener.press(key, commands) else return
     match shortcut {
-      :undo => workbench.undo()
-      :redo => workbench.redo()
+      :undo => editing.undo()
+      :redo => editing.redo()
     }
   }
 

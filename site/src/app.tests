@@ -26,14 +26,6 @@ test "the example in README.md works as it's shown" {
   expect cards(tab)[0] == "Brake 98 m before Turn 1"
 }
 
-test "a damaged save gives the first example" {
-  tab = open_tab("/")
-  first = headlines(tab)
-  tab.store(:local, "design", `{"pieces":[]}`)
-  tab.reload()
-  expect headlines(tab) == first
-}
-
 test "the page fits a phone" {
   tab = open_tab("/")
   tab.resize(360, 740)

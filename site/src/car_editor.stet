@@ -2,6 +2,7 @@
 import ./car { Car }
 import ./design { Seat }
 import ./dial { Dial }
+import ./editing
 import ./presets { Model }
 import ./units
 import ./workbench
@@ -13,7 +14,7 @@ pub view CarEditor() {
       type="checkbox"
       role="switch"
       checked={workbench.current.is_comparing}
-      on.change={workbench.change(it => it.is_comparing = checked)}
+      on.change={editing.change(it => it.is_comparing = checked)}
     />
     "Compare with a second car"
   </label>
@@ -28,7 +29,7 @@ view CarFields(seat: Seat) {
   live model: Model? = presets.model_of(@car)
   live top_grip = @car.grip_at(units.squared(@car.top_speed)).to_fixed(2)
 
-  fn set(next: Car) { workbench.change(it => it.set_car(seat, next)) }
+  fn set(next: Car) { editing.change(it => it.set_car(seat, next)) }
 
   <section aria-label={seat.label}>
     <header>

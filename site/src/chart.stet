@@ -1,5 +1,6 @@
 // The frame of one chart. Its drawing stretches to fit, and its words are HTML so that they don't.
 import ./cursor
+import ./picks
 import ./plot { Axis }
 import ./workbench
 
@@ -36,7 +37,7 @@ view Backdrop(axis: Axis) {
     (from, to) = workbench.span_of(piece)
     <rect
       class.turn={shape is :corner(_)}
-      class.selected={workbench.selected == piece}
+      class.selected={picks.piece == piece}
       x={from}
       y={axis.low}
       width={to - from}

@@ -1,5 +1,6 @@
 // The place along the section that's being looked at, and the replay that moves it.
 import ./design { Seat }
+import ./picks
 import ./reading
 import ./workbench
 
@@ -10,8 +11,7 @@ pub var is_playing = false
 pub live meters = min(@pointed_at, workbench.length)
 
 // The shown car's clock at the cursor, which stops where the car does.
-live seconds = reading.at(workbench.shown, @meters)?.seconds
-  else workbench.shown.seconds_at(workbench.shown.end())
+live seconds = reading.at(picks.run, @meters)?.seconds else picks.run.seconds_at(picks.run.end())
 
 // Where a car is at the moment when the shown car is at the cursor.
 pub fn position_of(seat: Seat) -> F64 { reading.meters_after(workbench.run_of(seat), @seconds) }
@@ -23,7 +23,7 @@ pub fn hover(place: F64) {
   if not @is_playing { move_to(place) }
 }
 
-fn is_at_end() -> Bool { @meters >= reading.reach(workbench.shown) - 1e-6 }
+fn is_at_end() -> Bool { @meters >= reading.reach(picks.run) - 1e-6 }
 
 pub fn toggle_replay() {
   if not @is_playing and is_at_end() { @pointed_at = 0.0 }
@@ -40,7 +40,7 @@ task replay {
     // A hidden tab gets no frames, so limit the jump when it comes back.
     elapsed = min(now - last_frame, 250.0) / 1000.0
     last_frame = now
-    @pointed_at = reading.meters_after(workbench.shown, @seconds + elapsed)
+    @pointed_at = reading.meters_after(picks.run, @seconds + elapsed)
   }
 
   @is_playing = false

@@ -1,7 +1,7 @@
 // A number that can be typed or slid.
 import icons { Icon }
+import ./editing
 import ./settings { Setting }
-import ./workbench
 
 // The number that was showing when an entry was refused. The complaint goes when that changes.
 data Refusal { showing: Int? }
@@ -31,7 +31,7 @@ pub view Dial(setting: Setting, number: Int?, on.change: Int, on.clear, of: Str 
   // A whole drag is one step for Undo.
   fn slide(to: Int) {
     @refusal = none
-    if @is_sliding { workbench.amend(() => on.change(to)) } else { on.change(to) }
+    if @is_sliding { editing.amend(() => on.change(to)) } else { on.change(to) }
     @is_sliding = true
   }
 

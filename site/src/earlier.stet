@@ -1,20 +1,15 @@
-// The designs that others have replaced. Undo ends with its tab, so these are saved instead.
+// How earlier designs are listed and described. saving.stet decides which are kept.
 import ./car { Car }
 import ./design { Design }
 import ./figures
-import ./presets { Example }
+import ./presets
 
-// An example that hasn't been changed can be opened again anyway.
-pub fn is_worth_keeping(replaced: Design) -> Bool {
-  not Example.all.any(example => example.design() == replaced)
-}
+// Adds a design unless it's there already, and leaves the others where they are.
+pub fn add_once(edit designs: List<Design>, added: Design) {
+  claim designs.has(added)
+  claim designs.size >= old designs.size and every i, it in old designs { designs[i] == it }
 
-// A design never leaves the list or moves in it, so it keeps its number.
-pub fn keep(edit kept: List<Design>, replaced: Design) {
-  claim kept.has(replaced)
-  claim kept.size >= old kept.size and every i, it in old kept { kept[i] == it }
-
-  if not kept.has(replaced) { kept.push(replaced) }
+  if not designs.has(added) { designs.push(added) }
 }
 
 // Two tabs may have saved the same design.

@@ -2,7 +2,9 @@
 import icons { Icon }
 import ./braking { Zone }
 import ./design { Design, Seat, TargetWords }
+import ./editing
 import ./figures
+import ./picks
 import ./run { Crash, Run }
 import ./track { Target }
 import ./workbench
@@ -10,7 +12,7 @@ import ./yellow { Forcing }
 
 pub view Findings() {
   // The car that's on the map comes first.
-  live seats = workbench.seats.sorted_by(seat => seat != workbench.seat)
+  live seats = workbench.seats.sorted_by(seat => seat != picks.seat)
 
   <section class="panel findings">
     <header><h2>"Braking points"</h2></header>
@@ -63,12 +65,12 @@ view TooFast(seat: Seat, crash: Crash) {
     <div class="row">
       <button
         class="small"
-        on.click={workbench.replace_with(Design { ..workbench.current, entry: @entry })}
+        on.click={editing.replace_with(Design { ..workbench.current, entry: @entry })}
       >
         "Enter at {@entry} km/h"
       </button>
       if workbench.current.with_run_up(@run_up) is some(longer) {
-        <button class="small" on.click={workbench.replace_with(longer)}>
+        <button class="small" on.click={editing.replace_with(longer)}>
           "Add {@run_up} m of run-up"
         </button>
       }

@@ -3,14 +3,19 @@ import icons { Icon }
 import extra/zoomable { Zoom, Zoomable }
 import ./cursor
 import ./map_drawing { MapDrawing }
+import ./picks
+import ./saving
 import ./workbench
 
 var zoom = Zoom()
 
-task show_whole_map {
-  restart on workbench.latest_opening
+pub fn show_whole() { @zoom = Zoom() }
 
-  @zoom = Zoom()
+// Another tab can open a design too, and so can Undo and Redo.
+task follow_openings {
+  restart on saving.current.opening
+
+  show_whole()
 }
 
 pub view TrackMap() {
@@ -33,8 +38,8 @@ view SeatSwitch() {
       <button
         class="small"
         aria-label="Show {seat.label}"
-        aria-pressed={seat == workbench.seat}
-        on.click={workbench.show(seat)}
+        aria-pressed={seat == picks.seat}
+        on.click={picks.show(seat)}
       >
         <span class="dot seat-{seat.name}"></span>
         {seat.label}

@@ -5,6 +5,7 @@ import ./figures
 import ./labels { Label }
 import ./layout { Layout, Point }
 import ./map_notes
+import ./picks
 import ./reading
 import ./run { Run }
 import ./sidebar
@@ -56,11 +57,11 @@ pub view MapDrawing() {
       viewBox="0 0 {@layout.width} {@layout.height}"
       role="img"
       on.pointermove={if meters_under(event) is some(meters) { cursor.hover(meters) }}
-      aria-label="The section, colored by {workbench.seat.label}'s speed"
+      aria-label="The section, colored by {picks.seat.label}'s speed"
     >
       <Road/>
-      <Paint run={workbench.shown}/>
-      <Marks run={workbench.shown}/>
+      <Paint run={picks.run}/>
+      <Marks run={picks.run}/>
       <Tags/>
       for seat in workbench.seats.reversed() { <Racer seat={seat}/> }
       <ScaleBar/>
@@ -70,9 +71,9 @@ pub view MapDrawing() {
 
 // The bare road, with a red or yellow edge where the car brakes.
 view Road() {
-  live positions = workbench.shown.positions
+  live positions = picks.run.positions
 
-  if workbench.selected is some(piece) {
+  if picks.piece is some(piece) {
     (from, to) = @layout.span_of(piece)
     <polyline class="halo" points={@layout.line(from, to)} stroke-width={@road_width + 24.0}/>
   }
@@ -81,7 +82,7 @@ view Road() {
     points={@layout.line(0.0, @layout.length())}
     stroke-width={@road_width + 9.0}
   />
-  for i, judged in workbench.zones key i {
+  for i, judged in picks.zones key i {
     <polyline
       class="zone"
       class.early={judged.is_yellow()}
@@ -119,7 +120,7 @@ view Marks(run: Run) {
   }
   <Across kind="gate" meters={0.0} overhang={6.0}/>
   <Across kind="gate" meters={@layout.length()} overhang={6.0}/>
-  for i, judged in workbench.zones key i {
+  for i, judged in picks.zones key i {
     <Across
       kind={if judged.is_yellow() { "brake early" } else { "brake" }}
       meters={run.positions[judged.zone.from]}
@@ -158,9 +159,7 @@ view Racer(seat: Seat) {
 
 // The lines go underneath, so that none crosses a label's words.
 view Tags() {
-  live notes = map_notes.all(
-    workbench.shown, workbench.zones, workbench.shapes, workbench.names, workbench.selected,
-  )
+  live notes = map_notes.all(picks.run, picks.zones, workbench.shapes, workbench.names, picks.piece)
   live placed = labels.place(@notes, @layout, @road_width)
 
   for i, label in @placed key i {

@@ -1,8 +1,10 @@
 // Works backward, from the speed that a corner should have to the radius that gives it.
 import ./design { Design, Seat }
 import ./dial { Dial }
+import ./editing
 import ./figures
 import ./grip
+import ./picks
 import ./run { Run }
 import ./track { Banking, Corner, Radius, max_radius, min_radius }
 import ./units { Kmh }
@@ -13,7 +15,7 @@ var speed: Kmh = 100
 var chosen_banking: Banking? = none
 
 // The turn that the radius is for. With none, it's for a new turn at the end.
-live target: (Size, Corner)? = if workbench.selected is some(piece)
+live target: (Size, Corner)? = if picks.piece is some(piece)
     and workbench.shapes[piece] is :corner(corner) {
   (piece, corner)
 } else {
@@ -47,7 +49,7 @@ fn proposal(radius: Radius) -> Design? {
   next
 }
 
-fn aim_at(piece: Int) { workbench.select(workbench.current.pieces.get(piece)?.id) }
+fn aim_at(piece: Int) { picks.select(workbench.current.pieces.get(piece)?.id) }
 
 pub view RadiusFinder() {
   <p class="hint">
@@ -98,7 +100,7 @@ view Offer(seat: Seat, radius: Radius) {
   // The new turn becomes the target, so a second press doesn't add another.
   fn apply() {
     (chosen, piece) = (@next else return, @position)
-    workbench.replace_with(chosen)
+    editing.replace_with(chosen)
     aim_at(piece)
   }
 
@@ -108,7 +110,7 @@ view Offer(seat: Seat, radius: Radius) {
   } else if @next is not none {
     <button
       class="small"
-      class.primary={seat == workbench.seat}
+      class.primary={seat == picks.seat}
       aria-label="Use {radius} m, for {seat.label}"
       on.click={apply()}
     >

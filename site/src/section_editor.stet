@@ -1,9 +1,11 @@
 // The list of straights and corners.
 import icons { Icon }
 import extra/sortable { Sortable }
-import ./design { Design, Piece, PieceId }
+import ./design { Piece, PieceId }
 import ./dial { Dial }
+import ./editing
 import ./figures
+import ./picks
 import ./track { Corner, Shape, Side, max_pieces }
 import ./workbench
 
@@ -13,13 +15,13 @@ pub view SectionEditor() {
   <Dial
     setting={:entry}
     number={workbench.current.entry}
-    on.change={workbench.change(it => it.entry = value)}
+    on.change={editing.change(it => it.entry = value)}
   />
   <Dial
     setting={:exit_limit}
     number={workbench.current.exit_limit}
-    on.change={workbench.change(it => it.exit_limit = value)}
-    on.clear={workbench.change(it => it.exit_limit = none)}
+    on.change={editing.change(it => it.exit_limit = value)}
+    on.clear={editing.change(it => it.exit_limit = none)}
   />
   <Sortable
     items={workbench.current.pieces}
@@ -28,7 +30,7 @@ pub view SectionEditor() {
     label="Pieces"
     class="pieces"
     by_handle_only
-    on.move={workbench.change(it => it.move(value.id, value.to.index))}
+    on.move={editing.change(it => it.move(value.id, value.to.index))}
   >
     view row(piece) { <PieceRow piece={piece}/> }
   </Sortable>
@@ -56,13 +58,13 @@ fn name_of(id: PieceId) -> Text {
 
 fn add(shape: Shape) {
   id = workbench.current.free_id() else return
-  workbench.change(it => it.insert(it.pieces.size, shape))
-  workbench.select(id)
+  editing.change(it => it.insert(it.pieces.size, shape))
+  picks.select(id)
 }
 
 fn remove(id: PieceId) {
-  workbench.select(none)
-  workbench.change(it => it.remove(id))
+  picks.select(none)
+  editing.change(it => it.remove(id))
 }
 
 fn icon_of(shape: Shape) -> icons.Drawing {
@@ -72,17 +74,16 @@ fn icon_of(shape: Shape) -> icons.Drawing {
 
 view PieceRow(piece: Piece) {
   live name = name_of(piece.id)
-  live is_open =
-    workbench.selected is not none and workbench.selected == workbench.current.position_of(piece.id)
+  live is_open = picks.piece is not none and picks.piece == workbench.current.position_of(piece.id)
 
-  fn reshape(shape: Shape) { workbench.change(it => it.reshape(piece.id, shape)) }
+  fn reshape(shape: Shape) { editing.change(it => it.reshape(piece.id, shape)) }
 
   <div class="piece" class.open={@is_open}>
     <button
       class="plain title"
       aria-label="Edit {@name}"
       aria-expanded={@is_open}
-      on.click={workbench.select(if @is_open { none } else { piece.id })}
+      on.click={picks.select(if @is_open { none } else { piece.id })}
     >
       <Icon name={icon_of(piece.shape)}/>
       <b>{@name}</b>

@@ -2,8 +2,9 @@
 import browser
 import router
 import widgets/toasts
+import ./opening
 import ./portable
-import ./shelf
+import ./saving
 import ./workbench
 
 pub action copy_link() {
@@ -28,8 +29,8 @@ task open_link {
   if router.fragment().is_empty() { return }
   if portable.from_fragment(router.fragment()) is some(shared) {
     replaced = copy workbench.current
-    workbench.open(shared)
-    if shared != replaced and shelf.is_saved(replaced) {
+    opening.open(shared)
+    if shared != replaced and saving.is_kept(replaced) {
       toasts.show("Opened the link's design. Yours is under Earlier designs.")
     }
   } else {

@@ -2,9 +2,9 @@
 import widgets/tabs
 import ./car_editor { CarEditor }
 import ./design { PieceId }
+import ./picks
 import ./radius_finder { RadiusFinder }
 import ./section_editor { SectionEditor }
-import ./workbench
 
 table Tab | label: Str {
   section | "Section"
@@ -15,7 +15,7 @@ table Tab | label: Str {
 var tab = Tab.section
 
 pub fn edit_piece(id: PieceId) {
-  workbench.select(id)
+  picks.select(id)
   if @tab is :cars { @tab = :section }
 }
 

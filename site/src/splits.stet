@@ -2,6 +2,7 @@
 import fields
 import extra/data_table
 import ./figures
+import ./picks
 import ./run { Run }
 import ./timing { Times }
 import ./workbench
@@ -68,14 +69,14 @@ fn columns(is_comparing: Bool) -> List<data_table.Column> {
 }
 
 pub view Splits() {
-  live rows = List.filled_by(workbench.shapes.size, piece => piece_row(piece, workbench.shown))
+  live rows = List.filled_by(workbench.shapes.size, piece => piece_row(piece, picks.run))
     + [time_row("Total", times => times.total)]
   live table = data_table.table(@rows, row => row.piece, columns(workbench.current.is_comparing))
 
   <section class="panel splits">
     <header>
       <h2>"Piece by piece"</h2>
-      <p>"Speeds are {workbench.seat.label}'s, in km/h. Times are in seconds."</p>
+      <p>"Speeds are {picks.seat.label}'s, in km/h. Times are in seconds."</p>
     </header>
     <data_table.Table table={@table} label="Piece by piece" cards={false}>
       view cell(row, field) {

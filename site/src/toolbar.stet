@@ -2,10 +2,11 @@
 import icons { Icon }
 import widgets/menus
 import ./earlier
+import ./editing
+import ./opening
 import ./presets { Example }
+import ./saving
 import ./sharing
-import ./shelf
-import ./workbench
 
 pub view Toolbar() {
   <header class="toolbar">
@@ -14,13 +15,11 @@ pub view Toolbar() {
       <p>"Speeds and braking points for a stretch of race track"</p>
     </hgroup>
     <div class="row">
-      if not shelf.designs.is_empty() { <EarlierDesigns/> }
+      if not saving.earlier_designs.is_empty() { <EarlierDesigns/> }
       <menus.Menu>
         view label() { "Examples" <Icon name={icons.chevron_down}/> }
         for example in Example.all {
-          <menus.MenuItem on.click={workbench.open(example.design())}>
-            {example.label}
-          </menus.MenuItem>
+          <menus.MenuItem on.click={opening.open(example.design())}>{example.label}</menus.MenuItem>
         }
       </menus.Menu>
       <menus.Menu>
@@ -34,8 +33,8 @@ pub view Toolbar() {
         class="ghost icon"
         aria-label="Undo"
         data-tip="Undo"
-        disabled={not workbench.can_undo}
-        on.click={workbench.undo()}
+        disabled={not editing.can_undo}
+        on.click={editing.undo()}
       >
         <Icon name={icons.undo_2}/>
       </button>
@@ -43,14 +42,14 @@ pub view Toolbar() {
         class="ghost icon"
         aria-label="Redo"
         data-tip="Redo"
-        disabled={not workbench.can_redo}
-        on.click={workbench.redo()}
+        disabled={not editing.can_redo}
+        on.click={editing.redo()}
       >
         <Icon name={icons.redo_2}/>
       </button>
     </div>
   </header>
-  if workbench.is_held_back {
+  if saving.is_held_back {
     <p class="alert warning" role="alert">
       "This design couldn't be saved on this device, since there's no room to keep the one that it replaced. A reload brings back what was last saved."
     </p>
@@ -60,10 +59,10 @@ pub view Toolbar() {
 view EarlierDesigns() {
   <menus.Menu popup_class="earlier-designs">
     view label() { "Earlier designs" <Icon name={icons.chevron_down}/> }
-    for i, kept in reverse shelf.designs key i {
-      <menus.MenuItem on.click={workbench.open(kept)}>
+    for i, kept in reverse saving.earlier_designs key i {
+      <menus.MenuItem on.click={opening.open(kept)}>
         {earlier.label(i, kept)}
-        if not shelf.is_saved(kept) { " " <span class="badge warning">"Not saved"</span> }
+        if not saving.is_kept(kept) { " " <span class="badge warning">"Not saved"</span> }
       </menus.MenuItem>
     }
   </menus.Menu>

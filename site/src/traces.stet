@@ -4,9 +4,9 @@ import ./cursor
 import ./design { Seat }
 import ./figures
 import ./layout { Point }
+import ./picks
 import ./plot { Axis }
 import ./reading
-import ./run { Run }
 import ./timing { Times }
 import ./units
 import ./workbench
@@ -102,7 +102,7 @@ view Limits(seat: Seat) {
 
 view Acceleration() {
   live lines = workbench.runs.map(run => plot.acceleration(run))
-  live shown = plot.acceleration(workbench.shown)
+  live shown = plot.acceleration(picks.run)
   live hardest = workbench.runs.map(run => plot.full_braking(run))
 
   <Chart

@@ -1,10 +1,11 @@
-// Opening designs when the browser won't save. test/storage.mjs fills Chromium's real storage.
+// That no design is lost. test/storage.mjs tries the same on Chromium's real storage.
 import json
 import random
-import test_tabs { BrowserTab, open_tab, role, wait }
+import test_tabs { BrowserTab, open_blank_tab, open_tab, role, wait }
 import ./design { Design }
 import ./page_helpers {
-  driving, earlier_entries, earlier_labels, enter, link_to, open_design, pick, saved, solo,
+  driving, duel, earlier_entries, earlier_labels, enter, headlines, link_to, one_stop, open_design,
+  pick, saved, solo,
 }
 import ./presets { Example }
 import ./units { Kmh }
@@ -12,6 +13,98 @@ import ./units { Kmh }
 with test_tabs
 
 const says_kept = "Opened the link's design. Yours is under Earlier designs."
+
+test "a look at someone's link in another tab doesn't cost the designer his own design" {
+  tab = open_design(one_stop())
+  other = open_tab(link_to(duel()))
+  expect other.is_visible(says_kept)
+  other.close()
+  expect headlines(tab)[0] == "14.337 s" and tab.is_visible("Earlier designs")
+  tab.click("Earlier designs")
+  tab.click(role(:menuitem, "Design 1: 2 pieces, 579 m, Custom, entered at 252 km/h"))
+  expect headlines(tab)[0] == "12.356 s"
+}
+
+// Puts another design in place of the open one, in any of the ways that the page has.
+fn replace_somehow(tab: BrowserTab, edit rng: random.Rng) {
+  link = link_to(solo([:straight(10 + rng.below(3))], 50))
+  labels = earlier_labels(tab)
+  match rng.below(if labels.is_empty() { 3 } else { 4 }) {
+    0 => tab.visit(link)
+    1 => open_tab(link).close()
+    2 => pick(tab, "Examples", Example.blank.label)
+    else => pick(tab, "Earlier designs", labels[rng.below(labels.size)])
+  }
+}
+
+test "every design that was replaced can be opened again, on another day" {
+  set_time_limit(120s)
+
+  var rng = random.new(u32(each(0..6))), replaced = List<Design>()
+  tab = open_design(solo([:straight(5)], 50))
+  for _ in 0..8 {
+    if rng.below(2) == 0 { enter(tab, "Entry speed", "{rng.below(100)}") }
+    replaced.push(saved(tab))
+    replace_somehow(tab, edit rng)
+    match rng.below(4) {
+      0 => tab.reload()
+      1 => tab.press("ctrl+z")
+      else => {}
+    }
+  }
+
+  tab.close()
+  later = open_tab("/")
+  var found: List<Design> = [saved(later), Example.blank.design()]
+  for label in earlier_labels(later) {
+    pick(later, "Earlier designs", label)
+    found.push(saved(later))
+  }
+
+  for it in replaced { expect found.has(it) }
+}
+
+fn everything_stored(tab: BrowserTab) -> List<(Text, Text?)> {
+  tab.stored_keys(:local).map(key => (key, tab.stored(:local, key)))
+}
+
+// What a tab writes as it opens a link, if it hears nothing from the other tabs meanwhile.
+fn writes_for_link(stored: [(Text, Text?)], shared: Design) -> List<(Text, Text?)> {
+  tab = open_blank_tab(browser: "for {shared.entry}")
+  for (key, text) in stored { tab.store(:local, key, text) }
+  tab.visit(link_to(shared))
+  writes = everything_stored(tab).filter(it => not stored.has(it))
+  tab.close()
+  writes
+}
+
+test "links that open at once lose no design, in whatever order their writes land" {
+  set_time_limit(120s)
+
+  var rng = random.new(u32(each(0..4))), entries: List<Int> = [10, 99]
+  tab = open_design(solo([:straight(5)], 99))
+
+  // The page used to save its earlier designs as one list.
+  tab.store(:local, "earlier", json.encode([solo([:straight(5)], 10)]))
+  for round in 0..2 {
+    before = earlier_entries(tab)
+    var writes = List<(Text, Text?)>()
+    for i in 0..2 + rng.below(3) {
+      entry = 50 + 10 * round + i
+      entries.push(entry)
+      writes.extend(writes_for_link(everything_stored(tab), solo([:straight(5)], entry)))
+    }
+
+    rng.shuffle(edit writes)
+    for (key, text) in writes { tab.store(:local, key, text) }
+    if rng.below(2) == 0 { tab.reload() }
+    listed = earlier_entries(tab)
+    expect Set.of(listed + [Int(saved(tab).entry)]).keys().sorted() == entries.sorted()
+
+    // None is listed twice, and those that were there keep their numbers.
+    expect Set.of(listed).size == listed.size and listed.ends_with(before)
+  }
+}
 
 fn seven_pieces() -> Design { solo(List.filled(7, :straight(10)), 99) }
 
@@ -65,11 +158,19 @@ test "if nothing was ever saved, designs still open, and those replaced are list
   expect tab.is_visible("Your changes couldn't be saved on this device.")
 }
 
+test "a damaged save gives the first example" {
+  tab = open_tab("/")
+  first = headlines(tab)
+  tab.store(:local, "design", `{"pieces":[]}`)
+  tab.reload()
+  expect headlines(tab) == first
+}
+
 test "an earlier design that can't be read is left out without a word, and the rest are listed" {
   tab = open_tab("/")
   for entry in [99, 51, 52] { tab.visit(link_to(driving(:gt, entry, [:straight(300)]))) }
   expect earlier_entries(tab) == [52, 51, 99]
-  second = tab.stored_keys(:local).filter(key => key.starts_with(prefix)).sorted()[1]
+  second = tab.stored_keys(:local).filter(key => key.starts_with(earlier_prefix)).sorted()[1]
   text = tab.stored(:local, second) else never
   tab.store(:local, second, text.replace(`"entry":51`, `"entry":901`))
   tab.reload()
@@ -95,7 +196,7 @@ fn take_step(tab: BrowserTab, step: Step, number: Kmh) {
 }
 
 fn stored_entries(tab: BrowserTab) -> List<Int> {
-  keys = tab.stored_keys(:local).filter(key => key.starts_with(prefix))
+  keys = tab.stored_keys(:local).filter(key => key.starts_with(earlier_prefix))
   keys.map(key => Int(json.decode<Design>(tab.stored(:local, key) else never).entry))
 }
 
