@@ -342,10 +342,8 @@ pub proof fn spare_never_dips(bend: Bend, slower: Squared, middle: Squared, fast
 
   spec (corner, car) = (bend.corner, bend.car)
   if bend.is_plain() {
-    prove turning(middle, bend.limit) <= turning(faster, bend.limit)
     prove bend.spare(faster) <= bend.spare(middle)
   } else if turning(faster, bend.limit) < million {
-    prove faster <= bend.limit
     physics.never_dips(corner, car, slower, middle, faster)
     spec least = if physics.usable_squared(corner, car, slower)
         <= physics.usable_squared(corner, car, faster) {

@@ -172,6 +172,7 @@ pub proof fn standing_grows(corner: Corner, car: Car, slower: Int, faster: Int) 
   claim used_grip(corner, car, 0) <= a <= b
   claim 0 <= left_squared(corner, car, 0, slower) <= left_squared(corner, car, 0, faster)
 
+  // It has some left even with no downforce.
   standing_has_plenty(corner, car)
 }
 
